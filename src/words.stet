@@ -1,0 +1,65 @@
+// Reduces what people write to words that can be compared, so that "keeps losing power" and
+// "Power loss" say the same thing.
+import text_search
+import unicode
+
+// Returns the words in lower case, without accents or punctuation.
+pub fn split(text: Str) -> List<Text> {
+  folded = text_search.fold(text).replace("'", "").replace("’", "")
+  pieces = unicode.split_where(folded, c => not unicode.is_letter(c) and not unicode.is_digit(c))
+  pieces.filter(piece => not piece.is_empty()).map(piece => "{piece}")
+}
+
+// Returns what's left of a word from `split` without its ending, or none if it carries no meaning.
+pub fn root(word: Str) -> Text? {
+  if is_filler(word) { return none }
+  if not word.bytes.all(byte => byte.is_letter()) { return "{word}" }
+  stem(usual_word(word))
+}
+
+table is_filler(word: Str) -> Bool {
+  "a" or "an" or "the" or "it" or "its" or "truck" => true
+  "is" or "was" or "has" or "does" or "will" => true
+  "of" or "on" or "in" or "at" or "to" or "from" or "with" => true
+  "and" or "or" or "when" or "while"         => true
+  "keeps" or "still" or "again"              => true
+  else                                       => false
+}
+
+fn usual_word(word: Str) -> Str {
+  match word {
+    "lost" | "low" | "lack" | "lacks" | "lacking" | "reduced" => "lose"
+    "not" | "wont" | "doesnt" | "cant" | "isnt" => "no"
+    "leakage" => "leak"
+    else => word
+  }
+}
+
+const endings: [Str; 6] = ["ing", "ion", "ed", "s", "e", "y"]
+const min_stem_size = 3
+
+// The result needn't be a real word, as long as each form of a word gives the same one.
+fn stem(word: Str) -> Text {
+  var rest = word
+  while without_ending(rest) is some(shorter) { rest = shorter }
+  "{rest}"
+}
+
+fn without_ending(word: Str) -> Str? {
+  for ending in endings {
+    if word.strip_suffix(ending) is some(rest) and rest.size >= min_stem_size { return rest }
+  }
+
+  // "slipping" has become "slipp" by now.
+  is_doubled = word.size > min_stem_size and word[word.size - 1] == word[word.size - 2]
+  if is_doubled { word[..word.size - 1] } else { none }
+}
+
+expect split(" Won't START (café) ") == ["wont", "start", "cafe"]
+expect root(each("loses", "losing", "loss", "lost", "low")) == root("lose")
+expect root(each("smoking", "smoky", "smokes")) == root("smoke")
+expect root(each("slipping", "slipped", "slips")) == root("slip")
+expect root(each("vibrations", "vibrating")) == root("vibrates")
+expect root("loose") != root("lose")
+expect root("keeps") is none
+expect root("p0299") == "p0299"
