@@ -1,0 +1,88 @@
+// The workshop's past jobs: each truck, and its visits in order.
+import time
+import ./signs { Sign }
+
+// In kilometers or miles, whichever the history uses.
+pub type Odometer = Int where it >= 0
+
+pub data Vehicle { make: Text, model: Text, engine: Text }
+
+pub fn Vehicle.name(self) -> Text {
+  [@make, @model, @engine].filter(part => not part.is_empty()).join(" ")
+}
+
+// One stay in the workshop. With no signs and no parts, it's just an odometer reading.
+pub data Visit {
+  date: time.Date,
+  job_numbers: List<Text>,
+  // The odometer on arriving and on leaving, which differ after a road test.
+  arrived: Odometer,
+  left: Odometer,
+  signs: List<Sign>,
+  // All that was replaced or done, sorted and with no repeats, so that equal repairs are equal
+  // lists.
+  parts: List<Text>,
+} where arrived <= left
+
+pub type Truck {
+  pub readonly name: Text,
+  pub readonly vehicle: Vehicle,
+  pub readonly visits: List<Visit> = [],
+}
+  // The odometer never runs backward.
+  claim every later in 0..@visits.size {
+    every earlier in 0..later { @visits[earlier].left <= @visits[later].arrived }
+  }
+
+pub fn Truck.new(name: Str, vehicle: Vehicle) -> Truck { Truck { name, vehicle } }
+
+pub data OdometerRanBackward { previous: Odometer }
+
+// Adds a job that comes after all the others, as a new visit or as more of the last one.
+pub fn Truck.add(edit self, take job: Visit) {
+  claim fails == ((old @visits).last() is some(last) and job.arrived < last.left)
+
+  // However many rows they're on, parts that were fitted without the truck moving share a visit.
+  claim if succeeds and (old @visits).last() is some(last) and job.arrived == last.left {
+    @visits.size == (old @visits).size
+      and every part in last.parts + job.parts { @visits[@visits.size - 1].parts.has(part) }
+  }
+
+  if @visits.is_empty() { return @visits.push(job) }
+  at = @visits.size - 1
+  if job.arrived < @visits[at].left { fail OdometerRanBackward { previous: @visits[at].left } }
+  if continues(@visits[at], job) {
+    @visits[at] = joined(@visits[at], job)
+  } else {
+    @visits.push(job)
+  }
+}
+
+// Exports often have a row for each part, and those parts mustn't look like separate repairs.
+fn continues(visit: Visit, job: Visit) -> Bool {
+  is_more_work = job.signs.is_empty() and not job.parts.is_empty()
+  is_same_stay =
+    job.date == visit.date or job.job_numbers.any(number => visit.job_numbers.has(number))
+  job.arrived == visit.left or (is_more_work and is_same_stay)
+}
+
+fn joined(visit: Visit, job: Visit) -> Visit {
+  Visit {
+    date: visit.date,
+    job_numbers: union(visit.job_numbers, job.job_numbers),
+    arrived: visit.arrived,
+    left: job.left,
+    signs: union(visit.signs, job.signs),
+    parts: union(visit.parts, job.parts).sorted(),
+  }
+}
+
+fn union<T: Equal + Copy>(first: [T], second: [T]) -> List<T> {
+  claim every item in first + second { result.has(item) }
+
+  var all = copy first
+  for item in second { all.push_unique(item) }
+  all
+}
+
+pub data History { trucks: List<Truck> }
