@@ -10,6 +10,9 @@ pub fn split(text: Str) -> List<Text> {
   pieces.filter(piece => not piece.is_empty()).map(piece => "{piece}")
 }
 
+// Names that differ only in case, accents, spaces or punctuation have the same key.
+pub fn name_key(name: Str) -> Text { split(name).join("") }
+
 // Returns what's left of a word from `split` without its ending, or none if it carries no meaning.
 pub fn root(word: Str) -> Text? {
   if is_filler(word) { return none }
@@ -56,6 +59,7 @@ fn without_ending(word: Str) -> Str? {
 }
 
 expect split(" Won't START (café) ") == ["wont", "start", "cafe"]
+expect name_key("AB-12 cde") == name_key("ab12CDE")
 expect root(each("loses", "losing", "loss", "lost", "low")) == root("lose")
 expect root(each("smoking", "smoky", "smokes")) == root("smoke")
 expect root(each("slipping", "slipped", "slips")) == root("slip")

@@ -1,0 +1,173 @@
+// Reads the job history from CSV. One bad row refuses the whole file, since the row that was left
+// out could be the return visit that shows a repair to have failed.
+import csv
+import time
+import unicode
+import ./history { History, Odometer, Truck, Vehicle, Visit }
+import ./signs { Sign }
+import ./words
+
+pub data Problem { line: Int, message: Text }
+pub data Refused { problems: List<Problem> }
+
+const required_columns: [Str; 8] = [
+  "date", "truck", "make", "model", "odometer", "symptoms", "codes", "repairs",
+]
+
+// What people put in a cell to say that it's empty.
+const placeholders: [Str; 6] = ["-", "?", "none", "nil", "na", "n/a"]
+
+type Row { line: Int, truck: Text, vehicle: Vehicle, job: Visit }
+
+pub fn read(text: Str) -> History {
+  var problems = List<Problem>()
+  rows = read_rows(text, edit problems) catch e {
+    problems.push(Problem { line: e.line, message: "{e.kind.message()}" })
+    fail Refused { problems }
+  }
+
+  var trucks = List<Truck>()
+  for _, truck_rows in rows.group_by(row => row.truck) {
+    trucks.push(assemble(truck_rows)) catch problem { problems.push(problem) }
+  }
+
+  if not problems.is_empty() {
+    fail Refused { problems: problems.sorted_by(problem => problem.line) }
+  }
+
+  History { trucks }
+}
+
+fn read_rows(text: Str, edit problems: List<Problem>) -> List<Row> {
+  var reader = csv.named_reader(text, csv.guess_separator(text))
+  reader.rename_columns(name => name.trim().lower_ascii())
+  missing = required_columns.filter(name => not reader.names.any(found => found == name))
+  if not missing.is_empty() {
+    problems.push(Problem {
+      line: 1,
+      message: "the header lacks these columns: {missing.join(", ")}",
+    })
+
+    return []
+  }
+
+  var rows = List<Row>(), names = Names {}
+  while reader.next() {
+    if reader.row.all(cell => cell.is_blank()) { continue }
+    rows.push(read_row(reader, edit names)) catch problem { problems.push(problem) }
+  }
+
+  rows
+}
+
+fn read_row(reader: csv.Reader, edit names: Names) -> Row {
+  line = reader.line
+  written_date = cell(reader, "date")
+  date = time.Date.parse(written_date)
+    else fail Problem { line, message: "the date \"{written_date}\" isn't like 2026-03-31" }
+  written_odometer = cell(reader, "odometer")
+  odometer = read_odometer(written_odometer)
+    else fail Problem { line, message: "the odometer \"{written_odometer}\" isn't a whole number" }
+
+  truck = names.trucks.usual(cell(reader, "truck"))
+  if truck.is_empty() { fail Problem { line, message: "the truck has no name" } }
+
+  job_number = cell(reader, "job")
+  Row {
+    line,
+    truck,
+    vehicle: Vehicle {
+      make: names.vehicles.usual(cell(reader, "make")),
+      model: names.vehicles.usual(cell(reader, "model")),
+      engine: names.vehicles.usual(cell(reader, "engine")),
+    },
+    job: Visit {
+      date,
+      job_numbers: if job_number.is_empty() { [] } else { ["{job_number}"] },
+      arrived: odometer,
+      left: odometer,
+      signs: signs.read(cell(reader, "symptoms"), :symptom)
+        + signs.read(cell(reader, "codes"), :code),
+      parts: read_parts(cell(reader, "repairs"), edit names.parts),
+    },
+  }
+}
+
+// An optional column that the file lacks reads as empty.
+fn cell(reader: csv.Reader, column: Str) -> Str {
+  text = unicode.trim(reader.get(column) else "")
+  if placeholders.any(placeholder => text.equals_no_case_ascii(placeholder)) { "" } else { text }
+}
+
+// Commas have to be in the right places, since "412,3" may well mean 412.3.
+fn read_odometer(text: Str) -> Odometer? {
+  number = try text.replace(",", "").to_int()
+  if text.has(',') and text != number.with_commas() { return none }
+  Odometer.of(number)
+}
+
+fn read_parts(text: Str, edit spellings: Spellings) -> List<Text> {
+  var parts = List<Text>()
+  for written in unicode.split_where(text, c => c is ';' | '\n') {
+    part = spellings.usual(unicode.trim(written))
+    if not part.is_empty() { parts.push_unique(part) }
+  }
+
+  parts.sorted()
+}
+
+// Puts one truck's rows in order.
+fn assemble(rows: [Row]) -> Truck {
+  in_order = rows.sorted_by(row => (row.job.date, row.job.arrived))
+  vehicle = Vehicle {
+    make: agreed(rows, "make", row => row.vehicle.make),
+    model: agreed(rows, "model", row => row.vehicle.model),
+    engine: agreed(rows, "engine", row => row.vehicle.engine),
+  }
+
+  if vehicle.make.is_empty() or vehicle.model.is_empty() {
+    fail Problem {
+      line: rows[0].line,
+      message: "no row gives the make and model of {rows[0].truck}",
+    }
+  }
+
+  var truck = Truck.new(rows[0].truck, vehicle)
+  for at, row in in_order {
+    truck.add(row.job) catch e {
+      message = "the odometer of {row.truck} runs backward: {row.job.arrived.with_commas()} here, "
+        + "after {e.previous.with_commas()} on line {in_order[at - 1].line}"
+      fail Problem { line: row.line, message }
+    }
+  }
+
+  truck
+}
+
+// Returns what the rows say in a column, where they aren't blank. If they disagree, two trucks may
+// have one name, and one's mileage mustn't vouch for the other's repairs.
+fn agreed(rows: [Row], column: Str, value: fn(Row) -> Text) -> Text {
+  first = rows.first_where(row => not value(row).is_empty()) else return ""
+  if rows.first_where(row => not value(row).is_empty() and value(row) != value(first))
+      is some(other) {
+    message = "the {column} of {other.truck} is {value(other)} here, but {value(first)} on line {first.line}"
+    fail Problem { line: other.line, message }
+  }
+
+  value(first)
+}
+
+type Names {
+  trucks: Spellings = Spellings {},
+  vehicles: Spellings = Spellings {},
+  parts: Spellings = Spellings {},
+}
+
+// The first spelling of each name, so that the rest of the program can compare names with ==.
+type Spellings { by_key: Map<Text, Text> = Map() }
+
+// Returns "" if the name has no letters or digits.
+fn Spellings.usual(edit self, name: Str) -> Text {
+  key = words.name_key(name)
+  if key.is_empty() { "" } else { @by_key.get_or_insert(key, "{name}") }
+}

@@ -1,0 +1,80 @@
+const header = "job,date,truck,make,model,engine,odometer,symptoms,codes,repairs\n"
+
+fn problems(text: Str) -> List<Text> {
+  _ = read(text) catch e {
+    return e.problems.map(problem => "{problem.line}: {problem.message}")
+  }
+
+  []
+}
+
+test "rows are sorted into trucks and visits, however their names are spelled" {
+  trucks = read(
+    header + """
+      J3,2026-03-01,ab12cde,,,,"12,000",none,N/A,-
+      J2,2026-02-01,T2,volvo,fh,,500,,,TURBO;Boost-hose;turbo
+      ,,,,,,,,,
+      J1,2026-01-01,AB12 CDE,Volvo,FH,D13,1000,"loses power, smoke",P0299,boost hose; turbo
+      """
+  ).trucks
+  expect trucks.map(truck => truck.vehicle.name()) == ["volvo fh D13", "volvo fh"]
+
+  [repair, reading] = trucks[0].visits else panic("it has two visits")
+  expect repair.job_numbers == ["J1"]
+  expect repair.signs.map(sign => sign.label) == ["loses power", "smoke", "P0299"]
+  expect repair.parts == ["Boost-hose", "TURBO"] and repair.parts == trucks[1].visits[0].parts
+  expect reading.arrived == 12_000 and reading.signs.is_empty() and reading.parts.is_empty()
+}
+
+test "a spreadsheet's export is read, with its columns in any order" {
+  text = "\u{feff}Truck;Date;Make;Model;Odometer;Notes;Repairs;Codes; Symptoms\r\n"
+    + "T1;2026-01-01;DAF;XF;5;call Ann;\"hose;clamp\";;leak\r\n"
+  expect read(text).trucks[0].visits[0].parts == ["clamp", "hose"]
+}
+
+test "a history may have no jobs" { expect read(header).trucks.is_empty() }
+
+test "each bad row is reported" {
+  expect problems(
+    header + """
+      ,31/01/2026,T1,DAF,XF,,5,,,
+      ,2026-01-01,T1,DAF,XF,,,smoke,,
+      ,2026-01-01,,DAF,XF,,5,,,
+      ,2026-01-01,T2,,XF,,5,,,
+      ,2026-01-01,T3,DAF,XF,,5,,,
+      ,2026-01-02,T3,DAF,CF,,6,,,
+      ,2026-02-01,T4,DAF,XF,,900,,,
+      ,2026-01-01,T4,DAF,XF,,1000,,,
+      """
+  )
+    == [
+      `2: the date "31/01/2026" isn't like 2026-03-31`,
+      `3: the odometer "" isn't a whole number`,
+      "4: the truck has no name",
+      "5: no row gives the make and model of T2",
+      "7: the model of T3 is CF here, but XF on line 6",
+      "8: the odometer of T4 runs backward: 900 here, after 1,000 on line 9",
+    ]
+}
+
+test "an odometer that could be misread is refused" {
+  expect read_odometer(each("-1", "412,3", "412.300", "4e5", "12 km", "99999999999999999999"))
+    is none
+}
+
+test "a file that isn't a job history is refused" {
+  expect problems("date,truck,make,model,symptoms,codes\n")
+    == ["1: the header lacks these columns: odometer, repairs"]
+  expect problems(each("", header + "a,b\n", header + "\"open")).size == 1
+}
+
+test "any cells are read or refused" (cells: List<Text>) {
+  var writer = csv.Writer.for_programs(',')
+  for row in cells.chunks(4) {
+    if row is [truck, symptoms, codes, repairs] {
+      writer.write_row(["", "2026-01-01", truck, "DAF", "XF", "", "5", symptoms, codes, repairs])
+    }
+  }
+
+  expect problems(header + writer.take_text()).all(problem => problem.ends_with("has no name"))
+}
