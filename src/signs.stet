@@ -19,8 +19,9 @@ pub fn read(text: Str, usual: Kind) -> List<Sign> {
   var found = List<Sign>()
   for phrase in unicode.split_where(text, c => c is ',' | ';' | '\n') {
     all_words = join_numbers(words.split(phrase))
-    var rest = List<Text>()
+    var rest = List<Text>(), position = found.size
     for word in all_words {
+      if rest.is_empty() { position = found.size }
       if not add_standard_code(edit found, word) { rest.push(word) }
     }
 
@@ -32,7 +33,7 @@ pub fn read(text: Str, usual: Kind) -> List<Sign> {
 
     var roots = rest.filter_map(word => words.root(word)).sorted()
     roots.dedup()
-    if not roots.is_empty() { found.push(Sign { kind: usual, label, roots }) }
+    if not roots.is_empty() { found.insert(position, Sign { kind: usual, label, roots }) }
   }
 
   found

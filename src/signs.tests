@@ -10,10 +10,10 @@ test "signs are split at commas, semicolons and line breaks" {
 }
 
 test "a standard code needs no separator" {
-  expect labels("losing power p0299 P010A") == ["P0299", "P010A", "losing power"]
+  expect labels("losing power p0299 P010A") == ["losing power", "P0299", "P010A"]
   expect labels("spn102/fmi18 SPN 94, FMI 1 spn 157")
     == ["SPN 102 FMI 18", "SPN 94 FMI 1", "SPN 157"]
-  expect read("smoke P0299", :symptom).map(sign => sign.kind) == [:code, :symptom]
+  expect read("smoke P0299", :symptom).map(sign => sign.kind) == [:symptom, :code]
 }
 
 test "a symptom is found whatever its words' order, case and endings" {

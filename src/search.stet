@@ -1,0 +1,33 @@
+// What the mechanic typed. Commas and "and" narrow the search, and "or" gives another wording.
+import ./history { Visit }
+import ./signs { Sign }
+
+pub data Term { wordings: List<Sign> }
+
+pub fn Term.matches(self, sign: Sign) -> Bool { @wordings.any(wording => sign.covers(wording)) }
+
+pub fn Term.finds(self, visit: Visit) -> Bool { visit.signs.any(sign => @matches(sign)) }
+
+pub data Search { terms: List<Term> }
+
+pub fn Search.read(typed: Str) -> Search {
+  var terms = List<Term>()
+  for stretch in typed.words().list().split_where(word => word.equals_no_case_ascii("or")) {
+    text = stretch.map(word => if word.equals_no_case_ascii("and") { "," } else { word }).join(" ")
+    for at, sign in signs.read(text, :symptom) {
+      // The first sign of each later stretch follows an "or".
+      if at == 0 and edit terms.last() is some(last) {
+        last.wordings.push(sign)
+      } else {
+        terms.push(Term { wordings: [sign] })
+      }
+    }
+  }
+
+  Search { terms }
+}
+
+// Returns whether the visit reports any of what was typed.
+pub fn Search.finds(self, visit: Visit) -> Bool { @terms.any(term => term.finds(visit)) }
+
+pub fn Search.matches(self, sign: Sign) -> Bool { @terms.any(term => term.matches(sign)) }
