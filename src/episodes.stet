@@ -1,0 +1,172 @@
+// Joins a truck's repeat visits for one fault into episodes, and judges each visit.
+import ./history { Truck, Visit }
+import ./search { Search }
+import ./signs { Kind, Sign }
+
+// How far a truck has to go without the fault.
+pub type Distance = Int where it >= 1
+
+pub type Verdict = held | failed | undecided
+
+// What counts as the same fault: what was typed, and the signs that it has come with.
+pub type Fault { search: Search, signs: List<Sign> = [] }
+
+fn Fault.has_sign(self, sign: Sign) -> Bool {
+  @search.matches(sign) or @signs.any(known => known.resembles(sign))
+}
+
+pub fn Fault.is_reported(self, visit: Visit) -> Bool {
+  claim if @search.finds(visit) { result }
+
+  visit.signs.any(sign => @has_sign(sign))
+}
+
+// If a symptom shows the fault, the visit's other symptoms are other complaints. If none does, any
+// of them could be how the fault feels, and may be all that's written down next time. The same
+// goes for codes.
+fn Fault.telling_signs(self, visit: Visit) -> List<Sign> {
+  visit.signs.filter(sign => @has_sign(sign) or not @shows_in(visit, sign.kind))
+}
+
+fn Fault.shows_in(self, visit: Visit, kind: Kind) -> Bool {
+  visit.signs.any(sign => sign.kind == kind and @has_sign(sign))
+}
+
+// A visit, by its position in the truck's visits, and what became of the fault afterward.
+pub data Step { at: Size, verdict: Verdict }
+
+// The fault came back after each step but the last.
+pub data Episode { fault: Fault, steps: List<Step> }
+
+// The truck has been seen at least that far beyond where the visit ended.
+pub spec fn has_covered(truck: Truck, at: Int, distance: Int) -> Bool {
+  any seen in truck.visits { seen.left - truck.visits[at].left >= distance }
+}
+
+pub spec fn is_soon_after(truck: Truck, at: Int, later: Int, distance: Int) -> Bool {
+  at < later < truck.visits.size and truck.visits[later].arrived - truck.visits[at].left <= distance
+}
+
+// Returns the first visit at which the fault came back within the distance.
+fn comeback(truck: Truck, at: Size, fault: Fault, distance: Distance) -> Size? {
+  require at < truck.visits.size
+  claim if result is some(first) {
+    is_soon_after(truck, at, first, distance) and fault.is_reported(truck.visits[first])
+  }
+
+  claim every later in at + 1..(result else truck.visits.size) {
+    not (is_soon_after(truck, at, later, distance) and fault.is_reported(truck.visits[later]))
+  }
+
+  for later in at + 1..truck.visits.size {
+    if truck.visits[later].arrived - truck.visits[at].left > distance { break }
+    if fault.is_reported(truck.visits[later]) { return later }
+  }
+
+  none
+}
+
+// How far the truck is known to have gone since a visit.
+pub fn driven_since(truck: Truck, at: Size) -> Int {
+  require at < truck.visits.size
+
+  truck.visits[truck.visits.size - 1].left - truck.visits[at].left
+}
+
+// What a mechanic relies on, whatever other signs are taken for the fault.
+pub spec fn is_sound(step: Step, truck: Truck, search: Search, distance: Int) -> Bool {
+  step.at < truck.visits.size and match step.verdict {
+    :held => has_covered(truck, step.at, distance) and stayed_away(truck, step.at, search, distance)
+    :undecided =>
+      not has_covered(truck, step.at, distance) and stayed_away(truck, step.at, search, distance)
+    :failed => any later in 0..truck.visits.size {
+      is_soon_after(truck, step.at, later, distance) and not truck.visits[later].signs.is_empty()
+    }
+  }
+}
+
+spec fn stayed_away(truck: Truck, at: Int, search: Search, distance: Int) -> Bool {
+  every later in 0..truck.visits.size {
+    not (is_soon_after(truck, at, later, distance) and search.finds(truck.visits[later]))
+  }
+}
+
+// The steps are in order, and skip no report of what was typed.
+spec fn is_whole(steps: [Step], truck: Truck, search: Search) -> Bool {
+  (every later in 0..steps.size {
+    every earlier in 0..later { steps[earlier].at < steps[later].at }
+  })
+    and every at in 0..truck.visits.size {
+      if steps.size > 0
+          and steps[0].at <= at <= steps[steps.size - 1].at
+          and search.finds(truck.visits[at]) {
+        any step in steps { step.at == at }
+      }
+    }
+}
+
+// Follows the fault from one visit until it stays away, or the history ends.
+fn follow(truck: Truck, first: Size, search: Search, distance: Distance) -> Episode {
+  require first < truck.visits.size
+  claim result.steps.size > 0 and result.steps[0].at == first
+  claim is_whole(result.steps, truck, search)
+  claim every step in result.steps { is_sound(step, truck, search, distance) }
+
+  var fault = Fault { search }, steps = List<Step>(), at = first
+  loop {
+    for sign in fault.telling_signs(truck.visits[at]) { fault.signs.push_unique(sign) }
+    next = comeback(truck, at, fault, distance) else break
+    steps.push(Step { at, verdict: :failed })
+    at = next
+  }
+
+  steps.push(Step {
+    at,
+    verdict: if driven_since(truck, at) >= distance { :held } else { :undecided },
+  })
+
+  Episode { fault, steps }
+}
+
+// Returns the episodes in which any of what was typed was reported, the oldest first.
+pub fn all_of(truck: Truck, search: Search, distance: Distance) -> List<Episode> {
+  claim every episode in result {
+    every step in episode.steps { is_sound(step, truck, search, distance) }
+  }
+
+  // No report is lost, and no visit is judged twice.
+  claim every at, visit in truck.visits {
+    if search.finds(visit) {
+      any episode in result {
+        any step in episode.steps { step.at == at }
+      }
+    }
+  }
+
+  claim every episode in result { is_whole(episode.steps, truck, search) }
+  claim every later in 0..result.size {
+    every earlier in 0..later {
+      every a in result[earlier].steps {
+        every b in result[later].steps { a.at < b.at }
+      }
+    }
+  }
+
+  var episodes = List<Episode>(), at = 0
+  while at < truck.visits.size {
+    if search.finds(truck.visits[at]) {
+      episode = follow(truck, at, search, distance)
+      at = episode.steps[episode.steps.size - 1].at
+      episodes.push(episode)
+    }
+
+    at += 1
+  }
+
+  episodes
+}
+
+// Returns whether each term was reported at some visit of the episode.
+pub fn Episode.has_all_terms(self, truck: Truck) -> Bool {
+  @fault.search.terms.all(term => @steps.any(step => term.finds(truck.visits[step.at])))
+}

@@ -1,0 +1,60 @@
+import ./helpers { job, truck_with }
+
+// Each visit is an odometer reading and a complaint. The distance is 1,000.
+fn verdicts(typed: Str, visits: [(history.Odometer, Str)]) -> Text {
+  truck = truck_with(visits.map(((odometer, complaint)) => job(odometer, complaint, "part")))
+  found = all_of(truck, Search.read(typed), 1000).filter(episode => episode.has_all_terms(truck))
+  found.map(episode => episode.steps.map(step => step.verdict.name).join(" ")).join(" | ")
+}
+
+test "a repair holds once the truck has been seen at the full distance" {
+  expect verdicts("smoke", [(0, "smoke")]) == "undecided"
+  expect verdicts("smoke", [(0, "smoke"), (999, "")]) == "undecided"
+  expect verdicts("smoke", [(0, "smoke"), (1000, "")]) == "held"
+  expect verdicts("smoke", [(0, "smoke"), (500, "rattle"), (1000, "rattle")]) == "held"
+}
+
+test "a fault that's reported at the distance has come back, and one beyond it is a new episode" {
+  expect verdicts("smoke", [(0, "smoke"), (1000, "smoke")]) == "failed undecided"
+  expect verdicts("smoke", [(0, "smoke"), (1001, "smoke")]) == "held | undecided"
+}
+
+test "an episode goes on for as long as the fault keeps coming back" {
+  expect verdicts("smoke", [(0, "smoke"), (900, "smoky"), (950, ""), (1800, "smoke"), (2800, "")])
+    == "failed failed held"
+}
+
+test "the distance counts from the end of a road test, to the start of the next stay" {
+  tested = Visit { ..job(0, "smoke", "hose"), left: 20 }
+  later = each(job(1019, "", ""), Visit { ..job(1020, "smoke", ""), left: 1050 })
+  episode = all_of(truck_with([tested, later]), Search.read("smoke"), 1000)[0]
+  expect episode.steps[0].verdict == if later.signs.is_empty() { :undecided } else { :failed }
+}
+
+test "the fault has come back if only its code has, or only its symptom" {
+  typed = each("losing power", "P0299")
+  again = each("power loss", "P0299")
+  expect verdicts(typed, [(0, "loses power, P0299"), (500, again), (5000, "")]) == "failed held"
+}
+
+test "the fault has come back if it's described in less detail" {
+  expect verdicts("power loss on hills", [(0, "loses power on hills"), (5, "low power")])
+    == "failed undecided"
+  expect verdicts("SPN 102 FMI 18", [(0, "SPN 102 FMI 18"), (5, "SPN 102")]) == "failed undecided"
+}
+
+test "another complaint from the same visit isn't the fault" {
+  expect verdicts("smoke", [(0, "smoke, rattle"), (500, "rattle"), (1000, "")]) == "held"
+  expect verdicts("P0299", [(0, "P0299 U0100"), (500, "U0100"), (1000, "")]) == "held"
+}
+
+test "an episode has to have every term, though not at one visit" {
+  expect verdicts("smoke, P0299", [(0, "smoke"), (500, "P0299")]) == "failed undecided"
+  expect verdicts("smoke, P0299", [(0, "smoke"), (5000, "P0299")]) == ""
+  expect verdicts("", [(0, "smoke")]) == ""
+}
+
+test "the largest readings and distances don't overflow" {
+  truck = truck_with([job(0, "smoke", "hose"), job(Int.max_value(), "", "")])
+  expect all_of(truck, Search.read("smoke"), Int.max_value())[0].steps[0].verdict is :held
+}
