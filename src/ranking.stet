@@ -1,0 +1,113 @@
+// Adds up the attempts at each repair, and puts the repairs in order.
+import ./episodes { Verdict }
+
+// All that was done at one visit. `episode` is its position among those that the search found.
+pub data Attempt { parts: List<Text>, verdict: Verdict, episode: Size }
+
+// A repair is a whole set of parts. "Turbo", "hose" and "turbo + hose" are three different repairs.
+pub type Repair {
+  pub readonly parts: List<Text>,
+  pub readonly attempts: List<Attempt>,
+  pub readonly held: Size,
+  pub readonly failed: Size,
+  pub readonly undecided: Size,
+}
+  claim @held + @failed + @undecided == @attempts.size
+  claim @held == @attempts.count(attempt => attempt.verdict is :held)
+  claim @failed == @attempts.count(attempt => attempt.verdict is :failed)
+  claim @undecided == @attempts.count(attempt => attempt.verdict is :undecided)
+
+  // No part gets credit or blame for a visit at which anything else was done.
+  claim every attempt in @attempts { attempt.parts == @parts }
+
+fn Repair.new(parts: List<Text>, attempts: List<Attempt>) -> Repair {
+  proved require every attempt in attempts { attempt.parts == parts }
+
+  Repair {
+    parts,
+    attempts,
+    held: attempts.count(attempt => attempt.verdict is :held),
+    failed: attempts.count(attempt => attempt.verdict is :failed),
+    undecided: attempts.count(attempt => attempt.verdict is :undecided),
+  }
+}
+
+pub fn Repair.name(self) -> Text { @parts.join(" + ") }
+
+// Each repair is scored as if it had failed this many more times, so that one lucky cure doesn't
+// outrank nine out of ten.
+const assumed_failures = 2
+
+// The share of the judged attempts that held, in millionths.
+fn Repair.score(self) -> i128 {
+  i128(@held) * 1_000_000 / (@held + @failed + assumed_failures)
+}
+
+fn Repair.outranks(self, other: Repair) -> Bool {
+  if @score() != other.score() { return @score() > other.score() }
+  if @failed != other.failed { return @failed < other.failed }
+  if @held != other.held { return @held > other.held }
+  @undecided > other.undecided
+}
+
+// Returns the repairs that were attempted, the best first.
+pub fn rank(attempts: [Attempt]) -> List<Repair> {
+  claim result.sum(repair => repair.attempts.size) == attempts.size
+  claim every repair in result {
+    repair.attempts == attempts.filter(attempt => attempt.parts == repair.parts)
+  }
+
+  claim every attempt in attempts {
+    any repair in result { repair.parts == attempt.parts }
+  }
+
+  // Nobody is steered to a repair with a plainly worse record.
+  claim every lower in 0..result.size {
+    every higher in 0..lower { not is_plainly_better(result[lower], result[higher]) }
+  }
+
+  best_first(gather(attempts))
+}
+
+fn gather(attempts: [Attempt]) -> List<Repair> {
+  claim result.sum(repair => repair.attempts.size) == attempts.size
+  claim every repair in result {
+    repair.attempts == attempts.filter(attempt => attempt.parts == repair.parts)
+  }
+
+  claim every attempt in attempts {
+    any repair in result { repair.parts == attempt.parts }
+  }
+
+  groups = attempts.group_by(attempt => attempt.parts)
+  proof sum_by_groups(attempts, attempt => attempt.parts, groups, _ => 1)
+  var repairs = List<Repair>()
+  for group in groups.entry_list() { repairs.push(Repair(group.key, group.value)) }
+  repairs
+}
+
+fn best_first(take repairs: List<Repair>) -> List<Repair> {
+  claim is_permutation(result, old repairs)
+  claim every lower in 0..result.size {
+    every higher in 0..lower { not is_plainly_better(result[lower], result[higher]) }
+  }
+
+  repairs.sort_with((a, b) => a.outranks(b))
+  prove every a in repairs {
+    every b in repairs {
+      if is_plainly_better(a, b) { a.outranks(b) }
+    }
+  } by {
+    better_outranks(a, b)
+  }
+
+  repairs
+}
+
+proof fn better_outranks(a: Repair, b: Repair) {
+  claim if is_plainly_better(a, b) { a.outranks(b) }
+}
+
+spec fn is_plainly_better(a: Repair, b: Repair) -> Bool {
+  (a.held >= b.held and a.failed < b.failed) or (a.held > b.held and a.failed <= b.failed)
+}
