@@ -1,6 +1,7 @@
 // Short ways to write a truck's history in a test.
 import time
-import ./history { Odometer, Truck, Vehicle, Visit }
+import ./history { History, Odometer, Truck, Vehicle, Visit }
+import ./job_file
 import ./signs
 
 // Jobs at different readings get different dates, unless they're a multiple of 100,003 apart.
@@ -22,4 +23,23 @@ pub fn truck_with(jobs: [Visit]) -> Truck {
   }
 
   truck
+}
+
+pub const small_file = """
+  job,date,truck,make,model,engine,odometer,symptoms,codes,repairs
+  J1,2026-01-05,T1,Volvo,FH,D13,100000,loses power,,fuel filter
+  J2,2026-01-09,T1,,,,101500,still losing power,P0299,boost hose
+  J3,2026-02-02,T1,,,,106000,door rattles,,door latch
+  J4,2026-03-02,T1,,,,115000,,,
+  J5,2026-01-12,T2,Volvo,FM,D13,200000,low power; black smoke,,fuel filter
+  J6,2026-01-20,T2,,,,203000,low power,,
+  J7,2026-01-22,T2,,,,203400,low power,,turbo
+  J7,2026-01-22,T2,,,,203400,,,boost hose
+  J8,2026-04-01,T2,,,,220000,,,
+  J9,2026-02-10,T3,DAF,XF,MX-13,50000,loses power,,boost hose
+  J10,2026-06-15,T3,,,,80000,loses power,P0299,boost hose
+  """
+
+pub fn small_history() -> History {
+  job_file.read(small_file) catch _ { panic("it's valid") }
 }

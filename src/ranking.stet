@@ -1,8 +1,9 @@
 // Adds up the attempts at each repair, and puts the repairs in order.
 import ./episodes { Verdict }
 
-// All that was done at one visit. `episode` is its position among those that the search found.
-pub data Attempt { parts: List<Text>, verdict: Verdict, episode: Size }
+// All that was done at one visit. `case` is its episode's position among those that the search
+// found.
+pub data Attempt { parts: List<Text>, verdict: Verdict, case: Size }
 
 // A repair is a whole set of parts. "Turbo", "hose" and "turbo + hose" are three different repairs.
 pub type Repair {

@@ -7,7 +7,7 @@ fn tried(parts: Str, letters: Str) -> List<Attempt> {
       'f' => :failed
       else => :undecided
     },
-    episode: 0,
+    case: 0,
   })
 }
 

@@ -1,0 +1,75 @@
+// Answers the mechanic's question: what was tried for this fault on similar trucks, and did it hold?
+import ./episodes { Distance, Episode }
+import ./history { History }
+import ./ranking { Attempt, Repair }
+import ./search { Search }
+import ./similar { Scope }
+
+// An episode, and its truck's position in the history.
+pub data Case { truck: Size, episode: Episode }
+
+pub data Findings { cases: List<Case>, repairs: List<Repair> }
+
+pub fn find(past: History, search: Search, scope: Scope, distance: Distance) -> Findings {
+  // Each attempt that's counted is a real visit to a similar truck, with just those parts, and its
+  // verdict is sound.
+  claim every repair in result.repairs {
+    every attempt in repair.attempts {
+      attempt.parts == repair.parts and is_on_record(attempt, result.cases, past)
+    }
+  }
+
+  claim every found in result.cases { is_fair(found, past, search, scope, distance) }
+
+  cases = find_cases(past, search, scope, distance)
+  Findings { repairs: ranking.rank(attempts_in(cases, past)), cases }
+}
+
+spec fn is_fair(found: Case, past: History, search: Search, scope: Scope, distance: Int) -> Bool {
+  found.truck < past.trucks.size
+    and scope.includes(past.trucks[found.truck].vehicle)
+    and every step in found.episode.steps {
+      episodes.is_sound(step, past.trucks[found.truck], search, distance)
+    }
+}
+
+spec fn is_on_record(attempt: Attempt, cases: [Case], past: History) -> Bool {
+  found = cases.get(attempt.case) else return false
+  truck = past.trucks.get(found.truck) else return false
+  any step in found.episode.steps {
+    step.verdict == attempt.verdict
+      and step.at < truck.visits.size
+      and truck.visits[step.at].parts == attempt.parts
+  }
+}
+
+fn find_cases(past: History, search: Search, scope: Scope, distance: Distance) -> List<Case> {
+  claim every found in result { is_fair(found, past, search, scope, distance) }
+
+  var cases = List<Case>()
+  for at, truck in past.trucks {
+    if not scope.includes(truck.vehicle) { continue }
+    for episode in episodes.all_of(truck, search, distance) {
+      if episode.has_all_terms(truck) { cases.push(Case { truck: at, episode }) }
+    }
+  }
+
+  cases
+}
+
+// A visit at which nothing was done can show that a fault came back, but isn't an attempt.
+fn attempts_in(cases: [Case], past: History) -> List<Attempt> {
+  claim every attempt in result { is_on_record(attempt, cases, past) }
+
+  var attempts = List<Attempt>()
+  for at, found in cases {
+    for step in found.episode.steps {
+      parts = past.trucks[found.truck].visits[step.at].parts
+      if not parts.is_empty() {
+        attempts.push(Attempt { parts, verdict: step.verdict, case: at })
+      }
+    }
+  }
+
+  attempts
+}
