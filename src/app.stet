@@ -1,11 +1,12 @@
 // The state of the interface, and what the user can do to it. It knows nothing about the screen.
 import ./episodes { Distance }
+import ./evidence { Evidence }
 import ./findings { Findings }
 import ./history { History }
 import ./search { Search }
 import ./similar { Scope }
 
-pub type Mode = typing | results
+pub type Mode = typing | results | opened(Frozen<Evidence>)
 
 // The state is copied at each key, so its large parts are frozen.
 pub type App {
@@ -28,6 +29,11 @@ pub fn App.search(self) -> Search { Search.read(@typed) }
 pub fn App.set_typed(edit self, typed: Str) {
   @typed = typed
   @refresh()
+}
+
+pub fn App.open_selected(edit self) {
+  repair = @found.repairs.get(@selected) else return
+  @mode = :opened(Frozen.of(evidence.gather(repair, @found.value, @past.value)))
 }
 
 fn App.refresh(edit self) {

@@ -35,6 +35,8 @@ fn Repair.new(parts: List<Text>, attempts: List<Attempt>) -> Repair {
 
 pub fn Repair.name(self) -> Text { @parts.join(" + ") }
 
+pub fn Repair.is_just(self, part: Str) -> Bool { @parts is [only] and only == part }
+
 // Each repair is scored as if it had failed this many more times, so that one lucky cure doesn't
 // outrank nine out of ten.
 const assumed_failures = 2

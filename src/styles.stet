@@ -1,4 +1,4 @@
-// How verdicts look on every screen. Each has a mark as well as a color, for screens with none.
+// How verdicts look on every screen.
 import extra/tui { Style }
 import ./episodes { Verdict }
 
@@ -9,10 +9,4 @@ pub table of_verdict(verdict: Verdict) -> Style {
   :held      => Style { color: :green }
   :failed    => Style { color: :red }
   :undecided => Style { color: :yellow }
-}
-
-pub table mark(verdict: Verdict) -> Str {
-  :held      => "+"
-  :failed    => "x"
-  :undecided => "?"
 }

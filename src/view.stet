@@ -2,6 +2,7 @@
 import extra/term_ui as ui
 import ./app { App }
 import ./episodes { Verdict }
+import ./evidence_view
 import ./styles { muted, strong }
 
 const repair_columns = [
@@ -16,10 +17,16 @@ const repair_columns = [
 pub fn show(edit state: App) {
   search_box(edit state)
   ui.label(" Held means {state.with_unit(state.distance)} without the fault.", style: muted)
-  repair_list(edit state)
+  if state.mode is :opened(opened) {
+    evidence_view.show(state, opened.value)
+  } else {
+    repair_list(edit state)
+  }
+
   match state.mode {
     :typing => typing_keys(edit state)
     :results => result_keys(edit state)
+    :opened(_) => opened_keys(edit state)
   }
 }
 
@@ -42,7 +49,15 @@ fn typing_keys(edit state: App) {
 fn result_keys(edit state: App) {
   if ui.is_pressed(:char('/')) or ui.is_pressed(:escape) { state.mode = :typing }
   if ui.is_pressed(:char('q')) { ui.quit() }
-  ui.label(" / search   q quit", style: muted)
+  if ui.is_pressed(:enter) or ui.is_pressed(:right) { state.open_selected() }
+  ui.label(" enter open   / search   q quit", style: muted)
+}
+
+fn opened_keys(edit state: App) {
+  if ui.is_pressed(:escape) or ui.is_pressed(:left) { state.mode = :results }
+  if ui.is_pressed(:char('/')) { state.mode = :typing }
+  if ui.is_pressed(:char('q')) { ui.quit() }
+  ui.label(" ↑↓ scroll   esc back   / search   q quit", style: muted)
 }
 
 fn repair_list(edit state: App) {

@@ -51,3 +51,43 @@ test "q is a letter in the search box, and quits from the list" {
   _ = render(edit session, edit state)
   expect session.has_quit()
 }
+
+test "opening a repair shows its episodes, the latest first, and what each verdict rests on" {
+  expect screen_after(["power\r\r"]).contains(squeezed("""
+    3 attempts: 2 held, 0 failed, 1 undecided, in 3 episodes.
+    T3 DAF XF MX-13
+    2026-06-15 loses power, P0299 (job J10)
+    80,000 km boost hose: undecided, not seen since
+    T3 DAF XF MX-13
+    2026-02-10 loses power (job J9)
+    50,000 km boost hose: held, though it came back after 30,000 km
+    T1 Volvo FH D13
+    2026-01-05 loses power (job J1)
+    100,000 km fuel filter: failed, back after 1,500 km
+    2026-01-09 still losing power, P0299 (job J2)
+    101,500 km boost hose: held, clear for 13,500 km, as of 2026-03-02
+    2026-02-02 Another fault: door rattles (job J3)
+    106,000 km door latch
+    """))
+}
+
+test "a part that was never replaced by itself is named, and gets no record" {
+  screen = screen_after(["power\r", down, "\r"])
+  expect screen.contains("only ever replaced alongside something else: turbo (with boost hose) T2")
+  expect screen.contains("By itself, boost hose had 3 attempts: 2 held, 0 failed, 1 undecided.")
+  expect not screen.contains("By itself, turbo")
+  expect screen.contains("No repair: back after 400 km")
+}
+
+test "such a part is also named under the other repairs in its episode" {
+  expect screen_after(["power\r", down, down, "\r"]).contains("turbo (with boost hose)")
+}
+
+test "closing a repair goes back to its row" {
+  frame = frame_after(["power\r", down, "\r", each(escape, "\x1b[D")])
+  expect squeezed(ui.highlighted_text(frame)) == "boost hose + turbo 1 0 0 1"
+}
+
+test "there's nothing to open in an empty list" {
+  expect screen_after(["flat tire\r\r"]).contains("No episode")
+}
