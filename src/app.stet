@@ -6,7 +6,9 @@ import ./history { History }
 import ./search { Search }
 import ./similar { Scope }
 
-pub type Mode = typing | results | opened(Frozen<Evidence>)
+pub type Mode = typing | results | opened(Frozen<Evidence>) | choosing_vehicle(VehicleChoice)
+
+pub data VehicleChoice { typed: Text = "", selected: Size = 0 }
 
 // The state is copied at each key, so its large parts are frozen.
 pub type App {
@@ -28,6 +30,11 @@ pub fn App.search(self) -> Search { Search.read(@typed) }
 
 pub fn App.set_typed(edit self, typed: Str) {
   @typed = typed
+  @refresh()
+}
+
+pub fn App.set_scope(edit self, scope: Scope) {
+  @scope = scope
   @refresh()
 }
 

@@ -2,6 +2,7 @@
 import sockets { FakeSignals }
 import system { FakeDisk, FakeEnv, FakeLog, FakeStdin, FakeStdout }
 import unix { FakeTerminal }
+import extra/tui
 import ./helpers { small_file }
 
 fn disk_with_history() -> FakeDisk {
@@ -18,13 +19,20 @@ with Env = FakeEnv { vars: Map(), arguments: ["jobs.csv"] },
   Stdout, Console = FakeStdout.new(),
   Terminal = FakeTerminal.new()
 
+// Plays the output on a terminal emulator, up to where the program gives the screen back.
+fn last_screen() -> Text {
+  var pane = tui.Pane.new(80, 24, 0)
+  _ = pane.push(Stdout.out.cut_bytes("\x1b[?1049l").0)
+  pane.frame(0).text()
+}
+
 test "q quits, and the terminal is put back" {
   // If the q were lost, the program would rightly keep running.
   run_as_written()
   Stdin.after(1s, "power\r")
   Stdin.after(2s, "q")
   expect main() == 0 and Terminal.mode is :normal
-  expect Stdout.out.contains("boost hose") and Stdout.out.contains("10,000 km")
+  expect last_screen().contains("boost hose") and last_screen().contains("10,000 km")
 }
 
 test "Ctrl-C isn't a success" {
@@ -49,7 +57,7 @@ test "the distance and its unit can be chosen" {
   run_as_written()
   Env.arguments = ["jobs.csv", "--distance", "6000", "--miles"]
   Stdin.after(1s, "\rq")
-  expect main() == 0 and Stdout.out.contains("6,000 mi")
+  expect main() == 0 and last_screen().contains("6,000 mi")
 }
 
 test "a distance of nothing is refused" {

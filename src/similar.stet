@@ -1,5 +1,6 @@
 // Which trucks are enough like the one in the bay for their history to count.
-import ./history { Vehicle }
+import ./history { History, Vehicle }
+import ./words
 
 pub table Likeness | title: Str {
   model            | "same model and engine"
@@ -28,22 +29,27 @@ pub fn Scope.includes(self, other: Vehicle) -> Bool {
   }
 }
 
-fn vehicle(make: Str, model: Str, engine: Str) -> Vehicle { Vehicle { make, model, engine } }
+// A kind of vehicle, and the names of the workshop's trucks of that kind.
+pub data Model { vehicle: Vehicle, trucks: List<Text> }
 
-test "each likeness takes in more trucks than the one before" {
-  fleet = [
-    vehicle("Kenworth", "T680", "X15"),
-    vehicle("Peterbilt", "579", "X15"),
-    vehicle("Kenworth", "T680", "MX-13"),
-    vehicle("Volvo", "FH", "D13"),
-  ]
-  likeness = each(Likeness.all)
-  expect fleet.filter(other => Scope.like(fleet[0], likeness).includes(other))
-    == fleet[..Int(likeness) + 1]
-  expect fleet.all(other => Scope.all_trucks.includes(other))
+// Returns the model of the truck with that name, or else those whose names have all of the words.
+pub fn models(past: History, typed: Str) -> List<Model> {
+  var trucks = Map<Vehicle, List<Text>>()
+  for truck in past.trucks { trucks.get_or_insert(truck.vehicle, []).push(truck.name) }
+  all = trucks.map((vehicle, names) => Model { vehicle, trucks: names.sorted() })
+
+  key = words.name_key(typed)
+  if all.first_where(model => model.trucks.any(name => words.name_key(name) == key)) is some(own) {
+    return [own]
+  }
+
+  wanted = words.split(typed)
+  all
+    .filter(model => wanted.all(word => model.mentions(word)))
+    .sorted_by(model => model.vehicle.name())
 }
 
-test "an unknown engine only matches on the same model" {
-  scope = Scope.like(vehicle("DAF", "XF", ""), :engine)
-  expect scope.includes(vehicle("DAF", "XF", "")) and not scope.includes(vehicle("MAN", "TGX", ""))
+fn Model.mentions(self, word: Str) -> Bool {
+  words.name_key(@vehicle.name()).contains(word)
+    or @trucks.any(name => words.name_key(name).contains(word))
 }

@@ -1,7 +1,9 @@
 // The main screen and its keys: the search box, and the repairs that it finds.
 import extra/term_ui as ui
-import ./app { App }
+import extra/tui { Run }
+import ./app { App, VehicleChoice }
 import ./episodes { Verdict }
+import ./dialogs
 import ./evidence_view
 import ./styles { muted, strong }
 
@@ -16,7 +18,7 @@ const repair_columns = [
 // This runs again after every key, so change the state only inside a handler.
 pub fn show(edit state: App) {
   search_box(edit state)
-  ui.label(" Held means {state.with_unit(state.distance)} without the fault.", style: muted)
+  settings(state)
   if state.mode is :opened(opened) {
     evidence_view.show(state, opened.value)
   } else {
@@ -27,6 +29,7 @@ pub fn show(edit state: App) {
     :typing => typing_keys(edit state)
     :results => result_keys(edit state)
     :opened(_) => opened_keys(edit state)
+    :choosing_vehicle(choice) => dialogs.choose_vehicle(edit state, choice)
   }
 }
 
@@ -41,6 +44,27 @@ fn search_box(edit state: App) {
   })
 }
 
+fn settings(state: App) {
+  total = state.past.trucks.size
+  trucks = match state.scope {
+    :all_trucks => "all {total.with_commas()}"
+    :like(vehicle, likeness) => {
+      included = state.past.trucks.count(truck => state.scope.includes(truck.vehicle))
+      "like {vehicle.name()}: {likeness.title} ({included.with_commas()} of {total.with_commas()})"
+    }
+  }
+
+  setting("Trucks", trucks)
+  setting("Held", "{state.with_unit(state.distance)} without the fault")
+}
+
+fn setting(title: Str, value: Str) {
+  ui.styled_text(
+    [Run { text: "  {title.pad_end(8)}", style: muted }, Run { text: value }],
+    wraps: false,
+  )
+}
+
 fn typing_keys(edit state: App) {
   if ui.is_pressed(:escape) { state.mode = :results }
   ui.label(" enter choose a repair   ctrl+u clear   ctrl+c quit", style: muted)
@@ -50,7 +74,13 @@ fn result_keys(edit state: App) {
   if ui.is_pressed(:char('/')) or ui.is_pressed(:escape) { state.mode = :typing }
   if ui.is_pressed(:char('q')) { ui.quit() }
   if ui.is_pressed(:enter) or ui.is_pressed(:right) { state.open_selected() }
-  ui.label(" enter open   / search   q quit", style: muted)
+  if ui.is_pressed(:char('v')) { state.mode = :choosing_vehicle(VehicleChoice {}) }
+  if state.scope is :like(vehicle, likeness) and ui.is_pressed(:char('w')) {
+    state.set_scope(:like(vehicle, likeness.next()))
+  }
+
+  widen = if state.scope is :all_trucks { "" } else { "   w widen" }
+  ui.label(" enter open   / search   v vehicle{widen}   q quit", style: muted)
 }
 
 fn opened_keys(edit state: App) {
@@ -104,6 +134,10 @@ fn why_empty(state: App) -> Text {
 
   if not state.found.cases.is_empty() {
     return "This fault is in the history, but no repair was recorded for it."
+  }
+
+  if state.scope is :like(_, _) {
+    return "No episode on these trucks has all of that. Try more trucks, or fewer words."
   }
 
   "No episode has all of that. Put commas between symptoms, or try fewer words."

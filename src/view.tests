@@ -91,3 +91,21 @@ test "closing a repair goes back to its row" {
 test "there's nothing to open in an empty list" {
   expect screen_after(["flat tire\r\r"]).contains("No episode")
 }
+
+test "choosing a truck leaves those like it, and w takes in more" {
+  own = screen_after(["power\r", "v", each("t1", "volvo fh", down + down), "\r"])
+  expect own.contains("like Volvo FH D13: same model and engine (1 of 3)")
+  expect own.contains("2 attempts in 1 episode")
+
+  wider = screen_after(["power\r", "vt1\r", "w"])
+  expect wider.contains("same engine (2 of 3)") and wider.contains("4 attempts in 2 episodes")
+}
+
+test "the first choice goes back to all trucks" {
+  expect screen_after(["power\r", "vt1\r", "v\r"]).contains("6 attempts in 4 episodes")
+}
+
+test "canceling, or naming no known truck, leaves the choice as it was" {
+  expect screen_after(["power\r", "vt1\r", each("vdaf", "vscania\r"), escape])
+    == screen_after(["power\r", "vt1\r"])
+}
