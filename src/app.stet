@@ -6,9 +6,19 @@ import ./history { History }
 import ./search { Search }
 import ./similar { Scope }
 
-pub type Mode = typing | results | opened(Frozen<Evidence>) | choosing_vehicle(VehicleChoice)
+pub type Mode =
+  | typing
+  | results
+  | opened(Frozen<Evidence>)
+  | choosing_vehicle(VehicleChoice)
+  | choosing_distance(Text)
 
 pub data VehicleChoice { typed: Text = "", selected: Size = 0 }
+
+// What + and - step through. Any other distance can be typed.
+const round_distances: [Distance; 10] = [
+  500, 1000, 2000, 5000, 10_000, 20_000, 30_000, 50_000, 100_000, 200_000,
+]
 
 // The state is copied at each key, so its large parts are frozen.
 pub type App {
@@ -36,6 +46,24 @@ pub fn App.set_typed(edit self, typed: Str) {
 pub fn App.set_scope(edit self, scope: Scope) {
   @scope = scope
   @refresh()
+}
+
+// The selection follows its repair, so that the user can watch how that one's record changes.
+pub fn App.set_distance(edit self, distance: Distance) {
+  before = @found
+  row = @selected
+  @distance = distance
+  @refresh()
+  watched = before.repairs.get(row) else return
+  @selected = @found.repairs.find_where(repair => repair.parts == watched.parts) else 0
+}
+
+pub fn App.lengthen(edit self) {
+  if round_distances.first_where(step => step > @distance) is some(step) { @set_distance(step) }
+}
+
+pub fn App.shorten(edit self) {
+  if round_distances.last_where(step => step < @distance) is some(step) { @set_distance(step) }
 }
 
 pub fn App.open_selected(edit self) {

@@ -2,8 +2,10 @@
 import extra/term_ui as ui
 import extra/tui { Run }
 import ./app { App, VehicleChoice }
+import ./episodes { Distance }
 import ./similar { Model }
 import ./styles { muted }
+import ./words
 
 pub fn choose_vehicle(edit state: App, take choice: VehicleChoice) {
   ui.dialog("vehicle", "Which truck is in the bay?", width: :fixed(64), () => {
@@ -46,3 +48,24 @@ fn model_row(row: Model?) {
   names = Run { text: "  {model.trucks.join(", ")}", style: muted }
   ui.styled_text([Run { text: model.vehicle.name() }, names], wraps: false)
 }
+
+pub fn choose_distance(edit state: App, take typed: Text) {
+  ui.dialog("distance", "How far without the fault, in {state.unit}?", () => {
+    is_done = ui.text_input("distance", edit typed, placeholder: state.distance.with_commas())
+    distance = read_distance(typed)
+    if distance is none and not typed.is_blank() {
+      ui.label("Type a whole number above 0.", style: ui.theme().error)
+    } else {
+      ui.label("enter set   esc cancel", style: muted)
+    }
+
+    state.mode = :choosing_distance(typed)
+    if ui.is_pressed(:escape) or (is_done and typed.is_blank()) { state.mode = :results }
+    if is_done and distance is some(chosen) {
+      state.set_distance(chosen)
+      state.mode = :results
+    }
+  })
+}
+
+fn read_distance(typed: Str) -> Distance? { Distance.of(try words.whole_number(typed.trim())) }

@@ -99,12 +99,7 @@ fn cell(reader: csv.Reader, column: Str) -> Str {
   if placeholders.any(placeholder => text.equals_no_case_ascii(placeholder)) { "" } else { text }
 }
 
-// Commas have to be in the right places, since "412,3" may well mean 412.3.
-fn read_odometer(text: Str) -> Odometer? {
-  number = try text.replace(",", "").to_int()
-  if text.has(',') and text != number.with_commas() { return none }
-  Odometer.of(number)
-}
+fn read_odometer(text: Str) -> Odometer? { Odometer.of(try words.whole_number(text)) }
 
 fn read_parts(text: Str, edit spellings: Spellings) -> List<Text> {
   var parts = List<Text>()

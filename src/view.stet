@@ -30,6 +30,7 @@ pub fn show(edit state: App) {
     :results => result_keys(edit state)
     :opened(_) => opened_keys(edit state)
     :choosing_vehicle(choice) => dialogs.choose_vehicle(edit state, choice)
+    :choosing_distance(typed) => dialogs.choose_distance(edit state, typed)
   }
 }
 
@@ -79,8 +80,12 @@ fn result_keys(edit state: App) {
     state.set_scope(:like(vehicle, likeness.next()))
   }
 
+  if ui.is_pressed(:char('d')) { state.mode = :choosing_distance("") }
+  if ui.is_pressed(:char('+')) or ui.is_pressed(:char('=')) { state.lengthen() }
+  if ui.is_pressed(:char('-')) { state.shorten() }
+
   widen = if state.scope is :all_trucks { "" } else { "   w widen" }
-  ui.label(" enter open   / search   v vehicle{widen}   q quit", style: muted)
+  ui.label(" enter open   / search   v vehicle{widen}   + - d distance   q quit", style: muted)
 }
 
 fn opened_keys(edit state: App) {

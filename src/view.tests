@@ -109,3 +109,21 @@ test "canceling, or naming no known truck, leaves the choice as it was" {
   expect screen_after(["power\r", "vt1\r", each("vdaf", "vscania\r"), escape])
     == screen_after(["power\r", "vt1\r"])
 }
+
+test "+ and - step through round distances" {
+  expect screen_after(["power\r", "+"]).contains("Held 20,000 km")
+  expect screen_after(["power\r", "--"]).contains("Held 2,000 km")
+  expect screen_after(["power\r", "d7500\r", "-"]).contains("Held 5,000 km")
+  expect screen_after(["power\r", "d1\r", "-"]).contains("Held 1 km")
+}
+
+test "a new distance judges the repairs again, and the selection follows its repair" {
+  frame = frame_after(["power\r", "d50,000\r"])
+  expect squeezed(ui.highlighted_text(frame)) == "boost hose 0 1 2 3"
+}
+
+test "a distance has to be a whole number above 0" {
+  screen = screen_after(["power\r", "d", each("0", "-5", "1.5", "far", "9".repeat(30)), "\r"])
+  expect screen.contains("Type a whole number above 0.") and screen.contains("Held 10,000 km")
+  expect screen_after(["power\r", "d", each("\r", "5{escape}")]) == screen_after(["power\r"])
+}

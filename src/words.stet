@@ -13,6 +13,12 @@ pub fn split(text: Str) -> List<Text> {
 // Names that differ only in case, accents, spaces or punctuation have the same key.
 pub fn name_key(name: Str) -> Text { split(name).join("") }
 
+// Commas have to be in the right places, since "412,3" may well mean 412.3.
+pub fn whole_number(text: Str) -> Int? {
+  number = try text.replace(",", "").to_int()
+  if text.has(',') and text != number.with_commas() { none } else { number }
+}
+
 // Returns what's left of a word from `split` without its ending, or none if it carries no meaning.
 pub fn root(word: Str) -> Text? {
   if is_filler(word) { return none }
