@@ -5,6 +5,7 @@ import ./findings { Findings }
 import ./history { History }
 import ./search { Search }
 import ./similar { Scope }
+import ./suggestions { Vocabulary }
 
 pub type Mode =
   | typing
@@ -23,17 +24,22 @@ const round_distances: [Distance; 10] = [
 // The state is copied at each key, so its large parts are frozen.
 pub type App {
   pub readonly past: Frozen<History>,
+  vocabulary: Frozen<Vocabulary>,
   pub readonly unit: Text,
   pub readonly typed: Text = "",
   pub readonly scope: Scope = :all_trucks,
   pub readonly distance: Distance,
   pub readonly found: Frozen<Findings> = Frozen.of(Findings { cases: [], repairs: [] }),
+  pub readonly suggested: List<Text> = [],
   pub mode: Mode = :typing,
   pub selected: Size = 0,
 }
 
 pub fn App.new(take past: History, distance: Distance, unit: Str) -> App {
-  App { past: Frozen.of(past), distance, unit }
+  vocabulary = Frozen.of(Vocabulary.of_history(past))
+  var state = App { past: Frozen.of(past), vocabulary, distance, unit }
+  state.refresh()
+  state
 }
 
 pub fn App.search(self) -> Search { Search.read(@typed) }
@@ -41,6 +47,10 @@ pub fn App.search(self) -> Search { Search.read(@typed) }
 pub fn App.set_typed(edit self, typed: Str) {
   @typed = typed
   @refresh()
+}
+
+pub fn App.accept_suggestion(edit self) {
+  if @suggested.first() is some(label) { @set_typed(suggestions.accept(@typed, label)) }
 }
 
 pub fn App.set_scope(edit self, scope: Scope) {
@@ -73,6 +83,7 @@ pub fn App.open_selected(edit self) {
 
 fn App.refresh(edit self) {
   @found = Frozen.of(findings.find(@past.value, @search(), @scope, @distance))
+  @suggested = suggestions.for_typed(@typed, @vocabulary.value, @found.value, @past.value)
   @selected = 0
 }
 

@@ -3,6 +3,7 @@ import extra/tui { Style }
 import ./episodes { Verdict }
 
 pub const muted = Style { dim: true }
+pub const accent = Style { color: :cyan }
 pub const strong = Style { bold: true }
 
 pub table of_verdict(verdict: Verdict) -> Style {

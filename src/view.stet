@@ -15,6 +15,16 @@ const repair_columns = [
   ui.TableColumn { title: "Attempts", width: :fit, align: :right },
 ]
 
+const introduction = """
+  Type what's wrong with the truck. Each comma narrows the search, and "or" gives another wording:
+
+      losing power or sluggish, black smoke, P0401
+
+  A repair has held once the truck has gone the distance without that fault, and has failed if the fault came back first. Until then it's undecided.
+
+  Parts that were replaced together are judged together.
+  """
+
 // This runs again after every key, so change the state only inside a handler.
 pub fn show(edit state: App) {
   search_box(edit state)
@@ -41,8 +51,23 @@ fn search_box(edit state: App) {
     var typed = copy state.typed
     is_done = ui.text_input("search", edit typed, placeholder: "such as: keeps losing power, P0299")
     if typed != state.typed { state.set_typed(typed) }
-    if is_done { state.mode = :results }
+    if ui.is_pressed(:tab) { state.accept_suggestion() }
+    if is_done or ui.is_pressed(:down) { state.mode = :results }
+    suggestion_line(state.suggested)
   })
+}
+
+fn suggestion_line(suggested: [Text]) {
+  first = suggested.first() else return ui.label("")
+  others = suggested[1..].map(label => " · {label}").join("")
+  ui.styled_text(
+    [
+      Run { text: "tab ", style: muted },
+      Run { text: first, style: styles.accent },
+      Run { text: others, style: muted },
+    ],
+    wraps: false,
+  )
 }
 
 fn settings(state: App) {
@@ -68,7 +93,7 @@ fn setting(title: Str, value: Str) {
 
 fn typing_keys(edit state: App) {
   if ui.is_pressed(:escape) { state.mode = :results }
-  ui.label(" enter choose a repair   ctrl+u clear   ctrl+c quit", style: muted)
+  ui.label(" enter choose a repair   tab complete   ctrl+u clear   ctrl+c quit", style: muted)
 }
 
 fn result_keys(edit state: App) {
@@ -133,9 +158,7 @@ fn count_cell(count: Int, verdict: Verdict) {
 
 fn why_empty(state: App) -> Text {
   if state.past.trucks.is_empty() { return "The history has no jobs yet." }
-  if state.search().terms.is_empty() {
-    return "Type what's wrong with the truck, with commas between its symptoms."
-  }
+  if state.search().terms.is_empty() { return introduction }
 
   if not state.found.cases.is_empty() {
     return "This fault is in the history, but no repair was recorded for it."

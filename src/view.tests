@@ -127,3 +127,13 @@ test "a distance has to be a whole number above 0" {
   expect screen.contains("Type a whole number above 0.") and screen.contains("Held 10,000 km")
   expect screen_after(["power\r", "d", each("\r", "5{escape}")]) == screen_after(["power\r"])
 }
+
+test "Tab completes a term, and then offers another to narrow by" {
+  expect screen_after(["los"]).contains("tab loses power")
+  screen = screen_after(["los\t\t"])
+  expect screen.contains("loses power, P0299,") and screen.contains("3 attempts in 2 episodes")
+}
+
+test "Down leaves the search box for the list" {
+  expect screen_after(["power", down, "\r"]).contains("in 3 episodes.")
+}

@@ -1,0 +1,101 @@
+// Shows the mechanic how the workshop has worded things, since a search only finds those words.
+import ./findings { Findings }
+import ./history { History }
+import ./search { Search }
+import ./signs { Sign }
+import ./words
+
+const max_suggestions = 8
+
+// The signs that some visits report, each with its first wording, the commonest first.
+pub type Vocabulary { entries: List<Entry> }
+type Entry { sign: Sign, spelled: List<Text>, uses: Int }
+
+type Counter { by_roots: Map<List<Text>, Entry> = Map() }
+
+fn Counter.add(edit self, reported: [Sign]) {
+  for sign in reported {
+    edit entry = @by_roots.get_or_insert_by(sign.roots, () => Entry {
+      sign,
+      spelled: words.split(sign.label),
+      uses: 0,
+    })
+
+    entry.uses += 1
+  }
+}
+
+fn Counter.finish(self) -> Vocabulary {
+  Vocabulary { entries: @by_roots.values().sorted_by(entry => -entry.uses) }
+}
+
+pub fn Vocabulary.of_history(past: History) -> Vocabulary {
+  var counter = Counter {}
+  for truck in past.trucks {
+    for visit in truck.visits { counter.add(visit.signs) }
+  }
+
+  counter.finish()
+}
+
+fn Vocabulary.of_findings(found: Findings, past: History) -> Vocabulary {
+  var counter = Counter {}
+  for each_case in found.cases {
+    for step in each_case.episode.steps {
+      counter.add(past.trucks[each_case.truck].visits[step.at].signs)
+    }
+  }
+
+  counter.finish()
+}
+
+fn Vocabulary.first_labels(self, is_wanted: fn(Entry) -> Bool) -> List<Text> {
+  var labels = List<Text>()
+  for entry in @entries {
+    if labels.size == max_suggestions { break }
+    if is_wanted(entry) { labels.push(entry.sign.label) }
+  }
+
+  labels
+}
+
+// Returns wordings for the term that's being typed. Between terms, returns what else was reported
+// in the episodes that were found, which would narrow them.
+pub fn for_typed(typed: Str, known: Vocabulary, found: Findings, past: History) -> List<Text> {
+  (finished, unfinished) = split_last_term(typed)
+  starts = words.split(unfinished)
+    .filter(word => words.root(word) is not none or unfinished.ends_with(word))
+  if starts.is_empty() {
+    so_far = Search.read(finished)
+    if so_far.terms.is_empty() { return known.first_labels(_ => true) }
+    return Vocabulary.of_findings(found, past).first_labels(entry => not so_far.matches(entry.sign))
+  }
+
+  term = Search.read(unfinished)
+  known.first_labels(
+    entry => term.matches(entry.sign) or starts.all(start => entry.has_word_like(start))
+  )
+}
+
+fn Entry.has_word_like(self, start: Str) -> Bool {
+  @spelled.any(word => word.starts_with(start))
+    or (words.root(start) is some(root) and @sign.roots.has(root))
+}
+
+// Puts a suggestion in place of the term that's being typed.
+pub fn accept(typed: Str, label: Str) -> Text {
+  finished = split_last_term(typed).0.trim_end()
+  if finished.is_empty() { "{label}, " } else { "{finished} {label}, " }
+}
+
+fn split_last_term(typed: Str) -> (Str, Str) {
+  lower = typed.lower_ascii()
+  var start = 0
+  for at in 0..lower.size {
+    for separator in [",", ";", " or ", " and "] {
+      if lower.bytes[at..].starts_with(separator) { start = at + separator.size }
+    }
+  }
+
+  (typed[..start], typed[start..])
+}
