@@ -50,7 +50,8 @@ fn summary(state: App, opened: Evidence) {
 
 fn record(repair: Repair) -> Text {
   attempts = repair.attempts.size.with_noun("attempt", "attempts")
-  "{attempts}: {repair.held} held, {repair.failed} failed, {repair.undecided} undecided"
+  "{attempts}: {repair.held.with_commas()} held, {repair.failed.with_commas()} failed, "
+    + "{repair.undecided.with_commas()} undecided"
 }
 
 fn show_case(state: App, found: Case, opened: Repair) {

@@ -1,5 +1,6 @@
 // A Session runs the view with no terminal.
 import extra/tui { Frame }
+import ./findings
 import ./helpers { small_history }
 
 const down = "\x1b[B"
@@ -136,4 +137,43 @@ test "Tab completes a term, and then offers another to narrow by" {
 
 test "Down leaves the search box for the list" {
   expect screen_after(["power", down, "\r"]).contains("in 3 episodes.")
+}
+
+const tried_keys: [Str; 16] = [
+  "power",
+  ", p0299",
+  "\t",
+  "\r",
+  "\r",
+  escape,
+  down,
+  "\x7f",
+  "\x15",
+  "/",
+  "v",
+  "w",
+  "d",
+  "2000",
+  "+",
+  "-",
+]
+
+test "whatever is pressed, the repairs are those for what the screen says" (choices: [u8; 24]) {
+  var state = App.new(small_history(), 10_000, "km"), session = ui.Session.new((60, 16))
+  for choice in choices {
+    session.send_keys(tried_keys[choice % tried_keys.size])
+    _ = render(edit session, edit state)
+    expect state.found.value
+      == findings.find(state.past.value, state.search(), state.scope, state.distance)
+    if state.mode is :opened(opened) { expect opened.repair == state.found.repairs[state.selected] }
+  }
+}
+
+test "every screen can be drawn at any size" (columns: u8, rows: u8) {
+  var state = App.new(small_history(), 10_000, "km")
+  var session = ui.Session.new((Int(columns), Int(rows)))
+  for keys in ["power", "\r", "\r", escape, "v", escape, "d"] {
+    session.send_keys(keys)
+    _ = render(edit session, edit state)
+  }
 }

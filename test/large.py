@@ -1,0 +1,55 @@
+#!/usr/bin/env python3
+"""Searches a history of 200,000 jobs in the built program, $PROGRAM, and checks its numbers."""
+import fcntl
+import os
+import pty
+import re
+import select
+import struct
+import subprocess
+import termios
+import time
+
+# Each truck has 100 episodes, in which a filter fails and then a hose is fitted. The last hose on
+# each truck hasn't been driven on.
+with open("jobs.csv", "w") as file:
+    file.write("date,truck,make,model,odometer,symptoms,codes,repairs\n")
+    for episode in range(100):
+        year, odometer = 1925 + episode, episode * 20_000
+        for truck in range(1000):
+            vehicle = f"T{truck},Volvo,FH{truck % 20}"
+            file.write(f"{year}-01-01,{vehicle},{odometer},loses power on route {truck},,filter\n")
+            file.write(f"{year}-01-09,{vehicle},{odometer + 900},low power,P0299,hose\n")
+
+keyboard, terminal = pty.openpty()
+fcntl.ioctl(terminal, termios.TIOCSWINSZ, struct.pack("4H", 24, 80, 0, 0))
+program = subprocess.Popen([os.environ["PROGRAM"], "jobs.csv"], stdin=terminal, stdout=terminal)
+os.close(terminal)
+
+
+def press(keys, *expected):
+    """Types the keys, and waits until all of the texts have been drawn."""
+    start, output = time.monotonic(), b""
+    os.write(keyboard, keys)
+    while True:
+        drawn = re.sub(rb"(\x1b\[[0-9;?]*[A-Za-z]|\s)+", b" ", output)
+        if all(text in drawn for text in expected):
+            return print(f"{keys}: {time.monotonic() - start:.2f} s")
+        assert select.select([keyboard], [], [], 60)[0], (expected, drawn[-2000:])
+        output += os.read(keyboard, 65536)
+
+
+try:
+    press(b"", b"Symptoms")
+    press(b"keeps losing power\r", b"hose 99,000 0 1,000 100,000", b"filter 0 100,000 0 100,000")
+    press(b"\r", b"99,000 held, 0 failed, 1,000 undecided", b"undecided, not seen since")
+    press(b"\x1b[F", b"1925-01-09")
+    os.write(keyboard, b"q")
+    try:
+        while select.select([keyboard], [], [], 60)[0] and os.read(keyboard, 65536):
+            pass
+    except OSError:
+        pass  # The program has closed the terminal.
+    assert program.wait(60) == 0
+finally:
+    program.kill()
