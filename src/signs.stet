@@ -14,7 +14,8 @@ pub fn Sign.covers(self, other: Sign) -> Bool { other.roots.all(root => @roots.h
 pub fn Sign.resembles(self, other: Sign) -> Bool { @covers(other) or other.covers(self) }
 
 // Reads signs that are separated by commas, semicolons or line breaks. A standard code needs no
-// separator, and is a code wherever it's written. Anything else is of the kind `usual`.
+// separator, and is a code wherever it's written. Anything else is of the kind `usual`, except that
+// a code needs a digit: "no codes stored" would otherwise link unrelated visits.
 pub fn read(text: Str, usual: Kind) -> List<Sign> {
   var found = List<Sign>()
   for phrase in unicode.split_where(text, c => c is ',' | ';' | '\n') {
@@ -33,7 +34,8 @@ pub fn read(text: Str, usual: Kind) -> List<Sign> {
 
     var roots = rest.filter_map(word => words.root(word)).sorted()
     roots.dedup()
-    if not roots.is_empty() { found.insert(position, Sign { kind: usual, label, roots }) }
+    kind: Kind = if rest.any(word => has_digit(word)) { usual } else { :symptom }
+    if not roots.is_empty() { found.insert(position, Sign { kind, label, roots }) }
   }
 
   found
@@ -56,7 +58,7 @@ fn add_standard_code(edit found: List<Sign>, word: Str) -> Bool {
 
 // As signs of their own, the ends of "P0299-00" and "P0299 active" would link unrelated faults.
 fn is_remark_on_code(word: Str, usual: Kind) -> Bool {
-  is_number(word) or (usual is :code and not word.bytes.any(byte => byte.is_digit()))
+  is_number(word) or (usual is :code and not has_digit(word))
 }
 
 // The parts of a J1939 or J1587 code, each of which is followed by a number.
@@ -79,6 +81,8 @@ fn join_numbers(separate: [Text]) -> List<Text> {
 fn takes_number(word: Str) -> Bool {
   code_parts.has(word) or (word.size == 1 and word[0].is_letter())
 }
+
+fn has_digit(word: Str) -> Bool { word.bytes.any(byte => byte.is_digit()) }
 
 fn is_number(word: Str) -> Bool {
   not word.is_empty() and word.bytes.all(byte => byte.is_digit())

@@ -30,10 +30,15 @@ test "a code is only found by its whole number" {
 }
 
 test "a maker's own code is found by typing it" {
-  for code in ["MID 128 PID 102 FMI 1", "EDC 03779", "A 12", "ABS low"] {
+  for code in ["MID 128 PID 102 FMI 1", "EDC 03779", "A 12"] {
     [recorded] = read(code, :code) else panic("it's one code")
     expect recorded.kind is :code and recorded.covers(read(code, :symptom)[0])
   }
+}
+
+test "words with no digit aren't a code, and can still be searched for" {
+  text = each("ABS low", "no codes stored")
+  expect read(text, :code) == read(text, :symptom)
 }
 
 test "a remark on a code isn't another sign" {
