@@ -42,8 +42,15 @@ pub data OdometerRanBackward { previous: Odometer }
 pub fn Truck.add(edit self, take job: Visit) {
   claim fails == ((old @visits).last() is some(last) and job.arrived < last.left)
 
-  // However many rows they're on, parts that were fitted without the truck moving share a visit.
-  claim if succeeds and (old @visits).last() is some(last) and job.arrived == last.left {
+  // Parts that were fitted without the truck moving share a visit, unless a fault was reported on
+  // another day under a new job number.
+  claim if succeeds
+      and (old @visits).last() is some(last)
+      and job.arrived == last.left
+      and (job.date == last.date
+        or job.signs.is_empty()
+        or job.job_numbers.is_empty()
+        or job.job_numbers == last.job_numbers) {
     @visits.size == (old @visits).size
       and every part in last.parts + job.parts { @visits[@visits.size - 1].parts.has(part) }
   }
@@ -60,11 +67,20 @@ pub fn Truck.add(edit self, take job: Visit) {
 
 // Exports often have a row for each part, and those parts mustn't look like separate repairs.
 fn continues(visit: Visit, job: Visit) -> Bool {
-  is_more_work = job.signs.is_empty() and not job.parts.is_empty()
-  is_same_stay =
-    job.date == visit.date or job.job_numbers.any(number => visit.job_numbers.has(number))
-  job.arrived == visit.left or (is_more_work and is_same_stay)
+  is_same_job = job.job_numbers.any(number => visit.job_numbers.has(number))
+  is_same_stay = is_same_job or job.date == visit.date
+  if job.arrived == visit.left { return is_same_stay or not reopens(visit, job) }
+  (is_same_stay and job.is_just_work()) or (is_same_job and visit.is_just_work())
 }
+
+// A truck that still won't start the next morning has come back without moving. Only its job number
+// tells that from the second day of one repair.
+fn reopens(visit: Visit, job: Visit) -> Bool {
+  not job.job_numbers.is_empty()
+    and job.signs.any(sign => visit.signs.any(earlier => earlier.resembles(sign)))
+}
+
+fn Visit.is_just_work(self) -> Bool { @signs.is_empty() and not @parts.is_empty() }
 
 fn joined(visit: Visit, job: Visit) -> Visit {
   Visit {

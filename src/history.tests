@@ -30,6 +30,22 @@ test "a truck that comes back with a fault makes a new visit, even that day or o
   ]) == ["turbo", "hose"]
 }
 
+test "work before the road test that found the fault belongs to it too, if it's on that job" {
+  first = Visit { ..job(100, "", "hose"), job_numbers: ["J1"] }
+  expect repairs([first, Visit { ..job(104, "smoke", "turbo"), job_numbers: ["J1"] }])
+    == ["hose+turbo"]
+}
+
+test "a fault can come back without the truck moving, on a new day and a new job" {
+  first = on_day(1, Visit { ..job(100, "won't start", "battery"), job_numbers: ["J1"] })
+  again = on_day(2, Visit { ..job(100, "no start", "starter"), job_numbers: ["J2"] })
+  expect repairs([first, again]) == ["battery", "starter"]
+
+  unrelated = Visit { ..again, signs: job(0, "rattle", "").signs }
+  expect repairs([first, each(on_day(1, again), Visit { ..again, job_numbers: ["J1"] }, unrelated)])
+    == ["battery+starter"]
+}
+
 test "other work on another day is another visit" {
   expect repairs([job(100, "smoke", "turbo"), job(104, "", "oil")]) == ["turbo", "oil"]
 }
