@@ -21,6 +21,11 @@ pub fn find(past: History, search: Search, scope: Scope, distance: Distance) -> 
 
   claim every found in result.cases { is_fair(found, past, search, scope, distance) }
 
+  // Held, failed and undecided add up to all the visits in those episodes at which anything was
+  // done.
+  claim result.repairs.sum(repair => repair.held + repair.failed + repair.undecided)
+    == result.cases.sum(found => repair_visits(found, past))
+
   cases = find_cases(past, search, scope, distance)
   Findings { repairs: ranking.rank(attempts_in(cases, past)), cases }
 }
@@ -31,6 +36,13 @@ spec fn is_fair(found: Case, past: History, search: Search, scope: Scope, distan
     and every step in found.episode.steps {
       episodes.is_sound(step, past.trucks[found.truck], search, distance)
     }
+}
+
+spec fn repair_visits(found: Case, past: History) -> Int {
+  truck = past.trucks.get(found.truck) else return 0
+  found.episode.steps.count(
+    step => truck.visits.get(step.at) is some(visit) and not visit.parts.is_empty()
+  )
 }
 
 spec fn is_on_record(attempt: Attempt, cases: [Case], past: History) -> Bool {
@@ -60,6 +72,8 @@ fn find_cases(past: History, search: Search, scope: Scope, distance: Distance) -
 // A visit at which nothing was done can show that a fault came back, but isn't an attempt.
 fn attempts_in(cases: [Case], past: History) -> List<Attempt> {
   claim every attempt in result { is_on_record(attempt, cases, past) }
+
+  claim result.size == cases.sum(found => repair_visits(found, past))
 
   var attempts = List<Attempt>()
   for at, found in cases {
