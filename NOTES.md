@@ -14,3 +14,20 @@
 4. Parts that were replaced together never get separate credit for the cure.
 5. A repair that held at least as often as another, and failed less often, is never ranked below it.
 6. No verdict comes from a history that was only partly understood, and the history is never changed.
+
+## Other rules
+- An episode goes on while each return is within the chosen distance of the visit before. A later return starts a new episode, and is mentioned beside the repair that held.
+- An episode is listed if every term was reported at one of its visits. All of its repairs then count, even at a visit that had only the fault's other signs.
+- A visit with a complaint and no repair can show that an earlier repair failed, but isn't an attempt.
+- A term matches a symptom that has all of its words, ignoring order, case, accents, English endings and filler. "Low", "lost" and "lack" count as "lose". Other synonyms need `or`. Negation isn't understood, so "smoke" matches "no smoke".
+- A code matches by its whole number, and "SPN 102" matches it with any FMI. Text in the codes column that has no digit is a symptom, or is dropped if it's beside a standard code.
+- A fault that's reported again in more or less detail has come back.
+- A truck's rows at one odometer reading are one visit, unless the fault is reported again on another day under a new job number.
+- Work with no complaint of its own joins the visit before it if that has the same day or job number, and the one after it if that has the same job number. The distance counts from the visit's last reading.
+- Everything in a visit's repairs is part of the set, even an oil service.
+- Names of trucks, vehicles and parts ignore case, spaces and punctuation, and are shown as first spelled. A cell that says -, ?, none, nil, na or n/a is empty.
+- Some row has to give each truck's make and model, and its rows mustn't disagree about those or its engine. A truck with a new engine or odometer needs a new name, or corrected rows.
+- Dates only put rows in order, and readings are believed, so a last reading that's mistyped too high can make a repair look held.
+- Repairs with equal scores are ordered by fewer failed, more held and then more undecided.
+- All trucks count until one is picked. An engine that isn't known matches no other model's.
+- A history that can't be read exits with 1, a wrong option with 2, and Ctrl-C with 130.
