@@ -39,7 +39,7 @@ pub fn read(text: Str) -> History {
 }
 
 fn read_rows(text: Str, edit problems: List<Problem>) -> List<Row> {
-  var reader = csv.named_reader(text, csv.guess_separator(text))
+  var reader = csv.named_reader(text, separator_of(text))
   reader.rename_columns(name => name.trim().lower_ascii())
   missing = required_columns.filter(name => not reader.names.any(found => found == name))
   if not missing.is_empty() {
@@ -58,6 +58,13 @@ fn read_rows(text: Str, edit problems: List<Problem>) -> List<Row> {
   }
 
   rows
+}
+
+// Only the header decides, since cells are full of semicolons and may have tabs.
+fn separator_of(text: Str) -> csv.Separator {
+  header = text.trim_start().cut('\n').0
+  commas = header.count(",")
+  if header.count("\t") > commas { '\t' } else if header.count(";") > commas { ';' } else { ',' }
 }
 
 fn read_row(reader: csv.Reader, edit names: Names) -> Row {

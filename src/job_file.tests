@@ -32,6 +32,12 @@ test "a spreadsheet's export is read, with its columns in any order" {
   expect read(text).trucks[0].visits[0].parts == ["clamp", "hose"]
 }
 
+test "the header decides the separator, whatever is in the cells" {
+  row = ",2026-01-01,T1,DAF,XF,,5,\"\t\n\",\"\t\n\",\"\t\n\"\n"
+  expect problems(header + row).is_empty()
+  expect problems((header + row).replace(",", "\t")).is_empty()
+}
+
 test "a history may have no jobs" { expect read(header).trucks.is_empty() }
 
 test "each bad row is reported" {
