@@ -43,6 +43,14 @@ test "the fault has come back if it's described in less detail" {
   expect verdicts("SPN 102 FMI 18", [(0, "SPN 102 FMI 18"), (5, "SPN 102")]) == "failed undecided"
 }
 
+test "what was typed is a return in less detail, even if the episode began with something else" {
+  (typed, first, again) = each(
+    ("power loss on hills or sluggish", "sluggish", "low power"),
+    ("SPN 102 FMI 18 or P0299", "P0299", "SPN 102"),
+  )
+  expect verdicts(typed, [(0, first), (5, again), (5000, "")]) == "failed held"
+}
+
 test "another complaint from the same visit isn't the fault" {
   expect verdicts("smoke", [(0, "smoke, rattle"), (500, "rattle"), (1000, "")]) == "held"
   expect verdicts("P0299", [(0, "P0299 U0100"), (500, "U0100"), (1000, "")]) == "held"
