@@ -87,7 +87,9 @@ pub spec fn is_sound(step: Step, truck: Truck, search: Search, distance: Int) ->
 
 spec fn stayed_away(truck: Truck, at: Int, search: Search, distance: Int) -> Bool {
   every later in 0..truck.visits.size {
-    not (is_soon_after(truck, at, later, distance) and search.finds(truck.visits[later]))
+    if is_soon_after(truck, at, later, distance) {
+      every sign in truck.visits[later].signs { not search.resembles(sign) }
+    }
   }
 }
 

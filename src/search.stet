@@ -31,3 +31,8 @@ pub fn Search.read(typed: Str) -> Search {
 pub fn Search.finds(self, visit: Visit) -> Bool { @terms.any(term => term.finds(visit)) }
 
 pub fn Search.matches(self, sign: Sign) -> Bool { @terms.any(term => term.matches(sign)) }
+
+// Returns whether the sign is any of what was typed, in more or less detail.
+pub fn Search.resembles(self, sign: Sign) -> Bool {
+  @terms.any(term => term.wordings.any(wording => wording.resembles(sign)))
+}
