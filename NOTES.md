@@ -21,7 +21,7 @@
 - A visit with a complaint and no repair can show that an earlier repair failed, but isn't an attempt.
 - A term matches a symptom that has all of its words, ignoring order, case, accents, English endings and filler. "Low", "lost" and "lack" count as "lose". Other synonyms need `or`. Negation isn't understood, so "smoke" matches "no smoke".
 - A code matches by its whole number, and "SPN 102" matches it with any FMI. Text in the codes column that has no digit is a symptom, or is dropped if it's beside a standard code.
-- A fault that's reported again in more or less detail has come back.
+- A fault that's reported again in more or less detail has come back. That goes for each wording that was typed, even one that the episode hasn't had yet.
 - A truck's rows at one odometer reading are one visit, unless the fault is reported again on another day under a new job number.
 - Work with no complaint of its own joins the visit before it if that has the same day or job number, and the one after it if that has the same job number. The distance counts from the visit's last reading.
 - Everything in a visit's repairs is part of the set, even an oil service.

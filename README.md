@@ -33,7 +33,7 @@ Put semicolons between repairs. Include services and bare odometer readings, lik
 
 ## What's proved
 For any history, once it has been read:
-- An attempt is only counted as held if that truck was seen at least the distance further on, and none of its visits within the distance matched anything that was typed. It's only undecided if no such visit matched and the truck hasn't been seen that far on. It has only failed if the truck came back within the distance with some complaint.
+- An attempt is only counted as held if that truck was seen at least the distance further on, and none of its visits within the distance matched anything that was typed, in more or less detail. It's only undecided if no such visit matched and the truck hasn't been seen that far on. It has only failed if the truck came back within the distance with some complaint.
 - Every visit that matches what was typed is in exactly one of its truck's episodes.
 - Each repair's held, failed and undecided add up to its attempts, and all of them add up to the visits in the listed episodes at which something was done.
 - An attempt only counts for the repair with exactly the parts of its visit.

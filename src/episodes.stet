@@ -15,17 +15,23 @@ fn Fault.has_sign(self, sign: Sign) -> Bool {
   @search.matches(sign) or @signs.any(known => known.resembles(sign))
 }
 
+// What was typed shows the fault even in less detail, whether or not it has been reported yet.
+fn Fault.is_shown_by(self, sign: Sign) -> Bool {
+  @search.resembles(sign) or @signs.any(known => known.resembles(sign))
+}
+
 pub fn Fault.is_reported(self, visit: Visit) -> Bool {
   claim if @search.finds(visit) { result }
 
-  visit.signs.any(sign => @has_sign(sign))
+  visit.signs.any(sign => @is_shown_by(sign))
 }
 
-// If a symptom shows the fault, the visit's other symptoms are other complaints. If none does, any
-// of them could be how the fault feels, and may be all that's written down next time. The same
-// goes for codes.
-fn Fault.telling_signs(self, visit: Visit) -> List<Sign> {
-  visit.signs.filter(sign => @has_sign(sign) or not @shows_in(visit, sign.kind))
+// If a symptom shows the fault, the visit's other symptoms are other complaints. If only a code
+// does, any of them could be how the fault feels, and may be all that's written down next time. The
+// same goes for codes.
+fn Fault.is_telling(self, sign: Sign, visit: Visit) -> Bool {
+  if @shows_in(visit, sign.kind) { return @has_sign(sign) }
+  visit.signs.any(other => other.kind != sign.kind and @is_shown_by(other))
 }
 
 fn Fault.shows_in(self, visit: Visit, kind: Kind) -> Bool {
@@ -116,7 +122,11 @@ fn follow(truck: Truck, first: Size, search: Search, distance: Distance) -> Epis
 
   var fault = Fault { search }, steps = List<Step>(), at = first
   loop {
-    for sign in fault.telling_signs(truck.visits[at]) { fault.signs.push_unique(sign) }
+    visit = truck.visits[at]
+    for sign in visit.signs.filter(sign => fault.is_telling(sign, visit)) {
+      fault.signs.push_unique(sign)
+    }
+
     next = comeback(truck, at, fault, distance) else break
     steps.push(Step { at, verdict: :failed })
     at = next

@@ -56,6 +56,12 @@ test "another complaint from the same visit isn't the fault" {
   expect verdicts("P0299", [(0, "P0299 U0100"), (500, "U0100"), (1000, "")]) == "held"
 }
 
+test "a return in less detail brings its codes to the fault, but not its other complaints" {
+  (last, expected) = each(("P0299", "failed failed undecided"), ("rattle", "failed undecided"))
+  typed = "power loss on hills or sluggish"
+  expect verdicts(typed, [(0, "sluggish"), (5, "low power, rattle, P0299"), (9, last)]) == expected
+}
+
 test "an episode has to have every term, though not at one visit" {
   expect verdicts("smoke, P0299", [(0, "smoke"), (500, "P0299")]) == "failed undecided"
   expect verdicts("smoke, P0299", [(0, "smoke"), (5000, "P0299")]) == ""
