@@ -1,8 +1,15 @@
-import ./helpers { small_history }
+import ./helpers { history_with, hose_visit, last_reading, sensor_visit, small_history }
 
 fn tallies(typed: Str, scope: Scope, distance: Distance) -> List<Text> {
-  repairs = find(small_history(), Search.read(typed), scope, distance).repairs
-  repairs.map(repair => "{repair.name()} {repair.held}/{repair.failed}/{repair.undecided}")
+  lines(find(small_history(), Search.read(typed), scope, distance))
+}
+
+fn tallies_of(typed: Str, rows: [Str]) -> List<Text> {
+  lines(find(history_with(rows), Search.read(typed), :all_trucks, 10_000))
+}
+
+fn lines(found: Findings) -> List<Text> {
+  found.repairs.map(repair => "{repair.name()} {repair.held}/{repair.failed}/{repair.undecided}")
 }
 
 test "repairs are gathered from every truck's episodes" {
@@ -28,3 +35,59 @@ test "the distance decides what held" {
 }
 
 expect tallies(each("", "flat tire"), :all_trucks, 10_000).is_empty()
+
+test "the same lamp with another code is another fault" {
+  rows = [hose_visit, sensor_visit, last_reading]
+  expect tallies_of("P0299", rows) == ["boost hose 1/0/0"]
+  expect tallies_of("P20EE", rows) == ["NOx sensor 1/0/0"]
+  expect tallies_of("P0299", [hose_visit, sensor_visit]) == ["boost hose 0/0/1"]
+}
+
+test "a lamp that was typed is a return whatever the code" {
+  typed = each("check engine light", "check engine light, P0299")
+  expect tallies_of(typed, [hose_visit, sensor_visit, last_reading])
+    == ["NOx sensor 1/0/0", "boost hose 0/1/0"]
+}
+
+test "the lamp is a return at a visit with no codes" {
+  codes = each("", "no codes stored")
+  again = "101000,check engine light,{codes},NOx sensor"
+  expect tallies_of("P0299", [hose_visit, again, last_reading])
+    == ["NOx sensor 1/0/0", "boost hose 0/1/0"]
+}
+
+test "an episode goes on past another fault with the same lamp" {
+  expect tallies_of("P0299", [
+    "100000,check engine light,P0299,air filter",
+    sensor_visit,
+    "103000,check engine light,P0299 and P20EE,boost hose",
+    last_reading,
+  ]) == ["boost hose 1/0/0", "air filter 0/1/0"]
+}
+
+test "the same goes for a lamp beside a code that wasn't typed" {
+  expect tallies_of("losing power", [
+    "100000,loses power,P0299,air filter",
+    "101000,check engine light,P0299,boost hose",
+    "102000,check engine light,P20EE,NOx sensor",
+    last_reading,
+  ]) == ["boost hose 1/0/0", "air filter 0/1/0"]
+}
+
+test "any symptom with another code is another fault, unless it was typed" {
+  rows = [
+    "100000,loses power on hills,P0299,boost hose",
+    "101000,low power,P0401,EGR valve",
+    last_reading,
+  ]
+  expect tallies_of("losing power on hills", rows) == ["EGR valve 1/0/0", "boost hose 0/1/0"]
+  expect tallies_of("P0299", rows) == ["boost hose 1/0/0"]
+}
+
+test "a code beside two complaints is taken for the fault's" {
+  expect tallies_of("losing power", [
+    "100000,loses power; ABS light on,C0035,boost hose",
+    "101000,ABS light on,C0035,wheel sensor",
+    last_reading,
+  ]) == ["wheel sensor 1/0/0", "boost hose 0/1/0"]
+}

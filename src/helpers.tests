@@ -43,3 +43,18 @@ pub const small_file = """
 pub fn small_history() -> History {
   job_file.read(small_file) catch _ { panic("it's valid") }
 }
+
+// One truck's history. Each row is "odometer,symptoms,codes,repairs", and gets its own day and job.
+pub fn history_with(rows: [Str]) -> History {
+  var file = "job,date,truck,make,model,odometer,symptoms,codes,repairs\n"
+  for at, row in rows {
+    file.add("J{at + 1},2026-01-{(at + 1).zero_pad(2)},T1,Volvo,FH,{row}\n")
+  }
+
+  job_file.read(file) catch _ { panic("it's valid") }
+}
+
+// Two faults that light the same lamp.
+pub const hose_visit = "100000,check engine light,P0299,boost hose"
+pub const sensor_visit = "101000,check engine light,P20EE,NOx sensor"
+pub const last_reading = "150000,,,"

@@ -1,7 +1,8 @@
 // A Session runs the view with no terminal.
 import extra/tui { Frame }
 import ./findings
-import ./helpers { small_history }
+import ./helpers { history_with, hose_visit, last_reading, sensor_visit, small_history }
+import ./history { History }
 
 const down = "\x1b[B"
 const escape = "\x1b"
@@ -10,8 +11,10 @@ fn render(edit session: ui.Session, edit state: App) -> Frame {
   session.render((edit provider) => with ui.View = edit provider { show(edit state) })
 }
 
-fn frame_after(groups: [Str]) -> Frame {
-  var state = App.new(small_history(), 10_000, "km"), session = ui.Session.new((80, 40))
+fn frame_after(groups: [Str]) -> Frame { frame_for(small_history(), groups) }
+
+fn frame_for(past: History, groups: [Str]) -> Frame {
+  var state = App.new(past, 10_000, "km"), session = ui.Session.new((80, 40))
   for keys in groups { session.send_keys(keys) }
   render(edit session, edit state)
 }
@@ -70,6 +73,46 @@ test "opening a repair shows its episodes, the latest first, and what each verdi
     2026-02-02 Another fault: door rattles (job J3)
     106,000 km door latch
     """))
+}
+
+fn best_repair_opened(typed: Str, rows: [Str]) -> Text {
+  squeezed(frame_for(history_with(rows), [typed, "\r\r"]).text())
+}
+
+test "the same lamp with another code is shown as another fault" {
+  expect best_repair_opened("P0299", [hose_visit, sensor_visit, last_reading]).contains(squeezed("""
+    2026-01-01 check engine light, P0299 (job J1)
+    100,000 km boost hose: held, clear for 50,000 km, as of 2026-01-03
+    2026-01-02 Another fault: check engine light, P20EE (job J2)
+    101,000 km NOx sensor
+    """))
+  expect best_repair_opened("P0299", [hose_visit, sensor_visit])
+    .contains("boost hose: undecided, clear for 1,000 km")
+}
+
+test "the fault is never said to have come back at such a visit" {
+  late = "120000,check engine light,P20EE,NOx sensor"
+  expect best_repair_opened("P0299", [hose_visit, late, last_reading])
+    .contains("boost hose: held, clear for 50,000 km")
+  expect best_repair_opened("P0299", [hose_visit, late, "130000,check engine light,,"])
+    .contains("boost hose: held, though it came back after 30,000 km")
+
+  expect best_repair_opened("P0299", [
+    "100000,check engine light,P0299,air filter",
+    sensor_visit,
+    "103000,check engine light,P0299 and P20EE,boost hose",
+    last_reading,
+  ])
+    .contains(squeezed("""
+      1 attempt: 1 held, 0 failed, 0 undecided, in 1 episode.
+      T1 Volvo FH
+      2026-01-01 check engine light, P0299 (job J1)
+      100,000 km air filter: failed, back after 3,000 km
+      2026-01-02 Another fault: check engine light, P20EE (job J2)
+      101,000 km NOx sensor
+      2026-01-03 check engine light, P0299, P20EE (job J3)
+      103,000 km boost hose: held, clear for 47,000 km
+      """))
 }
 
 test "a part that was never replaced by itself is named, and gets no record" {
