@@ -113,11 +113,44 @@ spec fn is_whole(steps: [Step], truck: Truck, search: Search) -> Bool {
     }
 }
 
+// The steps' codes, and those of their symptoms that reword what was typed or an earlier one of
+// these. A symptom isn't here just for being written beside a code.
+spec fn traced_signs(steps: [Step], truck: Truck, search: Search) -> [Sign] {
+  last = steps.last() else return []
+  before = traced_signs(steps[..steps.size - 1], truck, search)
+  visit = truck.visits.get(last.at) else return before
+  before + visit.signs.filter(sign => sign.kind is :code or is_traced(sign, before, search))
+}
+
+spec fn is_traced(sign: Sign, traced: [Sign], search: Search) -> Bool {
+  search.resembles(sign) or any known in traced { known.resembles(sign) }
+}
+
+// A visit with codes has more in common with the earlier steps than a lamp.
+spec fn belongs(at: Int, earlier: [Step], truck: Truck, search: Search) -> Bool {
+  visit = truck.visits.get(at) else return false
+  (every sign in visit.signs { sign.kind is :symptom }) or any sign in visit.signs {
+    is_traced(sign, traced_signs(earlier, truck, search), search)
+  }
+}
+
+// No repair is credited for another fault, since each step belongs. None is blamed for one, since
+// only a further step within the distance fails it.
+pub spec fn is_one_fault(steps: [Step], truck: Truck, search: Search, distance: Int) -> Bool {
+  every at, step in steps {
+    belongs(step.at, steps[..at], truck, search)
+      and (step.verdict is :failed) == (at + 1 < steps.size)
+      and if at + 1 < steps.size { is_soon_after(truck, step.at, steps[at + 1].at, distance) }
+  }
+}
+
 // Follows the fault from one visit until it stays away, or the history ends.
 fn follow(truck: Truck, first: Size, search: Search, distance: Distance) -> Episode {
   require first < truck.visits.size
+  proved require search.finds(truck.visits[first])
   claim result.steps.size > 0 and result.steps[0].at == first
   claim is_whole(result.steps, truck, search)
+  claim is_one_fault(result.steps, truck, search, distance)
   claim every step in result.steps { is_sound(step, truck, search, distance) }
 
   var fault = Fault { search }, steps = List<Step>(), at = first
@@ -145,6 +178,8 @@ pub fn all_of(truck: Truck, search: Search, distance: Distance) -> List<Episode>
   claim every episode in result {
     every step in episode.steps { is_sound(step, truck, search, distance) }
   }
+
+  claim every episode in result { is_one_fault(episode.steps, truck, search, distance) }
 
   // No report is lost, and no visit is judged twice.
   claim every at, visit in truck.visits {

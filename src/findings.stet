@@ -33,6 +33,7 @@ pub fn find(past: History, search: Search, scope: Scope, distance: Distance) -> 
 spec fn is_fair(found: Case, past: History, search: Search, scope: Scope, distance: Int) -> Bool {
   found.truck < past.trucks.size
     and scope.includes(past.trucks[found.truck].vehicle)
+    and episodes.is_one_fault(found.episode.steps, past.trucks[found.truck], search, distance)
     and every step in found.episode.steps {
       episodes.is_sound(step, past.trucks[found.truck], search, distance)
     }

@@ -1,10 +1,11 @@
 // Compares the whole path from CSV to tallies with a slow, plain version that shares none of its
 // code. The values are few and small, so that visits often tie and land on the distance.
+import ./episodes { Distance }
 import ./findings
 import ./job_file
 import ./search { Search }
 
-type Mark = smoke | rattle | p0001 | p0002
+type Mark = smoke | black_smoke | white_smoke | rattle | p0001 | p0002
 type Part = hose | turbo | filter
 type Small = Int where 0 <= it <= 4
 
@@ -12,6 +13,14 @@ data Job { is_second_truck: Bool, driven: Small, marks: List<Mark>, parts: List<
 data Stop { odometer: Int, marks: Set<Mark>, parts: Set<Part> }
 
 fn Mark.is_code(self) -> Bool { self is :p0001 | :p0002 }
+
+fn Mark.says(self, other: Mark) -> Bool {
+  self == other or (other is :smoke and self is :black_smoke | :white_smoke)
+}
+
+fn Mark.is_like(self, others: [Mark]) -> Bool {
+  others.any(other => @says(other) or other.says(self))
+}
 
 // Each job has a day of its own, and the newest row comes first.
 fn as_csv(jobs: [Job]) -> Text {
@@ -43,29 +52,51 @@ fn stops_of(jobs: [Job]) -> List<Stop> {
   stops
 }
 
+fn Stop.says(self, typed: Mark) -> Bool { @marks.any(mark => mark.says(typed)) }
+
+// `marks` are all that the fault has come with. `firm` leaves out the symptoms that are only there
+// because they were beside a code.
+data Fault { marks: List<Mark> = [], firm: List<Mark> = [] }
+
+fn grown(fault: Fault, stop: Stop, typed: [Mark]) -> Fault {
+  known = stop.marks.keys()
+    .filter(mark => typed.any(term => mark.says(term)) or mark.is_like(fault.marks))
+  (codes, symptoms) = (
+    stop.marks.keys().filter(mark => mark.is_code()),
+    stop.marks.keys().filter(mark => not mark.is_code()),
+  )
+
+  has_own_code = known.any(mark => mark.is_code())
+  var added = copy known
+  if not has_own_code { added.extend(codes) }
+  if has_own_code and known.all(mark => mark.is_code()) { added.extend(symptoms) }
+  Fault {
+    marks: fault.marks + added,
+    firm: fault.firm + added.filter(mark => mark.is_code() or mark.is_like(typed + fault.firm)),
+  }
+}
+
 // Returns a line for each attempt, such as "hose + turbo held".
 fn attempts_of(stops: [Stop], typed: [Mark], distance: Int) -> List<Text> {
-  var episodes = List<List<Stop>>(), fault = Set<Mark>()
+  var episodes = List<List<Stop>>(), fault = Fault {}
   for stop in stops {
+    counted = if stop.marks.any(mark => mark.is_code()) { fault.firm } else { fault.marks }
     is_back = episodes.last() is some(open)
       and stop.odometer - open[open.size - 1].odometer <= distance
-      and stop.marks.has_any(fault)
+      and stop.marks.any(mark => mark.is_like(typed + counted))
     if not is_back {
-      if not stop.marks.has_any(Set.of(typed)) { continue }
+      if not typed.any(term => stop.says(term)) { continue }
       episodes.push([])
-      fault = Set.of(typed)
+      fault = Fault {}
     }
 
     episodes[episodes.size - 1].push(stop)
-    for is_code in [false, true] {
-      of_kind = stop.marks.keys().filter(mark => mark.is_code() == is_code)
-      if not of_kind.any(mark => fault.has(mark)) { fault.extend(of_kind) }
-    }
+    fault = grown(fault, stop, typed)
   }
 
   var lines = List<Text>()
   for episode in episodes {
-    if not typed.all(mark => episode.any(stop => stop.marks.has(mark))) { continue }
+    if not typed.all(term => episode.any(stop => stop.says(term))) { continue }
     for at, stop in episode {
       is_far = stops.any(other => other.odometer >= stop.odometer + distance)
       verdict = if at + 1 < episode.size { "failed" } else if is_far { "held" } else { "undecided" }
@@ -77,14 +108,7 @@ fn attempts_of(stops: [Stop], typed: [Mark], distance: Int) -> List<Text> {
   lines
 }
 
-test "the tallies match a plain version's" (
-  jobs: List<Job>,
-  first: Mark,
-  second: Mark?,
-  extra: Small,
-) {
-  distance = extra + 1
-  typed: List<Mark> = if second is some(mark) { [first, mark] } else { [first] }
+fn expect_same_tallies(jobs: [Job], typed: [Mark], distance: Distance) {
   expected = attempts_of(stops_of(jobs.filter(job => job.is_second_truck)), typed, distance)
     + attempts_of(stops_of(jobs.filter(job => not job.is_second_truck)), typed, distance)
 
@@ -97,4 +121,42 @@ test "the tallies match a plain version's" (
   }
 
   expect counted.sorted() == expected.sorted()
+}
+
+test "the tallies match a plain version's" (
+  jobs: List<Job>,
+  first: Mark,
+  second: Mark?,
+  extra: Small,
+) {
+  typed: List<Mark> = if second is some(mark) { [first, mark] } else { [first] }
+  expect_same_tallies(jobs, typed, extra + 1)
+}
+
+// Generated jobs seldom have just one symptom and one code, which is when faults get mixed up.
+const usual_complaints: List<List<Mark>> = [
+  [:smoke],
+  [:black_smoke],
+  [:rattle],
+  [:p0001],
+  [:smoke, :p0001],
+  [:black_smoke, :p0001],
+  [:rattle, :p0001],
+  [:smoke, :p0002],
+  [:white_smoke, :p0002],
+  [:rattle, :p0002],
+]
+
+test "they match for every three usual complaints in a row" {
+  typed = each<List<Mark>>([:p0001], [:rattle], [:black_smoke], [:black_smoke, :p0001])
+  for first in usual_complaints {
+    for second in usual_complaints {
+      for third in usual_complaints {
+        jobs = [(first, Part.hose), (second, Part.turbo), (third, Part.filter)].map(
+          ((marks, part)) => Job { is_second_truck: false, driven: 1, marks, parts: [part] }
+        )
+        expect_same_tallies(jobs, typed, 2)
+      }
+    }
+  }
 }
