@@ -1,28 +1,30 @@
 # Notes
 
 ## Open questions about the spec
-- **Where does the job history come from?** The spec doesn't say. The program reads a CSV export and never changes it.
-- **What is "the same fault"?** Here it's any of the symptoms and codes that the mechanic typed. If a visit was found only by its symptoms, its codes count as that fault too, and the other way around. When in doubt, this counts a return and not a cure.
-- **When did a fault come back?** The history only says when it was reported. A report at exactly the chosen distance is a failure. One beyond it isn't, though the driver may have put up with the fault for a while.
-- **What if other work was done before the distance was up?** A later visit that doesn't report the fault doesn't change the verdict or share the credit. It's shown in the episode, so that the mechanic can judge.
-- **What is a "similar vehicle"?** The mechanic picks a make, model and engine, and how closely other trucks have to match it.
+None.
 
 ## Rules that must always hold
 1. A repair is only said to have held once that truck has covered the chosen distance without the fault.
-2. If the fault came back within that distance, the repair failed, even if nothing was done at the return visit.
+2. If the fault came back within that distance, the repair failed, even if nothing was done at the return visit. Anything that was typed counts as the fault.
 3. Held, failed and undecided add up to all attempts. No attempt is lost or counted twice.
 4. Parts that were replaced together never get separate credit for the cure.
 5. A repair that held at least as often as another, and failed less often, is never ranked below it.
 6. No verdict comes from a history that was only partly understood, and the history is never changed.
+7. A repair isn't blamed or credited for another code just because both lit the same lamp.
 
 ## Other rules
+- The job history is a CSV export.
+- A fault comes back on the visit where it's reported. A report at exactly the chosen distance is a failure. One beyond it isn't, though the driver may have put up with the fault for a while.
+- Other work that's done before the distance is up, at a visit that doesn't report the fault, doesn't change the verdict or share the credit. It's shown in the episode, so that the mechanic can judge.
+- For similar vehicles, the mechanic picks a make, model and engine, and how closely other trucks have to match it.
+- A symptom that was only written beside one of the fault's codes stays that way when it's reworded in more or less detail.
 - An episode goes on while each return is within the chosen distance of the visit before. A later return starts a new episode, and is mentioned beside the repair that held.
 - An episode is listed if every term was reported at one of its visits. All of its repairs then count, even at a visit that had only the fault's other signs.
 - A visit with a complaint and no repair can show that an earlier repair failed, but isn't an attempt.
 - A term matches a symptom that has all of its words, ignoring order, case, accents, English endings and filler. "Low", "lost" and "lack" count as "lose". Other synonyms need `or`. Negation isn't understood, so "smoke" matches "no smoke".
 - A code matches by its whole number, and "SPN 102" matches it with any FMI. Text in the codes column that has no digit is a symptom, or is dropped if it's beside a standard code.
 - A fault that's reported again in more or less detail has come back. That goes for each wording that was typed, even one that the episode hasn't had yet.
-- A truck's rows at one odometer reading are one visit, unless the fault is reported again on another day under a new job number.
+- A truck's rows at one odometer reading are one visit, unless one of their symptoms or codes is reported again on another day under a new job number.
 - Work with no complaint of its own joins the visit before it if that has the same day or job number, and the one after it if that has the same job number. The distance counts from the visit's last reading.
 - Everything in a visit's repairs is part of the set, even an oil service.
 - Names of trucks, vehicles and parts ignore case, spaces and punctuation, and are shown as first spelled. A cell that says -, ?, none, nil, na or n/a is empty.

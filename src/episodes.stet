@@ -9,13 +9,22 @@ pub type Distance = Int where it >= 1
 pub type Verdict = held | failed | undecided
 
 // What counts as the same fault: what was typed, and the signs that it has come with.
-pub type Fault { search: Search, signs: List<Sign> = [] }
-
-fn Fault.has_sign(self, sign: Sign) -> Bool {
-  @search.matches(sign) or @signs.any(known => known.resembles(sign))
+pub type Fault {
+  search: Search,
+  signs: List<Sign> = [],
+  // Symptoms that are only the fault's because they were written beside one of its codes. Other
+  // codes can light the same lamp.
+  beside_codes: List<Sign> = [],
 }
 
-// What was typed shows the fault even in less detail, whether or not it has been reported yet.
+fn Fault.has_sign(self, sign: Sign) -> Bool {
+  @search.matches(sign)
+    or @signs.any(known => known.resembles(sign))
+    or @beside_codes.any(known => known.resembles(sign))
+}
+
+// Returns whether the sign is a return, whatever else is at its visit. What was typed is one even
+// in less detail, whether or not it has been reported yet.
 fn Fault.is_shown_by(self, sign: Sign) -> Bool {
   @search.resembles(sign) or @signs.any(known => known.resembles(sign))
 }
@@ -23,7 +32,23 @@ fn Fault.is_shown_by(self, sign: Sign) -> Bool {
 pub fn Fault.is_reported(self, visit: Visit) -> Bool {
   claim if @search.finds(visit) { result }
 
-  visit.signs.any(sign => @is_shown_by(sign))
+  has_codes = visit.signs.any(sign => sign.kind is :code)
+  visit.signs.any(sign => @is_shown_by(sign) or (not has_codes and @has_sign(sign)))
+}
+
+// Adds the signs of a visit at which the fault was reported.
+fn Fault.learn(edit self, visit: Visit) {
+  claim @search == old @search
+  claim every sign in @signs {
+    (old @signs).has(sign)
+      or (visit.signs.has(sign) and (sign.kind is :code or is_traced(sign, old @signs, @search)))
+  }
+
+  telling = visit.signs.filter(sign => @is_telling(sign, visit))
+  sure = telling.filter(sign => sign.kind is :code or @is_shown_by(sign))
+  for sign in telling {
+    if sure.has(sign) { @signs.push_unique(sign) } else { @beside_codes.push_unique(sign) }
+  }
 }
 
 // If a symptom shows the fault, the visit's other symptoms are other complaints. If only a code
@@ -155,11 +180,14 @@ fn follow(truck: Truck, first: Size, search: Search, distance: Distance) -> Epis
 
   var fault = Fault { search }, steps = List<Step>(), at = first
   loop {
-    visit = truck.visits[at]
-    for sign in visit.signs.filter(sign => fault.is_telling(sign, visit)) {
-      fault.signs.push_unique(sign)
+    invariant fault.search == search
+    invariant every sign in fault.signs { traced_signs(steps, truck, search).has(sign) }
+    invariant belongs(at, steps, truck, search)
+    invariant every position, step in steps {
+      step.verdict is :failed and belongs(step.at, steps[..position], truck, search)
     }
 
+    fault.learn(truck.visits[at])
     next = comeback(truck, at, fault, distance) else break
     steps.push(Step { at, verdict: :failed })
     at = next

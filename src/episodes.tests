@@ -62,6 +62,22 @@ test "a return in less detail brings its codes to the fault, but not its other c
   expect verdicts(typed, [(0, "sluggish"), (5, "low power, rattle, P0299"), (9, last)]) == expected
 }
 
+test "a symptom that was only beside the code stays so, however it's reworded" {
+  expect verdicts("P0299", [(0, "lamp, P0299"), (5, "amber lamp"), (9, "amber lamp, P20EE")])
+    == "failed undecided"
+}
+
+test "a symptom beside the code is a return anywhere if it's also what was typed" {
+  typed = "power loss on hills or P0299"
+  expect verdicts(typed, [(0, "low power, P0299"), (5, "low power, P0401")]) == "failed undecided"
+}
+
+test "another fault's signs don't become the fault's" {
+  last = each("P20EE", "rattle")
+  expect verdicts("P0299", [(0, "lamp, P0299"), (5, "lamp, rattle, P20EE"), (9, last), (1000, "")])
+    == "held"
+}
+
 test "an episode has to have every term, though not at one visit" {
   expect verdicts("smoke, P0299", [(0, "smoke"), (500, "P0299")]) == "failed undecided"
   expect verdicts("smoke, P0299", [(0, "smoke"), (5000, "P0299")]) == ""
