@@ -44,19 +44,31 @@ fn Fault.learn(edit self, visit: Visit) {
       or (visit.signs.has(sign) and (sign.kind is :code or is_traced(sign, old @signs, @search)))
   }
 
-  telling = visit.signs.filter(sign => @is_telling(sign, visit))
-  sure = telling.filter(sign => sign.kind is :code or @is_shown_by(sign))
-  for sign in telling {
-    if sure.has(sign) { @signs.push_unique(sign) } else { @beside_codes.push_unique(sign) }
+  // Each sign is judged by what was known before the visit, so their order doesn't matter.
+  roles = visit.signs.map(sign => @role_of(sign, visit))
+  for at, sign in visit.signs {
+    match roles[at] {
+      :sure => @signs.push_unique(sign)
+      :beside_code => @beside_codes.push_unique(sign)
+      :unrelated => {}
+    }
   }
+}
+
+type Role = sure | beside_code | unrelated
+
+fn Fault.role_of(self, sign: Sign, visit: Visit) -> Role {
+  if not @is_telling(sign, visit) { return :unrelated }
+  if sign.kind is :code or @is_shown_by(sign) { :sure } else { :beside_code }
 }
 
 // If a symptom shows the fault, the visit's other symptoms are other complaints. If only a code
 // does, any of them could be how the fault feels, and may be all that's written down next time. The
 // same goes for codes.
 fn Fault.is_telling(self, sign: Sign, visit: Visit) -> Bool {
-  if @shows_in(visit, sign.kind) { return @has_sign(sign) }
-  visit.signs.any(other => other.kind != sign.kind and @is_shown_by(other))
+  if @has_sign(sign) { return true }
+  not @shows_in(visit, sign.kind)
+    and visit.signs.any(other => other.kind != sign.kind and @is_shown_by(other))
 }
 
 fn Fault.shows_in(self, visit: Visit, kind: Kind) -> Bool {
