@@ -91,3 +91,69 @@ test "a code beside two complaints is taken for the fault's" {
     last_reading,
   ]) == ["wheel sensor 1/0/0", "boost hose 0/1/0"]
 }
+
+test "the other half of a sentence isn't the fault" {
+  joint = each(" and ", " with ", "/", ". ", "; ")
+  rows = [
+    "100000,loses power{joint}check engine light on,P0299,boost hose",
+    sensor_visit,
+    last_reading,
+  ]
+  expect tallies_of("losing power", rows) == ["boost hose 1/0/0"]
+  expect tallies_of("check engine light", rows) == ["NOx sensor 1/0/0", "boost hose 0/1/0"]
+}
+
+test "nor is it at a visit with no codes" {
+  expect tallies_of("losing power", [
+    "100000,Loses power. Brakes squeal.,,boost hose",
+    "101000,brakes squeal,,brake pads",
+    last_reading,
+  ]) == ["boost hose 1/0/0"]
+}
+
+test "after a sentence, the fault's code is still a return, and so is what was only beside it" {
+  first = "100000,loses power{each(" and ", "; ")}check engine light on,P0299,air filter"
+  with_code = [first, "101000,check engine light,P0299,boost hose", last_reading]
+  expect tallies_of("losing power", with_code) == ["boost hose 1/0/0", "air filter 0/1/0"]
+
+  without_code = [first, "101000,check engine light,,boost hose", last_reading]
+  expect tallies_of("P0299", without_code) == ["boost hose 1/0/0", "air filter 0/1/0"]
+  expect tallies_of("losing power", without_code) == ["air filter 1/0/0"]
+}
+
+test "a return in less detail doesn't widen what was typed" {
+  rows = [
+    "100000,black smoke,,injector",
+    "101000,smoke,,air filter",
+    "102000,white smoke,,head gasket",
+    last_reading,
+  ]
+  expect tallies_of("black smoke", rows) == ["air filter 1/0/0", "injector 0/1/0"]
+  expect tallies_of("smoke", rows) == ["head gasket 1/0/0", "injector 0/1/0", "air filter 0/1/0"]
+}
+
+test "nor does a return in a sentence" {
+  expect tallies_of("losing power on hills", [
+    "100000,loses power on hills,,air filter",
+    "101000,low power,,fuel filter",
+    "102000,power loss on hills and brakes squeal,,boost hose",
+    "103000,brakes squeal,,brake pads",
+    last_reading,
+  ]) == ["boost hose 1/0/0", "air filter 0/1/0", "fuel filter 0/1/0"]
+}
+
+test "a return in less detail with the fault's code doesn't bring its other complaints" {
+  expect tallies_of("black smoke", [
+    "100000,black smoke,P0299,air filter",
+    "101000,smoke; brakes squeal,P0299,boost hose",
+    "102000,brakes squeal,,brake pads",
+    last_reading,
+  ]) == ["boost hose 1/0/0", "air filter 0/1/0"]
+}
+
+test "the words of a search may come from anywhere in a sentence" {
+  expect tallies_of("air leak", [
+    "100000,coolant leak and low air pressure,,radiator",
+    last_reading,
+  ]) == ["radiator 1/0/0"]
+}

@@ -115,6 +115,29 @@ test "the fault is never said to have come back at such a visit" {
       """))
 }
 
+test "the other half of a sentence is shown as another fault" {
+  first = "100000,loses power and check engine light on,P0299,boost hose"
+  expect best_repair_opened("losing power", [first, sensor_visit, last_reading])
+    .contains(squeezed("""
+      2026-01-01 loses power and check engine light on, P0299 (job J1)
+      100,000 km boost hose: held, clear for 50,000 km, as of 2026-01-03
+      2026-01-02 Another fault: check engine light, P20EE (job J2)
+      101,000 km NOx sensor
+      """))
+}
+
+test "only the half that was typed is said to have come back later" {
+  (later, grounds) = each(
+    ("brakes squeal,,brake pads", "clear for 50,000 km"),
+    ("low power,,", "though it came back after 20,000 km"),
+  )
+  expect best_repair_opened("losing power", [
+    "100000,Loses power. Brakes squeal.,,boost hose",
+    "120000,{later}",
+    last_reading,
+  ]).contains("boost hose: held, {grounds}")
+}
+
 test "a part that was never replaced by itself is named, and gets no record" {
   screen = screen_after(["power\r", down, "\r"])
   expect screen.contains("only ever replaced alongside something else: turbo (with boost hose) T2")
