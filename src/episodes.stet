@@ -39,9 +39,12 @@ pub fn Fault.is_reported(self, visit: Visit) -> Bool {
 // Adds the signs of a visit at which the fault was reported.
 fn Fault.learn(edit self, visit: Visit) {
   claim @search == old @search
-  claim every sign in @signs {
-    (old @signs).has(sign)
-      or (visit.signs.has(sign) and (sign.kind is :code or is_traced(sign, old @signs, @search)))
+  claim every sign in @signs { (old @signs).has(sign) or visit.signs.has(sign) }
+  claim every sign in @beside_codes {
+    (old @beside_codes).has(sign)
+      or (visit.signs.has(sign)
+        and not @search.resembles(sign)
+        and (has_code(visit) or is_like(sign, old @beside_codes)))
   }
 
   // Each sign is judged by what was known before the visit, so their order doesn't matter.
@@ -150,24 +153,40 @@ spec fn is_whole(steps: [Step], truck: Truck, search: Search) -> Bool {
     }
 }
 
-// The steps' codes, and those of their symptoms that reword what was typed or an earlier one of
-// these. A symptom isn't here just for being written beside a code.
-spec fn traced_signs(steps: [Step], truck: Truck, search: Search) -> [Sign] {
+spec fn codes_of(steps: [Step], truck: Truck) -> [Sign] {
   last = steps.last() else return []
-  before = traced_signs(steps[..steps.size - 1], truck, search)
+  before = codes_of(steps[..steps.size - 1], truck)
   visit = truck.visits.get(last.at) else return before
-  before + visit.signs.filter(sign => sign.kind is :code or is_traced(sign, before, search))
+  before + visit.signs.filter(sign => sign.kind is :code)
 }
 
-spec fn is_traced(sign: Sign, traced: [Sign], search: Search) -> Bool {
-  search.resembles(sign) or any known in traced { known.resembles(sign) }
+// What the steps had beside a code, and its rewordings. A sentence that has what was typed is never
+// one of these, so its other half can't get in this way.
+spec fn written_beside(steps: [Step], truck: Truck, search: Search) -> [Sign] {
+  last = steps.last() else return []
+  before = written_beside(steps[..steps.size - 1], truck, search)
+  visit = truck.visits.get(last.at) else return before
+  before + visit.signs.filter(
+    sign => not search.resembles(sign) and (has_code(visit) or is_like(sign, before))
+  )
 }
 
-// A visit with codes has more in common with the earlier steps than a lamp.
+spec fn has_code(visit: Visit) -> Bool {
+  any sign in visit.signs { sign.kind is :code }
+}
+
+spec fn is_like(sign: Sign, others: [Sign]) -> Bool {
+  any other in others { other.resembles(sign) }
+}
+
+// The visit itself has something that was typed, or a code of the earlier steps. Only if it has no
+// codes is something that they had beside a code enough.
 spec fn belongs(at: Int, earlier: [Step], truck: Truck, search: Search) -> Bool {
   visit = truck.visits.get(at) else return false
-  (every sign in visit.signs { sign.kind is :symptom }) or any sign in visit.signs {
-    is_traced(sign, traced_signs(earlier, truck, search), search)
+  any sign in visit.signs {
+    search.resembles(sign)
+      or is_like(sign, codes_of(earlier, truck))
+      or (not has_code(visit) and is_like(sign, written_beside(earlier, truck, search)))
   }
 }
 
@@ -193,7 +212,11 @@ fn follow(truck: Truck, first: Size, search: Search, distance: Distance) -> Epis
   var fault = Fault { search }, steps = List<Step>(), at = first
   loop {
     invariant fault.search == search
-    invariant every sign in fault.signs { traced_signs(steps, truck, search).has(sign) }
+    invariant every sign in fault.signs {
+      if sign.kind is :code { codes_of(steps, truck).has(sign) }
+    }
+
+    invariant every sign in fault.beside_codes { written_beside(steps, truck, search).has(sign) }
     invariant belongs(at, steps, truck, search)
     invariant every position, step in steps {
       step.verdict is :failed and belongs(step.at, steps[..position], truck, search)

@@ -5,7 +5,7 @@ import ./findings
 import ./job_file
 import ./search { Search }
 
-type Mark = smoke | black_smoke | white_smoke | rattle | p0001 | p0002
+type Mark = smoke | black_smoke | white_smoke | rattle | black_smoke_and_rattle | p0001 | p0002
 type Part = hose | turbo | filter
 type Small = Int where 0 <= it <= 4
 
@@ -15,7 +15,9 @@ data Stop { odometer: Int, marks: Set<Mark>, parts: Set<Part> }
 fn Mark.is_code(self) -> Bool { self is :p0001 | :p0002 }
 
 fn Mark.says(self, other: Mark) -> Bool {
-  self == other or (other is :smoke and self is :black_smoke | :white_smoke)
+  self == other
+    or (other is :smoke and self is :black_smoke | :white_smoke)
+    or (other is :smoke | :black_smoke | :rattle and self is :black_smoke_and_rattle)
 }
 
 fn Mark.is_like(self, others: [Mark]) -> Bool {
@@ -54,13 +56,15 @@ fn stops_of(jobs: [Job]) -> List<Stop> {
 
 fn Stop.says(self, typed: Mark) -> Bool { @marks.any(mark => mark.says(typed)) }
 
-// `marks` are all that the fault has come with. `firm` leaves out the symptoms that are only there
-// because they were beside a code.
-data Fault { marks: List<Mark> = [], firm: List<Mark> = [] }
+// `as_typed` has the symptoms that were what was typed, in some detail. They never make a return.
+data Fault { codes: List<Mark> = [], as_typed: List<Mark> = [], beside: List<Mark> = [] }
 
 fn grown(fault: Fault, stop: Stop, typed: [Mark]) -> Fault {
-  known = stop.marks.keys()
-    .filter(mark => typed.any(term => mark.says(term)) or mark.is_like(fault.marks))
+  known = stop.marks.keys().filter(
+    mark => typed.any(term => mark.says(term))
+      or (mark.is_like(typed) and mark.is_like(fault.as_typed))
+      or mark.is_like(fault.codes + fault.beside)
+  )
   (codes, symptoms) = (
     stop.marks.keys().filter(mark => mark.is_code()),
     stop.marks.keys().filter(mark => not mark.is_code()),
@@ -71,8 +75,9 @@ fn grown(fault: Fault, stop: Stop, typed: [Mark]) -> Fault {
   if not has_own_code { added.extend(codes) }
   if has_own_code and known.all(mark => mark.is_code()) { added.extend(symptoms) }
   Fault {
-    marks: fault.marks + added,
-    firm: fault.firm + added.filter(mark => mark.is_code() or mark.is_like(typed + fault.firm)),
+    codes: fault.codes + added.filter(mark => mark.is_code()),
+    as_typed: fault.as_typed + added.filter(mark => not mark.is_code() and mark.is_like(typed)),
+    beside: fault.beside + added.filter(mark => not mark.is_code() and not mark.is_like(typed)),
   }
 }
 
@@ -80,7 +85,8 @@ fn grown(fault: Fault, stop: Stop, typed: [Mark]) -> Fault {
 fn attempts_of(stops: [Stop], typed: [Mark], distance: Int) -> List<Text> {
   var episodes = List<List<Stop>>(), fault = Fault {}
   for stop in stops {
-    counted = if stop.marks.any(mark => mark.is_code()) { fault.firm } else { fault.marks }
+    has_codes = stop.marks.any(mark => mark.is_code())
+    counted = if has_codes { fault.codes } else { fault.codes + fault.beside }
     is_back = episodes.last() is some(open)
       and stop.odometer - open[open.size - 1].odometer <= distance
       and stop.marks.any(mark => mark.is_like(typed + counted))
@@ -137,11 +143,15 @@ test "the tallies match a plain version's" (
 const usual_complaints: List<List<Mark>> = [
   [:smoke],
   [:black_smoke],
+  [:white_smoke],
   [:rattle],
+  [:black_smoke_and_rattle],
   [:p0001],
   [:smoke, :p0001],
   [:black_smoke, :p0001],
   [:rattle, :p0001],
+  [:smoke, :rattle, :p0001],
+  [:black_smoke_and_rattle, :p0001],
   [:smoke, :p0002],
   [:white_smoke, :p0002],
   [:rattle, :p0002],
