@@ -1,16 +1,18 @@
 # Notes
 
 ## Open questions about the spec
-None.
+- Should a symptom that was only written beside a code still grow through sentences? For `P0299`, after "lamp" with P0299 and then "lamp and brakes squeal", a plain "brakes squeal" is a return. It is for now, since such symptoms were to stay as they are.
+- Should what was typed, in less detail, always keep a visit's other complaints from becoming the fault's? For `black smoke or P0299`, "smoke; rattle" with P0299 makes the rattle the fault's, unless the episode has already had something like "black smoke". That stays for the same reason.
 
 ## Rules that must always hold
 1. A repair is only said to have held once that truck has covered the chosen distance without the fault.
-2. If the fault came back within that distance, the repair failed, even if nothing was done at the return visit. Anything that was typed counts as the fault.
+2. If the fault came back within that distance, the repair failed, even if nothing was done at the return visit. Anything that was typed counts as the fault, in more or less detail.
 3. Held, failed and undecided add up to all attempts. No attempt is lost or counted twice.
 4. Parts that were replaced together never get separate credit for the cure.
 5. A repair that held at least as often as another, and failed less often, is never ranked below it.
 6. No verdict comes from a history that was only partly understood, and the history is never changed.
 7. A repair isn't blamed or credited for another code just because both lit the same lamp.
+8. A complaint that wasn't searched for doesn't fail a repair, or earn a cure, just because it once shared a sentence with one that was.
 
 ## Other rules
 - The job history is a CSV export.
@@ -23,7 +25,7 @@ None.
 - A visit with a complaint and no repair can show that an earlier repair failed, but isn't an attempt.
 - A term matches a symptom that has all of its words, ignoring order, case, accents, English endings and filler. "Low", "lost" and "lack" count as "lose". Other synonyms need `or`. Negation isn't understood, so "smoke" matches "no smoke".
 - A code matches by its whole number, and "SPN 102" matches it with any FMI. Text in the codes column that has no digit is a symptom, or is dropped if it's beside a standard code.
-- A fault that's reported again in more or less detail has come back. That goes for each wording that was typed, even one that the episode hasn't had yet.
+- Each wording that was typed is a return in more or less detail, even one that the episode hasn't had yet. So is each of the fault's codes.
 - A truck's rows at one odometer reading are one visit, unless one of their symptoms or codes is reported again on another day under a new job number.
 - Work with no complaint of its own joins the visit before it if that has the same day or job number, and the one after it if that has the same job number. The distance counts from the visit's last reading.
 - Everything in a visit's repairs is part of the set, even an oil service.

@@ -17,16 +17,19 @@ pub type Fault {
   beside_codes: List<Sign> = [],
 }
 
+// Returns whether the sign is already the fault's. What was typed, in less detail, only is once the
+// episode has had something like it.
 fn Fault.has_sign(self, sign: Sign) -> Bool {
   @search.matches(sign)
-    or @signs.any(known => known.resembles(sign))
+    or (@is_shown_by(sign) and @signs.any(known => known.resembles(sign)))
     or @beside_codes.any(known => known.resembles(sign))
 }
 
 // Returns whether the sign is a return, whatever else is at its visit. What was typed is one even
-// in less detail, whether or not it has been reported yet.
+// in less detail, whether or not it has been reported yet. Resembling an earlier symptom isn't
+// enough, since that may be vaguer than what was typed, or a sentence with another complaint in it.
 fn Fault.is_shown_by(self, sign: Sign) -> Bool {
-  @search.resembles(sign) or @signs.any(known => known.resembles(sign))
+  @search.resembles(sign) or @signs.any(known => known.kind is :code and known.resembles(sign))
 }
 
 pub fn Fault.is_reported(self, visit: Visit) -> Bool {

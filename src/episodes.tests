@@ -72,6 +72,40 @@ test "a symptom beside the code is a return anywhere if it's also what was typed
   expect verdicts(typed, [(0, "low power, P0299"), (5, "low power, P0401")]) == "failed undecided"
 }
 
+test "either half of a sentence that was typed in full is a return" {
+  again = each("low power", "squealing brakes")
+  expect verdicts("losing power, brakes squeal", [(0, "loses power and brakes squeal"), (5, again)])
+    == "failed undecided"
+}
+
+test "the other half of a sentence becomes the fault's if it's later all that's beside the code" {
+  (last, expected) = each(("lamp", "failed failed undecided"), ("lamp, P20EE", "failed undecided"))
+  expect verdicts("smoke", [(0, "smoke and lamp, P0299"), (5, "lamp, P0299"), (9, last)])
+    == expected
+}
+
+test "a sentence with what was typed isn't a rewording of a symptom that was beside the code" {
+  visits: [(history.Odometer, Str); 4] = [
+    (0, "smoke, P0299"),
+    (5, "lamp, P0299"),
+    (7, "smoke and lamp and rattle"),
+    (9, "rattle"),
+  ]
+  expect verdicts("smoke", visits) == "failed failed undecided"
+}
+
+test "a symptom that was only beside the code is a return in a sentence, as is then its other half" {
+  expect verdicts("P0299", [(0, "lamp, P0299"), (5, "lamp and rattle"), (9, "rattle")])
+    == "failed failed undecided"
+}
+
+test "less detail only keeps other complaints from the code once the episode has had its like" {
+  (first, expected) =
+    each(("black smoke, P0299", "failed undecided"), ("P0299", "failed failed undecided"))
+  expect verdicts("black smoke or P0299", [(0, first), (5, "smoke, rattle, P0299"), (9, "rattle")])
+    == expected
+}
+
 test "another fault's signs don't become the fault's" {
   last = each("P20EE", "rattle")
   expect verdicts("P0299", [(0, "lamp, P0299"), (5, "lamp, rattle, P20EE"), (9, last), (1000, "")])

@@ -157,3 +157,12 @@ test "the words of a search may come from anywhere in a sentence" {
     last_reading,
   ]) == ["radiator 1/0/0"]
 }
+
+test "a maker's code is a return in a sentence, but the rest of the sentence isn't" {
+  expect tallies_of("losing power", [
+    "100000,loses power,EDC 03779,air filter",
+    "101000,EDC 03779 and brakes squeal,,boost hose",
+    "102000,brakes squeal,,brake pads",
+    last_reading,
+  ]) == ["boost hose 1/0/0", "air filter 0/1/0"]
+}
