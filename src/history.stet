@@ -55,14 +55,25 @@ pub fn Truck.add(edit self, take job: Visit) {
       and every part in last.parts + job.parts { @visits[@visits.size - 1].parts.has(part) }
   }
 
-  if @visits.is_empty() { return @visits.push(job) }
-  at = @visits.size - 1
-  if job.arrived < @visits[at].left { fail OdometerRanBackward { previous: @visits[at].left } }
-  if continues(@visits[at], job) {
-    @visits[at] = joined(@visits[at], job)
-  } else {
-    @visits.push(job)
+  if @visits.last() is some(last) and job.arrived < last.left {
+    fail OdometerRanBackward { previous: last.left }
   }
+
+  at = continued_by(job, @visits) else return @visits.push(job)
+  @visits.truncate(at + 1)  // Only bare readings go, and the visit now spans them.
+  @visits[at] = joined(@visits[at], job)
+}
+
+// Returns the position of the visit that the job is more of. A road test may have a row of its own,
+// which mustn't come between the parts that were fitted before and after it.
+fn continued_by(job: Visit, visits: [Visit]) -> Size? {
+  if not job.is_just_reading()
+      and visits.find_last_where(visit => not visit.is_just_reading()) is some(at)
+      and continues(visits[at], job) {
+    return at
+  }
+
+  if continues(try visits.last(), job) { visits.size - 1 } else { none }
 }
 
 // Exports often have a row for each part, and those parts mustn't look like separate repairs.
@@ -79,6 +90,8 @@ fn reopens(visit: Visit, job: Visit) -> Bool {
   not job.job_numbers.is_empty()
     and job.signs.any(sign => visit.signs.any(earlier => earlier.resembles(sign)))
 }
+
+fn Visit.is_just_reading(self) -> Bool { @signs.is_empty() and @parts.is_empty() }
 
 fn Visit.is_just_work(self) -> Bool { @signs.is_empty() and not @parts.is_empty() }
 

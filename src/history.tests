@@ -22,6 +22,21 @@ test "work after a road test belongs to the same visit" {
   expect (visit.arrived, visit.left, visit.parts) == (100, 104, ["hose", "turbo"])
 }
 
+test "a road test that has a row of its own doesn't keep the parts apart" {
+  (before, after) = each(("smoke", ""), ("", "smoke"))
+  first = Visit { ..job(100, before, "turbo"), job_numbers: ["J1"] }
+  road_test = each(job(102, "", ""), job(104, "", ""))
+  last = Visit { ..job(104, after, "hose"), job_numbers: ["J1"] }
+  [visit] = truck_with([first, road_test, last]).visits else panic("it's one visit")
+  expect (visit.arrived, visit.left, visit.parts) == (100, 104, ["hose", "turbo"])
+}
+
+test "a reading with no more work after it doesn't move the end of the visit" {
+  first = Visit { ..job(100, "smoke", "turbo"), job_numbers: ["J1"] }
+  reading = Visit { ..job(600, "", ""), job_numbers: ["J1"] }
+  expect truck_with([first, reading]).visits == [first, reading]
+}
+
 test "a truck that comes back with a fault makes a new visit, even that day or on that job" {
   first = Visit { ..job(100, "smoke", "turbo"), job_numbers: ["J1"] }
   expect repairs([
