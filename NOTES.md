@@ -27,7 +27,7 @@
 - A code matches by its whole number, and "SPN 102" matches it with any FMI. Text in the codes column that has no digit is a symptom, or is dropped if it's beside a standard code.
 - Each wording that was typed is a return in more or less detail, even one that the episode hasn't had yet. So is each of the fault's codes.
 - A truck's rows at one odometer reading are one visit, unless one of their symptoms or codes is reported again on another day under a new job number.
-- Work with no complaint of its own joins the visit before it if that has the same day or job number, and the one after it if that has the same job number. Bare readings in between don't keep them apart. The distance counts from the visit's last reading.
+- Work with no complaint of its own joins the visit before it if that ended on the same day or has the same job number, and the one after it if that has the same job number. Bare readings in between don't keep them apart. The distance counts from the visit's last reading.
 - Everything in a visit's repairs is part of the set, even an oil service.
 - Names of trucks, vehicles and parts ignore case, spaces and punctuation, and are shown as first spelled. A cell that says -, ?, none, nil, na or n/a is empty.
 - Some row has to give each truck's make and model, and its rows mustn't disagree about those or its engine. A truck with a new engine or odometer needs a new name, or corrected rows.

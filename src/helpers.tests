@@ -6,8 +6,10 @@ import ./signs
 
 // Jobs at different readings get different dates, unless they're a multiple of 100,003 apart.
 pub fn job(odometer: Odometer, complaint: Str, parts: Str) -> Visit {
+  date = time.Date.from_day_number(odometer % 100_003)
   Visit {
-    date: time.Date.from_day_number(odometer % 100_003),
+    date,
+    last_date: date,
     job_numbers: [],
     arrived: odometer,
     left: odometer,

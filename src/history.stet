@@ -13,7 +13,9 @@ pub fn Vehicle.name(self) -> Text {
 
 // One stay in the workshop. With no signs and no parts, it's just an odometer reading.
 pub data Visit {
+  // Its first and last days.
   date: time.Date,
+  last_date: time.Date,
   job_numbers: List<Text>,
   // The odometer on arriving and on leaving, which differ after a road test.
   arrived: Odometer,
@@ -79,8 +81,11 @@ fn continued_by(job: Visit, visits: [Visit]) -> Size? {
 // Exports often have a row for each part, and those parts mustn't look like separate repairs.
 fn continues(visit: Visit, job: Visit) -> Bool {
   is_same_job = job.job_numbers.any(number => visit.job_numbers.has(number))
-  is_same_stay = is_same_job or job.date == visit.date
-  if job.arrived == visit.left { return is_same_stay or not reopens(visit, job) }
+  if job.arrived == visit.left {
+    return is_same_job or job.date == visit.date or not reopens(visit, job)
+  }
+
+  is_same_stay = is_same_job or job.date == visit.last_date
   (is_same_stay and job.is_just_work()) or (is_same_job and visit.is_just_work())
 }
 
@@ -98,6 +103,7 @@ fn Visit.is_just_work(self) -> Bool { @signs.is_empty() and not @parts.is_empty(
 fn joined(visit: Visit, job: Visit) -> Visit {
   Visit {
     date: visit.date,
+    last_date: job.last_date,
     job_numbers: union(visit.job_numbers, job.job_numbers),
     arrived: visit.arrived,
     left: job.left,

@@ -5,7 +5,8 @@ fn repairs(jobs: [Visit]) -> List<Text> {
 }
 
 fn on_day(day: Int, take visit: Visit) -> Visit {
-  Visit { ..visit, date: time.Date.of(2026, 1, day) else panic("it's a date") }
+  date = time.Date.of(2026, 1, day) else panic("it's a date")
+  Visit { ..visit, date, last_date: date }
 }
 
 test "rows at one odometer reading are one visit" {
@@ -20,6 +21,12 @@ test "work after a road test belongs to the same visit" {
   same_job = Visit { ..job(104, "", "hose"), job_numbers: ["J1"] }
   [visit] = truck_with([first, each(same_day, same_job)]).visits else panic("it's one visit")
   expect (visit.arrived, visit.left, visit.parts) == (100, 104, ["hose", "turbo"])
+}
+
+test "so does work after a road test on the last day of a longer stay" {
+  stay = [on_day(1, job(100, "smoke", "")), on_day(2, job(100, "", "turbo"))]
+  expect repairs(stay + [on_day(2, job(104, "", "hose"))]) == ["hose+turbo"]
+  expect repairs(stay + [on_day(3, job(104, "", "hose"))]) == ["turbo", "hose"]
 }
 
 test "a road test that has a row of its own doesn't keep the parts apart" {

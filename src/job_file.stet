@@ -90,6 +90,7 @@ fn read_row(reader: csv.Reader, edit names: Names) -> Row {
     },
     job: Visit {
       date,
+      last_date: date,
       job_numbers: if job_number.is_empty() { [] } else { ["{job_number}"] },
       arrived: odometer,
       left: odometer,
