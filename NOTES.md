@@ -26,8 +26,10 @@
 - A term matches a symptom that has all of its words, ignoring order, case, accents, English endings and filler. "Low", "lost" and "lack" count as "lose". Other synonyms need `or`. Negation isn't understood, so "smoke" matches "no smoke".
 - A code matches by its whole number, and "SPN 102" matches it with any FMI. Text in the codes column that has no digit is a symptom, or is dropped if it's beside a standard code.
 - Each wording that was typed is a return in more or less detail, even one that the episode hasn't had yet. So is each of the fault's codes.
+- A code is the fault's if it has all of a wording that was typed, or is one of the fault's codes in more or less detail. At a visit with no such code, all the codes become the fault's if a symptom shows the fault. Resembling an earlier symptom is never enough.
 - A truck's rows at one odometer reading are one visit, unless one of their symptoms or codes is reported again on another day under a new job number.
 - Work with no complaint of its own joins the visit before it if that ended on the same day or has the same job number, and the one after it if that has the same job number. Bare readings in between don't keep them apart. The distance counts from the visit's last reading.
+- Rows with one day and reading are taken a job at a time, whatever their order in the file: first a job that's under way, then those with a complaint, and otherwise by their numbers as text.
 - Everything in a visit's repairs is part of the set, even an oil service.
 - Names of trucks, vehicles and parts ignore case, spaces and punctuation, and are shown as first spelled. A cell that says -, ?, none, nil, na or n/a is empty.
 - Some row has to give each truck's make and model, and its rows mustn't disagree about those or its engine. A truck with a new engine or odometer needs a new name, or corrected rows.

@@ -18,19 +18,23 @@ pub type Fault {
 }
 
 // Returns whether the sign is already the fault's. What was typed, in less detail, only is once the
-// episode has had something like it.
+// episode has had something like it. A code never is for resembling a symptom, since a maker's code
+// may have a lamp's name in it, and the lamp would then be a return beside any other code.
 fn Fault.has_sign(self, sign: Sign) -> Bool {
-  @search.matches(sign)
-    or (@is_shown_by(sign) and @signs.any(known => known.resembles(sign)))
+  if @search.matches(sign) or @has_code_like(sign) { return true }
+  if sign.kind is :code { return false }
+  (@search.resembles(sign) and @signs.any(known => known.resembles(sign)))
     or @beside_codes.any(known => known.resembles(sign))
+}
+
+fn Fault.has_code_like(self, sign: Sign) -> Bool {
+  @signs.any(known => known.kind is :code and known.resembles(sign))
 }
 
 // Returns whether the sign is a return, whatever else is at its visit. What was typed is one even
 // in less detail, whether or not it has been reported yet. Resembling an earlier symptom isn't
 // enough, since that may be vaguer than what was typed, or a sentence with another complaint in it.
-fn Fault.is_shown_by(self, sign: Sign) -> Bool {
-  @search.resembles(sign) or @signs.any(known => known.kind is :code and known.resembles(sign))
-}
+fn Fault.is_shown_by(self, sign: Sign) -> Bool { @search.resembles(sign) or @has_code_like(sign) }
 
 pub fn Fault.is_reported(self, visit: Visit) -> Bool {
   claim if @search.finds(visit) { result }

@@ -166,3 +166,21 @@ test "a maker's code is a return in a sentence, but the rest of the sentence isn
     last_reading,
   ]) == ["boost hose 1/0/0", "air filter 0/1/0"]
 }
+
+test "a maker's code that's stored beside the fault's isn't taken for it because it names the lamp" {
+  expect tallies_of("P0299", [
+    "100000,warning light,P0299,air filter",
+    "101000,,P0299; E12 ABS warning light,boost hose",
+    "102000,{each("warning light,C0035", ",E12 ABS warning light")},wheel sensor",
+    last_reading,
+  ]) == ["boost hose 1/0/0", "air filter 0/1/0"]
+}
+
+test "a code in less detail is a return, but isn't widened by a symptom that had what was typed" {
+  expect tallies_of("EDC 03779 boost", [
+    "100000,EDC 03779 boost,,air filter",
+    "101000,,EDC 03779,boost hose",
+    "102000,,EDC 03779 sensor,boost sensor",
+    last_reading,
+  ]) == ["boost hose 1/0/0", "air filter 0/1/0"]
+}

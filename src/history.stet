@@ -40,6 +40,29 @@ pub fn Truck.new(name: Str, vehicle: Vehicle) -> Truck { Truck { name, vehicle }
 
 pub data OdometerRanBackward { previous: Odometer }
 
+// Adds the rows that share a day and a reading. Their order in the file means nothing, so each
+// job's rows are taken together. A job that's under way is finished first, and then complaints come
+// before other work, which would otherwise draw a return into the visit before it.
+pub fn Truck.add_tied(edit self, take rows: List<Visit>) {
+  var jobs = List<Visit>()
+  for row in take rows {
+    match jobs.find_where(job => job.job_numbers == row.job_numbers) {
+      some(at) => jobs[at] = joined(jobs[at], row)
+      none => jobs.push(row)
+    }
+  }
+
+  if jobs.size > 1 {
+    jobs.sort_by(job => (not @is_working_on(job), job.signs.is_empty(), job.job_numbers))
+  }
+
+  for job in take jobs { @add(job) }
+}
+
+fn Truck.is_working_on(self, job: Visit) -> Bool {
+  @visits.last_where(visit => not visit.is_just_reading()) is some(last) and last.shares_job(job)
+}
+
 // Adds a job that comes after all the others, as a new visit or as more of the last one.
 pub fn Truck.add(edit self, take job: Visit) {
   claim fails == ((old @visits).last() is some(last) and job.arrived < last.left)
@@ -80,7 +103,7 @@ fn continued_by(job: Visit, visits: [Visit]) -> Size? {
 
 // Exports often have a row for each part, and those parts mustn't look like separate repairs.
 fn continues(visit: Visit, job: Visit) -> Bool {
-  is_same_job = job.job_numbers.any(number => visit.job_numbers.has(number))
+  is_same_job = visit.shares_job(job)
   if job.arrived == visit.left {
     return is_same_job or job.date == visit.date or not reopens(visit, job)
   }
@@ -94,6 +117,10 @@ fn continues(visit: Visit, job: Visit) -> Bool {
 fn reopens(visit: Visit, job: Visit) -> Bool {
   not job.job_numbers.is_empty()
     and job.signs.any(sign => visit.signs.any(earlier => earlier.resembles(sign)))
+}
+
+fn Visit.shares_job(self, other: Visit) -> Bool {
+  other.job_numbers.any(number => @job_numbers.has(number))
 }
 
 fn Visit.is_just_reading(self) -> Bool { @signs.is_empty() and @parts.is_empty() }

@@ -136,10 +136,12 @@ fn assemble(rows: [Row]) -> Truck {
   }
 
   var truck = Truck.new(rows[0].truck, vehicle)
-  for at, row in in_order {
-    truck.add(row.job) catch e {
+  ties = in_order.chunks_by(row => (row.job.date, row.job.arrived))
+  for at, tied in ties {
+    truck.add_tied(tied.map(row => row.job)) catch e {
+      row = tied[0]
       message = "the odometer of {row.truck} runs backward: {row.job.arrived.with_commas()} here, "
-        + "after {e.previous.with_commas()} on line {in_order[at - 1].line}"
+        + "after {e.previous.with_commas()} on line {ties[at - 1][0].line}"
       fail Problem { line: row.line, message }
     }
   }
