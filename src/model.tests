@@ -1,23 +1,65 @@
 // Compares the whole path from CSV to tallies with a slow, plain version that shares none of its
 // code. The values are few and small, so that visits often tie and land on the distance.
+import random
 import ./episodes { Distance }
 import ./findings
+import ./history { Vehicle }
 import ./job_file
 import ./search { Search }
+import ./similar { Likeness, Scope }
 
-type Mark = smoke | black_smoke | white_smoke | rattle | black_smoke_and_rattle | p0001 | p0002
+// A mark is written as its name. The last is a maker's code with a symptom's name in it.
+table Mark               | is_code: Bool {
+  smoke                  | false
+  black_smoke            | false
+  white_smoke            | false
+  rattle                 | false
+  black_smoke_and_rattle | false
+  p0001                  | true
+  p0002                  | true
+  spn1                   | true
+  spn1_fmi2              | true
+  spn1_fmi3              | true
+  e1_rattle              | true
+}
+
+table Model  | make: Str | model: Str | engine: Str {
+  xf         | "DAF"     | "XF"       | "MX13"
+  small_xf   | "DAF"     | "XF"       | "MX11"
+  cf         | "DAF"     | "CF"       | "MX13"
+  t680       | "KW"      | "T680"     | "MX13"
+  unknown_xf | "DAF"     | "XF"       | ""
+  unknown_fh | "Volvo"   | "FH"       | ""
+}
+
 type Part = hose | turbo | filter
 type Small = Int where 0 <= it <= 4
 
 data Job { is_second_truck: Bool, driven: Small, marks: List<Mark>, parts: List<Part> }
 data Stop { odometer: Int, marks: Set<Mark>, parts: Set<Part> }
+data Workshop { models: [Model; 2] = [:xf, :xf], jobs: List<Job> }
 
-fn Mark.is_code(self) -> Bool { self is :p0001 | :p0002 }
+// `other` follows an "or".
+data Term { wording: Mark, other: Mark? = none }
+data Question { terms: List<Term>, like: (Model, Likeness)? = none, distance: Distance }
+
+fn Term.wordings(self) -> List<Mark> {
+  if @other is some(other) { [@wording, other] } else { [@wording] }
+}
+
+fn Question.asks_about(self, model: Model) -> Bool {
+  (own, likeness) = @like else return true
+  model == own
+    or (likeness is not :model and model.engine == own.engine and model.engine != "")
+    or (likeness is :make and model.make == own.make)
+}
 
 fn Mark.says(self, other: Mark) -> Bool {
   self == other
     or (other is :smoke and self is :black_smoke | :white_smoke)
     or (other is :smoke | :black_smoke | :rattle and self is :black_smoke_and_rattle)
+    or (other is :spn1 and self is :spn1_fmi2 | :spn1_fmi3)
+    or (other is :rattle and self is :e1_rattle)
 }
 
 fn Mark.is_like(self, others: [Mark]) -> Bool {
@@ -25,18 +67,20 @@ fn Mark.is_like(self, others: [Mark]) -> Bool {
 }
 
 // Each job has a day of its own, and the newest row comes first.
-fn as_csv(jobs: [Job]) -> Text {
+fn as_csv(workshop: Workshop) -> Text {
   var rows = List<Text>(), odometers = [0, 0]
-  for day, job in jobs {
-    truck = if job.is_second_truck { 1 } else { 0 }
-    odometers[truck] += job.driven
-    symptoms = job.marks.filter(mark => not mark.is_code()).map(mark => "{mark.name}").join(";")
-    codes = job.marks.filter(mark => mark.is_code()).map(mark => "{mark.name}").join(" ")
+  for day, job in workshop.jobs {
+    at = if job.is_second_truck { 1 } else { 0 }
+    odometers[at] += job.driven
+    model = workshop.models[at]
+    truck = "T{at},{model.make},{model.model},{model.engine}"
+    symptoms = job.marks.filter(mark => not mark.is_code).map(mark => "{mark.name}").join(";")
+    codes = job.marks.filter(mark => mark.is_code).map(mark => "{mark.name}").join(";")
     parts = job.parts.map(part => "{part.name}").join(";")
-    rows.push("{2000 + day}-01-01,T{truck},DAF,XF,{odometers[truck]},{symptoms},{codes},{parts}")
+    rows.push("{2000 + day}-01-01,{truck},{odometers[at]},{symptoms},{codes},{parts}")
   }
 
-  "date,truck,make,model,odometer,symptoms,codes,repairs\n" + rows.reversed().join("\n")
+  "date,truck,make,model,engine,odometer,symptoms,codes,repairs\n" + rows.reversed().join("\n")
 }
 
 fn stops_of(jobs: [Job]) -> List<Stop> {
@@ -54,44 +98,47 @@ fn stops_of(jobs: [Job]) -> List<Stop> {
   stops
 }
 
-fn Stop.says(self, typed: Mark) -> Bool { @marks.any(mark => mark.says(typed)) }
+fn Stop.says(self, wordings: [Mark]) -> Bool {
+  @marks.any(mark => wordings.any(wording => mark.says(wording)))
+}
 
-// `as_typed` has the symptoms that were what was typed, in some detail. They never make a return.
+// `as_typed` has the symptoms that were what was typed or one of the codes, in some detail. They
+// never make a return.
 data Fault { codes: List<Mark> = [], as_typed: List<Mark> = [], beside: List<Mark> = [] }
 
 fn grown(fault: Fault, stop: Stop, typed: [Mark]) -> Fault {
-  known = stop.marks.keys().filter(
-    mark => typed.any(term => mark.says(term))
+  codes = stop.marks.keys().filter(mark => mark.is_code)
+  symptoms = stop.marks.keys().filter(mark => not mark.is_code)
+  sure = typed + fault.codes
+  var own_codes =
+    codes.filter(mark => typed.any(wording => mark.says(wording)) or mark.is_like(fault.codes))
+  var own_symptoms = symptoms.filter(
+    mark => typed.any(wording => mark.says(wording))
       or (mark.is_like(typed) and mark.is_like(fault.as_typed))
       or mark.is_like(fault.codes + fault.beside)
   )
-  (codes, symptoms) = (
-    stop.marks.keys().filter(mark => mark.is_code()),
-    stop.marks.keys().filter(mark => not mark.is_code()),
-  )
 
-  has_own_code = known.any(mark => mark.is_code())
-  var added = copy known
-  if not has_own_code { added.extend(codes) }
-  if has_own_code and known.all(mark => mark.is_code()) { added.extend(symptoms) }
+  if own_codes.is_empty() and symptoms.any(mark => mark.is_like(sure)) { own_codes = codes }
+  if own_symptoms.is_empty() and codes.any(mark => mark.is_like(sure)) { own_symptoms = symptoms }
   Fault {
-    codes: fault.codes + added.filter(mark => mark.is_code()),
-    as_typed: fault.as_typed + added.filter(mark => not mark.is_code() and mark.is_like(typed)),
-    beside: fault.beside + added.filter(mark => not mark.is_code() and not mark.is_like(typed)),
+    codes: fault.codes + own_codes,
+    as_typed: fault.as_typed + own_symptoms.filter(mark => mark.is_like(sure)),
+    beside: fault.beside + own_symptoms.filter(mark => not mark.is_like(sure)),
   }
 }
 
 // Returns a line for each attempt, such as "hose + turbo held".
-fn attempts_of(stops: [Stop], typed: [Mark], distance: Int) -> List<Text> {
+fn attempts_of(stops: [Stop], terms: [Term], distance: Int) -> List<Text> {
+  typed = terms.flat_map(term => term.wordings())
   var episodes = List<List<Stop>>(), fault = Fault {}
   for stop in stops {
-    has_codes = stop.marks.any(mark => mark.is_code())
+    has_codes = stop.marks.any(mark => mark.is_code)
     counted = if has_codes { fault.codes } else { fault.codes + fault.beside }
     is_back = episodes.last() is some(open)
       and stop.odometer - open[open.size - 1].odometer <= distance
       and stop.marks.any(mark => mark.is_like(typed + counted))
     if not is_back {
-      if not typed.any(term => stop.says(term)) { continue }
+      if not stop.says(typed) { continue }
       episodes.push([])
       fault = Fault {}
     }
@@ -102,7 +149,7 @@ fn attempts_of(stops: [Stop], typed: [Mark], distance: Int) -> List<Text> {
 
   var lines = List<Text>()
   for episode in episodes {
-    if not typed.all(term => episode.any(stop => stop.says(term))) { continue }
+    if not terms.all(term => episode.any(stop => stop.says(term.wordings()))) { continue }
     for at, stop in episode {
       is_far = stops.any(other => other.odometer >= stop.odometer + distance)
       verdict = if at + 1 < episode.size { "failed" } else if is_far { "held" } else { "undecided" }
@@ -114,13 +161,29 @@ fn attempts_of(stops: [Stop], typed: [Mark], distance: Int) -> List<Text> {
   lines
 }
 
-fn expect_same_tallies(jobs: [Job], typed: [Mark], distance: Distance) {
-  expected = attempts_of(stops_of(jobs.filter(job => job.is_second_truck)), typed, distance)
-    + attempts_of(stops_of(jobs.filter(job => not job.is_second_truck)), typed, distance)
+fn expect_same_tallies(workshop: Workshop, question: Question) {
+  var expected = List<Text>()
+  for at, model in workshop.models {
+    if not question.asks_about(model) { continue }
+    stops = stops_of(workshop.jobs.filter(job => job.is_second_truck == (at == 1)))
+    expected.extend(attempts_of(stops, question.terms, question.distance))
+  }
 
-  search = Search.read(typed.map(mark => "{mark.name}").join(", "))
+  typed = question.terms.map(term => term.wordings().map(mark => "{mark.name}").join(" or "))
+  scope: Scope = match question.like {
+    some((own, likeness)) =>
+      :like(Vehicle { make: own.make, model: own.model, engine: own.engine }, likeness)
+    none => :all_trucks
+  }
+
+  past = job_file.read(as_csv(workshop))
   var counted = List<Text>()
-  for repair in findings.find(job_file.read(as_csv(jobs)), search, :all_trucks, distance).repairs {
+  for repair in findings.find(
+    past,
+    Search.read(typed.join(", ")),
+    scope,
+    question.distance,
+  ).repairs {
     counted.grow_by(repair.held, "{repair.name()} held")
     counted.grow_by(repair.failed, "{repair.name()} failed")
     counted.grow_by(repair.undecided, "{repair.name()} undecided")
@@ -130,13 +193,50 @@ fn expect_same_tallies(jobs: [Job], typed: [Mark], distance: Distance) {
 }
 
 test "the tallies match a plain version's" (
-  jobs: List<Job>,
-  first: Mark,
-  second: Mark?,
+  workshop: Workshop,
+  first: Term,
+  second: Term?,
+  like: (Model, Likeness)?,
   extra: Small,
 ) {
-  typed: List<Mark> = if second is some(mark) { [first, mark] } else { [first] }
-  expect_same_tallies(jobs, typed, extra + 1)
+  terms: List<Term> = if second is some(term) { [first, term] } else { [first] }
+  expect_same_tallies(workshop, Question { terms, like, distance: extra + 1 })
+}
+
+test "they match for every pair of models, however alike they have to be" {
+  jobs: List<Job> = [Job { is_second_truck: false, driven: 0, marks: [:smoke], parts: [:hose] }]
+  like = (each(Model.all), each(Likeness.all))
+  for model in Model.all {
+    question = Question { terms: [Term { wording: :smoke }], like, distance: 1 }
+    expect_same_tallies(Workshop { models: [model, model], jobs }, question)
+  }
+}
+
+fn pick<T: Copy>(edit rng: random.Rng, choices: [T]) -> T { choices[rng.below(choices.size)] }
+
+fn some_term(edit rng: random.Rng) -> Term {
+  wording = pick(edit rng, Mark.all)
+  Term { wording, other: if rng.below(2) == 0 { pick(edit rng, Mark.all) } else { none } }
+}
+
+// A long episode needs many quiet jobs on one truck, which generated lists seldom have.
+test "they match on long histories with few complaints at each job" (seed: u16) {
+  var rng = random.new(seed)
+  for _ in 0..20 {
+    var jobs = List<Job>()
+    for _ in 0..20 {
+      jobs.push(Job {
+        is_second_truck: false,
+        driven: pick<Small>(edit rng, [0, 1, 1, 1, 2]),
+        marks: List.filled_by(rng.below(4), _ => pick(edit rng, Mark.all)),
+        parts: List.filled_by(rng.below(3), _ => pick(edit rng, Part.all)),
+      })
+    }
+
+    terms = List.filled_by(1 + rng.below(2), _ => some_term(edit rng))
+    distance = pick<Distance>(edit rng, [2, 3, 5])
+    expect_same_tallies(Workshop { jobs }, Question { terms, distance })
+  }
 }
 
 // Generated jobs seldom have just one symptom and one code, which is when faults get mixed up.
@@ -159,13 +259,14 @@ const usual_complaints: List<List<Mark>> = [
 
 test "they match for every three usual complaints in a row" {
   typed = each<List<Mark>>([:p0001], [:rattle], [:black_smoke], [:black_smoke, :p0001])
+  terms = typed.map(wording => Term { wording })
   for first in usual_complaints {
     for second in usual_complaints {
       for third in usual_complaints {
         jobs = [(first, Part.hose), (second, Part.turbo), (third, Part.filter)].map(
           ((marks, part)) => Job { is_second_truck: false, driven: 1, marks, parts: [part] }
         )
-        expect_same_tallies(jobs, typed, 2)
+        expect_same_tallies(Workshop { jobs }, Question { terms, distance: 2 })
       }
     }
   }
