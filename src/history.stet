@@ -21,6 +21,8 @@ pub data Visit {
   arrived: Odometer,
   left: Odometer,
   signs: List<Sign>,
+  // Those that were reported before its last day.
+  earlier_signs: List<Sign> = [],
   // All that was replaced or done, sorted and with no repeats, so that equal repairs are equal
   // lists.
   parts: List<Text>,
@@ -116,7 +118,12 @@ fn continues(visit: Visit, job: Visit) -> Bool {
 // tells that from the second day of one repair.
 fn reopens(visit: Visit, job: Visit) -> Bool {
   not job.job_numbers.is_empty()
-    and job.signs.any(sign => visit.signs.any(earlier => earlier.resembles(sign)))
+    and job.signs.any(sign => visit.signs_before(job.date).any(earlier => earlier.resembles(sign)))
+}
+
+// `day` is the visit's last day, or a later one.
+fn Visit.signs_before(self, day: time.Date) -> [Sign] {
+  if day == @last_date { @earlier_signs } else { @signs }
 }
 
 fn Visit.shares_job(self, other: Visit) -> Bool {
@@ -135,6 +142,7 @@ fn joined(visit: Visit, job: Visit) -> Visit {
     arrived: visit.arrived,
     left: job.left,
     signs: union(visit.signs, job.signs),
+    earlier_signs: visit.signs_before(job.date),
     parts: union(visit.parts, job.parts).sorted(),
   }
 }

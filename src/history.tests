@@ -68,6 +68,14 @@ test "a fault can come back without the truck moving, on a new day and a new job
     == ["battery+starter"]
 }
 
+test "two jobs that first report a fault on one day aren't a comeback, though the stay began before" {
+  parked = on_day(1, job(100, each("", "rattle"), ""))
+  first = on_day(4, Visit { ..job(100, "no start", "battery"), job_numbers: ["J1"] })
+  second = on_day(4, Visit { ..job(100, "no start", "starter"), job_numbers: ["J2"] })
+  expect repairs([parked, first, second]) == ["battery+starter"]
+  expect repairs([parked, first, on_day(5, second)]) == ["battery", "starter"]
+}
+
 test "other work on another day is another visit" {
   expect repairs([job(100, "smoke", "turbo"), job(104, "", "oil")]) == ["turbo", "oil"]
 }

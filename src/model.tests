@@ -35,9 +35,24 @@ table Model  | make: Str | model: Str | engine: Str {
 type Part = hose | turbo | filter
 type Small = Int where 0 <= it <= 4
 
-data Job { is_second_truck: Bool, driven: Small, marks: List<Mark>, parts: List<Part> }
-data Stop { odometer: Int, marks: Set<Mark>, parts: Set<Part> }
-data Workshop { models: [Model; 2] = [:xf, :xf], jobs: List<Job> }
+type Number = j1 | j2 | j3
+
+data Job {
+  is_second_truck: Bool = false,
+  is_same_day: Bool = false,
+  number: Number? = none,
+  driven: Small,
+  marks: List<Mark>,
+  parts: List<Part>,
+}
+
+// `shuffle` decides the order of the rows in the file.
+data Workshop { models: [Model; 2] = [:xf, :xf], jobs: List<Job>, shuffle: u8 = 0 }
+
+data Row { day: Int, odometer: Int, number: Text, marks: List<Mark>, parts: List<Part> }
+
+// A visit, and every row that's part of it.
+data Stop { rows: List<Row> }
 
 // `other` follows an "or".
 data Term { wording: Mark, other: Mark? = none }
@@ -66,40 +81,92 @@ fn Mark.is_like(self, others: [Mark]) -> Bool {
   others.any(other => @says(other) or other.says(self))
 }
 
-// Each job has a day of its own, and the newest row comes first.
-fn as_csv(workshop: Workshop) -> Text {
-  var rows = List<Text>(), odometers = [0, 0]
-  for day, job in workshop.jobs {
-    at = if job.is_second_truck { 1 } else { 0 }
-    odometers[at] += job.driven
-    model = workshop.models[at]
-    truck = "T{at},{model.make},{model.model},{model.engine}"
-    symptoms = job.marks.filter(mark => not mark.is_code).map(mark => "{mark.name}").join(";")
-    codes = job.marks.filter(mark => mark.is_code).map(mark => "{mark.name}").join(";")
-    parts = job.parts.map(part => "{part.name}").join(";")
-    rows.push("{2000 + day}-01-01,{truck},{odometers[at]},{symptoms},{codes},{parts}")
+fn Workshop.rows_of(self, truck: Int) -> List<Row> {
+  var rows = List<Row>(), day = 0, odometer = 0
+  for job in @jobs.filter(job => job.is_second_truck == (truck == 1)) {
+    if not job.is_same_day { day += 1 }
+    odometer += job.driven
+    number = job.number.map(known => "{known.name}") else ""
+    rows.push(Row { day, odometer, number, marks: job.marks, parts: job.parts })
   }
 
-  "date,truck,make,model,engine,odometer,symptoms,codes,repairs\n" + rows.reversed().join("\n")
+  rows
 }
 
-fn stops_of(jobs: [Job]) -> List<Stop> {
-  var stops = List<Stop>(), odometer = 0
-  for job in jobs {
-    odometer += job.driven
-    if stops.is_empty() or job.driven > 0 {
-      stops.push(Stop { odometer, marks: Set(), parts: Set() })
+fn as_csv(workshop: Workshop) -> Text {
+  var lines = List<Text>()
+  for at, model in workshop.models {
+    truck = "T{at},{model.make},{model.model},{model.engine}"
+    for row in workshop.rows_of(at) {
+      symptoms = row.marks.filter(mark => not mark.is_code).map(mark => "{mark.name}").join(";")
+      codes = row.marks.filter(mark => mark.is_code).map(mark => "{mark.name}").join(";")
+      parts = row.parts.map(part => "{part.name}").join(";")
+      date = "{2000 + row.day}-01-01"
+      lines.push("{row.number},{date},{truck},{row.odometer},{symptoms},{codes},{parts}")
     }
+  }
 
-    stops[stops.size - 1].marks.extend(job.marks)
-    stops[stops.size - 1].parts.extend(job.parts)
+  var rng = random.new(workshop.shuffle)
+  rng.shuffle(edit lines)
+  "job,date,truck,make,model,engine,odometer,symptoms,codes,repairs\n" + lines.join("\n")
+}
+
+fn Stop.first(self) -> Row { @rows[0] }
+fn Stop.last(self) -> Row { @rows[@rows.size - 1] }
+fn Stop.marks(self) -> List<Mark> { @rows.flat_map(row => row.marks) }
+fn Stop.parts(self) -> List<Part> { Set.of(@rows.flat_map(row => row.parts)).keys() }
+fn Stop.is_bare(self) -> Bool { @marks().is_empty() and @parts().is_empty() }
+fn Stop.is_work(self) -> Bool { @marks().is_empty() and not @parts().is_empty() }
+
+fn Stop.has_job(self, number: Str) -> Bool {
+  number != "" and @rows.any(row => row.number == number)
+}
+
+// `job` has one day, reading and number.
+fn Stop.takes_in(self, job: Stop) -> Bool {
+  row = job.first()
+  if row.odometer > @last().odometer {
+    if job.is_work() and row.day == @last().day { return true }
+    return @has_job(row.number) and (job.is_work() or @is_work())
+  }
+
+  is_new_job = row.number != "" and not @has_job(row.number)
+  before = @rows.filter(other => other.day < row.day).flat_map(other => other.marks)
+  not (is_new_job and job.marks().any(mark => mark.is_like(before)))
+}
+
+// Returns the jobs of one day and reading, in the order that they're taken.
+fn jobs_of(tied: [Row], under_way: Stop?) -> List<Stop> {
+  jobs = tied.group_by(row => row.number).map((_, rows) => Stop { rows })
+  jobs.sorted_by(job => {
+    is_open = under_way is some(stop) and stop.has_job(job.first().number)
+    (not is_open, job.marks().is_empty(), job.first().number)
+  })
+}
+
+fn add_job(edit stops: List<Stop>, job: Stop) {
+  busy = stops.find_last_where(stop => not stop.is_bare())
+  if busy is some(at) and not job.is_bare() and stops[at].takes_in(job) {
+    stops.truncate(at + 1)
+  } else if not (stops.last() is some(last) and last.takes_in(job)) {
+    stops.push(Stop { rows: [] })
+  }
+
+  stops[stops.size - 1].rows.extend(job.rows)
+}
+
+fn stops_of(rows: [Row]) -> List<Stop> {
+  var stops = List<Stop>()
+  for _, tied in rows.group_by(row => (row.day, row.odometer)) {
+    jobs = jobs_of(tied, stops.last_where(stop => not stop.is_bare()))
+    for job in jobs { add_job(edit stops, job) }
   }
 
   stops
 }
 
 fn Stop.says(self, wordings: [Mark]) -> Bool {
-  @marks.any(mark => wordings.any(wording => mark.says(wording)))
+  @marks().any(mark => wordings.any(wording => mark.says(wording)))
 }
 
 // `as_typed` has the symptoms that were what was typed or one of the codes, in some detail. They
@@ -107,8 +174,8 @@ fn Stop.says(self, wordings: [Mark]) -> Bool {
 data Fault { codes: List<Mark> = [], as_typed: List<Mark> = [], beside: List<Mark> = [] }
 
 fn grown(fault: Fault, stop: Stop, typed: [Mark]) -> Fault {
-  codes = stop.marks.keys().filter(mark => mark.is_code)
-  symptoms = stop.marks.keys().filter(mark => not mark.is_code)
+  codes = stop.marks().filter(mark => mark.is_code)
+  symptoms = stop.marks().filter(mark => not mark.is_code)
   sure = typed + fault.codes
   var own_codes =
     codes.filter(mark => typed.any(wording => mark.says(wording)) or mark.is_like(fault.codes))
@@ -132,11 +199,11 @@ fn attempts_of(stops: [Stop], terms: [Term], distance: Int) -> List<Text> {
   typed = terms.flat_map(term => term.wordings())
   var episodes = List<List<Stop>>(), fault = Fault {}
   for stop in stops {
-    has_codes = stop.marks.any(mark => mark.is_code)
+    has_codes = stop.marks().any(mark => mark.is_code)
     counted = if has_codes { fault.codes } else { fault.codes + fault.beside }
     is_back = episodes.last() is some(open)
-      and stop.odometer - open[open.size - 1].odometer <= distance
-      and stop.marks.any(mark => mark.is_like(typed + counted))
+      and stop.first().odometer - open[open.size - 1].last().odometer <= distance
+      and stop.marks().any(mark => mark.is_like(typed + counted))
     if not is_back {
       if not stop.says(typed) { continue }
       episodes.push([])
@@ -151,9 +218,9 @@ fn attempts_of(stops: [Stop], terms: [Term], distance: Int) -> List<Text> {
   for episode in episodes {
     if not terms.all(term => episode.any(stop => stop.says(term.wordings()))) { continue }
     for at, stop in episode {
-      is_far = stops.any(other => other.odometer >= stop.odometer + distance)
+      is_far = stops.any(other => other.last().odometer >= stop.last().odometer + distance)
       verdict = if at + 1 < episode.size { "failed" } else if is_far { "held" } else { "undecided" }
-      name = stop.parts.keys().map(part => "{part.name}").sorted().join(" + ")
+      name = stop.parts().map(part => "{part.name}").sorted().join(" + ")
       if not name.is_empty() { lines.push("{name} {verdict}") }
     }
   }
@@ -165,7 +232,7 @@ fn expect_same_tallies(workshop: Workshop, question: Question) {
   var expected = List<Text>()
   for at, model in workshop.models {
     if not question.asks_about(model) { continue }
-    stops = stops_of(workshop.jobs.filter(job => job.is_second_truck == (at == 1)))
+    stops = stops_of(workshop.rows_of(at))
     expected.extend(attempts_of(stops, question.terms, question.distance))
   }
 
@@ -204,7 +271,7 @@ test "the tallies match a plain version's" (
 }
 
 test "they match for every pair of models, however alike they have to be" {
-  jobs: List<Job> = [Job { is_second_truck: false, driven: 0, marks: [:smoke], parts: [:hose] }]
+  jobs: List<Job> = [Job { driven: 0, marks: [:smoke], parts: [:hose] }]
   like = (each(Model.all), each(Likeness.all))
   for model in Model.all {
     question = Question { terms: [Term { wording: :smoke }], like, distance: 1 }
@@ -226,7 +293,6 @@ test "they match on long histories with few complaints at each job" (seed: u16) 
     var jobs = List<Job>()
     for _ in 0..20 {
       jobs.push(Job {
-        is_second_truck: false,
         driven: pick<Small>(edit rng, [0, 1, 1, 1, 2]),
         marks: List.filled_by(rng.below(4), _ => pick(edit rng, Mark.all)),
         parts: List.filled_by(rng.below(3), _ => pick(edit rng, Part.all)),
@@ -236,6 +302,27 @@ test "they match on long histories with few complaints at each job" (seed: u16) 
     terms = List.filled_by(1 + rng.below(2), _ => some_term(edit rng))
     distance = pick<Distance>(edit rng, [2, 3, 5])
     expect_same_tallies(Workshop { jobs }, Question { terms, distance })
+  }
+}
+
+// Most rows here are just work or a reading, on few days and job numbers.
+test "they match on histories full of road tests, whatever the order of their rows" (seed: u16) {
+  var rng = random.new(seed)
+  for _ in 0..20 {
+    var jobs = List<Job>()
+    for _ in 0..12 {
+      jobs.push(Job {
+        is_same_day: rng.below(2) == 0,
+        number: pick<Number?>(edit rng, [none, :j1, :j1, :j2, :j3]),
+        driven: pick<Small>(edit rng, [0, 0, 1, 2]),
+        marks: pick<List<Mark>>(edit rng, [[], [], [], [:smoke], [:black_smoke], [:rattle]]),
+        parts: List.filled_by(rng.below(2), _ => pick(edit rng, Part.all)),
+      })
+    }
+
+    distance = pick<Distance>(edit rng, [1, 2, 3])
+    question = Question { terms: [Term { wording: :smoke }], distance }
+    expect_same_tallies(Workshop { jobs, shuffle: u8.wrap(seed) }, question)
   }
 }
 
@@ -264,7 +351,7 @@ test "they match for every three usual complaints in a row" {
     for second in usual_complaints {
       for third in usual_complaints {
         jobs = [(first, Part.hose), (second, Part.turbo), (third, Part.filter)].map(
-          ((marks, part)) => Job { is_second_truck: false, driven: 1, marks, parts: [part] }
+          ((marks, part)) => Job { driven: 1, marks, parts: [part] }
         )
         expect_same_tallies(Workshop { jobs }, Question { terms, distance: 2 })
       }
