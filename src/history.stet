@@ -69,6 +69,22 @@ fn Truck.is_working_on(self, job: Visit) -> Bool {
 pub fn Truck.add(edit self, take job: Visit) {
   claim fails == ((old @visits).last() is some(last) and job.arrived < last.left)
 
+  claim if fails { @visits == old @visits }
+
+  // The job is all in the last visit, which has nothing but the job and what it had before. The
+  // other visits are unchanged, and only bare readings go.
+  claim if succeeds {
+    @visits.last() is some(last)
+      and last.left == job.left
+      and is_made_of(last, (old @visits).get(@visits.size - 1), job)
+  }
+
+  claim if succeeds {
+    @visits.size <= (old @visits).size + 1 and every at, visit in old @visits {
+      if at < @visits.size - 1 { @visits[at] == visit } else { at < @visits.size or is_bare(visit) }
+    }
+  }
+
   // Parts that were fitted without the truck moving share a visit, unless a fault was reported on
   // another day under a new job number.
   claim if succeeds
@@ -78,8 +94,25 @@ pub fn Truck.add(edit self, take job: Visit) {
         or job.signs.is_empty()
         or job.job_numbers.is_empty()
         or job.job_numbers == last.job_numbers) {
-    @visits.size == (old @visits).size
+    (@visits.size == (old @visits).size or (is_bare(last) and @visits.size < (old @visits).size))
       and every part in last.parts + job.parts { @visits[@visits.size - 1].parts.has(part) }
+  }
+
+  // So do parts that were fitted before and after a road test, whatever readings lie between.
+  claim if succeeds {
+    every at, visit in old @visits {
+      if is_latest_stay(old @visits, at) and is_across_road_test(visit, job) {
+        @visits.size == at + 1
+          and every part in visit.parts + job.parts { @visits[at].parts.has(part) }
+      }
+    }
+  }
+
+  // A return is never hidden in the visit whose repair it shows to have failed.
+  claim if succeeds {
+    every at, visit in old @visits {
+      if could_be_return(visit, job) { at < @visits.size - 1 }
+    }
   }
 
   if @visits.last() is some(last) and job.arrived < last.left {
@@ -89,6 +122,49 @@ pub fn Truck.add(edit self, take job: Visit) {
   at = continued_by(job, @visits) else return @visits.push(job)
   @visits.truncate(at + 1)  // Only bare readings go, and the visit now spans them.
   @visits[at] = joined(@visits[at], job)
+}
+
+spec fn is_bare(visit: Visit) -> Bool { visit.signs.size == 0 and visit.parts.size == 0 }
+
+spec fn is_latest_stay(visits: [Visit], at: Int) -> Bool {
+  0 <= at < visits.size
+    and not is_bare(visits[at])
+    and every later in at + 1..visits.size { is_bare(visits[later]) }
+}
+
+spec fn is_made_of(visit: Visit, before: Visit?, job: Visit) -> Bool {
+  earlier = before else return visit == job
+  visit.arrived == earlier.arrived
+    and is_union(visit.signs, earlier.signs, job.signs)
+    and is_union(visit.parts, earlier.parts, job.parts)
+}
+
+spec fn is_union<T: Exact + Equal>(all: [T], first: [T], second: [T]) -> Bool {
+  (every item in first + second { all.has(item) })
+    and every item in all { first.has(item) or second.has(item) }
+}
+
+spec fn is_on_one_job(visit: Visit, job: Visit) -> Bool {
+  any number in job.job_numbers { visit.job_numbers.has(number) }
+}
+
+// One of the two is work with no complaint of its own.
+spec fn is_across_road_test(visit: Visit, job: Visit) -> Bool {
+  if job.signs.size > 0 { return visit.signs.size == 0 and is_on_one_job(visit, job) }
+  job.parts.size > 0 and (job.date == visit.last_date or is_on_one_job(visit, job))
+}
+
+// Both have a complaint, and the truck has moved. Or it hasn't, and one is reported again on a
+// later day under a new job number.
+spec fn could_be_return(visit: Visit, job: Visit) -> Bool {
+  if job.arrived > visit.left { return visit.signs.size > 0 and job.signs.size > 0 }
+  job.date != visit.date
+    and job.date != visit.last_date
+    and job.job_numbers.size > 0
+    and not is_on_one_job(visit, job)
+    and any sign in job.signs {
+      any earlier in visit.signs { earlier.resembles(sign) }
+    }
 }
 
 // Returns the position of the visit that the job is more of. A road test may have a row of its own,
@@ -148,7 +224,7 @@ fn joined(visit: Visit, job: Visit) -> Visit {
 }
 
 fn union<T: Equal + Copy>(first: [T], second: [T]) -> List<T> {
-  claim every item in first + second { result.has(item) }
+  claim is_union(result, first, second)
 
   var all = copy first
   for item in second { all.push_unique(item) }
