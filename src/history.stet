@@ -46,19 +46,76 @@ pub data OdometerRanBackward { previous: Odometer }
 // job's rows are taken together. A job that's under way is finished first, and then complaints come
 // before other work, which would otherwise draw a return into the visit before it.
 pub fn Truck.add_tied(edit self, take rows: List<Visit>) {
-  var jobs = List<Visit>()
-  for row in take rows {
-    match jobs.find_where(job => job.job_numbers == row.job_numbers) {
-      some(at) => jobs[at] = joined(jobs[at], row)
-      none => jobs.push(row)
-    }
+  claim if succeeds {
+    every row in old rows { is_recorded(row, @visits) }
   }
 
+  claim if succeeds {
+    every visit in old @visits { is_recorded(visit, @visits) }
+  }
+
+  var jobs = by_job(rows)
+  spec unsorted = jobs
   if jobs.size > 1 {
     jobs.sort_by(job => (not @is_working_on(job), job.signs.is_empty(), job.job_numbers))
   }
 
-  for job in take jobs { @add(job) }
+  spec sorted = jobs
+  for at, job in take jobs {
+    invariant every done in sorted[..at] { is_recorded(done, @visits) }
+    invariant every visit in old @visits { is_recorded(visit, @visits) }
+
+    spec before = @visits
+    @add(job)
+    prove every done in sorted[..at] { is_recorded(done, @visits) } by {
+      stays_recorded(done, before, @visits)
+    }
+
+    prove every visit in old @visits { is_recorded(visit, @visits) } by {
+      stays_recorded(visit, before, @visits)
+    }
+  }
+
+  prove every row in old rows { is_recorded(row, @visits) } by {
+    stays_recorded(row, unsorted, @visits)
+  }
+}
+
+fn by_job(take rows: List<Visit>) -> List<Visit> {
+  claim every row in old rows { is_recorded(row, result) }
+
+  var jobs = List<Visit>()
+  for done, row in take rows {
+    invariant every earlier in (old rows)[..done] { is_recorded(earlier, jobs) }
+
+    spec before = jobs
+    match jobs.find_where(job => job.job_numbers == row.job_numbers) {
+      some(at) => jobs[at] = joined(jobs[at], row)
+      none => jobs.push(row)
+    }
+
+    prove every at, job in before { is_within(job, jobs[at]) }
+    prove every earlier in (old rows)[..done] { is_recorded(earlier, jobs) } by {
+      stays_recorded(earlier, before, jobs)
+    }
+  }
+
+  jobs
+}
+
+// One visit has all of the row's complaints and parts.
+pub spec fn is_recorded(row: Visit, visits: [Visit]) -> Bool {
+  is_bare(row) or any visit in visits { is_within(row, visit) }
+}
+
+spec fn is_within(row: Visit, visit: Visit) -> Bool {
+  (every sign in row.signs { visit.signs.has(sign) })
+    and every part in row.parts { visit.parts.has(part) }
+}
+
+pub proof fn stays_recorded(row: Visit, before: [Visit], after: [Visit]) {
+  require is_recorded(row, before), every visit in before { is_recorded(visit, after) }
+  claim is_recorded(row, after)
 }
 
 fn Truck.is_working_on(self, job: Visit) -> Bool {
@@ -70,6 +127,10 @@ pub fn Truck.add(edit self, take job: Visit) {
   claim fails == ((old @visits).last() is some(last) and job.arrived < last.left)
 
   claim if fails { @visits == old @visits }
+  claim if succeeds { is_recorded(job, @visits) }
+  claim if succeeds {
+    every visit in old @visits { is_recorded(visit, @visits) }
+  }
 
   // The job is all in the last visit, which has nothing but the job and what it had before. The
   // other visits are unchanged, and only bare readings go.

@@ -121,6 +121,10 @@ fn read_parts(text: Str, edit spellings: Spellings) -> List<Text> {
 
 // Puts one truck's rows in order.
 fn assemble(rows: [Row]) -> Truck {
+  claim if succeeds {
+    every row in rows { history.is_recorded(row.job, result.visits) }
+  }
+
   in_order = rows.sorted_by(row => (row.job.date, row.job.arrived))
   vehicle = Vehicle {
     make: agreed(rows, "make", row => row.vehicle.make),
@@ -138,14 +142,34 @@ fn assemble(rows: [Row]) -> Truck {
   var truck = Truck.new(rows[0].truck, vehicle)
   ties = in_order.chunks_by(row => (row.job.date, row.job.arrived))
   for at, tied in ties {
+    invariant every done in ties[..at] {
+      every row in done { history.is_recorded(row.job, truck.visits) }
+    }
+
+    spec before = truck.visits
     truck.add_tied(tied.map(row => row.job)) catch e {
       row = tied[0]
       message = "the odometer of {row.truck} runs backward: {row.job.arrived.with_commas()} here, "
         + "after {e.previous.with_commas()} on line {ties[at - 1][0].line}"
       fail Problem { line: row.line, message }
     }
+
+    prove every done in ties[..at] {
+      every row in done { history.is_recorded(row.job, truck.visits) }
+    } by {
+      history.stays_recorded(row.job, before, truck.visits)
+    }
+
+    prove every row in tied { history.is_recorded(row.job, truck.visits) }
   }
 
+  prove every row in rows { in_order.has(row) }
+  prove identical(ties.flat_map(tied => tied), in_order)
+  prove every row in in_order {
+    any tied in ties { tied.has(row) }
+  }
+
+  prove every row in in_order { history.is_recorded(row.job, truck.visits) }
   truck
 }
 
