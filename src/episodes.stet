@@ -11,7 +11,9 @@ pub type Verdict = held | failed | undecided
 // What counts as the same fault: what was typed, and the signs that it has come with.
 pub type Fault {
   search: Search,
-  signs: List<Sign> = [],
+  codes: List<Sign> = [],
+  // Symptoms that were what was typed or one of the codes, in more or less detail.
+  symptoms: List<Sign> = [],
   // Symptoms that are only the fault's because they were written beside one of its codes. Other
   // codes can light the same lamp.
   beside_codes: List<Sign> = [],
@@ -23,13 +25,11 @@ pub type Fault {
 fn Fault.has_sign(self, sign: Sign) -> Bool {
   if @search.matches(sign) or @has_code_like(sign) { return true }
   if sign.kind is :code { return false }
-  (@search.resembles(sign) and @signs.any(known => known.resembles(sign)))
+  (@search.resembles(sign) and @symptoms.any(known => known.resembles(sign)))
     or @beside_codes.any(known => known.resembles(sign))
 }
 
-fn Fault.has_code_like(self, sign: Sign) -> Bool {
-  @signs.any(known => known.kind is :code and known.resembles(sign))
-}
+fn Fault.has_code_like(self, sign: Sign) -> Bool { @codes.any(known => known.resembles(sign)) }
 
 // Returns whether the sign is a return, whatever else is at its visit. What was typed is one even
 // in less detail, whether or not it has been reported yet. Resembling an earlier symptom isn't
@@ -38,6 +38,7 @@ fn Fault.is_shown_by(self, sign: Sign) -> Bool { @search.resembles(sign) or @has
 
 pub fn Fault.is_reported(self, visit: Visit) -> Bool {
   claim if @search.finds(visit) { result }
+  claim result == is_return(visit, self)
 
   has_codes = visit.signs.any(sign => sign.kind is :code)
   visit.signs.any(sign => @is_shown_by(sign) or (not has_codes and @has_sign(sign)))
@@ -45,31 +46,28 @@ pub fn Fault.is_reported(self, visit: Visit) -> Bool {
 
 // Adds the signs of a visit at which the fault was reported.
 fn Fault.learn(edit self, visit: Visit) {
-  claim @search == old @search
-  claim every sign in @signs { (old @signs).has(sign) or visit.signs.has(sign) }
-  claim every sign in @beside_codes {
-    (old @beside_codes).has(sign)
-      or (visit.signs.has(sign)
-        and not @search.resembles(sign)
-        and (has_code(visit) or is_like(sign, old @beside_codes)))
-  }
+  claim has_learned(self, old self, visit)
 
   // Each sign is judged by what was known before the visit, so their order doesn't matter.
   roles = visit.signs.map(sign => @role_of(sign, visit))
   for at, sign in visit.signs {
     match roles[at] {
-      :sure => @signs.push_unique(sign)
+      :code => @codes.push_unique(sign)
+      :symptom => @symptoms.push_unique(sign)
       :beside_code => @beside_codes.push_unique(sign)
       :unrelated => {}
     }
   }
 }
 
-type Role = sure | beside_code | unrelated
+type Role = code | symptom | beside_code | unrelated
 
 fn Fault.role_of(self, sign: Sign, visit: Visit) -> Role {
+  claim (result is :code) == is_own_code(sign, visit, @codes, @search)
+  claim if result is :beside_code { is_beside_code(sign, visit, @beside_codes, @search) }
+
   if not @is_telling(sign, visit) { return :unrelated }
-  if sign.kind is :code or @is_shown_by(sign) { :sure } else { :beside_code }
+  if sign.kind is :code { :code } else if @is_shown_by(sign) { :symptom } else { :beside_code }
 }
 
 // If a symptom shows the fault, the visit's other symptoms are other complaints. If only a code
@@ -160,22 +158,63 @@ spec fn is_whole(steps: [Step], truck: Truck, search: Search) -> Bool {
     }
 }
 
-spec fn codes_of(steps: [Step], truck: Truck) -> [Sign] {
+// The fault's own codes, once it has been through these steps.
+spec fn own_codes(steps: [Step], truck: Truck, search: Search) -> [Sign] {
   last = steps.last() else return []
-  before = codes_of(steps[..steps.size - 1], truck)
+  before = own_codes(steps[..steps.size - 1], truck, search)
   visit = truck.visits.get(last.at) else return before
-  before + visit.signs.filter(sign => sign.kind is :code)
+  before + new_codes(visit, before, search)
 }
 
-// What the steps had beside a code, and its rewordings. A sentence that has what was typed is never
-// one of these, so its other half can't get in this way.
+spec fn new_codes(visit: Visit, known: [Sign], search: Search) -> [Sign] {
+  visit.signs.filter(sign => is_own_code(sign, visit, known, search))
+}
+
+// A code that was neither typed nor known is only the fault's if the visit has no code that was,
+// and shows the fault by a symptom. So one that's only stored beside the fault's own never is.
+spec fn is_own_code(sign: Sign, visit: Visit, known: [Sign], search: Search) -> Bool {
+  opaque
+  if sign.kind is not :code { return false }
+  if is_known_code(sign, known, search) { return true }
+  (every other in visit.signs { not is_known_code(other, known, search) })
+    and any other in visit.signs { other.kind is :symptom and is_fault(other, known, search) }
+}
+
+spec fn is_known_code(sign: Sign, known: [Sign], search: Search) -> Bool {
+  sign.kind is :code and (search.matches(sign) or is_like(sign, known))
+}
+
+spec fn is_fault(sign: Sign, codes: [Sign], search: Search) -> Bool {
+  search.resembles(sign) or is_like(sign, codes)
+}
+
+spec fn shows_fault(visit: Visit, codes: [Sign], search: Search) -> Bool {
+  any sign in visit.signs { is_fault(sign, codes, search) }
+}
+
 spec fn written_beside(steps: [Step], truck: Truck, search: Search) -> [Sign] {
   last = steps.last() else return []
   before = written_beside(steps[..steps.size - 1], truck, search)
   visit = truck.visits.get(last.at) else return before
-  before + visit.signs.filter(
-    sign => not search.resembles(sign) and (has_code(visit) or is_like(sign, before))
-  )
+  before + visit.signs.filter(sign => is_beside_code(sign, visit, before, search))
+}
+
+// A symptom beside a code, at a visit where no symptom matched what was typed, or a rewording of
+// one. A sentence that has what was typed is never one, so its other half can't get in this way.
+spec fn is_beside_code(sign: Sign, visit: Visit, before: [Sign], search: Search) -> Bool {
+  opaque
+  if sign.kind is :code or search.resembles(sign) { return false }
+  is_like(sign, before)
+    or (has_code(visit)
+      and every other in visit.signs { other.kind is :code or not search.matches(other) })
+}
+
+spec fn has_same_signs(some_signs: [Sign], others: [Sign]) -> Bool {
+  (every sign in some_signs { others.has(sign) }) and every sign in others { some_signs.has(sign) }
+}
+
+spec fn has_like(visit: Visit, others: [Sign]) -> Bool {
+  any sign in visit.signs { is_like(sign, others) }
 }
 
 spec fn has_code(visit: Visit) -> Bool {
@@ -186,15 +225,13 @@ spec fn is_like(sign: Sign, others: [Sign]) -> Bool {
   any other in others { other.resembles(sign) }
 }
 
-// The visit itself has something that was typed, or a code of the earlier steps. Only if it has no
-// codes is something that they had beside a code enough.
+// The visit itself has something that was typed, or one of the fault's own codes. Only if it has no
+// codes is something that the earlier steps had beside a code enough.
 spec fn belongs(at: Int, earlier: [Step], truck: Truck, search: Search) -> Bool {
+  opaque
   visit = truck.visits.get(at) else return false
-  any sign in visit.signs {
-    search.resembles(sign)
-      or is_like(sign, codes_of(earlier, truck))
-      or (not has_code(visit) and is_like(sign, written_beside(earlier, truck, search)))
-  }
+  shows_fault(visit, own_codes(earlier, truck, search), search)
+    or (not has_code(visit) and has_like(visit, written_beside(earlier, truck, search)))
 }
 
 // No repair is credited for another fault, since each step belongs. None is blamed for one, since
@@ -205,6 +242,78 @@ pub spec fn is_one_fault(steps: [Step], truck: Truck, search: Search, distance: 
       and (step.verdict is :failed) == (at + 1 < steps.size)
       and if at + 1 < steps.size { is_soon_after(truck, step.at, steps[at + 1].at, distance) }
   }
+}
+
+spec fn is_return(visit: Visit, fault: Fault) -> Bool {
+  shows_fault(visit, fault.codes, fault.search)
+    or (not has_code(visit) and has_like(visit, fault.beside_codes))
+}
+
+spec fn has_learned(after: Fault, before: Fault, visit: Visit) -> Bool {
+  after.search == before.search
+    and has_same_signs(after.codes, before.codes + new_codes(visit, before.codes, before.search))
+    and every sign in after.beside_codes {
+      before.beside_codes.has(sign)
+        or (visit.signs.has(sign)
+          and is_beside_code(sign, visit, before.beside_codes, before.search))
+    }
+}
+
+// The fault has just the codes that the steps give it, and no other symptoms beside them.
+spec fn is_from(fault: Fault, steps: [Step], truck: Truck) -> Bool {
+  opaque
+  has_same_signs(fault.codes, own_codes(steps, truck, fault.search))
+    and every sign in fault.beside_codes { written_beside(steps, truck, fault.search).has(sign) }
+}
+
+proof fn same_codes_learn_alike(sign: Sign, visit: Visit, a: [Sign], b: [Sign], search: Search) {
+  require has_same_signs(a, b)
+  claim is_own_code(sign, visit, a, search) == is_own_code(sign, visit, b, search)
+  prove every other in visit.signs { is_like(other, a) == is_like(other, b) }
+  prove is_like(sign, a) == is_like(sign, b)
+}
+
+proof fn more_beside(sign: Sign, visit: Visit, few: [Sign], more: [Sign], search: Search) {
+  require every other in few { more.has(other) }
+  claim if is_beside_code(sign, visit, few, search) { is_beside_code(sign, visit, more, search) }
+}
+
+proof fn learning_keeps_up(after: Fault, before: Fault, steps: [Step], step: Step, truck: Truck) {
+  require step.at < truck.visits.size
+  require is_from(before, steps, truck), has_learned(after, before, truck.visits[step.at])
+  claim is_from(after, steps + [step], truck)
+
+  visit = truck.visits[step.at]
+  search = before.search
+  codes = own_codes(steps, truck, search)
+  beside = written_beside(steps, truck, search)
+  prove has_same_signs(before.codes, codes)
+  prove every sign in before.beside_codes { beside.has(sign) }
+  prove (steps + [step])[..steps.size] == steps
+  prove own_codes(steps + [step], truck, search) == codes + new_codes(visit, codes, search)
+  prove every sign in visit.signs {
+    is_own_code(sign, visit, before.codes, search) == is_own_code(sign, visit, codes, search)
+  } by {
+    same_codes_learn_alike(sign, visit, before.codes, codes, search)
+  }
+
+  prove new_codes(visit, before.codes, search) == new_codes(visit, codes, search)
+  prove has_same_signs(after.codes, own_codes(steps + [step], truck, search))
+  prove every sign in visit.signs {
+    if is_beside_code(sign, visit, before.beside_codes, search) {
+      is_beside_code(sign, visit, beside, search)
+    }
+  } by {
+    more_beside(sign, visit, before.beside_codes, beside, search)
+  }
+
+  prove every sign in after.beside_codes { written_beside(steps + [step], truck, search).has(sign) }
+}
+
+proof fn a_return_belongs(at: Int, fault: Fault, steps: [Step], truck: Truck) {
+  require 0 <= at < truck.visits.size, is_from(fault, steps, truck)
+  require is_return(truck.visits[at], fault)
+  claim belongs(at, steps, truck, fault.search)
 }
 
 // Follows the fault from one visit until it stays away, or the history ends.
@@ -219,19 +328,21 @@ fn follow(truck: Truck, first: Size, search: Search, distance: Distance) -> Epis
   var fault = Fault { search }, steps = List<Step>(), at = first
   loop {
     invariant fault.search == search
-    invariant every sign in fault.signs {
-      if sign.kind is :code { codes_of(steps, truck).has(sign) }
-    }
-
-    invariant every sign in fault.beside_codes { written_beside(steps, truck, search).has(sign) }
+    invariant is_from(fault, steps, truck)
     invariant belongs(at, steps, truck, search)
-    invariant every position, step in steps {
-      step.verdict is :failed and belongs(step.at, steps[..position], truck, search)
+    invariant every position, done in steps {
+      done.verdict is :failed and belongs(done.at, steps[..position], truck, search)
     }
 
+    spec before = fault
+    spec earlier = steps
     fault.learn(truck.visits[at])
     next = comeback(truck, at, fault, distance) else break
-    steps.push(Step { at, verdict: :failed })
+    step = Step { at, verdict: :failed }
+    proof learning_keeps_up(fault, before, steps, step, truck)
+    steps.push(step)
+    prove steps == earlier + [step]
+    proof a_return_belongs(next, fault, steps, truck)
     at = next
   }
 
