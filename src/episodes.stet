@@ -1,4 +1,6 @@
 // Joins a truck's repeat visits for one fault into episodes, and judges each visit.
+part proofs/episodes
+
 import ./history { Truck, Visit }
 import ./search { Search }
 import ./signs { Kind, Sign }
@@ -244,6 +246,29 @@ pub spec fn is_one_fault(steps: [Step], truck: Truck, search: Search, distance: 
   }
 }
 
+// If what was typed or one of the fault's own codes comes back within the distance after a step,
+// the next step is that visit or an earlier one. So neither comes back after a step that didn't
+// fail.
+pub spec fn misses_no_return(steps: [Step], truck: Truck, search: Search, distance: Int) -> Bool {
+  steps.size > 0
+    and is_clear(steps, truck.visits.size, truck, search, distance)
+    and every next in 1..steps.size {
+      is_clear(steps[..next], steps[next].at, truck, search, distance)
+    }
+}
+
+// The fault isn't shown within the distance after the last of the steps, at any visit before
+// `until`.
+spec fn is_clear(steps: [Step], until: Int, truck: Truck, search: Search, distance: Int) -> Bool {
+  opaque
+  last = steps.last() else return true
+  every later in 0..until {
+    if is_soon_after(truck, last.at, later, distance) {
+      not shows_fault(truck.visits[later], own_codes(steps, truck, search), search)
+    }
+  }
+}
+
 spec fn is_return(visit: Visit, fault: Fault) -> Bool {
   shows_fault(visit, fault.codes, fault.search)
     or (not has_code(visit) and has_like(visit, fault.beside_codes))
@@ -259,63 +284,6 @@ spec fn has_learned(after: Fault, before: Fault, visit: Visit) -> Bool {
     }
 }
 
-// The fault has just the codes that the steps give it, and no other symptoms beside them.
-spec fn is_from(fault: Fault, steps: [Step], truck: Truck) -> Bool {
-  opaque
-  has_same_signs(fault.codes, own_codes(steps, truck, fault.search))
-    and every sign in fault.beside_codes { written_beside(steps, truck, fault.search).has(sign) }
-}
-
-proof fn same_codes_learn_alike(sign: Sign, visit: Visit, a: [Sign], b: [Sign], search: Search) {
-  require has_same_signs(a, b)
-  claim is_own_code(sign, visit, a, search) == is_own_code(sign, visit, b, search)
-  prove every other in visit.signs { is_like(other, a) == is_like(other, b) }
-  prove is_like(sign, a) == is_like(sign, b)
-}
-
-proof fn more_beside(sign: Sign, visit: Visit, few: [Sign], more: [Sign], search: Search) {
-  require every other in few { more.has(other) }
-  claim if is_beside_code(sign, visit, few, search) { is_beside_code(sign, visit, more, search) }
-}
-
-proof fn learning_keeps_up(after: Fault, before: Fault, steps: [Step], step: Step, truck: Truck) {
-  require step.at < truck.visits.size
-  require is_from(before, steps, truck), has_learned(after, before, truck.visits[step.at])
-  claim is_from(after, steps + [step], truck)
-
-  visit = truck.visits[step.at]
-  search = before.search
-  codes = own_codes(steps, truck, search)
-  beside = written_beside(steps, truck, search)
-  prove has_same_signs(before.codes, codes)
-  prove every sign in before.beside_codes { beside.has(sign) }
-  prove (steps + [step])[..steps.size] == steps
-  prove own_codes(steps + [step], truck, search) == codes + new_codes(visit, codes, search)
-  prove every sign in visit.signs {
-    is_own_code(sign, visit, before.codes, search) == is_own_code(sign, visit, codes, search)
-  } by {
-    same_codes_learn_alike(sign, visit, before.codes, codes, search)
-  }
-
-  prove new_codes(visit, before.codes, search) == new_codes(visit, codes, search)
-  prove has_same_signs(after.codes, own_codes(steps + [step], truck, search))
-  prove every sign in visit.signs {
-    if is_beside_code(sign, visit, before.beside_codes, search) {
-      is_beside_code(sign, visit, beside, search)
-    }
-  } by {
-    more_beside(sign, visit, before.beside_codes, beside, search)
-  }
-
-  prove every sign in after.beside_codes { written_beside(steps + [step], truck, search).has(sign) }
-}
-
-proof fn a_return_belongs(at: Int, fault: Fault, steps: [Step], truck: Truck) {
-  require 0 <= at < truck.visits.size, is_from(fault, steps, truck)
-  require is_return(truck.visits[at], fault)
-  claim belongs(at, steps, truck, fault.search)
-}
-
 // Follows the fault from one visit until it stays away, or the history ends.
 fn follow(truck: Truck, first: Size, search: Search, distance: Distance) -> Episode {
   require first < truck.visits.size
@@ -323,6 +291,7 @@ fn follow(truck: Truck, first: Size, search: Search, distance: Distance) -> Epis
   claim result.steps.size > 0 and result.steps[0].at == first
   claim is_whole(result.steps, truck, search)
   claim is_one_fault(result.steps, truck, search, distance)
+  claim misses_no_return(result.steps, truck, search, distance)
   claim every step in result.steps { is_sound(step, truck, search, distance) }
 
   var fault = Fault { search }, steps = List<Step>(), at = first
@@ -330,6 +299,11 @@ fn follow(truck: Truck, first: Size, search: Search, distance: Distance) -> Epis
     invariant fault.search == search
     invariant is_from(fault, steps, truck)
     invariant belongs(at, steps, truck, search)
+    invariant is_clear(steps, at, truck, search, distance)
+    invariant every position in 1..steps.size {
+      is_clear(steps[..position], steps[position].at, truck, search, distance)
+    }
+
     invariant every position, done in steps {
       done.verdict is :failed and belongs(done.at, steps[..position], truck, search)
     }
@@ -337,21 +311,28 @@ fn follow(truck: Truck, first: Size, search: Search, distance: Distance) -> Epis
     spec before = fault
     spec earlier = steps
     fault.learn(truck.visits[at])
-    next = comeback(truck, at, fault, distance) else break
-    step = Step { at, verdict: :failed }
+    next = comeback(truck, at, fault, distance)
+    step = Step {
+      at,
+      verdict: if next is none { verdict_if_clear(truck, at, distance) } else { :failed },
+    }
+
     proof learning_keeps_up(fault, before, steps, step, truck)
     steps.push(step)
     prove steps == earlier + [step]
-    proof a_return_belongs(next, fault, steps, truck)
-    at = next
+    prove steps[..earlier.size] == earlier
+    prove every position in 0..earlier.size { steps[..position] == earlier[..position] }
+    proof nothing_was_missed(fault, steps, next else truck.visits.size, truck, distance)
+    at = next else break
+    proof a_return_belongs(at, fault, steps, truck)
   }
 
-  steps.push(Step {
-    at,
-    verdict: if driven_since(truck, at) >= distance { :held } else { :undecided },
-  })
-
   Episode { fault, steps }
+}
+
+// The verdict on a visit after which the fault hasn't come back.
+fn verdict_if_clear(truck: Truck, at: Size, distance: Distance) -> Verdict {
+  if driven_since(truck, at) >= distance { :held } else { :undecided }
 }
 
 // Returns the episodes in which any of what was typed was reported, the oldest first.
@@ -361,6 +342,7 @@ pub fn all_of(truck: Truck, search: Search, distance: Distance) -> List<Episode>
   }
 
   claim every episode in result { is_one_fault(episode.steps, truck, search, distance) }
+  claim every episode in result { misses_no_return(episode.steps, truck, search, distance) }
 
   // No report is lost, and no visit is judged twice.
   claim every at, visit in truck.visits {

@@ -34,6 +34,7 @@ spec fn is_fair(found: Case, past: History, search: Search, scope: Scope, distan
   found.truck < past.trucks.size
     and scope.includes(past.trucks[found.truck].vehicle)
     and episodes.is_one_fault(found.episode.steps, past.trucks[found.truck], search, distance)
+    and episodes.misses_no_return(found.episode.steps, past.trucks[found.truck], search, distance)
     and every step in found.episode.steps {
       episodes.is_sound(step, past.trucks[found.truck], search, distance)
     }
