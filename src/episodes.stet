@@ -288,6 +288,7 @@ spec fn has_learned(after: Fault, before: Fault, visit: Visit) -> Bool {
 fn follow(truck: Truck, first: Size, search: Search, distance: Distance) -> Episode {
   require first < truck.visits.size
   proved require search.finds(truck.visits[first])
+  claim result.is_for(search)
   claim result.steps.size > 0 and result.steps[0].at == first
   claim is_whole(result.steps, truck, search)
   claim is_one_fault(result.steps, truck, search, distance)
@@ -341,6 +342,7 @@ pub fn all_of(truck: Truck, search: Search, distance: Distance) -> List<Episode>
     every step in episode.steps { is_sound(step, truck, search, distance) }
   }
 
+  claim every episode in result { episode.is_for(search) }
   claim every episode in result { is_one_fault(episode.steps, truck, search, distance) }
   claim every episode in result { misses_no_return(episode.steps, truck, search, distance) }
 
@@ -355,17 +357,26 @@ pub fn all_of(truck: Truck, search: Search, distance: Distance) -> List<Episode>
 
   claim every episode in result { is_whole(episode.steps, truck, search) }
   claim every later in 0..result.size {
-    every earlier in 0..later {
-      every a in result[earlier].steps {
-        every b in result[later].steps { a.at < b.at }
-      }
-    }
+    every earlier in 0..later { is_before(result[earlier], result[later]) }
   }
 
   var episodes = List<Episode>(), at = 0
   while at < truck.visits.size {
+    invariant every done in episodes {
+      every step in done.steps { step.at < at }
+    }
+
+    invariant every later in 0..episodes.size {
+      every earlier in 0..later { is_before(episodes[earlier], episodes[later]) }
+    }
+
     if search.finds(truck.visits[at]) {
       episode = follow(truck, at, search, distance)
+      prove every step in episode.steps {
+        at <= step.at <= episode.steps[episode.steps.size - 1].at
+      }
+
+      prove every done in episodes { is_before(done, episode) }
       at = episode.steps[episode.steps.size - 1].at
       episodes.push(episode)
     }
@@ -376,7 +387,25 @@ pub fn all_of(truck: Truck, search: Search, distance: Distance) -> List<Episode>
   episodes
 }
 
+pub spec fn Episode.is_for(self, search: Search) -> Bool { @fault.search == search }
+
+pub spec fn is_before(earlier: Episode, later: Episode) -> Bool {
+  every a in earlier.steps {
+    every b in later.steps { a.at < b.at }
+  }
+}
+
 // Returns whether each term was reported at some visit of the episode.
 pub fn Episode.has_all_terms(self, truck: Truck) -> Bool {
+  claim result == has_every_term(@steps, truck, @fault.search)
+
   @fault.search.terms.all(term => @steps.any(step => term.finds(truck.visits[step.at])))
+}
+
+pub spec fn has_every_term(steps: [Step], truck: Truck, search: Search) -> Bool {
+  every term in search.terms {
+    any step in steps {
+      step.at < truck.visits.size and term.finds(truck.visits[step.at])
+    }
+  }
 }

@@ -21,6 +21,18 @@ pub fn find(past: History, search: Search, scope: Scope, distance: Distance) -> 
 
   claim every found in result.cases { is_fair(found, past, search, scope, distance) }
 
+  // Every episode on a similar truck that has all the terms is listed, and just once.
+  claim every at, truck in past.trucks {
+    if episodes.all_of(truck, search, distance) returns own {
+      lists_wanted(result.cases, at, own, past, search, scope)
+    }
+  }
+
+  claim is_in_order(result.cases)
+
+  // So however visits are joined into episodes, one that has every term itself is never left out.
+  claim finds_full_matches(result.cases, past, search, scope)
+
   // Held, failed and undecided add up to all the visits in those episodes at which anything was
   // done.
   claim result.repairs.sum(repair => repair.held + repair.failed + repair.undecided)
@@ -33,11 +45,62 @@ pub fn find(past: History, search: Search, scope: Scope, distance: Distance) -> 
 spec fn is_fair(found: Case, past: History, search: Search, scope: Scope, distance: Int) -> Bool {
   found.truck < past.trucks.size
     and scope.includes(past.trucks[found.truck].vehicle)
+    and episodes.has_every_term(found.episode.steps, past.trucks[found.truck], search)
     and episodes.is_one_fault(found.episode.steps, past.trucks[found.truck], search, distance)
     and episodes.misses_no_return(found.episode.steps, past.trucks[found.truck], search, distance)
     and every step in found.episode.steps {
       episodes.is_sound(step, past.trucks[found.truck], search, distance)
     }
+}
+
+spec fn lists_wanted(
+  cases: [Case],
+  at: Int,
+  own: [Episode],
+  past: History,
+  search: Search,
+  scope: Scope,
+) -> Bool {
+  truck = past.trucks.get(at) else return false
+  every episode in own {
+    if scope.includes(truck.vehicle) and episodes.has_every_term(episode.steps, truck, search) {
+      any found in cases { found.truck == at and found.episode == episode }
+    }
+  }
+}
+
+// Truck by truck, and no two share a visit.
+spec fn is_in_order(cases: [Case]) -> Bool {
+  every later in 0..cases.size {
+    every earlier in 0..later {
+      cases[earlier].truck < cases[later].truck
+        or (cases[earlier].truck == cases[later].truck
+          and episodes.is_before(cases[earlier].episode, cases[later].episode))
+    }
+  }
+}
+
+spec fn finds_full_matches(cases: [Case], past: History, search: Search, scope: Scope) -> Bool {
+  every truck in 0..past.trucks.size { lists_full_matches(cases, truck, past, search, scope) }
+}
+
+spec fn lists_full_matches(
+  cases: [Case],
+  truck: Int,
+  past: History,
+  search: Search,
+  scope: Scope,
+) -> Bool {
+  record = past.trucks.get(truck) else return false
+  every at, visit in record.visits {
+    if scope.includes(record.vehicle)
+        and search.terms.size > 0
+        and every term in search.terms { term.finds(visit) } {
+      any found in cases {
+        found.truck == truck and any step in found.episode.steps { step.at == at }
+      }
+    }
+  }
 }
 
 spec fn repair_visits(found: Case, past: History) -> Int {
@@ -59,13 +122,57 @@ spec fn is_on_record(attempt: Attempt, cases: [Case], past: History) -> Bool {
 
 fn find_cases(past: History, search: Search, scope: Scope, distance: Distance) -> List<Case> {
   claim every found in result { is_fair(found, past, search, scope, distance) }
+  claim every at, truck in past.trucks {
+    if episodes.all_of(truck, search, distance) returns own {
+      lists_wanted(result, at, own, past, search, scope)
+    }
+  }
+
+  claim is_in_order(result)
+  claim finds_full_matches(result, past, search, scope)
 
   var cases = List<Case>()
   for at, truck in past.trucks {
-    if not scope.includes(truck.vehicle) { continue }
-    for episode in episodes.all_of(truck, search, distance) {
-      if episode.has_all_terms(truck) { cases.push(Case { truck: at, episode }) }
+    invariant every found in cases {
+      found.truck < at and is_fair(found, past, search, scope, distance)
     }
+
+    invariant is_in_order(cases)
+    invariant every done in 0..at { lists_full_matches(cases, done, past, search, scope) }
+    invariant every done, other in past.trucks[..at] {
+      if episodes.all_of(other, search, distance) returns own {
+        lists_wanted(cases, done, own, past, search, scope)
+      }
+    }
+
+    if scope.includes(truck.vehicle) { cases.append(cases_of(at, past, search, scope, distance)) }
+  }
+
+  cases
+}
+
+fn cases_of(
+  at: Size,
+  past: History,
+  search: Search,
+  scope: Scope,
+  distance: Distance,
+) -> List<Case> {
+  proved require at < past.trucks.size and scope.includes(past.trucks[at].vehicle)
+  claim every found in result {
+    found.truck == at and is_fair(found, past, search, scope, distance)
+  }
+
+  claim is_in_order(result)
+  claim lists_full_matches(result, at, past, search, scope)
+  claim if episodes.all_of(past.trucks[at], search, distance) returns own {
+    lists_wanted(result, at, own, past, search, scope)
+  }
+
+  truck = past.trucks[at]
+  var cases = List<Case>()
+  for episode in episodes.all_of(truck, search, distance) {
+    if episode.has_all_terms(truck) { cases.push(Case { truck: at, episode }) }
   }
 
   cases
