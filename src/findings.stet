@@ -1,5 +1,5 @@
 // Answers the mechanic's question: what was tried for this fault on similar trucks, and did it hold?
-import ./episodes { Distance, Episode }
+import ./episodes { Distance, Episode, Step, Verdict }
 import ./history { History }
 import ./ranking { Attempt, Repair }
 import ./search { Search }
@@ -38,8 +38,27 @@ pub fn find(past: History, search: Search, scope: Scope, distance: Distance) -> 
   claim result.repairs.sum(repair => repair.held + repair.failed + repair.undecided)
     == result.cases.sum(found => repair_visits(found, past))
 
+  // Each repair has one row, whose numbers count the visits with just its parts.
+  claim ranking.has_each_once(result.repairs)
+  claim every repair in result.repairs {
+    repair.held == tally(result.cases, past, repair.parts, :held)
+      and repair.failed == tally(result.cases, past, repair.parts, :failed)
+      and repair.undecided == tally(result.cases, past, repair.parts, :undecided)
+  }
+
+  claim ranking.is_ranked(result.repairs)
+
   cases = find_cases(past, search, scope, distance)
-  Findings { repairs: ranking.rank(attempts_in(cases, past)), cases }
+  attempts = attempts_in(cases, past)
+  repairs = ranking.rank(attempts)
+  prove every repair in repairs {
+    every verdict: Verdict {
+      repair.attempts.count(attempt => attempt.verdict == verdict)
+        == count_of(attempts, repair.parts, verdict)
+    }
+  }
+
+  Findings { repairs, cases }
 }
 
 spec fn is_fair(found: Case, past: History, search: Search, scope: Scope, distance: Int) -> Bool {
@@ -108,6 +127,24 @@ spec fn repair_visits(found: Case, past: History) -> Int {
   found.episode.steps.count(
     step => truck.visits.get(step.at) is some(visit) and not visit.parts.is_empty()
   )
+}
+
+spec fn tally(cases: [Case], past: History, parts: [Text], verdict: Verdict) -> Int {
+  cases.sum(found => tally_in(found.truck, found.episode.steps, past, parts, verdict))
+}
+
+spec fn tally_in(at: Int, steps: [Step], past: History, parts: [Text], verdict: Verdict) -> Int {
+  truck = past.trucks.get(at) else return 0
+  steps.count(
+    step => step.verdict == verdict
+      and truck.visits.get(step.at) is some(visit)
+      and not visit.parts.is_empty()
+      and visit.parts == parts
+  )
+}
+
+spec fn count_of(attempts: [Attempt], parts: [Text], verdict: Verdict) -> Int {
+  attempts.count(attempt => attempt.parts == parts and attempt.verdict == verdict)
 }
 
 spec fn is_on_record(attempt: Attempt, cases: [Case], past: History) -> Bool {
@@ -183,10 +220,29 @@ fn attempts_in(cases: [Case], past: History) -> List<Attempt> {
   claim every attempt in result { is_on_record(attempt, cases, past) }
 
   claim result.size == cases.sum(found => repair_visits(found, past))
+  claim every parts: List<Text> {
+    every verdict: Verdict {
+      count_of(result, parts, verdict) == tally(cases, past, parts, verdict)
+    }
+  }
 
   var attempts = List<Attempt>()
   for at, found in cases {
-    for step in found.episode.steps {
+    invariant every wanted: List<Text> {
+      every verdict: Verdict {
+        count_of(attempts, wanted, verdict) == tally(cases[..at], past, wanted, verdict)
+      }
+    }
+
+    for position, step in found.episode.steps {
+      invariant every wanted: List<Text> {
+        every verdict: Verdict {
+          count_of(attempts, wanted, verdict)
+            == tally(cases[..at], past, wanted, verdict)
+              + tally_in(found.truck, found.episode.steps[..position], past, wanted, verdict)
+        }
+      }
+
       parts = past.trucks[found.truck].visits[step.at].parts
       if not parts.is_empty() {
         attempts.push(Attempt { parts, verdict: step.verdict, case: at })

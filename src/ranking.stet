@@ -64,10 +64,8 @@ pub fn rank(attempts: [Attempt]) -> List<Repair> {
     any repair in result { repair.parts == attempt.parts }
   }
 
-  // Nobody is steered to a repair with a plainly worse record.
-  claim every lower in 0..result.size {
-    every higher in 0..lower { not is_plainly_better(result[lower], result[higher]) }
-  }
+  claim has_each_once(result)
+  claim is_ranked(result)
 
   best_first(gather(attempts))
 }
@@ -82,6 +80,8 @@ fn gather(attempts: [Attempt]) -> List<Repair> {
     any repair in result { repair.parts == attempt.parts }
   }
 
+  claim has_each_once(result)
+
   groups = attempts.group_by(attempt => attempt.parts)
   proof sum_by_groups(attempts, attempt => attempt.parts, groups, _ => 1)
   var repairs = List<Repair>()
@@ -91,9 +91,8 @@ fn gather(attempts: [Attempt]) -> List<Repair> {
 
 fn best_first(take repairs: List<Repair>) -> List<Repair> {
   claim is_permutation(result, old repairs)
-  claim every lower in 0..result.size {
-    every higher in 0..lower { not is_plainly_better(result[lower], result[higher]) }
-  }
+  claim is_ranked(result)
+  claim if has_each_once(old repairs) { has_each_once(result) }
 
   repairs.sort_with((a, b) => a.outranks(b))
   prove every a in repairs {
@@ -109,6 +108,35 @@ fn best_first(take repairs: List<Repair>) -> List<Repair> {
 
 proof fn better_outranks(a: Repair, b: Repair) {
   claim if is_plainly_better(a, b) { a.outranks(b) }
+}
+
+// Each repair was tried, and has one row.
+pub spec fn has_each_once(repairs: [Repair]) -> Bool {
+  (every repair in repairs { repair.attempts.size > 0 }) and every later in 0..repairs.size {
+    every earlier in 0..later { repairs[earlier].parts != repairs[later].parts }
+  }
+}
+
+// The order is by the rule, and whatever the rule says, nobody is steered to a repair with a
+// plainly worse record.
+pub spec fn is_ranked(repairs: [Repair]) -> Bool {
+  every lower in 0..repairs.size {
+    every higher in 0..lower {
+      may_precede(repairs[higher], repairs[lower])
+        and not is_plainly_better(repairs[lower], repairs[higher])
+    }
+  }
+}
+
+spec fn may_precede(a: Repair, b: Repair) -> Bool {
+  if millionths(a) != millionths(b) { return millionths(a) > millionths(b) }
+  a.failed < b.failed
+    or (a.failed == b.failed
+      and (a.held > b.held or (a.held == b.held and a.undecided >= b.undecided)))
+}
+
+spec fn millionths(repair: Repair) -> Int {
+  1_000_000 * repair.held / (repair.held + repair.failed + 2)
 }
 
 spec fn is_plainly_better(a: Repair, b: Repair) -> Bool {
