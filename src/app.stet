@@ -29,41 +29,36 @@ pub type App {
   pub readonly typed: Text = "",
   pub readonly scope: Scope = :all_trucks,
   pub readonly distance: Distance,
-  pub readonly found: Frozen<Findings> = Frozen.of(Findings { cases: [], repairs: [] }),
-  pub readonly suggested: List<Text> = [],
+  pub readonly found: Frozen<Findings>,
+  pub readonly suggested: List<Text>,
   pub mode: Mode = :typing,
   pub selected: Size = 0,
 }
+  // The list is never left over from another search, truck or distance.
+  claim @found.value == findings.find(@past.value, Search.read(@typed), @scope, @distance)
 
 pub fn App.new(take past: History, distance: Distance, unit: Str) -> App {
   vocabulary = Frozen.of(Vocabulary.of_history(past))
-  var state = App { past: Frozen.of(past), vocabulary, distance, unit }
-  state.refresh()
-  state
+  found = Frozen.of(findings.find(past, Search.read(""), :all_trucks, distance))
+  suggested = suggestions.for_typed("", vocabulary.value, found.value, past)
+  App { past: Frozen.of(past), vocabulary, distance, unit, found, suggested }
 }
 
 pub fn App.search(self) -> Search { Search.read(@typed) }
 
-pub fn App.set_typed(edit self, typed: Str) {
-  @typed = typed
-  @refresh()
-}
+pub fn App.set_typed(edit self, typed: Str) { @ask(typed, @scope, @distance) }
 
 pub fn App.accept_suggestion(edit self) {
   if @suggested.first() is some(label) { @set_typed(suggestions.accept(@typed, label)) }
 }
 
-pub fn App.set_scope(edit self, scope: Scope) {
-  @scope = scope
-  @refresh()
-}
+pub fn App.set_scope(edit self, scope: Scope) { @ask(@typed, scope, @distance) }
 
 // The selection follows its repair, so that the user can watch how that one's record changes.
 pub fn App.set_distance(edit self, distance: Distance) {
   before = @found
   row = @selected
-  @distance = distance
-  @refresh()
+  @ask(@typed, @scope, distance)
   watched = before.repairs.get(row) else return
   @selected = @found.repairs.find_where(repair => repair.parts == watched.parts) else 0
 }
@@ -81,8 +76,11 @@ pub fn App.open_selected(edit self) {
   @mode = :opened(Frozen.of(evidence.gather(repair, @found.value, @past.value)))
 }
 
-fn App.refresh(edit self) {
-  @found = Frozen.of(findings.find(@past.value, @search(), @scope, @distance))
+fn App.ask(edit self, typed: Str, scope: Scope, distance: Distance) {
+  @typed = typed
+  @scope = scope
+  @distance = distance
+  @found = Frozen.of(findings.find(@past.value, Search.read(@typed), @scope, @distance))
   @suggested = suggestions.for_typed(@typed, @vocabulary.value, @found.value, @past.value)
   @selected = 0
 }
