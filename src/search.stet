@@ -4,9 +4,19 @@ import ./signs { Sign }
 
 pub data Term { wordings: List<Sign> }
 
-pub fn Term.matches(self, sign: Sign) -> Bool { @wordings.any(wording => sign.covers(wording)) }
+pub fn Term.matches(self, sign: Sign) -> Bool {
+  claim result == any wording in @wordings { signs.has_words_of(sign, wording) }
 
-pub fn Term.finds(self, visit: Visit) -> Bool { visit.signs.any(sign => @matches(sign)) }
+  @wordings.any(wording => sign.covers(wording))
+}
+
+pub fn Term.finds(self, visit: Visit) -> Bool {
+  claim result == any sign in visit.signs {
+    any wording in @wordings { signs.has_words_of(sign, wording) }
+  }
+
+  visit.signs.any(sign => @matches(sign))
+}
 
 pub data Search { terms: List<Term> }
 
@@ -28,11 +38,27 @@ pub fn Search.read(typed: Str) -> Search {
 }
 
 // Returns whether the visit reports any of what was typed.
-pub fn Search.finds(self, visit: Visit) -> Bool { @terms.any(term => term.finds(visit)) }
+pub fn Search.finds(self, visit: Visit) -> Bool {
+  claim result == any sign in visit.signs { @matches(sign) }
 
-pub fn Search.matches(self, sign: Sign) -> Bool { @terms.any(term => term.matches(sign)) }
+  @terms.any(term => term.finds(visit))
+}
+
+pub fn Search.matches(self, sign: Sign) -> Bool {
+  claim result == any term in @terms {
+    any wording in term.wordings { signs.has_words_of(sign, wording) }
+  }
+
+  @terms.any(term => term.matches(sign))
+}
 
 // Returns whether the sign is any of what was typed, in more or less detail.
 pub fn Search.resembles(self, sign: Sign) -> Bool {
+  claim result == any term in @terms {
+    any wording in term.wordings {
+      signs.has_words_of(sign, wording) or signs.has_words_of(wording, sign)
+    }
+  }
+
   @terms.any(term => term.wordings.any(wording => wording.resembles(sign)))
 }

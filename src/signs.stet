@@ -9,9 +9,23 @@ pub type Sign { pub readonly kind: Kind, pub readonly label: Text, pub readonly 
   where not roots.is_empty()
 
 // Returns whether this says all that `other` says, as "loses power on hills" does for "power loss".
-pub fn Sign.covers(self, other: Sign) -> Bool { other.roots.all(root => @roots.has(root)) }
+pub fn Sign.covers(self, other: Sign) -> Bool {
+  claim result == has_words_of(self, other)
 
-pub fn Sign.resembles(self, other: Sign) -> Bool { @covers(other) or other.covers(self) }
+  other.roots.all(root => @roots.has(root))
+}
+
+pub spec fn has_words_of(sign: Sign, other: Sign) -> Bool {
+  every root in other.roots {
+    any own in sign.roots { own == root }
+  }
+}
+
+pub fn Sign.resembles(self, other: Sign) -> Bool {
+  claim result == (has_words_of(self, other) or has_words_of(other, self))
+
+  @covers(other) or other.covers(self)
+}
 
 // Reads signs that are separated by commas, semicolons or line breaks. A standard code needs no
 // separator, and is a code wherever it's written. Anything else is of the kind `usual`, except that

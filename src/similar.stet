@@ -18,6 +18,16 @@ pub table Likeness.next(self) -> Likeness {
 pub type Scope = all_trucks | like(Vehicle, Likeness)
 
 pub fn Scope.includes(self, other: Vehicle) -> Bool {
+  // The same model always counts, and each wider choice only adds trucks.
+  claim match self {
+    :all_trucks => result
+    :like(own, _) if other == own => result
+    :like(_, :model) => not result
+    :like(own, level) => result
+      == ((own.engine != "" and other.engine == own.engine)
+        or (level is :make and other.make == own.make))
+  }
+
   :like(vehicle, likeness) = self else return true
 
   // Makers share engines, but two engines that aren't known needn't be the same.

@@ -15,6 +15,10 @@ test "each likeness takes in more trucks than the one before" {
   expect fleet.all(other => Scope.all_trucks.includes(other))
 }
 
+test "widening comes back to the same model after the widest" {
+  expect Likeness.all.map(likeness => likeness.next()) == [:engine, :make, :model]
+}
+
 test "an unknown engine only matches on the same model" {
   scope = Scope.like(vehicle("DAF", "XF", ""), :engine)
   expect scope.includes(vehicle("DAF", "XF", "")) and not scope.includes(vehicle("MAN", "TGX", ""))
