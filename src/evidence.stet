@@ -11,6 +11,19 @@ pub data Companion { part: Text, replaced_with: List<Text> }
 pub data Evidence { repair: Repair, cases: List<Size>, companions: List<Companion> }
 
 pub fn gather(repair: Repair, found: Findings, past: History) -> Evidence {
+  // It shows the episode of each attempt, and no others.
+  claim every attempt in repair.attempts { result.cases.has(attempt.case) }
+  claim every at in result.cases {
+    any attempt in repair.attempts { attempt.case == at }
+  }
+
+  // Each of its parts that was never a repair by itself is named, and no part that was.
+  claim every part in repair.parts {
+    was_alone(part, found.repairs) or any companion in result.companions { companion.part == part }
+  }
+
+  claim every companion in result.companions { not was_alone(companion.part, found.repairs) }
+
   var cases = Set.of(repair.attempts.map(attempt => attempt.case)).keys()
   cases.sort_by(at => -first_day(found.cases[at], past))
 
@@ -24,12 +37,17 @@ pub fn gather(repair: Repair, found: Findings, past: History) -> Evidence {
   Evidence { repair, cases, companions }
 }
 
+spec fn was_alone(part: Text, repairs: [Repair]) -> Bool {
+  any repair in repairs { repair.parts.size == 1 and repair.parts[0] == part }
+}
+
 fn first_day(found: Case, past: History) -> Int {
   past.trucks[found.truck].visits[found.episode.steps[0].at].date.day_number()
 }
 
 fn as_companion(part: Text, repairs: [Repair]) -> Companion? {
-  claim (result is none) == repairs.any(repair => repair.is_just(part))
+  claim (result is none) == was_alone(part, repairs)
+  claim if result is some(companion) { companion.part == part }
 
   if repairs.any(repair => repair.is_just(part)) { return none }
   var others = Set<Text>()

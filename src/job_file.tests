@@ -90,6 +90,33 @@ test "each bad row is reported" {
     ]
 }
 
+test "one bad row refuses the file, wherever it is" {
+  var rows: List<Text> = [
+    ",2026-01-01,T1,DAF,XF,,100,smoke,,hose",
+    ",2026-03-01,T1,,,,50000,,,",
+    ",2026-01-01,T2,DAF,XF,,100,,,",
+  ]
+  expect problems(header + rows.join("\n")).is_empty()
+
+  bad = each(
+    ",2026-02-30,T1,,,,200,smoke,,",
+    ",2026-02-01,T1,,,,2OO,smoke,,",
+    ",2026-02-01,?,,,,200,smoke,,",
+    ",2026-02-01,T1,,,,20,smoke,,",
+    ",2026-02-01,T1,MAN,,,200,smoke,,",
+    ",2026-02-01,T1,,,,200,smoke",
+    ",2026-02-01,T1,,,,200,rattle,smoke,P0299,hose",
+    ",2026-02-01,T1,,,,200,\"smoke,,",
+  )
+  rows.insert(each(0..=3), bad)
+  expect problems(header + rows.join("\n")).size == 1
+}
+
+test "so does a column that's there twice, since half of the complaints could be missed" {
+  text = header.replace("\n", ",Symptoms\n") + ",2026-01-01,T1,DAF,XF,,100,,,hose,smoke"
+  expect problems(text).size == 1
+}
+
 test "an odometer that could be misread is refused" {
   expect read_odometer(each("-1", "412,3", "412.300", "4e5", "12 km", "99999999999999999999"))
     is none

@@ -46,6 +46,12 @@ test "an empty list says why" {
   expect screen_after(["flat tire"]).contains("No episode has all of that")
 }
 
+test "it also says so if there are no jobs, or nothing was ever done" {
+  expect squeezed(frame_for(history_with([]), ["smoke"]).text()).contains("has no jobs yet")
+  expect squeezed(frame_for(history_with(["100,smoke,,"]), ["smoke"]).text())
+    .contains("no repair was recorded")
+}
+
 test "q is a letter in the search box, and quits from the list" {
   var state = App.new(small_history(), 10_000, "km"), session = ui.Session.new((80, 24))
   session.send_keys("squeal{escape}")
@@ -88,6 +94,22 @@ test "the same lamp with another code is shown as another fault" {
     """))
   expect best_repair_opened("P0299", [hose_visit, sensor_visit])
     .contains("boost hose: undecided, clear for 1,000 km")
+}
+
+test "other work is shown until the distance is up, and gets no credit" {
+  screen = best_repair_opened("smoke", [
+    "100000,smoke,,injector",
+    "110000,,,air filter",
+    "110001,,,wipers",
+  ])
+  expect screen.contains("injector: held")
+  expect screen.contains("Other work (job J2) 110,000 km air filter")
+  expect not screen.contains("wipers") and not screen.contains("air filter: held")
+}
+
+test "a later return of a code that wasn't typed is mentioned" {
+  expect best_repair_opened("smoke", ["100000,smoke,P0299,boost hose", "110001,,P0299,"])
+    .contains("boost hose: held, though it came back after 10,001 km")
 }
 
 test "the fault is never said to have come back at such a visit" {
