@@ -299,6 +299,7 @@ fn follow(truck: Truck, first: Size, search: Search, distance: Distance) -> Epis
   loop {
     invariant fault.search == search
     invariant is_from(fault, steps, truck)
+    invariant every done in steps { is_sound(done, truck, search, distance) }
     invariant belongs(at, steps, truck, search)
     invariant is_clear(steps, at, truck, search, distance)
     invariant every position in 1..steps.size {
@@ -318,6 +319,8 @@ fn follow(truck: Truck, first: Size, search: Search, distance: Distance) -> Epis
       verdict: if next is none { verdict_if_clear(truck, at, distance) } else { :failed },
     }
 
+    // Proving this for each step as it's made keeps the search short.
+    prove is_sound(step, truck, search, distance)
     proof learning_keeps_up(fault, before, steps, step, truck)
     steps.push(step)
     prove steps == earlier + [step]
@@ -366,17 +369,8 @@ pub fn all_of(truck: Truck, search: Search, distance: Distance) -> List<Episode>
       every step in done.steps { step.at < at }
     }
 
-    invariant every later in 0..episodes.size {
-      every earlier in 0..later { is_before(episodes[earlier], episodes[later]) }
-    }
-
     if search.finds(truck.visits[at]) {
       episode = follow(truck, at, search, distance)
-      prove every step in episode.steps {
-        at <= step.at <= episode.steps[episode.steps.size - 1].at
-      }
-
-      prove every done in episodes { is_before(done, episode) }
       at = episode.steps[episode.steps.size - 1].at
       episodes.push(episode)
     }

@@ -174,14 +174,6 @@ fn find_cases(past: History, search: Search, scope: Scope, distance: Distance) -
       found.truck < at and is_fair(found, past, search, scope, distance)
     }
 
-    invariant is_in_order(cases)
-    invariant every done in 0..at { lists_full_matches(cases, done, past, search, scope) }
-    invariant every done, other in past.trucks[..at] {
-      if episodes.all_of(other, search, distance) returns own {
-        lists_wanted(cases, done, own, past, search, scope)
-      }
-    }
-
     if scope.includes(truck.vehicle) { cases.append(cases_of(at, past, search, scope, distance)) }
   }
 
@@ -228,12 +220,6 @@ fn attempts_in(cases: [Case], past: History) -> List<Attempt> {
 
   var attempts = List<Attempt>()
   for at, found in cases {
-    invariant every wanted: List<Text> {
-      every verdict: Verdict {
-        count_of(attempts, wanted, verdict) == tally(cases[..at], past, wanted, verdict)
-      }
-    }
-
     for position, step in found.episode.steps {
       invariant every wanted: List<Text> {
         every verdict: Verdict {

@@ -63,17 +63,8 @@ pub fn Truck.add_tied(edit self, take rows: List<Visit>) {
   spec sorted = jobs
   for at, job in take jobs {
     invariant every done in sorted[..at] { is_recorded(done, @visits) }
-    invariant every visit in old @visits { is_recorded(visit, @visits) }
 
-    spec before = @visits
     @add(job)
-    prove every done in sorted[..at] { is_recorded(done, @visits) } by {
-      stays_recorded(done, before, @visits)
-    }
-
-    prove every visit in old @visits { is_recorded(visit, @visits) } by {
-      stays_recorded(visit, before, @visits)
-    }
   }
 
   prove every row in old rows { is_recorded(row, @visits) } by {

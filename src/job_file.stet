@@ -142,10 +142,6 @@ fn assemble(rows: [Row]) -> Truck {
   var truck = Truck.new(rows[0].truck, vehicle)
   ties = in_order.chunks_by(row => (row.job.date, row.job.arrived))
   for at, tied in ties {
-    invariant every done in ties[..at] {
-      every row in done { history.is_recorded(row.job, truck.visits) }
-    }
-
     spec before = truck.visits
     truck.add_tied(tied.map(row => row.job)) catch e {
       row = tied[0]
@@ -159,11 +155,8 @@ fn assemble(rows: [Row]) -> Truck {
     } by {
       history.stays_recorded(row.job, before, truck.visits)
     }
-
-    prove every row in tied { history.is_recorded(row.job, truck.visits) }
   }
 
-  prove every row in rows { in_order.has(row) }
   prove identical(ties.flat_map(tied => tied), in_order)
   prove every row in in_order {
     any tied in ties { tied.has(row) }

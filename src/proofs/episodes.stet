@@ -11,8 +11,6 @@ spec fn is_from(fault: Fault, steps: [Step], truck: Truck) -> Bool {
 proof fn same_codes_learn_alike(sign: Sign, visit: Visit, a: [Sign], b: [Sign], search: Search) {
   require has_same_signs(a, b)
   claim is_own_code(sign, visit, a, search) == is_own_code(sign, visit, b, search)
-  prove every other in visit.signs { is_like(other, a) == is_like(other, b) }
-  prove is_like(sign, a) == is_like(sign, b)
 }
 
 proof fn more_beside(sign: Sign, visit: Visit, few: [Sign], more: [Sign], search: Search) {
