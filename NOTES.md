@@ -3,6 +3,8 @@
 ## Open questions about the spec
 - Should a symptom that was only written beside a code still grow through sentences? For `P0299`, after "lamp" with P0299 and then "lamp and brakes squeal", a plain "brakes squeal" is a return. It is for now, since such symptoms were to stay as they are.
 - Should what was typed, in less detail, always keep a visit's other complaints from becoming the fault's? For `black smoke or P0299`, "smoke; rattle" with P0299 makes the rattle the fault's, unless the episode has already had something like "black smoke". That stays for the same reason.
+- Should a code in less detail widen the fault, when a symptom doesn't? For `SPN 102 FMI 18`, after that code and then a plain "SPN 102", "SPN 102 FMI 3" is a return. And for `smoke or SPN 102 FMI 18`, "smoke" with "SPN 102; P0401" makes both codes the fault's. Both stay, since the fault's codes were to stay as they are.
+- Should a complaint on the same job, after a road test, start a new visit? It does, since it may be the fault coming back. So if an export repeats the complaint on each part's row, with a new reading, the parts are judged apart. And a complaint on the day and at the reading where a road test ended joins that visit, so it fails nothing.
 
 ## Rules that must always hold
 1. A repair is only said to have held once that truck has covered the chosen distance without the fault.
@@ -34,6 +36,6 @@
 - Names of trucks, vehicles and parts ignore case, spaces and punctuation, and are shown as first spelled. A cell that says -, ?, none, nil, na or n/a is empty.
 - Some row has to give each truck's make and model, and its rows mustn't disagree about those or its engine. A truck with a new engine or odometer needs a new name, or corrected rows.
 - Dates only put rows in order, and readings are believed, so a last reading that's mistyped too high can make a repair look held.
-- Repairs with equal scores are ordered by fewer failed, more held and then more undecided.
+- Repairs whose scores are equal to six decimal places are ordered by fewer failed, more held and then more undecided.
 - All trucks count until one is picked. An engine that isn't known matches no other model's.
 - A history that can't be read exits with 1, a wrong option with 2, and Ctrl-C with 130.

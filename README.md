@@ -43,19 +43,37 @@ It's a CSV file in UTF-8, with a header, and its rows can be in any order. `job`
 Put semicolons between repairs. Include services and bare odometer readings, like the last row, since they show how far a truck has gone. If a row can't be read, or an odometer runs backward, the program lists the lines to mend and doesn't start.
 
 ## What's proved
-For any history, once it has been read:
-- An attempt is only counted as held if that truck was seen at least the distance further on, and none of its visits within the distance matched anything that was typed, in more or less detail. It's only undecided if no such visit matched and the truck hasn't been seen that far on. It has only failed if the episode has a further visit within the distance.
-- A visit with codes only counts in an episode if it itself has something that was typed, or a code from an earlier visit of the episode, in more or less detail. Any other symptom that it shares, such as a lamp or the other half of a sentence, is never enough.
-- The same goes for a visit with no codes, except that it may also count for a symptom that the episode had beside a code, or a rewording of one. A sentence that has what was typed is never such a symptom.
-- Every visit that matches what was typed is in exactly one of its truck's episodes.
-- Each repair's held, failed and undecided add up to its attempts, and all of them add up to the visits in the listed episodes at which something was done.
-- An attempt only counts for the repair with exactly the parts of its visit.
-- A repair is never ranked below one that held no more often and failed more often.
+These hold for any history, once its cells and the search have been read as symptoms, codes and parts. A symptom or code *matches* a wording if it has all of its words, and is it *in more or less detail* if either has all of the other's.
+
+**Verdicts**
+- An attempt has only held if that truck was seen at least the distance further on, and no visit within the distance had anything that was typed, or one of the fault's own codes, in more or less detail. It's only undecided if there was no such visit and the truck hasn't been seen that far on. It has failed exactly when its episode has a further visit, which is within the distance.
+- The fault's own codes are exactly these, as of each visit of the episode: a code that matches what was typed, one that's an earlier own code in more or less detail, and all the codes of a visit that has neither but shows the fault by a symptom. Any other code that's stored beside one of the first two kinds isn't the fault's.
+- A visit with codes only counts in an episode if it itself has something that was typed, or one of those codes, in more or less detail. Any other symptom that it shares, such as a lamp or the other half of a sentence, is never enough.
+- A visit with no codes may also count for a symptom that the episode had beside a code, where no symptom matched what was typed, or for a rewording of one. A sentence that has what was typed is never such a symptom. That such a visit does count is only tested.
+
+**The list**
+- Every visit that matches what was typed is in exactly one of its truck's episodes. An episode is listed, once, exactly when it has every term and its truck is similar.
+- The same model is always similar. The wider choices add just the trucks with the same known engine, and then those of the same make.
+- Each repair that was tried in those episodes has one row. Its held, failed and undecided count the visits with exactly its parts, and add up to its attempts. All the rows add up to the visits at which something was done.
+- The rows are in order of held / (held + failed + 2), cut to six decimal places, and then of fewer failed, more held and more undecided. A repair is never below one that held no more often and failed more often.
+- The list is never left over from another search, truck or distance.
+- Opening a repair gathers just the episodes of its attempts. It names each of its parts that has no row of its own, and no part that has one.
+
+**Rows and visits**
+- When a truck's rows are joined, each row's symptoms, codes and parts all end up in one visit, and the odometer never runs backward.
+- As each job is added, in order, its parts share a visit with those fitted at the same reading, if it has no complaint, no job number, or that visit's job number or first day.
+- They also share one across a road test, whatever bare readings lie between. That's if the job is work with no complaint and has the visit's job number or last day, or if the visit was such work and has the job's number.
+- A job with a complaint never joins a visit that had one if the truck has moved since, or if it repeats one of them after the visit's last day under a new job number.
 
 ## What's only tested
-- Which wordings and codes match, which of an episode's codes become the fault's, and which complaints that weren't typed are returns, apart from the rules above.
-- Narrowing the episodes to those that have every term and are on similar trucks.
-- Reading the file, and most of how its rows are joined into visits.
-- The screens, including what they say of a later return, and the list of parts that were never replaced alone.
+- Turning text into words, symptoms and codes, and reading commas and `or` in a search.
+- Which symptoms become returns for having been written beside a code, within the limits above.
+- Reading the file, refusing a bad one, and giving each row to its truck.
+- The order in which jobs are added, and that the order of the rows in the file changes no tally. Also how rows are joined in the cases that aren't listed above.
+- The screens, including what they say of a later return, what a part was replaced with, and which parts of an episode's other repairs were never replaced alone.
 
-The tallies are also compared with a plain version on generated histories. A history of 200,000 jobs loads in about 1.5 seconds, and takes about 400 MB when a search matches all of it. The program's limits let it read only the file that you name, and write none.
+The tallies are also compared with a plain version, from the CSV on. Its generated histories have job numbers, road tests, shuffled rows, codes in more or less detail and trucks of several models, and its searches have `or`.
+
+Nothing proves that the program never panics: indexes and arithmetic that the compiler can't show to be safe are checked at run time. So are its limits, which let it read only the file that you name, and write none.
+
+A history of 200,000 jobs loads in about 1.5 seconds, and takes about 430 MB when a search matches all of it.

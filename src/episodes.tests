@@ -106,6 +106,13 @@ test "less detail only keeps other complaints from the code once the episode has
     == expected
 }
 
+test "a code in less detail becomes the fault's, and so do those beside it if a symptom shows it" {
+  expect verdicts("SPN 102 FMI 18", [(0, "SPN 102 FMI 18"), (5, "SPN 102"), (9, "SPN 102 FMI 3")])
+    == "failed failed undecided"
+  expect verdicts("smoke or SPN 102 FMI 18", [(0, "smoke, SPN 102, P0401"), (5, "P0401")])
+    == "failed undecided"
+}
+
 test "another fault's signs don't become the fault's" {
   last = each("P20EE", "rattle")
   expect verdicts("P0299", [(0, "lamp, P0299"), (5, "lamp, rattle, P20EE"), (9, last), (1000, "")])

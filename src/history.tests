@@ -76,6 +76,11 @@ test "two jobs that first report a fault on one day aren't a comeback, though th
   expect repairs([parked, first, on_day(5, second)]) == ["battery", "starter"]
 }
 
+test "a complaint on the day and at the reading where a road test ended is part of that visit" {
+  jobs = [job(100, "smoke", "turbo"), job(104, "", "hose"), job(104, "smoke", "valve")]
+  expect repairs(jobs.map(each_job => on_day(1, each_job))) == ["hose+turbo+valve"]
+}
+
 test "other work on another day is another visit" {
   expect repairs([job(100, "smoke", "turbo"), job(104, "", "oil")]) == ["turbo", "oil"]
 }
