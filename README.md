@@ -53,7 +53,7 @@ These hold for any history, once its cells and the search have been read as symp
 
 **The list**
 - Every visit that matches what was typed is in exactly one of its truck's episodes. An episode is listed, once, exactly when it has every term and its truck is similar.
-- The same model is always similar. The wider choices add just the trucks with the same known engine, and then those of the same make.
+- A truck of the same model and engine is always similar. The wider choices add just the trucks with the same known engine, and then those of the same make.
 - Each repair that was tried in those episodes has one row. Its held, failed and undecided count the visits with exactly its parts, and add up to its attempts. All the rows add up to the visits at which something was done.
 - The rows are in order of held / (held + failed + 2), cut to six decimal places, and then of fewer failed, more held and more undecided. A repair is never below one that held no more often and failed more often.
 - The list is never left over from another search, truck or distance.
@@ -61,7 +61,7 @@ These hold for any history, once its cells and the search have been read as symp
 
 **Rows and visits**
 - When a truck's rows are joined, each row's symptoms, codes and parts all end up in one visit, and the odometer never runs backward.
-- As each job is added, in order, its parts share a visit with those fitted at the same reading, if it has no complaint, no job number, or that visit's job number or first day.
+- As each job is added, in order, its parts share a visit with those fitted at the same reading, if it has no complaint, no job number, one of that visit's job numbers, or its first day.
 - They also share one across a road test, whatever bare readings lie between. That's if the job is work with no complaint and has the visit's job number or last day, or if the visit was such work and has the job's number.
 - A job with a complaint never joins a visit that had one if the truck has moved since, or if it repeats one of them after the visit's last day under a new job number.
 

@@ -145,7 +145,7 @@ pub fn Truck.add(edit self, take job: Visit) {
       and (job.date == last.date
         or job.signs.is_empty()
         or job.job_numbers.is_empty()
-        or job.job_numbers == last.job_numbers) {
+        or is_on_one_job(last, job)) {
     (@visits.size == (old @visits).size or (is_bare(last) and @visits.size < (old @visits).size))
       and every part in last.parts + job.parts { @visits[@visits.size - 1].parts.has(part) }
   }
@@ -187,6 +187,9 @@ spec fn is_latest_stay(visits: [Visit], at: Int) -> Bool {
 spec fn is_made_of(visit: Visit, before: Visit?, job: Visit) -> Bool {
   earlier = before else return visit == job
   visit.arrived == earlier.arrived
+    and visit.date == earlier.date
+    and visit.last_date == job.last_date
+    and is_union(visit.job_numbers, earlier.job_numbers, job.job_numbers)
     and is_union(visit.signs, earlier.signs, job.signs)
     and is_union(visit.parts, earlier.parts, job.parts)
 }
