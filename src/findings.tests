@@ -184,3 +184,14 @@ test "a code in less detail is a return, but isn't widened by a symptom that had
     last_reading,
   ]) == ["boost hose 1/0/0", "air filter 0/1/0"]
 }
+
+test "a symptom is a return in another tense, or in the plural" {
+  (first, again) = each(
+    ("engine dies", "engine died"),
+    ("engine dies", "engine keeps dying"),
+    ("uses oil", "still using oil"),
+    ("flat battery", "batteries flat"),
+  )
+  expect tallies_of(first, ["100000,{first},,relay", "101000,{again},,", last_reading])
+    == ["relay 0/1/0"]
+}
