@@ -25,7 +25,7 @@
 - An episode goes on while each return is within the chosen distance of the visit before. A later return starts a new episode, and is mentioned beside the repair that held.
 - An episode is listed if every term was reported at one of its visits. All of its repairs then count, even at a visit that had only the fault's other signs.
 - A visit with a complaint and no repair can show that an earlier repair failed, but isn't an attempt.
-- A term matches a symptom that has all of its words, ignoring order, case, accents, English endings and filler. "Low", "lost" and "lack" count as "lose". Other synonyms need `or`. Negation isn't understood, so "smoke" matches "no smoke".
+- A term matches a symptom that has all of its words, ignoring order, case, accents, filler and the endings -s, -ed, -ing, -ion and -y. "Low", "lost" and "lack" count as "lose", and "not", "won't", "doesn't", "can't" and "isn't" as "no". Other synonyms and forms, such as "didn't", "roughly" or "stuck", need `or`. Negation isn't understood, so "smoke" matches "no smoke".
 - A code matches by its whole number, and "SPN 102" matches it with any FMI. Text in the codes column that has no digit is a symptom, or is dropped if it's beside a standard code.
 - Each wording that was typed is a return in more or less detail, even one that the episode hasn't had yet. So is each of the fault's codes.
 - A code is the fault's if it has all of a wording that was typed, or is one of the fault's codes in more or less detail. At a visit with no such code, all the codes become the fault's if a symptom shows the fault. Resembling an earlier symptom is never enough.

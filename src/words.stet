@@ -40,11 +40,22 @@ fn usual_word(word: Str) -> Str {
     "lost" | "low" | "lack" | "lacks" | "lacking" | "reduced" => "lose"
     "not" | "wont" | "doesnt" | "cant" | "isnt" => "no"
     "leakage" => "leak"
+    // These are too short to lose an ending.
+    "used" | "using" => "use"
+    "iced" | "icing" | "icy" => "ice"
+    "aged" | "aging" | "ageing" => "age"
+    "died" | "dying" => "die"
+    "tied" | "tying" => "tie"
+    "dries" | "dried" => "dry"
+    "tries" | "tried" => "try"
+    "fries" | "fried" => "fry"
+    "goes" | "going" => "go"
     else => word
   }
 }
 
-const endings: [Str; 6] = ["ing", "ion", "ed", "s", "e", "y"]
+// The "i" is what's left of the "y" in "batteries" or "emptied".
+const endings: [Str; 7] = ["ing", "ion", "ed", "s", "e", "y", "i"]
 const min_stem_size = 3
 
 // The result needn't be a real word, as long as each form of a word gives the same one.
