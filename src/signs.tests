@@ -51,3 +51,45 @@ test "typing a sign's label finds that sign" (text: Text) {
     expect read(sign.label, :symptom).map(again => again.roots) == [sign.roots]
   }
 }
+
+// The ways that a workshop writes two faults of one component, or one fault.
+table Layout | pattern: Str                 | codes: Str {
+  spn        | "SPN #"                      | "spn#"
+  spn_fmi    | "SPN #~FMI @"                | "spn# fmi@"
+  described  | "SPN #~boost pressure~FMI @" | "spn# fmi@"
+  two_modes  | "SPN #~FMI @~FMI 31"         | "spn# fmi@|spn# fmi31"
+  unit_spn   | "MID 128~SPN #~FMI @"        | "spn# fmi@"
+  pid        | "MID 128~PID #~FMI @"        | "mid128 pid# fmi@"
+  sid        | "SID #~FMI @"                | "sid# fmi@"
+  makers     | "E#~FMI @"                   | "e# fmi@"
+  obd        | "P0#~FMI @"                  | "p0#"
+}
+
+fn filled(pattern: Str, component: Str, mode: Str) -> Text {
+  pattern.replace("#", component).replace("@", mode)
+}
+
+fn codes_in(text: Str) -> List<List<Text>> {
+  read(text, :code).filter(sign => sign.kind is :code).map(sign => sign.roots).sorted()
+}
+
+fn codes_from(listed: Str) -> List<List<Text>> {
+  listed.split('|').map(code => words.split(code).sorted()).sorted()
+}
+
+test "two codes are read as they were meant, however each is laid out" {
+  gap = each(" ", ", ", "/")
+  zero = each("", "0")
+  for first in Layout.all {
+    for second in Layout.all {
+      written = "{filled(first.pattern, "102", "{zero}3")}; {filled(second.pattern, "110", "4")}"
+      meant = "{filled(first.codes, "102", "3")}|{filled(second.codes, "110", "4")}"
+      expect codes_in(written.replace("~", gap)) == codes_from(meant)
+    }
+  }
+}
+
+test "and so they are if the failure modes come first" {
+  written = "FMI 3{each(" ", ", ")}SPN 102{each(" ", "; ")}FMI 4 SPN 110"
+  expect codes_in(written) == codes_from("spn102 fmi3|spn110 fmi4")
+}
