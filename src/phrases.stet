@@ -1,0 +1,113 @@
+// Splits a cell or a search into phrases, without cutting a code in two.
+import unicode
+import ./words
+
+// In `words`, each part of a code is one word, such as "spn102", and an SPN comes before its FMI.
+pub data Phrase { text: Text, words: List<Text> }
+
+// Commas, semicolons and line breaks separate phrases, except inside a code such as "MID 128, PID
+// 102, FMI 1".
+pub fn of(text: Str) -> List<Phrase> {
+  pieces = unicode
+    .split_where(text, c => c is ',' | ';' | '\n')
+    .map(piece => Phrase { text: unicode.trim(piece), words: join_numbers(words.split(piece)) })
+
+  is_mode_first = starts_with_failure_mode(pieces)
+  var found = List<Phrase>()
+  for piece in take pieces {
+    start = continued_by(piece, found, is_mode_first)
+    found.push(piece)
+    if start is some(at) {
+      parts = found.split_off(at)
+      found.push(Phrase {
+        text: parts.map(part => part.text).join(" "),
+        words: parts.flat_map(part => part.words),
+      })
+    }
+  }
+
+  if is_mode_first {
+    for edit phrase in found { put_modes_last(edit phrase.words) }
+  }
+
+  found
+}
+
+fn Phrase.has_number(self) -> Bool { @words.any(word => has_digit(word)) }
+
+// Some workshops write "FMI 18 SPN 102".
+fn starts_with_failure_mode(pieces: [Phrase]) -> Bool {
+  piece = pieces.first_where(other => other.has_number()) else return false
+  piece.words.first_where(word => has_digit(word)) is some(first) and is_numbered(first, "fmi")
+}
+
+// Returns the position of the phrase that has the start of the piece's code.
+fn continued_by(piece: Phrase, found: [Phrase], is_mode_first: Bool) -> Size? {
+  if not piece.has_number() { return none }
+  at = try found.find_last_where(phrase => phrase.has_number())
+  before = try found[at].words.last()
+  next = try piece.words.first()
+  is_one_code = if is_numbered(before, "mid") {
+    not is_numbered(next, "mid") and not is_obd_code(next)
+  } else if is_mode_first {
+    is_numbered(before, "fmi") and is_numbered(next, "spn")
+  } else {
+    is_numbered(next, "fmi")
+  }
+
+  if is_one_code { at } else { none }
+}
+
+fn put_modes_last(edit phrase: [Text]) {
+  for at in reverse 1..phrase.size {
+    if is_numbered(phrase[at - 1], "fmi") and is_numbered(phrase[at], "spn") {
+      phrase.swap(at - 1, at)
+    }
+  }
+}
+
+// The parts of a J1939 or J1587 code, each of which is followed by a number.
+const code_parts: [Str; 5] = ["spn", "fmi", "mid", "pid", "sid"]
+
+// Makes one word of "SPN 102" or "E-12", so that its number can't be taken for another part's.
+fn join_numbers(separate: [Text]) -> List<Text> {
+  var joined = List<Text>()
+  for word in separate {
+    if is_number(word) and edit joined.last() is some(last) and takes_number(last) {
+      last.add(word)
+    } else {
+      joined.push(word)
+    }
+  }
+
+  joined.map(word => without_padding(word))
+}
+
+fn takes_number(word: Str) -> Bool {
+  code_parts.has(word) or (word.size == 1 and word[0].is_letter())
+}
+
+// "FMI 03" is "FMI 3".
+fn without_padding(word: Str) -> Text {
+  part = code_parts.first_where(name => is_numbered(word, name)) else return word
+  number = word.trim_prefix(part).to_int() else return word
+  "{part}{number}"
+}
+
+pub fn has_digit(word: Str) -> Bool { word.bytes.any(byte => byte.is_digit()) }
+
+pub fn is_number(word: Str) -> Bool {
+  not word.is_empty() and word.bytes.all(byte => byte.is_digit())
+}
+
+pub fn is_numbered(word: Str, part: Str) -> Bool {
+  word.strip_prefix(part) is some(number) and is_number(number)
+}
+
+// A code such as P0299 or U010A.
+pub fn is_obd_code(word: Str) -> Bool {
+  word.size == 5
+    and word[0] is 'p' | 'b' | 'c' | 'u'
+    and word[1].is_digit()
+    and word.bytes[2..].all(byte => byte.to_digit(16) is not none)
+}
