@@ -218,3 +218,26 @@ test "a code is a return with zeros before its numbers, or before another code's
     last_reading,
   ]) == ["filter 0/1/0"]
 }
+
+test "two codes aren't one fault for having the same status byte, count or description" {
+  remark = each("-1A", " x3", " (3x)", " O2 sensor", " 24V supply")
+  expect tallies_of("losing power", [
+    "100000,loses power,P0299{remark},boost hose",
+    "101000,ABS light,C0035{remark},wheel sensor",
+    last_reading,
+  ]) == ["boost hose 1/0/0"]
+}
+
+test "a maker's code is a return though it's written beside a standard one" {
+  again = each("P0401 EDC 03779", "EDC 03779 / P0401")
+  expect tallies_of("EDC 03779", ["100000,,EDC 03779,hose", "101000,,{again},", last_reading])
+    == ["hose 0/1/0"]
+}
+
+test "a symptom keeps its number beside a standard code" {
+  expect tallies_of("misfire cylinder 3", [
+    "100000,misfire cylinder 3 P0303,,injector 3",
+    "101000,misfire cylinder 4 P0304,,injector 4",
+    last_reading,
+  ]) == ["injector 3 1/0/0"]
+}
