@@ -93,3 +93,32 @@ test "and so they are if the failure modes come first" {
   written = "FMI 3{each(" ", ", ")}SPN 102{each(" ", "; ")}FMI 4 SPN 110"
   expect codes_in(written) == codes_from("spn102 fmi3|spn110 fmi4")
 }
+
+const standard_codes: List<Text> = ["P0401", "SPN 102 FMI 18", "SPN 94"]
+
+test "whatever is remarked on a standard code, it's the only code" {
+  code = each(standard_codes)
+  remarks = ["", "-00", "-1A", ":7F", " x3", " x12", " (3x)", " count 126", " O2 sensor", " at 24V"]
+  for first in remarks {
+    for second in remarks { expect codes_in("{code}{first}{second}") == codes_in(code) }
+  }
+}
+
+test "what can be found by itself can still be found on either side of a standard code" {
+  (other, column) = each<(Str, Kind)>(
+    ("EDC 03779", :code),
+    ("3251", :code),
+    ("E-12", :code),
+    ("E1", :code),
+    ("MID 128 PSID 96 FMI 1", :code),
+    ("EDC 03779", :symptom),
+    ("misfire cylinder 3", :symptom),
+    ("vibration at 80 km/h", :symptom),
+  )
+  [typed] = read(other, :symptom) else panic("it's one sign")
+  for code in standard_codes {
+    for text in ["{other} {code}", "{code} / {other}", "{code}-00 {other}"] {
+      expect read(text, column).any(sign => sign.roots == typed.roots)
+    }
+  }
+}
