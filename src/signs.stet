@@ -35,33 +35,40 @@ pub fn read(text: Str, usual: Kind) -> List<Sign> {
 }
 
 fn read_phrase(phrase: Phrase, usual: Kind) -> List<Sign> {
-  var found = List<Sign>(), rest = List<Text>(), position = 0
+  var found = List<Sign>(), rest = List<Text>(), position = 0, after_code = 0
   for word in phrase.words {
     if rest.is_empty() { position = found.size }
-    if not add_standard_code(edit found, word, rest) { rest.push(word) }
+    if add_standard_code(edit found, word, rest[after_code..]) {
+      after_code = rest.size
+    } else if found.is_empty() or rest.size > after_code or not is_status(word) {
+      rest.push(word)
+    }
   }
 
-  var label = copy phrase.text
+  var label = copy phrase.text, could_be_code = rest.any(word => has_digit(word))
   if not found.is_empty() {
-    rest.retain(word => not is_remark_on_code(word, usual))
-    if not rest.any(word => names_component(word)) { rest.retain(word => not has_digit(word)) }
+    drop_remarks(edit rest, usual)
     label = rest.join(" ")
+
+    // Anything else may be a remark, such as "count 126" or "O2". As a symptom it can still be
+    // found, but doesn't link one standard code to another.
+    could_be_code = rest.any(word => is_makers_code(word))
   }
 
   var roots = rest.filter_map(word => words.root(word)).sorted()
   roots.dedup()
-  kind: Kind = if rest.any(word => has_digit(word)) { usual } else { :symptom }
+  kind: Kind = if could_be_code { usual } else { :symptom }
   if not roots.is_empty() { found.insert(position, Sign { kind, label, roots }) }
   found
 }
 
-// Returns false if the word isn't a standard code, or a failure mode of the last one. `rest` has
-// the phrase's other words so far.
-fn add_standard_code(edit found: List<Sign>, word: Str, rest: [Text]) -> Bool {
+// Returns false if the word isn't a standard code, or a failure mode of the last one. `between` has
+// the words since that one.
+fn add_standard_code(edit found: List<Sign>, word: Str, between: [Text]) -> Bool {
   if is_numbered(word, "fmi") {
     last = found.last() else return false
     spn = last.roots.first_where(root => is_numbered(root, "spn")) else return false
-    if rest.any(other => is_numbered(other, "pid") or is_numbered(other, "sid")) { return false }
+    if between.any(other => starts_j1587_code(other)) { return false }
 
     code = j1939_code([spn, word])
     if last.roots.size == 1 { _ = found.pop() }
@@ -77,14 +84,42 @@ fn add_standard_code(edit found: List<Sign>, word: Str, rest: [Text]) -> Bool {
   true
 }
 
-// Unrelated faults share a control unit (MID) or a failure mode (FMI).
-fn names_component(word: Str) -> Bool {
-  has_digit(word) and not is_numbered(word, "mid") and not is_numbered(word, "fmi")
+// The end of "P0299-00" or "P0299-1A".
+fn is_status(word: Str) -> Bool { word.size <= 2 and word.get(0) is some('0'..='9') }
+
+// `rest` was written beside a standard code. As signs of their own, "x3" or "active" would link
+// unrelated faults, and so would a control unit (MID) or a failure mode (FMI) with no component.
+fn drop_remarks(edit rest: List<Text>, usual: Kind) {
+  rest.retain(word => not is_count(word))
+  has_unit = rest.any(word => is_numbered(word, "mid"))
+  if rest.any(word => is_number(word) and (word.size > 2 or has_unit)) { return }
+
+  if usual is :code or rest.all(word => is_number(word)) {
+    rest.retain(word => has_digit(word) and not is_number(word))
+  }
+
+  if rest.all(word => not has_digit(word) or is_unit_or_mode(word)) {
+    rest.retain(word => not has_digit(word))
+  }
 }
 
-// As signs of their own, the ends of "P0299-00" and "P0299 active" would link unrelated faults.
-fn is_remark_on_code(word: Str, usual: Kind) -> Bool {
-  is_number(word) or (usual is :code and not has_digit(word))
+fn is_count(word: Str) -> Bool {
+  is_numbered(word, "x") or (word.strip_suffix("x") is some(times) and is_number(times))
+}
+
+fn starts_j1587_code(word: Str) -> Bool {
+  ["mid", "pid", "sid"].any(part => is_numbered(word, part))
+}
+
+fn is_unit_or_mode(word: Str) -> Bool { is_numbered(word, "mid") or is_numbered(word, "fmi") }
+
+// Such as E12 or EDC377.
+fn is_makers_code(word: Str) -> Bool {
+  word.size > 2
+    and word[0].is_letter()
+    and is_number(word.last_bytes(2))
+    and not is_unit_or_mode(word)
+    and word is not "j1939" | "j1587"
 }
 
 fn j1939_code(parts: [Text]) -> Sign {

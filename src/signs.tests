@@ -104,6 +104,9 @@ test "whatever is remarked on a standard code, it's the only code" {
   }
 }
 
+expect codes_in(each("J1939 SPN 639 FMI 9", "SPN 639 J1939 Network #1 FMI 9"))
+  == codes_from("spn639 fmi9")
+
 test "what can be found by itself can still be found on either side of a standard code" {
   (other, column) = each<(Str, Kind)>(
     ("EDC 03779", :code),
