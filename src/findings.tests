@@ -241,3 +241,19 @@ test "a symptom keeps its number beside a standard code" {
     last_reading,
   ]) == ["injector 3 1/0/0"]
 }
+
+test "the end of a number isn't a complaint" {
+  rows = [
+    "100000,\"vibration at 1,500 rpm\",P0299,engine mount",
+    "101000,\"whine at 2,500 rpm\",,alternator",
+    last_reading,
+  ]
+  typed = each("vibration at 1,500 rpm", "vibration at 1500 rpm", "P0299")
+  expect tallies_of(typed, rows) == ["engine mount 1/0/0"]
+}
+
+test "nor is \"no\" or \"low\" by itself" {
+  (typed, other) = each(("won't start", "service,No"), ("loses power", "\"tyre pressure, low\","))
+  expect tallies_of(typed, ["100000,{typed},,filter", "101000,{other},oil", last_reading])
+    == ["filter 1/0/0"]
+}
