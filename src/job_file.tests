@@ -138,3 +138,30 @@ test "any cells are read or refused" (cells: List<Text>) {
 
   expect problems(header + writer.take_text()).all(problem => problem.ends_with("has no name"))
 }
+
+// Returns the signs of a job with these symptoms and codes.
+fn signs_in(symptoms: Str, codes: Str) -> List<Sign> {
+  read(header + ",2026-01-01,T1,DAF,XF,,5,\"{symptoms}\",\"{codes}\",").trucks[0].visits[0].signs
+}
+
+test "a number in a complaint is the same with its commas" (number: u32) {
+  unit = each(" rpm", "rpm", "", "; smoke")
+  expect signs_in("whine at {Int(number).with_commas()}{unit}", "").map(sign => sign.roots)
+    == signs_in("whine at {number}{unit}", "").map(sign => sign.roots)
+}
+
+test "a comma between codes still separates them" {
+  expect signs_in("", "111,235").size == 2
+  expect signs_in(each("E1,235", "SPN 94,157", "cylinder 1,2"), "").size == 2
+}
+
+test "words that only qualify a complaint aren't one, in either column" {
+  qualifiers = ["", "no", "Not", "won't", "doesn't", "low", "LOST", "lacking", "still", "again"]
+  for first in qualifiers {
+    for second in qualifiers {
+      scrap = "{first} {second}"
+      expect signs_in("smoke, {scrap}", scrap) == signs_in("smoke", "")
+      expect signs_in("{scrap} power", "").size == 1
+    }
+  }
+}
