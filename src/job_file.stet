@@ -80,6 +80,8 @@ fn read_row(reader: csv.Reader, edit names: Names) -> Row {
   if truck.is_empty() { fail Problem { line, message: "the truck has no name" } }
 
   job_number = cell(reader, "job")
+  reported =
+    signs.read(cell(reader, "symptoms"), :symptom) + signs.read(cell(reader, "codes"), :code)
   Row {
     line,
     truck,
@@ -94,8 +96,7 @@ fn read_row(reader: csv.Reader, edit names: Names) -> Row {
       job_numbers: if job_number.is_empty() { [] } else { ["{job_number}"] },
       arrived: odometer,
       left: odometer,
-      signs: signs.read(cell(reader, "symptoms"), :symptom)
-        + signs.read(cell(reader, "codes"), :code),
+      signs: reported.filter(sign => sign.names_something()),
       parts: read_parts(cell(reader, "repairs"), edit names.parts),
     },
   }

@@ -33,6 +33,29 @@ pub fn of(text: Str) -> List<Phrase> {
   found
 }
 
+// Makes "1500 rpm" of "1,500 rpm", whose end would otherwise be a phrase.
+pub fn without_commas_in_numbers(text: Str) -> Text {
+  pieces = text.split(',').list()
+  var joined = ""
+  for at, piece in pieces {
+    is_in_number = at > 0 and starts_with_three_digits(piece) and ends_with_amount(pieces[at - 1])
+    if at > 0 and not is_in_number { joined.push(',') }
+    joined.add(piece)
+  }
+
+  joined
+}
+
+const digits = ascii_set("0123456789")
+
+fn starts_with_three_digits(text: Str) -> Bool { text.bytes.skip(0, digits) == 3 }
+
+// The number in "SPN 94" or "E12" isn't an amount.
+fn ends_with_amount(text: Str) -> Bool {
+  last = join_numbers(words.split(text)).last() else return false
+  is_number(last) and last.size <= 3 and text.ends_with(last)
+}
+
 fn Phrase.has_number(self) -> Bool { @words.any(word => has_digit(word)) }
 
 // Some workshops write "FMI 18 SPN 102".

@@ -27,11 +27,16 @@ pub fn Sign.resembles(self, other: Sign) -> Bool {
   @covers(other) or other.covers(self)
 }
 
+// "No" or "low" by itself would be every complaint that has that word, in less detail.
+pub fn Sign.names_something(self) -> Bool { not @roots.all(root => words.is_qualifier(root)) }
+
 // Reads signs that are separated by commas, semicolons or line breaks. A standard code needs no
 // separator, and is a code wherever it's written. Anything else is of the kind `usual`, except that
 // a code needs a digit: "no codes stored" would otherwise link unrelated visits.
 pub fn read(text: Str, usual: Kind) -> List<Sign> {
-  phrases.of(text).flat_map(phrase => read_phrase(phrase, usual))
+  // Among codes, "111,235" is two of them.
+  whole = if usual is :code { "{text}" } else { phrases.without_commas_in_numbers(text) }
+  phrases.of(whole).flat_map(phrase => read_phrase(phrase, usual))
 }
 
 fn read_phrase(phrase: Phrase, usual: Kind) -> List<Sign> {

@@ -35,6 +35,9 @@ table is_filler(word: Str) -> Bool {
   else                                       => false
 }
 
+// Returns whether the root only says what's wrong with something else.
+pub fn is_qualifier(stemmed: Str) -> Bool { stemmed == stem("no") or stemmed == stem("lose") }
+
 fn usual_word(word: Str) -> Str {
   match word {
     "lost" | "low" | "lack" | "lacks" | "lacking" | "reduced" => "lose"
