@@ -257,3 +257,15 @@ test "nor is \"no\" or \"low\" by itself" {
   expect tallies_of(typed, ["100000,{typed},,filter", "101000,{other},oil", last_reading])
     == ["filter 1/0/0"]
 }
+
+test "a lamp that a maker's code names isn't a return beside another code" {
+  (codes, expected) = each<(Str, List<Text>)>(
+    ("P20EE", ["boost hose 1/0/0"]),
+    ("", ["NOx sensor 1/0/0", "boost hose 0/1/0"]),
+  )
+  expect tallies_of(each("E12", "losing power"), [
+    "100000,loses power,E12 engine warning light,boost hose",
+    "101000,engine warning light,{codes},NOx sensor",
+    last_reading,
+  ]) == expected
+}
