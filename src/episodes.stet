@@ -187,11 +187,17 @@ spec fn is_known_code(sign: Sign, known: [Sign], search: Search) -> Bool {
 }
 
 spec fn is_fault(sign: Sign, codes: [Sign], search: Search) -> Bool {
-  search.resembles(sign) or is_like(sign, codes)
+  search.resembles(sign) or any code in codes { is_that_code(sign, code) }
+}
+
+// A symptom with no number may be just the lamp that a maker's code names, which other codes light.
+spec fn is_that_code(sign: Sign, code: Sign) -> Bool {
+  sign.covers(code) or (code.covers(sign) and (sign.kind is :code or sign.has_number()))
 }
 
 spec fn shows_fault(visit: Visit, codes: [Sign], search: Search) -> Bool {
-  any sign in visit.signs { is_fault(sign, codes, search) }
+  (any sign in visit.signs { is_fault(sign, codes, search) })
+    or (not has_code(visit) and has_like(visit, codes))
 }
 
 spec fn written_beside(steps: [Step], truck: Truck, search: Search) -> [Sign] {

@@ -81,6 +81,11 @@ fn Mark.is_like(self, others: [Mark]) -> Bool {
   others.any(other => @says(other) or other.says(self))
 }
 
+// Whatever else is at its visit. No symptom here has a code's number, so none stands for a code.
+fn Mark.shows(self, typed: [Mark], codes: [Mark]) -> Bool {
+  @is_like(typed) or (@is_code and @is_like(codes))
+}
+
 fn Workshop.rows_of(self, truck: Int) -> List<Row> {
   var rows = List<Row>(), day = 0, odometer = 0
   for job in @jobs.filter(job => job.is_second_truck == (truck == 1)) {
@@ -185,7 +190,7 @@ fn grown(fault: Fault, stop: Stop, typed: [Mark]) -> Fault {
       or mark.is_like(fault.codes + fault.beside)
   )
 
-  if own_codes.is_empty() and symptoms.any(mark => mark.is_like(sure)) { own_codes = codes }
+  if own_codes.is_empty() and symptoms.any(mark => mark.is_like(typed)) { own_codes = codes }
   if own_symptoms.is_empty() and codes.any(mark => mark.is_like(sure)) { own_symptoms = symptoms }
   Fault {
     codes: fault.codes + own_codes,
@@ -200,10 +205,10 @@ fn attempts_of(stops: [Stop], terms: [Term], distance: Int) -> List<Text> {
   var episodes = List<List<Stop>>(), fault = Fault {}
   for stop in stops {
     has_codes = stop.marks().any(mark => mark.is_code)
-    counted = if has_codes { fault.codes } else { fault.codes + fault.beside }
+    lamps: List<Mark> = if has_codes { [] } else { fault.codes + fault.beside }
     is_back = episodes.last() is some(open)
       and stop.first().odometer - open[open.size - 1].last().odometer <= distance
-      and stop.marks().any(mark => mark.is_like(typed + counted))
+      and stop.marks().any(mark => mark.shows(typed, fault.codes) or mark.is_like(lamps))
     if not is_back {
       if not stop.says(typed) { continue }
       episodes.push([])

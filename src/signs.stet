@@ -27,6 +27,9 @@ pub fn Sign.resembles(self, other: Sign) -> Bool {
   @covers(other) or other.covers(self)
 }
 
+// Returns whether it has a word that could be a code's number, which the "2" in "axle 2" isn't.
+pub fn Sign.has_number(self) -> Bool { @roots.any(root => root.size > 1 and has_digit(root)) }
+
 // "No" or "low" by itself would be every complaint that has that word, in less detail.
 pub fn Sign.names_something(self) -> Bool { not @roots.all(root => words.is_qualifier(root)) }
 
