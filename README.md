@@ -19,7 +19,7 @@ There's a limit. The program doesn't guess where one complaint ends within a sen
 
 If a visit in the episode shows the fault only by a symptom, its codes become the fault's, and are always a return too. If it shows the fault only by a code, its symptoms become the fault's.
 
-**A symptom that's the fault's only because it was written beside one of its codes isn't a return at a visit that has codes, none of them the fault's.** So if you search for `P0299`, a "check engine light" that comes back with P20EE is another fault. It fails nothing, its repair isn't an attempt, and its signs don't become the fault's. The same light with no codes is a return. This goes for every symptom.
+**A symptom that's the fault's only because it was written beside one of its codes isn't a return at a visit that has codes, none of them the fault's.** So if you search for `P0299`, a "check engine light" that comes back with P20EE is another fault. It fails nothing, its repair isn't an attempt, and its signs don't become the fault's. The same light with no codes is a return. This goes for every symptom, and for a lamp that a maker's code names, as in "E12 warning light", unless you typed the lamp too.
 
 Codes have a limit too. Where a visit has two complaints and one code, the history can't say whose code it is, so it counts as the fault's. After "loses power; ABS light on" with C0035, a search for `losing power` takes the next C0035 for a return.
 

@@ -36,7 +36,12 @@ fn Fault.has_code_like(self, sign: Sign) -> Bool { @codes.any(known => known.res
 // Returns whether the sign is a return, whatever else is at its visit. What was typed is one even
 // in less detail, whether or not it has been reported yet. Resembling an earlier symptom isn't
 // enough, since that may be vaguer than what was typed, or a sentence with another complaint in it.
-fn Fault.is_shown_by(self, sign: Sign) -> Bool { @search.resembles(sign) or @has_code_like(sign) }
+// The lamp that one of the codes names isn't enough either, since other codes light it.
+fn Fault.is_shown_by(self, sign: Sign) -> Bool {
+  if @search.resembles(sign) { return true }
+  if sign.kind is :code or sign.has_number() { return @has_code_like(sign) }
+  @codes.any(known => sign.covers(known))
+}
 
 pub fn Fault.is_reported(self, visit: Visit) -> Bool {
   claim if @search.finds(visit) { result }
@@ -69,7 +74,8 @@ fn Fault.role_of(self, sign: Sign, visit: Visit) -> Role {
   claim if result is :beside_code { is_beside_code(sign, visit, @beside_codes, @search) }
 
   if not @is_telling(sign, visit) { return :unrelated }
-  if sign.kind is :code { :code } else if @is_shown_by(sign) { :symptom } else { :beside_code }
+  if sign.kind is :code { return :code }
+  if @search.resembles(sign) or @has_code_like(sign) { :symptom } else { :beside_code }
 }
 
 // If a symptom shows the fault, the visit's other symptoms are other complaints. If only a code
