@@ -269,3 +269,9 @@ test "a lamp that a maker's code names isn't a return beside another code" {
     last_reading,
   ]) == expected
 }
+
+test "a part isn't credited with a cure by two parts that spell its name" {
+  pair = each("turbo, hose", "turbo + hose", "turbo/hose")
+  expect tallies_of("smoke", ["100000,smoke,,turbo hose", "101000,smoke,,\"{pair}\"", last_reading])
+    == ["{pair} 1/0/0", "turbo hose 0/1/0"]
+}
