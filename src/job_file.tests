@@ -165,3 +165,23 @@ test "words that only qualify a complaint aren't one, in either column" {
     }
   }
 }
+
+fn is_one_repair(first: Str, second: Str) -> Bool {
+  rows = ",2026-01-01,T1,DAF,XF,,5,,,\"{first}\"\n,2026-01-01,T2,DAF,XF,,5,,,\"{second}\""
+  trucks = read(header + rows).trucks
+  trucks[0].visits[0].parts == trucks[1].visits[0].parts
+}
+
+test "two names are one repair exactly when both are one part, or both list two" {
+  (first, last) = each(("turbo", "hose"), ("injector 1", "2"), ("A/C pump", "belt"))
+  in_a_name = ["", " ", "-", " - ", "_", ". "]
+  in_a_list = [",", ", ", "+", " + ", " & ", "/", " / "]
+  for gap in in_a_name[..] + in_a_list {
+    for other in in_a_name[..] + in_a_list {
+      expect is_one_repair("{first}{gap}{last}", "{first}{other}{last}")
+        == (in_a_list.has(gap) == in_a_list.has(other))
+    }
+  }
+}
+
+expect is_one_repair(each("A/C pump", "a/c pump,"), "AC pump")
