@@ -113,7 +113,7 @@ fn read_odometer(text: Str) -> Odometer? { Odometer.of(try words.whole_number(te
 fn read_parts(text: Str, edit spellings: Spellings) -> List<Text> {
   var parts = List<Text>()
   for written in unicode.split_where(text, c => c is ';' | '\n') {
-    part = spellings.usual(unicode.trim(written))
+    part = spellings.usual_for(words.part_key(written), unicode.trim(written))
     if not part.is_empty() { parts.push_unique(part) }
   }
 
@@ -190,7 +190,8 @@ type Names {
 type Spellings { by_key: Map<Text, Text> = Map() }
 
 // Returns "" if the name has no letters or digits.
-fn Spellings.usual(edit self, name: Str) -> Text {
-  key = words.name_key(name)
+fn Spellings.usual(edit self, name: Str) -> Text { @usual_for(words.name_key(name), name) }
+
+fn Spellings.usual_for(edit self, key: Text, name: Str) -> Text {
   if key.is_empty() { "" } else { @by_key.get_or_insert(key, "{name}") }
 }

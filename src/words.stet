@@ -13,6 +13,26 @@ pub fn split(text: Str) -> List<Text> {
 // Names that differ only in case, accents, spaces or punctuation have the same key.
 pub fn name_key(name: Str) -> Text { split(name).join("") }
 
+// Like `name_key`, except that "turbo, hose" may be two parts and so isn't a "turbo hose". "A/C" is
+// still "AC".
+pub fn part_key(name: Str) -> Text {
+  var key = "", before = ""
+  for item in unicode.split_where(name, c => c is ',' | '+' | '&' | '/') {
+    for at, word in split(item) {
+      if at == 0 and not key.is_empty() and not (is_initial(before) and is_initial(word)) {
+        key.push('+')
+      }
+
+      key.add(word)
+      before = word
+    }
+  }
+
+  key
+}
+
+fn is_initial(word: Str) -> Bool { word.size == 1 and word[0].is_letter() }
+
 // Commas have to be in the right places, since "412,3" may well mean 412.3.
 pub fn whole_number(text: Str) -> Int? {
   number = try text.replace(",", "").to_int()
