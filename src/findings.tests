@@ -1,4 +1,5 @@
 import ./helpers { history_with, hose_visit, last_reading, sensor_visit, small_history }
+import ./job_file
 
 fn tallies(typed: Str, scope: Scope, distance: Distance) -> List<Text> {
   lines(find(small_history(), Search.read(typed), scope, distance))
@@ -274,4 +275,27 @@ test "a part isn't credited with a cure by two parts that spell its name" {
   pair = each("turbo, hose", "turbo + hose", "turbo/hose")
   expect tallies_of("smoke", ["100000,smoke,,turbo hose", "101000,smoke,,\"{pair}\"", last_reading])
     == ["{pair} 1/0/0", "turbo hose 0/1/0"]
+}
+
+// Each row is "job,date,odometer,symptoms,repairs".
+fn smoke_tallies(rows: [Str]) -> List<Text> {
+  file = "job,date,odometer,symptoms,repairs,truck,make,model,codes\n"
+    + rows.map(row => "{row},T1,DAF,XF,\n").join("")
+  past = job_file.read(file + ",2026-12-01,50000,,,T1,,,") catch _ { panic("it's valid") }
+  lines(find(past, Search.read("smoke"), :all_trucks, 10_000))
+}
+
+test "a dash isn't a job number that joins a later service to a repair" {
+  job = each("--", "—", "N.A.")
+  expect smoke_tallies(["{job},2026-01-01,100,smoke,turbo", "{job},2026-05-01,30000,,oil"])
+    == ["turbo 1/0/0"]
+}
+
+test "a job's parts stay together though its number changes case" {
+  expect smoke_tallies(["J1,2026-01-01,100,smoke,turbo", "j1,2026-01-02,104,,hose"])
+    == ["hose + turbo 1/0/0"]
+}
+
+test "doing nothing isn't a repair, however it's written" {
+  expect smoke_tallies(["J1,2026-01-01,100,smoke,{each("None.", "n.a.", "none; -")}"]).is_empty()
 }
