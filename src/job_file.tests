@@ -185,3 +185,14 @@ test "two names are one repair exactly when both are one part, or both list two"
 }
 
 expect is_one_repair(each("A/C pump", "a/c pump,"), "AC pump")
+
+test "a cell that says nothing is empty, whatever its case and punctuation" {
+  empty = read(header + ",2026-01-01,T1,DAF,XF,,5,,,hose")
+  for word in ["", "none", "NIL", "na", "N/A", "n.a"] {
+    for (before, after) in [("", ""), ("", "."), ("(", ")"), ("--", "--"), ("—", " "), ("?", "?")] {
+      blank = "{before}{word}{after}"
+      row = "{blank},2026-01-01,T1,DAF,XF,{blank},5,{blank},{blank},hose;{blank}"
+      expect read(header + row) == empty
+    }
+  }
+}
