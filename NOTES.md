@@ -35,7 +35,7 @@
 - Work with no complaint of its own joins the visit before it if that ended on the same day or has the same job number, and the one after it if that has the same job number. Bare readings in between don't keep them apart. The distance counts from the visit's last reading.
 - Rows with one day and reading are taken a job at a time, whatever their order in the file: first a job that's under way, then those with a complaint, and otherwise by their numbers as text.
 - Everything in a visit's repairs is part of the set, even an oil service.
-- Names of trucks, vehicles and parts ignore case, spaces and punctuation, and are shown as first spelled. But a part with a comma, +, & or / between its words, such as "turbo, hose", is neither "turbo hose" nor the set "turbo; hose". A cell that says -, ?, none, nil, na or n/a is empty.
+- Names of trucks, vehicles and parts ignore case, spaces and punctuation, and are shown as first spelled. But a part with a comma, +, & or / between its words, such as "turbo, hose", is neither "turbo hose" nor the set "turbo; hose". Job numbers ignore case, and are shown in capitals. A cell or a part is empty if it has only punctuation, or says none, nil or n/a.
 - Some row has to give each truck's make and model, and its rows mustn't disagree about those or its engine. A truck with a new engine or odometer needs a new name, or corrected rows.
 - Dates only put rows in order, and readings are believed, so a last reading that's mistyped too high can make a repair look held.
 - Repairs whose scores are equal to six decimal places are ordered by fewer failed, more held and then more undecided.

@@ -14,8 +14,8 @@ const required_columns: [Str; 8] = [
   "date", "truck", "make", "model", "odometer", "symptoms", "codes", "repairs",
 ]
 
-// What people put in a cell to say that it's empty.
-const placeholders: [Str; 6] = ["-", "?", "none", "nil", "na", "n/a"]
+// What people put in a cell to say that it's empty, without its punctuation.
+const placeholders: [Str; 4] = ["", "none", "nil", "na"]
 
 type Row { line: Int, truck: Text, vehicle: Vehicle, job: Visit }
 
@@ -93,7 +93,7 @@ fn read_row(reader: csv.Reader, edit names: Names) -> Row {
     job: Visit {
       date,
       last_date: date,
-      job_numbers: if job_number.is_empty() { [] } else { ["{job_number}"] },
+      job_numbers: if job_number.is_empty() { [] } else { [job_number.upper_ascii()] },
       arrived: odometer,
       left: odometer,
       signs: reported.filter(sign => sign.names_something()),
@@ -103,9 +103,16 @@ fn read_row(reader: csv.Reader, edit names: Names) -> Row {
 }
 
 // An optional column that the file lacks reads as empty.
-fn cell(reader: csv.Reader, column: Str) -> Str {
-  text = unicode.trim(reader.get(column) else "")
-  if placeholders.any(placeholder => text.equals_no_case_ascii(placeholder)) { "" } else { text }
+fn cell(reader: csv.Reader, column: Str) -> Str { content(reader.get(column) else "") }
+
+fn content(text: Str) -> Str {
+  // Most cells are too long to be one, and making their keys would slow the loading.
+  could_be_placeholder = text.bytes.count(byte => byte.is_letter() or byte.is_digit()) <= 4
+  if could_be_placeholder and placeholders.has(words.name_key(text)) {
+    ""
+  } else {
+    unicode.trim(text)
+  }
 }
 
 fn read_odometer(text: Str) -> Odometer? { Odometer.of(try words.whole_number(text)) }
@@ -113,7 +120,8 @@ fn read_odometer(text: Str) -> Odometer? { Odometer.of(try words.whole_number(te
 fn read_parts(text: Str, edit spellings: Spellings) -> List<Text> {
   var parts = List<Text>()
   for written in unicode.split_where(text, c => c is ';' | '\n') {
-    part = spellings.usual_for(words.part_key(written), unicode.trim(written))
+    name = content(written)
+    part = spellings.usual_for(words.part_key(name), name)
     if not part.is_empty() { parts.push_unique(part) }
   }
 
