@@ -15,14 +15,11 @@ pub fn of(text: Str) -> List<Phrase> {
   is_mode_first = starts_with_failure_mode(pieces)
   var found = List<Phrase>()
   for piece in take pieces {
-    start = continued_by(piece, found, is_mode_first)
-    found.push(piece)
-    if start is some(at) {
-      parts = found.split_off(at)
-      found.push(Phrase {
-        text: parts.map(part => part.text).join(" "),
-        words: parts.flat_map(part => part.words),
-      })
+    if continued_by(piece, found, is_mode_first) is some(at) {
+      found[at].text.add(" {piece.text}")
+      found[at].words.extend(piece.words)
+    } else {
+      found.push(piece)
     }
   }
 
@@ -64,6 +61,9 @@ fn starts_with_failure_mode(pieces: [Phrase]) -> Bool {
   piece.words.first_where(word => has_digit(word)) is some(first) and is_numbered(first, "fmi")
 }
 
+// What may follow a control unit (MID) in one code.
+const components: [Str; 6] = ["spn", "pid", "sid", "ppid", "psid", "cid"]
+
 // Returns the position of the phrase that has the start of the piece's code.
 fn continued_by(piece: Phrase, found: [Phrase], is_mode_first: Bool) -> Size? {
   if not piece.has_number() { return none }
@@ -71,7 +71,7 @@ fn continued_by(piece: Phrase, found: [Phrase], is_mode_first: Bool) -> Size? {
   before = try found[at].words.last()
   next = try piece.words.first()
   is_one_code = if is_numbered(before, "mid") {
-    not is_numbered(next, "mid") and not is_obd_code(next)
+    components.any(name => next == name or is_numbered(next, name))
   } else if is_mode_first {
     is_numbered(before, "fmi") and is_numbered(next, "spn")
   } else {
@@ -125,12 +125,4 @@ pub fn is_number(word: Str) -> Bool {
 
 pub fn is_numbered(word: Str, part: Str) -> Bool {
   word.strip_prefix(part) is some(number) and is_number(number)
-}
-
-// A code such as P0299 or U010A.
-pub fn is_obd_code(word: Str) -> Bool {
-  word.size == 5
-    and word[0] is 'p' | 'b' | 'c' | 'u'
-    and word[1].is_digit()
-    and word.bytes[2..].all(byte => byte.to_digit(16) is not none)
 }

@@ -1,5 +1,5 @@
 // A sign is one symptom or one fault code. The history and the search box are read in the same way.
-import ./phrases { Phrase, has_digit, is_number, is_numbered, is_obd_code }
+import ./phrases { Phrase, has_digit, is_number, is_numbered }
 import ./words
 
 pub type Kind = symptom | code
@@ -133,4 +133,12 @@ fn is_makers_code(word: Str) -> Bool {
 fn j1939_code(parts: [Text]) -> Sign {
   label = parts.map(part => "{part[..3].upper_ascii()} {part[3..]}").join(" ")
   Sign { kind: :code, label, roots: parts.sorted() }
+}
+
+// A code such as P0299 or U010A.
+fn is_obd_code(word: Str) -> Bool {
+  word.size == 5
+    and word[0] is 'p' | 'b' | 'c' | 'u'
+    and word[1].is_digit()
+    and word.bytes[2..].all(byte => byte.to_digit(16) is not none)
 }

@@ -89,7 +89,13 @@ test "two codes are read as they were meant, however each is laid out" {
   }
 }
 
-test "and so they are if the failure modes come first" {
+test "keeping a code together takes in no other sign" {
+  expect labels("MID 136; ABS light; E12") == ["MID 136", "ABS light", "E12"]
+  expect labels("E12, rattle, FMI 3") == ["E12 FMI 3", "rattle"]
+  expect labels("MID 128, PSID 96, FMI 1") == ["MID 128 PSID 96 FMI 1"]
+}
+
+test "a cell may put its failure modes first" {
   written = "FMI 3{each(" ", ", ")}SPN 102{each(" ", "; ")}FMI 4 SPN 110"
   expect codes_in(written) == codes_from("spn102 fmi3|spn110 fmi4")
 }
