@@ -299,3 +299,11 @@ test "a job's parts stay together though its number changes case" {
 test "doing nothing isn't a repair, however it's written" {
   expect smoke_tallies(["J1,2026-01-01,100,smoke,{each("None.", "n.a.", "none; -")}"]).is_empty()
 }
+
+test "a return isn't hidden by its job having been booked in the day before" {
+  expect smoke_tallies([
+    "J1,2026-01-01,100,smoke,turbo",
+    "J2,2026-01-05,100,,",
+    "J2,2026-01-06,100,smoke,",
+  ]) == ["turbo 0/1/0"]
+}
