@@ -160,9 +160,14 @@ fn add_job(edit stops: List<Stop>, job: Stop) {
   stops[stops.size - 1].rows.extend(job.rows)
 }
 
+// A bare reading counts the same under any job number, or none.
+fn Row.as_counted(self) -> Row {
+  Row { ..self, number: if @marks.is_empty() and @parts.is_empty() { "" } else { @number } }
+}
+
 fn stops_of(rows: [Row]) -> List<Stop> {
   var stops = List<Stop>()
-  for _, tied in rows.group_by(row => (row.day, row.odometer)) {
+  for _, tied in rows.map(row => row.as_counted()).group_by(row => (row.day, row.odometer)) {
     jobs = jobs_of(tied, stops.last_where(stop => not stop.is_bare()))
     for job in jobs { add_job(edit stops, job) }
   }
