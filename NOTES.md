@@ -31,7 +31,7 @@
 - Beside a standard code, with no separator, a status such as "-1A" and a count such as "x3" are dropped. In the codes column, so is a description with no number of three digits. Of what's left, only the likes of E12 or EDC377 are codes, and "EDC 03779" or "O2" is a symptom.
 - Each wording that was typed is a return in more or less detail, even one that the episode hasn't had yet. So is each of the fault's codes.
 - A code is the fault's if it has all of a wording that was typed, or is one of the fault's codes in more or less detail. At a visit with no such code, all the codes become the fault's if a symptom shows the fault. Resembling an earlier symptom is never enough.
-- A truck's rows at one odometer reading are one visit, unless one of their symptoms or codes is reported again on another day under a new job number.
+- A truck's rows at one odometer reading are one visit, unless one of their symptoms or codes is reported again on another day under a new job number. A bare reading's job number is ignored.
 - Work with no complaint of its own joins the visit before it if that ended on the same day or has the same job number, and the one after it if that has the same job number. Bare readings in between don't keep them apart. The distance counts from the visit's last reading.
 - Rows with one day and reading are taken a job at a time, whatever their order in the file: first a job that's under way, then those with a complaint, and otherwise by their numbers as text.
 - Everything in a visit's repairs is part of the set, even an oil service.

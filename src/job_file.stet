@@ -79,9 +79,13 @@ fn read_row(reader: csv.Reader, edit names: Names) -> Row {
   truck = names.trucks.usual(cell(reader, "truck"))
   if truck.is_empty() { fail Problem { line, message: "the truck has no name" } }
 
-  job_number = cell(reader, "job")
-  reported =
+  written =
     signs.read(cell(reader, "symptoms"), :symptom) + signs.read(cell(reader, "codes"), :code)
+  reported = written.filter(sign => sign.names_something())
+  parts = read_parts(cell(reader, "repairs"), edit names.parts)
+
+  // A bare reading may join the visit before, where its number would hide that job's return.
+  job_number = if reported.is_empty() and parts.is_empty() { "" } else { cell(reader, "job") }
   Row {
     line,
     truck,
@@ -96,8 +100,8 @@ fn read_row(reader: csv.Reader, edit names: Names) -> Row {
       job_numbers: if job_number.is_empty() { [] } else { [job_number.upper_ascii()] },
       arrived: odometer,
       left: odometer,
-      signs: reported.filter(sign => sign.names_something()),
-      parts: read_parts(cell(reader, "repairs"), edit names.parts),
+      signs: reported,
+      parts,
     },
   }
 }
