@@ -1,10 +1,18 @@
 # Notes
 
 ## Open questions about the spec
+- How long can one job be? Its number joins work at any distance. So an oil service at 5,000 and "smoke" at 35,000 under one number are one visit, which fails a repair for smoke at 100. A stand-in such as "TBC" does the same. A longest road test, such as 200 km, would end that.
+- Are all of a job's parts replaced together? They aren't now if the truck moved between them and another job came in between, or the later row has a complaint of its own. A turbo then gets a cure to itself, though a hose was fitted on its job. The alternative is one set for each job number.
+- Should a complaint on the same job, after a road test, start a new visit? It does, since it may be the fault coming back. So if an export repeats the complaint on each part's row, with a new reading, the parts are judged apart. And a complaint on the day and at the reading where a road test ended joins that visit, so it fails nothing.
+- Has a fault come back if the truck hasn't moved? Only on another day under a new job number. So "won't start" a week later fails nothing if there are no job numbers, or if the new job did some work on an earlier day. Counting every later day would split the parts of a long stay.
+- Should an episode reach back? It starts at a visit that matches what was typed. For `losing power`, a repair for P0299 alone isn't counted as failed when "loses power" with P0299 follows, though it would be a return in the other order.
+- Should negation be understood? "Road test: no smoke" fails a repair for `smoke`, but "no power" is a complaint.
+- Which other cells mean nothing? A "0" in the codes column is a code, so if every job has it, every visit is a return. "NULL" is a word.
+- Is a maker's code the same whatever its description? Unless E12 was typed, "E12 underboost" isn't a return of "E12 boost low". Comparing only the numbers would make "EDC 03779" and "EBS 03779" one code.
+- Should a visit that follows a bare reading at the same odometer take the reading's date? It's shown with that date now.
 - Should a symptom that was only written beside a code still grow through sentences? For `P0299`, after "lamp" with P0299 and then "lamp and brakes squeal", a plain "brakes squeal" is a return. It is for now, since such symptoms were to stay as they are.
 - Should what was typed, in less detail, always keep a visit's other complaints from becoming the fault's? For `black smoke or P0299`, "smoke; rattle" with P0299 makes the rattle the fault's, unless the episode has already had something like "black smoke". That stays for the same reason.
 - Should a code in less detail widen the fault, when a symptom doesn't? For `SPN 102 FMI 18`, after that code and then a plain "SPN 102", "SPN 102 FMI 3" is a return. And for `smoke or SPN 102 FMI 18`, "smoke" with "SPN 102; P0401" makes both codes the fault's. Both stay, since the fault's codes were to stay as they are.
-- Should a complaint on the same job, after a road test, start a new visit? It does, since it may be the fault coming back. So if an export repeats the complaint on each part's row, with a new reading, the parts are judged apart. And a complaint on the day and at the reading where a road test ended joins that visit, so it fails nothing.
 
 ## Rules that must always hold
 1. A repair is only said to have held once that truck has covered the chosen distance without the fault.
@@ -27,7 +35,7 @@
 - A visit with a complaint and no repair can show that an earlier repair failed, but isn't an attempt.
 - A term matches a symptom that has all of its words, ignoring order, case, accents, filler and the endings -s, -ed, -ing, -ion and -y. "Low", "lost" and "lack" count as "lose", and "not", "won't", "doesn't", "can't" and "isn't" as "no". Other synonyms and forms, such as "didn't", "roughly" or "stuck", need `or`. Negation isn't understood, so "smoke" matches "no smoke".
 - "No" or "low" by itself in the history isn't a complaint. In a symptom or a search, the comma in "1,500" separates nothing, so two numeric codes need a space after their comma there.
-- A code matches by its whole number, and "SPN 102" matches it with any FMI. "FMI 03" is "FMI 3". A comma or a semicolon between a code's MID, component and FMI doesn't end it, a second FMI is another code for the same SPN, and a cell may put its FMIs before their SPNs. Text in the codes column that has no digit is a symptom.
+- A code matches by its whole number, and "SPN 102" matches it with any FMI. "FMI 03" is "FMI 3", "SPN 102/18" is just SPN 102, and P029900 isn't P0299. A comma or a semicolon between a code's MID, component and FMI doesn't end it, a second FMI is another code for the same SPN, and a cell may put its FMIs before their SPNs. Text in the codes column that has no digit is a symptom.
 - Beside a standard code, with no separator, a status such as "-1A" and a count such as "x3" are dropped. In the codes column, so is a description with no number of three digits. Of what's left, only the likes of E12 or EDC377 are codes, and "EDC 03779" or "O2" is a symptom.
 - Each wording that was typed is a return in more or less detail, even one that the episode hasn't had yet. So is each of the fault's codes.
 - A code is the fault's if it has all of a wording that was typed, or is one of the fault's codes in more or less detail. At a visit with no such code, all the codes become the fault's if a symptom shows the fault. Resembling an earlier symptom is never enough.

@@ -33,17 +33,17 @@ Codes have a limit too. Where a visit has two complaints and one code, the histo
 | An open repair | The arrows and page keys scroll, and Esc goes back. |
 
 ## The job history
-It's a CSV file in UTF-8, with a header, and its rows can be in any order. `job` and `engine` are optional, and other columns are ignored.
+It's a CSV file in UTF-8, with a header, and its rows can be in any order. `job` and `engine` are optional, and other columns are ignored, though no two may have the same name.
 
     job,date,truck,make,model,engine,odometer,symptoms,codes,repairs
     J1,2026-01-05,T1,Volvo,FH,D13,100000,loses power; black smoke,P0299,fuel filter
     J2,2026-01-09,T1,,,,101500,still losing power,,boost hose; hose clamps
     ,2026-03-02,T1,,,,115000,,,
 
-Put semicolons between repairs. Include services and bare odometer readings, like the last row, since they show how far a truck has gone. If a row can't be read, or an odometer runs backward, the program lists the lines to mend and doesn't start.
+Put semicolons between repairs, and between a maker's own codes. Include services and bare odometer readings, like the last row, since they show how far a truck has gone. If a row can't be read, or an odometer runs backward, the program lists the lines to mend and doesn't start.
 
 ## What's proved
-These hold for any history, once its cells and the search have been read as symptoms, codes and parts. A symptom or code *matches* a wording if it has all of its words, and is it *in more or less detail* if either has all of the other's.
+These hold for any history, once its cells and the search have been read as symptoms, codes and parts. A symptom or code *matches* a wording if it has all of its words, and is it *in more or less detail* if either has all of the other's. But at a visit with codes, a symptom with no number is never one of the fault's codes in less detail. Distances run from the last reading of one visit to the first of another, and nothing limits how far apart a visit's own readings are.
 
 **Verdicts**
 - An attempt has only held if that truck was seen at least the distance further on, and no visit within the distance had anything that was typed, or one of the fault's own codes, in more or less detail. It's only undecided if there was no such visit and the truck hasn't been seen that far on. It has failed exactly when its episode has a further visit, which is within the distance.
@@ -61,15 +61,15 @@ These hold for any history, once its cells and the search have been read as symp
 
 **Rows and visits**
 - When a truck's rows are joined, each row's symptoms, codes and parts all end up in one visit, and the odometer never runs backward.
-- As each job is added, in order, its parts share a visit with those fitted at the same reading, if it has no complaint, no job number, one of that visit's job numbers, or its first day.
-- They also share one across a road test, whatever bare readings lie between. That's if the job is work with no complaint and has the visit's job number or last day, or if the visit was such work and has the job's number.
+- As each job is added, in order, its parts share the latest visit if that ended at the same reading, if it has no complaint, no job number, one of that visit's job numbers, or its first day.
+- They also share one across a road test, whatever bare readings lie between, but not past another visit. That's if the job is work with no complaint and has the visit's job number or last day, or if the visit was such work and has the job's number.
 - A job with a complaint never joins a visit that had one if the truck has moved since, or if it repeats one of them after the visit's last day under a new job number.
 
 ## What's only tested
-- Turning text into words, symptoms and codes, and reading commas and `or` in a search.
+- Turning text into words, symptoms, codes and parts, and reading commas and `or` in a search.
 - Which symptoms become returns for having been written beside a code, within the limits above.
 - Reading the file, refusing a bad one, and giving each row to its truck.
-- The order in which jobs are added, and that the order of the rows in the file changes no tally. Also how rows are joined in the cases that aren't listed above.
+- The order in which jobs are added, and that the order of the rows in the file changes no tally. Also how rows are joined in the cases that aren't listed above, where NOTES.md has open questions.
 - The screens, including what they say of a later return, what a part was replaced with, and which parts of an episode's other repairs were never replaced alone.
 
 The tallies are also compared with a plain version, from the CSV on. Its generated histories have job numbers, road tests, shuffled rows, codes in more or less detail and trucks of several models, and its searches have `or`.
