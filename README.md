@@ -61,12 +61,12 @@ These hold for any history, once its cells and the search have been read as symp
 
 **Rows and visits**
 - When a truck's rows are joined, each row's symptoms, codes and parts all end up in one visit, and the odometer never runs backward.
-- As each job is added, in order, its parts share the latest visit if that ended at the same reading, if it has no complaint, no job number, one of that visit's job numbers, or its first day.
-- They also share one across a road test, whatever bare readings lie between, but not past another visit. That's if the job is work with no complaint and has the visit's job number or last day, or if the visit was such work and has the job's number.
+- As each job is added, in order, it joins the latest visit if the truck hasn't moved and the job has no complaint, no job number, one of that visit's job numbers, or its first day.
+- Parts also share a visit across a road test, whatever bare readings lie between, but not past another visit. That's if the job is work with no complaint and has the visit's job number or last day, or if the visit was such work and has the job's number.
 - A job with a complaint never joins a visit that had one if the truck has moved since, or if it repeats one of them after the visit's last day under a new job number.
 
 ## What's only tested
-- Turning text into words, symptoms, codes and parts, and reading commas and `or` in a search.
+- Turning text into words, symptoms, codes and parts, telling whether a symptom has a number, and reading commas and `or` in a search.
 - Which symptoms become returns for having been written beside a code, within the limits above.
 - Reading the file, refusing a bad one, and giving each row to its truck.
 - The order in which jobs are added, and that the order of the rows in the file changes no tally. Also how rows are joined in the cases that aren't listed above, where NOTES.md has open questions.
