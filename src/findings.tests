@@ -1,4 +1,6 @@
-import ./helpers { history_with, hose_visit, last_reading, sensor_visit, small_history }
+import ./helpers {
+  history_of_jobs, history_with, hose_visit, last_reading, sensor_visit, small_history, turbo_job,
+}
 import ./job_file
 
 fn tallies(typed: Str, scope: Scope, distance: Distance) -> List<Text> {
@@ -306,4 +308,28 @@ test "a return isn't hidden by its job having been booked in the day before" {
     "J2,2026-01-05,100,,",
     "J2,2026-01-06,100,smoke,",
   ]) == ["turbo 0/1/0"]
+}
+
+fn job_tallies(typed: Str, rows: [Str]) -> List<Text> {
+  lines(find(history_of_jobs(rows), Search.read(typed), :all_trucks, 10_000))
+}
+
+test "a road test is at most 200, whatever the day or the job" {
+  (job, day) = each(("J1", 2), ("J1", 1), ("", 1))
+  expect job_tallies("losing power", [turbo_job, "{job},{day},100200,,,hose"])
+    == ["hose + turbo 1/0/0"]
+  expect job_tallies("losing power", [turbo_job, "{job},{day},100201,,,hose"]) == ["turbo 1/0/0"]
+}
+
+test "the 200 counts from the visit's first reading" {
+  expect job_tallies("losing power", [turbo_job, "J1,2,100150,,,hose", "J1,3,100300,,,clamp"])
+    == ["hose + turbo 1/0/0"]
+}
+
+test "a stand-in for a job number doesn't bring a distant fault forward" {
+  expect job_tallies("smoke", [
+    "J1,1,100,smoke,,injector",
+    "TBC,2,5000,,,oil service",
+    "TBC,3,35000,smoke,,turbo",
+  ]).sorted() == ["injector 1/0/0", "turbo 1/0/0"]
 }

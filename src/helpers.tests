@@ -60,3 +60,18 @@ pub fn history_with(rows: [Str]) -> History {
 pub const hose_visit = "100000,check engine light,P0299,boost hose"
 pub const sensor_visit = "101000,check engine light,P20EE,NOx sensor"
 pub const last_reading = "150000,,,"
+
+// One truck's history, which ends with a reading of 150,000. Each row is
+// "job,day,odometer,symptoms,codes,repairs", where the day is in January 2026.
+pub fn history_of_jobs(rows: [Str]) -> History {
+  var file = "job,date,truck,make,model,odometer,symptoms,codes,repairs\n"
+  for row in rows {
+    [number, day, ..] = row.split(',').list() else panic("it has a job and a day")
+    rest = row.trim_prefix("{number},{day},")
+    file.add("{number},2026-01-{day.pad_start(2, '0')},T1,Volvo,FH,{rest}\n")
+  }
+
+  job_file.read(file + ",2026-12-01,T1,,,{last_reading}") catch _ { panic("it's valid") }
+}
+
+pub const turbo_job = "J1,1,100000,loses power,,turbo"
