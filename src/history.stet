@@ -38,6 +38,12 @@ pub type Truck {
     every earlier in 0..later { @visits[earlier].left <= @visits[later].arrived }
   }
 
+  // However its rows were joined, no visit spans more than 200.
+  claim every visit in @visits { spans_at_most_200(visit, visit) }
+
+// From the start of one to the end of the other.
+spec fn spans_at_most_200(first: Visit, last: Visit) -> Bool { last.left - first.arrived <= 200 }
+
 pub fn Truck.new(name: Str, vehicle: Vehicle) -> Truck { Truck { name, vehicle } }
 
 pub data OdometerRanBackward { previous: Odometer }
@@ -46,6 +52,7 @@ pub data OdometerRanBackward { previous: Odometer }
 // job's rows are taken together. A job that's under way is finished first, and then complaints come
 // before other work, which would otherwise draw a return into the visit before it.
 pub fn Truck.add_tied(edit self, take rows: List<Visit>) {
+  require every row in rows { row.arrived == rows[0].arrived and row.left == row.arrived }
   claim if succeeds {
     every row in old rows { is_recorded(row, @visits) }
   }
@@ -115,6 +122,7 @@ fn Truck.is_working_on(self, job: Visit) -> Bool {
 
 // Adds a job that comes after all the others, as a new visit or as more of the last one.
 pub fn Truck.add(edit self, take job: Visit) {
+  proved require spans_at_most_200(job, job)
   claim fails == ((old @visits).last() is some(last) and job.arrived < last.left)
 
   claim if fails { @visits == old @visits }
@@ -142,6 +150,7 @@ pub fn Truck.add(edit self, take job: Visit) {
   claim if succeeds
       and (old @visits).last() is some(last)
       and job.arrived == last.left
+      and spans_at_most_200(last, job)
       and (job.date == last.date
         or job.signs.is_empty()
         or job.job_numbers.is_empty()
@@ -205,6 +214,7 @@ spec fn is_on_one_job(visit: Visit, job: Visit) -> Bool {
 
 // One of the two is work with no complaint of its own.
 spec fn is_across_road_test(visit: Visit, job: Visit) -> Bool {
+  if not spans_at_most_200(visit, job) { return false }
   if job.signs.size > 0 { return visit.signs.size == 0 and is_on_one_job(visit, job) }
   job.parts.size > 0 and (job.date == visit.last_date or is_on_one_job(visit, job))
 }

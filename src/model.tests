@@ -46,8 +46,15 @@ data Job {
   parts: List<Part>,
 }
 
-// `shuffle` decides the order of the rows in the file.
-data Workshop { models: [Model; 2] = [:xf, :xf], jobs: List<Job>, shuffle: u8 = 0 }
+type Scale = Int where 1 <= it <= 200
+
+// `shuffle` decides the order of the rows in the file. Every distance is multiplied by `scale`.
+data Workshop {
+  models: [Model; 2] = [:xf, :xf],
+  jobs: List<Job>,
+  shuffle: u8 = 0,
+  scale: Scale = 1,
+}
 
 data Row { day: Int, odometer: Int, number: Text, marks: List<Mark>, parts: List<Part> }
 
@@ -90,7 +97,7 @@ fn Workshop.rows_of(self, truck: Int) -> List<Row> {
   var rows = List<Row>(), day = 0, odometer = 0
   for job in @jobs.filter(job => job.is_second_truck == (truck == 1)) {
     if not job.is_same_day { day += 1 }
-    odometer += job.driven
+    odometer += job.driven * @scale
     number = job.number.map(known => "{known.name}") else ""
     rows.push(Row { day, odometer, number, marks: job.marks, parts: job.parts })
   }
@@ -130,6 +137,7 @@ fn Stop.has_job(self, number: Str) -> Bool {
 // `job` has one day, reading and number.
 fn Stop.takes_in(self, job: Stop) -> Bool {
   row = job.first()
+  if row.odometer > @first().odometer + 200 { return false }
   if row.odometer > @last().odometer {
     if job.is_work() and row.day == @last().day { return true }
     return @has_job(row.number) and (job.is_work() or @is_work())
@@ -239,11 +247,12 @@ fn attempts_of(stops: [Stop], terms: [Term], distance: Int) -> List<Text> {
 }
 
 fn expect_same_tallies(workshop: Workshop, question: Question) {
+  distance = question.distance * workshop.scale
   var expected = List<Text>()
   for at, model in workshop.models {
     if not question.asks_about(model) { continue }
     stops = stops_of(workshop.rows_of(at))
-    expected.extend(attempts_of(stops, question.terms, question.distance))
+    expected.extend(attempts_of(stops, question.terms, distance))
   }
 
   typed = question.terms.map(term => term.wordings().map(mark => "{mark.name}").join(" or "))
@@ -255,12 +264,7 @@ fn expect_same_tallies(workshop: Workshop, question: Question) {
 
   past = job_file.read(as_csv(workshop))
   var counted = List<Text>()
-  for repair in findings.find(
-    past,
-    Search.read(typed.join(", ")),
-    scope,
-    question.distance,
-  ).repairs {
+  for repair in findings.find(past, Search.read(typed.join(", ")), scope, distance).repairs {
     counted.grow_by(repair.held, "{repair.name()} held")
     counted.grow_by(repair.failed, "{repair.name()} failed")
     counted.grow_by(repair.undecided, "{repair.name()} undecided")
@@ -315,6 +319,9 @@ test "they match on long histories with few complaints at each job" (seed: u16) 
   }
 }
 
+// At these, a road test is far below its limit, or can land on 200, or on 201.
+const scales: [Scale; 3] = [1, 50, 67]
+
 // Most rows here are just work or a reading, on few days and job numbers.
 test "they match on histories full of road tests, whatever the order of their rows" (seed: u16) {
   var rng = random.new(seed)
@@ -332,7 +339,9 @@ test "they match on histories full of road tests, whatever the order of their ro
 
     distance = pick<Distance>(edit rng, [1, 2, 3])
     question = Question { terms: [Term { wording: :smoke }], distance }
-    expect_same_tallies(Workshop { jobs, shuffle: u8.wrap(seed) }, question)
+    for scale in scales {
+      expect_same_tallies(Workshop { jobs, shuffle: u8.wrap(seed), scale }, question)
+    }
   }
 }
 
