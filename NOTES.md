@@ -1,7 +1,6 @@
 # Notes
 
 ## Open questions about the spec
-- How long can one job be? Its number joins work at any distance. So an oil service at 5,000 and "smoke" at 35,000 under one number are one visit, which fails a repair for smoke at 100. A stand-in such as "TBC" does the same. A longest road test, such as 200 km, would end that.
 - Are all of a job's parts replaced together? They aren't now if the truck moved between them and another job came in between, or the later row has a complaint of its own. A turbo then gets a cure to itself, though a hose was fitted on its job. The alternative is one set for each job number.
 - Should a complaint on the same job, after a road test, start a new visit? It does, since it may be the fault coming back. So if an export repeats the complaint on each part's row, with a new reading, the parts are judged apart. And a complaint on the day and at the reading where a road test ended joins that visit, so it fails nothing.
 - Has a fault come back if the truck hasn't moved? Only on another day under a new job number. So "won't start" a week later fails nothing if there are no job numbers, or if the new job did some work on an earlier day. Counting every later day would split the parts of a long stay.
@@ -23,6 +22,7 @@
 6. No verdict comes from a history that was only partly understood, and the history is never changed.
 7. A repair isn't blamed or credited for another code just because both lit the same lamp.
 8. A complaint that wasn't searched for doesn't fail a repair, or earn a cure, just because it once shared a sentence with one that was.
+9. No visit spans more than 200, in the history's own unit. A row that would take it further starts a new visit, whatever its day or job number.
 
 ## Other rules
 - The job history is a CSV export.

@@ -43,7 +43,7 @@ It's a CSV file in UTF-8, with a header, and its rows can be in any order. `job`
 Put semicolons between repairs, and between a maker's own codes. Include services and bare odometer readings, like the last row, since they show how far a truck has gone. If a row can't be read, or an odometer runs backward, the program lists the lines to mend and doesn't start.
 
 ## What's proved
-These hold for any history, once its cells and the search have been read as symptoms, codes and parts. A symptom or code *matches* a wording if it has all of its words, and is it *in more or less detail* if either has all of the other's. But at a visit with codes, a symptom with no number is never one of the fault's codes in less detail. Distances run from the last reading of one visit to the first of another, and nothing limits how far apart a visit's own readings are.
+These hold for any history, once its cells and the search have been read as symptoms, codes and parts. A symptom or code *matches* a wording if it has all of its words, and is it *in more or less detail* if either has all of the other's. But at a visit with codes, a symptom with no number is never one of the fault's codes in less detail. Distances run from the last reading of one visit to the first of another.
 
 **Verdicts**
 - An attempt has only held if that truck was seen at least the distance further on, and no visit within the distance had anything that was typed, or one of the fault's own codes, in more or less detail. It's only undecided if there was no such visit and the truck hasn't been seen that far on. It has failed exactly when its episode has a further visit, which is within the distance.
@@ -61,8 +61,9 @@ These hold for any history, once its cells and the search have been read as symp
 
 **Rows and visits**
 - When a truck's rows are joined, each row's symptoms, codes and parts all end up in one visit, and the odometer never runs backward.
+- A visit's last reading is never more than 200 beyond its first.
 - As each job is added, in order, it joins the latest visit if the truck hasn't moved and the job has no complaint, no job number, one of that visit's job numbers, or its first day.
-- Parts also share a visit across a road test, whatever bare readings lie between, but not past another visit. That's if the job is work with no complaint and has the visit's job number or last day, or if the visit was such work and has the job's number.
+- Within the 200, parts also share a visit across a road test, whatever bare readings lie between, but not past another visit. That's if the job is work with no complaint and has the visit's job number or last day, or if the visit was such work and has the job's number.
 - A job with a complaint never joins a visit that had one if the truck has moved since, or if it repeats one of them after the visit's last day under a new job number.
 
 ## What's only tested

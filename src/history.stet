@@ -5,6 +5,9 @@ import ./signs { Sign }
 // In kilometers or miles, whichever the history uses.
 pub type Odometer = Int where it >= 0
 
+// How far a visit's last reading may be beyond its first.
+const longest_road_test = 200
+
 pub data Vehicle { make: Text, model: Text, engine: Text }
 
 pub fn Vehicle.name(self) -> Text {
@@ -52,7 +55,7 @@ pub data OdometerRanBackward { previous: Odometer }
 // job's rows are taken together. A job that's under way is finished first, and then complaints come
 // before other work, which would otherwise draw a return into the visit before it.
 pub fn Truck.add_tied(edit self, take rows: List<Visit>) {
-  require every row in rows { row.arrived == rows[0].arrived and row.left == row.arrived }
+  require every row in rows { row.is_at(rows[0].arrived) }
   claim if succeeds {
     every row in old rows { is_recorded(row, @visits) }
   }
@@ -80,10 +83,13 @@ pub fn Truck.add_tied(edit self, take rows: List<Visit>) {
 }
 
 fn by_job(take rows: List<Visit>) -> List<Visit> {
+  proved require every row in rows { row.is_at(rows[0].arrived) }
+  claim every job in result { job.arrived == job.left }
   claim every row in old rows { is_recorded(row, result) }
 
   var jobs = List<Visit>()
   for done, row in take rows {
+    invariant every job in jobs { job.is_at((old rows)[0].arrived) }
     invariant every earlier in (old rows)[..done] { is_recorded(earlier, jobs) }
 
     spec before = jobs
@@ -246,6 +252,7 @@ fn continued_by(job: Visit, visits: [Visit]) -> Size? {
 
 // Exports often have a row for each part, and those parts mustn't look like separate repairs.
 fn continues(visit: Visit, job: Visit) -> Bool {
+  if not visit.can_last_until(job) { return false }
   is_same_job = visit.shares_job(job)
   if job.arrived == visit.left {
     return is_same_job or job.date == visit.date or not reopens(visit, job)
@@ -266,6 +273,10 @@ fn reopens(visit: Visit, job: Visit) -> Bool {
 fn Visit.signs_before(self, day: time.Date) -> [Sign] {
   if day == @last_date { @earlier_signs } else { @signs }
 }
+
+fn Visit.can_last_until(self, job: Visit) -> Bool { job.left - @arrived <= longest_road_test }
+
+fn Visit.is_at(self, reading: Odometer) -> Bool { @arrived == reading and @left == reading }
 
 fn Visit.shares_job(self, other: Visit) -> Bool {
   other.job_numbers.any(number => @job_numbers.has(number))
