@@ -333,3 +333,64 @@ test "a stand-in for a job number doesn't bring a distant fault forward" {
     "TBC,3,35000,smoke,,turbo",
   ]).sorted() == ["injector 1/0/0", "turbo 1/0/0"]
 }
+
+test "a job's next part joins it though it has a complaint of its own" {
+  later = each<List<Str>>(
+    ["J1,2,100012,air leak,,hose"],
+    ["J1,2,100012,air leak,,", "J1,3,100012,,,hose"],
+    ["J1,2,100012,air leak,,", "J1,3,100012,air leak,,hose"],
+  )
+  expect job_tallies(each("losing power", "air leak"), [turbo_job] + later)
+    == ["hose + turbo 1/0/0"]
+}
+
+test "whatever lies between a job's parts joins them" {
+  expect job_tallies("losing power", [
+    turbo_job,
+    "J2,2,100005,lamp out,,bulb",
+    "J1,3,100012,,,hose",
+  ]) == ["bulb + hose + turbo 1/0/0"]
+}
+
+test "a part doesn't join a job whose complaint it repeats" {
+  expect job_tallies("losing power", [turbo_job, "J1,2,100012,low power,,hose"])
+    == ["hose 1/0/0", "turbo 0/1/0"]
+}
+
+test "nor does it reach back past a complaint that another job repeated" {
+  expect job_tallies("losing power", [turbo_job, "J2,2,100005,low power,,", "J1,3,100012,,,hose"])
+    == ["turbo 0/1/0"]
+  expect job_tallies("losing power", [
+    turbo_job,
+    "J2,2,100005,,SPN 94,filter",
+    "J3,3,100008,,SPN 94 FMI 3,pump",
+    "J1,4,100012,,,hose",
+  ]) == ["turbo 1/0/0"]
+}
+
+test "a complaint with no repair doesn't join its job after a road test" {
+  expect job_tallies("losing power or P0299", [turbo_job, "J1,2,100012,,P0299,"]) == ["turbo 0/1/0"]
+}
+
+test "a part joins as much of its job as the 200 and a repeat allow" {
+  (complaint, odometer, expected) = each<(Str, Int, List<Text>)>(
+    ("rattle", 100_200, ["bracket + bulb + hose + turbo 1/0/0"]),
+    ("rattle", 100_201, ["bracket + bulb + hose 1/0/0"]),
+    ("low power", 100_200, ["bracket + bulb + hose 1/0/0"]),
+  )
+  expect job_tallies("air leak", [
+    turbo_job,
+    "J1,2,100050,{complaint},,",
+    "J2,3,100050,,,bracket",
+    "J3,4,100100,lamp out,,bulb",
+    "J1,5,{odometer},air leak,,hose",
+  ]) == expected
+}
+
+test "a new job can report any of a joined visit's faults again, before the truck has moved" {
+  expect job_tallies("losing power", [
+    turbo_job,
+    "J1,2,100012,air leak,,hose",
+    "J2,{each(2, 3)},100012,low power,,",
+  ]) == ["hose + turbo 0/1/0"]
+}
