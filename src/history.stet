@@ -175,10 +175,32 @@ pub fn Truck.add(edit self, take job: Visit) {
     }
   }
 
+  // Only the 200 or a repeated complaint keeps parts from an earlier visit with their job number.
+  claim if succeeds and job.parts.size > 0 {
+    every at in 0..@visits.size - 1 {
+      if is_on_one_job(@visits[at], job) and spans_at_most_200(@visits[at], job) {
+        has_repeat(@visits, at)
+      }
+    }
+  }
+
   // A return is never hidden in the visit whose repair it shows to have failed.
   claim if succeeds {
     every at, visit in old @visits {
-      if could_be_return(visit, job) { at < @visits.size - 1 }
+      if is_return(visit, job) { at < @visits.size - 1 }
+    }
+  }
+
+  // Nor is one that already has a visit of its own.
+  claim if succeeds { not has_repeat(old @visits, @visits.size - 1) }
+
+  // Only parts reach back past another visit, or bring a new complaint to one that had a complaint
+  // before the truck moved. The visit that they join has their job number.
+  claim if succeeds {
+    every at in @visits.size - 1..(old @visits).size {
+      if needs_job_number(old @visits, at, job) {
+        job.parts.size > 0 and is_on_one_job((old @visits)[@visits.size - 1], job)
+      }
     }
   }
 
@@ -225,17 +247,36 @@ spec fn is_across_road_test(visit: Visit, job: Visit) -> Bool {
   job.parts.size > 0 and (job.date == visit.last_date or is_on_one_job(visit, job))
 }
 
-// Both have a complaint, and the truck has moved. Or it hasn't, and one is reported again on a
-// later day under a new job number.
-spec fn could_be_return(visit: Visit, job: Visit) -> Bool {
-  if job.arrived > visit.left { return visit.signs.size > 0 and job.signs.size > 0 }
-  job.date != visit.date
-    and job.date != visit.last_date
-    and job.job_numbers.size > 0
-    and not is_on_one_job(visit, job)
-    and any sign in job.signs {
-      any earlier in visit.signs { earlier.resembles(sign) }
+spec fn needs_job_number(visits: [Visit], at: Int, job: Visit) -> Bool {
+  visit = visits.get(at) else return false
+  (job.arrived > visit.left and visit.signs.size > 0 and job.signs.size > 0)
+    or any later in at + 1..visits.size { not is_bare(visits[later]) }
+}
+
+// A complaint is reported again after the truck has moved, or on a later day under a new job
+// number.
+spec fn is_return(visit: Visit, job: Visit) -> Bool {
+  is_repeat(visit, job)
+    and (job.arrived > visit.left
+      or (job.date != visit.date
+        and job.date != visit.last_date
+        and job.job_numbers.size > 0
+        and not is_on_one_job(visit, job)))
+}
+
+spec fn is_repeat(earlier: Visit, later: Visit) -> Bool {
+  any sign in later.signs {
+    any before in earlier.signs { before.resembles(sign) }
+  }
+}
+
+// One of the visits from `start` on repeats a complaint of another.
+spec fn has_repeat(visits: [Visit], start: Int) -> Bool {
+  any later in 0..visits.size {
+    any earlier in 0..later {
+      earlier >= start and is_repeat(visits[earlier], visits[later])
     }
+  }
 }
 
 // Returns the position of the visit that the job is more of. A road test may have a row of its own,

@@ -166,6 +166,29 @@ fn add_job(edit stops: List<Stop>, job: Stop) {
   }
 
   stops[stops.size - 1].rows.extend(job.rows)
+  if not job.parts().is_empty() { gather_job(edit stops, job.first()) }
+}
+
+// Makes one stop of the longest run that may be one, begins on the row's job and ends with the row.
+fn gather_job(edit stops: List<Stop>, row: Row) {
+  for at in 0..stops.size {
+    if stops[at].has_job(row.number)
+        and row.odometer <= stops[at].first().odometer + 200
+        and not says_anything_twice(stops[at..]) {
+      rows = stops.split_off(at).flat_map(stop => stop.rows)
+      return stops.push(Stop { rows })
+    }
+  }
+}
+
+fn says_anything_twice(stops: [Stop]) -> Bool {
+  var said = List<Mark>()
+  for stop in stops {
+    if stop.marks().any(mark => mark.is_like(said)) { return true }
+    said.extend(stop.marks())
+  }
+
+  false
 }
 
 // A bare reading counts the same under any job number, or none.
@@ -342,6 +365,26 @@ test "they match on histories full of road tests, whatever the order of their ro
     for scale in scales {
       expect_same_tallies(Workshop { jobs, shuffle: u8.wrap(seed), scale }, question)
     }
+  }
+}
+
+// A job's parts only reach far back if the complaints between them differ.
+test "they match on histories whose jobs overlap, with all kinds of complaints" (seed: u16) {
+  var rng = random.new(seed)
+  for _ in 0..20 {
+    var jobs = List<Job>()
+    for _ in 0..12 {
+      jobs.push(Job {
+        is_same_day: rng.below(4) == 0,
+        number: pick(edit rng, Number.all),
+        driven: pick<Small>(edit rng, [0, 1, 1]),
+        marks: List.filled_by(rng.below(2), _ => pick(edit rng, Mark.all)),
+        parts: List.filled_by(rng.below(2), _ => pick(edit rng, Part.all)),
+      })
+    }
+
+    workshop = Workshop { jobs, shuffle: u8.wrap(seed), scale: pick(edit rng, scales) }
+    expect_same_tallies(workshop, Question { terms: [some_term(edit rng)], distance: 3 })
   }
 }
 
