@@ -1,7 +1,6 @@
 # Notes
 
 ## Open questions about the spec
-- Are all of a job's parts replaced together? They aren't now if the truck moved between them and another job came in between, or the later row has a complaint of its own. A turbo then gets a cure to itself, though a hose was fitted on its job. The alternative is one set for each job number.
 - Should a complaint on the same job, after a road test, start a new visit? It does, since it may be the fault coming back. So if an export repeats the complaint on each part's row, with a new reading, the parts are judged apart. And a complaint on the day and at the reading where a road test ended joins that visit, so it fails nothing.
 - Has a fault come back if the truck hasn't moved? Only on another day under a new job number. So "won't start" a week later fails nothing if there are no job numbers, or if the new job did some work on an earlier day. Counting every later day would split the parts of a long stay.
 - Should an episode reach back? It starts at a visit that matches what was typed. For `losing power`, a repair for P0299 alone isn't counted as failed when "loses power" with P0299 follows, though it would be a return in the other order.
@@ -17,12 +16,13 @@
 1. A repair is only said to have held once that truck has covered the chosen distance without the fault.
 2. If the fault came back within that distance, the repair failed, even if nothing was done at the return visit. Anything that was typed counts as the fault, in more or less detail.
 3. Held, failed and undecided add up to all attempts. No attempt is lost or counted twice.
-4. Parts that were replaced together never get separate credit for the cure.
+4. Parts that were replaced together never get separate credit for the cure. Nor do parts that were fitted under one job number, unless rule 9 or a repeated complaint parts them.
 5. A repair that held at least as often as another, and failed less often, is never ranked below it.
 6. No verdict comes from a history that was only partly understood, and the history is never changed.
 7. A repair isn't blamed or credited for another code just because both lit the same lamp.
 8. A complaint that wasn't searched for doesn't fail a repair, or earn a cure, just because it once shared a sentence with one that was.
 9. No visit spans more than 200, in the history's own unit. A row that would take it further starts a new visit, whatever its day or job number.
+10. A complaint that's repeated beyond a visit's last reading is never hidden in that visit.
 
 ## Other rules
 - The job history is a CSV export.
@@ -41,7 +41,8 @@
 - A code is the fault's if it has all of a wording that was typed, or is one of the fault's codes in more or less detail. At a visit with no such code, all the codes become the fault's if a symptom shows the fault. Resembling an earlier symptom is never enough.
 - A truck's rows at one odometer reading are one visit, unless one of their symptoms or codes is reported again on another day under a new job number. A bare reading's job number is ignored.
 - Work with no complaint of its own joins the visit before it if that ended on the same day or has the same job number, and the one after it if that has the same job number. Bare readings in between don't keep them apart. The distance counts from the visit's last reading.
-- Rows with one day and reading are taken a job at a time, whatever their order in the file: first a job that's under way, then those with a complaint, and otherwise by their numbers as text.
+- Once a row with a repair has its visit, that joins the earlier visits with the row's job number, and whatever lies between. It goes back as far as it can without passing the 200, or joining two visits where the later repeats a symptom or code of the earlier, in more or less detail. A repeat between two other jobs stops it too.
+- Rows with one day and reading are taken a job at a time, whatever their order in the file: first a job that's in the latest visit, then those with a complaint, and otherwise by their numbers as text.
 - Everything in a visit's repairs is part of the set, even an oil service.
 - Names of trucks, vehicles and parts ignore case, spaces and punctuation, and are shown as first spelled. But a part with a comma, +, & or / between its words, such as "turbo, hose", is neither "turbo hose" nor the set "turbo; hose". Job numbers ignore case, and are shown in capitals. A cell or a part is empty if it has only punctuation, or says none, nil or n/a.
 - Some row has to give each truck's make and model, and its rows mustn't disagree about those or its engine. A truck with a new engine or odometer needs a new name, or corrected rows.

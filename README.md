@@ -63,14 +63,16 @@ These hold for any history, once its cells and the search have been read as symp
 - When a truck's rows are joined, each row's symptoms, codes and parts all end up in one visit, and the odometer never runs backward.
 - A visit's last reading is never more than 200 beyond its first.
 - As each job is added, in order, it joins the latest visit if the truck hasn't moved and the job has no complaint, no job number, one of that visit's job numbers, or its first day.
-- Within the 200, parts also share a visit across a road test, whatever bare readings lie between, but not past another visit. That's if the job is work with no complaint and has the visit's job number or last day, or if the visit was such work and has the job's number.
-- A job with a complaint never joins a visit that had one if the truck has moved since, or if it repeats one of them after the visit's last day under a new job number.
+- Within the 200, parts also share a visit across a road test, whatever bare readings lie between. That's if the job is work with no complaint and has the visit's job number or last day, or if the visit was such work and has the job's number.
+- A job with a repair joins every earlier visit that has its number, and all that lies between, unless that would pass the 200 or one of those visits repeats a symptom or code of another, in more or less detail. Two visits are never joined if one does.
+- A job never joins a visit whose symptom or code it repeats if the truck has moved since, or if that's after the visit's last day under a new job number.
+- Only a job with a repair reaches back past another visit, or brings a complaint to a visit that had one before the truck moved, and only as far as a visit with its number.
 
 ## What's only tested
 - Turning text into words, symptoms, codes and parts, telling whether a symptom has a number, and reading commas and `or` in a search.
 - Which symptoms become returns for having been written beside a code, within the limits above.
 - Reading the file, refusing a bad one, and giving each row to its truck.
-- The order in which jobs are added, and that the order of the rows in the file changes no tally. Also how rows are joined in the cases that aren't listed above, where NOTES.md has open questions.
+- The order in which jobs are added, and that the order of the rows in the file changes no tally. Also how rows are joined in the cases that aren't listed above.
 - The screens, including what they say of a later return, what a part was replaced with, and which parts of an episode's other repairs were never replaced alone.
 
 The tallies are also compared with a plain version, from the CSV on. Its generated histories have job numbers, road tests, shuffled rows, codes in more or less detail and trucks of several models, and its searches have `or`.

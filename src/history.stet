@@ -126,7 +126,7 @@ fn Truck.is_working_on(self, job: Visit) -> Bool {
   @visits.last_where(visit => not visit.is_just_reading()) is some(last) and last.shares_job(job)
 }
 
-// Adds a job that comes after all the others, as a new visit or as more of the last one.
+// Adds a job that comes after all the others, as a new visit or as more of the last ones.
 pub fn Truck.add(edit self, take job: Visit) {
   proved require spans_at_most_200(job, job)
   claim fails == ((old @visits).last() is some(last) and job.arrived < last.left)
@@ -137,18 +137,11 @@ pub fn Truck.add(edit self, take job: Visit) {
     every visit in old @visits { is_recorded(visit, @visits) }
   }
 
-  // The job is all in the last visit, which has nothing but the job and what it had before. The
-  // other visits are unchanged, and only bare readings go.
+  // The last visit is just the job and the visits that it joined. The others are unchanged.
   claim if succeeds {
-    @visits.last() is some(last)
-      and last.left == job.left
-      and is_made_of(last, (old @visits).get(@visits.size - 1), job)
-  }
-
-  claim if succeeds {
-    @visits.size <= (old @visits).size + 1 and every at, visit in old @visits {
-      if at < @visits.size - 1 { @visits[at] == visit } else { at < @visits.size or is_bare(visit) }
-    }
+    1 <= @visits.size <= (old @visits).size + 1
+      and is_made_of(@visits[@visits.size - 1], old @visits, @visits.size - 1, job)
+      and every at in 0..@visits.size - 1 { @visits[at] == (old @visits)[at] }
   }
 
   // Parts that were fitted without the truck moving share a visit, unless a fault was reported on
@@ -161,7 +154,7 @@ pub fn Truck.add(edit self, take job: Visit) {
         or job.signs.is_empty()
         or job.job_numbers.is_empty()
         or is_on_one_job(last, job)) {
-    (@visits.size == (old @visits).size or (is_bare(last) and @visits.size < (old @visits).size))
+    @visits.size <= (old @visits).size
       and every part in last.parts + job.parts { @visits[@visits.size - 1].parts.has(part) }
   }
 
@@ -169,8 +162,8 @@ pub fn Truck.add(edit self, take job: Visit) {
   claim if succeeds {
     every at, visit in old @visits {
       if is_latest_stay(old @visits, at) and is_across_road_test(visit, job) {
-        @visits.size == at + 1
-          and every part in visit.parts + job.parts { @visits[at].parts.has(part) }
+        @visits.size <= at + 1
+          and every part in visit.parts + job.parts { @visits[@visits.size - 1].parts.has(part) }
       }
     }
   }
@@ -208,9 +201,22 @@ pub fn Truck.add(edit self, take job: Visit) {
     fail OdometerRanBackward { previous: last.left }
   }
 
-  at = continued_by(job, @visits) else return @visits.push(job)
-  @visits.truncate(at + 1)  // Only bare readings go, and the visit now spans them.
-  @visits[at] = joined(@visits[at], job)
+  start = @start_of_job(job, continued_by(job, @visits) else @visits.size)
+  visit = all_joined(@visits, start, job)
+  @visits.truncate(start)
+  @visits.push(visit)
+  prove every at in 0..start {
+    if comes_back(old @visits, at, old job) { has_repeat(@visits, at) }
+  } by {
+    stays_repeated(old @visits, @visits, at, old job)
+  }
+}
+
+proof fn stays_repeated(before: [Visit], after: [Visit], at: Int, job: Visit) {
+  require 0 <= at < after.size - 1 <= before.size, comes_back(before, at, job)
+  require is_made_of(after[after.size - 1], before, after.size - 1, job)
+  require every kept in 0..after.size - 1 { after[kept] == before[kept] }
+  claim has_repeat(after, at)
 }
 
 spec fn is_bare(visit: Visit) -> Bool { visit.signs.size == 0 and visit.parts.size == 0 }
@@ -221,14 +227,29 @@ spec fn is_latest_stay(visits: [Visit], at: Int) -> Bool {
     and every later in at + 1..visits.size { is_bare(visits[later]) }
 }
 
-spec fn is_made_of(visit: Visit, before: Visit?, job: Visit) -> Bool {
-  earlier = before else return visit == job
-  visit.arrived == earlier.arrived
-    and visit.date == earlier.date
+// The visit has all that's in the job and in the visits from `start` on, and nothing else.
+spec fn is_made_of(visit: Visit, visits: [Visit], start: Int, job: Visit) -> Bool {
+  first = visits.get(start) else return visit == job
+  visit.arrived == first.arrived
+    and visit.left == job.left
+    and visit.date == first.date
     and visit.last_date == job.last_date
-    and is_union(visit.job_numbers, earlier.job_numbers, job.job_numbers)
-    and is_union(visit.signs, earlier.signs, job.signs)
-    and is_union(visit.parts, earlier.parts, job.parts)
+    and has_all_of(visit, job)
+    and (every at in start..visits.size { has_all_of(visit, visits[at]) })
+    and (every number in visit.job_numbers {
+      job.job_numbers.has(number)
+        or any at in start..visits.size { visits[at].job_numbers.has(number) }
+    })
+    and (every sign in visit.signs {
+      job.signs.has(sign) or any at in start..visits.size { visits[at].signs.has(sign) }
+    })
+    and every part in visit.parts {
+      job.parts.has(part) or any at in start..visits.size { visits[at].parts.has(part) }
+    }
+}
+
+spec fn has_all_of(visit: Visit, piece: Visit) -> Bool {
+  is_within(piece, visit) and every number in piece.job_numbers { visit.job_numbers.has(number) }
 }
 
 spec fn is_union<T: Exact + Equal>(all: [T], first: [T], second: [T]) -> Bool {
@@ -291,6 +312,66 @@ fn continued_by(job: Visit, visits: [Visit]) -> Size? {
   if continues(try visits.last(), job) { visits.size - 1 } else { none }
 }
 
+// Returns the position of the first visit that the job joins, given that it's one with those from
+// `continued` on. Its parts also join earlier visits with its number, and whatever lies between.
+// That stops at a complaint that was repeated, since the repair before it didn't cure it.
+fn Truck.start_of_job(self, job: Visit, continued: Size) -> Size {
+  require continued <= @visits.size
+  claim result <= continued
+  claim if result < continued {
+    job.parts.size > 0
+      and is_on_one_job(@visits[result], job)
+      and spans_at_most_200(@visits[result], job)
+  }
+
+  claim every at in result..continued { not comes_back(@visits, at, job) }
+  claim every at in 0..result {
+    if job.parts.size > 0
+        and is_on_one_job(@visits[at], job)
+        and spans_at_most_200(@visits[at], job) {
+      any between in at..result { comes_back(@visits, between, job) }
+    }
+  }
+
+  var start = continued
+  if job.parts.is_empty() or job.job_numbers.is_empty() { return start }
+  for at in reverse 0..continued {
+    invariant at <= start <= continued
+    invariant every passed in at..start { not is_on_one_job(@visits[passed], job) }
+    invariant every taken in start..continued { not comes_back(@visits, taken, job) }
+
+    visit = @visits[at]
+    if not visit.can_last_until(job) { break }
+
+    // Where an odometer is stuck, any number of visits are within reach, so look for a repeat now.
+    if visit.left == job.left and @is_any_repeated(at, at + 1, job) { break }
+    if visit.shares_job(job) {
+      if @is_any_repeated(at, start, job) { break }
+      start = at
+    }
+  }
+
+  start
+}
+
+// Returns whether a visit in that range has a complaint that a later one or the job repeats.
+fn Truck.is_any_repeated(self, from: Size, until: Size, job: Visit) -> Bool {
+  require until <= @visits.size
+  claim result == any at in from..until { comes_back(@visits, at, job) }
+
+  for at in from..until {
+    visit = @visits[at]
+    if job.repeats(visit) or @visits[at + 1..].any(later => later.repeats(visit)) { return true }
+  }
+
+  false
+}
+
+spec fn comes_back(visits: [Visit], at: Int, job: Visit) -> Bool {
+  visit = visits.get(at) else return false
+  is_repeat(visit, job) or any later in at + 1..visits.size { is_repeat(visit, visits[later]) }
+}
+
 // Exports often have a row for each part, and those parts mustn't look like separate repairs.
 fn continues(visit: Visit, job: Visit) -> Bool {
   if not visit.can_last_until(job) { return false }
@@ -317,6 +398,12 @@ fn Visit.signs_before(self, day: time.Date) -> [Sign] {
 
 fn Visit.can_last_until(self, job: Visit) -> Bool { job.left - @arrived <= longest_road_test }
 
+fn Visit.repeats(self, earlier: Visit) -> Bool {
+  claim result == is_repeat(earlier, self)
+
+  @signs.any(sign => earlier.signs.any(before => before.resembles(sign)))
+}
+
 fn Visit.is_at(self, reading: Odometer) -> Bool { @arrived == reading and @left == reading }
 
 fn Visit.shares_job(self, other: Visit) -> Bool {
@@ -327,6 +414,21 @@ fn Visit.is_just_reading(self) -> Bool { @signs.is_empty() and @parts.is_empty()
 
 fn Visit.is_just_work(self) -> Bool { @signs.is_empty() and not @parts.is_empty() }
 
+// Makes one visit of those from `start` on, and the job.
+fn all_joined(visits: [Visit], start: Size, take job: Visit) -> Visit {
+  require start <= visits.size
+  claim is_made_of(result, visits, start, old job)
+
+  var whole = job
+  for at in reverse start..visits.size {
+    invariant is_made_of(whole, visits, at, old job)
+
+    whole = joined(visits[at], whole)
+  }
+
+  whole
+}
+
 fn joined(visit: Visit, job: Visit) -> Visit {
   Visit {
     date: visit.date,
@@ -335,7 +437,7 @@ fn joined(visit: Visit, job: Visit) -> Visit {
     arrived: visit.arrived,
     left: job.left,
     signs: union(visit.signs, job.signs),
-    earlier_signs: visit.signs_before(job.date),
+    earlier_signs: union(visit.signs_before(job.last_date), job.earlier_signs),
     parts: union(visit.parts, job.parts).sorted(),
   }
 }
