@@ -394,3 +394,18 @@ test "a new job can report any of a joined visit's faults again, before the truc
     "J2,{each(2, 3)},100012,low power,,",
   ]) == ["hose + turbo 0/1/0"]
 }
+
+test "a count of no codes isn't a code that two jobs share" {
+  zero = each("0", "0 codes", "0 CODES")
+  expect job_tallies("losing power", [
+    "J1,1,100000,loses power,{zero},turbo",
+    "J2,2,101000,brakes squeal,{zero},pads",
+  ]) == ["turbo 1/0/0"]
+}
+
+test "NULL isn't a repair" {
+  expect job_tallies("losing power", [
+    "J1,1,100000,loses power,0,turbo",
+    "J2,2,101000,loses power,0,{each("Null", "NULL")}",
+  ]) == ["turbo 0/1/0"]
+}
