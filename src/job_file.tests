@@ -186,13 +186,42 @@ test "two names are one repair exactly when both are one part, or both list two"
 
 expect is_one_repair(each("A/C pump", "a/c pump,"), "AC pump")
 
+const surroundings: [(Str, Str); 6] = [
+  ("", ""),
+  ("", "."),
+  ("(", ")"),
+  ("--", "--"),
+  ("—", " "),
+  ("?", "?"),
+]
+
 test "a cell that says nothing is empty, whatever its case and punctuation" {
   empty = read(header + ",2026-01-01,T1,DAF,XF,,5,,,hose")
-  for word in ["", "none", "NIL", "na", "N/A", "n.a"] {
-    for (before, after) in [("", ""), ("", "."), ("(", ")"), ("--", "--"), ("—", " "), ("?", "?")] {
+  for word in ["", "none", "NIL", "na", "N/A", "n.a", "NULL", "Null", "null"] {
+    for (before, after) in surroundings {
       blank = "{before}{word}{after}"
       row = "{blank},2026-01-01,T1,DAF,XF,{blank},5,{blank},{blank},hose;{blank}"
       expect read(header + row) == empty
     }
   }
+}
+
+test "a row reads the same with a count of no codes as with an empty cell, even a bare reading" {
+  (symptoms, repairs) = each(("", ""), ("smoke", ""), ("", "hose"))
+  start = header + "J1,2026-01-01,T1,DAF,XF,,5,{symptoms}"
+  for count in ["0", "0 codes", "0 Codes", "0  CODES"] {
+    for (before, after) in surroundings {
+      expect read("{start},{before}{count}{after},{repairs}") == read("{start},,{repairs}")
+    }
+  }
+}
+
+test "any other zero keeps its meaning" {
+  codes = each("FMI 0", "SPN 110 FMI 0", "E0", "10", "00", "0; P0299", "10 codes", "0 boost")
+  expect signs_in("", codes) == signs.read(codes, :code) and not signs_in("", codes).is_empty()
+
+  truck = read(header + "0,2026-01-01,0,DAF,XF,,0,0,0,0").trucks[0]
+  visit = truck.visits[0]
+  expect (truck.name, visit.job_numbers, visit.arrived, visit.parts) == ("0", ["0"], 0, ["0"])
+  expect visit.signs == signs.read("0", :symptom)
 }
