@@ -5,7 +5,6 @@
 - Has a fault come back if the truck hasn't moved? Only on another day under a new job number. So "won't start" a week later fails nothing if there are no job numbers, or if the new job did some work on an earlier day. Counting every later day would split the parts of a long stay.
 - Should an episode reach back? It starts at a visit that matches what was typed. For `losing power`, a repair for P0299 alone isn't counted as failed when "loses power" with P0299 follows, though it would be a return in the other order.
 - Should negation be understood? "Road test: no smoke" fails a repair for `smoke`, but "no power" is a complaint.
-- Which other cells mean nothing? A "0" in the codes column is a code, so if every job has it, every visit is a return. "NULL" is a word.
 - Is a maker's code the same whatever its description? Unless E12 was typed, "E12 underboost" isn't a return of "E12 boost low". Comparing only the numbers would make "EDC 03779" and "EBS 03779" one code.
 - Should a visit that follows a bare reading at the same odometer take the reading's date? It's shown with that date now.
 - Should a symptom that was only written beside a code still grow through sentences? For `P0299`, after "lamp" with P0299 and then "lamp and brakes squeal", a plain "brakes squeal" is a return. It is for now, since such symptoms were to stay as they are.
@@ -44,7 +43,7 @@
 - Once a row with a repair has its visit, that joins the earlier visits with the row's job number, and whatever lies between. It goes back as far as it can without passing the 200, or joining two visits where the later repeats a symptom or code of the earlier, in more or less detail. A repeat between two other jobs stops it too.
 - Rows with one day and reading are taken a job at a time, whatever their order in the file: first a job that's in the latest visit, then those with a complaint, and otherwise by their numbers as text.
 - Everything in a visit's repairs is part of the set, even an oil service.
-- Names of trucks, vehicles and parts ignore case, spaces and punctuation, and are shown as first spelled. But a part with a comma, +, & or / between its words, such as "turbo, hose", is neither "turbo hose" nor the set "turbo; hose". Job numbers ignore case, and are shown in capitals. A cell or a part is empty if it has only punctuation, or says none, nil or n/a.
+- Names of trucks, vehicles and parts ignore case, spaces and punctuation, and are shown as first spelled. But a part with a comma, +, & or / between its words, such as "turbo, hose", is neither "turbo hose" nor the set "turbo; hose". Job numbers ignore case, and are shown in capitals. A cell or a part is empty if it has only punctuation, or says none, nil, n/a or NULL. So is a codes cell that says only "0" or "0 codes". Case and punctuation are ignored in these.
 - Some row has to give each truck's make and model, and its rows mustn't disagree about those or its engine. A truck with a new engine or odometer needs a new name, or corrected rows.
 - Dates only put rows in order, and readings are believed, so a last reading that's mistyped too high can make a repair look held.
 - Repairs whose scores are equal to six decimal places are ordered by fewer failed, more held and then more undecided.

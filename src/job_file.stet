@@ -14,8 +14,8 @@ const required_columns: [Str; 8] = [
   "date", "truck", "make", "model", "odometer", "symptoms", "codes", "repairs",
 ]
 
-// What people put in a cell to say that it's empty, without its punctuation.
-const placeholders: [Str; 4] = ["", "none", "nil", "na"]
+// What people and exports put in a cell to say that it's empty, without its punctuation.
+const placeholders: [Str; 5] = ["", "none", "nil", "na", "null"]
 
 type Row { line: Int, truck: Text, vehicle: Vehicle, job: Visit }
 
@@ -79,8 +79,7 @@ fn read_row(reader: csv.Reader, edit names: Names) -> Row {
   truck = names.trucks.usual(cell(reader, "truck"))
   if truck.is_empty() { fail Problem { line, message: "the truck has no name" } }
 
-  written =
-    signs.read(cell(reader, "symptoms"), :symptom) + signs.read(cell(reader, "codes"), :code)
+  written = signs.read(cell(reader, "symptoms"), :symptom) + read_codes(cell(reader, "codes"))
   reported = written.filter(sign => sign.names_something())
   parts = read_parts(cell(reader, "repairs"), edit names.parts)
 
@@ -117,6 +116,13 @@ fn content(text: Str) -> Str {
   } else {
     unicode.trim(text)
   }
+}
+
+// An export may give a count of 0 where there were no codes.
+fn read_codes(text: Str) -> List<Sign> {
+  could_be_zero = text.bytes.first_where(byte => byte.is_letter() or byte.is_digit()) is some('0')
+  if could_be_zero and words.name_key(text) is "0" | "0codes" { return [] }
+  signs.read(text, :code)
 }
 
 fn read_odometer(text: Str) -> Odometer? { Odometer.of(try words.whole_number(text)) }
