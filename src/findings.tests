@@ -409,3 +409,17 @@ test "NULL isn't a repair" {
     "J2,2,101000,loses power,0,{each("Null", "NULL")}",
   ]) == ["turbo 0/1/0"]
 }
+
+test "what was typed, in less detail, keeps another complaint from becoming the fault's" {
+  rows = ["J1,1,100000,smoke; rattle,P0299,hose", "J2,2,101000,rattle,,bracket"]
+  expect job_tallies("black smoke or P0299", rows) == ["hose 1/0/0"]
+  expect job_tallies("P0299", rows) == ["bracket 1/0/0", "hose 0/1/0"]
+}
+
+test "it does so even for a sentence that has a symptom from beside the code" {
+  expect job_tallies("black smoke or P0299", [
+    "J1,1,100000,lamp,P0299,filter",
+    "J2,2,101000,{each("smoke", "black smoke")}; lamp and rattle,{each("", "P0299")},hose",
+    "J3,3,102000,rattle,,bracket",
+  ]) == ["hose 1/0/0", "filter 0/1/0"]
+}
