@@ -213,14 +213,13 @@ spec fn written_beside(steps: [Step], truck: Truck, search: Search) -> [Sign] {
   before + visit.signs.filter(sign => is_beside_code(sign, visit, before, search))
 }
 
-// A symptom beside a code, at a visit where no symptom matched what was typed, or a rewording of
-// one. A sentence that has what was typed is never one, so its other half can't get in this way.
+// A symptom beside a code, or a rewording of one, at a visit where no symptom is what was typed in
+// more or less detail. So the other half of a sentence that has what was typed can't get in.
 spec fn is_beside_code(sign: Sign, visit: Visit, before: [Sign], search: Search) -> Bool {
   opaque
   if sign.kind is :code or search.resembles(sign) { return false }
-  is_like(sign, before)
-    or (has_code(visit)
-      and every other in visit.signs { other.kind is :code or not search.matches(other) })
+  (is_like(sign, before) or has_code(visit))
+    and every other in visit.signs { other.kind is :code or not search.resembles(other) }
 }
 
 spec fn has_same_signs(some_signs: [Sign], others: [Sign]) -> Bool {

@@ -99,11 +99,10 @@ test "a symptom that was only beside the code is a return in a sentence, as is t
     == "failed failed undecided"
 }
 
-test "less detail only keeps other complaints from the code once the episode has had its like" {
-  (first, expected) =
-    each(("black smoke, P0299", "failed undecided"), ("P0299", "failed failed undecided"))
+test "less detail keeps other complaints from the code, whatever the episode has had" {
+  first = each("black smoke, P0299", "P0299")
   expect verdicts("black smoke or P0299", [(0, first), (5, "smoke, rattle, P0299"), (9, "rattle")])
-    == expected
+    == "failed undecided"
 }
 
 test "a code in less detail becomes the fault's, and so do those beside it if a symptom shows it" {

@@ -210,9 +210,7 @@ fn Stop.says(self, wordings: [Mark]) -> Bool {
   @marks().any(mark => wordings.any(wording => mark.says(wording)))
 }
 
-// `as_typed` has the symptoms that were what was typed or one of the codes, in some detail. They
-// never make a return.
-data Fault { codes: List<Mark> = [], as_typed: List<Mark> = [], beside: List<Mark> = [] }
+data Fault { codes: List<Mark> = [], beside: List<Mark> = [] }
 
 fn grown(fault: Fault, stop: Stop, typed: [Mark]) -> Fault {
   codes = stop.marks().filter(mark => mark.is_code)
@@ -220,17 +218,15 @@ fn grown(fault: Fault, stop: Stop, typed: [Mark]) -> Fault {
   sure = typed + fault.codes
   var own_codes =
     codes.filter(mark => typed.any(wording => mark.says(wording)) or mark.is_like(fault.codes))
-  var own_symptoms = symptoms.filter(
-    mark => typed.any(wording => mark.says(wording))
-      or (mark.is_like(typed) and mark.is_like(fault.as_typed))
-      or mark.is_like(fault.codes + fault.beside)
-  )
+  if symptoms.any(mark => mark.is_like(typed)) {
+    if own_codes.is_empty() { own_codes = codes }
+    return Fault { ..fault, codes: fault.codes + own_codes }
+  }
 
-  if own_codes.is_empty() and symptoms.any(mark => mark.is_like(typed)) { own_codes = codes }
+  var own_symptoms = symptoms.filter(mark => mark.is_like(fault.codes + fault.beside))
   if own_symptoms.is_empty() and codes.any(mark => mark.is_like(sure)) { own_symptoms = symptoms }
   Fault {
     codes: fault.codes + own_codes,
-    as_typed: fault.as_typed + own_symptoms.filter(mark => mark.is_like(sure)),
     beside: fault.beside + own_symptoms.filter(mark => not mark.is_like(sure)),
   }
 }
@@ -407,8 +403,13 @@ const usual_complaints: List<List<Mark>> = [
 ]
 
 test "they match for every three usual complaints in a row" {
-  typed = each<List<Mark>>([:p0001], [:rattle], [:black_smoke], [:black_smoke, :p0001])
-  terms = typed.map(wording => Term { wording })
+  terms = each<List<Term>>(
+    [Term { wording: :p0001 }],
+    [Term { wording: :rattle }],
+    [Term { wording: :black_smoke }],
+    [Term { wording: :black_smoke }, Term { wording: :p0001 }],
+    [Term { wording: :black_smoke, other: :p0001 }],
+  )
   for first in usual_complaints {
     for second in usual_complaints {
       for third in usual_complaints {
