@@ -8,7 +8,6 @@
 - Is a maker's code the same whatever its description? Unless E12 was typed, "E12 underboost" isn't a return of "E12 boost low". Comparing only the numbers would make "EDC 03779" and "EBS 03779" one code.
 - Should a visit that follows a bare reading at the same odometer take the reading's date? It's shown with that date now.
 - Should a symptom that was only written beside a code still grow through sentences? For `P0299`, after "lamp" with P0299 and then "lamp and brakes squeal", a plain "brakes squeal" is a return. It is for now, since such symptoms were to stay as they are.
-- Should what was typed, in less detail, always keep a visit's other complaints from becoming the fault's? For `black smoke or P0299`, "smoke; rattle" with P0299 makes the rattle the fault's, unless the episode has already had something like "black smoke". That stays for the same reason.
 - Should a code in less detail widen the fault, when a symptom doesn't? For `SPN 102 FMI 18`, after that code and then a plain "SPN 102", "SPN 102 FMI 3" is a return. And for `smoke or SPN 102 FMI 18`, "smoke" with "SPN 102; P0401" makes both codes the fault's. Both stay, since the fault's codes were to stay as they are.
 
 ## Rules that must always hold
@@ -28,7 +27,7 @@
 - A fault comes back on the visit where it's reported. A report at exactly the chosen distance is a failure. One beyond it isn't, though the driver may have put up with the fault for a while.
 - Other work that's done before the distance is up, at a visit that doesn't report the fault, doesn't change the verdict or share the credit. It's shown in the episode, so that the mechanic can judge.
 - For similar vehicles, the mechanic picks a make, model and engine, and how closely other trucks have to match it.
-- A symptom that was only written beside one of the fault's codes stays that way when it's reworded in more or less detail.
+- A symptom that was only written beside one of the fault's codes stays that way when it's reworded in more or less detail. A rewording at a visit that also has a symptom that was typed doesn't become the fault's.
 - An episode goes on while each return is within the chosen distance of the visit before. A later return starts a new episode, and is mentioned beside the repair that held.
 - An episode is listed if every term was reported at one of its visits. All of its repairs then count, even at a visit that had only the fault's other signs.
 - A visit with a complaint and no repair can show that an earlier repair failed, but isn't an attempt.

@@ -17,7 +17,7 @@ The sample is an invented workshop. Type `keeps losing power, P0299`, press Ente
 
 There's a limit. The program doesn't guess where one complaint ends within a sentence, so that stays one symptom, and the words of a search may come from anywhere in it: `air leak` finds "coolant leak and low air pressure". It's also compared as a whole, so "low power and brakes squeal" isn't a return of `losing power on hills`, though "low power" is. **Semicolons keep complaints apart,** as do commas and line breaks.
 
-If a visit in the episode shows the fault only by a symptom, its codes become the fault's, and are always a return too. If it shows the fault only by a code, its symptoms become the fault's.
+If a visit in the episode shows the fault only by a symptom, its codes become the fault's, and are always a return too. If it shows the fault only by a code, its symptoms become the fault's. A symptom that's what you typed, in more or less detail, always keeps the visit's other symptoms from becoming the fault's.
 
 **A symptom that's the fault's only because it was written beside one of its codes isn't a return at a visit that has codes, none of them the fault's.** So if you search for `P0299`, a "check engine light" that comes back with P20EE is another fault. It fails nothing, its repair isn't an attempt, and its signs don't become the fault's. The same light with no codes is a return. This goes for every symptom, and for a lamp that a maker's code names, as in "E12 warning light", unless you typed the lamp too.
 
@@ -49,7 +49,7 @@ These hold for any history, once its cells and the search have been read as symp
 - An attempt has only held if that truck was seen at least the distance further on, and no visit within the distance had anything that was typed, or one of the fault's own codes, in more or less detail. It's only undecided if there was no such visit and the truck hasn't been seen that far on. It has failed exactly when its episode has a further visit, which is within the distance.
 - The fault's own codes are exactly these, as of each visit of the episode: a code that matches what was typed, one that's an earlier own code in more or less detail, and all the codes of a visit that has neither but shows the fault by a symptom. Any other code that's stored beside one of the first two kinds isn't the fault's.
 - A visit with codes only counts in an episode if it itself has something that was typed, or one of those codes, in more or less detail. Any other symptom that it shares, such as a lamp or the other half of a sentence, is never enough.
-- A visit with no codes may also count for a symptom that the episode had beside a code, where no symptom matched what was typed, or for a rewording of one. A sentence that has what was typed is never such a symptom. That such a visit does count is only tested.
+- A visit with no codes may also count for a symptom that the episode had beside a code, or for a rewording of one. No such symptom comes from a visit where any symptom was what was typed, in more or less detail. That such a visit does count is only tested.
 
 **The list**
 - Every visit that matches what was typed is in exactly one of its truck's episodes. An episode is listed, once, exactly when it has every term and its truck is similar.

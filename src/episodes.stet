@@ -14,21 +14,17 @@ pub type Verdict = held | failed | undecided
 pub type Fault {
   search: Search,
   codes: List<Sign> = [],
-  // Symptoms that were what was typed or one of the codes, in more or less detail.
-  symptoms: List<Sign> = [],
   // Symptoms that are only the fault's because they were written beside one of its codes. Other
   // codes can light the same lamp.
   beside_codes: List<Sign> = [],
 }
 
-// Returns whether the sign is already the fault's. What was typed, in less detail, only is once the
-// episode has had something like it. A code never is for resembling a symptom, since a maker's code
-// may have a lamp's name in it, and the lamp would then be a return beside any other code.
+// Returns whether the sign is already the fault's. A code never is for resembling a symptom, since
+// a maker's code may have a lamp's name in it, and the lamp would then be a return beside any other
+// code.
 fn Fault.has_sign(self, sign: Sign) -> Bool {
   if @search.matches(sign) or @has_code_like(sign) { return true }
-  if sign.kind is :code { return false }
-  (@search.resembles(sign) and @symptoms.any(known => known.resembles(sign)))
-    or @beside_codes.any(known => known.resembles(sign))
+  sign.kind is :symptom and @beside_codes.any(known => known.resembles(sign))
 }
 
 fn Fault.has_code_like(self, sign: Sign) -> Bool { @codes.any(known => known.resembles(sign)) }
@@ -60,22 +56,26 @@ fn Fault.learn(edit self, visit: Visit) {
   for at, sign in visit.signs {
     match roles[at] {
       :code => @codes.push_unique(sign)
-      :symptom => @symptoms.push_unique(sign)
       :beside_code => @beside_codes.push_unique(sign)
-      :unrelated => {}
+      :nothing_new => {}
     }
   }
 }
 
-type Role = code | symptom | beside_code | unrelated
+type Role = code | beside_code | nothing_new
 
 fn Fault.role_of(self, sign: Sign, visit: Visit) -> Role {
+  proved require visit.signs.has(sign)
   claim (result is :code) == is_own_code(sign, visit, @codes, @search)
   claim if result is :beside_code { is_beside_code(sign, visit, @beside_codes, @search) }
 
-  if not @is_telling(sign, visit) { return :unrelated }
+  if not @is_telling(sign, visit) { return :nothing_new }
   if sign.kind is :code { return :code }
-  if @search.resembles(sign) or @has_code_like(sign) { :symptom } else { :beside_code }
+
+  // A symptom that was typed, in more or less detail, is a return anyway, and the visit's others
+  // are other complaints.
+  has_typed = visit.signs.any(other => other.kind is :symptom and @search.resembles(other))
+  if has_typed or @has_code_like(sign) { :nothing_new } else { :beside_code }
 }
 
 // If a symptom shows the fault, the visit's other symptoms are other complaints. If only a code
@@ -217,7 +217,7 @@ spec fn written_beside(steps: [Step], truck: Truck, search: Search) -> [Sign] {
 // more or less detail. So the other half of a sentence that has what was typed can't get in.
 spec fn is_beside_code(sign: Sign, visit: Visit, before: [Sign], search: Search) -> Bool {
   opaque
-  if sign.kind is :code or search.resembles(sign) { return false }
+  if sign.kind is :code { return false }
   (is_like(sign, before) or has_code(visit))
     and every other in visit.signs { other.kind is :code or not search.resembles(other) }
 }
