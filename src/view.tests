@@ -1,7 +1,9 @@
 // A Session runs the view with no terminal.
 import extra/tui { Frame }
 import ./findings
-import ./helpers { history_with, hose_visit, last_reading, sensor_visit, small_history }
+import ./helpers {
+  history_of_jobs, history_with, hose_visit, last_reading, sensor_visit, small_history,
+}
 import ./history { History }
 
 const down = "\x1b[B"
@@ -264,4 +266,11 @@ test "every screen can be drawn at any size" (columns: u8, rows: u8) {
     session.send_keys(keys)
     _ = render(edit session, edit state)
   }
+}
+
+test "a visit has the date of its job, not that of an earlier reading at the same odometer" {
+  past = history_of_jobs([",1,100000,,,", "J1,9,100000,loses power,,turbo"])
+  screen = squeezed(frame_for(past, ["losing power", "\r\r"]).text())
+  expect screen.contains("1 attempt: 1 held, 0 failed, 0 undecided")
+  expect screen.contains("2026-01-09 loses power (job J1) 100,000 km turbo: held")
 }
