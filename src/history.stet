@@ -232,7 +232,7 @@ spec fn is_made_of(visit: Visit, visits: [Visit], start: Int, job: Visit) -> Boo
   first = visits.get(start) else return visit == job
   visit.arrived == first.arrived
     and visit.left == job.left
-    and visit.date == first.date
+    and is_dated_by_first_job(visit, visits, start, job)
     and visit.last_date == job.last_date
     and has_all_of(visit, job)
     and (every at in start..visits.size { has_all_of(visit, visits[at]) })
@@ -246,6 +246,23 @@ spec fn is_made_of(visit: Visit, visits: [Visit], start: Int, job: Visit) -> Boo
     and every part in visit.parts {
       job.parts.has(part) or any at in start..visits.size { visits[at].parts.has(part) }
     }
+}
+
+// It has the date of its first complaint or repair. With neither, it has that of its first reading.
+spec fn is_dated_by_first_job(visit: Visit, visits: [Visit], start: Int, job: Visit) -> Bool {
+  first = visits.get(start) else return visit.date == job.date
+  (every at in start..visits.size {
+    if not is_bare(visits[at]) and are_bare(visits, start, at) { visit.date == visits[at].date }
+  })
+    and if are_bare(visits, start, visits.size) {
+      visit.date == if is_bare(job) { first.date } else { job.date }
+    }
+}
+
+spec fn are_bare(visits: [Visit], from: Int, until: Int) -> Bool {
+  every at, visit in visits {
+    if from <= at < until { is_bare(visit) }
+  }
 }
 
 spec fn has_all_of(visit: Visit, piece: Visit) -> Bool {
