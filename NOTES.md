@@ -6,7 +6,6 @@
 - Should an episode reach back? It starts at a visit that matches what was typed. For `losing power`, a repair for P0299 alone isn't counted as failed when "loses power" with P0299 follows, though it would be a return in the other order.
 - Should negation be understood? "Road test: no smoke" fails a repair for `smoke`, but "no power" is a complaint.
 - Is a maker's code the same whatever its description? Unless E12 was typed, "E12 underboost" isn't a return of "E12 boost low". Comparing only the numbers would make "EDC 03779" and "EBS 03779" one code.
-- Should a visit that follows a bare reading at the same odometer take the reading's date? It's shown with that date now.
 - Should a symptom that was only written beside a code still grow through sentences? For `P0299`, after "lamp" with P0299 and then "lamp and brakes squeal", a plain "brakes squeal" is a return. It is for now, since such symptoms were to stay as they are.
 - Should a code in less detail widen the fault, when a symptom doesn't? For `SPN 102 FMI 18`, after that code and then a plain "SPN 102", "SPN 102 FMI 3" is a return. And for `smoke or SPN 102 FMI 18`, "smoke" with "SPN 102; P0401" makes both codes the fault's. Both stay, since the fault's codes were to stay as they are.
 

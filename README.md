@@ -62,7 +62,8 @@ These hold for any history, once its cells and the search have been read as symp
 **Rows and visits**
 - When a truck's rows are joined, each row's symptoms, codes and parts all end up in one visit, and the odometer never runs backward.
 - A visit's last reading is never more than 200 beyond its first.
-- As each job is added, in order, it joins the latest visit if the truck hasn't moved and the job has no complaint, no job number, one of that visit's job numbers, or its first day.
+- A visit has the date of its first row with a complaint or a repair, if it has one.
+- As each job is added, in order, it joins the latest visit if the truck hasn't moved and the job has no complaint, no job number, one of that visit's job numbers, or its date.
 - Within the 200, parts also share a visit across a road test, whatever bare readings lie between. That's if the job is work with no complaint and has the visit's job number or last day, or if the visit was such work and has the job's number.
 - A job with a repair joins every earlier visit that has its number, and all that lies between, unless that would pass the 200 or one of those visits repeats a symptom or code of another, in more or less detail. Two visits are never joined if one does.
 - A job never joins a visit whose symptom or code it repeats if the truck has moved since, or if that's after the visit's last day under a new job number.

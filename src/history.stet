@@ -16,7 +16,7 @@ pub fn Vehicle.name(self) -> Text {
 
 // One stay in the workshop. With no signs and no parts, it's just an odometer reading.
 pub data Visit {
-  // Its first and last days.
+  // The day of its first complaint or repair, or else of its first reading, and its last day.
   date: time.Date,
   last_date: time.Date,
   job_numbers: List<Text>,
@@ -448,7 +448,7 @@ fn all_joined(visits: [Visit], start: Size, take job: Visit) -> Visit {
 
 fn joined(visit: Visit, job: Visit) -> Visit {
   Visit {
-    date: visit.date,
+    date: if visit.is_just_reading() and not job.is_just_reading() { job.date } else { visit.date },
     last_date: job.last_date,
     job_numbers: union(visit.job_numbers, job.job_numbers),
     arrived: visit.arrived,
