@@ -1,13 +1,7 @@
 # Notes
 
 ## Open questions about the spec
-- Should a complaint on the same job, after a road test, start a new visit? It does, since it may be the fault coming back. So if an export repeats the complaint on each part's row, with a new reading, the parts are judged apart. And a complaint on the day and at the reading where a road test ended joins that visit, so it fails nothing.
-- Has a fault come back if the truck hasn't moved? Only on another day under a new job number. So "won't start" a week later fails nothing if there are no job numbers, or if the new job did some work on an earlier day. Counting every later day would split the parts of a long stay.
-- Should an episode reach back? It starts at a visit that matches what was typed. For `losing power`, a repair for P0299 alone isn't counted as failed when "loses power" with P0299 follows, though it would be a return in the other order.
-- Should negation be understood? "Road test: no smoke" fails a repair for `smoke`, but "no power" is a complaint.
-- Is a maker's code the same whatever its description? Unless E12 was typed, "E12 underboost" isn't a return of "E12 boost low". Comparing only the numbers would make "EDC 03779" and "EBS 03779" one code.
-- Should a symptom that was only written beside a code still grow through sentences? For `P0299`, after "lamp" with P0299 and then "lamp and brakes squeal", a plain "brakes squeal" is a return. It is for now, since such symptoms were to stay as they are.
-- Should a code in less detail widen the fault, when a symptom doesn't? For `SPN 102 FMI 18`, after that code and then a plain "SPN 102", "SPN 102 FMI 3" is a return. And for `smoke or SPN 102 FMI 18`, "smoke" with "SPN 102; P0401" makes both codes the fault's. Both stay, since the fault's codes were to stay as they are.
+None. The owner has settled the earlier ones, and README.md gives them under Limits.
 
 ## Rules that must always hold
 1. A repair is only said to have held once that truck has covered the chosen distance without the fault.

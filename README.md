@@ -9,7 +9,7 @@ Type a truck's symptoms and fault codes, and see which repairs the workshop has 
 The sample is an invented workshop. Type `keeps losing power, P0299`, press Enter to go to the list, and Enter again to open a repair.
 
 - A repair has **held** once the truck has been seen at least the chosen distance further on (10,000 unless you change it), with no report of the fault in between. It has **failed** if the fault came back first. Until then it's **undecided**.
-- Parts that were replaced at one visit are one repair, such as `boost hose + turbocharger`. Opening a repair shows its episodes, and names the parts in them that were only ever replaced alongside something else.
+- Parts that were replaced at one visit are one repair, such as `boost hose + turbocharger`. A job's parts stay together across a road test of up to 200, with whatever was done between them, unless a complaint was repeated. Opening a repair shows its episodes, and names the parts in them that were only ever replaced alongside something else.
 - Repairs are ranked by held / (held + failed + 2), so one lucky cure doesn't outrank nine out of ten.
 
 ## The same fault
@@ -22,6 +22,17 @@ If a visit in the episode shows the fault only by a symptom, its codes become th
 **A symptom that's the fault's only because it was written beside one of its codes isn't a return at a visit that has codes, none of them the fault's.** So if you search for `P0299`, a "check engine light" that comes back with P20EE is another fault. It fails nothing, its repair isn't an attempt, and its signs don't become the fault's. The same light with no codes is a return. This goes for every symptom, and for a lamp that a maker's code names, as in "E12 warning light", unless you typed the lamp too.
 
 Codes have a limit too. Where a visit has two complaints and one code, the history can't say whose code it is, so it counts as the fault's. After "loses power; ABS light on" with C0035, a search for `losing power` takes the next C0035 for a return.
+
+## Limits
+- **A visit's last reading is at most 200 beyond its first,** in the history's own unit. A row beyond that starts a new visit, whatever its day or job number, so parts on both sides of a longer road test are judged apart. Put them on one row to keep them together.
+- **A complaint that's repeated on the same job at a new reading is a return,** so write it only on the job's first row. One on the day and at the reading where a road test ended joins that visit and fails nothing, unless the next limit makes it a return. Give a real return a later reading.
+- **If the truck hasn't moved, a return needs another day and a job number that the visit doesn't have.** So give "won't start" a week later a new number, and write it on that job's first day.
+- **A repair on the same job joins it unless a symptom or code is repeated,** even if its own complaint is the same fault in other words, such as P0299 after "loses power". Give a return a new job number, or repeat the first complaint.
+- **An episode doesn't reach back before a visit that matches the search.** For `losing power`, an earlier repair for P0299 alone isn't counted. Type `losing power or P0299`.
+- **Negation isn't understood,** so "road test: no smoke" fails a repair for `smoke`. Keep such remarks in a column of their own.
+- **A maker's code with another description is another code, unless it was typed.** To make "E12 underboost" a return of "E12 boost low", type `E12`.
+- **A symptom beside a code can grow through sentences.** For `P0299`, after "lamp" with P0299 and then "lamp and brakes squeal", a plain "brakes squeal" is a return. Put semicolons between complaints.
+- **A code in less detail widens the fault.** For `SPN 102 FMI 18`, after that code and then a plain "SPN 102", "SPN 102 FMI 3" is a return. Record codes in full.
 
 ## Keys
 | Where | Keys |
@@ -40,7 +51,7 @@ It's a CSV file in UTF-8, with a header, and its rows can be in any order. `job`
     J2,2026-01-09,T1,,,,101500,still losing power,,boost hose; hose clamps
     ,2026-03-02,T1,,,,115000,,,
 
-Put semicolons between repairs, and between a maker's own codes. Include services and bare odometer readings, like the last row, since they show how far a truck has gone. If a row can't be read, or an odometer runs backward, the program lists the lines to mend and doesn't start.
+Put semicolons between repairs, and between a maker's own codes. A cell that says none, nil, n/a or NULL is empty, and so is a codes cell that says only "0" or "0 codes". Include services and bare odometer readings, like the last row, since they show how far a truck has gone. If a row can't be read, or an odometer runs backward, the program lists the lines to mend and doesn't start.
 
 ## What's proved
 These hold for any history, once its cells and the search have been read as symptoms, codes and parts. A symptom or code *matches* a wording if it has all of its words, and is it *in more or less detail* if either has all of the other's. But at a visit with codes, a symptom with no number is never one of the fault's codes in less detail. Distances run from the last reading of one visit to the first of another.
@@ -65,7 +76,7 @@ These hold for any history, once its cells and the search have been read as symp
 - A visit has the date of its first row with a complaint or a repair, if it has one.
 - As each job is added, in order, it joins the latest visit if the truck hasn't moved and the job has no complaint, no job number, one of that visit's job numbers, or its date.
 - Within the 200, parts also share a visit across a road test, whatever bare readings lie between. That's if the job is work with no complaint and has the visit's job number or last day, or if the visit was such work and has the job's number.
-- A job with a repair joins every earlier visit that has its number, and all that lies between, unless that would pass the 200 or one of those visits repeats a symptom or code of another, in more or less detail. Two visits are never joined if one does.
+- A job with a repair joins every earlier visit that has its number, and all that lies between, unless that would pass the 200, or a symptom or code is repeated from one visit to another on the way, in more or less detail. Two visits are never joined if the later repeats the earlier in that way.
 - A job never joins a visit whose symptom or code it repeats if the truck has moved since, or if that's after the visit's last day under a new job number.
 - Only a job with a repair reaches back past another visit, or brings a complaint to a visit that had one before the truck moved, and only as far as a visit with its number.
 
@@ -76,7 +87,7 @@ These hold for any history, once its cells and the search have been read as symp
 - The order in which jobs are added, and that the order of the rows in the file changes no tally. Also how rows are joined in the cases that aren't listed above.
 - The screens, including what they say of a later return, what a part was replaced with, and which parts of an episode's other repairs were never replaced alone.
 
-The tallies are also compared with a plain version, from the CSV on. Its generated histories have job numbers, road tests, shuffled rows, codes in more or less detail and trucks of several models, and its searches have `or`.
+The tallies are also compared with a plain version, from the CSV on. Its generated histories have overlapping jobs, road tests on both sides of the 200, shuffled rows, codes in more or less detail and trucks of several models, and its searches have `or`.
 
 Nothing proves that the program never panics: indexes and arithmetic that the compiler can't show to be safe are checked at run time. So are its limits, which let it read only the file that you name, and write none.
 
