@@ -1,5 +1,7 @@
 #!/usr/bin/env python3
-"""Searches a history of 200,000 jobs in the built program, $PROGRAM, and checks its numbers."""
+"""Searches histories of 200,000 jobs in the built program, $PROGRAM, and checks its numbers."""
+import contextlib
+import datetime
 import fcntl
 import os
 import pty
@@ -21,13 +23,17 @@ with open("jobs.csv", "w") as file:
             file.write(f"{year}-01-01,{vehicle},{odometer},loses power on route {truck},,filter\n")
             file.write(f"{year}-01-09,{vehicle},{odometer + 900},low power,P0299,hose\n")
 
-keyboard, terminal = pty.openpty()
-fcntl.ioctl(terminal, termios.TIOCSWINSZ, struct.pack("4H", 24, 80, 0, 0))
-program = subprocess.Popen([os.environ["PROGRAM"], "jobs.csv"], stdin=terminal, stdout=terminal)
-os.close(terminal)
+
+def write_yard_truck(name, step, complaint):
+    """Writes one truck that hardly moves, so each repair has many earlier visits within reach."""
+    with open(name, "w") as file:
+        file.write("job,date,truck,make,model,odometer,symptoms,codes,repairs\n")
+        for job in range(200_000):
+            date = datetime.date(1400, 1, 1) + datetime.timedelta(job)
+            file.write(f"J{job},{date},T1,DAF,XF,{job * step},{complaint(job)},,battery\n")
 
 
-def press(keys, *expected):
+def press(keyboard, keys, *expected):
     """Types the keys, and waits until all of the texts have been drawn."""
     start, output = time.monotonic(), b""
     os.write(keyboard, keys)
@@ -39,17 +45,37 @@ def press(keys, *expected):
         output += os.read(keyboard, 65536)
 
 
-try:
-    press(b"", b"Symptoms")
-    press(b"keeps losing power\r", b"hose 99,000 0 1,000 100,000", b"filter 0 100,000 0 100,000")
-    press(b"\r", b"99,000 held, 0 failed, 1,000 undecided", b"undecided, not seen since")
-    press(b"\x1b[F", b"1925-01-09")
-    os.write(keyboard, b"q")
+@contextlib.contextmanager
+def running(history):
+    """Starts the program, gives its keyboard, and checks that it then quits."""
+    keyboard, terminal = pty.openpty()
+    fcntl.ioctl(terminal, termios.TIOCSWINSZ, struct.pack("4H", 24, 80, 0, 0))
+    program = subprocess.Popen([os.environ["PROGRAM"], history], stdin=terminal, stdout=terminal)
+    os.close(terminal)
     try:
-        while select.select([keyboard], [], [], 60)[0] and os.read(keyboard, 65536):
-            pass
-    except OSError:
-        pass  # The program has closed the terminal.
-    assert program.wait(60) == 0
-finally:
-    program.kill()
+        press(keyboard, b"", b"Symptoms")
+        yield keyboard
+        os.write(keyboard, b"q")
+        try:
+            while select.select([keyboard], [], [], 60)[0] and os.read(keyboard, 65536):
+                pass
+        except OSError:
+            pass  # The program has closed the terminal.
+        assert program.wait(60) == 0
+    finally:
+        program.kill()
+
+
+with running("jobs.csv") as keyboard:
+    rows = b"hose 99,000 0 1,000 100,000", b"filter 0 100,000 0 100,000"
+    press(keyboard, b"keeps losing power\r", *rows)
+    press(keyboard, b"\r", b"99,000 held, 0 failed, 1,000 undecided", b"undecided, not seen since")
+    press(keyboard, b"\x1b[F", b"1925-01-09")
+
+write_yard_truck("stuck.csv", 0, lambda job: "no start")
+with running("stuck.csv") as keyboard:
+    press(keyboard, b"no start\r", b"battery 0 199,999 1 200,000")
+
+write_yard_truck("creeping.csv", 1, lambda job: f"noise n{job}x")
+with running("creeping.csv") as keyboard:
+    press(keyboard, b"n7x\r", b"battery 1 0 0 1")
