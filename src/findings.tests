@@ -423,3 +423,21 @@ test "it does so even for a sentence that has a symptom from beside the code" {
     "J3,3,102000,rattle,,bracket",
   ]) == ["hose 1/0/0", "filter 0/1/0"]
 }
+
+test "the same fault in other words joins its job if it has a repair, unless that's a new job" {
+  (job, expected) =
+    each<(Str, List<Text>)>(("J1", ["hose + turbo 1/0/0"]), ("J2", ["hose 1/0/0", "turbo 0/1/0"]))
+  expect job_tallies("losing power or P0299", [turbo_job, "{job},2,100012,,P0299,hose"]) == expected
+}
+
+test "an episode only reaches back to a code that was typed" {
+  rows = ["J1,1,100000,,P0299,filter", "J2,2,101000,loses power,P0299,hose"]
+  expect job_tallies("losing power", rows) == ["hose 1/0/0"]
+  expect job_tallies("losing power or P0299", rows) == ["hose 1/0/0", "filter 0/1/0"]
+}
+
+test "a maker's code with another description is only a return if it was typed" {
+  rows = ["J1,1,100000,loses power,E12 boost low,filter", "J2,2,101000,,E12 underboost,hose"]
+  expect job_tallies("losing power", rows) == ["filter 1/0/0"]
+  expect job_tallies("E12", rows) == ["hose 1/0/0", "filter 0/1/0"]
+}
