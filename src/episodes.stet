@@ -317,12 +317,7 @@ fn follow(truck: Truck, first: Size, search: Search, distance: Distance) -> Epis
       is_clear(steps[..position], steps[position].at, truck, search, distance)
     }
 
-    invariant every position, done in steps {
-      done.verdict is :failed and belongs(done.at, steps[..position], truck, search)
-    }
-
     spec before = fault
-    spec earlier = steps
     fault.learn(truck.visits[at])
     next = comeback(truck, at, fault, distance)
     step = Step {
@@ -334,9 +329,6 @@ fn follow(truck: Truck, first: Size, search: Search, distance: Distance) -> Epis
     prove is_sound(step, truck, search, distance)
     proof learning_keeps_up(fault, before, steps, step, truck)
     steps.push(step)
-    prove steps == earlier + [step]
-    prove steps[..earlier.size] == earlier
-    prove every position in 0..earlier.size { steps[..position] == earlier[..position] }
     proof nothing_was_missed(fault, steps, next else truck.visits.size, truck, distance)
     at = next else break
     proof a_return_belongs(at, fault, steps, truck)

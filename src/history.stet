@@ -52,8 +52,8 @@ pub fn Truck.new(name: Str, vehicle: Vehicle) -> Truck { Truck { name, vehicle }
 pub data OdometerRanBackward { previous: Odometer }
 
 // Adds the rows that share a day and a reading. Their order in the file means nothing, so each
-// job's rows are taken together. A job that's under way is finished first, and then complaints come
-// before other work, which would otherwise draw a return into the visit before it.
+// job's rows are taken together. A job that's in the latest visit is finished first, and then
+// complaints come before other work, which would otherwise draw a return into the visit before it.
 pub fn Truck.add_tied(edit self, take rows: List<Visit>) {
   require every row in rows { row.is_at(rows[0].arrived) }
   claim if succeeds {
@@ -205,18 +205,11 @@ pub fn Truck.add(edit self, take job: Visit) {
   visit = all_joined(@visits, start, job)
   @visits.truncate(start)
   @visits.push(visit)
+
+  // A repeat that stopped the job's parts is still between two visits.
   prove every at in 0..start {
     if comes_back(old @visits, at, old job) { has_repeat(@visits, at) }
-  } by {
-    stays_repeated(old @visits, @visits, at, old job)
   }
-}
-
-proof fn stays_repeated(before: [Visit], after: [Visit], at: Int, job: Visit) {
-  require 0 <= at < after.size - 1 <= before.size, comes_back(before, at, job)
-  require is_made_of(after[after.size - 1], before, after.size - 1, job)
-  require every kept in 0..after.size - 1 { after[kept] == before[kept] }
-  claim has_repeat(after, at)
 }
 
 spec fn is_bare(visit: Visit) -> Bool { visit.signs.size == 0 and visit.parts.size == 0 }
@@ -353,10 +346,6 @@ fn Truck.start_of_job(self, job: Visit, continued: Size) -> Size {
   var start = continued
   if job.parts.is_empty() or job.job_numbers.is_empty() { return start }
   for at in reverse 0..continued {
-    invariant at <= start <= continued
-    invariant every passed in at..start { not is_on_one_job(@visits[passed], job) }
-    invariant every taken in start..continued { not comes_back(@visits, taken, job) }
-
     visit = @visits[at]
     if not visit.can_last_until(job) { break }
 
