@@ -1,7 +1,8 @@
 # Notes
 
 ## Open questions about the spec
-None. The owner has settled the earlier ones, and README.md gives them under Limits.
+- Should a phrase ignore apostrophes, as other words do? The ticket says "only case and accents", so "drivers door" isn't the phrase "driver's door". A fault line can join the two.
+- Should an opened repair show a visit that had nothing but routine work? It does, like other work, since it showed that visit before the work was called routine.
 
 ## Rules that must always hold
 1. A repair is only said to have held once that truck has covered the chosen distance without the fault.
@@ -14,6 +15,10 @@ None. The owner has settled the earlier ones, and README.md gives them under Lim
 8. A complaint that wasn't searched for doesn't fail a repair, or earn a cure, just because it once shared a sentence with one that was.
 9. No visit spans more than 200, in the history's own unit. A row that would take it further starts a new visit, whatever its day or job number.
 10. A complaint that's repeated beyond a visit's last reading is never hidden in that visit.
+11. Whichever entry of a glossary's fault line is typed, the list is the same.
+12. A repair hasn't held if a later visit within the distance reports what was typed, in any of its entries.
+13. Every tally is as if routine work hadn't been written.
+14. Without a glossary, or with an empty one, no answer depends on the glossary's rules. A glossary with a bad line gives no answers, and a glossary is never changed.
 
 ## Other rules
 - The job history is a CSV export.
@@ -24,7 +29,7 @@ None. The owner has settled the earlier ones, and README.md gives them under Lim
 - An episode goes on while each return is within the chosen distance of the visit before. A later return starts a new episode, and is mentioned beside the repair that held.
 - An episode is listed if every term was reported at one of its visits. All of its repairs then count, even at a visit that had only the fault's other signs.
 - A visit with a complaint and no repair can show that an earlier repair failed, but isn't an attempt.
-- A term matches a symptom that has all of its words, ignoring order, case, accents, filler and the endings -s, -ed, -ing, -ion and -y. "Low", "lost" and "lack" count as "lose", and "not", "won't", "doesn't", "can't" and "isn't" as "no". Other synonyms and forms, such as "didn't", "roughly" or "stuck", need `or`. Negation isn't understood, so "smoke" matches "no smoke".
+- A term matches a symptom that has all of its words, ignoring order, case, accents, filler and the endings -s, -ed, -ing, -ion and -y. "Low", "lost" and "lack" count as "lose", and "not", "won't", "doesn't", "can't" and "isn't" as "no". Other synonyms and forms, such as "didn't", "roughly" or "stuck", need `or` or a fault line. Negation isn't understood, so "smoke" matches "no smoke".
 - "No" or "low" by itself in the history isn't a complaint. In a symptom or a search, the comma in "1,500" separates nothing, so two numeric codes need a space after their comma there.
 - A code matches by its whole number, and "SPN 102" matches it with any FMI. "FMI 03" is "FMI 3", "SPN 102/18" is just SPN 102, and P029900 isn't P0299. A comma or a semicolon between a code's MID, component and FMI doesn't end it, a second FMI is another code for the same SPN, and a cell may put its FMIs before their SPNs. Text in the codes column that has no digit is a symptom.
 - Beside a standard code, with no separator, a status such as "-1A" and a count such as "x3" are dropped. In the codes column, so is a description with no number of three digits. Of what's left, only the likes of E12 or EDC377 are codes, and "EDC 03779" or "O2" is a symptom.
@@ -34,10 +39,14 @@ None. The owner has settled the earlier ones, and README.md gives them under Lim
 - Work with no complaint of its own joins the visit before it if that ended on the same day or has the same job number, and the one after it if that has the same job number. Bare readings in between don't keep them apart. The distance counts from the visit's last reading.
 - Once a row with a repair has its visit, that joins the earlier visits with the row's job number, and whatever lies between. It goes back as far as it can without passing the 200, or joining two visits where the later repeats a symptom or code of the earlier, in more or less detail. A repeat between two other jobs stops it too.
 - Rows with one day and reading are taken a job at a time, whatever their order in the file: first a job that's in the latest visit, then those with a complaint, and otherwise by their numbers as text.
-- Everything in a visit's repairs is part of the set, even an oil service.
-- Names of trucks, vehicles and parts ignore case, spaces and punctuation, and are shown as first spelled. But a part with a comma, +, & or / between its words, such as "turbo, hose", is neither "turbo hose" nor the set "turbo; hose". Job numbers ignore case, and are shown in capitals. A cell or a part is empty if it has only punctuation, or says none, nil, n/a or NULL. So is a codes cell that says only "0" or "0 codes". Case and punctuation are ignored in these.
+- Everything in a visit's repairs is part of the set, even an oil service, unless the glossary calls it routine.
+- Names of trucks, vehicles and parts ignore case, spaces and punctuation, and are shown as first spelled, unless the glossary names the part. But a part with a comma, +, & or / between its words, such as "turbo, hose", is neither "turbo hose" nor the set "turbo; hose". Job numbers ignore case, and are shown in capitals. A cell or a part is empty if it has only punctuation, or says none, nil, n/a or NULL. So is a codes cell that says only "0" or "0 codes". Case and punctuation are ignored in these.
 - Some row has to give each truck's make and model, and its rows mustn't disagree about those or its engine. A truck with a new engine or odometer needs a new name, or corrected rows.
 - Dates only put rows in order, and readings are believed, so a last reading that's mistyped too high can make a repair look held.
 - Repairs whose scores are equal to six decimal places are ordered by fewer failed, more held and then more undecided.
 - All trucks count until one is picked. An engine that isn't known matches no other model's.
-- A history that can't be read exits with 1, a wrong option with 2, and Ctrl-C with 130.
+- Wherever a symptom repeats or rewords another in the history, that includes one that a search for the other would find through a fault line. For that, a sentence is one wording even if it has "and" or "or". A code never repeats anything through a fault line.
+- A phrase's words include filler, so "at idle" is two. An "and" or "or" in a phrase separates nothing in a search. An entry with other punctuation, such as "A/C compressor", is also found as it's written. A phrase never takes in an SPN, an FMI or its number.
+- A row with nothing but routine work is a bare reading, so its job number is ignored and isn't shown. A routine line's entries are separate kinds of work, each shown as the history first spells it.
+- In a glossary, spaces before a keyword or a # are ignored, and a part or routine entry that has only punctuation is empty. An entry may be repeated within its line. A bad line is given one reason, and its entries still count as being on an earlier line.
+- A history or a glossary that can't be read exits with 1, a wrong option with 2, and Ctrl-C with 130.
