@@ -1,6 +1,7 @@
 # Notes
 
 ## Open questions about the spec
+- Should repairs with equal records be in order of name? The glossary ticket's case 6 writes "turbo hose" before "turbocharger". They stay in the order that they were first tried, truck by truck, since answers without a glossary mustn't change.
 - Should a phrase ignore apostrophes, as other words do? The ticket says "only case and accents", so "drivers door" isn't the phrase "driver's door". A fault line can join the two.
 - Should an opened repair show a visit that had nothing but routine work? It does, like other work, since it showed that visit before the work was called routine.
 

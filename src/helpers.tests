@@ -1,5 +1,7 @@
 // Short ways to write a truck's history in a test.
 import time
+import ./glossary { Glossary }
+import ./glossary_file
 import ./history { History, Odometer, Truck, Vehicle, Visit }
 import ./job_file
 import ./signs
@@ -63,7 +65,7 @@ pub const last_reading = "150000,,,"
 
 // One truck's history, which ends with a reading of 150,000. Each row is
 // "job,day,odometer,symptoms,codes,repairs", where the day is in January 2026.
-pub fn history_of_jobs(rows: [Str]) -> History {
+pub fn history_of_jobs(rows: [Str], glossary_text: Str = "") -> History {
   var file = "job,date,truck,make,model,odometer,symptoms,codes,repairs\n"
   for row in rows {
     [number, day, ..] = row.split(',').list() else panic("it has a job and a day")
@@ -71,7 +73,22 @@ pub fn history_of_jobs(rows: [Str]) -> History {
     file.add("{number},2026-01-{day.pad_start(2, '0')},T1,Volvo,FH,{rest}\n")
   }
 
-  job_file.read(file + ",2026-12-01,T1,,,{last_reading}") catch _ { panic("it's valid") }
+  known = glossary_of(glossary_text)
+  job_file.read(file + ",2026-12-01,T1,,,{last_reading}", known) catch _ { panic("it's valid") }
 }
+
+// Gives each "symptoms,codes,repairs" its own job and day, 1,000 apart from 100,000 on.
+pub fn rows_in_turn(rows: [Str]) -> List<Text> {
+  List.filled_by(rows.size, at => "J{at + 1},{at + 1},{100_000 + at * 1000},{rows[at]}")
+}
+
+pub fn glossary_of(text: Str) -> Glossary {
+  glossary_file.read(text) catch _ { panic("it's valid") }
+}
+
+pub const our_words = """
+  # Our words
+  part: turbocharger; turbo; turbo assy
+  """
 
 pub const turbo_job = "J1,1,100000,loses power,,turbo"

@@ -3,6 +3,7 @@
 import csv
 import time
 import unicode
+import ./glossary { Glossary }
 import ./history { History, Odometer, Truck, Vehicle, Visit }
 import ./signs { Sign }
 import ./words
@@ -19,9 +20,9 @@ const placeholders: [Str; 5] = ["", "none", "nil", "na", "null"]
 
 type Row { line: Int, truck: Text, vehicle: Vehicle, job: Visit }
 
-pub fn read(text: Str) -> History {
+pub fn read(text: Str, known: Glossary = Glossary {}) -> History {
   var problems = List<Problem>()
-  rows = read_rows(text, edit problems) catch e {
+  rows = read_rows(text, known, edit problems) catch e {
     problems.push(Problem { line: e.line, message: "{e.kind.message()}" })
     fail Refused { problems }
   }
@@ -38,7 +39,7 @@ pub fn read(text: Str) -> History {
   History { trucks }
 }
 
-fn read_rows(text: Str, edit problems: List<Problem>) -> List<Row> {
+fn read_rows(text: Str, known: Glossary, edit problems: List<Problem>) -> List<Row> {
   var reader = csv.named_reader(text, separator_of(text))
   reader.rename_columns(name => name.trim().lower_ascii())
   missing = required_columns.filter(name => not reader.names.any(found => found == name))
@@ -51,7 +52,7 @@ fn read_rows(text: Str, edit problems: List<Problem>) -> List<Row> {
     return []
   }
 
-  var rows = List<Row>(), names = Names {}
+  var rows = List<Row>(), names = Names { parts: Spellings { by_key: known.parts } }
   while reader.next() {
     if reader.row.all(cell => cell.is_blank()) { continue }
     rows.push(read_row(reader, edit names)) catch problem { problems.push(problem) }
@@ -201,7 +202,7 @@ fn agreed(rows: [Row], column: Str, value: fn(Row) -> Text) -> Text {
 type Names {
   trucks: Spellings = Spellings {},
   vehicles: Spellings = Spellings {},
-  parts: Spellings = Spellings {},
+  parts: Spellings,
 }
 
 // The first spelling of each name, so that the rest of the program can compare names with ==.

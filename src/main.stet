@@ -1,4 +1,4 @@
-// repairs FILE
+// repairs FILE [--glossary FILE]
 //
 // Loads a workshop's job history, and searches it on the terminal until the user quits.
 import cli
@@ -9,6 +9,8 @@ import terminal
 import extra/term_ui as ui
 import ./app { App }
 import ./episodes { Distance }
+import ./glossary { Glossary }
+import ./glossary_file
 import ./job_file
 import ./view
 
@@ -17,9 +19,12 @@ data Options {
   file: cli.File,
   distance: Distance = 10_000,  // how far a truck has to go without the fault
   miles: Bool,                  // the history's odometers count miles, not kilometers
+  glossary: cli.File?,          // the workshop's own words for faults and parts
 }
 
-Options is cli.Cli { file as "FILE", distance as "-d --distance N" }
+Options is cli.Cli {
+  file as "FILE", distance as "-d --distance N", glossary as "--glossary FILE"
+}
 
 // How long the program has to finish after a signal such as SIGTERM.
 const time_to_stop = 5s
@@ -37,10 +42,28 @@ fn run_on_screen(edit app: App) -> ui.Ending {
   ending
 }
 
+// Says why, and returns none, if it can't be used.
+fn read_glossary(named: cli.File?) -> Glossary? {
+  file = named else return Glossary {}
+  text = io.read_text(file.path()) catch e {
+    Log.line("repairs: {e}")
+    return none
+  }
+
+  glossary_file.read(text) catch refused {
+    for problem in refused.problems {
+      Log.line("repairs: {file}: line {problem.line}: {system.unquoted_line(problem.message)}")
+    }
+
+    return none
+  }
+}
+
 fn main() -> u8 {
   options = cli.read<Options>("repairs") catch e { return cli.report(e) }
+  known = read_glossary(options.glossary) else return 1
   text = io.read_text(options.file.path()) catch e { return io.report(1, "repairs: {e}") }
-  past = job_file.read(text) catch refused {
+  past = job_file.read(text, known) catch refused {
     for problem in refused.problems {
       Log.line("repairs: line {problem.line}: {system.unquoted_line(problem.message)}")
     }

@@ -3,7 +3,7 @@ import sockets { FakeSignals }
 import system { FakeDisk, FakeEnv, FakeLog, FakeStdin, FakeStdout }
 import unix { FakeTerminal }
 import extra/tui
-import ./helpers { small_file }
+import ./helpers { our_words, small_file }
 
 fn disk_with_history() -> FakeDisk {
   var disk = FakeDisk.new()
@@ -77,4 +77,51 @@ test "a history with a bad row gives no verdicts" {
   Fs.files["jobs.csv"].extend("\nJ11,2026-07-01,T3,,,,soon,loses power,,")
   expect main() == 1 and Stdout.out.is_empty()
   expect Log.lines == [`repairs: line 13: the odometer "soon" isn't a whole number`]
+}
+
+fn use_glossary(contents: [u8]) {
+  run_as_written()
+  Env.arguments = ["jobs.csv", "--glossary", "words.txt"]
+  Fs.files["words.txt"] = copy contents
+}
+
+fn search_and_quit() {
+  Stdin.after(1s, "losing power\r")
+  Stdin.after(2s, "q")
+}
+
+test "a glossary is used, and isn't changed" {
+  use_glossary(our_words)
+  search_and_quit()
+  expect main() == 0 and last_screen().contains("boost hose + turbocharger")
+  expect Fs.files["words.txt"] == our_words.bytes
+}
+
+test "an empty glossary changes nothing" {
+  use_glossary("")
+  search_and_quit()
+  expect main() == 0
+  with_empty = last_screen()
+
+  Stdout.out.clear()
+  Env.arguments = ["jobs.csv"]
+  search_and_quit()
+  expect main() == 0 and last_screen() == with_empty and with_empty.contains("6 attempts")
+}
+
+test "a glossary that's missing, or isn't UTF-8, is named and gives no verdicts" {
+  use_glossary([0xff])
+  (name, reason) = each(("other.txt", "no such file"), ("words.txt", "UTF-8"))
+  Env.arguments[2] = name
+  expect main() == 1 and Stdout.out.is_empty()
+  expect Log.lines is [line] and line.contains(name) and line.contains(reason)
+}
+
+test "each bad line of a glossary is named, and it gives no verdicts" {
+  use_glossary("part: turbo\npart: Turbo\npart:")
+  expect main() == 1 and Stdout.out.is_empty()
+  expect Log.lines == [
+    `repairs: words.txt: line 2: an earlier line has the name "Turbo"`,
+    "repairs: words.txt: line 3: there are no entries",
+  ]
 }

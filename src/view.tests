@@ -2,7 +2,8 @@
 import extra/tui { Frame }
 import ./findings
 import ./helpers {
-  history_of_jobs, history_with, hose_visit, last_reading, sensor_visit, small_history,
+  history_of_jobs, history_with, hose_visit, last_reading, our_words, rows_in_turn, sensor_visit,
+  small_history,
 }
 import ./history { History }
 
@@ -273,4 +274,18 @@ test "a visit has the date of its job, not that of an earlier reading at the sam
   screen = squeezed(frame_for(past, ["losing power", "\r\r"]).text())
   expect screen.contains("1 attempt: 1 held, 0 failed, 0 undecided")
   expect screen.contains("2026-01-09 loses power (job J1) 100,000 km turbo: held")
+}
+
+fn screen_in_our_words(rows: [Str], groups: [Str]) -> Text {
+  squeezed(frame_for(history_of_jobs(rows_in_turn(rows), our_words), groups).text())
+}
+
+test "a part that was replaced alone under another name isn't said to have never been" {
+  rows = [
+    "loses power,,Turbo",
+    "loses power,,turbo hose",
+    "loses power,,turbo assy; TURBOCHARGER; clamp",
+  ]
+  expect screen_in_our_words(rows, ["losing power\r\r"])
+    .contains("only ever replaced alongside something else: clamp (with turbocharger) T1")
 }

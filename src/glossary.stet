@@ -1,0 +1,6 @@
+// The workshop's own words. An empty glossary changes nothing.
+
+pub data Glossary {
+  // The name that a part is shown by, under the `part_key` of each of its names.
+  parts: Map<Text, Text> = Map(),
+}

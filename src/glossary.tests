@@ -1,0 +1,28 @@
+// What a glossary does to the tallies.
+import ./findings
+import ./helpers { history_of_jobs, our_words, rows_in_turn }
+import ./search { Search }
+
+fn tallies_of_jobs(typed: Str, rows: [Str], glossary_text: Str = our_words) -> List<Text> {
+  past = history_of_jobs(rows, glossary_text)
+  found = findings.find(past, Search.read(typed), :all_trucks, 10_000)
+  found.repairs.map(repair => "{repair.name()} {repair.held}/{repair.failed}/{repair.undecided}")
+}
+
+fn tallies(typed: Str, rows: [Str], glossary_text: Str = our_words) -> List<Text> {
+  tallies_of_jobs(typed, rows_in_turn(rows), glossary_text)
+}
+
+// Repairs with equal records stay in the order that they were first tried.
+test "a part's names are one part, which is shown as the first and counts once at a visit" {
+  expect tallies("losing power", [
+    "loses power,,Turbo",
+    "loses power,,turbo hose",
+    "loses power,,turbo assy; TURBOCHARGER; clamp",
+  ]) == ["clamp + turbocharger 1/0/0", "turbocharger 0/1/0", "turbo hose 0/1/0"]
+}
+
+test "two names for a part count once on separate rows of a visit too" {
+  expect tallies_of_jobs("smoke", ["J1,1,100000,smoke,,turbo", "J1,2,100010,,,Turbo-Assy"])
+    == ["turbocharger 1/0/0"]
+}

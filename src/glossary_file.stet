@@ -1,0 +1,75 @@
+// Reads a glossary. One bad line refuses the whole file, since a repair could look held without it.
+import unicode
+import ./glossary { Glossary }
+import ./job_file { Problem, Refused }
+import ./words
+
+type Keyword = part
+
+type Line { number: Int, keyword: Keyword, entries: List<Text> }
+
+pub fn read(text: Str) -> Glossary {
+  var problems = List<Problem>(), lines = List<Line>()
+  for at, written in text.lines() {
+    content = unicode.trim(written)
+    if content.is_empty() or content.starts_with("#") { continue }
+    lines.push(read_line(content, at + 1)) catch problem { problems.push(problem) }
+  }
+
+  var reader = Reader {}
+  for line in lines {
+    if reader.add(line).first() is some(message) {
+      problems.push(Problem { line: line.number, message })
+    }
+  }
+
+  if not problems.is_empty() {
+    fail Refused { problems: problems.sorted_by(problem => problem.line) }
+  }
+
+  reader.known
+}
+
+fn read_line(text: Str, number: Int) -> Line {
+  (start, rest) = text.cut(':')
+  listed = rest else fail Problem { line: number, message: "there's no keyword and colon" }
+  name = unicode.trim(start)
+  keyword = Keyword.from_name(name.lower_ascii()) else {
+    expected = Keyword.all.map(known => "{known.name}").join(", ")
+    fail Problem { line: number, message: "the keyword \"{name}\" isn't one of these: {expected}" }
+  }
+
+  var entries = List<Text>()
+  for written in listed.split(';') {
+    entry = unicode.trim(written)
+    if not words.part_key(entry).is_empty() { entries.push(entry) }
+  }
+
+  if entries.is_empty() {
+    fail Problem { line: number, message: "there are no entries" }
+  }
+
+  Line { number, keyword, entries }
+}
+
+// It keeps what bad lines had too, so that mending one doesn't bring up another.
+type Reader { known: Glossary = Glossary {} }
+
+// Returns what's wrong with the line.
+fn Reader.add(edit self, line: Line) -> List<Text> {
+  match line.keyword {
+    :part => @add_part(line.entries)
+  }
+}
+
+fn Reader.add_part(edit self, names: [Text]) -> List<Text> {
+  reasons = @names_used_before(names)
+  for name in names { @known.parts[words.part_key(name)] = names[0] }
+  reasons
+}
+
+fn Reader.names_used_before(self, names: [Text]) -> List<Text> {
+  names
+    .filter(name => @known.parts.has(words.part_key(name)))
+    .map(name => "an earlier line has the name \"{name}\"")
+}

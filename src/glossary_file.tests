@@ -1,0 +1,31 @@
+fn problems(text: Str) -> List<Text> {
+  _ = read(text) catch e {
+    return e.problems.map(problem => "{problem.line}: {problem.message}")
+  }
+
+  []
+}
+
+test "blank lines, comments and empty entries are skipped, and a keyword may be in any case" {
+  expect read("\u{feff}# Ours\r\n\r\n  # part: a\r\n PART : ; turbo;; - ;blower \r\nPart:hose")
+    == read("part: turbo; blower\npart: hose")
+  expect read(each("", "\n \n", "# part: turbo")) == Glossary {}
+}
+
+test "a line needs a keyword and entries" {
+  expect problems("turbo; blower\nprat: turbo\npart:\npart: ; ;\npart: hose") == [
+    "1: there's no keyword and colon",
+    `2: the keyword "prat" isn't one of these: part`,
+    "3: there are no entries",
+    "4: there are no entries",
+  ]
+}
+
+test "a name may be repeated in its line, but not in a later one, even after a bad line" {
+  expect problems("part: turbo; TURBO\npart: blower; Tur-bo\npart: blower\npart: turbo hose")
+    == [`2: an earlier line has the name "Tur-bo"`, `3: an earlier line has the name "blower"`]
+}
+
+test "any text is read or refused" (text: Text) {
+  _ = problems("{each(Keyword.all).name}: {text}\n{text}")
+}
