@@ -66,7 +66,8 @@ pub fn timeline(episode: Episode, truck: Truck, distance: Distance) -> List<Size
   for at in episode.steps[0].at..truck.visits.size {
     visit = truck.visits[at]
     if visit.arrived - last.left > distance { break }
-    if not visit.signs.is_empty() or not visit.parts.is_empty() { positions.push(at) }
+    is_bare = visit.signs.is_empty() and visit.parts.is_empty() and visit.routine.is_empty()
+    if not is_bare { positions.push(at) }
   }
 
   positions

@@ -65,9 +65,15 @@ fn show_case(state: App, found: Case, opened: Repair) {
         ui.text(state.with_unit(visit.arrived), style: muted, align: :right)
       })
 
-      ui.column(width: :fill, () => match found.episode.steps.first_where(step => step.at == at) {
-        some(step) => show_step(step, found.episode, truck, opened, state.unit)
-        none => show_other_visit(visit)
+      ui.column(width: :fill, () => {
+        match found.episode.steps.first_where(step => step.at == at) {
+          some(step) => show_step(step, found.episode, truck, opened, state.unit)
+          none => show_other_visit(visit)
+        }
+
+        if not visit.routine.is_empty() {
+          ui.text("Routine: {visit.routine.join("; ")}", style: muted)
+        }
       })
     })
   }
@@ -92,7 +98,9 @@ fn show_step(step: Step, episode: Episode, truck: Truck, opened: Repair, unit: S
 fn show_other_visit(visit: Visit) {
   reason = if visit.signs.is_empty() { "Other work" } else { "Another fault: {complaint(visit)}" }
   ui.text("{reason}{job_numbers(visit)}", style: muted)
-  ui.text(visit.parts.join(" + "), style: muted)
+  if not visit.parts.is_empty() or visit.routine.is_empty() {
+    ui.text(visit.parts.join(" + "), style: muted)
+  }
 }
 
 fn complaint(visit: Visit) -> Text { visit.signs.map(sign => sign.label).join(", ") }

@@ -3,4 +3,6 @@
 pub data Glossary {
   // The name that a part is shown by, under the `part_key` of each of its names.
   parts: Map<Text, Text> = Map(),
+  // The `part_key` of each kind of work that isn't a repair.
+  routine: Set<Text> = Set(),
 }

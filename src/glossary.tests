@@ -26,3 +26,28 @@ test "two names for a part count once on separate rows of a visit too" {
   expect tallies_of_jobs("smoke", ["J1,1,100000,smoke,,turbo", "J1,2,100010,,,Turbo-Assy"])
     == ["turbocharger 1/0/0"]
 }
+
+test "routine work isn't a repair, and a complaint on its row still counts" {
+  rows = ["loses power,,filter; road test", "loses power,,No fault found"]
+  expect tallies("losing power", rows) == ["filter 0/1/0"]
+  expect tallies("losing power", rows + ["loses power,,hose; Road Test"])
+    == ["hose 1/0/0", "filter 0/1/0"]
+}
+
+test "only a whole name is routine" {
+  expect tallies("smoke", ["smoke,,road test kit; Road-test"]) == ["road test kit 1/0/0"]
+}
+
+test "routine work doesn't extend a visit, or reach back to join its job's parts" {
+  work = each("road test", "")
+  expect tallies_of_jobs("smoke", [
+    "J1,1,100000,smoke,,turbo",
+    "J1,1,100010,,,{work}",
+    "J2,1,100010,smoke,,hose",
+  ]) == ["hose 1/0/0", "turbocharger 0/1/0"]
+  expect tallies_of_jobs("smoke", [
+    "J1,1,100000,smoke,,hose",
+    "J1,2,100010,rattle,,{work}",
+    "J2,3,110005,smoke,,",
+  ]) == ["hose 1/0/0"]
+}

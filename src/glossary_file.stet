@@ -4,7 +4,7 @@ import ./glossary { Glossary }
 import ./job_file { Problem, Refused }
 import ./words
 
-type Keyword = part
+type Keyword = part | routine
 
 type Line { number: Int, keyword: Keyword, entries: List<Text> }
 
@@ -59,6 +59,7 @@ type Reader { known: Glossary = Glossary {} }
 fn Reader.add(edit self, line: Line) -> List<Text> {
   match line.keyword {
     :part => @add_part(line.entries)
+    :routine => @add_routine(line.entries)
   }
 }
 
@@ -68,8 +69,17 @@ fn Reader.add_part(edit self, names: [Text]) -> List<Text> {
   reasons
 }
 
+fn Reader.add_routine(edit self, names: [Text]) -> List<Text> {
+  reasons = @names_used_before(names)
+  for name in names { @known.routine.add(words.part_key(name)) }
+  reasons
+}
+
 fn Reader.names_used_before(self, names: [Text]) -> List<Text> {
-  names
-    .filter(name => @known.parts.has(words.part_key(name)))
-    .map(name => "an earlier line has the name \"{name}\"")
+  names.filter(name => @has_name(name)).map(name => "an earlier line has the name \"{name}\"")
+}
+
+fn Reader.has_name(self, name: Str) -> Bool {
+  key = words.part_key(name)
+  @known.parts.has(key) or @known.routine.has(key)
 }

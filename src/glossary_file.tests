@@ -15,7 +15,7 @@ test "blank lines, comments and empty entries are skipped, and a keyword may be 
 test "a line needs a keyword and entries" {
   expect problems("turbo; blower\nprat: turbo\npart:\npart: ; ;\npart: hose") == [
     "1: there's no keyword and colon",
-    `2: the keyword "prat" isn't one of these: part`,
+    `2: the keyword "prat" isn't one of these: part, routine`,
     "3: there are no entries",
     "4: there are no entries",
   ]
@@ -24,6 +24,12 @@ test "a line needs a keyword and entries" {
 test "a name may be repeated in its line, but not in a later one, even after a bad line" {
   expect problems("part: turbo; TURBO\npart: blower; Tur-bo\npart: blower\npart: turbo hose")
     == [`2: an earlier line has the name "Tur-bo"`, `3: an earlier line has the name "blower"`]
+}
+
+test "a name can't be both a part and routine, or routine twice" {
+  (first, second) = each(("part", "routine"), ("routine", "part"), ("routine", "routine"))
+  expect problems("{first}: wash; check\n{second}: Check")
+    == [`2: an earlier line has the name "Check"`]
 }
 
 test "any text is read or refused" (text: Text) {

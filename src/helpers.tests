@@ -89,6 +89,7 @@ pub fn glossary_of(text: Str) -> Glossary {
 pub const our_words = """
   # Our words
   part: turbocharger; turbo; turbo assy
+  routine: road test; no fault found
   """
 
 pub const turbo_job = "J1,1,100000,loses power,,turbo"

@@ -29,6 +29,8 @@ pub data Visit {
   // All that was replaced or done, sorted and with no repeats, so that equal repairs are equal
   // lists.
   parts: List<Text>,
+  // Work that isn't a repair. It's only for showing, and decides nothing.
+  routine: List<Text> = [],
 } where arrived <= left
 
 pub type Truck {
@@ -445,6 +447,7 @@ fn joined(visit: Visit, job: Visit) -> Visit {
     signs: union(visit.signs, job.signs),
     earlier_signs: union(visit.signs_before(job.last_date), job.earlier_signs),
     parts: union(visit.parts, job.parts).sorted(),
+    routine: union(visit.routine, job.routine),
   }
 }
 

@@ -55,7 +55,7 @@ fn read_rows(text: Str, known: Glossary, edit problems: List<Problem>) -> List<R
   var rows = List<Row>(), names = Names { parts: Spellings { by_key: known.parts } }
   while reader.next() {
     if reader.row.all(cell => cell.is_blank()) { continue }
-    rows.push(read_row(reader, edit names)) catch problem { problems.push(problem) }
+    rows.push(read_row(reader, known, edit names)) catch problem { problems.push(problem) }
   }
 
   rows
@@ -68,7 +68,7 @@ fn separator_of(text: Str) -> csv.Separator {
   if header.count("\t") > commas { '\t' } else if header.count(";") > commas { ';' } else { ',' }
 }
 
-fn read_row(reader: csv.Reader, edit names: Names) -> Row {
+fn read_row(reader: csv.Reader, known: Glossary, edit names: Names) -> Row {
   line = reader.line
   written_date = cell(reader, "date")
   date = time.Date.parse(written_date)
@@ -82,7 +82,7 @@ fn read_row(reader: csv.Reader, edit names: Names) -> Row {
 
   written = signs.read(cell(reader, "symptoms"), :symptom) + read_codes(cell(reader, "codes"))
   reported = written.filter(sign => sign.names_something())
-  parts = read_parts(cell(reader, "repairs"), edit names.parts)
+  (parts, routine) = read_work(cell(reader, "repairs"), known, edit names.parts)
 
   // A bare reading may join the visit before, where its number would hide that job's return.
   job_number = if reported.is_empty() and parts.is_empty() { "" } else { cell(reader, "job") }
@@ -102,6 +102,7 @@ fn read_row(reader: csv.Reader, edit names: Names) -> Row {
       left: odometer,
       signs: reported,
       parts,
+      routine,
     },
   }
 }
@@ -128,15 +129,18 @@ fn read_codes(text: Str) -> List<Sign> {
 
 fn read_odometer(text: Str) -> Odometer? { Odometer.of(try words.whole_number(text)) }
 
-fn read_parts(text: Str, edit spellings: Spellings) -> List<Text> {
-  var parts = List<Text>()
+// Returns the repairs, and the routine work.
+fn read_work(text: Str, known: Glossary, edit spellings: Spellings) -> (List<Text>, List<Text>) {
+  var parts = List<Text>(), routine = List<Text>()
   for written in unicode.split_where(text, c => c is ';' | '\n') {
     name = content(written)
-    part = spellings.usual_for(words.part_key(name), name)
-    if not part.is_empty() { parts.push_unique(part) }
+    key = words.part_key(name)
+    usual = spellings.usual_for(key, name)
+    if usual.is_empty() { continue }
+    if known.routine.has(key) { routine.push_unique(usual) } else { parts.push_unique(usual) }
   }
 
-  parts.sorted()
+  (parts.sorted(), routine)
 }
 
 // Puts one truck's rows in order.

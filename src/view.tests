@@ -289,3 +289,36 @@ test "a part that was replaced alone under another name isn't said to have never
   expect screen_in_our_words(rows, ["losing power\r\r"])
     .contains("only ever replaced alongside something else: clamp (with turbocharger) T1")
 }
+
+test "an opened repair names the routine work at each visit" {
+  rows = [
+    "loses power,,filter; road test",
+    "loses power,,No fault found",
+    "loses power,,hose; Road Test",
+    "rattle,,road test; no fault found",
+    ",,road test",
+  ]
+  screen = screen_in_our_words(rows, ["losing power\r\r"])
+  expect not screen.contains("alongside")
+  expect screen.contains(squeezed("""
+    2026-01-01 loses power (job J1)
+    100,000 km filter: failed, back after 1,000 km
+    Routine: road test
+    2026-01-02 loses power (job J2)
+    101,000 km No repair: back after 1,000 km
+    Routine: No fault found
+    2026-01-03 loses power (job J3)
+    102,000 km hose: held, clear for 48,000 km, as of 2026-12-01
+    Routine: road test
+    2026-01-04 Another fault: rattle (job J4)
+    103,000 km Routine: road test; No fault found
+    2026-01-05 Other work
+    104,000 km Routine: road test
+    """))
+}
+
+test "routine work on a row of its own is named at the visit that it joins" {
+  rows = ["J1,1,100000,smoke,,filter", "J1,1,100005,,,road test", "J1,2,100010,,,hose"]
+  expect squeezed(frame_for(history_of_jobs(rows, our_words), ["smoke\r\r"]).text())
+    .contains("filter + hose: held, clear for 49,990 km, as of 2026-12-01 Routine: road test")
+}
