@@ -35,21 +35,24 @@ pub type App {
   pub selected: Size = 0,
 }
   // The list is never left over from another search, truck or distance.
-  claim @found.value == findings.find(@past.value, Search.read(@typed), @scope, @distance)
+  claim @found.value
+    == findings.find(@past.value, Search.read(@typed, @past.glossary), @scope, @distance)
 
 pub fn App.new(take past: History, distance: Distance, unit: Str) -> App {
   vocabulary = Frozen.of(Vocabulary.of_history(past))
-  found = Frozen.of(findings.find(past, Search.read(""), :all_trucks, distance))
+  found = Frozen.of(findings.find(past, Search.read("", past.glossary), :all_trucks, distance))
   suggested = suggestions.for_typed("", vocabulary.value, found.value, past)
   App { past: Frozen.of(past), vocabulary, distance, unit, found, suggested }
 }
 
-pub fn App.search(self) -> Search { Search.read(@typed) }
+pub fn App.search(self) -> Search { Search.read(@typed, @past.glossary) }
 
 pub fn App.set_typed(edit self, typed: Str) { @ask(typed, @scope, @distance) }
 
 pub fn App.accept_suggestion(edit self) {
-  if @suggested.first() is some(label) { @set_typed(suggestions.accept(@typed, label)) }
+  if @suggested.first() is some(label) {
+    @set_typed(suggestions.accept(@typed, label, @past.glossary))
+  }
 }
 
 pub fn App.set_scope(edit self, scope: Scope) { @ask(@typed, scope, @distance) }
@@ -80,7 +83,8 @@ fn App.ask(edit self, typed: Str, scope: Scope, distance: Distance) {
   @typed = typed
   @scope = scope
   @distance = distance
-  @found = Frozen.of(findings.find(@past.value, Search.read(@typed), @scope, @distance))
+  @found =
+    Frozen.of(findings.find(@past.value, Search.read(@typed, @past.glossary), @scope, @distance))
   @suggested = suggestions.for_typed(@typed, @vocabulary.value, @found.value, @past.value)
   @selected = 0
 }

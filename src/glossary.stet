@@ -1,6 +1,8 @@
 // The workshop's own words. An empty glossary changes nothing.
+import ./compounds { Compounds }
 
 pub data Glossary {
+  compounds: Compounds = Compounds.new(),
   // The name that a part is shown by, under the `part_key` of each of its names.
   parts: Map<Text, Text> = Map(),
   // The `part_key` of each kind of work that isn't a repair.

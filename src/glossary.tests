@@ -5,7 +5,7 @@ import ./search { Search }
 
 fn tallies_of_jobs(typed: Str, rows: [Str], glossary_text: Str = our_words) -> List<Text> {
   past = history_of_jobs(rows, glossary_text)
-  found = findings.find(past, Search.read(typed), :all_trucks, 10_000)
+  found = findings.find(past, Search.read(typed, past.glossary), :all_trucks, 10_000)
   found.repairs.map(repair => "{repair.name()} {repair.held}/{repair.failed}/{repair.undecided}")
 }
 
@@ -50,4 +50,36 @@ test "routine work doesn't extend a visit, or reach back to join its job's parts
     "J1,2,100010,rattle,,{work}",
     "J2,3,110005,smoke,,",
   ]) == ["hose 1/0/0"]
+}
+
+test "a phrase's words aren't found by themselves" {
+  rows = ["loses power,,hose", "power steering fluid low,,pump"]
+  expect tallies("losing power", rows) == ["hose 1/0/0"]
+  expect tallies("power steering", rows) == ["pump 1/0/0"]
+  expect tallies("steering", rows).is_empty()
+}
+
+test "a phrase isn't a return of one of its words, in either column" {
+  second = each("no Power-Steering,", "recheck: no power loss,", ",E12 power steering low")
+  expect tallies("losing power", ["loses power,,hose", "{second},pump"]) == ["hose 1/0/0"]
+}
+
+test "a phrase doesn't hide the same word elsewhere in the sentence" {
+  expect tallies("losing power", [
+    "loses power,,hose",
+    "loses power and power steering noise,,pump",
+  ]) == ["pump 1/0/0", "hose 0/1/0"]
+}
+
+test "an and or an or in a phrase doesn't part the search" {
+  phrase = each("stop and go", "hit OR miss")
+  rows = ["stalls in {phrase},,sensor", "stop light; go slow; hit; miss,,bulb", "smoke,,hose"]
+  expect tallies(phrase, rows, "phrase: {phrase}") == ["sensor 1/0/0"]
+  expect tallies("{phrase} and stalls", rows, "phrase: {phrase}") == ["sensor 1/0/0"]
+  expect tallies("smoke or {phrase}", rows, "phrase: {phrase}") == ["hose 1/0/0", "sensor 0/1/0"]
+}
+
+test "a phrase with a digit doesn't make a lamp stand for the code that names it" {
+  rows = [",E12 axle 2 lamp,sensor", "axle 2 lamp,P20EE,hose"]
+  expect tallies("E12", rows, "phrase: axle 2") == ["sensor 1/0/0"]
 }

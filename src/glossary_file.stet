@@ -2,9 +2,10 @@
 import unicode
 import ./glossary { Glossary }
 import ./job_file { Problem, Refused }
+import ./signs
 import ./words
 
-type Keyword = part | routine
+type Keyword = phrase | part | routine
 
 type Line { number: Int, keyword: Keyword, entries: List<Text> }
 
@@ -42,7 +43,15 @@ fn read_line(text: Str, number: Int) -> Line {
   var entries = List<Text>()
   for written in listed.split(';') {
     entry = unicode.trim(written)
-    if not words.part_key(entry).is_empty() { entries.push(entry) }
+
+    // As in the history, a name that has only punctuation is empty.
+    is_empty = if keyword is :part | :routine {
+      words.part_key(entry).is_empty()
+    } else {
+      entry.is_empty()
+    }
+
+    if not is_empty { entries.push(entry) }
   }
 
   if entries.is_empty() {
@@ -58,10 +67,18 @@ type Reader { known: Glossary = Glossary {} }
 // Returns what's wrong with the line.
 fn Reader.add(edit self, line: Line) -> List<Text> {
   match line.keyword {
+    :phrase => line.entries.filter_map(entry => @add_phrase(entry))
     :part => @add_part(line.entries)
     :routine => @add_routine(line.entries)
   }
 }
+
+fn Reader.add_phrase(edit self, entry: Str) -> Text? {
+  if has_code(entry) { return "\"{entry}\" has a standard code" }
+  if @known.compounds.add(entry) { none } else { "\"{entry}\" isn't two or more words" }
+}
+
+fn has_code(entry: Str) -> Bool { signs.read(entry, :symptom).any(sign => sign.kind is :code) }
 
 fn Reader.add_part(edit self, names: [Text]) -> List<Text> {
   reasons = @names_used_before(names)

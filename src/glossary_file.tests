@@ -15,7 +15,7 @@ test "blank lines, comments and empty entries are skipped, and a keyword may be 
 test "a line needs a keyword and entries" {
   expect problems("turbo; blower\nprat: turbo\npart:\npart: ; ;\npart: hose") == [
     "1: there's no keyword and colon",
-    `2: the keyword "prat" isn't one of these: part, routine`,
+    `2: the keyword "prat" isn't one of these: phrase, part, routine`,
     "3: there are no entries",
     "4: there are no entries",
   ]
@@ -30,6 +30,14 @@ test "a name can't be both a part and routine, or routine twice" {
   (first, second) = each(("part", "routine"), ("routine", "part"), ("routine", "routine"))
   expect problems("{first}: wash; check\n{second}: Check")
     == [`2: an earlier line has the name "Check"`]
+}
+
+test "a phrase is two or more words, with no standard code" {
+  expect problems("phrase: at idle; 5th wheel; anti-lock; at idle\nphrase: at idle").is_empty()
+  short = each("steering", "won't", "--")
+  coded = each("P0299 boost", "SPN 102", "low spn102")
+  expect problems("phrase: at idle; {short}\nphrase: {coded}")
+    == ["1: \"{short}\" isn't two or more words", "2: \"{coded}\" has a standard code"]
 }
 
 test "any text is read or refused" (text: Text) {

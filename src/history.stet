@@ -1,5 +1,6 @@
 // The workshop's past jobs: each truck, and its visits in order.
 import time
+import ./glossary { Glossary }
 import ./signs { Sign }
 
 // In kilometers or miles, whichever the history uses.
@@ -459,4 +460,5 @@ fn union<T: Equal + Copy>(first: [T], second: [T]) -> List<T> {
   all
 }
 
-pub data History { trucks: List<Truck> }
+// A search has to be read with the glossary that the jobs were read with.
+pub data History { trucks: List<Truck>, glossary: Glossary }

@@ -36,7 +36,7 @@ pub fn read(text: Str, known: Glossary = Glossary {}) -> History {
     fail Refused { problems: problems.sorted_by(problem => problem.line) }
   }
 
-  History { trucks }
+  History { trucks, glossary: known }
 }
 
 fn read_rows(text: Str, known: Glossary, edit problems: List<Problem>) -> List<Row> {
@@ -80,7 +80,8 @@ fn read_row(reader: csv.Reader, known: Glossary, edit names: Names) -> Row {
   truck = names.trucks.usual(cell(reader, "truck"))
   if truck.is_empty() { fail Problem { line, message: "the truck has no name" } }
 
-  written = signs.read(cell(reader, "symptoms"), :symptom) + read_codes(cell(reader, "codes"))
+  written =
+    signs.read(cell(reader, "symptoms"), :symptom, known) + read_codes(cell(reader, "codes"), known)
   reported = written.filter(sign => sign.names_something())
   (parts, routine) = read_work(cell(reader, "repairs"), known, edit names.parts)
 
@@ -121,10 +122,10 @@ fn content(text: Str) -> Str {
 }
 
 // An export may give a count of 0 where there were no codes.
-fn read_codes(text: Str) -> List<Sign> {
+fn read_codes(text: Str, known: Glossary) -> List<Sign> {
   could_be_zero = text.bytes.first_where(byte => byte.is_letter() or byte.is_digit()) is some('0')
   if could_be_zero and words.name_key(text) is "0" | "0codes" { return [] }
-  signs.read(text, :code)
+  signs.read(text, :code, known)
 }
 
 fn read_odometer(text: Str) -> Odometer? { Odometer.of(try words.whole_number(text)) }

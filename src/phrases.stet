@@ -1,5 +1,6 @@
 // Splits a cell or a search into phrases, without cutting a code in two.
 import unicode
+import ./compounds { Compounds }
 import ./words
 
 // In `words`, each part of a code is one word, such as "spn102", and an SPN comes before its FMI.
@@ -7,10 +8,10 @@ pub data Phrase { text: Text, words: List<Text> }
 
 // Commas, semicolons and line breaks separate phrases, except inside a code such as "MID 128, PID
 // 102, FMI 1".
-pub fn of(text: Str) -> List<Phrase> {
+pub fn of(text: Str, known: Compounds) -> List<Phrase> {
   pieces = unicode
     .split_where(text, c => c is ',' | ';' | '\n')
-    .map(piece => Phrase { text: unicode.trim(piece), words: join_numbers(words.split(piece)) })
+    .map(piece => Phrase { text: unicode.trim(piece), words: join_numbers(known.split(piece)) })
 
   is_mode_first = starts_with_failure_mode(pieces)
   var found = List<Phrase>()

@@ -1,4 +1,5 @@
 // What the mechanic typed. Commas and "and" narrow the search, and "or" gives another wording.
+import ./glossary { Glossary }
 import ./history { Visit }
 import ./signs { Sign }
 
@@ -20,11 +21,10 @@ pub fn Term.finds(self, visit: Visit) -> Bool {
 
 pub data Search { terms: List<Term> }
 
-pub fn Search.read(typed: Str) -> Search {
+pub fn Search.read(typed: Str, known: Glossary = Glossary {}) -> Search {
   var terms = List<Term>()
-  for stretch in typed.words().list().split_where(word => word.equals_no_case_ascii("or")) {
-    text = stretch.map(word => if word.equals_no_case_ascii("and") { "," } else { word }).join(" ")
-    for at, sign in signs.read(text, :symptom) {
+  for stretch in stretches(typed, known) {
+    for at, sign in signs.read(stretch, :symptom, known) {
       // The first sign of each later stretch follows an "or".
       if at == 0 and edit terms.last() is some(last) {
         last.wordings.push(sign)
@@ -35,6 +35,26 @@ pub fn Search.read(typed: Str) -> Search {
   }
 
   Search { terms }
+}
+
+// Cuts the text at each "or", and makes a comma of each "and", unless that's part of a compound.
+fn stretches(typed: Str, known: Glossary) -> List<Text> {
+  all = typed.words().list()
+  var found = List<Text>(), stretch = List<Str>()
+  for at, word in all {
+    is_or = word.equals_no_case_ascii("or")
+    is_separator = (is_or or word.equals_no_case_ascii("and"))
+      and not known.compounds.takes_in(all[..at].join(" "), word, all[at + 1..].join(" "))
+    if is_separator and is_or {
+      found.push(stretch.join(" "))
+      stretch.clear()
+    } else {
+      stretch.push(if is_separator { "," } else { word })
+    }
+  }
+
+  found.push(stretch.join(" "))
+  found
 }
 
 // Returns whether the visit reports any of what was typed.

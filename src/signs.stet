@@ -1,4 +1,5 @@
 // A sign is one symptom or one fault code. The history and the search box are read in the same way.
+import ./glossary { Glossary }
 import ./phrases { Phrase, has_digit, is_number, is_numbered }
 import ./words
 
@@ -27,8 +28,11 @@ pub fn Sign.resembles(self, other: Sign) -> Bool {
   @covers(other) or other.covers(self)
 }
 
-// Returns whether it has a word that could be a code's number, which the "2" in "axle 2" isn't.
-pub fn Sign.has_number(self) -> Bool { @roots.any(root => root.size > 1 and has_digit(root)) }
+// Returns whether it has a word that could be a code's number, which the "2" in "axle 2" isn't,
+// even if that's a compound.
+pub fn Sign.has_number(self) -> Bool {
+  @roots.any(root => root.split(' ').any(word => word.size > 1 and has_digit(word)))
+}
 
 // "No" or "low" by itself would be every complaint that has that word, in less detail.
 pub fn Sign.names_something(self) -> Bool { not @roots.all(root => words.is_qualifier(root)) }
@@ -36,13 +40,13 @@ pub fn Sign.names_something(self) -> Bool { not @roots.all(root => words.is_qual
 // Reads signs that are separated by commas, semicolons or line breaks. A standard code needs no
 // separator, and is a code wherever it's written. Anything else is of the kind `usual`, except that
 // a code needs a digit: "no codes stored" would otherwise link unrelated visits.
-pub fn read(text: Str, usual: Kind) -> List<Sign> {
+pub fn read(text: Str, usual: Kind, known: Glossary = Glossary {}) -> List<Sign> {
   // Among codes, "111,235" is two of them.
   whole = if usual is :code { "{text}" } else { phrases.without_commas_in_numbers(text) }
-  phrases.of(whole).flat_map(phrase => read_phrase(phrase, usual))
+  phrases.of(whole, known.compounds).flat_map(phrase => read_phrase(phrase, usual, known))
 }
 
-fn read_phrase(phrase: Phrase, usual: Kind) -> List<Sign> {
+fn read_phrase(phrase: Phrase, usual: Kind, known: Glossary) -> List<Sign> {
   var found = List<Sign>(), rest = List<Text>(), position = 0, after_code = 0
   for word in phrase.words {
     if rest.is_empty() { position = found.size }
@@ -56,7 +60,7 @@ fn read_phrase(phrase: Phrase, usual: Kind) -> List<Sign> {
   var label = copy phrase.text, could_be_code = rest.any(word => has_digit(word))
   if not found.is_empty() {
     drop_remarks(edit rest, usual)
-    label = rest.join(" ")
+    label = known.compounds.join(rest)
 
     // Anything else may be a remark, such as "count 126" or "O2". As a symptom it can still be
     // found, but doesn't link one standard code to another.

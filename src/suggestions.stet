@@ -1,5 +1,6 @@
 // Shows the mechanic how the workshop has worded things, since a search only finds those words.
 import ./findings { Findings }
+import ./glossary { Glossary }
 import ./history { History }
 import ./search { Search }
 import ./signs { Sign }
@@ -62,16 +63,16 @@ fn Vocabulary.first_labels(self, is_wanted: fn(Entry) -> Bool) -> List<Text> {
 // Returns wordings for the term that's being typed. Between terms, returns what else was reported
 // in the episodes that were found, which would narrow them.
 pub fn for_typed(typed: Str, known: Vocabulary, found: Findings, past: History) -> List<Text> {
-  (finished, unfinished) = split_last_term(typed)
+  (finished, unfinished) = split_last_term(typed, past.glossary)
   starts = words.split(unfinished)
     .filter(word => words.root(word) is not none or unfinished.ends_with(word))
   if starts.is_empty() {
-    so_far = Search.read(finished)
+    so_far = Search.read(finished, past.glossary)
     if so_far.terms.is_empty() { return known.first_labels(_ => true) }
     return Vocabulary.of_findings(found, past).first_labels(entry => not so_far.matches(entry.sign))
   }
 
-  term = Search.read(unfinished)
+  term = Search.read(unfinished, past.glossary)
   known.first_labels(
     entry => term.matches(entry.sign) or starts.all(start => entry.has_word_like(start))
   )
@@ -83,17 +84,19 @@ fn Entry.has_word_like(self, start: Str) -> Bool {
 }
 
 // Puts a suggestion in place of the term that's being typed.
-pub fn accept(typed: Str, label: Str) -> Text {
-  finished = split_last_term(typed).0.trim_end()
+pub fn accept(typed: Str, label: Str, known: Glossary = Glossary {}) -> Text {
+  finished = split_last_term(typed, known).0.trim_end()
   if finished.is_empty() { "{label}, " } else { "{finished} {label}, " }
 }
 
-fn split_last_term(typed: Str) -> (Str, Str) {
+fn split_last_term(typed: Str, known: Glossary) -> (Str, Str) {
   lower = typed.lower_ascii()
   var start = 0
   for at in 0..lower.size {
     for separator in [",", ";", " or ", " and "] {
-      if lower.bytes[at..].starts_with(separator) { start = at + separator.size }
+      if not lower.bytes[at..].starts_with(separator) { continue }
+      end = at + separator.size
+      if not known.compounds.takes_in(typed[..at], separator, typed[end..]) { start = end }
     }
   }
 

@@ -322,3 +322,14 @@ test "routine work on a row of its own is named at the visit that it joins" {
   expect squeezed(frame_for(history_of_jobs(rows, our_words), ["smoke\r\r"]).text())
     .contains("filter + hose: held, clear for 49,990 km, as of 2026-12-01 Routine: road test")
 }
+
+test "a suggestion finds its own symptom, whatever phrases are in it" {
+  (symptom, typed) = each(
+    ("power steering leak", "steer"),
+    ("power steering leak P0299", "power st"),
+    ("No power. Steering heavy P0299", "heav"),
+    ("stop and go stall", "stop and go"),
+  )
+  past = history_of_jobs(["J1,1,100000,{symptom},,pump"], "phrase: power steering; stop and go")
+  expect squeezed(frame_for(past, ["{typed}\t"]).text()).contains("pump 1 0 0 1")
+}

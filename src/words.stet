@@ -6,9 +6,11 @@ import unicode
 // Returns the words in lower case, without accents or punctuation.
 pub fn split(text: Str) -> List<Text> {
   folded = text_search.fold(text).replace("'", "").replace("’", "")
-  pieces = unicode.split_where(folded, c => not unicode.is_letter(c) and not unicode.is_digit(c))
+  pieces = unicode.split_where(folded, c => not is_in_word(c))
   pieces.filter(piece => not piece.is_empty()).map(piece => "{piece}")
 }
+
+pub fn is_in_word(c: Char) -> Bool { unicode.is_letter(c) or unicode.is_digit(c) }
 
 // Names that differ only in case, accents, spaces or punctuation have the same key.
 pub fn name_key(name: Str) -> Text { split(name).join("") }

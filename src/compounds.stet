@@ -1,0 +1,113 @@
+// The glossary's phrases, such as "power steering", each of which is read as one word.
+import text_search
+import unicode
+import ./phrases { is_number, is_numbered }
+import ./words
+
+// A spelling is in lower case, without accents, and has one space for any spaces and hyphens.
+pub type Compounds {
+  // The one word that each spelling is read as. It has a space in it, unlike any other word.
+  by_spelling: Map<Text, Text> = Map(),
+  // Each spelling up to the end of any word but its last.
+  beginnings: Set<Text> = Set(),
+}
+
+pub fn Compounds.new() -> Compounds { Compounds {} }
+
+// Returns false if it isn't two or more words.
+pub fn Compounds.add(edit self, entry: Str) -> Bool {
+  written = words_in(phrases.without_commas_in_numbers(entry))
+  if written.size < 2 { return false }
+
+  // An entry such as "A/C compressor" is also found with its own punctuation.
+  var plain = copy written[0].text, own = copy plain
+  for word in written[1..] {
+    @beginnings.extend([plain, own])
+    plain.add(" {word.text}")
+    own.add("{word.gap}{word.text}")
+  }
+
+  @by_spelling[own] = plain
+  @by_spelling[plain] = plain
+  true
+}
+
+// Like `words.split`, except that each compound is one word.
+pub fn Compounds.split(self, text: Str) -> List<Text> {
+  if @by_spelling.is_empty() { return words.split(text) }
+  written = words_in(text)
+  var found = List<Text>(), at = 0
+  while at < written.size {
+    (word, end) = @longest_at(written, at) else (written[at].text.replace("'", ""), at + 1)
+    found.push(word)
+    at = end
+  }
+
+  found
+}
+
+// Returns the compound that starts there, and the position after its last word.
+fn Compounds.longest_at(self, written: [Word], start: Int) -> (Text, Int)? {
+  if not @beginnings.has(written[start].text) or is_in_code(written, start) { return none }
+  var spelling = copy written[start].text, longest: (Text, Int)? = none
+  for at in start + 1..written.size {
+    if is_in_code(written, at) { break }
+    spelling.add("{written[at].gap}{written[at].text}")
+    if @by_spelling.get(spelling) is some(word) { longest = (word, at + 1) }
+    if not @beginnings.has(spelling) { break }
+  }
+
+  longest
+}
+
+// "5 speed" mustn't take the number from "SPN 84 FMI 5 speed sensor".
+fn is_in_code(written: [Word], at: Int) -> Bool {
+  word = written[at].text
+  if word is "spn" | "fmi" {
+    return written.get(at + 1) is some(next) and is_number(next.text)
+  }
+
+  if is_number(word) {
+    return written.get(at - 1) is some(before) and before.text is "spn" | "fmi"
+  }
+
+  is_numbered(word, "fmi")
+}
+
+// Writes out words from `split`, without making a compound of any that were apart.
+pub fn Compounds.join(self, separate: [Text]) -> Text {
+  joined = separate.join(" ")
+  if @by_spelling.is_empty() or @split(joined) == separate { joined } else { separate.join(" / ") }
+}
+
+// Returns whether the word between the two texts is part of a compound, like the "and" in "stop and
+// go".
+pub fn Compounds.takes_in(self, before: Str, word: Str, after: Str) -> Bool {
+  not @by_spelling.is_empty()
+    and @split("{before} {word} {after}") != @split(before) + @split(word) + @split(after)
+}
+
+// A word as it's spelled, with any apostrophes inside it, and what came between it and the last.
+type Word { gap: Text, text: Text }
+
+fn words_in(text: Str) -> List<Word> {
+  // Folding would make a hyphen of a dash.
+  folded = text_search.fold(text.replace("–", "/").replace("—", "/"))
+  var found = List<Word>(), end = 0
+  for (at, c) in unicode.char_indices(folded) {
+    if not words.is_in_word(c) { continue }
+    gap = folded[end..at]
+    if gap.bytes.all(byte => byte == '\'') and edit found.last() is some(last) {
+      last.text.add(gap)
+      last.text.push_char(c)
+    } else {
+      found.push(Word { gap: if is_joining(gap) { " " } else { "{gap}" }, text: "{c}" })
+    }
+
+    end = at + c.utf8_size()
+  }
+
+  found
+}
+
+fn is_joining(gap: Str) -> Bool { gap.chars.all(c => c.is_space() or c == '-') }
