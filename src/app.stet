@@ -47,6 +47,8 @@ pub fn App.new(take past: History, distance: Distance, unit: Str) -> App {
 
 pub fn App.search(self) -> Search { Search.read(@typed, @past.glossary) }
 
+pub fn App.added_wordings(self) -> List<Text> { search.added_wordings(@typed, @past.glossary) }
+
 pub fn App.set_typed(edit self, typed: Str) { @ask(typed, @scope, @distance) }
 
 pub fn App.accept_suggestion(edit self) {

@@ -1,7 +1,9 @@
 // The workshop's own words. An empty glossary changes nothing.
 import ./compounds { Compounds }
+import ./synonyms { Synonyms }
 
 pub data Glossary {
+  synonyms: Synonyms = Synonyms.new(),
   compounds: Compounds = Compounds.new(),
   // The name that a part is shown by, under the `part_key` of each of its names.
   parts: Map<Text, Text> = Map(),

@@ -65,10 +65,10 @@ test "a phrase isn't a return of one of its words, in either column" {
 }
 
 test "a phrase doesn't hide the same word elsewhere in the sentence" {
-  expect tallies("losing power", [
-    "loses power,,hose",
-    "loses power and power steering noise,,pump",
-  ]) == ["pump 1/0/0", "hose 0/1/0"]
+  second =
+    each("loses power and power steering noise", "No power. Steering heavy", "no power low boost")
+  expect tallies("losing power", ["loses power,,hose", "{second},,pump"])
+    == ["pump 1/0/0", "hose 0/1/0"]
 }
 
 test "an and or an or in a phrase doesn't part the search" {
@@ -82,4 +82,24 @@ test "an and or an or in a phrase doesn't part the search" {
 test "a phrase with a digit doesn't make a lamp stand for the code that names it" {
   rows = [",E12 axle 2 lamp,sensor", "axle 2 lamp,P20EE,hose"]
   expect tallies("E12", rows, "phrase: axle 2") == ["sensor 1/0/0"]
+}
+
+test "the list is the same whichever entry of a fault line is typed" {
+  rows = ["loses power,,filter", "No power,,sensor", "sluggish when cold,,hose"]
+  expect tallies(each("losing power", "sluggish", "no power"), rows)
+    == ["hose 1/0/0", "filter 0/1/0", "sensor 0/1/0"]
+  expect tallies("losing power", rows, "") == ["filter 1/0/0"]
+}
+
+test "each entry keeps the remaining words, and only a whole entry is swapped" {
+  expect tallies("sluggish on hills", ["low power on hills,,filter", "no power,,hose"])
+    == ["hose 1/0/0", "filter 0/1/0"]
+  expect tallies("sluggish on hills", ["no power,,hose"]).is_empty()
+  expect tallies("power", ["sluggish,,hose"]).is_empty()
+}
+
+test "only the entry with the most words is swapped" {
+  more_words = our_words + "\nfault: sluggish start; slow cranking"
+  expect tallies("sluggish start", ["slow cranking,,battery"], more_words) == ["battery 1/0/0"]
+  expect tallies("sluggish start", ["loses power at start,,hose"], more_words).is_empty()
 }

@@ -2,10 +2,12 @@
 import unicode
 import ./glossary { Glossary }
 import ./job_file { Problem, Refused }
+import ./search
 import ./signs
+import ./synonyms { Wording }
 import ./words
 
-type Keyword = phrase | part | routine
+type Keyword = fault | phrase | part | routine
 
 type Line { number: Int, keyword: Keyword, entries: List<Text> }
 
@@ -17,8 +19,9 @@ pub fn read(text: Str) -> Glossary {
     lines.push(read_line(content, at + 1)) catch problem { problems.push(problem) }
   }
 
+  // Every fault line is read with all of the phrases, even those below it.
   var reader = Reader {}
-  for line in lines {
+  for line in lines.sorted_by(line => line.keyword is not :phrase) {
     if reader.add(line).first() is some(message) {
       problems.push(Problem { line: line.number, message })
     }
@@ -67,10 +70,37 @@ type Reader { known: Glossary = Glossary {} }
 // Returns what's wrong with the line.
 fn Reader.add(edit self, line: Line) -> List<Text> {
   match line.keyword {
+    :fault => @add_fault(line.entries)
     :phrase => line.entries.filter_map(entry => @add_phrase(entry))
     :part => @add_part(line.entries)
     :routine => @add_routine(line.entries)
   }
+}
+
+fn Reader.add_fault(edit self, entries: [Text]) -> List<Text> {
+  var wordings = List<Wording>(), reasons = List<Text>()
+  for entry in entries {
+    wordings.push(@read_wording(entry)) catch bad { reasons.push("\"{entry}\" {bad.reason}") }
+  }
+
+  @known.synonyms.add_line(wordings)
+  reasons
+}
+
+table BadWording | reason: Str {
+  has_code       | "has a standard code"
+  not_one        | "isn't read as just one symptom"
+  names_nothing  | "says only \"no\" or \"low\""
+  repeated       | "has the same words as an entry on an earlier fault line"
+}
+
+fn Reader.read_wording(self, entry: Str) -> Wording {
+  if has_code(entry) { fail BadWording.has_code }
+  [sign] =
+    search.as_typed(entry, @known).flat_map(term => term.wordings) else fail BadWording.not_one
+  if not sign.names_something() { fail BadWording.names_nothing }
+  if @known.synonyms.has(sign.roots) { fail BadWording.repeated }
+  Wording { label: sign.label, roots: sign.roots }
 }
 
 fn Reader.add_phrase(edit self, entry: Str) -> Text? {

@@ -15,7 +15,7 @@ test "blank lines, comments and empty entries are skipped, and a keyword may be 
 test "a line needs a keyword and entries" {
   expect problems("turbo; blower\nprat: turbo\npart:\npart: ; ;\npart: hose") == [
     "1: there's no keyword and colon",
-    `2: the keyword "prat" isn't one of these: phrase, part, routine`,
+    `2: the keyword "prat" isn't one of these: fault, phrase, part, routine`,
     "3: there are no entries",
     "4: there are no entries",
   ]
@@ -38,6 +38,32 @@ test "a phrase is two or more words, with no standard code" {
   coded = each("P0299 boost", "SPN 102", "low spn102")
   expect problems("phrase: at idle; {short}\nphrase: {coded}")
     == ["1: \"{short}\" isn't two or more words", "2: \"{coded}\" has a standard code"]
+}
+
+test "a fault entry is one symptom that names something" {
+  (entry, reason) = each(
+    ("knocks, rattles", "isn't read as just one symptom"),
+    ("knocks and rattles", "isn't read as just one symptom"),
+    ("knocks OR rattles", "isn't read as just one symptom"),
+    ("the truck", "isn't read as just one symptom"),
+    ("?", "isn't read as just one symptom"),
+    ("Won't", `says only "no" or "low"`),
+    ("still low", `says only "no" or "low"`),
+    ("P0299", "has a standard code"),
+    ("smoke with SPN 102", "has a standard code"),
+  )
+  expect problems("fault: noisy; {entry}") == ["1: \"{entry}\" {reason}"]
+  expect problems("fault: E12; shakes at 1,500 rpm; no start; won't start").is_empty()
+}
+
+test "a fault line is read with the phrases, wherever they are" {
+  faults = "fault: stalls in stop and go; no power loss\nfault: no low power"
+  expect problems(faults).size == 2
+  expect problems(faults + "\nphrase: stop and go; no power loss").is_empty()
+}
+
+test "the entries of a bad fault line count as earlier ones" {
+  expect problems("fault: gutless; low\nfault: still gutless").size == 2
 }
 
 test "any text is read or refused" (text: Text) {

@@ -88,6 +88,7 @@ pub fn glossary_of(text: Str) -> Glossary {
 
 pub const our_words = """
   # Our words
+  fault: loses power; no power; sluggish
   phrase: power steering; no power loss
   part: turbocharger; turbo; turbo assy
   routine: road test; no fault found

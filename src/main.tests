@@ -118,10 +118,23 @@ test "a glossary that's missing, or isn't UTF-8, is named and gives no verdicts"
 }
 
 test "each bad line of a glossary is named, and it gives no verdicts" {
-  use_glossary("part: turbo\npart: Turbo\npart:")
+  use_glossary("""
+    fault: loses power; sluggish
+    falt: smoke; fumes
+    fault: gutless; power loss
+    part: turbo; turbocharger
+    routine: Turbo
+    fault: P0299; underboost
+    phrase: steering
+    fault: knocks, rattles; noisy
+    """)
   expect main() == 1 and Stdout.out.is_empty()
   expect Log.lines == [
-    `repairs: words.txt: line 2: an earlier line has the name "Turbo"`,
-    "repairs: words.txt: line 3: there are no entries",
+    `repairs: words.txt: line 2: the keyword "falt" isn't one of these: fault, phrase, part, routine`,
+    `repairs: words.txt: line 3: "power loss" has the same words as an entry on an earlier fault line`,
+    `repairs: words.txt: line 5: an earlier line has the name "Turbo"`,
+    `repairs: words.txt: line 6: "P0299" has a standard code`,
+    `repairs: words.txt: line 7: "steering" isn't two or more words`,
+    `repairs: words.txt: line 8: "knocks, rattles" isn't read as just one symptom`,
   ]
 }

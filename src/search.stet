@@ -21,7 +21,29 @@ pub fn Term.finds(self, visit: Visit) -> Bool {
 
 pub data Search { terms: List<Term> }
 
+// Each wording also stands for the other entries of its fault line, as if they followed an "or".
 pub fn Search.read(typed: Str, known: Glossary = Glossary {}) -> Search {
+  Search { terms: as_typed(typed, known).map(term => term.widened(known)) }
+}
+
+fn Term.widened(self, known: Glossary) -> Term {
+  Term { wordings: @wordings.flat_map(wording => wording.wordings(known)) }
+}
+
+// Returns the labels of the wordings that are searched for without having been typed.
+pub fn added_wordings(typed: Str, known: Glossary) -> List<Text> {
+  var added = Map<List<Text>, Text>()
+  for term in as_typed(typed, known) {
+    for wording in term.widened(known).wordings {
+      is_typed = term.wordings.any(own => own.roots == wording.roots)
+      if not is_typed and not added.has(wording.roots) { added[wording.roots] = wording.label }
+    }
+  }
+
+  added.values()
+}
+
+pub fn as_typed(typed: Str, known: Glossary) -> List<Term> {
   var terms = List<Term>()
   for stretch in stretches(typed, known) {
     for at, sign in signs.read(stretch, :symptom, known) {
@@ -34,7 +56,7 @@ pub fn Search.read(typed: Str, known: Glossary = Glossary {}) -> Search {
     }
   }
 
-  Search { terms }
+  terms
 }
 
 // Cuts the text at each "or", and makes a comma of each "and", unless that's part of a compound.

@@ -1,4 +1,4 @@
-import ./helpers { job }
+import ./helpers { glossary_of, job, our_words }
 
 fn terms(typed: Str) -> List<Text> {
   Search.read(typed).terms.map(term => term.wordings.map(sign => sign.label).join("|"))
@@ -17,4 +17,27 @@ test "a visit is found by any term, in any of its wordings" {
   search = Search.read("losing power or sluggish, P0299")
   expect search.finds(job(0, each("Power loss uphill", "sluggish", "rattle, p0299"), ""))
   expect not search.finds(job(0, each("", "P0298", "power steering leak, losing oil"), ""))
+}
+
+fn added(typed: Str, more_lines: Str = "") -> Text {
+  added_wordings(typed, glossary_of("{our_words}\n{more_lines}")).join("|")
+}
+
+test "the wordings that are added keep the remaining words" {
+  expect added("keeps losing power") == "no power|sluggish"
+  expect added("sluggish on hills") == "loses power on hills|no power on hills"
+  expect added("when cold loss of power P0299") == "no power when cold|sluggish when cold"
+  expect added("sluggish with power steering")
+    == "loses power with power steering|no power with power steering"
+}
+
+test "a wording is added once, and not if its term has it" {
+  expect added("low power or sluggish") == "no power"
+  expect added(each("smoke", "power", "no power loss", "")) == ""
+}
+
+test "of two entries with as many words, the earlier is swapped, and swaps aren't chained" {
+  lines = "fault: smoke; fumes\nfault: bad fumes; stink\nfault: cold; chilly"
+  expect added(each("cold smoke", "smoke cold"), lines) == "fumes cold"
+  expect added("bad smoke", lines) == "fumes bad"
 }

@@ -1,13 +1,19 @@
 // A sign is one symptom or one fault code. The history and the search box are read in the same way.
 import ./glossary { Glossary }
 import ./phrases { Phrase, has_digit, is_number, is_numbered }
+import ./synonyms { Entry }
 import ./words
 
 pub type Kind = symptom | code
 
 // `label` is for showing. `roots` is for comparing, and is sorted.
-pub type Sign { pub readonly kind: Kind, pub readonly label: Text, pub readonly roots: List<Text> }
-  where not roots.is_empty()
+pub type Sign {
+  pub readonly kind: Kind,
+  pub readonly label: Text,
+  pub readonly roots: List<Text>,
+  // The entry of a fault line that a search for this symptom would swap for the line's others.
+  pub readonly entry: Frozen<Entry>? = none,
+} where not roots.is_empty()
 
 // Returns whether this says all that `other` says, as "loses power on hills" does for "power loss".
 pub fn Sign.covers(self, other: Sign) -> Bool {
@@ -26,6 +32,39 @@ pub fn Sign.resembles(self, other: Sign) -> Bool {
   claim result == (has_words_of(self, other) or has_words_of(other, self))
 
   @covers(other) or other.covers(self)
+}
+
+// Returns all that it stands for in a search: each entry of its fault line, with its other words.
+pub fn Sign.wordings(self, known: Glossary) -> List<Sign> {
+  entry = @entry else return [self]
+  remaining = @roots.filter(root => not entry.roots.has(root))
+  ending = if remaining.is_empty() { "" } else { @spell(remaining, known) }
+  entry.line.value.map(wording => Sign {
+    kind: :symptom,
+    label: "{wording.label}{ending}",
+    roots: sorted_once(wording.roots + remaining),
+  })
+}
+
+// Returns its words that have those roots, each after a space and its own filler, as " on hills".
+fn Sign.spell(self, roots: [Text], known: Glossary) -> Text {
+  var spelled = "", filler = ""
+  for word in phrases.of(@label, known.compounds).flat_map(phrase => phrase.words) {
+    if words.root(word) is some(root) {
+      if roots.has(root) { spelled.add("{filler} {word}") }
+      filler.clear()
+    } else {
+      filler.add(" {word}")
+    }
+  }
+
+  spelled
+}
+
+fn sorted_once(take roots: List<Text>) -> List<Text> {
+  roots.sort()
+  roots.dedup()
+  roots
 }
 
 // Returns whether it has a word that could be a code's number, which the "2" in "axle 2" isn't,
@@ -67,10 +106,10 @@ fn read_phrase(phrase: Phrase, usual: Kind, known: Glossary) -> List<Sign> {
     could_be_code = rest.any(word => is_makers_code(word))
   }
 
-  var roots = rest.filter_map(word => words.root(word)).sorted()
-  roots.dedup()
+  roots = sorted_once(rest.filter_map(word => words.root(word)))
   kind: Kind = if could_be_code { usual } else { :symptom }
-  if not roots.is_empty() { found.insert(position, Sign { kind, label, roots }) }
+  entry = if kind is :symptom { known.synonyms.entry_for(roots) } else { none }
+  if not roots.is_empty() { found.insert(position, Sign { kind, label, roots, entry }) }
   found
 }
 

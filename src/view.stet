@@ -80,6 +80,14 @@ fn settings(state: App) {
     }
   }
 
+  added = state.added_wordings()
+  if not added.is_empty() {
+    ui.row(() => {
+      ui.column(width: :fixed(10), () => ui.label("  Also", style: muted))
+      ui.column(width: :fill, () => ui.text(added.join(" · ")))
+    })
+  }
+
   setting("Trucks", trucks)
   setting("Held", "{state.with_unit(state.distance)} without the fault")
 }

@@ -333,3 +333,15 @@ test "a suggestion finds its own symptom, whatever phrases are in it" {
   past = history_of_jobs(["J1,1,100000,{symptom},,pump"], "phrase: power steering; stop and go")
   expect squeezed(frame_for(past, ["{typed}\t"]).text()).contains("pump 1 0 0 1")
 }
+
+test "the screen names the wordings that were added, in every mode" {
+  keys = each("losing power", "losing power\r", "losing power\r\r")
+  expect screen_in_our_words(["sluggish,,hose"], [keys]).contains("Also no power · sluggish Trucks")
+  expect not screen_in_our_words(["smoke,,hose"], ["smoke"]).contains("Also")
+}
+
+test "it names them all, even if they take more than a line" {
+  entries = List.filled_by(12, at => "wording w{at}x")
+  past = history_of_jobs(["J1,1,100000,smoke,,hose"], "fault: smoke; {entries.join(";")}")
+  expect squeezed(frame_for(past, ["smoke"]).text()).contains(entries.join(" · "))
+}
