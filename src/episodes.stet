@@ -24,7 +24,7 @@ pub type Fault {
 // code.
 fn Fault.has_sign(self, sign: Sign) -> Bool {
   if @search.matches(sign) or @has_code_like(sign) { return true }
-  sign.kind is :symptom and @beside_codes.any(known => known.resembles(sign))
+  sign.kind is :symptom and @beside_codes.any(known => known.repeats(sign))
 }
 
 fn Fault.has_code_like(self, sign: Sign) -> Bool { @codes.any(known => known.resembles(sign)) }
@@ -218,7 +218,7 @@ spec fn written_beside(steps: [Step], truck: Truck, search: Search) -> [Sign] {
 spec fn is_beside_code(sign: Sign, visit: Visit, before: [Sign], search: Search) -> Bool {
   opaque
   if sign.kind is :code { return false }
-  (is_like(sign, before) or has_code(visit))
+  (is_rewording(sign, before) or has_code(visit))
     and every other in visit.signs { other.kind is :code or not search.resembles(other) }
 }
 
@@ -238,13 +238,21 @@ spec fn is_like(sign: Sign, others: [Sign]) -> Bool {
   any other in others { other.resembles(sign) }
 }
 
+spec fn has_rewording(visit: Visit, symptoms: [Sign]) -> Bool {
+  any sign in visit.signs { is_rewording(sign, symptoms) }
+}
+
+spec fn is_rewording(sign: Sign, symptoms: [Sign]) -> Bool {
+  any other in symptoms { other.repeats(sign) }
+}
+
 // The visit itself has something that was typed, or one of the fault's own codes. Only if it has no
 // codes is something that the earlier steps had beside a code enough.
 spec fn belongs(at: Int, earlier: [Step], truck: Truck, search: Search) -> Bool {
   opaque
   visit = truck.visits.get(at) else return false
   shows_fault(visit, own_codes(earlier, truck, search), search)
-    or (not has_code(visit) and has_like(visit, written_beside(earlier, truck, search)))
+    or (not has_code(visit) and has_rewording(visit, written_beside(earlier, truck, search)))
 }
 
 // No repair is credited for another fault, since each step belongs. None is blamed for one, since
@@ -282,7 +290,7 @@ spec fn is_clear(steps: [Step], until: Int, truck: Truck, search: Search, distan
 
 spec fn is_return(visit: Visit, fault: Fault) -> Bool {
   shows_fault(visit, fault.codes, fault.search)
-    or (not has_code(visit) and has_like(visit, fault.beside_codes))
+    or (not has_code(visit) and has_rewording(visit, fault.beside_codes))
 }
 
 spec fn has_learned(after: Fault, before: Fault, visit: Visit) -> Bool {

@@ -103,3 +103,37 @@ test "only the entry with the most words is swapped" {
   expect tallies("sluggish start", ["slow cranking,,battery"], more_words) == ["battery 1/0/0"]
   expect tallies("sluggish start", ["loses power at start,,hose"], more_words).is_empty()
 }
+
+test "a complaint that's repeated in other words on the same job is a return" {
+  (first, second) = each(
+    ("loses power", "sluggish"),
+    ("sluggish when cold", "no power"),
+    ("sluggish", "no power on hills"),
+  )
+  rows = ["J1,1,100000,{first},,filter", "J1,2,100012,{second},,hose"]
+  expect tallies_of_jobs("losing power", rows) == ["hose 1/0/0", "filter 0/1/0"]
+}
+
+test "it isn't without the glossary, or if neither would find the other" {
+  rows = ["J1,1,100000,loses power,,filter", "J1,2,100012,sluggish,,hose"]
+  expect tallies_of_jobs("losing power", rows, "") == ["filter + hose 1/0/0"]
+  expect tallies_of_jobs("losing power", [
+    "J1,1,100000,no power on hills,,filter",
+    "J1,2,100012,sluggish when cold,,hose",
+  ]) == ["filter + hose 1/0/0"]
+}
+
+test "a truck that hasn't moved can come back in other words" {
+  expect tallies_of_jobs("no power", ["J1,1,100000,no power,,fuse", "J2,2,100000,sluggish,,relay"])
+    == ["relay 1/0/0", "fuse 0/1/0"]
+}
+
+test "a symptom beside a code is a return in other words, unless that has another code" {
+  first = "loses power,P0299,filter"
+  expect tallies("P0299", [first, "sluggish,,hose"]) == ["hose 1/0/0", "filter 0/1/0"]
+  expect tallies("P0299", [first, "sluggish,P20EE,hose"]) == ["filter 1/0/0"]
+}
+
+test "a symptom in the history isn't swapped to meet what was typed" {
+  expect tallies("power", ["power cuts out,,relay", "sluggish,,hose"]) == ["relay 1/0/0"]
+}

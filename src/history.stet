@@ -300,7 +300,7 @@ spec fn is_return(visit: Visit, job: Visit) -> Bool {
 
 spec fn is_repeat(earlier: Visit, later: Visit) -> Bool {
   any sign in later.signs {
-    any before in earlier.signs { before.resembles(sign) }
+    any before in earlier.signs { before.repeats(sign) }
   }
 }
 
@@ -397,7 +397,7 @@ fn continues(visit: Visit, job: Visit) -> Bool {
 // tells that from the second day of one repair.
 fn reopens(visit: Visit, job: Visit) -> Bool {
   not job.job_numbers.is_empty()
-    and job.signs.any(sign => visit.signs_before(job.date).any(earlier => earlier.resembles(sign)))
+    and job.signs.any(sign => visit.signs_before(job.date).any(earlier => earlier.repeats(sign)))
 }
 
 // `day` is the visit's last day, or a later one.
@@ -410,7 +410,7 @@ fn Visit.can_last_until(self, job: Visit) -> Bool { job.left - @arrived <= longe
 fn Visit.repeats(self, earlier: Visit) -> Bool {
   claim result == is_repeat(earlier, self)
 
-  @signs.any(sign => earlier.signs.any(before => before.resembles(sign)))
+  @signs.any(sign => earlier.signs.any(before => before.repeats(sign)))
 }
 
 fn Visit.is_at(self, reading: Odometer) -> Bool { @arrived == reading and @left == reading }

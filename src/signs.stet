@@ -34,6 +34,37 @@ pub fn Sign.resembles(self, other: Sign) -> Bool {
   @covers(other) or other.covers(self)
 }
 
+// Returns whether two signs in the history say the same: one is the other in more or less detail,
+// or they're symptoms, and a search for either would find the other.
+pub fn Sign.repeats(self, other: Sign) -> Bool {
+  claim result == (@resembles(other) or is_swap_of(self, other) or is_swap_of(other, self))
+
+  @resembles(other) or @swaps_to(other) or other.swaps_to(self)
+}
+
+fn Sign.swaps_to(self, other: Sign) -> Bool {
+  claim result == is_swap_of(other, self)
+
+  entry = @entry else return false
+  other.kind is :symptom
+    and @roots.all(root => entry.roots.has(root) or other.roots.has(root))
+    and entry.line.value.any(wording => wording.roots.all(root => other.roots.has(root)))
+}
+
+spec fn is_swap_of(sign: Sign, other: Sign) -> Bool {
+  sign.kind is :symptom and has_swapped_words_of(sign, other)
+}
+
+// The sign has all the words of an entry on the other's fault line, and the other's remaining
+// words.
+pub spec fn has_swapped_words_of(sign: Sign, other: Sign) -> Bool {
+  entry = other.entry else return false
+  any wording in entry.line.value {
+    (every root in wording.roots { sign.roots.has(root) })
+      and every root in other.roots { entry.roots.has(root) or sign.roots.has(root) }
+  }
+}
+
 // Returns all that it stands for in a search: each entry of its fault line, with its other words.
 pub fn Sign.wordings(self, known: Glossary) -> List<Sign> {
   entry = @entry else return [self]
