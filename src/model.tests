@@ -3,12 +3,14 @@
 import random
 import ./episodes { Distance }
 import ./findings
+import ./glossary_file
 import ./history { Vehicle }
 import ./job_file
 import ./search { Search }
 import ./similar { Likeness, Scope }
 
-// A mark is written as its name. The last is a maker's code with a symptom's name in it.
+// A mark is written as its name. e1_rattle is a maker's code with a symptom's name in it, and those
+// after it are only written with the glossary.
 table Mark               | is_code: Bool {
   smoke                  | false
   black_smoke            | false
@@ -21,6 +23,41 @@ table Mark               | is_code: Bool {
   spn1_fmi2              | true
   spn1_fmi3              | true
   e1_rattle              | true
+  fumes                  | false
+  black_fumes            | false
+  white_fumes            | false
+  soot                   | false
+  soot_and_rattle        | false
+  smoke_alarm            | false
+}
+
+const own_words = """
+  fault: smoke; fumes
+  fault: black smoke; soot
+  phrase: smoke alarm
+  part: turbo; blower
+  routine: road test
+  """
+
+fn Mark.needs_glossary(self) -> Bool { Int(self) > Int(Mark.e1_rattle) }
+
+const plain_marks: List<Mark> = Mark.all.filter(mark => not mark.needs_glossary())
+
+// What else a search for it stands for. Only the longest entry is swapped, and only once.
+table Mark.swapped(self) -> Mark? {
+  :smoke                  => :fumes
+  :fumes                  => :smoke
+  :white_smoke            => :white_fumes
+  :white_fumes            => :white_smoke
+  :black_smoke            => :soot
+  :soot or :black_fumes   => :black_smoke
+  :black_smoke_and_rattle => :soot_and_rattle
+  :soot_and_rattle        => :black_smoke_and_rattle
+  else                    => none
+}
+
+fn Mark.written(self) -> Text {
+  if self is :smoke_alarm { "Smoke-alarm" } else { "{@name}" }
 }
 
 table Model  | make: Str | model: Str | engine: Str {
@@ -32,7 +69,10 @@ table Model  | make: Str | model: Str | engine: Str {
   unknown_fh | "Volvo"   | "FH"       | ""
 }
 
-type Part = hose | turbo | filter
+type Part = hose | turbo | filter | blower | road_test
+
+const plain_parts: List<Part> = [:hose, :turbo, :filter]
+
 type Small = Int where 0 <= it <= 4
 
 type Number = j1 | j2 | j3
@@ -65,9 +105,11 @@ data Stop { rows: List<Row> }
 data Term { wording: Mark, other: Mark? = none }
 data Question { terms: List<Term>, like: (Model, Likeness)? = none, distance: Distance }
 
-fn Term.wordings(self) -> List<Mark> {
+fn Term.typed(self) -> List<Mark> {
   if @other is some(other) { [@wording, other] } else { [@wording] }
 }
+
+fn Term.wordings(self) -> List<Mark> { @typed() + @typed().filter_map(mark => mark.swapped()) }
 
 fn Question.asks_about(self, model: Model) -> Bool {
   (own, likeness) = @like else return true
@@ -82,10 +124,21 @@ fn Mark.says(self, other: Mark) -> Bool {
     or (other is :smoke | :black_smoke | :rattle and self is :black_smoke_and_rattle)
     or (other is :spn1 and self is :spn1_fmi2 | :spn1_fmi3)
     or (other is :rattle and self is :e1_rattle)
+    or (other is :fumes and self is :black_fumes | :white_fumes)
+    or (other is :soot | :rattle and self is :soot_and_rattle)
 }
 
 fn Mark.is_like(self, others: [Mark]) -> Bool {
   others.any(other => @says(other) or other.says(self))
+}
+
+fn Mark.finds(self, other: Mark) -> Bool {
+  other.says(self) or (@swapped() is some(swapped) and other.says(swapped))
+}
+
+// Between marks in the history.
+fn Mark.repeats(self, others: [Mark]) -> Bool {
+  others.any(other => @finds(other) or other.finds(self))
 }
 
 // Whatever else is at its visit. No symptom here has a code's number, so none stands for a code.
@@ -110,7 +163,7 @@ fn as_csv(workshop: Workshop) -> Text {
   for at, model in workshop.models {
     truck = "T{at},{model.make},{model.model},{model.engine}"
     for row in workshop.rows_of(at) {
-      symptoms = row.marks.filter(mark => not mark.is_code).map(mark => "{mark.name}").join(";")
+      symptoms = row.marks.filter(mark => not mark.is_code).map(mark => mark.written()).join(";")
       codes = row.marks.filter(mark => mark.is_code).map(mark => "{mark.name}").join(";")
       parts = row.parts.map(part => "{part.name}").join(";")
       date = "{2000 + row.day}-01-01"
@@ -145,7 +198,7 @@ fn Stop.takes_in(self, job: Stop) -> Bool {
 
   is_new_job = row.number != "" and not @has_job(row.number)
   before = @rows.filter(other => other.day < row.day).flat_map(other => other.marks)
-  not (is_new_job and job.marks().any(mark => mark.is_like(before)))
+  not (is_new_job and job.marks().any(mark => mark.repeats(before)))
 }
 
 // Returns the jobs of one day and reading, in the order that they're taken.
@@ -184,7 +237,7 @@ fn gather_job(edit stops: List<Stop>, row: Row) {
 fn says_anything_twice(stops: [Stop]) -> Bool {
   var said = List<Mark>()
   for stop in stops {
-    if stop.marks().any(mark => mark.is_like(said)) { return true }
+    if stop.marks().any(mark => mark.repeats(said)) { return true }
     said.extend(stop.marks())
   }
 
@@ -193,7 +246,10 @@ fn says_anything_twice(stops: [Stop]) -> Bool {
 
 // A bare reading counts the same under any job number, or none.
 fn Row.as_counted(self) -> Row {
-  Row { ..self, number: if @marks.is_empty() and @parts.is_empty() { "" } else { @number } }
+  parts = @parts
+    .filter(part => part is not :road_test)
+    .map(part => if part is :blower { Part.turbo } else { part })
+  Row { ..self, parts, number: if @marks.is_empty() and parts.is_empty() { "" } else { @number } }
 }
 
 fn stops_of(rows: [Row]) -> List<Stop> {
@@ -223,7 +279,7 @@ fn grown(fault: Fault, stop: Stop, typed: [Mark]) -> Fault {
     return Fault { ..fault, codes: fault.codes + own_codes }
   }
 
-  var own_symptoms = symptoms.filter(mark => mark.is_like(fault.codes + fault.beside))
+  var own_symptoms = symptoms.filter(mark => mark.repeats(fault.codes + fault.beside))
   if own_symptoms.is_empty() and codes.any(mark => mark.is_like(sure)) { own_symptoms = symptoms }
   Fault {
     codes: fault.codes + own_codes,
@@ -240,7 +296,7 @@ fn attempts_of(stops: [Stop], terms: [Term], distance: Int) -> List<Text> {
     lamps: List<Mark> = if has_codes { [] } else { fault.codes + fault.beside }
     is_back = episodes.last() is some(open)
       and stop.first().odometer - open[open.size - 1].last().odometer <= distance
-      and stop.marks().any(mark => mark.shows(typed, fault.codes) or mark.is_like(lamps))
+      and stop.marks().any(mark => mark.shows(typed, fault.codes) or mark.repeats(lamps))
     if not is_back {
       if not stop.says(typed) { continue }
       episodes.push([])
@@ -274,16 +330,20 @@ fn expect_same_tallies(workshop: Workshop, question: Question) {
     expected.extend(attempts_of(stops, question.terms, distance))
   }
 
-  typed = question.terms.map(term => term.wordings().map(mark => "{mark.name}").join(" or "))
+  typed = question.terms.map(term => term.typed().map(mark => mark.written()).join(" or "))
   scope: Scope = match question.like {
     some((own, likeness)) =>
       :like(Vehicle { make: own.make, model: own.model, engine: own.engine }, likeness)
     none => :all_trucks
   }
 
-  past = job_file.read(as_csv(workshop))
+  marks = workshop.jobs.flat_map(job => job.marks) + question.terms.flat_map(term => term.typed())
+  needs_glossary = marks.any(mark => mark.needs_glossary())
+    or workshop.jobs.any(job => job.parts.any(part => not plain_parts.has(part)))
+  known = glossary_file.read(if needs_glossary { own_words } else { "" })
+  past = job_file.read(as_csv(workshop), known)
   var counted = List<Text>()
-  for repair in findings.find(past, Search.read(typed.join(", ")), scope, distance).repairs {
+  for repair in findings.find(past, Search.read(typed.join(", "), known), scope, distance).repairs {
     counted.grow_by(repair.held, "{repair.name()} held")
     counted.grow_by(repair.failed, "{repair.name()} failed")
     counted.grow_by(repair.undecided, "{repair.name()} undecided")
@@ -315,8 +375,8 @@ test "they match for every pair of models, however alike they have to be" {
 fn pick<T: Copy>(edit rng: random.Rng, choices: [T]) -> T { choices[rng.below(choices.size)] }
 
 fn some_term(edit rng: random.Rng) -> Term {
-  wording = pick(edit rng, Mark.all)
-  Term { wording, other: if rng.below(2) == 0 { pick(edit rng, Mark.all) } else { none } }
+  wording = pick(edit rng, plain_marks)
+  Term { wording, other: if rng.below(2) == 0 { pick(edit rng, plain_marks) } else { none } }
 }
 
 // A long episode needs many quiet jobs on one truck, which generated lists seldom have.
@@ -327,8 +387,8 @@ test "they match on long histories with few complaints at each job" (seed: u16) 
     for _ in 0..20 {
       jobs.push(Job {
         driven: pick<Small>(edit rng, [0, 1, 1, 1, 2]),
-        marks: List.filled_by(rng.below(4), _ => pick(edit rng, Mark.all)),
-        parts: List.filled_by(rng.below(3), _ => pick(edit rng, Part.all)),
+        marks: List.filled_by(rng.below(4), _ => pick(edit rng, plain_marks)),
+        parts: List.filled_by(rng.below(3), _ => pick(edit rng, plain_parts)),
       })
     }
 
@@ -352,7 +412,7 @@ test "they match on histories full of road tests, whatever the order of their ro
         number: pick<Number?>(edit rng, [none, :j1, :j1, :j2, :j3]),
         driven: pick<Small>(edit rng, [0, 0, 1, 2]),
         marks: pick<List<Mark>>(edit rng, [[], [], [], [:smoke], [:black_smoke], [:rattle]]),
-        parts: List.filled_by(rng.below(2), _ => pick(edit rng, Part.all)),
+        parts: List.filled_by(rng.below(2), _ => pick(edit rng, plain_parts)),
       })
     }
 
@@ -374,13 +434,51 @@ test "they match on histories whose jobs overlap, with all kinds of complaints" 
         is_same_day: rng.below(4) == 0,
         number: pick(edit rng, Number.all),
         driven: pick<Small>(edit rng, [0, 1, 1]),
-        marks: List.filled_by(rng.below(2), _ => pick(edit rng, Mark.all)),
-        parts: List.filled_by(rng.below(2), _ => pick(edit rng, Part.all)),
+        marks: List.filled_by(rng.below(2), _ => pick(edit rng, plain_marks)),
+        parts: List.filled_by(rng.below(2), _ => pick(edit rng, plain_parts)),
       })
     }
 
     workshop = Workshop { jobs, shuffle: u8.wrap(seed), scale: pick(edit rng, scales) }
     expect_same_tallies(workshop, Question { terms: [some_term(edit rng)], distance: 3 })
+  }
+}
+
+test "they match on histories in the workshop's own words" (seed: u16) {
+  var rng = random.new(seed)
+  for _ in 0..20 {
+    // With few kinds of complaint, more of them meet.
+    used = List.filled_by(4, _ => pick(edit rng, Mark.all)) + [Mark.p0001]
+    var jobs = List<Job>()
+    for _ in 0..12 {
+      jobs.push(Job {
+        is_same_day: rng.below(4) == 0,
+        number: pick(edit rng, Number.all),
+        driven: pick<Small>(edit rng, [0, 1, 1, 2]),
+        marks: List.filled_by(rng.below(3), _ => pick(edit rng, used)),
+        parts: List.filled_by(rng.below(3), _ => pick(edit rng, Part.all)),
+      })
+    }
+
+    workshop = Workshop { jobs, shuffle: u8.wrap(seed), scale: pick(edit rng, scales) }
+    terms = List.filled_by(1 + rng.below(2), _ => Term { wording: pick(edit rng, used) })
+    expect_same_tallies(workshop, Question { terms, distance: 3 })
+  }
+}
+
+test "they match for every two complaints, on one job or beside a code" {
+  typed = each(Mark.all)
+  for first in Mark.all {
+    for second in Mark.all {
+      jobs: List<Job> = [
+        Job { number: :j1, driven: 1, marks: [first, :p0001], parts: [:blower] },
+        Job { number: :j1, driven: 1, marks: [second], parts: [:hose, :road_test] },
+      ]
+      expect_same_tallies(
+        Workshop { jobs },
+        Question { terms: [Term { wording: typed }], distance: 2 },
+      )
+    }
   }
 }
 
