@@ -19,11 +19,12 @@ pub fn Term.finds(self, visit: Visit) -> Bool {
   visit.signs.any(sign => @matches(sign))
 }
 
-pub data Search { terms: List<Term> }
+// Each episode keeps the search, which a long fault line makes too large to copy.
+pub data Search { terms: Frozen<List<Term>> }
 
 // Each wording also stands for the other entries of its fault line, as if they followed an "or".
 pub fn Search.read(typed: Str, known: Glossary = Glossary {}) -> Search {
-  Search { terms: as_typed(typed, known).map(term => term.widened(known)) }
+  Search { terms: Frozen.of(as_typed(typed, known).map(term => term.widened(known))) }
 }
 
 fn Term.widened(self, known: Glossary) -> Term {

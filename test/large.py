@@ -46,11 +46,11 @@ def press(keyboard, keys, *expected):
 
 
 @contextlib.contextmanager
-def running(history):
+def running(*arguments):
     """Starts the program, gives its keyboard, and checks that it then quits."""
     keyboard, terminal = pty.openpty()
     fcntl.ioctl(terminal, termios.TIOCSWINSZ, struct.pack("4H", 24, 80, 0, 0))
-    program = subprocess.Popen([os.environ["PROGRAM"], history], stdin=terminal, stdout=terminal)
+    program = subprocess.Popen([os.environ["PROGRAM"], *arguments], stdin=terminal, stdout=terminal)
     os.close(terminal)
     try:
         press(keyboard, b"", b"Symptoms")
@@ -71,6 +71,19 @@ with running("jobs.csv") as keyboard:
     press(keyboard, b"keeps losing power\r", *rows)
     press(keyboard, b"\r", b"99,000 held, 0 failed, 1,000 undecided", b"undecided, not seen since")
     press(keyboard, b"\x1b[F", b"1925-01-09")
+
+# Of these 500 lines, many share a word with each other and with the history, and one is long.
+with open("words.txt", "w") as file:
+    file.write("fault: loses power; " + "; ".join(f"gutless g{n}x" for n in range(20)) + "\n")
+    file.write("phrase: on route\npart: boost hose; hose\nroutine: filter\n")
+    for n in range(124):
+        file.write(f"fault: low f{n}x; power f{n}y; loses power f{n}z\n")
+        file.write(f"phrase: loses p{n}x; low power p{n}y\npart: a{n}; b{n}\nroutine: r{n}\n")
+
+with running("jobs.csv", "--glossary", "words.txt") as keyboard:
+    rows = b"boost hose 99,000 0 1,000 100,000", b"100,000 attempts in 100,000 episodes"
+    press(keyboard, b"\x1b[200~gutless g7x\x1b[201~\r", *rows)
+    press(keyboard, b"\r", b"Routine: filter")
 
 write_yard_truck("stuck.csv", 0, lambda job: "no start")
 with running("stuck.csv") as keyboard:
