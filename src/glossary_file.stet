@@ -95,6 +95,8 @@ table BadWording | reason: Str {
 }
 
 fn Reader.read_wording(self, entry: Str) -> Wording {
+  claim if succeeds { not @known.synonyms.has_entry(result.roots) }
+
   if has_code(entry) { fail BadWording.has_code }
   [sign] =
     search.as_typed(entry, @known).flat_map(term => term.wordings) else fail BadWording.not_one

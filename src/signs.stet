@@ -1,7 +1,7 @@
 // A sign is one symptom or one fault code. The history and the search box are read in the same way.
 import ./glossary { Glossary }
 import ./phrases { Phrase, has_digit, is_number, is_numbered }
-import ./synonyms { Entry }
+import ./synonyms { Entry, Wording }
 import ./words
 
 pub type Kind = symptom | code
@@ -67,14 +67,62 @@ pub spec fn has_swapped_words_of(sign: Sign, other: Sign) -> Bool {
 
 // Returns all that it stands for in a search: each entry of its fault line, with its other words.
 pub fn Sign.wordings(self, known: Glossary) -> List<Sign> {
+  claim are_wordings_of(result, self)
+
+  // An entry with no other words stands for just its line, so it doesn't matter which one it is.
+  claim if @entry is some(entry) and synonyms.are_among(@roots, entry.roots) {
+    is_line(result, entry.line.value)
+  }
+
   entry = @entry else return [self]
   remaining = @roots.filter(root => not entry.roots.has(root))
-  ending = if remaining.is_empty() { "" } else { @spell(remaining, known) }
+  if remaining.is_empty() {
+    return entry.line.value.map(wording => Sign {
+      kind: :symptom,
+      label: wording.label,
+      roots: wording.roots,
+    })
+  }
+
+  ending = @spell(remaining, known)
   entry.line.value.map(wording => Sign {
     kind: :symptom,
     label: "{wording.label}{ending}",
     roots: sorted_once(wording.roots + remaining),
   })
+}
+
+pub spec fn are_wordings_of(wordings: [Sign], typed: Sign) -> Bool {
+  entry = typed.entry else return wordings.size == 1 and wordings[0] == typed
+  wordings.size == entry.line.size
+    and every at, wording in entry.line.value { is_swapped(wordings[at], typed, entry, wording) }
+}
+
+// The sign has the wording's words and those that were typed beyond the entry, and no others.
+spec fn is_swapped(sign: Sign, typed: Sign, entry: Entry, wording: Wording) -> Bool {
+  (every root in wording.roots { sign.roots.has(root) })
+    and (every root in typed.roots { entry.roots.has(root) or sign.roots.has(root) })
+    and every root in sign.roots {
+      wording.roots.has(root) or (typed.roots.has(root) and not entry.roots.has(root))
+    }
+}
+
+pub spec fn is_line(wordings: [Sign], line: [Wording]) -> Bool {
+  wordings.size == line.size and every at, sign in wordings {
+    sign.kind is :symptom
+      and sign.label == line[at].label
+      and sign.roots == line[at].roots
+      and sign.entry is none
+  }
+}
+
+pub spec fn is_found_by(sign: Sign, typed: Sign) -> Bool {
+  has_words_of(sign, typed) or has_swapped_words_of(sign, typed)
+}
+
+pub proof fn wordings_find_the_same(sign: Sign, typed: Sign, wordings: [Sign], known: Glossary) {
+  require has_its_entry(typed, known), are_wordings_of(wordings, typed)
+  claim is_found_by(sign, typed) == any wording in wordings { has_words_of(sign, wording) }
 }
 
 // Returns its words that have those roots, each after a space and its own filler, as " on hills".
@@ -93,6 +141,8 @@ fn Sign.spell(self, roots: [Text], known: Glossary) -> Text {
 }
 
 fn sorted_once(take roots: List<Text>) -> List<Text> {
+  claim synonyms.are_same_words(result, old roots)
+
   roots.sort()
   roots.dedup()
   roots
@@ -111,12 +161,24 @@ pub fn Sign.names_something(self) -> Bool { not @roots.all(root => words.is_qual
 // separator, and is a code wherever it's written. Anything else is of the kind `usual`, except that
 // a code needs a digit: "no codes stored" would otherwise link unrelated visits.
 pub fn read(text: Str, usual: Kind, known: Glossary = Glossary {}) -> List<Sign> {
+  claim every sign in result { has_its_entry(sign, known) }
+
   // Among codes, "111,235" is two of them.
   whole = if usual is :code { "{text}" } else { phrases.without_commas_in_numbers(text) }
   phrases.of(whole, known.compounds).flat_map(phrase => read_phrase(phrase, usual, known))
 }
 
+pub spec fn has_its_entry(sign: Sign, known: Glossary) -> Bool {
+  if sign.kind is :code {
+    sign.entry is none
+  } else {
+    known.synonyms.is_entry_for(sign.entry, sign.roots)
+  }
+}
+
 fn read_phrase(phrase: Phrase, usual: Kind, known: Glossary) -> List<Sign> {
+  claim every sign in result { has_its_entry(sign, known) }
+
   var found = List<Sign>(), rest = List<Text>(), position = 0, after_code = 0
   for word in phrase.words {
     if rest.is_empty() { position = found.size }
