@@ -4,6 +4,7 @@ Type a truck's symptoms and fault codes, and see which repairs the workshop has 
 
     stet build
     tmp/main sample/jobs.csv
+    tmp/main sample/jobs.csv --glossary sample/glossary.txt
     tmp/main sample/jobs.csv --distance 6000 --miles
 
 The sample is an invented workshop. Type `keeps losing power, P0299`, press Enter to go to the list, and Enter again to open a repair.
@@ -23,7 +24,33 @@ If a visit in the episode shows the fault only by a symptom, its codes become th
 
 Codes have a limit too. Where a visit has two complaints and one code, the history can't say whose code it is, so it counts as the fault's. After "loses power; ABS light on" with C0035, a search for `losing power` takes the next C0035 for a return.
 
+## The glossary
+`--glossary FILE` teaches the program the workshop's own words. It's UTF-8 text, which is only read. With the sample's, `sluggish` finds all the lost power:
+
+    # The sample workshop's own words
+    fault: loses power; no power; sluggish
+    fault: overheats; runs hot
+    phrase: power steering; no power loss
+    part: turbocharger; turbo; turbo assy
+    part: boost hose; charge air hose
+    routine: road test; no fault found; annual inspection
+
+Each line has a keyword, in any case, a colon, and entries between semicolons. Keywords may be used again. Blank lines, empty entries and lines that start with # are skipped.
+
+- **fault:** its entries are one symptom. A wording that has all of an entry's words also stands for the line's others, as if typed with `or`, so `sluggish on hills` also means `no power on hills`. The screen names what was added, after "Also". If several entries fit, only the one with the most words is swapped, the earliest on a tie, and only once. Two symptoms in the history repeat or reword each other if a search for either would find the other.
+- **phrase:** each entry is one word, in the history, the search and the fault lines, so "power steering fluid low" isn't lost power. Its words have to be in that order, with only spaces or hyphens between, ignoring only case and accents. If two overlap, the one that starts first wins, and then the longer.
+- **part:** its entries are whole names for one part, which is shown as the first, and counts once at a visit.
+- **routine:** these aren't repairs, and every tally is as if they hadn't been written. A complaint on that row still counts, and an opened repair names them after "Routine".
+
+If the glossary can't be read or has bad lines, the program says why and doesn't start. These are bad:
+- an unknown keyword, or no entries;
+- a fault entry that a search wouldn't read as just one symptom, or that's only "no" or "low";
+- a phrase that isn't two or more words, or a standard code in a fault or a phrase;
+- a fault entry with the same words as one on an earlier fault line, or a part or routine name that an earlier line has.
+
 ## Limits
+- **A phrase's words can't be found by themselves,** so with the sample's glossary `steering` no longer finds "power steering". Type the whole phrase.
+- **Whatever is listed as routine can't share the credit,** so nothing that could cure a fault belongs there. If an oil service is routine, a filter that was fitted with it gets the whole cure.
 - **A visit's last reading is at most 200 beyond its first,** in the history's own unit. A row beyond that starts a new visit, whatever its day or job number, so parts on both sides of a longer road test are judged apart. Put them on one row to keep them together.
 - **A complaint that's repeated on the same job at a new reading is a return,** so write it only on the job's first row. One on the day and at the reading where a road test ended joins that visit and fails nothing, unless the next limit makes it a return. Give a real return a later reading.
 - **If the truck hasn't moved, a return needs another day and a job number that the visit doesn't have.** So give "won't start" a week later a new number, and write it on that job's first day.
@@ -54,7 +81,7 @@ It's a CSV file in UTF-8, with a header, and its rows can be in any order. `job`
 Put semicolons between repairs, and between a maker's own codes. A cell that says none, nil, n/a or NULL is empty, and so is a codes cell that says only "0" or "0 codes". Include services and bare odometer readings, like the last row, since they show how far a truck has gone. If a row can't be read, or an odometer runs backward, the program lists the lines to mend and doesn't start.
 
 ## What's proved
-These hold for any history, once its cells and the search have been read as symptoms, codes and parts. A symptom or code *matches* a wording if it has all of its words, and is it *in more or less detail* if either has all of the other's. But at a visit with codes, a symptom with no number is never one of the fault's codes in less detail. Distances run from the last reading of one visit to the first of another.
+These hold for any history, once its cells and the search have been read as symptoms, codes and parts. A symptom or code *matches* a wording if it has all of its words, and is it *in more or less detail* if either has all of the other's. But at a visit with codes, a symptom with no number is never one of the fault's codes in less detail. *What was typed* includes the wordings that a glossary adds. In the history, a sign *repeats* or *rewords* another if it's that one in more or less detail, or if they're symptoms and one matches a wording that the glossary adds for the other. Distances run from the last reading of one visit to the first of another.
 
 **Verdicts**
 - An attempt has only held if that truck was seen at least the distance further on, and no visit within the distance had anything that was typed, or one of the fault's own codes, in more or less detail. It's only undecided if there was no such visit and the truck hasn't been seen that far on. It has failed exactly when its episode has a further visit, which is within the distance.
@@ -76,19 +103,26 @@ These hold for any history, once its cells and the search have been read as symp
 - A visit has the date of its first row with a complaint or a repair, if it has one.
 - As each job is added, in order, it joins the latest visit if the truck hasn't moved and the job has no complaint, no job number, one of that visit's job numbers, or its date.
 - Within the 200, parts also share a visit across a road test, whatever bare readings lie between. That's if the job is work with no complaint and has the visit's job number or last day, or if the visit was such work and has the job's number.
-- A job with a repair joins every earlier visit that has its number, and all that lies between, unless that would pass the 200, or a symptom or code is repeated from one visit to another on the way, in more or less detail. Two visits are never joined if the later repeats the earlier in that way.
+- A job with a repair joins every earlier visit that has its number, and all that lies between, unless that would pass the 200, or a symptom or code is repeated from one visit to another on the way. Two visits are never joined if the later repeats the earlier.
 - A job never joins a visit whose symptom or code it repeats if the truck has moved since, or if that's after the visit's last day under a new job number.
 - Only a job with a repair reaches back past another visit, or brings a complaint to a visit that had one before the truck moved, and only as far as a visit with its number.
 
+**Fault lines**
+- A symptom's entry is the one with the most words of those that it has all the words of, and the earliest on a tie. No two lines have an entry with the same words.
+- A search matches just what has a typed wording's words, or its remaining words and those of an entry on its line. So no repair has held if a visit within the distance had that.
+- Whichever entry of a line is typed by itself, the search is the very same, and so is the list.
+
 ## What's only tested
+- Reading the glossary and refusing a bad one, finding its phrases, giving a part its first name, and naming the added wordings.
+- That routine work changes no tally and is shown at its visit, and that answers without a glossary are as they were.
 - Turning text into words, symptoms, codes and parts, telling whether a symptom has a number, and reading commas and `or` in a search.
 - Which symptoms become returns for having been written beside a code, within the limits above.
 - Reading the file, refusing a bad one, and giving each row to its truck.
 - The order in which jobs are added, and that the order of the rows in the file changes no tally. Also how rows are joined in the cases that aren't listed above.
 - The screens, including what they say of a later return, what a part was replaced with, and which parts of an episode's other repairs were never replaced alone.
 
-The tallies are also compared with a plain version, from the CSV on. Its generated histories have overlapping jobs, road tests on both sides of the 200, shuffled rows, codes in more or less detail and trucks of several models, and its searches have `or`.
+The tallies are also compared with a plain version, from the CSV on. Its generated histories have overlapping jobs, road tests on both sides of the 200, shuffled rows, codes in more or less detail and trucks of several models, and its searches have `or`. Some have a glossary with each kind of line.
 
-Nothing proves that the program never panics: indexes and arithmetic that the compiler can't show to be safe are checked at run time. So are its limits, which let it read only the file that you name, and write none.
+Nothing proves that the program never panics: indexes and arithmetic that the compiler can't show to be safe are checked at run time. So are its limits, which let it read only the files that you name, and write none.
 
-A history of 200,000 jobs loads in about 1.5 seconds, and takes about 430 MB when a search matches all of it.
+A history of 200,000 jobs loads in about 1.5 seconds, and takes about 430 MB when a search matches all of it. A glossary of 500 lines adds from a tenth to a half to that time.

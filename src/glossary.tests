@@ -1,5 +1,7 @@
 // What a glossary does to the tallies.
 import ./findings
+import ./glossary_file
+import ./job_file
 import ./helpers { history_of_jobs, our_words, rows_in_turn }
 import ./search { Search }
 
@@ -136,4 +138,16 @@ test "a symptom beside a code is a return in other words, unless that has anothe
 
 test "a symptom in the history isn't swapped to meet what was typed" {
   expect tallies("power", ["power cuts out,,relay", "sluggish,,hose"]) == ["relay 1/0/0"]
+}
+
+const sample_jobs: [u8] = embed "../sample/jobs.csv"
+const sample_words: [u8] = embed "../sample/glossary.txt"
+
+test "the sample's glossary finds its lost power by another word" {
+  past = job_file.read(sample_jobs.utf8_lossy(), glossary_file.read(sample_words.utf8_lossy()))
+  found = findings.find(past, Search.read("sluggish", past.glossary), :all_trucks, 10_000)
+  plain = job_file.read(sample_jobs.utf8_lossy())
+  expect found.repairs.size > 0
+  expect found.repairs
+    == findings.find(plain, Search.read("losing power"), :all_trucks, 10_000).repairs
 }
