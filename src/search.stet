@@ -65,11 +65,7 @@ fn Term.widened(self, known: Glossary) -> Term {
   claim is_line_if_entry(result, self)
 
   var wordings = List<Sign>()
-  for at, typed in @wordings {
-    invariant every sign: Sign {
-      has_any(sign, wordings) == is_found_by_any(sign, @wordings[..at])
-    }
-
+  for typed in @wordings {
     more = typed.wordings(known)
     prove every sign: Sign { has_any(sign, more) == signs.is_found_by(sign, typed) } by {
       signs.wordings_find_the_same(sign, typed, more, known)

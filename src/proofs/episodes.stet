@@ -8,11 +8,6 @@ spec fn is_from(fault: Fault, steps: [Step], truck: Truck) -> Bool {
     and every sign in fault.beside_codes { written_beside(steps, truck, fault.search).has(sign) }
 }
 
-proof fn same_codes_learn_alike(sign: Sign, visit: Visit, a: [Sign], b: [Sign], search: Search) {
-  require has_same_signs(a, b)
-  claim is_own_code(sign, visit, a, search) == is_own_code(sign, visit, b, search)
-}
-
 proof fn more_beside(sign: Sign, visit: Visit, few: [Sign], more: [Sign], search: Search) {
   require every other in few { more.has(other) }
   claim if is_beside_code(sign, visit, few, search) { is_beside_code(sign, visit, more, search) }
@@ -27,17 +22,10 @@ proof fn learning_keeps_up(after: Fault, before: Fault, steps: [Step], step: Ste
   search = before.search
   codes = own_codes(steps, truck, search)
   beside = written_beside(steps, truck, search)
-  prove has_same_signs(before.codes, codes)
-  prove every sign in before.beside_codes { beside.has(sign) }
-  prove (steps + [step])[..steps.size] == steps
-  prove own_codes(steps + [step], truck, search) == codes + new_codes(visit, codes, search)
   prove every sign in visit.signs {
     is_own_code(sign, visit, before.codes, search) == is_own_code(sign, visit, codes, search)
-  } by {
-    same_codes_learn_alike(sign, visit, before.codes, codes, search)
   }
 
-  prove new_codes(visit, before.codes, search) == new_codes(visit, codes, search)
   prove has_same_signs(after.codes, own_codes(steps + [step], truck, search))
   prove every sign in visit.signs {
     if is_beside_code(sign, visit, before.beside_codes, search) {
