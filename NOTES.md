@@ -19,7 +19,7 @@
 11. Whichever entry of a glossary's fault line is typed, the list is the same.
 12. A repair hasn't held if a later visit within the distance reports what was typed, in any of its entries.
 13. Every tally is as if routine work hadn't been written.
-14. Without a glossary, or with an empty one, no answer depends on the glossary's rules. A glossary with a bad line gives no answers, and a glossary is never changed.
+14. Without a glossary, or with an empty one, every answer is as it was before there were glossaries. A glossary with a bad line gives no answers, and a glossary is never changed.
 
 ## Other rules
 - The job history is a CSV export.

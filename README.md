@@ -54,7 +54,7 @@ If the glossary can't be read or has bad lines, the program says why and doesn't
 - **A visit's last reading is at most 200 beyond its first,** in the history's own unit. A row beyond that starts a new visit, whatever its day or job number, so parts on both sides of a longer road test are judged apart. Put them on one row to keep them together.
 - **A complaint that's repeated on the same job at a new reading is a return,** so write it only on the job's first row. One on the day and at the reading where a road test ended joins that visit and fails nothing, unless the next limit makes it a return. Give a real return a later reading.
 - **If the truck hasn't moved, a return needs another day and a job number that the visit doesn't have.** So give "won't start" a week later a new number, and write it on that job's first day.
-- **A repair on the same job joins it unless a symptom or code is repeated,** even if its own complaint is the same fault in other words, such as P0299 after "loses power". Give a return a new job number, or repeat the first complaint.
+- **A repair on the same job joins it unless a symptom or code is repeated,** even if its own complaint is the same fault in other words, such as P0299 after "loses power". Give a return a new job number, or repeat the first complaint. Two symptoms on one of the glossary's fault lines do repeat each other.
 - **An episode doesn't reach back before a visit that matches the search.** For `losing power`, an earlier repair for P0299 alone isn't counted. Type `losing power or P0299`.
 - **Negation isn't understood,** so "road test: no smoke" fails a repair for `smoke`. Keep such remarks in a column of their own.
 - **A maker's code with another description is another code, unless it was typed.** To make "E12 underboost" a return of "E12 boost low", type `E12`.
@@ -81,7 +81,7 @@ It's a CSV file in UTF-8, with a header, and its rows can be in any order. `job`
 Put semicolons between repairs, and between a maker's own codes. A cell that says none, nil, n/a or NULL is empty, and so is a codes cell that says only "0" or "0 codes". Include services and bare odometer readings, like the last row, since they show how far a truck has gone. If a row can't be read, or an odometer runs backward, the program lists the lines to mend and doesn't start.
 
 ## What's proved
-These hold for any history, once its cells and the search have been read as symptoms, codes and parts. A symptom or code *matches* a wording if it has all of its words, and is it *in more or less detail* if either has all of the other's. But at a visit with codes, a symptom with no number is never one of the fault's codes in less detail. *What was typed* includes the wordings that a glossary adds. In the history, a sign *repeats* or *rewords* another if it's that one in more or less detail, or if they're symptoms and one matches a wording that the glossary adds for the other. Distances run from the last reading of one visit to the first of another.
+These hold for any history, once its cells, the glossary and the search have been read as symptoms, codes and parts. A symptom or code *matches* a wording if it has all of its words, and is it *in more or less detail* if either has all of the other's. But at a visit with codes, a symptom with no number is never one of the fault's codes in less detail. *What was typed* includes the wordings that a glossary adds. In the history, a sign *repeats* or *rewords* another if it's that one in more or less detail, or if they're symptoms and one matches a wording that the glossary adds for the other. Distances run from the last reading of one visit to the first of another.
 
 **Verdicts**
 - An attempt has only held if that truck was seen at least the distance further on, and no visit within the distance had anything that was typed, or one of the fault's own codes, in more or less detail. It's only undecided if there was no such visit and the truck hasn't been seen that far on. It has failed exactly when its episode has a further visit, which is within the distance.
