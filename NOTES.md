@@ -1,9 +1,8 @@
 # Notes
 
 ## Open questions about the spec
-- Should repairs with equal records be in order of name? The glossary ticket's case 6 writes "turbo hose" before "turbocharger". They stay in the order that they were first tried, truck by truck, since answers without a glossary mustn't change.
-- Should a phrase ignore apostrophes, as other words do? The ticket says "only case and accents", so "drivers door" isn't the phrase "driver's door". A fault line can join the two.
-- Should an opened repair show a visit that had nothing but routine work? It does, like other work, since it showed that visit before the work was called routine.
+- Which period has a repair whose parts were fitted on both sides of a period's edge? It counts whole, on the day that its last part was fitted, so that rules 3 and 4 hold and two adjoining periods add up. So `--from` can count a set whose first part was fitted earlier.
+- Should a verdict use what happened after `--to`? It does, since rule 2 says that a repair failed if the fault came back. So a period shows how its repairs have turned out, and not what was known at its end.
 
 ## Rules that must always hold
 1. A repair is only said to have held once that truck has covered the chosen distance without the fault.
@@ -20,6 +19,8 @@
 12. A repair hasn't held if a later visit within the distance reports what was typed, in any of its entries.
 13. Every tally is as if routine work hadn't been written.
 14. Without a glossary, or with an empty one, every answer is as it was before there were glossaries. A glossary with a bad line gives no answers, and a glossary is never changed.
+15. The list counts no repair that was made outside the period.
+16. A period that covers the whole history gives the same list as no period.
 
 ## Other rules
 - The job history is a CSV export.
@@ -28,7 +29,7 @@
 - For similar vehicles, the mechanic picks a make, model and engine, and how closely other trucks have to match it.
 - A symptom that was only written beside one of the fault's codes stays that way when it's reworded in more or less detail. A rewording at a visit that also has a symptom that was typed doesn't become the fault's.
 - An episode goes on while each return is within the chosen distance of the visit before. A later return starts a new episode, and is mentioned beside the repair that held.
-- An episode is listed if every term was reported at one of its visits. All of its repairs then count, even at a visit that had only the fault's other signs.
+- An episode is listed if every term was reported at one of its visits. That may be outside the period. All of its repairs in the period then count, even at a visit that had only the fault's other signs.
 - A visit with a complaint and no repair can show that an earlier repair failed, but isn't an attempt.
 - A term matches a symptom that has all of its words, ignoring order, case, accents, filler and the endings -s, -ed, -ing, -ion and -y. "Low", "lost" and "lack" count as "lose", and "not", "won't", "doesn't", "can't" and "isn't" as "no". Other synonyms and forms, such as "didn't", "roughly" or "stuck", need `or` or a fault line. Negation isn't understood, so "smoke" matches "no smoke".
 - "No" or "low" by itself in the history isn't a complaint. In a symptom or a search, the comma in "1,500" separates nothing, so two numeric codes need a space after their comma there.
@@ -43,11 +44,13 @@
 - Everything in a visit's repairs is part of the set, even an oil service, unless the glossary calls it routine.
 - Names of trucks, vehicles and parts ignore case, spaces and punctuation, and are shown as first spelled, unless the glossary names the part. But a part with a comma, +, & or / between its words, such as "turbo, hose", is neither "turbo hose" nor the set "turbo; hose". Job numbers ignore case, and are shown in capitals. A cell or a part is empty if it has only punctuation, or says none, nil, n/a or NULL. So is a codes cell that says only "0" or "0 codes". Case and punctuation are ignored in these.
 - Some row has to give each truck's make and model, and its rows mustn't disagree about those or its engine. A truck with a new engine or odometer needs a new name, or corrected rows.
-- Dates only put rows in order, and readings are believed, so a last reading that's mistyped too high can make a repair look held.
-- Repairs whose scores are equal to six decimal places are ordered by fewer failed, more held and then more undecided.
+- Dates put rows in order and place repairs in a period, but never limit an episode. Readings are believed, so a last reading that's mistyped too high can make a repair look held.
+- Repairs whose scores are equal to six decimal places are ordered by fewer failed, more held and then more undecided. Equal records stay in the order that they were first tried in the period, truck by truck.
+- With a period, the heading counts the episodes that have a counted attempt. As without one, it also counts those in which nothing was ever repaired, if one of their visits is dated in the period.
+- An opened repair shows its episodes whole, and marks the attempts that are outside the period. What it says of parts that were replaced alone, or never alone, is about the period only.
 - All trucks count until one is picked. An engine that isn't known matches no other model's.
 - Wherever a symptom repeats or rewords another in the history, that includes one that a search for the other would find through a fault line. For that, a sentence is one wording even if it has "and" or "or". A code never repeats anything through a fault line.
-- A phrase's words include filler, so "at idle" is two. An "and" or "or" in a phrase separates nothing in a search. An entry with other punctuation, such as "A/C compressor", is also found as it's written. A phrase never takes in an SPN, an FMI or its number.
-- A row with nothing but routine work is a bare reading, so its job number is ignored and isn't shown. A routine line's entries are separate kinds of work, each shown as the history first spells it.
+- A phrase ignores apostrophes, as other words do, so "drivers door" and "drivers' door" are the phrase "driver's door". Its words include filler, so "at idle" is two. An "and" or "or" in a phrase separates nothing in a search. An entry with other punctuation, such as "A/C compressor", is also found as it's written. A phrase never takes in an SPN, an FMI or its number.
+- A row with nothing but routine work is a bare reading, so its job number is ignored and isn't shown. An opened repair still shows its visit. A routine line's entries are separate kinds of work, each shown as the history first spells it.
 - In a glossary, spaces before a keyword or a # are ignored, and a part or routine entry that has only punctuation is empty. An entry may be repeated within its line. A bad line is given one reason, and its entries still count as being on an earlier line.
 - A history or a glossary that can't be read exits with 1, a wrong option with 2, and Ctrl-C with 130.
