@@ -38,7 +38,7 @@ Codes have a limit too. Where a visit has two complaints and one code, the histo
 Each line has a keyword, in any case, a colon, and entries between semicolons. Keywords may be used again. Blank lines, empty entries and lines that start with # are skipped.
 
 - **fault:** its entries are one symptom. A wording that has all of an entry's words also stands for the line's others, as if typed with `or`, so `sluggish on hills` also means `no power on hills`. The screen names what was added, after "Also". If several entries fit, only the one with the most words is swapped, the earliest on a tie, and only once. Two symptoms in the history repeat or reword each other if a search for either would find the other.
-- **phrase:** each entry is one word, in the history, the search and the fault lines, so "power steering fluid low" isn't lost power. Its words have to be in that order, with only spaces or hyphens between, ignoring only case and accents. If two overlap, the one that starts first wins, and then the longer.
+- **phrase:** each entry is one word, in the history, the search and the fault lines, so "power steering fluid low" isn't lost power. Its words have to be in that order, with only spaces or hyphens between, ignoring only case, accents and apostrophes. If two overlap, the one that starts first wins, and then the longer.
 - **part:** its entries are whole names for one part, which is shown as the first, and counts once at a visit.
 - **routine:** these aren't repairs, and every tally is as if they hadn't been written. A complaint on that row still counts, and an opened repair names them after "Routine".
 

@@ -1,10 +1,10 @@
 // The glossary's phrases, such as "power steering", each of which is read as one word.
-import text_search
 import unicode
 import ./phrases { is_number, is_numbered }
 import ./words
 
-// A spelling is in lower case, without accents, and has one space for any spaces and hyphens.
+// A spelling is in lower case, without accents or apostrophes, and has one space for any spaces and
+// hyphens.
 pub type Compounds {
   // The one word that each spelling is read as. It has a space in it, unlike any other word.
   by_spelling: Map<Text, Text> = Map(),
@@ -38,7 +38,7 @@ pub fn Compounds.split(self, text: Str) -> List<Text> {
   written = words_in(text)
   var found = List<Text>(), at = 0
   while at < written.size {
-    (word, end) = @longest_at(written, at) else (written[at].text.replace("'", ""), at + 1)
+    (word, end) = @longest_at(written, at) else (written[at].text, at + 1)
     found.push(word)
     at = end
   }
@@ -87,18 +87,17 @@ pub fn Compounds.takes_in(self, before: Str, word: Str, after: Str) -> Bool {
     and @split("{before} {word} {after}") != @split(before) + @split(word) + @split(after)
 }
 
-// A word as it's spelled, with any apostrophes inside it, and what came between it and the last.
+// A word as it's spelled, and what came between it and the last.
 type Word { gap: Text, text: Text }
 
 fn words_in(text: Str) -> List<Word> {
   // Folding would make a hyphen of a dash.
-  folded = text_search.fold(text.replace("–", "/").replace("—", "/"))
+  folded = words.fold(text.replace("–", "/").replace("—", "/"))
   var found = List<Word>(), end = 0
   for (at, c) in unicode.char_indices(folded) {
     if not words.is_in_word(c) { continue }
     gap = folded[end..at]
-    if gap.bytes.all(byte => byte == '\'') and edit found.last() is some(last) {
-      last.text.add(gap)
+    if gap.is_empty() and edit found.last() is some(last) {
       last.text.push_char(c)
     } else {
       found.push(Word { gap: if is_joining(gap) { " " } else { "{gap}" }, text: "{c}" })

@@ -22,7 +22,7 @@ test "nothing else is ignored" {
     "power steering's",
     "horsepower steering",
     "powersteering",
-    "drivers door",
+    "driver door",
     "power",
   )
   expect compounds_of("power steering;driver's door").split(text) == words.split(text)
@@ -38,7 +38,13 @@ test "of two that overlap, the one that starts first wins, and then the longer" 
 
 test "an entry is found with its own punctuation" {
   expect read_as("A/C compressor", each("a/c-Compressor", "A C compressor")) == "a c compressor"
-  expect read_as("driver's door", each("Driver's door", "driver’s door")) == "driver's door"
+}
+
+test "apostrophes are ignored, in an entry and in the text" {
+  spellings = [
+    "Driver's door", "driver’s door", "drivers door", "drivers' door", "'drivers' 'door'",
+  ]
+  expect read_as(each(spellings), each(spellings)) == "drivers door"
 }
 
 test "a phrase takes nothing from a standard code" {

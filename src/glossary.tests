@@ -73,6 +73,12 @@ test "a phrase doesn't hide the same word elsewhere in the sentence" {
     == ["pump 1/0/0", "hose 0/1/0"]
 }
 
+test "a phrase is the same with or without its apostrophe" {
+  rows = ["driver's door rattles,,latch", "drivers door rattles,,hinge"]
+  expect tallies(each("driver's door", "drivers door"), rows, "phrase: driver's door")
+    == ["hinge 1/0/0", "latch 0/1/0"]
+}
+
 test "an and or an or in a phrase doesn't part the search" {
   phrase = each("stop and go", "hit OR miss")
   rows = ["stalls in {phrase},,sensor", "stop light; go slow; hit; miss,,bulb", "smoke,,hose"]

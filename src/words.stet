@@ -5,10 +5,12 @@ import unicode
 
 // Returns the words in lower case, without accents or punctuation.
 pub fn split(text: Str) -> List<Text> {
-  folded = text_search.fold(text).replace("'", "").replace("’", "")
-  pieces = unicode.split_where(folded, c => not is_in_word(c))
+  pieces = unicode.split_where(fold(text), c => not is_in_word(c))
   pieces.filter(piece => not piece.is_empty()).map(piece => "{piece}")
 }
+
+// Returns the text in lower case, without accents or apostrophes.
+pub fn fold(text: Str) -> Text { text_search.fold(text).replace("'", "").replace("’", "") }
 
 pub fn is_in_word(c: Char) -> Bool { unicode.is_letter(c) or unicode.is_digit(c) }
 
