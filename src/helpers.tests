@@ -12,6 +12,7 @@ pub fn job(odometer: Odometer, complaint: Str, parts: Str) -> Visit {
   Visit {
     date,
     last_date: date,
+    repair_date: date,
     job_numbers: [],
     arrived: odometer,
     left: odometer,

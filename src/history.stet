@@ -20,6 +20,8 @@ pub data Visit {
   // The day of its first complaint or repair, or else of its first reading, and its last day.
   date: time.Date,
   last_date: time.Date,
+  // The day that its last part was fitted, if it has parts. That may be neither of those.
+  repair_date: time.Date,
   job_numbers: List<Text>,
   // The odometer on arriving and on leaving, which differ after a road test.
   arrived: Odometer,
@@ -230,6 +232,7 @@ spec fn is_made_of(visit: Visit, visits: [Visit], start: Int, job: Visit) -> Boo
     and visit.left == job.left
     and is_dated_by_first_job(visit, visits, start, job)
     and visit.last_date == job.last_date
+    and is_dated_by_last_repair(visit, visits, start, job)
     and has_all_of(visit, job)
     and (every at in start..visits.size { has_all_of(visit, visits[at]) })
     and (every number in visit.job_numbers {
@@ -253,6 +256,18 @@ spec fn is_dated_by_first_job(visit: Visit, visits: [Visit], start: Int, job: Vi
     and if are_bare(visits, start, visits.size) {
       visit.date == if is_bare(job) { first.date } else { job.date }
     }
+}
+
+// Its repair has the date of the last of them that has parts.
+spec fn is_dated_by_last_repair(visit: Visit, visits: [Visit], start: Int, job: Visit) -> Bool {
+  if job.parts.size > 0 { return visit.repair_date == job.repair_date }
+  every at, piece in visits {
+    if at >= start
+        and piece.parts.size > 0
+        and every later in at + 1..visits.size { visits[later].parts.size == 0 } {
+      visit.repair_date == piece.repair_date
+    }
+  }
 }
 
 spec fn are_bare(visits: [Visit], from: Int, until: Int) -> Bool {
@@ -442,6 +457,7 @@ fn joined(visit: Visit, job: Visit) -> Visit {
   Visit {
     date: if visit.is_just_reading() and not job.is_just_reading() { job.date } else { visit.date },
     last_date: job.last_date,
+    repair_date: if job.parts.is_empty() { visit.repair_date } else { job.repair_date },
     job_numbers: union(visit.job_numbers, job.job_numbers),
     arrived: visit.arrived,
     left: job.left,

@@ -6,7 +6,7 @@ fn repairs(jobs: [Visit]) -> List<Text> {
 
 fn on_day(day: Int, take visit: Visit) -> Visit {
   date = time.Date.of(2026, 1, day) else panic("it's a date")
-  Visit { ..visit, date, last_date: date }
+  Visit { ..visit, date, last_date: date, repair_date: date }
 }
 
 test "rows at one odometer reading are one visit" {
@@ -79,6 +79,16 @@ test "two jobs that first report a fault on one day aren't a comeback, though th
 test "a complaint on the day and at the reading where a road test ended is part of that visit" {
   jobs = [job(100, "smoke", "turbo"), job(104, "", "hose"), job(104, "smoke", "valve")]
   expect repairs(jobs.map(each_job => on_day(1, each_job))) == ["hose+turbo+valve"]
+}
+
+test "a repair is dated by its last part, and not by a complaint or a reading in its visit" {
+  jobs = [
+    on_day(1, job(100, "smoke", each("", "turbo"))),
+    on_day(5, job(100, "", "hose")),
+    on_day(9, job(100, each("", "rattle"), "")),
+  ]
+  [visit] = truck_with(jobs).visits else panic("it's one visit")
+  expect (visit.date.day, visit.repair_date.day, visit.last_date.day) == (1, 5, 9)
 }
 
 test "other work on another day is another visit" {

@@ -98,6 +98,7 @@ fn read_row(reader: csv.Reader, known: Glossary, edit names: Names) -> Row {
     job: Visit {
       date,
       last_date: date,
+      repair_date: date,
       job_numbers: if job_number.is_empty() { [] } else { [job_number.upper_ascii()] },
       arrived: odometer,
       left: odometer,
