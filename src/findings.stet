@@ -1,6 +1,7 @@
 // Answers the mechanic's question: what was tried for this fault on similar trucks, and did it hold?
 import ./episodes { Distance, Episode, Step, Verdict }
-import ./history { History }
+import ./history { History, Truck, Visit }
+import ./period { Period, is_during }
 import ./ranking { Attempt, Repair }
 import ./search { Search }
 import ./similar { Scope }
@@ -10,46 +11,61 @@ pub data Case { truck: Size, episode: Episode }
 
 pub data Findings { cases: List<Case>, repairs: List<Repair> }
 
-pub fn find(past: History, search: Search, scope: Scope, distance: Distance) -> Findings {
-  // Each attempt that's counted is a real visit to a similar truck, with just those parts, and its
-  // verdict is sound.
+// The period only chooses which attempts count. Episodes and verdicts come from the whole history,
+// since a repair has failed even if the fault came back after the period.
+pub fn find(
+  past: History,
+  search: Search,
+  scope: Scope,
+  distance: Distance,
+  period: Period = Period {},
+) -> Findings {
+  // Each attempt that's counted is a real visit to a similar truck, with just those parts, which
+  // were fitted in the period, and its verdict is sound.
   claim every repair in result.repairs {
     every attempt in repair.attempts {
-      attempt.parts == repair.parts and is_on_record(attempt, result.cases, past)
+      attempt.parts == repair.parts and is_on_record(attempt, result.cases, past, period)
     }
   }
 
   claim every found in result.cases { is_fair(found, past, search, scope, distance) }
 
-  // Every episode on a similar truck that has all the terms is listed, and just once.
+  claim every found in result.cases {
+    is_in_period(found.episode.steps, past.trucks[found.truck], period)
+  }
+
+  // Every episode in the period, on a similar truck, that has all the terms is listed, and just
+  // once.
   claim every at, truck in past.trucks {
     if episodes.all_of(truck, search, distance) returns own {
-      lists_wanted(result.cases, at, own, past, search, scope)
+      lists_wanted(result.cases, at, own, past, search, scope, period)
     }
   }
 
   claim is_in_order(result.cases)
 
-  // So however visits are joined into episodes, one that has every term itself is never left out.
-  claim finds_full_matches(result.cases, past, search, scope)
+  // So however visits are joined into episodes, one that has every term itself is never left out
+  // if its repair was made in the period, or the period has all of its truck's visits.
+  claim finds_full_matches(result.cases, past, search, scope, period)
 
   // Held, failed and undecided add up to all the visits in those episodes at which anything was
-  // done.
+  // done in the period.
   claim result.repairs.sum(repair => repair.held + repair.failed + repair.undecided)
-    == result.cases.sum(found => repair_visits(found, past))
+    == result.cases.sum(found => repair_visits(found, past, period))
 
   // Each repair has one row, whose numbers count the visits with just its parts.
   claim ranking.has_each_once(result.repairs)
   claim every repair in result.repairs {
-    repair.held == tally(result.cases, past, repair.parts, :held)
-      and repair.failed == tally(result.cases, past, repair.parts, :failed)
-      and repair.undecided == tally(result.cases, past, repair.parts, :undecided)
+    repair.held == tally(result.cases, past, period, repair.parts, :held)
+      and repair.failed == tally(result.cases, past, period, repair.parts, :failed)
+      and repair.undecided == tally(result.cases, past, period, repair.parts, :undecided)
   }
 
   claim ranking.is_ranked(result.repairs)
 
-  cases = find_cases(past, search, scope, distance)
-  attempts = attempts_in(cases, past)
+  var cases = find_cases(past, search, scope, distance)
+  cases.retain(found => found.falls_in(period, past))
+  attempts = attempts_in(cases, past, period)
   repairs = ranking.rank(attempts)
   prove every repair in repairs {
     every verdict: Verdict {
@@ -72,6 +88,29 @@ spec fn is_fair(found: Case, past: History, search: Search, scope: Scope, distan
     }
 }
 
+spec fn is_counted(visit: Visit, period: Period) -> Bool {
+  visit.parts.size > 0 and is_during(visit.repair_date, period)
+}
+
+// One of its repairs was made in the period, or it had none and one of its visits was.
+spec fn is_in_period(steps: [Step], truck: Truck, period: Period) -> Bool {
+  (any step in steps {
+    truck.visits.get(step.at) is some(visit) and is_counted(visit, period)
+  })
+    or ((every step in steps {
+      truck.visits.get(step.at) is some(visit) and visit.parts.size == 0
+    })
+      and any step in steps {
+        truck.visits.get(step.at) is some(visit) and is_during(visit.date, period)
+      })
+}
+
+spec fn covers(period: Period, truck: Truck) -> Bool {
+  every visit in truck.visits {
+    is_during(if visit.parts.size > 0 { visit.repair_date } else { visit.date }, period)
+  }
+}
+
 spec fn lists_wanted(
   cases: [Case],
   at: Int,
@@ -79,10 +118,13 @@ spec fn lists_wanted(
   past: History,
   search: Search,
   scope: Scope,
+  period: Period,
 ) -> Bool {
   truck = past.trucks.get(at) else return false
   every episode in own {
-    if scope.includes(truck.vehicle) and episodes.has_every_term(episode.steps, truck, search) {
+    if scope.includes(truck.vehicle)
+        and episodes.has_every_term(episode.steps, truck, search)
+        and is_in_period(episode.steps, truck, period) {
       any found in cases { found.truck == at and found.episode == episode }
     }
   }
@@ -99,8 +141,16 @@ spec fn is_in_order(cases: [Case]) -> Bool {
   }
 }
 
-spec fn finds_full_matches(cases: [Case], past: History, search: Search, scope: Scope) -> Bool {
-  every truck in 0..past.trucks.size { lists_full_matches(cases, truck, past, search, scope) }
+spec fn finds_full_matches(
+  cases: [Case],
+  past: History,
+  search: Search,
+  scope: Scope,
+  period: Period,
+) -> Bool {
+  every truck in 0..past.trucks.size {
+    lists_full_matches(cases, truck, past, search, scope, period)
+  }
 }
 
 spec fn lists_full_matches(
@@ -109,10 +159,12 @@ spec fn lists_full_matches(
   past: History,
   search: Search,
   scope: Scope,
+  period: Period,
 ) -> Bool {
   record = past.trucks.get(truck) else return false
   every at, visit in record.visits {
     if scope.includes(record.vehicle)
+        and (is_counted(visit, period) or covers(period, record))
         and search.terms.size > 0
         and every term in search.terms { term.finds(visit) } {
       any found in cases {
@@ -122,23 +174,36 @@ spec fn lists_full_matches(
   }
 }
 
-spec fn repair_visits(found: Case, past: History) -> Int {
+spec fn repair_visits(found: Case, past: History, period: Period) -> Int {
   truck = past.trucks.get(found.truck) else return 0
   found.episode.steps.count(
-    step => truck.visits.get(step.at) is some(visit) and not visit.parts.is_empty()
+    step => truck.visits.get(step.at) is some(visit) and is_counted(visit, period)
   )
 }
 
-spec fn tally(cases: [Case], past: History, parts: [Text], verdict: Verdict) -> Int {
-  cases.sum(found => tally_in(found.truck, found.episode.steps, past, parts, verdict))
+spec fn tally(
+  cases: [Case],
+  past: History,
+  period: Period,
+  parts: [Text],
+  verdict: Verdict,
+) -> Int {
+  cases.sum(found => tally_in(found.truck, found.episode.steps, past, period, parts, verdict))
 }
 
-spec fn tally_in(at: Int, steps: [Step], past: History, parts: [Text], verdict: Verdict) -> Int {
+spec fn tally_in(
+  at: Int,
+  steps: [Step],
+  past: History,
+  period: Period,
+  parts: [Text],
+  verdict: Verdict,
+) -> Int {
   truck = past.trucks.get(at) else return 0
   steps.count(
     step => step.verdict == verdict
       and truck.visits.get(step.at) is some(visit)
-      and not visit.parts.is_empty()
+      and is_counted(visit, period)
       and visit.parts == parts
   )
 }
@@ -147,13 +212,14 @@ spec fn count_of(attempts: [Attempt], parts: [Text], verdict: Verdict) -> Int {
   attempts.count(attempt => attempt.parts == parts and attempt.verdict == verdict)
 }
 
-spec fn is_on_record(attempt: Attempt, cases: [Case], past: History) -> Bool {
+spec fn is_on_record(attempt: Attempt, cases: [Case], past: History, period: Period) -> Bool {
   found = cases.get(attempt.case) else return false
   truck = past.trucks.get(found.truck) else return false
   any step in found.episode.steps {
     step.verdict == attempt.verdict
       and step.at < truck.visits.size
       and truck.visits[step.at].parts == attempt.parts
+      and is_counted(truck.visits[step.at], period)
   }
 }
 
@@ -161,12 +227,12 @@ fn find_cases(past: History, search: Search, scope: Scope, distance: Distance) -
   claim every found in result { is_fair(found, past, search, scope, distance) }
   claim every at, truck in past.trucks {
     if episodes.all_of(truck, search, distance) returns own {
-      lists_wanted(result, at, own, past, search, scope)
+      lists_wanted(result, at, own, past, search, scope, Period {})
     }
   }
 
   claim is_in_order(result)
-  claim finds_full_matches(result, past, search, scope)
+  claim finds_full_matches(result, past, search, scope, Period {})
 
   var cases = List<Case>()
   for at, truck in past.trucks {
@@ -193,9 +259,9 @@ fn cases_of(
   }
 
   claim is_in_order(result)
-  claim lists_full_matches(result, at, past, search, scope)
+  claim lists_full_matches(result, at, past, search, scope, Period {})
   claim if episodes.all_of(past.trucks[at], search, distance) returns own {
-    lists_wanted(result, at, own, past, search, scope)
+    lists_wanted(result, at, own, past, search, scope, Period {})
   }
 
   truck = past.trucks[at]
@@ -207,14 +273,27 @@ fn cases_of(
   cases
 }
 
-// A visit at which nothing was done can show that a fault came back, but isn't an attempt.
-fn attempts_in(cases: [Case], past: History) -> List<Attempt> {
-  claim every attempt in result { is_on_record(attempt, cases, past) }
+// An episode goes with its repairs. One in which nothing was done goes by the days of its visits.
+fn Case.falls_in(self, period: Period, past: History) -> Bool {
+  require @truck < past.trucks.size
+  claim result == is_in_period(@episode.steps, past.trucks[@truck], period)
 
-  claim result.size == cases.sum(found => repair_visits(found, past))
+  visits = past.trucks[@truck].visits
+  if @episode.steps.all(step => visits[step.at].parts.is_empty()) {
+    return @episode.steps.any(step => period.includes(visits[step.at].date))
+  }
+
+  @episode.steps.any(step => visits[step.at].has_repair_in(period))
+}
+
+// A visit at which nothing was done can show that a fault came back, but isn't an attempt.
+fn attempts_in(cases: [Case], past: History, period: Period) -> List<Attempt> {
+  claim every attempt in result { is_on_record(attempt, cases, past, period) }
+
+  claim result.size == cases.sum(found => repair_visits(found, past, period))
   claim every parts: List<Text> {
     every verdict: Verdict {
-      count_of(result, parts, verdict) == tally(cases, past, parts, verdict)
+      count_of(result, parts, verdict) == tally(cases, past, period, parts, verdict)
     }
   }
 
@@ -224,14 +303,20 @@ fn attempts_in(cases: [Case], past: History) -> List<Attempt> {
       invariant every wanted: List<Text> {
         every verdict: Verdict {
           count_of(attempts, wanted, verdict)
-            == tally(cases[..at], past, wanted, verdict)
-              + tally_in(found.truck, found.episode.steps[..position], past, wanted, verdict)
+            == tally(cases[..at], past, period, wanted, verdict) + tally_in(
+              found.truck,
+              found.episode.steps[..position],
+              past,
+              period,
+              wanted,
+              verdict,
+            )
         }
       }
 
-      parts = past.trucks[found.truck].visits[step.at].parts
-      if not parts.is_empty() {
-        attempts.push(Attempt { parts, verdict: step.verdict, case: at })
+      visit = past.trucks[found.truck].visits[step.at]
+      if visit.has_repair_in(period) {
+        attempts.push(Attempt { parts: visit.parts, verdict: step.verdict, case: at })
       }
     }
   }

@@ -4,6 +4,7 @@ import ./glossary { Glossary }
 import ./glossary_file
 import ./history { History, Odometer, Truck, Vehicle, Visit }
 import ./job_file
+import ./period { Period }
 import ./signs
 
 // Jobs at different readings get different dates, unless they're a multiple of 100,003 apart.
@@ -96,3 +97,28 @@ pub const our_words = """
   """
 
 pub const turbo_job = "J1,1,100000,loses power,,turbo"
+
+pub const two_years_file = """
+  job,date,truck,make,model,odometer,symptoms,codes,repairs
+  J1,2025-03-01,T1,Volvo,FH,100000,loses power,,hose
+  J2,2025-03-10,T1,Volvo,FH,101000,loses power,,turbo
+  ,2025-09-01,T1,Volvo,FH,150000,,,
+  J3,2026-01-01,T2,Volvo,FH,100000,loses power,,hose
+  ,2026-06-01,T2,Volvo,FH,150000,,,
+  J4,2026-02-01,T3,DAF,XF,100000,loses power,,filter
+  J5,2026-02-10,T3,DAF,XF,101000,loses power,,hose
+  ,2026-06-30,T3,DAF,XF,150000,,,
+  J6,2026-12-31,T4,Volvo,FH,100000,loses power,,sensor
+  """
+
+pub fn two_years() -> History {
+  job_file.read(two_years_file) catch _ { panic("it's valid") }
+}
+
+// An end that's "" is open.
+pub fn period_of(from: Str, to: Str) -> Period { Period { from: end_of(from), to: end_of(to) } }
+
+fn end_of(text: Str) -> time.Date? {
+  if text.is_empty() { return none }
+  time.Date.parse(text) else panic("it's a date")
+}

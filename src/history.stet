@@ -1,6 +1,7 @@
 // The workshop's past jobs: each truck, and its visits in order.
 import time
 import ./glossary { Glossary }
+import ./period { Period }
 import ./signs { Sign }
 
 // In kilometers or miles, whichever the history uses.
@@ -35,6 +36,10 @@ pub data Visit {
   // Work that isn't a repair. It's only for showing, and decides nothing.
   routine: List<Text> = [],
 } where arrived <= left
+
+pub fn Visit.has_repair_in(self, period: Period) -> Bool {
+  not @parts.is_empty() and period.includes(@repair_date)
+}
 
 pub type Truck {
   pub readonly name: Text,
