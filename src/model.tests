@@ -1,9 +1,11 @@
 // Compares the whole path from CSV to tallies with a slow, plain version that shares none of its
 // code. The values are few and small, so that visits often tie and land on the distance.
 import random
+import time
 import ./episodes { Distance }
 import ./findings
 import ./glossary_file
+import ./helpers { period_of }
 import ./history { Vehicle }
 import ./job_file
 import ./search { Search }
@@ -103,7 +105,23 @@ data Stop { rows: List<Row> }
 
 // `other` follows an "or".
 data Term { wording: Mark, other: Mark? = none }
-data Question { terms: List<Term>, like: (Model, Likeness)? = none, distance: Distance }
+
+// The first and last days that count, if they're given.
+data Days { from: Int? = none, to: Int? = none }
+
+data Question {
+  terms: List<Term>,
+  like: (Model, Likeness)? = none,
+  distance: Distance,
+  days: Days = Days {},
+}
+
+fn Days.has(self, day: Int) -> Bool {
+  not (@from is some(first) and day < first) and not (@to is some(last) and day > last)
+}
+
+// Days are 20 apart, so that they cross the ends of months and years.
+fn date_of(day: Int) -> Text { "{time.Date.from_day_number(20_000 + day * 20)}" }
 
 fn Term.typed(self) -> List<Mark> {
   if @other is some(other) { [@wording, other] } else { [@wording] }
@@ -166,7 +184,7 @@ fn as_csv(workshop: Workshop) -> Text {
       symptoms = row.marks.filter(mark => not mark.is_code).map(mark => mark.written()).join(";")
       codes = row.marks.filter(mark => mark.is_code).map(mark => "{mark.name}").join(";")
       parts = row.parts.map(part => "{part.name}").join(";")
-      date = "{2000 + row.day}-01-01"
+      date = date_of(row.day)
       lines.push("{row.number},{date},{truck},{row.odometer},{symptoms},{codes},{parts}")
     }
   }
@@ -182,6 +200,12 @@ fn Stop.marks(self) -> List<Mark> { @rows.flat_map(row => row.marks) }
 fn Stop.parts(self) -> List<Part> { Set.of(@rows.flat_map(row => row.parts)).keys() }
 fn Stop.is_bare(self) -> Bool { @marks().is_empty() and @parts().is_empty() }
 fn Stop.is_work(self) -> Bool { @marks().is_empty() and not @parts().is_empty() }
+
+fn Stop.is_in(self, days: Days) -> Bool {
+  last_repair = @rows.filter(row => not row.parts.is_empty()).map(row => row.day).max()
+  first_complaint = @rows.filter(row => not row.marks.is_empty()).map(row => row.day).min()
+  (last_repair else first_complaint) is some(day) and days.has(day)
+}
 
 fn Stop.has_job(self, number: Str) -> Bool {
   number != "" and @rows.any(row => row.number == number)
@@ -287,8 +311,8 @@ fn grown(fault: Fault, stop: Stop, typed: [Mark]) -> Fault {
   }
 }
 
-// Returns a line for each attempt, such as "hose + turbo held".
-fn attempts_of(stops: [Stop], terms: [Term], distance: Int) -> List<Text> {
+// Returns a line for each attempt, such as "hose + turbo held", and one for each episode.
+fn attempts_of(stops: [Stop], terms: [Term], distance: Int, days: Days) -> List<Text> {
   typed = terms.flat_map(term => term.wordings())
   var episodes = List<List<Stop>>(), fault = Fault {}
   for stop in stops {
@@ -310,11 +334,16 @@ fn attempts_of(stops: [Stop], terms: [Term], distance: Int) -> List<Text> {
   var lines = List<Text>()
   for episode in episodes {
     if not terms.all(term => episode.any(stop => stop.says(term.wordings()))) { continue }
+    is_repaired = episode.any(stop => not stop.parts().is_empty())
+    if episode.any(stop => stop.is_in(days) and not (is_repaired and stop.parts().is_empty())) {
+      lines.push("episode")
+    }
+
     for at, stop in episode {
       is_far = stops.any(other => other.last().odometer >= stop.last().odometer + distance)
       verdict = if at + 1 < episode.size { "failed" } else if is_far { "held" } else { "undecided" }
       name = stop.parts().map(part => "{part.name}").sorted().join(" + ")
-      if not name.is_empty() { lines.push("{name} {verdict}") }
+      if not name.is_empty() and stop.is_in(days) { lines.push("{name} {verdict}") }
     }
   }
 
@@ -327,7 +356,7 @@ fn expect_same_tallies(workshop: Workshop, question: Question) {
   for at, model in workshop.models {
     if not question.asks_about(model) { continue }
     stops = stops_of(workshop.rows_of(at))
-    expected.extend(attempts_of(stops, question.terms, distance))
+    expected.extend(attempts_of(stops, question.terms, distance, question.days))
   }
 
   typed = question.terms.map(term => term.typed().map(mark => mark.written()).join(" or "))
@@ -342,8 +371,13 @@ fn expect_same_tallies(workshop: Workshop, question: Question) {
     or workshop.jobs.any(job => job.parts.any(part => not plain_parts.has(part)))
   known = glossary_file.read(if needs_glossary { own_words } else { "" })
   past = job_file.read(as_csv(workshop), known)
-  var counted = List<Text>()
-  for repair in findings.find(past, Search.read(typed.join(", "), known), scope, distance).repairs {
+  period = period_of(
+    question.days.from.map(day => date_of(day)) else "",
+    question.days.to.map(day => date_of(day)) else "",
+  )
+  found = findings.find(past, Search.read(typed.join(", "), known), scope, distance, period)
+  var counted = List<Text>.filled(found.cases.size, "episode")
+  for repair in found.repairs {
     counted.grow_by(repair.held, "{repair.name()} held")
     counted.grow_by(repair.failed, "{repair.name()} failed")
     counted.grow_by(repair.undecided, "{repair.name()} undecided")
@@ -463,6 +497,35 @@ test "they match on histories in the workshop's own words" (seed: u16) {
     workshop = Workshop { jobs, shuffle: u8.wrap(seed), scale: pick(edit rng, scales) }
     terms = List.filled_by(1 + rng.below(2), _ => Term { wording: pick(edit rng, used) })
     expect_same_tallies(workshop, Question { terms, distance: 3 })
+  }
+}
+
+// Many of these visits last for days, and so lie across an end of the period.
+test "they match in any period" (seed: u16) {
+  var rng = random.new(seed)
+  for _ in 0..20 {
+    used = List.filled_by(2, _ => pick(edit rng, Mark.all)) + [Mark.p0001]
+    var jobs = List<Job>()
+    for _ in 0..12 {
+      jobs.push(Job {
+        is_second_truck: rng.below(4) == 0,
+        is_same_day: rng.below(4) == 0,
+        number: pick(edit rng, Number.all),
+        driven: pick<Small>(edit rng, [0, 0, 1, 2]),
+        marks: List.filled_by(rng.below(3), _ => pick(edit rng, used)),
+        parts: List.filled_by(rng.below(2), _ => pick(edit rng, Part.all)),
+      })
+    }
+
+    first = rng.below(8)
+    days = Days {
+      from: pick<Int?>(edit rng, [none, first, first]),
+      to: pick<Int?>(edit rng, [none, first, first + 3]),
+    }
+
+    workshop = Workshop { jobs, shuffle: u8.wrap(seed), scale: pick(edit rng, scales) }
+    terms = List.filled_by(1 + rng.below(2), _ => Term { wording: pick(edit rng, used) })
+    expect_same_tallies(workshop, Question { terms, distance: 3, days })
   }
 }
 
