@@ -3,6 +3,7 @@ import ./episodes { Distance }
 import ./evidence { Evidence }
 import ./findings { Findings }
 import ./history { History }
+import ./period { Period }
 import ./search { Search }
 import ./similar { Scope }
 import ./suggestions { Vocabulary }
@@ -29,20 +30,28 @@ pub type App {
   pub readonly typed: Text = "",
   pub readonly scope: Scope = :all_trucks,
   pub readonly distance: Distance,
+  pub readonly period: Period,
   pub readonly found: Frozen<Findings>,
   pub readonly suggested: List<Text>,
   pub mode: Mode = :typing,
   pub selected: Size = 0,
 }
-  // The list is never left over from another search, truck or distance.
+  // The list is never left over from another search, truck or distance, and always keeps to the
+  // period.
   claim @found.value
-    == findings.find(@past.value, Search.read(@typed, @past.glossary), @scope, @distance)
+    == findings.find(@past.value, Search.read(@typed, @past.glossary), @scope, @distance, @period)
 
-pub fn App.new(take past: History, distance: Distance, unit: Str) -> App {
+pub fn App.new(
+  take past: History,
+  distance: Distance,
+  unit: Str,
+  period: Period = Period {},
+) -> App {
   vocabulary = Frozen.of(Vocabulary.of_history(past))
-  found = Frozen.of(findings.find(past, Search.read("", past.glossary), :all_trucks, distance))
+  found =
+    Frozen.of(findings.find(past, Search.read("", past.glossary), :all_trucks, distance, period))
   suggested = suggestions.for_typed("", vocabulary.value, found.value, past)
-  App { past: Frozen.of(past), vocabulary, distance, unit, found, suggested }
+  App { past: Frozen.of(past), vocabulary, distance, period, unit, found, suggested }
 }
 
 pub fn App.search(self) -> Search { Search.read(@typed, @past.glossary) }
@@ -85,8 +94,9 @@ fn App.ask(edit self, typed: Str, scope: Scope, distance: Distance) {
   @typed = typed
   @scope = scope
   @distance = distance
-  @found =
-    Frozen.of(findings.find(@past.value, Search.read(@typed, @past.glossary), @scope, @distance))
+  @found = Frozen.of(
+    findings.find(@past.value, Search.read(@typed, @past.glossary), @scope, @distance, @period)
+  )
   @suggested = suggestions.for_typed(@typed, @vocabulary.value, @found.value, @past.value)
   @selected = 0
 }

@@ -1,4 +1,4 @@
-// repairs FILE [--glossary FILE]
+// repairs FILE [--glossary FILE] [--from DATE] [--to DATE]
 //
 // Loads a workshop's job history, and searches it on the terminal until the user quits.
 import cli
@@ -6,12 +6,14 @@ import io
 import screen_io { ScreenIo }
 import system
 import terminal
+import time
 import extra/term_ui as ui
 import ./app { App }
 import ./episodes { Distance }
 import ./glossary { Glossary }
 import ./glossary_file
 import ./job_file
+import ./period { Period }
 import ./view
 
 // Ranks the repairs in a workshop's job history, a CSV file, by whether the fault stayed away.
@@ -20,10 +22,16 @@ data Options {
   distance: Distance = 10_000,  // how far a truck has to go without the fault
   miles: Bool,                  // the history's odometers count miles, not kilometers
   glossary: cli.File?,          // the workshop's own words for faults and parts
-}
+  from: time.Date?,             // count only repairs made on or after this day, such as 2026-03-31
+  to: time.Date?,               // count only repairs made on or before this day
+} where not (from is some(first) and to is some(last) and first > last), "--from is after --to"
 
 Options is cli.Cli {
-  file as "FILE", distance as "-d --distance N", glossary as "--glossary FILE"
+  file as "FILE",
+  distance as "-d --distance N",
+  glossary as "--glossary FILE",
+  from as "--from DATE",
+  to as "--to DATE"
 }
 
 // How long the program has to finish after a signal such as SIGTERM.
@@ -71,7 +79,8 @@ fn main() -> u8 {
     return 1
   }
 
-  var app = App.new(past, options.distance, if options.miles { "mi" } else { "km" })
+  period = Period { from: options.from, to: options.to }
+  var app = App.new(past, options.distance, if options.miles { "mi" } else { "km" }, period)
   ending = run_on_screen(edit app) catch e {
     return io.report(1, "repairs: can't use the terminal: {e}")
   }

@@ -3,7 +3,7 @@ import sockets { FakeSignals }
 import system { FakeDisk, FakeEnv, FakeLog, FakeStdin, FakeStdout }
 import unix { FakeTerminal }
 import extra/tui
-import ./helpers { our_words, small_file }
+import ./helpers { our_words, small_file, two_years_file }
 
 fn disk_with_history() -> FakeDisk {
   var disk = FakeDisk.new()
@@ -137,4 +137,45 @@ test "each bad line of a glossary is named, and it gives no verdicts" {
     `repairs: words.txt: line 7: "steering" isn't two or more words`,
     `repairs: words.txt: line 8: "knocks, rattles" isn't read as just one symptom`,
   ]
+}
+
+fn use_period(options: Str) {
+  run_as_written()
+  Fs.files["jobs.csv"] = copy two_years_file.bytes
+  Env.arguments = "jobs.csv {options}".words().map(word => "{word}")
+}
+
+test "a period can be chosen by either end, or by both" {
+  (options, shown, heading) = each(
+    ("--from 2025-01-01 --to 2026-12-31", "from 2025-01-01 to 2026-12-31", "6 attempts in 4"),
+    ("--from 2026-01-01", "from 2026-01-01", "4 attempts in 3"),
+    ("--to 2025-12-31", "up to 2025-12-31", "2 attempts in 1"),
+    ("--from 2026-12-31 --to 2026-12-31", "from 2026-12-31 to 2026-12-31", "1 attempt in 1"),
+  )
+  use_period(options)
+  search_and_quit()
+  expect main() == 0 and last_screen().contains(shown) and last_screen().contains(heading)
+}
+
+test "a date that can't be read or doesn't exist is refused, and so is a period that runs backward" {
+  (options, reason) = each(
+    ("--from 2026-02-30", "--from must be a date"),
+    ("--to 31/12/2026", "--to must be a date"),
+    ("--from 2026-06-02 --to 2026-06-01", "--from is after --to"),
+  )
+  use_period(options)
+  expect main() == 2 and Stdout.out.is_empty()
+  expect Log.lines is [line] and line.contains(reason)
+}
+
+test "--help describes both ends of the period" {
+  use_period("--help")
+  _ = cli.read<Options>("repairs", prints_help: false) catch e {
+    help = e.help.map(line => "{line}").join("\n")
+    expect help.contains("--from DATE") and help.contains("on or after this day")
+    expect help.contains("--to DATE") and help.contains("on or before this day")
+    return
+  }
+
+  panic("it should have stopped for the help")
 }

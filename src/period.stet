@@ -10,6 +10,16 @@ pub fn Period.includes(self, day: time.Date) -> Bool {
   (@from else day) <= day and day <= (@to else day)
 }
 
+// Returns none if neither end was given.
+pub fn Period.describe(self) -> Text? {
+  match (@from, @to) {
+    (some(first), some(last)) => "from {first} to {last}"
+    (some(first), none) => "from {first}"
+    (none, some(last)) => "up to {last}"
+    (none, none) => none
+  }
+}
+
 pub spec fn is_during(day: time.Date, period: Period) -> Bool {
   not (period.from is some(first) and is_earlier(day, first))
     and not (period.to is some(last) and is_earlier(last, day))

@@ -90,6 +90,7 @@ fn settings(state: App) {
 
   setting("Trucks", trucks)
   setting("Held", "{state.with_unit(state.distance)} without the fault")
+  if state.period.describe() is some(days) { setting("Period", days) }
 }
 
 fn setting(title: Str, value: Str) {
@@ -165,11 +166,20 @@ fn count_cell(count: Int, verdict: Verdict) {
 }
 
 fn why_empty(state: App) -> Text {
-  if state.past.trucks.is_empty() { return "The history has no jobs yet." }
-  if state.search().terms.is_empty() { return introduction }
+  in_period = state.period.describe().map(days => " in the period {days}") else ""
+  if state.past.trucks.is_empty() { return "The history has no jobs{in_period} yet." }
+  if state.search().terms.is_empty() {
+    if in_period.is_empty() { return introduction }
+    return "{introduction} Only the repairs{in_period} are counted."
+  }
 
   if not state.found.cases.is_empty() {
-    return "This fault is in the history, but no repair was recorded for it."
+    return "This fault is in the history, but no repair was recorded for it{in_period}."
+  }
+
+  if not in_period.is_empty() {
+    more = if state.scope is :like(_, _) { "more trucks, " } else { "" }
+    return "No repair was found for all of that{in_period}. Try a longer period, {more}or fewer words."
   }
 
   if state.scope is :like(_, _) {

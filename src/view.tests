@@ -2,10 +2,11 @@
 import extra/tui { Frame }
 import ./findings
 import ./helpers {
-  history_of_jobs, history_with, hose_visit, last_reading, our_words, rows_in_turn, sensor_visit,
-  small_history,
+  history_of_jobs, history_with, hose_visit, last_reading, our_words, period_of, rows_in_turn,
+  sensor_visit, small_history, two_years,
 }
 import ./history { History }
+import ./period { Period }
 
 const down = "\x1b[B"
 const escape = "\x1b"
@@ -16,8 +17,8 @@ fn render(edit session: ui.Session, edit state: App) -> Frame {
 
 fn frame_after(groups: [Str]) -> Frame { frame_for(small_history(), groups) }
 
-fn frame_for(past: History, groups: [Str]) -> Frame {
-  var state = App.new(past, 10_000, "km"), session = ui.Session.new((80, 40))
+fn frame_for(past: History, groups: [Str], period: Period = Period {}) -> Frame {
+  var state = App.new(past, 10_000, "km", period), session = ui.Session.new((80, 40))
   for keys in groups { session.send_keys(keys) }
   render(edit session, edit state)
 }
@@ -250,12 +251,13 @@ const tried_keys: [Str; 16] = [
 ]
 
 test "whatever is pressed, the repairs are those for what the screen says" (choices: [u8; 24]) {
-  var state = App.new(small_history(), 10_000, "km"), session = ui.Session.new((60, 16))
+  period = each(Period {}, period_of("2026-01-09", "2026-02-10"))
+  var state = App.new(small_history(), 10_000, "km", period), session = ui.Session.new((60, 16))
   for choice in choices {
     session.send_keys(tried_keys[choice % tried_keys.size])
     _ = render(edit session, edit state)
     expect state.found.value
-      == findings.find(state.past.value, state.search(), state.scope, state.distance)
+      == findings.find(state.past.value, state.search(), state.scope, state.distance, period)
     if state.mode is :opened(opened) { expect opened.repair == state.found.repairs[state.selected] }
   }
 }
@@ -344,4 +346,46 @@ test "it names them all, even if they take more than a line" {
   entries = List.filled_by(12, at => "wording w{at}x")
   past = history_of_jobs(["J1,1,100000,smoke,,hose"], "fault: smoke; {entries.join(";")}")
   expect squeezed(frame_for(past, ["smoke"]).text()).contains(entries.join(" · "))
+}
+
+fn screen_between(from: Str, to: Str, groups: [Str], past: History = two_years()) -> Text {
+  squeezed(frame_for(past, groups, period_of(from, to)).text())
+}
+
+test "the period is shown beside the trucks and the distance, in every mode, if one was given" {
+  keys = each("", "losing power\r", "losing power\r\r")
+  (from, to, shown) = each(
+    ("2025-01-01", "2026-12-31", "from 2025-01-01 to 2026-12-31"),
+    ("2026-01-01", "", "from 2026-01-01"),
+    ("", "2025-12-31", "up to 2025-12-31"),
+  )
+  expect screen_between(from, to, [keys])
+    .contains("Trucks all 4 Held 10,000 km without the fault Period {shown} ")
+  expect not screen_between("", "", [keys]).lower_ascii().contains("period")
+}
+
+test "the heading counts what's left" {
+  expect screen_between("", "", ["losing power"]).contains("6 attempts in 4 episodes")
+  expect screen_between("2026-01-01", "", ["losing power"]).contains("4 attempts in 3 episodes")
+}
+
+test "the period stays when the truck and the distance are changed" {
+  expect screen_between("2026-01-01", "", ["losing power\r", "vT2\r"])
+    .contains("Attempts hose 1 0 0 1 sensor 0 0 1 1 ")
+  expect screen_between("2026-01-01", "", ["losing power\r", "vT2\r", "d60,000\r"])
+    .contains("Attempts hose 0 0 1 1 sensor 0 0 1 1 ")
+}
+
+test "an empty list mentions the period, whatever else it says" {
+  expect screen_between("2027-01-01", "", ["losing power"]).contains(
+    "No repair was found for all of that in the period from 2027-01-01. Try a longer period, or fewer"
+  )
+  expect screen_between("2027-01-01", "", ["losing power\r", "vT2\r"])
+    .contains("in the period from 2027-01-01. Try a longer period, more trucks, or fewer words.")
+  expect screen_between("2027-01-01", "", [])
+    .contains("Only the repairs in the period from 2027-01-01 are counted.")
+  expect screen_between("2026-01-01", "", ["smoke"], history_with([]))
+    .contains("no jobs in the period from 2026-01-01")
+  expect screen_between("2026-01-01", "", ["smoke"], history_with(["100,smoke,,"]))
+    .contains("no repair was recorded for it in the period from 2026-01-01.")
 }
