@@ -87,7 +87,7 @@ pub fn App.shorten(edit self) {
 
 pub fn App.open_selected(edit self) {
   repair = @found.repairs.get(@selected) else return
-  @mode = :opened(Frozen.of(evidence.gather(repair, @found.value, @past.value)))
+  @mode = :opened(Frozen.of(evidence.gather(repair, @found.value, @past.value, @period)))
 }
 
 fn App.ask(edit self, typed: Str, scope: Scope, distance: Distance) {

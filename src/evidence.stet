@@ -2,6 +2,7 @@
 import ./episodes { Distance, Episode, Step }
 import ./findings { Case, Findings }
 import ./history { History, Truck }
+import ./period { Period }
 import ./ranking { Repair }
 
 // A part that was never a repair by itself, and everything that it was replaced with.
@@ -10,7 +11,7 @@ pub data Companion { part: Text, replaced_with: List<Text> }
 // `cases` are positions in the findings, the latest first.
 pub data Evidence { repair: Repair, cases: List<Size>, companions: List<Companion> }
 
-pub fn gather(repair: Repair, found: Findings, past: History) -> Evidence {
+pub fn gather(repair: Repair, found: Findings, past: History, period: Period) -> Evidence {
   // It shows the episode of each attempt, and no others.
   claim every attempt in repair.attempts { result.cases.has(attempt.case) }
   claim every at in result.cases {
@@ -27,10 +28,14 @@ pub fn gather(repair: Repair, found: Findings, past: History) -> Evidence {
   var cases = Set.of(repair.attempts.map(attempt => attempt.case)).keys()
   cases.sort_by(at => -first_day(found.cases[at], past))
 
+  // The list knows nothing of a repair outside the period, so it can't say that it was never alone.
   var parts = Set.of(repair.parts)
   for at in cases {
     truck = past.trucks[found.cases[at].truck]
-    for step in found.cases[at].episode.steps { parts.extend(truck.visits[step.at].parts) }
+    for step in found.cases[at].episode.steps {
+      visit = truck.visits[step.at]
+      if visit.has_repair_in(period) { parts.extend(visit.parts) }
+    }
   }
 
   companions = parts.keys().filter_map(part => as_companion(part, found.repairs))

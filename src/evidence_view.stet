@@ -6,6 +6,7 @@ import ./episodes { Episode, Step }
 import ./evidence { Evidence }
 import ./findings { Case }
 import ./history { Truck, Visit }
+import ./period { Period }
 import ./ranking { Repair }
 import ./styles { muted, strong }
 
@@ -21,6 +22,7 @@ pub fn show(state: App, opened: Evidence) {
 
 fn summary(state: App, opened: Evidence) {
   repair = opened.repair
+  in_period = if state.period.is_given() { " in this period" } else { "" }
   ui.text(
     "{record(repair)}, in {opened.cases.size.with_noun("episode", "episodes")}.",
     style: strong,
@@ -29,14 +31,14 @@ fn summary(state: App, opened: Evidence) {
     ui.text("These were replaced together, so that's the record of the set, and of no one part.")
     for part in repair.parts {
       if state.found.repairs.first_where(other => other.is_just(part)) is some(alone) {
-        ui.text("By itself, {part} had {record(alone)}.")
+        ui.text("By itself{in_period}, {part} had {record(alone)}.")
       }
     }
   }
 
   if opened.companions.is_empty() { return }
   ui.label("")
-  ui.text("For this fault, only ever replaced alongside something else:", style: Style {
+  ui.text("For this fault{in_period}, only ever replaced alongside something else:", style: Style {
     color: :magenta,
   })
 
@@ -67,7 +69,7 @@ fn show_case(state: App, found: Case, opened: Repair) {
 
       ui.column(width: :fill, () => {
         match found.episode.steps.first_where(step => step.at == at) {
-          some(step) => show_step(step, found.episode, truck, opened, state.unit)
+          some(step) => show_step(step, found.episode, truck, opened, state)
           none => show_other_visit(visit)
         }
 
@@ -79,10 +81,10 @@ fn show_case(state: App, found: Case, opened: Repair) {
   }
 }
 
-fn show_step(step: Step, episode: Episode, truck: Truck, opened: Repair, unit: Str) {
+fn show_step(step: Step, episode: Episode, truck: Truck, opened: Repair, state: App) {
   visit = truck.visits[step.at]
   ui.styled_text([Run { text: complaint(visit) }, Run { text: job_numbers(visit), style: muted }])
-  grounds = evidence.grounds(step, episode, truck, unit)
+  grounds = evidence.grounds(step, episode, truck, state.unit)
   if visit.parts.is_empty() { return ui.text("No repair: {grounds}") }
 
   style = styles.of_verdict(step.verdict)
@@ -93,6 +95,17 @@ fn show_step(step: Step, episode: Episode, truck: Truck, opened: Repair, unit: S
     },
     Run { text: ": {step.verdict.name}, {grounds}", style },
   ])
+
+  if period_note(visit, state.period) is some(note) { ui.text(note, style: muted) }
+}
+
+// An episode is shown whole, and a visit's own date needn't be the one that its repair counts on.
+fn period_note(visit: Visit, period: Period) -> Text? {
+  if not visit.has_repair_in(period) {
+    return "Not counted: made on {visit.repair_date}, outside the period"
+  }
+
+  if period.includes(visit.date) { none } else { "Counted: made on {visit.repair_date}" }
 }
 
 fn show_other_visit(visit: Visit) {

@@ -10,6 +10,8 @@ pub fn Period.includes(self, day: time.Date) -> Bool {
   (@from else day) <= day and day <= (@to else day)
 }
 
+pub fn Period.is_given(self) -> Bool { @from is not none or @to is not none }
+
 // Returns none if neither end was given.
 pub fn Period.describe(self) -> Text? {
   match (@from, @to) {

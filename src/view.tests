@@ -389,3 +389,46 @@ test "an empty list mentions the period, whatever else it says" {
   expect screen_between("2026-01-01", "", ["smoke"], history_with(["100,smoke,,"]))
     .contains("no repair was recorded for it in the period from 2026-01-01.")
 }
+
+test "an opened repair shows just the episodes of the attempts that were counted" {
+  screen = screen_between("2026-01-01", "", ["losing power\r\r"])
+  expect screen.contains("2 attempts: 2 held, 0 failed, 0 undecided, in 2 episodes.")
+  expect screen.contains("T2 Volvo") and screen.contains("T3 DAF") and not screen.contains("T1")
+}
+
+test "it shows them whole, and says which attempts are outside the period" {
+  expect screen_between("2025-03-02", "2025-12-31", ["losing power\r\r"]).contains(squeezed("""
+    1 attempt: 1 held, 0 failed, 0 undecided, in 1 episode.
+    T1 Volvo FH
+    2025-03-01 loses power (job J1)
+    100,000 km hose: failed, back after 1,000 km
+    Not counted: made on 2025-03-01, outside the period
+    2025-03-10 loses power (job J2)
+    101,000 km turbo: held, clear for 49,000 km, as of 2025-09-01 ╰
+    """))
+}
+
+test "it says why a visit that began before the period is counted" {
+  past = history_of_jobs(["J1,1,100000,smoke,,", "J1,9,100000,,,hose"])
+  expect screen_between("2026-01-05", "", ["smoke\r\r"], past).contains(squeezed("""
+    2026-01-01 smoke (job J1)
+    100,000 km hose: held, clear for 50,000 km, as of 2026-12-01
+    Counted: made on 2026-01-09
+    """))
+}
+
+test "what it says of parts that were replaced alone is about the period, and says so" {
+  past = history_with([
+    "100000,smoke,,turbo",
+    "101000,smoke,,filter",
+    "102000,smoke,,hose",
+    "103000,smoke,,hose; turbo",
+    last_reading,
+  ])
+  expect screen_between("2026-01-03", "", ["smoke\r\r"], past).contains(squeezed("""
+    By itself in this period, hose had 1 attempt: 0 held, 1 failed, 0 undecided.
+    For this fault in this period, only ever replaced alongside something else:
+    turbo (with hose)
+    T1 Volvo FH
+    """))
+}
