@@ -72,6 +72,12 @@ with running("jobs.csv") as keyboard:
     press(keyboard, b"\r", b"99,000 held, 0 failed, 1,000 undecided", b"undecided, not seen since")
     press(keyboard, b"\x1b[F", b"1925-01-09")
 
+# The period leaves out the filter of its first year, and the hose of its last.
+with running("jobs.csv", "--from", "1950-01-09", "--to", "2000-01-01") as keyboard:
+    rows = b"hose 50,000 0 0 50,000", b"filter 0 50,000 0 50,000", b"in 51,000 episodes"
+    press(keyboard, b"\x1b[200~losing power\x1b[201~\r", *rows)
+    press(keyboard, b"\r", b"50,000 held, 0 failed, 0 undecided", b"1999-01-09")
+
 # Of these 500 lines, many share a word with each other and with the history, and one is long.
 with open("words.txt", "w") as file:
     file.write("fault: loses power; " + "; ".join(f"gutless g{n}x" for n in range(20)) + "\n")
