@@ -1,4 +1,6 @@
 // Answers the mechanic's question: what was tried for this fault on similar trucks, and did it hold?
+part proofs/findings
+
 import ./episodes { Distance, Episode, Step, Verdict }
 import ./history { History, Truck, Visit }
 import ./period { Period, is_during }
@@ -72,9 +74,36 @@ pub fn find(
       repair.attempts.count(attempt => attempt.verdict == verdict)
         == count_of(attempts, repair.parts, verdict)
     }
+  } by {
+    counts_agree(repair.attempts, attempts, repair.parts)
   }
 
   Findings { repairs, cases }
+}
+
+// A period that covers the whole history gives the same list as no period.
+pub proof fn covering_changes_nothing(
+  past: History,
+  search: Search,
+  scope: Scope,
+  distance: Distance,
+  period: Period,
+) {
+  require every truck in past.trucks { covers(period, truck) }
+
+  claim if find(past, search, scope, distance, period) returns within
+      and find(past, search, scope, distance, Period {}) returns all {
+    within == all
+  }
+
+  if find_cases(past, search, scope, distance) returns cases {
+    prove every found in cases {
+      is_in_period(found.episode.steps, past.trucks[found.truck], period)
+        and is_in_period(found.episode.steps, past.trucks[found.truck], Period {})
+    }
+
+    same_attempts(cases, past, period)
+  }
 }
 
 spec fn is_fair(found: Case, past: History, search: Search, scope: Scope, distance: Int) -> Bool {
@@ -289,6 +318,7 @@ fn Case.falls_in(self, period: Period, past: History) -> Bool {
 // A visit at which nothing was done can show that a fault came back, but isn't an attempt.
 fn attempts_in(cases: [Case], past: History, period: Period) -> List<Attempt> {
   claim every attempt in result { is_on_record(attempt, cases, past, period) }
+  claim result == attempts_of(cases, past, period)
 
   claim result.size == cases.sum(found => repair_visits(found, past, period))
   claim every parts: List<Text> {
@@ -300,6 +330,9 @@ fn attempts_in(cases: [Case], past: History, period: Period) -> List<Attempt> {
   var attempts = List<Attempt>()
   for at, found in cases {
     for position, step in found.episode.steps {
+      invariant attempts
+        == attempts_of(cases[..at], past, period)
+          + attempts_at(at, found.truck, found.episode.steps[..position], past, period)
       invariant every wanted: List<Text> {
         every verdict: Verdict {
           count_of(attempts, wanted, verdict)
