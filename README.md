@@ -6,12 +6,20 @@ Type a truck's symptoms and fault codes, and see which repairs the workshop has 
     tmp/main sample/jobs.csv
     tmp/main sample/jobs.csv --glossary sample/glossary.txt
     tmp/main sample/jobs.csv --distance 6000 --miles
+    tmp/main sample/jobs.csv --from 2025-01-01 --to 2025-12-31
 
 The sample is an invented workshop. Type `keeps losing power, P0299`, press Enter to go to the list, and Enter again to open a repair.
 
 - A repair has **held** once the truck has been seen at least the chosen distance further on (10,000 unless you change it), with no report of the fault in between. It has **failed** if the fault came back first. Until then it's **undecided**.
 - Parts that were replaced at one visit are one repair, such as `boost hose + turbocharger`. A job's parts stay together across a road test of up to 200, with whatever was done between them, unless a complaint was repeated. Opening a repair shows its episodes, and names the parts in them that were only ever replaced alongside something else.
 - Repairs are ranked by held / (held + failed + 2), so one lucky cure doesn't outrank nine out of ten.
+
+## One period at a time
+`--from DATE` and `--to DATE` count only the repairs that were made in that period, for every search, truck and distance. Dates are like 2026-03-31, either may be given alone, and both days are included. The screen shows the period under the distance. A date that can't be read or doesn't exist, or a `--from` that's after the `--to`, exits with 2.
+
+- **Verdicts still come from the whole history.** December's repair has failed if the fault came back in January, and a reading in January can show that it held.
+- **A repair is made on the day that its last part is fitted,** whenever the complaint was written. So a set that was begun in December and finished in January counts once, whole, in January.
+- Opening a repair shows the episodes of the attempts that were counted. Their other attempts are marked "Not counted" if they're outside the period.
 
 ## The same fault
 **A symptom counts as what you typed only if it is itself one of your wordings, in more or less detail,** and then it's always a return. Resembling an earlier complaint that matched them isn't enough. So for `black smoke`, "smoke" is a return, but "white smoke" isn't, even after "smoke". If you want both, type `smoke`. After "loses power and brakes squeal", "brakes squeal" isn't a return of `losing power`. An opened repair follows the same rule, also in what it says of a later return.
@@ -90,17 +98,19 @@ These hold for any history, once its cells, the glossary and the search have bee
 - A visit with no codes may also count for a symptom that the episode had beside a code, or for a rewording of one. No such symptom comes from a visit where any symptom was what was typed, in more or less detail. That such a visit does count is only tested.
 
 **The list**
-- Every visit that matches what was typed is in exactly one of its truck's episodes. An episode is listed, once, exactly when it has every term and its truck is similar.
+- Every visit that matches what was typed is in exactly one of its truck's episodes. An episode is listed, once, exactly when it has every term, its truck is similar, and it's in the period. That's when one of its repairs was made in the period, or it had none and one of its visits is dated in it.
 - A truck of the same model and engine is always similar. The wider choices add just the trucks with the same known engine, and then those of the same make.
-- Each repair that was tried in those episodes has one row. Its held, failed and undecided count the visits with exactly its parts, and add up to its attempts. All the rows add up to the visits at which something was done.
+- Each repair that was tried in those episodes, in the period, has one row. Its held, failed and undecided count the visits with exactly its parts whose repair was made in the period, and add up to its attempts. All the rows add up to the visits at which something was done in the period.
+- No repair that was made outside the period is counted. Both of its days are included, and all that's said above of verdicts holds whatever the period.
+- A period that has the day of every repair, and of every visit without one, gives the very same list and episodes as no period.
 - The rows are in order of held / (held + failed + 2), cut to six decimal places, and then of fewer failed, more held and more undecided. A repair is never below one that held no more often and failed more often.
-- The list is never left over from another search, truck or distance.
+- The list is never left over from another search, truck or distance, and always keeps to the period.
 - Opening a repair gathers just the episodes of its attempts. It names each of its parts that has no row of its own, and no part that has one.
 
 **Rows and visits**
 - When a truck's rows are joined, each row's symptoms, codes and parts all end up in one visit, and the odometer never runs backward.
 - A visit's last reading is never more than 200 beyond its first.
-- A visit has the date of its first row with a complaint or a repair, if it has one.
+- A visit has the date of its first row with a complaint or a repair, if it has one. Its repair has the date of the last job with parts that was added to it.
 - As each job is added, in order, it joins the latest visit if the truck hasn't moved and the job has no complaint, no job number, one of that visit's job numbers, or its date.
 - Within the 200, parts also share a visit across a road test, whatever bare readings lie between. That's if the job is work with no complaint and has the visit's job number or last day, or if the visit was such work and has the job's number.
 - A job with a repair joins every earlier visit that has its number, and all that lies between, unless that would pass the 200, or a symptom or code is repeated from one visit to another on the way. Two visits are never joined if the later repeats the earlier.
@@ -117,11 +127,12 @@ These hold for any history, once its cells, the glossary and the search have bee
 - That routine work changes no tally and is shown at its visit, and that answers without a glossary are as they were.
 - Turning text into words, symptoms, codes and parts, telling whether a symptom has a number, and reading commas and `or` in a search.
 - Which symptoms become returns for having been written beside a code, within the limits above.
+- Reading `--from` and `--to`, and refusing a bad period.
 - Reading the file, refusing a bad one, and giving each row to its truck.
 - The order in which jobs are added, and that the order of the rows in the file changes no tally. Also how rows are joined in the cases that aren't listed above.
-- The screens, including what they say of a later return, what a part was replaced with, and which parts of an episode's other repairs were never replaced alone.
+- The screens, including what they say of the period, of a later return, what a part was replaced with, and which parts of an episode's other repairs were never replaced alone.
 
-The tallies are also compared with a plain version, from the CSV on. Its generated histories have overlapping jobs, road tests on both sides of the 200, shuffled rows, codes in more or less detail and trucks of several models, and its searches have `or`. Some have a glossary with each kind of line.
+The tallies are also compared with a plain version, from the CSV on. Its generated histories have overlapping jobs, road tests on both sides of the 200, shuffled rows, codes in more or less detail and trucks of several models, and its searches have `or`. Some have a glossary with each kind of line, and some a period.
 
 Nothing proves that the program never panics: indexes and arithmetic that the compiler can't show to be safe are checked at run time. So are its limits, which let it read only the files that you name, and write none.
 
