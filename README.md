@@ -89,33 +89,44 @@ It's a CSV file in UTF-8, with a header, and its rows can be in any order. `job`
 Put semicolons between repairs, and between a maker's own codes. A cell that says none, nil, n/a or NULL is empty, and so is a codes cell that says only "0" or "0 codes". Include services and bare odometer readings, like the last row, since they show how far a truck has gone. If a row can't be read, or an odometer runs backward, the program lists the lines to mend and doesn't start.
 
 ## What's proved
-These hold for any history, once its cells, the glossary and the search have been read as symptoms, codes and parts. A symptom or code *matches* a wording if it has all of its words, and is it *in more or less detail* if either has all of the other's. But at a visit with codes, a symptom with no number is never one of the fault's codes in less detail. *What was typed* includes the wordings that a glossary adds. In the history, a sign *repeats* or *rewords* another if it's that one in more or less detail, or if they're symptoms and one matches a wording that the glossary adds for the other. Distances run from the last reading of one visit to the first of another.
+These rules hold for any history, once its cells, the glossary and the search have been read as symptoms, codes and parts. **That reading is only tested,** and a misread word can still give a wrong verdict. REVIEWS.md has examples.
+
+The rules use these terms:
+- A symptom or code *matches* a wording if it has all of that wording's words.
+- One is another *in more or less detail* if either has all of the other's words. But at a visit with codes, a symptom with no number is never one of the fault's codes in less detail.
+- *What was typed* includes the wordings that a glossary adds.
+- A symptom or code *repeats* or *rewords* another if it's that one in more or less detail. Two symptoms also do if a search for either would find the other through the glossary.
+- A visit is *within the distance* if its first reading is no further than that from the repair's last.
 
 **Verdicts**
-- An attempt has only held if that truck was seen at least the distance further on, and no visit within the distance had anything that was typed, or one of the fault's own codes, in more or less detail. It's only undecided if there was no such visit and the truck hasn't been seen that far on. It has failed exactly when its episode has a further visit, which is within the distance.
+- An attempt has failed exactly when its episode has a further visit, which is always within the distance. It always fails if a visit within the distance had anything that was typed, or one of the fault's own codes, in more or less detail.
+- An attempt that hasn't failed has held if the truck was seen at least the distance further on. Otherwise it's undecided.
 - The fault's own codes are exactly these, as of each visit of the episode: a code that matches what was typed, one that's an earlier own code in more or less detail, and all the codes of a visit that has neither but shows the fault by a symptom. Any other code that's stored beside one of the first two kinds isn't the fault's.
-- A visit with codes only counts in an episode if it itself has something that was typed, or one of those codes, in more or less detail. Any other symptom that it shares, such as a lamp or the other half of a sentence, is never enough.
+- A visit that has codes is in an episode only if it has something that was typed, or one of those codes, in more or less detail. Any other symptom that it shares, such as a lamp or the other half of a sentence, is never enough.
 - A visit with no codes may also count for a symptom that the episode had beside a code, or for a rewording of one. No such symptom comes from a visit where any symptom was what was typed, in more or less detail. That such a visit does count is only tested.
 
 **The list**
 - Every visit that matches what was typed is in exactly one of its truck's episodes. An episode is listed, once, exactly when it has every term, its truck is similar, and it's in the period. That's when one of its repairs was made in the period, or it had none and one of its visits is dated in it.
 - A truck of the same model and engine is always similar. The wider choices add just the trucks with the same known engine, and then those of the same make.
 - Each repair that was tried in those episodes, in the period, has one row. Its held, failed and undecided count the visits with exactly its parts whose repair was made in the period, and add up to its attempts. All the rows add up to the visits at which something was done in the period.
-- No repair that was made outside the period is counted. Both of its days are included, and all that's said above of verdicts holds whatever the period.
+- No repair that was made outside the period is counted. The period includes its first and last days. A set has one date, so its earlier parts may have been fitted before the period.
+- The rules for verdicts hold whatever the period.
 - A period that has the day of every repair, and of every visit without one, gives the very same list and episodes as no period.
 - The rows are in order of held / (held + failed + 2), cut to six decimal places, and then of fewer failed, more held and more undecided. A repair is never below one that held no more often and failed more often.
-- The list is never left over from another search, truck or distance, and always keeps to the period.
+- The list is never left over from another search, truck, distance or period.
 - Opening a repair gathers just the episodes of its attempts. It names each of its parts that has no row of its own, and no part that has one.
 
 **Rows and visits**
-- When a truck's rows are joined, each row's symptoms, codes and parts all end up in one visit, and the odometer never runs backward.
+
+Here a *job* is a truck's rows with one day, reading and job number. Jobs are added to its visits one at a time, and what each addition does is proved. That every row is added just once, in order, with its own date and reading, is only tested.
+- Each row's symptoms, codes and parts can be found together in some visit. Adding a job loses none of them, and the odometer never runs backward.
 - A visit's last reading is never more than 200 beyond its first.
-- A visit has the date of its first row with a complaint or a repair, if it has one. Its repair has the date of the last job with parts that was added to it.
-- As each job is added, in order, it joins the latest visit if the truck hasn't moved and the job has no complaint, no job number, one of that visit's job numbers, or its date.
+- A visit has the date of its first job with a complaint or a repair, if it has one. Its repair has the date of its last job with parts.
+- A job joins the latest visit if the truck hasn't moved and the job has no complaint, no job number, one of that visit's job numbers, or its date.
 - Within the 200, parts also share a visit across a road test, whatever bare readings lie between. That's if the job is work with no complaint and has the visit's job number or last day, or if the visit was such work and has the job's number.
 - A job with a repair joins every earlier visit that has its number, and all that lies between, unless that would pass the 200, or a symptom or code is repeated from one visit to another on the way. Two visits are never joined if the later repeats the earlier.
 - A job never joins a visit whose symptom or code it repeats if the truck has moved since, or if that's after the visit's last day under a new job number.
-- Only a job with a repair reaches back past another visit, or brings a complaint to a visit that had one before the truck moved, and only as far as a visit with its number.
+- A job needs a repair, and an earlier visit with its number, to reach back past another visit that had a complaint or a repair. It needs the same to add a complaint to a visit that already has one, once the truck has moved.
 
 **Fault lines**
 - A symptom's entry is the one with the most words of those that it has all the words of, and the earliest on a tie. No two lines have an entry with the same words.
@@ -127,10 +138,10 @@ These hold for any history, once its cells, the glossary and the search have bee
 - That routine work changes no tally and is shown at its visit, and that answers without a glossary are as they were.
 - Turning text into words, symptoms, codes and parts, telling whether a symptom has a number, and reading commas and `or` in a search.
 - Which symptoms become returns for having been written beside a code, within the limits above.
-- Reading `--from` and `--to`, and refusing a bad period.
+- Reading `--from` and `--to`, refusing a bad period, and giving the list the period that was asked for.
 - Reading the file, refusing a bad one, and giving each row to its truck.
-- The order in which jobs are added, and that the order of the rows in the file changes no tally. Also how rows are joined in the cases that aren't listed above.
-- The screens, including what they say of the period, of a later return, what a part was replaced with, and which parts of an episode's other repairs were never replaced alone.
+- That the order of the rows in the file changes no tally. Also how rows are joined in the cases that aren't listed above.
+- Picking a truck, and the screens, including what they say of the period, of a later return, what a part was replaced with, and which parts of an episode's other repairs were never replaced alone.
 
 The tallies are also compared with a plain version, from the CSV on. Its generated histories have overlapping jobs, road tests on both sides of the 200, shuffled rows, codes in more or less detail and trucks of several models, and its searches have `or`. Some have a glossary with each kind of line, and some a period.
 
