@@ -1,8 +1,7 @@
 # Notes
 
 ## Open questions about the spec
-- Which period has a repair whose parts were fitted on both sides of a period's edge? It counts whole, on the day that its last part was fitted, so that rules 3 and 4 hold and two adjoining periods add up. So `--from` can count a set whose first part was fitted earlier.
-- Should a verdict use what happened after `--to`? It does, since rule 2 says that a repair failed if the fault came back. So a period shows how its repairs have turned out, and not what was known at its end.
+None.
 
 ## Rules that must always hold
 1. A repair is only said to have held once that truck has covered the chosen distance without the fault.
