@@ -1,0 +1,40 @@
+// What the ways of writing a complaint, a code or a search do to the tallies.
+import ./findings
+import ./helpers { history_of_jobs }
+import ./search { Search }
+
+fn tallies(typed: Str, rows: [Str]) -> List<Text> {
+  found = findings.find(history_of_jobs(rows), Search.read(typed), :all_trucks, 10_000)
+  found.repairs.map(repair => "{repair.name()} {repair.held}/{repair.failed}/{repair.undecided}")
+}
+
+// Each visit is its symptoms and its codes. The second is within the distance.
+fn two_visits(typed: Str, first: (Str, Str), second: (Str, Str)) -> List<Text> {
+  tallies(typed, [
+    "J1,5,100000,\"{first.0}\",\"{first.1}\",first",
+    "J2,20,102000,\"{second.0}\",\"{second.1}\",second",
+  ])
+}
+
+const held: List<Text> = ["first 1/0/0"]
+const back: List<Text> = ["second 1/0/0", "first 0/1/0"]
+
+// Only their codes could make the second complaint a return.
+fn power_then_wiper(first: Str, second: Str) -> List<Text> {
+  two_visits("losing power", ("loses power", first), ("wiper broken", second))
+}
+
+test "a count doesn't make another complaint a return" {
+  (first, second) = each(
+    ("SPN 102, FMI 18, OC 1", "SPN 84, FMI 2, OC 1"),
+    ("P0299, count 3", "B1234, count 3"),
+    ("P0299; x3", "B1234; x3"),
+    ("E12, occurrences: 126", "E47, occurrences: 126"),
+  )
+  expect power_then_wiper(first, second) == held
+}
+
+test "a code is a return with another count, and any other number is still a code" {
+  expect power_then_wiper("SPN 102, FMI 18, OC 1", "SPN 102, FMI 18, OC 4") == back
+  expect power_then_wiper("P0299, 559", "B1234, 559") == back
+}
