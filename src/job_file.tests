@@ -225,3 +225,55 @@ test "any other zero keeps its meaning" {
   expect (truck.name, visit.job_numbers, visit.arrived, visit.parts) == ("0", ["0"], 0, ["0"])
   expect visit.signs == signs.read("0", :symptom)
 }
+
+// Codes cells, each cut wherever a remark could be put.
+const code_cells: List<List<Text>> = [
+  [""],
+  ["n/a"],
+  ["P0299", "559"],
+  ["SPN 102", "FMI 18", "FMI 3"],
+  ["FMI 18", "SPN 102"],
+  ["MID 128", "PID 102", "FMI 1"],
+  ["E12", "FMI 3"],
+  ["E12 boost low", "EDC 03779"],
+  ["no boost"],
+]
+
+// `layout` has a ~ for the piece of the cell, and is tried on each piece of each cell.
+fn expect_cells_unchanged(layout: Str) {
+  for pieces in code_cells {
+    plain = signs_in("", pieces.join(", "))
+    for at, piece in pieces {
+      var remarked = copy pieces
+      remarked[at] = layout.replace("~", piece)
+      cell = remarked.join(", ")
+      expect (cell, signs_in("", cell)) == (cell, plain)
+    }
+  }
+}
+
+const counts: List<Text> = [
+  "OC #", "oc#", "OC=#", "count #", "Count: #", "occurrences: #", "Occurrence count #",
+  "# occurrences", "x#", "X #", "#x", "# x", "×#", "#×", "count x#",
+]
+
+test "a codes cell reads the same with a count, however that's set off" (number: u8) {
+  layout = each("~ @", "~, @", "~;@", "~\n@", "~ (@)", "~/@", "~ - @", "~: @", "@; ~")
+  for count in counts {
+    expect_cells_unchanged(layout.replace("@", count.replace("#", "{number}")))
+  }
+}
+
+test "a count may come just before its code" {
+  expect_cells_unchanged("{each("OC 2", "x2", "2x", "2 x", "2×")} ~")
+}
+
+test "a count takes no other number, and no word that only looks like one" {
+  codes = each("0x1A", "E12 4x4", "SPN 102 FMI 3 count", "count, 559", "DOC 12", "E12 counter 3")
+  expect signs_in("", codes) == signs.read(codes, :code)
+}
+
+test "a count in a complaint is still part of it" {
+  complaint = each("stalls x3", "P0299, count 3")
+  expect signs_in(complaint, "") == signs.read(complaint, :symptom)
+}
