@@ -235,7 +235,7 @@ const code_cells: List<List<Text>> = [
   ["FMI 18", "SPN 102"],
   ["MID 128", "PID 102", "FMI 1"],
   ["E12", "FMI 3"],
-  ["E12 boost low", "EDC 03779"],
+  ["E12 (boost low)", "EDC 03779"],
   ["no boost"],
 ]
 

@@ -9,8 +9,7 @@ pub data Phrase { text: Text, words: List<Text> }
 // Commas, semicolons and line breaks separate phrases, except inside a code such as "MID 128, PID
 // 102, FMI 1".
 pub fn of(text: Str, known: Compounds) -> List<Phrase> {
-  pieces = unicode
-    .split_where(text, c => c is ',' | ';' | '\n')
+  pieces = pieces_of(text)
     .map(piece => Phrase { text: unicode.trim(piece), words: join_numbers(known.split(piece)) })
 
   is_mode_first = starts_with_failure_mode(pieces)
@@ -30,6 +29,8 @@ pub fn of(text: Str, known: Compounds) -> List<Phrase> {
 
   found
 }
+
+pub fn pieces_of(text: Str) -> List<Str> { unicode.split_where(text, c => c is ',' | ';' | '\n') }
 
 // Makes "1500 rpm" of "1,500 rpm", whose end would otherwise be a phrase.
 pub fn without_commas_in_numbers(text: Str) -> Text {
@@ -91,7 +92,7 @@ fn put_modes_last(edit phrase: [Text]) {
 }
 
 // The parts of a J1939 or J1587 code, each of which is followed by a number.
-const code_parts: [Str; 5] = ["spn", "fmi", "mid", "pid", "sid"]
+pub const code_parts: [Str; 5] = ["spn", "fmi", "mid", "pid", "sid"]
 
 // Makes one word of "SPN 102" or "E-12", so that its number can't be taken for another part's.
 fn join_numbers(separate: [Text]) -> List<Text> {
