@@ -38,3 +38,25 @@ test "a code is a return with another count, and any other number is still a cod
   expect power_then_wiper("SPN 102, FMI 18, OC 1", "SPN 102, FMI 18, OC 4") == back
   expect power_then_wiper("P0299, 559", "B1234, 559") == back
 }
+
+test "a count of no faults isn't a code that two complaints share" {
+  remark = each("0 faults", "0 fault codes", "0 active codes", "0 DTCs")
+  expect power_then_wiper(remark, remark) == held
+}
+
+test "nor is a remark that there were no other codes a symptom of the code" {
+  expect two_visits("P0299", ("", "P0299; no other codes"), ("wiper broken", "no codes")) == held
+}
+
+fn turbo_then_hose(codes: Str) -> List<Text> {
+  tallies("losing power", ["J1,5,100000,loses power,{codes},turbo", "J1,5,100020,,{codes},hose"])
+}
+
+test "saying on each row that there were no codes doesn't part a job" {
+  remark = each("no codes", "No codes stored", "none stored", "no faults found", "0 faults", "OK")
+  expect turbo_then_hose(remark) == ["hose + turbo 1/0/0"]
+}
+
+test "a complaint that starts with \"no\" is still repeated" {
+  expect turbo_then_hose("no boost") == ["turbo 1/0/0"]
+}
