@@ -277,3 +277,53 @@ test "a count in a complaint is still part of it" {
   complaint = each("stalls x3", "P0299, count 3")
   expect signs_in(complaint, "") == signs.read(complaint, :symptom)
 }
+
+table CodesWord | singular: Str {
+  code          | "code"
+  fault         | "Fault"
+  dtc           | "DTC"
+  error         | "error"
+  active        | "ACTIVE"
+  stored        | "stored"
+  logged        | "logged"
+  found         | "found"
+  present       | "present"
+  other         | "other"
+}
+
+// Each word comes with whether it's a plural.
+fn no_codes(start: Str, more: [(CodesWord, Bool)], gap: Str) -> Text {
+  start
+    + more
+      .map(((word, is_plural)) => "{gap}{word.singular}{if is_plural { "s" } else { "" }}")
+      .join("")
+}
+
+test "a codes cell reads the same with any remark that there were no codes" (
+  more: List<(CodesWord, Bool)>,
+) {
+  remark = no_codes(each("0", "No", "NONE"), more, each(" ", "-", ". "))
+  for layout in ["~, @", "@;~", "~\n(@)", "~; @ x2"] {
+    expect_cells_unchanged(layout.replace("@", remark))
+  }
+}
+
+test "so it does whatever the remark's punctuation" {
+  remark = each("OK", "o.k.", "Ok!", "no code(s)", "no DTC's", "no D.T.C.s stored", "0codes")
+  expect_cells_unchanged("~; {remark}")
+}
+
+test "a remark with any other word is kept" (
+  before: List<(CodesWord, Bool)>,
+  after: List<(CodesWord, Bool)>,
+) {
+  other = each("boost", "faulty", "P0299", "the ABS")
+  remark = no_codes("{no_codes(each("0", "no", "none", "OK"), before, " ")} {other}", after, " ")
+  expect signs_in("", remark) == signs.read(remark, :code) and not signs_in("", remark).is_empty()
+}
+
+test "so is one that starts otherwise, or is in the symptoms" {
+  remark = each("fault codes", "stored", "not found", "OK codes", "notes", "1 fault", "codes: none")
+  expect signs_in("", remark) == signs.read(remark, :code)
+  expect signs_in("no codes", "") == signs.read("no codes", :symptom)
+}
