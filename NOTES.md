@@ -20,7 +20,7 @@ None.
 14. Without a glossary, or with an empty one, every answer is as it was before there were glossaries. A glossary with a bad line gives no answers, and a glossary is never changed.
 15. The list counts no repair that was made outside the period.
 16. A period that covers the whole history gives the same list as no period.
-17. A count changes no tally by being in the codes column.
+17. A count, or a remark that there were no codes, changes no tally by being in the codes column.
 
 ## Other rules
 - The job history is a CSV export.
@@ -43,7 +43,7 @@ None.
 - Once a row with a repair has its visit, that joins the earlier visits with the row's job number, and whatever lies between. It goes back as far as it can without passing the 200, or joining two visits where the later repeats a symptom or code of the earlier, in more or less detail. A repeat between two other jobs stops it too.
 - Rows with one day and reading are taken a job at a time, whatever their order in the file: first a job that's in the latest visit, then those with a complaint, and otherwise by their numbers as text.
 - Everything in a visit's repairs is part of the set, even an oil service, unless the glossary calls it routine.
-- Names of trucks, vehicles and parts ignore case, spaces and punctuation, and are shown as first spelled, unless the glossary names the part. But a part with a comma, +, & or / between its words, such as "turbo, hose", is neither "turbo hose" nor the set "turbo; hose". Job numbers ignore case, and are shown in capitals. A cell or a part is empty if it has only punctuation, or says none, nil, n/a or NULL. So is a codes cell that says only "0" or "0 codes". Case and punctuation are ignored in these.
+- Names of trucks, vehicles and parts ignore case, spaces and punctuation, and are shown as first spelled, unless the glossary names the part. But a part with a comma, +, & or / between its words, such as "turbo, hose", is neither "turbo hose" nor the set "turbo; hose". Job numbers ignore case, and are shown in capitals. A cell or a part is empty if it has only punctuation, or says none, nil, n/a or NULL. Case and punctuation are ignored in these.
 - Some row has to give each truck's make and model, and its rows mustn't disagree about those or its engine. A truck with a new engine or odometer needs a new name, or corrected rows.
 - Dates put rows in order and place repairs in a period, but never limit an episode. Readings are believed, so a last reading that's mistyped too high can make a repair look held.
 - Repairs whose scores are equal to six decimal places are ordered by fewer failed, more held and then more undecided. Equal records stay in the order that they were first tried in the period, truck by truck.

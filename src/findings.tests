@@ -53,7 +53,7 @@ test "a lamp that was typed is a return whatever the code" {
 }
 
 test "the lamp is a return at a visit with no codes" {
-  codes = each("", "no codes stored")
+  codes = each("", "no codes stored", "reader not working")
   again = "101000,check engine light,{codes},NOx sensor"
   expect tallies_of("P0299", [hose_visit, again, last_reading])
     == ["NOx sensor 1/0/0", "boost hose 0/1/0"]

@@ -123,13 +123,9 @@ fn content(text: Str) -> Str {
   }
 }
 
-// An export may give a count of 0 where there were no codes.
-fn read_codes(written: Str, known: Glossary) -> List<Sign> {
-  without_remarks = remarks.removed_from(written)
-  text = content(without_remarks)
-  could_be_zero = text.bytes.first_where(byte => byte.is_letter() or byte.is_digit()) is some('0')
-  if could_be_zero and words.name_key(text) is "0" | "0codes" { return [] }
-  signs.read(text, :code, known)
+// What the remarks leave may be a placeholder.
+fn read_codes(text: Str, known: Glossary) -> List<Sign> {
+  signs.read(content(remarks.removed_from(text)), :code, known)
 }
 
 fn read_odometer(text: Str) -> Odometer? { Odometer.of(try words.whole_number(text)) }

@@ -217,7 +217,7 @@ test "a row reads the same with a count of no codes as with an empty cell, even 
 }
 
 test "any other zero keeps its meaning" {
-  codes = each("FMI 0", "SPN 110 FMI 0", "E0", "10", "00", "0; P0299", "10 codes", "0 boost")
+  codes = each("FMI 0", "SPN 110 FMI 0", "E0", "10", "00", "10 codes", "0 boost")
   expect signs_in("", codes) == signs.read(codes, :code) and not signs_in("", codes).is_empty()
 
   truck = read(header + "0,2026-01-01,0,DAF,XF,,0,0,0,0").trucks[0]

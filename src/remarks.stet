@@ -2,9 +2,30 @@
 import ./phrases { is_number }
 import ./words
 
-// Returns the cell without its counts.
+// Returns the cell without its counts, or its pieces that say there were no codes.
 pub fn removed_from(cell: Str) -> Text {
-  phrases.pieces_of(cell).map(piece => without_counts(piece)).join(";")
+  pieces = phrases.pieces_of(cell).map(piece => without_counts(piece))
+  pieces.filter(piece => not says_no_codes(piece)).join(";")
+}
+
+const no_codes_words: [Str; 10] = [
+  "code", "fault", "dtc", "error", "active", "stored", "logged", "found", "present", "other",
+]
+
+// It goes by letters and not by words, so that "O.K." and "no code(s)" count.
+fn says_no_codes(piece: Str) -> Bool {
+  key = words.name_key(piece)
+  if key == "ok" { return true }
+  var rest = key.strip_prefix("none")
+    else key.strip_prefix("no")
+    else key.strip_prefix("0")
+    else return false
+  while no_codes_words.first_where(word => rest.starts_with(word)) is some(word) {
+    rest = rest.trim_prefix(word)
+    if not rest.starts_with("stored") { rest = rest.trim_prefix("s") }
+  }
+
+  rest.is_empty()
 }
 
 fn without_counts(piece: Str) -> Text {

@@ -159,7 +159,7 @@ pub fn Sign.names_something(self) -> Bool { not @roots.all(root => words.is_qual
 
 // Reads signs that are separated by commas, semicolons or line breaks. A standard code needs no
 // separator, and is a code wherever it's written. Anything else is of the kind `usual`, except that
-// a code needs a digit: "no codes stored" would otherwise link unrelated visits.
+// a code needs a digit: "cleared" would otherwise link unrelated visits.
 pub fn read(text: Str, usual: Kind, known: Glossary = Glossary {}) -> List<Sign> {
   claim every sign in result { has_its_entry(sign, known) }
 
