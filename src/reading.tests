@@ -60,3 +60,14 @@ test "saying on each row that there were no codes doesn't part a job" {
 test "a complaint that starts with \"no\" is still repeated" {
   expect turbo_then_hose("no boost") == ["turbo 1/0/0"]
 }
+
+fn complaints(typed: Str, first: Str, second: Str) -> List<Text> {
+  two_visits(typed, (first, ""), (second, ""))
+}
+
+test "power that's lacked or reduced is lost, but a loose cable isn't" {
+  typed = each("losing power", "lacked power")
+  again = each("lacked power on hills", "reduces power", "reducing power", "power reduction")
+  expect complaints(typed, "loses power", again) == back
+  expect complaints(typed, "loses power", "loose power cable") == held
+}
