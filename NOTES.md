@@ -21,6 +21,7 @@ None.
 15. The list counts no repair that was made outside the period.
 16. A period that covers the whole history gives the same list as no period.
 17. A count, or a remark that there were no codes, changes no tally by being in the codes column.
+18. A complaint that has what was typed, with any of the endings that are ignored, is a return.
 
 ## Other rules
 - The job history is a CSV export.
@@ -31,7 +32,7 @@ None.
 - An episode goes on while each return is within the chosen distance of the visit before. A later return starts a new episode, and is mentioned beside the repair that held.
 - An episode is listed if every term was reported at one of its visits. That may be outside the period. All of its repairs in the period then count, even at a visit that had only the fault's other signs.
 - A visit with a complaint and no repair can show that an earlier repair failed, but isn't an attempt.
-- A term matches a symptom that has all of its words, ignoring order, case, accents, filler and the endings -s, -ed, -ing, -ion and -y. "Low", "lost" and "lack" count as "lose", and "not", "won't", "doesn't", "can't" and "isn't" as "no". Other synonyms and forms, such as "didn't", "roughly" or "stuck", need `or` or a fault line. Negation isn't understood, so "smoke" matches "no smoke".
+- A term matches a symptom that has all of its words, ignoring order, case, accents, filler and the endings -s, -ed, -ing, -ion and -y. "Low", "lost", "lack", "reduce" and "reduction" count as "lose", and "leakage" as "leak", with any of those endings. "Not", "won't", "doesn't", "can't" and "isn't" count as "no", and take none, so "noted" doesn't. "Truck", "keep" and "do" are filler in each of their forms. Other synonyms and forms, such as "didn't", "roughly" or "stuck", need `or` or a fault line. Negation isn't understood, so "smoke" matches "no smoke".
 - "No" or "low" by itself in the history isn't a complaint. In a symptom or a search, the comma in "1,500" separates nothing, so two numeric codes need a space after their comma there.
 - A code matches by its whole number, and "SPN 102" matches it with any FMI. "FMI 03" is "FMI 3", "SPN 102/18" is just SPN 102, and P029900 isn't P0299. A comma or a semicolon between a code's MID, component and FMI doesn't end it, a second FMI is another code for the same SPN, and a cell may put its FMIs before their SPNs. Text in the codes column that has no digit is a symptom.
 - A count's number comes after its name, or else before it, as in "3 occurrences". In "2 x 559", at the start of a piece, the shorter number is the count. A count that's run into its code, as in "P0299x3", isn't one. Nor is one ignored in a complaint or a search, except as the next line says.

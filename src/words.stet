@@ -62,35 +62,48 @@ pub fn whole_number(text: Str) -> Int? {
 pub fn root(word: Str) -> Text? {
   if is_filler(word) { return none }
   if not word.bytes.all(byte => byte.is_letter()) { return "{word}" }
-  stem(usual_word(word))
+  stemmed = stem(if is_negation(word) { "no" } else { word })
+
+  // Unlike other filler, these take endings: "they" isn't a form of "the".
+  if stemmed is "truck" | "keep" { none } else { stemmed }
 }
 
 table is_filler(word: Str) -> Bool {
-  "a" or "an" or "the" or "it" or "its" or "truck" => true
-  "is" or "was" or "has" or "does" or "will" => true
+  "a" or "an" or "the" or "it" or "its" => true
+  "is" or "was" or "has" or "do" or "does" or "doing" or "will" => true
   "of" or "on" or "in" or "at" or "to" or "from" or "with" => true
-  "and" or "or" or "when" or "while"         => true
-  "keeps" or "still" or "again"              => true
-  else                                       => false
+  "and" or "or" or "when" or "while"    => true
+  "still" or "again"                    => true
+  else                                  => false
 }
 
 // Returns whether the root only says what's wrong with something else.
 pub fn is_qualifier(stemmed: Str) -> Bool { stemmed == stem("no") or stemmed == stem("lose") }
 
+// These take no ending, so "noted" isn't one.
+fn is_negation(word: Str) -> Bool { word is "not" | "wont" | "doesnt" | "cant" | "isnt" }
+
+// `stem` asks again after each ending, so a word is listed as the last that would be left of it.
 fn usual_word(word: Str) -> Str {
   match word {
-    "lost" | "low" | "lack" | "lacks" | "lacking" | "reduced" => "lose"
-    "not" | "wont" | "doesnt" | "cant" | "isnt" => "no"
-    "leakage" => "leak"
+    "lost" | "low" | "lack" | "reduc" | "reduct" => "lose"
+    "leakag" => "leak"
     // These are too short to lose an ending.
     "used" | "using" => "use"
     "iced" | "icing" | "icy" => "ice"
     "aged" | "aging" | "ageing" => "age"
+    "toed" => "toe"
+    "dyed" => "dye"
+    "lied" | "lying" => "lie"
     "died" | "dying" => "die"
     "tied" | "tying" => "tie"
     "dries" | "dried" => "dry"
     "tries" | "tried" => "try"
     "fries" | "fried" => "fry"
+    "cries" | "cried" => "cry"
+    "pries" | "pried" => "pry"
+    "flies" | "flied" => "fly"
+    "plies" | "plied" => "ply"
     "goes" | "going" => "go"
     else => word
   }
@@ -102,8 +115,8 @@ const min_stem_size = 3
 
 // The result needn't be a real word, as long as each form of a word gives the same one.
 fn stem(word: Str) -> Text {
-  var rest = word
-  while without_ending(rest) is some(shorter) { rest = shorter }
+  var rest = usual_word(word)
+  while without_ending(rest) is some(shorter) { rest = usual_word(shorter) }
   "{rest}"
 }
 

@@ -9,6 +9,7 @@ const plain_words: List<Text> = [
 fn forms(word: Str) -> List<Text> {
   rest = word[..word.size - 1]
   if word.ends_with("ie") { return ["{word}s", "{word}d", "{word[..word.size - 2]}ying"] }
+  if word.last_bytes(2) is "oe" | "ye" { return ["{word}s", "{word}d", "{word}ing"] }
   if word.ends_with("e") { return ["{word}s", "{word}d", "{rest}ing"] }
   if word.ends_with("y") and not word.ends_with("ay") {
     return ["{rest}ies", "{rest}ied", "{word}ing"]
