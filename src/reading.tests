@@ -71,3 +71,31 @@ test "power that's lacked or reduced is lost, but a loose cable isn't" {
   expect complaints(typed, "loses power", again) == back
   expect complaints(typed, "loses power", "loose power cable") == held
 }
+
+test "a word beside a code isn't a complaint of its own" {
+  expect complaints("ABS fault", "ABS fault", "P0299 fault") == held
+  expect complaints("check engine light", "check engine light", "P0299 light on") == held
+}
+
+test "nor does it make another complaint with that word a return of the code" {
+  (first, second) = each(
+    ("P0299 fault", "wiper fault"),
+    ("intermittent P0299", "intermittent horn"),
+    ("P0299 light on", "rear light out"),
+  )
+  expect complaints("P0299", first, second) == held
+}
+
+test "nor does it narrow a search for the code" {
+  expect two_visits("fault code P0299", ("", "P0299"), ("", "P0299")) == back
+}
+
+test "anything else beside a code is still a complaint, and so is such a word by itself" {
+  (typed, again) = each(
+    ("ABS fault", "C0035 ABS fault"),
+    ("ABS fault", "fault"),
+    ("check engine light", "check engine light P0299"),
+    ("black smoke", "smoke P0299"),
+  )
+  expect complaints(typed, typed, again) == back
+}
