@@ -131,3 +131,50 @@ test "what can be found by itself can still be found on either side of a standar
     }
   }
 }
+
+table CodeWord | forms: Str {
+  fault        | "fault faults Faulty faulted"
+  code         | "code CODES coded"
+  dtc          | "DTC DTCs DTC's"
+  error        | "error errors"
+  active       | "active"
+  stored       | "stored stores storing"
+  logged       | "logged logs logging"
+  intermittent | "intermittent intermittently"
+  light        | "light lights lighting"
+  lamp         | "lamp lamps"
+  filler       | "on is the still with"
+}
+
+fn spelled(drawn: [(CodeWord, u8)]) -> Text {
+  drawn
+    .map(((word, form)) => {
+      forms = word.forms.words().list()
+      "{forms[Int(form) % forms.size]}"
+    })
+    .join(" ")
+}
+
+test "a standard code with only words about codes beside it is just the code" (
+  before: List<(CodeWord, u8)>,
+  after: List<(CodeWord, u8)>,
+) {
+  for code in standard_codes + ["P0299-1A x3", "P0299 and SPN 94", "MID 128 SPN 94"] {
+    written = "smoke, {spelled(before)}: {code} ({spelled(after)})"
+    expect read(written, :symptom) == read("smoke, {code}", :symptom)
+  }
+}
+
+test "with any other word, all that's beside the code is a symptom" (
+  before: List<(CodeWord, u8)>,
+  after: List<(CodeWord, u8)>,
+) {
+  other = each("ABS", "no", "lighter", "axle 2")
+  [whole] = read("{spelled(before)} {other} {spelled(after)}", :symptom) else panic("it's one")
+  for code in standard_codes {
+    found = read("{spelled(before)} {code} {other} {spelled(after)}", :symptom)
+    expect found.filter(sign => sign.kind is :symptom).map(sign => sign.roots) == [whole.roots]
+  }
+}
+
+expect labels("P0299, fault; E12 fault") == ["P0299", "fault", "E12 fault"]
