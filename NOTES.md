@@ -37,6 +37,7 @@ None.
 - A code matches by its whole number, and "SPN 102" matches it with any FMI. "FMI 03" is "FMI 3", "SPN 102/18" is just SPN 102, and P029900 isn't P0299. A comma or a semicolon between a code's MID, component and FMI doesn't end it, a second FMI is another code for the same SPN, and a cell may put its FMIs before their SPNs. Text in the codes column that has no digit is a symptom.
 - A count's number comes after its name, or else before it, as in "3 occurrences". In "2 x 559", at the start of a piece, the shorter number is the count. A count that's run into its code, as in "P0299x3", isn't one. Nor is one ignored in a complaint or a search, except as the next line says.
 - Beside a standard code, with no separator, a status such as "-1A" and a count such as "x3" are dropped. In the codes column, so is a description with no number of three digits. Of what's left, only the likes of E12 or EDC377 are codes, and "EDC 03779" or "O2" is a symptom.
+- Among the words that are ignored beside a standard code, "intermittently" is a form of "intermittent". A glossary's phrase is never one of them, even if it's "fault code".
 - Each wording that was typed is a return in more or less detail, even one that the episode hasn't had yet. So is each of the fault's codes.
 - A code is the fault's if it has all of a wording that was typed, or is one of the fault's codes in more or less detail. At a visit with no such code, all the codes become the fault's if a symptom shows the fault. Resembling an earlier symptom is never enough.
 - A truck's rows at one odometer reading are one visit, unless one of their symptoms or codes is reported again on another day under a new job number. A bare reading's job number is ignored.

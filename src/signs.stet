@@ -245,6 +245,21 @@ fn drop_remarks(edit rest: List<Text>, usual: Kind) {
   if rest.all(word => not has_digit(word) or is_unit_or_mode(word)) {
     rest.retain(word => not has_digit(word))
   }
+
+  if rest.all(word => is_about_code(word)) { rest.clear() }
+}
+
+const code_words: [Str; 11] = [
+  "fault", "code", "dtc", "error", "active", "stored", "logged", "intermittent", "intermittently",
+  "light", "lamp",
+]
+
+const code_roots: List<Text> = code_words.filter_map(word => words.root(word))
+
+// Filler counts too.
+fn is_about_code(word: Str) -> Bool {
+  root = words.root(word) else return true
+  code_roots.has(root)
 }
 
 fn is_count(word: Str) -> Bool {
