@@ -99,3 +99,27 @@ test "anything else beside a code is still a complaint, and so is such a word by
   )
   expect complaints(typed, typed, again) == back
 }
+
+fn codes(typed: Str, first: Str, second: Str) -> List<Text> {
+  two_visits(typed, ("", first), ("", second))
+}
+
+test "a description with a digit doesn't cut an SPN from its FMI" {
+  first = each("SPN 102 FMI 18", "SPN 102, Intake Manifold #1 Pressure, FMI 18")
+  second = "SPN 102, Intake Manifold #1 Pressure, FMI 3"
+  expect codes("SPN 102 FMI 18", first, second) == held
+  expect codes("SPN 102", first, second) == back
+  expect power_then_wiper(first, second) == held
+}
+
+test "nor does it between semicolons, or after a PID" {
+  (first, second) = each(
+    ("SPN 3216 FMI 4", "SPN 3216; Aftertreatment 1 Intake NOx; FMI 2"),
+    ("MID 128 PID 102 FMI 1", "MID 128, PID 102, Boost #1 pressure, FMI 3"),
+  )
+  expect codes(first, first, second) == held
+}
+
+test "another code in between leaves a plain SPN" {
+  expect codes("SPN 102 FMI 18", "SPN 102 FMI 18", "SPN 102; MID 128 PID 100 FMI 1") == back
+}
