@@ -178,3 +178,69 @@ test "with any other word, all that's beside the code is a symptom" (
 }
 
 expect labels("P0299, fault; E12 fault") == ["P0299", "fault", "E12 fault"]
+
+table Describing | text: Str {
+  plain          | "pressure"
+  numbered       | "Manifold #1"
+  number         | "1 bank"
+  large          | "500 kPa"
+  gas            | "O2"
+  volts          | "24V"
+  bus            | "J1939"
+  terminal       | "KL15 supply"
+  letter         | "sensor A"
+}
+
+const gaps: [Str; 4] = [" ", ", ", ";", "\n"]
+
+// Each has a ~ for the description.
+const described_codes: List<Text> = [
+  "SPN 102~FMI 3",
+  "MID 128, SPN 102~FMI 3",
+  "MID 128, PID 102~FMI 3",
+  "MID 128, PSID 96~FMI 3",
+  "SID 21~FMI 3",
+  "FMI 3~SPN 102",
+]
+
+test "a code reads the same whatever separates the words of a description with a digit" (
+  drawn: List<(Describing, u8)>,
+  next_gap: u8,
+) {
+  var apart = "", together = ""
+  for (word, gap) in drawn + [(Describing.numbered, next_gap)] {
+    apart.add("{gaps[gap % 4]}{word.text}")
+    together.add(" {word.text}")
+  }
+
+  column = each(Kind.all)
+  for code in described_codes {
+    meant = read(code.replace("~", "{together} "), column)
+    [plain] = read(code.replace("~", " "), :code) else panic("it's one code")
+    expect meant.any(sign => sign.covers(plain))
+    for gap in gaps {
+      written = code.replace("~", "{apart}{gap}")
+      expect (written, read(written, column)) == (written, meant)
+    }
+  }
+}
+
+test "a description may come before a second FMI, or share a piece with its FMI" {
+  expect codes_in("SPN 102, bank 1 low, FMI 18, bank 1 high, FMI 3")
+    == codes_from("spn102 fmi18|spn102 fmi3")
+  expect codes_in("SPN 102, {each("boost", "O2", "bank 1")} FMI 3") == codes_from("spn102 fmi3")
+}
+
+test "an FMI doesn't reach back past another code" {
+  other = each("P0299", "SPN 94", "MID 128", "PID 100", "SID 21", "PSID 96", "E12", "559")
+  for layout in ["@, FMI 3", "@ FMI 3", "bank 1, @, FMI 3", "@, bank 1, FMI 3"] {
+    rest = layout.replace("@", other)
+    expect read("SPN 102, {rest}", :code) == read("SPN 102", :code) + read(rest, :code)
+  }
+}
+
+test "a maker's code keeps its description and its FMI after a code that needs none" {
+  before = each("SPN 102 FMI 18", "P0299", "E47", "100 FMI 1")
+  other = "{each("E12 boost low", "EDC 03779", "94")}{each(" ", ", ")}FMI 3"
+  expect read("{before}; {other}", :code) == read(before, :code) + read(other, :code)
+}
