@@ -1,7 +1,7 @@
 # Notes
 
 ## Open questions about the spec
-None.
+- Does a maker's code between an SPN and an FMI part them? The ticket names only standard codes, MID, PID and SID, but "SPN 102; E12, FMI 3" was already read as SPN 102 and E12 FMI 3. It still is, wherever the likes of E12 or a number of two or more digits is alone in its piece, or the SPN already has an FMI. Otherwise it's a description, so "SPN 102; E12 boost low, FMI 3" is SPN 102 FMI 3.
 
 ## Rules that must always hold
 1. A repair is only said to have held once that truck has covered the chosen distance without the fault.
@@ -35,6 +35,7 @@ None.
 - A term matches a symptom that has all of its words, ignoring order, case, accents, filler and the endings -s, -ed, -ing, -ion and -y. "Low", "lost", "lack", "reduce" and "reduction" count as "lose", and "leakage" as "leak", with any of those endings. "Not", "won't", "doesn't", "can't" and "isn't" count as "no", and take none, so "noted" doesn't. "Truck", "keep" and "do" are filler in each of their forms. Other synonyms and forms, such as "didn't", "roughly" or "stuck", need `or` or a fault line. Negation isn't understood, so "smoke" matches "no smoke".
 - "No" or "low" by itself in the history isn't a complaint. In a symptom or a search, the comma in "1,500" separates nothing, so two numeric codes need a space after their comma there.
 - A code matches by its whole number, and "SPN 102" matches it with any FMI. "FMI 03" is "FMI 3", "SPN 102/18" is just SPN 102, and P029900 isn't P0299. A comma or a semicolon between a code's MID, component and FMI doesn't end it, a second FMI is another code for the same SPN, and a cell may put its FMIs before their SPNs. Text in the codes column that has no digit is a symptom.
+- A description with a digit doesn't part a code and its FMI in either order, or before a second FMI. All the pieces in between are then that description. If none has a digit, they stay symptoms. A PPID, PSID or CID in between parts them, as a PID does.
 - A count's number comes after its name, or else before it, as in "3 occurrences". In "2 x 559", at the start of a piece, the shorter number is the count. A count that's run into its code, as in "P0299x3", isn't one. Nor is one ignored in a complaint or a search, except as the next line says.
 - Beside a standard code, with no separator, a status such as "-1A" and a count such as "x3" are dropped. In the codes column, so is a description with no number of three digits. Of what's left, only the likes of E12 or EDC377 are codes, and "EDC 03779" or "O2" is a symptom.
 - Among the words that are ignored beside a standard code, "intermittently" is a form of "intermittent". A glossary's phrase is never one of them, even if it's "fault code".

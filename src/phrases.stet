@@ -6,18 +6,27 @@ import ./words
 // In `words`, each part of a code is one word, such as "spn102", and an SPN comes before its FMI.
 pub data Phrase { text: Text, words: List<Text> }
 
+fn Phrase.of(text: Str, known: Compounds) -> Phrase {
+  Phrase { text: unicode.trim(text), words: join_numbers(known.split(text)) }
+}
+
+fn Phrase.extend(edit self, take more: Phrase) {
+  @text.add(" {more.text}")
+  @words.append(take more.words)
+}
+
 // Commas, semicolons and line breaks separate phrases, except inside a code such as "MID 128, PID
 // 102, FMI 1".
 pub fn of(text: Str, known: Compounds) -> List<Phrase> {
-  pieces = pieces_of(text)
-    .map(piece => Phrase { text: unicode.trim(piece), words: join_numbers(known.split(piece)) })
-
+  pieces = pieces_of(text).map(piece => Phrase.of(piece, known))
   is_mode_first = starts_with_failure_mode(pieces)
   var found = List<Phrase>()
   for piece in take pieces {
-    if continued_by(piece, found, is_mode_first) is some(at) {
-      found[at].text.add(" {piece.text}")
-      found[at].words.extend(piece.words)
+    if described_before(piece, found, is_mode_first) is some(at) {
+      rest = found.split_off(at + 1) + [piece]
+      found[at].extend(Phrase.of(rest.map(phrase => phrase.text).join(" "), known))
+    } else if continued_by(piece, found, is_mode_first) is some(at) {
+      found[at].extend(piece)
     } else {
       found.push(piece)
     }
@@ -66,6 +75,46 @@ fn starts_with_failure_mode(pieces: [Phrase]) -> Bool {
 // What may follow a control unit (MID) in one code.
 const components: [Str; 6] = ["spn", "pid", "sid", "ppid", "psid", "cid"]
 
+fn is_component(word: Str) -> Bool {
+  components.any(name => word == name or is_numbered(word, name))
+}
+
+fn is_in_standard_code(word: Str) -> Bool {
+  is_component(word) or is_unit_or_mode(word) or is_obd_code(word)
+}
+
+// Returns the position of the phrase that has the start of the piece's code, if only a description
+// lies between, as in "SPN 102, Manifold #1 Pressure, FMI 3".
+fn described_before(piece: Phrase, found: [Phrase], is_mode_first: Bool) -> Size? {
+  end = try piece.words.find_where(word => is_in_standard_code(word))
+  if not is_numbered(piece.words[end], if is_mode_first { "spn" } else { "fmi" }) { return none }
+
+  at = try found.find_last_where(phrase => phrase.words.any(word => is_in_standard_code(word)))
+  opening = found[at].words
+  start = try opening.find_last_where(word => is_in_standard_code(word))
+  ends_in_mode = is_numbered(opening[start], "fmi")
+  is_unfinished = if is_mode_first { ends_in_mode } else { is_component(opening[start]) }
+  takes_another_mode =
+    not is_mode_first and ends_in_mode and opening.any(word => is_component(word))
+  if not (is_unfinished or takes_another_mode) { return none }
+
+  // A maker's code may have an FMI too. It's only taken for part of a description if it isn't
+  // alone, and the code before would otherwise be left unfinished.
+  between = found[at + 1..].map(phrase => phrase.words[..]) + [piece.words[..end]]
+  for written in between {
+    if written.any(word => could_be_code(word)) and (written.size == 1 or not is_unfinished) {
+      return none
+    }
+  }
+
+  // Pieces with no digit never cut a code, and stay symptoms. One number is the code's own.
+  has_digits = opening[start..].count(word => has_digit(word)) > 1
+    or between.any(written => written.any(word => has_digit(word)))
+  if has_digits or (is_unfinished and end > 0) { at } else { none }
+}
+
+fn could_be_code(word: Str) -> Bool { is_makers_code(word) or (is_number(word) and word.size > 1) }
+
 // Returns the position of the phrase that has the start of the piece's code.
 fn continued_by(piece: Phrase, found: [Phrase], is_mode_first: Bool) -> Size? {
   if not piece.has_number() { return none }
@@ -73,7 +122,7 @@ fn continued_by(piece: Phrase, found: [Phrase], is_mode_first: Bool) -> Size? {
   before = try found[at].words.last()
   next = try piece.words.first()
   is_one_code = if is_numbered(before, "mid") {
-    components.any(name => next == name or is_numbered(next, name))
+    is_component(next)
   } else if is_mode_first {
     is_numbered(before, "fmi") and is_numbered(next, "spn")
   } else {
@@ -84,9 +133,11 @@ fn continued_by(piece: Phrase, found: [Phrase], is_mode_first: Bool) -> Size? {
 }
 
 fn put_modes_last(edit phrase: [Text]) {
-  for at in reverse 1..phrase.size {
-    if is_numbered(phrase[at - 1], "fmi") and is_numbered(phrase[at], "spn") {
-      phrase.swap(at - 1, at)
+  var next_spn: Size? = none
+  for at in reverse 0..phrase.size {
+    if is_numbered(phrase[at], "fmi") and next_spn is some(later) { phrase.swap(at, later) }
+    if is_in_standard_code(phrase[at]) {
+      next_spn = if is_numbered(phrase[at], "spn") { at } else { none }
     }
   }
 }
@@ -127,4 +178,23 @@ pub fn is_number(word: Str) -> Bool {
 
 pub fn is_numbered(word: Str, part: Str) -> Bool {
   word.strip_prefix(part) is some(number) and is_number(number)
+}
+
+pub fn is_unit_or_mode(word: Str) -> Bool { is_numbered(word, "mid") or is_numbered(word, "fmi") }
+
+// Such as E12 or EDC377.
+pub fn is_makers_code(word: Str) -> Bool {
+  word.size > 2
+    and word[0].is_letter()
+    and is_number(word.last_bytes(2))
+    and not is_unit_or_mode(word)
+    and word is not "j1939" | "j1587"
+}
+
+// A code such as P0299 or U010A.
+pub fn is_obd_code(word: Str) -> Bool {
+  word.size == 5
+    and word[0] is 'p' | 'b' | 'c' | 'u'
+    and word[1].is_digit()
+    and word.bytes[2..].all(byte => byte.to_digit(16) is not none)
 }

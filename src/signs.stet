@@ -1,6 +1,8 @@
 // A sign is one symptom or one fault code. The history and the search box are read in the same way.
 import ./glossary { Glossary }
-import ./phrases { Phrase, has_digit, is_number, is_numbered }
+import ./phrases {
+  Phrase, has_digit, is_makers_code, is_number, is_numbered, is_obd_code, is_unit_or_mode,
+}
 import ./synonyms { Entry, Wording }
 import ./words
 
@@ -270,26 +272,7 @@ fn starts_j1587_code(word: Str) -> Bool {
   ["mid", "pid", "sid"].any(part => is_numbered(word, part))
 }
 
-fn is_unit_or_mode(word: Str) -> Bool { is_numbered(word, "mid") or is_numbered(word, "fmi") }
-
-// Such as E12 or EDC377.
-fn is_makers_code(word: Str) -> Bool {
-  word.size > 2
-    and word[0].is_letter()
-    and is_number(word.last_bytes(2))
-    and not is_unit_or_mode(word)
-    and word is not "j1939" | "j1587"
-}
-
 fn j1939_code(parts: [Text]) -> Sign {
   label = parts.map(part => "{part[..3].upper_ascii()} {part[3..]}").join(" ")
   Sign { kind: :code, label, roots: parts.sorted() }
-}
-
-// A code such as P0299 or U010A.
-fn is_obd_code(word: Str) -> Bool {
-  word.size == 5
-    and word[0] is 'p' | 'b' | 'c' | 'u'
-    and word[1].is_digit()
-    and word.bytes[2..].all(byte => byte.to_digit(16) is not none)
 }

@@ -93,6 +93,7 @@ test "keeping a code together takes in no other sign" {
   expect labels("MID 136; ABS light; E12") == ["MID 136", "ABS light", "E12"]
   expect labels("E12, rattle, FMI 3") == ["E12 FMI 3", "rattle"]
   expect labels("MID 128, PSID 96, FMI 1") == ["MID 128 PSID 96 FMI 1"]
+  expect labels("PSID 96, rattle, FMI 1") == ["PSID 96 FMI 1", "rattle"]
 }
 
 test "a cell may put its failure modes first" {
