@@ -123,3 +123,10 @@ test "nor does it between semicolons, or after a PID" {
 test "another code in between leaves a plain SPN" {
   expect codes("SPN 102 FMI 18", "SPN 102 FMI 18", "SPN 102; MID 128 PID 100 FMI 1") == back
 }
+
+test "an FMI may be run into its SPN, or follow a slash" {
+  full = "SPN 102 FMI 18"
+  expect codes(full, each("SPN 102/18", "SPN102FMI18"), full) == back
+  expect codes(full, full, "SPN 102/3") == held
+  expect codes(full, full, "SPN 102/110") == back
+}
