@@ -1,3 +1,5 @@
+import ./helpers { glossary_of }
+
 fn labels(text: Str) -> List<Text> { read(text, :symptom).map(sign => sign.label) }
 
 fn covers(recorded: Str, typed: Str) -> Bool {
@@ -245,3 +247,37 @@ test "a maker's code keeps its description and its FMI after a code that needs n
   other = "{each("E12 boost low", "EDC 03779", "94")}{each(" ", ", ")}FMI 3"
   expect read("{before}; {other}", :code) == read(before, :code) + read(other, :code)
 }
+
+const short_forms: List<Text> = [
+  "SPN #/@", "spn#/@", "SPN: # / @", "SPN #/0@", "SPN#FMI@", "spn #fmi @", "SPN#FMI-@",
+]
+
+test "an SPN with its FMI is the same code in each form, whatever is around it" (spn: u16) {
+  known = glossary_of("phrase: 5 speed")
+  around = each("~", "smoke ~ fault", "(~),110", "P0299 ~; ~, FMI 4", "~ speed sensor")
+  column = each(Kind.all)
+  for mode in 0..=31 {
+    meant = read(around.replace("~", "SPN {spn} FMI {mode}"), column, known)
+    for form in short_forms {
+      written = around.replace("~", filled(form, "{spn}", "{mode}"))
+      expect (written, read(written, column, known)) == (written, meant)
+    }
+  }
+}
+
+test "nothing else after a slash is an FMI" {
+  (code, after) = each(
+    ("SPN 102", "32"),
+    ("SPN 102", "110"),
+    ("SPN 102", "1A"),
+    ("SPN 102", "99999999999999999999"),
+    ("SPN 102 FMI 18", "3"),
+    ("SPN, 102", "3"),
+    ("P0299", "18"),
+    ("SPN 94 PID 102", "18"),
+  )
+  expect read("{code}/{after}", :code).map(sign => sign.roots)
+    == read("{code} {after}", :code).map(sign => sign.roots)
+}
+
+expect labels("SPN 102/18,110") == labels("SPN 102 FMI 18,110")
