@@ -22,6 +22,7 @@
 16. A period that covers the whole history gives the same list as no period.
 17. A count, or a remark that there were no codes, changes no tally by being in the codes column.
 18. A complaint that has what was typed, with any of the endings that are ignored, is a return.
+19. A code with its FMI is the same code in each of the forms that README.md gives.
 
 ## Other rules
 - The job history is a CSV export.
@@ -34,7 +35,7 @@
 - A visit with a complaint and no repair can show that an earlier repair failed, but isn't an attempt.
 - A term matches a symptom that has all of its words, ignoring order, case, accents, filler and the endings -s, -ed, -ing, -ion and -y. "Low", "lost", "lack", "reduce" and "reduction" count as "lose", and "leakage" as "leak", with any of those endings. "Not", "won't", "doesn't", "can't" and "isn't" count as "no", and take none, so "noted" doesn't. "Truck", "keep" and "do" are filler in each of their forms. Other synonyms and forms, such as "didn't", "roughly" or "stuck", need `or` or a fault line. Negation isn't understood, so "smoke" matches "no smoke".
 - "No" or "low" by itself in the history isn't a complaint. In a symptom or a search, the comma in "1,500" separates nothing, so two numeric codes need a space after their comma there.
-- A code matches by its whole number, and "SPN 102" matches it with any FMI. "FMI 03" is "FMI 3", "SPN 102/18" is just SPN 102, and P029900 isn't P0299. A comma or a semicolon between a code's MID, component and FMI doesn't end it, a second FMI is another code for the same SPN, and a cell may put its FMIs before their SPNs. Text in the codes column that has no digit is a symptom.
+- A code matches by its whole number, and "SPN 102" matches it with any FMI. "FMI 03" is "FMI 3", "PID 102/3" and "SPN/FMI 102/18" aren't read as having an FMI after the slash, and P029900 isn't P0299. A comma or a semicolon between a code's MID, component and FMI doesn't end it, a second FMI is another code for the same SPN, and a cell may put its FMIs before their SPNs. Text in the codes column that has no digit is a symptom.
 - A description with a digit doesn't part a code and its FMI in either order, or before a second FMI. All the pieces in between are then that description. If none has a digit, they stay symptoms. A PPID, PSID or CID in between parts them, as a PID does.
 - A count's number comes after its name, or else before it, as in "3 occurrences". In "2 x 559", at the start of a piece, the shorter number is the count. A count that's run into its code, as in "P0299x3", isn't one. Nor is one ignored in a complaint or a search, except as the next line says.
 - Beside a standard code, with no separator, a status such as "-1A" and a count such as "x3" are dropped. In the codes column, so is a description with no number of three digits. Of what's left, only the likes of E12 or EDC377 are codes, and "EDC 03779" or "O2" is a symptom.

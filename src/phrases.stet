@@ -56,6 +56,28 @@ pub fn without_commas_in_numbers(text: Str) -> Text {
 
 const digits = ascii_set("0123456789")
 
+// Writes "SPN 102/18" and "SPN102FMI18" in the usual way, with FMI as a word of its own.
+pub fn with_modes_spelled_out(text: Str) -> Text {
+  if not text.lower_ascii().contains("spn") { return text }
+  var spelled = "", before = "", ends_in_spn = false
+  for word in words.as_written(text) {
+    is_mode = ends_in_spn and unicode.trim(word.gap) == "/" and word.text.to_int() is some(0..=31)
+    spelled.add(if is_mode { " FMI " } else { word.gap })
+
+    lower = word.text.lower_ascii()
+    (start, mode) = lower.cut_text("fmi")
+    has_spn = is_numbered(start, "spn")
+      or (is_number(start) and before == "spn" and pieces_of(word.gap).size == 1)
+    spelled.add(
+      if has_spn and mode is some(number) { "{start} FMI{number}" } else { "{word.text}" }
+    )
+    ends_in_spn = has_spn and mode is none
+    before = lower
+  }
+
+  spelled
+}
+
 fn starts_with_three_digits(text: Str) -> Bool { text.bytes.skip(0, digits) == 3 }
 
 // The number in "SPN 94" or "E12" isn't an amount.

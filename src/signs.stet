@@ -165,8 +165,10 @@ pub fn Sign.names_something(self) -> Bool { not @roots.all(root => words.is_qual
 pub fn read(text: Str, usual: Kind, known: Glossary = Glossary {}) -> List<Sign> {
   claim every sign in result { has_its_entry(sign, known) }
 
+  spelled = phrases.with_modes_spelled_out(text)
+
   // Among codes, "111,235" is two of them.
-  whole = if usual is :code { "{text}" } else { phrases.without_commas_in_numbers(text) }
+  whole = if usual is :code { spelled } else { phrases.without_commas_in_numbers(spelled) }
   phrases.of(whole, known.compounds).flat_map(phrase => read_phrase(phrase, usual, known))
 }
 
