@@ -130,3 +130,7 @@ test "an FMI may be run into its SPN, or follow a slash" {
   expect codes(full, full, "SPN 102/3") == held
   expect codes(full, full, "SPN 102/110") == back
 }
+
+test "an or needs no space after a comma" {
+  expect complaints(each("smoke,or rattle", "smoke, or rattle"), "smoke", "wiper broken") == held
+}
