@@ -41,3 +41,21 @@ test "of two entries with as many words, the earlier is swapped, and swaps aren'
   expect added(each("cold smoke", "smoke cold"), lines) == "fumes cold"
   expect added("bad smoke", lines) == "fumes bad"
 }
+
+test "spaces beside a separator change nothing about an and or an or" {
+  joint = each("or", "OR", "and")
+  (first, last) = each(("smoke", "rattle"), ("SPN 102", "P0299"), ("1,500 rpm", "oil on floor"))
+  gaps = [" ", ",", ";", ", ", " ,", ",,"]
+  for before in gaps {
+    for after in gaps {
+      typed = "{first}{before}{joint}{after}{last}"
+      expect (typed, roots(typed)) == (typed, roots("{first} {joint} {last}"))
+    }
+  }
+}
+
+fn roots(typed: Str) -> List<List<List<Text>>> {
+  Search.read(typed).terms.map(term => term.wordings.map(sign => sign.roots))
+}
+
+expect terms("door,orange smoke;or-ring") == ["door", "orange smoke", "or-ring"]

@@ -27,3 +27,9 @@ expect accept("smoke OR bl", "black soot") == "smoke OR black soot, "
 test "any text has suggestions that can be accepted" (typed: Text) {
   for label in suggested(typed) { expect accept(typed, label).ends_with("{label}, ") }
 }
+
+test "taking a suggestion keeps an or, however that's set off" {
+  start = "smoke{each(" ", ",", ";", ", ")}{each("or", "OR")}{each(" ", ",", "; ")}"
+  expect suggested("{start}rat") == ["door rattles"]
+  expect Search.read(accept("{start}rat", "door rattles")) == Search.read("smoke or door rattles")
+}
