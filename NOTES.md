@@ -34,6 +34,7 @@
 - An episode is listed if every term was reported at one of its visits. That may be outside the period. All of its repairs in the period then count, even at a visit that had only the fault's other signs.
 - A visit with a complaint and no repair can show that an earlier repair failed, but isn't an attempt.
 - A term matches a symptom that has all of its words, ignoring order, case, accents, filler and the endings -s, -ed, -ing, -ion and -y. "Low", "lost", "lack", "reduce" and "reduction" count as "lose", and "leakage" as "leak", with any of those endings. "Not", "won't", "doesn't", "can't" and "isn't" count as "no", and take none, so "noted" doesn't. "Truck", "keep" and "do" are filler in each of their forms. Other synonyms and forms, such as "didn't", "roughly" or "stuck", need `or` or a fault line. Negation isn't understood, so "smoke" matches "no smoke".
+- An "or" in a search may have a comma or a semicolon in place of the space on either side.
 - "No" or "low" by itself in the history isn't a complaint. In a symptom or a search, the comma in "1,500" separates nothing, so two numeric codes need a space after their comma there.
 - A code matches by its whole number, and "SPN 102" matches it with any FMI. "FMI 03" is "FMI 3", "PID 102/3" and "SPN/FMI 102/18" aren't read as having an FMI after the slash, and P029900 isn't P0299. A comma or a semicolon between a code's MID, component and FMI doesn't end it, a second FMI is another code for the same SPN, and a cell may put its FMIs before their SPNs. Text in the codes column that has no digit is a symptom.
 - A description with a digit doesn't part a code and its FMI in either order, or before a second FMI. All the pieces in between are then that description. If none has a digit, they stay symptoms. A PPID, PSID or CID in between parts them, as a PID does.

@@ -155,7 +155,7 @@ pub fn as_typed(typed: Str, known: Glossary) -> List<Term> {
 
 // Cuts the text at each "or", and makes a comma of each "and", unless that's part of a compound.
 fn stretches(typed: Str, known: Glossary) -> List<Text> {
-  all = typed.words().list()
+  all = typed.words().list().flat_map(word => cut_around_or(word))
   var found = List<Text>(), stretch = List<Str>()
   for at, word in all {
     is_or = word.equals_no_case_ascii("or")
@@ -171,6 +171,24 @@ fn stretches(typed: Str, known: Glossary) -> List<Text> {
 
   found.push(stretch.join(" "))
   found
+}
+
+const separators = ascii_set(",;")
+
+// Makes "smoke," and "or" of "smoke,or". Its other commas may be inside a number.
+fn cut_around_or(word: Str) -> List<Str> {
+  var found = List<Str>(), start = 0, at = 0
+  for piece in word.split_in(separators) {
+    if piece.equals_no_case_ascii("or") {
+      found.extend([word[start..at], piece])
+      start = at + piece.size
+    }
+
+    at += piece.size + 1
+  }
+
+  found.push(word[start..])
+  found.filter(piece => not piece.is_empty())
 }
 
 // Returns whether the visit reports any of what was typed.

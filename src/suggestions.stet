@@ -93,7 +93,7 @@ fn split_last_term(typed: Str, known: Glossary) -> (Str, Str) {
   lower = typed.lower_ascii()
   var start = 0
   for at in 0..lower.size {
-    for separator in [",", ";", " or ", " and "] {
+    for separator in [",", ";", " or ", ",or ", ";or ", " and "] {
       if not lower.bytes[at..].starts_with(separator) { continue }
       end = at + separator.size
       if not known.compounds.takes_in(typed[..at], separator, typed[end..]) { start = end }
