@@ -62,6 +62,36 @@ fn Mark.written(self) -> Text {
   if self is :smoke_alarm { "Smoke-alarm" } else { "{@name}" }
 }
 
+// The same mark, as people and fault readers also write it.
+fn Mark.written_freely(self, edit rng: random.Rng) -> Text {
+  ways: List<Text> = match self {
+    :smoke => ["smoking", "keeps smoking", "truck's smoky"]
+    :spn1_fmi2 => ["SPN 1/2", "SPN1FMI2", "SPN 1, Bank #1, FMI 2"]
+    :spn1_fmi3 => ["SPN 1 / 03", "SPN 1; Aftertreatment 1 NOx; FMI 3", "SPN 1, OC 1, FMI 3"]
+    else => [@written()]
+  }
+
+  count = if @is_code { pick<Text>(edit rng, ["", ", OC 1", " x3", " (count: 126)"]) } else { "" }
+  pick(edit rng, ways) + count
+}
+
+// Returns the symptoms and codes cells, with remarks that the plain version never sees.
+fn cells_with_remarks(marks: [Mark], edit rng: random.Rng) -> Text {
+  var symptoms = List<Text>(), codes = List<Text>()
+  for mark in marks {
+    if mark is :p0001 | :p0002 | :spn1 and rng.below(2) == 0 {
+      symptoms.push(pick<Text>(edit rng, ["fault code ", "intermittent "]) + "{mark.name} light on")
+    } else if mark.is_code {
+      codes.push(mark.written_freely(edit rng))
+    } else {
+      symptoms.push(mark.written_freely(edit rng))
+    }
+  }
+
+  codes.push(pick<Text>(edit rng, ["", "OK", "0 faults", "no other codes stored"]))
+  "\"{symptoms.join(";")}\",\"{codes.join(";")}\""
+}
+
 table Model  | make: Str | model: Str | engine: Str {
   xf         | "DAF"     | "XF"       | "MX13"
   small_xf   | "DAF"     | "XF"       | "MX11"
@@ -96,6 +126,7 @@ data Workshop {
   jobs: List<Job>,
   shuffle: u8 = 0,
   scale: Scale = 1,
+  has_remarks: Bool = false,
 }
 
 data Row { day: Int, odometer: Int, number: Text, marks: List<Mark>, parts: List<Part> }
@@ -177,19 +208,24 @@ fn Workshop.rows_of(self, truck: Int) -> List<Row> {
 }
 
 fn as_csv(workshop: Workshop) -> Text {
-  var lines = List<Text>()
+  var lines = List<Text>(), rng = random.new(workshop.shuffle)
   for at, model in workshop.models {
     truck = "T{at},{model.make},{model.model},{model.engine}"
     for row in workshop.rows_of(at) {
       symptoms = row.marks.filter(mark => not mark.is_code).map(mark => mark.written()).join(";")
       codes = row.marks.filter(mark => mark.is_code).map(mark => "{mark.name}").join(";")
       parts = row.parts.map(part => "{part.name}").join(";")
+      cells = if workshop.has_remarks {
+        cells_with_remarks(row.marks, edit rng)
+      } else {
+        "{symptoms},{codes}"
+      }
+
       date = date_of(row.day)
-      lines.push("{row.number},{date},{truck},{row.odometer},{symptoms},{codes},{parts}")
+      lines.push("{row.number},{date},{truck},{row.odometer},{cells},{parts}")
     }
   }
 
-  var rng = random.new(workshop.shuffle)
   rng.shuffle(edit lines)
   "job,date,truck,make,model,engine,odometer,symptoms,codes,repairs\n" + lines.join("\n")
 }
@@ -459,7 +495,9 @@ test "they match on histories full of road tests, whatever the order of their ro
 }
 
 // A job's parts only reach far back if the complaints between them differ.
-test "they match on histories whose jobs overlap, with all kinds of complaints" (seed: u16) {
+test "they match on histories whose jobs overlap, with all kinds of complaints and remarks" (
+  seed: u16,
+) {
   var rng = random.new(seed)
   for _ in 0..20 {
     var jobs = List<Job>()
@@ -474,7 +512,9 @@ test "they match on histories whose jobs overlap, with all kinds of complaints" 
     }
 
     workshop = Workshop { jobs, shuffle: u8.wrap(seed), scale: pick(edit rng, scales) }
-    expect_same_tallies(workshop, Question { terms: [some_term(edit rng)], distance: 3 })
+    question = Question { terms: [some_term(edit rng)], distance: 3 }
+    expect_same_tallies(workshop, question)
+    expect_same_tallies(Workshop { ..workshop, has_remarks: true }, question)
   }
 }
 
