@@ -58,7 +58,7 @@ const digits = ascii_set("0123456789")
 
 // Writes "SPN 102/18" and "SPN102FMI18" in the usual way, with FMI as a word of its own.
 pub fn with_modes_spelled_out(text: Str) -> Text {
-  if not text.lower_ascii().contains("spn") { return text }
+  if not could_have_short_mode(text.lower_ascii()) { return text }
   var spelled = "", before = "", ends_in_spn = false
   for word in words.as_written(text) {
     is_mode = ends_in_spn and unicode.trim(word.gap) == "/" and word.text.to_int() is some(0..=31)
@@ -76,6 +76,11 @@ pub fn with_modes_spelled_out(text: Str) -> Text {
   }
 
   spelled
+}
+
+// Most cells have none, and going through their words would slow the loading.
+fn could_have_short_mode(lower: Str) -> Bool {
+  lower.contains("spn") and (lower.has('/') or lower.count("fmi") > lower.count(" fmi"))
 }
 
 fn starts_with_three_digits(text: Str) -> Bool { text.bytes.skip(0, digits) == 3 }
@@ -116,23 +121,24 @@ fn described_before(piece: Phrase, found: [Phrase], is_mode_first: Bool) -> Size
   start = try opening.find_last_where(word => is_in_standard_code(word))
   ends_in_mode = is_numbered(opening[start], "fmi")
   is_unfinished = if is_mode_first { ends_in_mode } else { is_component(opening[start]) }
-  takes_another_mode =
-    not is_mode_first and ends_in_mode and opening.any(word => is_component(word))
-  if not (is_unfinished or takes_another_mode) { return none }
+  between = found[at + 1..].map(phrase => phrase.words[..]) + [piece.words[..end]]
+
+  // Pieces with no digit never cut a code, and stay symptoms. One number is the code's own.
+  has_digits = opening[start..].count(word => has_digit(word)) > 1
+    or between.any(written => written.any(word => has_digit(word)))
+  if not (has_digits or (is_unfinished and end > 0)) { return none }
 
   // A maker's code may have an FMI too. It's only taken for part of a description if it isn't
   // alone, and the code before would otherwise be left unfinished.
-  between = found[at + 1..].map(phrase => phrase.words[..]) + [piece.words[..end]]
   for written in between {
     if written.any(word => could_be_code(word)) and (written.size == 1 or not is_unfinished) {
       return none
     }
   }
 
-  // Pieces with no digit never cut a code, and stay symptoms. One number is the code's own.
-  has_digits = opening[start..].count(word => has_digit(word)) > 1
-    or between.any(written => written.any(word => has_digit(word)))
-  if has_digits or (is_unfinished and end > 0) { at } else { none }
+  takes_another_mode =
+    not is_mode_first and ends_in_mode and opening.any(word => is_component(word))
+  if is_unfinished or takes_another_mode { at } else { none }
 }
 
 fn could_be_code(word: Str) -> Bool { is_makers_code(word) or (is_number(word) and word.size > 1) }

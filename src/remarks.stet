@@ -14,6 +14,10 @@ const no_codes_words: [Str; 10] = [
 
 // It goes by letters and not by words, so that "O.K." and "no code(s)" count.
 fn says_no_codes(piece: Str) -> Bool {
+  // Most pieces can't, and making their keys would slow the loading.
+  first = piece.bytes.first_where(byte => byte.is_letter() or byte.is_digit()) else return false
+  if first.lower_ascii() is not '0' | 'n' | 'o' { return false }
+
   key = words.name_key(piece)
   if key == "ok" { return true }
   var rest = key.strip_prefix("none")
@@ -30,6 +34,9 @@ fn says_no_codes(piece: Str) -> Bool {
 
 fn without_counts(piece: Str) -> Text {
   spaced = piece.replace("×", " x ")
+  lower = spaced.lower_ascii()
+  if not count_names.any(name => lower.contains(name)) { return piece }
+
   written = words.as_written(spaced)
   in_count = mark_counts(written.map(word => word.text.lower_ascii()))
   if not in_count.has(true) { return piece }

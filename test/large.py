@@ -91,6 +91,18 @@ with running("jobs.csv", "--glossary", "words.txt") as keyboard:
     press(keyboard, b"\x1b[200~gutless g7x\x1b[201~\r", *rows)
     press(keyboard, b"\r", b"Routine: filter")
 
+# Each hose is followed by a broken wiper, whose codes have the same remarks and another FMI.
+with open("remarks.csv", "w") as file:
+    file.write("date,truck,make,model,odometer,symptoms,codes,repairs\n")
+    codes = '"SPN 102, Intake Manifold #1 Pressure, FMI {}, OC 1; no other codes"'.format
+    for truck in range(100_000):
+        file.write(f"2026-01-01,T{truck},DAF,XF,0,P0299 fault; lacked power,{codes(18)},hose\n")
+        file.write(f"2026-01-09,T{truck},DAF,XF,10000,wiper fault,{codes(3)},wiper\n")
+
+with running("remarks.csv") as keyboard:
+    rows = b"hose 100,000 0 0 100,000", b"100,000 attempts in 100,000 episodes"
+    press(keyboard, b"\x1b[200~SPN 102/18,or losing power\x1b[201~\r", *rows)
+
 write_yard_truck("stuck.csv", 0, lambda job: "no start")
 with running("stuck.csv") as keyboard:
     press(keyboard, b"no start\r", b"battery 0 199,999 1 200,000")
