@@ -2,6 +2,8 @@
 
 ## Open questions about the spec
 - Does a maker's code between an SPN and an FMI part them? The ticket names only standard codes, MID, PID and SID, but "SPN 102; E12, FMI 3" was already read as SPN 102 and E12 FMI 3. It still is, wherever the likes of E12 or a number of two or more digits is alone in its piece, or the SPN already has an FMI. Otherwise it's a description, so "SPN 102; E12 boost low, FMI 3" is SPN 102 FMI 3.
+- Should "P0299 light on" be a return if just `light` was typed? Rules 2 and 18 say that what was typed counts, but the ticket says that this complaint is just the code. It's read as just the code, so a search that has only the words ignored beside a code doesn't find them there.
+- Should "a 1500 rpm vibration" be a return of `1500 rpm vibration`? Rule 18 suggests so, but it isn't, since a single letter takes the number after it, as in the maker's code "A 12". The ticket doesn't change that.
 
 ## Rules that must always hold
 1. A repair is only said to have held once that truck has covered the chosen distance without the fault.
@@ -17,7 +19,7 @@
 11. Whichever entry of a glossary's fault line is typed, the list is the same.
 12. A repair hasn't held if a later visit within the distance reports what was typed, in any of its entries.
 13. Every tally is as if routine work hadn't been written.
-14. Without a glossary, or with an empty one, every answer is as it was before there were glossaries. A glossary with a bad line gives no answers, and a glossary is never changed.
+14. An empty glossary gives the same answers as none. A glossary with a bad line gives no answers, and a glossary is never changed.
 15. The list counts no repair that was made outside the period.
 16. A period that covers the whole history gives the same list as no period.
 17. A count, or a remark that there were no codes, changes no tally by being in the codes column.

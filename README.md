@@ -24,6 +24,8 @@ The sample is an invented workshop. Type `keeps losing power, P0299`, press Ente
 ## The same fault
 **A symptom counts as what you typed only if it is itself one of your wordings, in more or less detail,** and then it's always a return. Resembling an earlier complaint that matched them isn't enough. So for `black smoke`, "smoke" is a return, but "white smoke" isn't, even after "smoke". If you want both, type `smoke`. After "loses power and brakes squeal", "brakes squeal" isn't a return of `losing power`. An opened repair follows the same rule, also in what it says of a later return.
 
+Words are compared without the endings -s, -ed, -ing, -ion and -y. All forms of "low", "lack" and "reduce" count as "lose", so "lacked power" and "power reduction" are returns of `losing power`.
+
 There's a limit. The program doesn't guess where one complaint ends within a sentence, so that stays one symptom, and the words of a search may come from anywhere in it: `air leak` finds "coolant leak and low air pressure". It's also compared as a whole, so "low power and brakes squeal" isn't a return of `losing power on hills`, though "low power" is. **Semicolons keep complaints apart,** as do commas and line breaks.
 
 If a visit in the episode shows the fault only by a symptom, its codes become the fault's, and are always a return too. If it shows the fault only by a code, its symptoms become the fault's. A symptom that's what you typed, in more or less detail, always keeps the visit's other symptoms from becoming the fault's.
@@ -31,6 +33,17 @@ If a visit in the episode shows the fault only by a symptom, its codes become th
 **A symptom that's the fault's only because it was written beside one of its codes isn't a return at a visit that has codes, none of them the fault's.** So if you search for `P0299`, a "check engine light" that comes back with P20EE is another fault. It fails nothing, its repair isn't an attempt, and its signs don't become the fault's. The same light with no codes is a return. This goes for every symptom, and for a lamp that a maker's code names, as in "E12 warning light", unless you typed the lamp too.
 
 Codes have a limit too. Where a visit has two complaints and one code, the history can't say whose code it is, so it counts as the fault's. After "loses power; ABS light on" with C0035, a search for `losing power` takes the next C0035 for a return.
+
+## Remarks beside codes
+A *standard code* is the likes of P0299, SPN 102 or SPN 102 FMI 18. A *piece* of a cell is what lies between its commas, semicolons or line breaks. These remarks are ignored:
+
+- **In the codes column, a count,** whatever separates it from its code. That's "OC", "count" or "occurrences" with its number, or the likes of "x3" and "3x".
+- **In the codes column, a piece that says there were no codes.** It's "OK", or it starts with "0", "no" or "none" and its other words are all among these: code, fault, DTC, error, active, stored, logged, found, present, other. Case, punctuation and plurals don't matter.
+- **In a complaint or a search, what's beside a standard code with no separator,** if, filler aside, it has only these words, with any ending: fault, code, DTC, error, active, stored, logged, intermittent, light, lamp. So "P0299 light on" is just the code, but "check engine light P0299" is the code and a symptom.
+
+**Other remarks are still read as symptoms or codes,** though most descriptions that share a piece with a standard code in the codes column are dropped. "No boost" and "cleared" are symptoms, and the 559 in "P0299, 559" is a code, so two visits that share one may be taken for the same fault.
+
+These are all the same code: "SPN 102 FMI 18", "SPN102FMI18", "SPN 102/18" and "SPN 102, Intake Manifold #1 Pressure, FMI 18". After a slash, only 0 to 31 is an FMI. A description with a digit, between an SPN, PID or SID and its FMI, is read as it is without the commas or semicolons. Another standard code, MID, PID or SID in between parts them, and so does a maker's code that stands alone, such as E12.
 
 ## The glossary
 `--glossary FILE` teaches the program the workshop's own words. It's UTF-8 text, which is only read. With the sample's, `sluggish` finds all the lost power:
@@ -65,6 +78,7 @@ If the glossary can't be read or has bad lines, the program says why and doesn't
 - **A repair on the same job joins it unless a symptom or code is repeated,** even if its own complaint is the same fault in other words, such as P0299 after "loses power". Give a return a new job number, or repeat the first complaint. Two symptoms on one of the glossary's fault lines do repeat each other.
 - **An episode doesn't reach back before a visit that matches the search.** For `losing power`, an earlier repair for P0299 alone isn't counted. Type `losing power or P0299`.
 - **Negation isn't understood,** so "road test: no smoke" fails a repair for `smoke`. Keep such remarks in a column of their own.
+- **A sentence with a digit in the codes column is one code,** so complaints belong under symptoms. There, "loses power above 2000 rpm" is a code, which a glossary's fault lines don't reword.
 - **A maker's code with another description is another code, unless it was typed.** To make "E12 underboost" a return of "E12 boost low", type `E12`.
 - **A symptom beside a code can grow through sentences.** For `P0299`, after "lamp" with P0299 and then "lamp and brakes squeal", a plain "brakes squeal" is a return. Put semicolons between complaints.
 - **A code in less detail widens the fault.** For `SPN 102 FMI 18`, after that code and then a plain "SPN 102", "SPN 102 FMI 3" is a return. Record codes in full.
@@ -86,7 +100,7 @@ It's a CSV file in UTF-8, with a header, and its rows can be in any order. `job`
     J2,2026-01-09,T1,,,,101500,still losing power,,boost hose; hose clamps
     ,2026-03-02,T1,,,,115000,,,
 
-Put semicolons between repairs, and between a maker's own codes. A cell that says none, nil, n/a or NULL is empty, and so is a codes cell that says only "0" or "0 codes". Include services and bare odometer readings, like the last row, since they show how far a truck has gone. If a row can't be read, or an odometer runs backward, the program lists the lines to mend and doesn't start.
+Put semicolons between repairs, and between a maker's own codes. A cell that says none, nil, n/a or NULL is empty. Include services and bare odometer readings, like the last row, since they show how far a truck has gone. If a row can't be read, or an odometer runs backward, the program lists the lines to mend and doesn't start.
 
 ## What's proved
 These rules hold for any history, once its cells, the glossary and the search have been read as symptoms, codes and parts. **That reading is only tested,** and a misread word can still give a wrong verdict. REVIEWS.md has examples.
@@ -135,15 +149,16 @@ Here a *job* is a truck's rows with one day, reading and job number. Jobs are ad
 
 ## What's only tested
 - Reading the glossary and refusing a bad one, finding its phrases, giving a part its first name, and naming the added wordings.
-- That routine work changes no tally and is shown at its visit, and that answers without a glossary are as they were.
+- That routine work changes no tally and is shown at its visit, and that an empty glossary changes no answer.
 - Turning text into words, symptoms, codes and parts, telling whether a symptom has a number, and reading commas and `or` in a search.
+- That counts and remarks that there were no codes change no tally, that the words listed above are ignored beside a code, that endings are ignored, and that a code with its FMI is the same in each form.
 - Which symptoms become returns for having been written beside a code, within the limits above.
 - Reading `--from` and `--to`, refusing a bad period, and giving the list the period that was asked for.
 - Reading the file, refusing a bad one, and giving each row to its truck.
 - That the order of the rows in the file changes no tally. Also how rows are joined in the cases that aren't listed above.
 - Picking a truck, and the screens, including what they say of the period, of a later return, what a part was replaced with, and which parts of an episode's other repairs were never replaced alone.
 
-The tallies are also compared with a plain version, from the CSV on. Its generated histories have overlapping jobs, road tests on both sides of the 200, shuffled rows, codes in more or less detail and trucks of several models, and its searches have `or`. Some have a glossary with each kind of line, and some a period.
+The tallies are also compared with a plain version, from the CSV on. Its generated histories have overlapping jobs, road tests on both sides of the 200, shuffled rows, codes in more or less detail and trucks of several models, and its searches have `or`. Some have a glossary with each kind of line, some a period, and some remarks beside their codes.
 
 Nothing proves that the program never panics: indexes and arithmetic that the compiler can't show to be safe are checked at run time. So are its limits, which let it read only the files that you name, and write none.
 
