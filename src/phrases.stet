@@ -6,25 +6,25 @@ import ./words
 // In `words`, each part of a code is one word, such as "spn102", and an SPN comes before its FMI.
 pub data Phrase { text: Text, words: List<Text> }
 
-fn Phrase.of(text: Str, known: Compounds) -> Phrase {
-  Phrase { text: unicode.trim(text), words: join_numbers(known.split(text)) }
-}
-
-fn Phrase.extend(edit self, take more: Phrase) {
+// Its words are then as if there had been no separator, so a number may join the word before it.
+fn Phrase.extend(edit self, more: Phrase) {
   @text.add(" {more.text}")
-  @words.append(take more.words)
+  last = @words.pop() else panic("it has the start of a code")
+  @words.append(join_numbers([last] + more.words))
 }
 
 // Commas, semicolons and line breaks separate phrases, except inside a code such as "MID 128, PID
 // 102, FMI 1".
 pub fn of(text: Str, known: Compounds) -> List<Phrase> {
-  pieces = pieces_of(text).map(piece => Phrase.of(piece, known))
+  pieces = pieces_of(text)
+    .map(piece => Phrase { text: unicode.trim(piece), words: join_numbers(known.split(piece)) })
+
   is_mode_first = starts_with_failure_mode(pieces)
   var found = List<Phrase>()
   for piece in take pieces {
     if described_before(piece, found, is_mode_first) is some(at) {
       rest = found.split_off(at + 1) + [piece]
-      found[at].extend(Phrase.of(rest.map(phrase => phrase.text).join(" "), known))
+      for phrase in rest { found[at].extend(phrase) }
     } else if continued_by(piece, found, is_mode_first) is some(at) {
       found[at].extend(piece)
     } else {

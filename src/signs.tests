@@ -281,3 +281,6 @@ test "nothing else after a slash is an FMI" {
 }
 
 expect labels("SPN 102/18,110") == labels("SPN 102 FMI 18,110")
+
+expect read("SPN 102 sensor A, 1 bank, FMI 3", :symptom)
+  == read("SPN 102 sensor A 1 bank FMI 3", :symptom)
