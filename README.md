@@ -82,6 +82,9 @@ If the glossary can't be read or has bad lines, the program says why and doesn't
 - **A maker's code with another description is another code, unless it was typed.** To make "E12 underboost" a return of "E12 boost low", type `E12`.
 - **A symptom beside a code can grow through sentences.** For `P0299`, after "lamp" with P0299 and then "lamp and brakes squeal", a plain "brakes squeal" is a return. Put semicolons between complaints.
 - **A code in less detail widens the fault.** For `SPN 102 FMI 18`, after that code and then a plain "SPN 102", "SPN 102 FMI 3" is a return. Record codes in full.
+- **A maker's code that stands alone takes the FMI after it,** so "SPN 102; E12, FMI 3" is SPN 102 and E12 FMI 3. Write each FMI straight after its own code.
+- **`light` doesn't find "P0299 light on",** which is read as just the code. Search for the code.
+- **A single letter takes the number after it,** as in the maker's code "A 12". So "a 1500 rpm vibration" isn't a return of `1500 rpm vibration`. Leave out the "a".
 
 ## Keys
 | Where | Keys |
