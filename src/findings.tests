@@ -1,43 +1,34 @@
 import ./helpers {
-  history_of_jobs, history_with, hose_visit, last_reading, sensor_visit, small_history, turbo_job,
+  found_in, history_with, hose_visit, last_reading, listed, sensor_visit, small_history, tallies,
+  turbo_job,
 }
 import ./job_file
 
-fn tallies(typed: Str, scope: Scope, distance: Distance) -> List<Text> {
-  lines(find(small_history(), Search.read(typed), scope, distance))
-}
-
-fn tallies_of(typed: Str, rows: [Str]) -> List<Text> {
-  lines(find(history_with(rows), Search.read(typed), :all_trucks, 10_000))
-}
-
-fn lines(found: Findings) -> List<Text> {
-  found.repairs.map(repair => "{repair.name()} {repair.held}/{repair.failed}/{repair.undecided}")
-}
+fn tallies_of(typed: Str, rows: [Str]) -> List<Text> { listed(found_in(history_with(rows), typed)) }
 
 test "repairs are gathered from every truck's episodes" {
-  expect tallies("losing power", :all_trucks, 10_000)
+  expect listed(found_in(small_history(), "losing power"))
     == ["boost hose 2/0/1", "boost hose + turbo 1/0/0", "fuel filter 0/2/0"]
 }
 
 test "another term narrows the episodes, and keeps all of their attempts" {
-  expect tallies("losing power, P0299", :all_trucks, 10_000)
+  expect listed(found_in(small_history(), "losing power, P0299"))
     == ["boost hose 1/0/1", "fuel filter 0/1/0"]
 }
 
 test "only similar trucks count" {
   scope = Scope.like(small_history().trucks[2].vehicle, :model)
-  expect tallies("losing power", scope, 10_000) == ["boost hose 1/0/1"]
+  expect listed(found_in(small_history(), "losing power", scope)) == ["boost hose 1/0/1"]
 }
 
 test "the distance decides what held" {
-  expect tallies("losing power", :all_trucks, 2000)
+  expect listed(found_in(small_history(), "losing power", distance: 2000))
     == ["boost hose 2/0/1", "boost hose + turbo 1/0/0", "fuel filter 1/1/0"]
-  expect tallies("losing power", :all_trucks, 50_000)
+  expect listed(found_in(small_history(), "losing power", distance: 50_000))
     == ["boost hose + turbo 0/0/1", "boost hose 0/1/2", "fuel filter 0/2/0"]
 }
 
-expect tallies(each("", "flat tire"), :all_trucks, 10_000).is_empty()
+expect listed(found_in(small_history(), each("", "flat tire"))).is_empty()
 
 test "the same lamp with another code is another fault" {
   rows = [hose_visit, sensor_visit, last_reading]
@@ -284,7 +275,7 @@ fn smoke_tallies(rows: [Str]) -> List<Text> {
   file = "job,date,odometer,symptoms,repairs,truck,make,model,codes\n"
     + rows.map(row => "{row},T1,DAF,XF,\n").join("")
   past = job_file.read(file + ",2026-12-01,50000,,,T1,,,") catch _ { panic("it's valid") }
-  lines(find(past, Search.read("smoke"), :all_trucks, 10_000))
+  listed(found_in(past, "smoke"))
 }
 
 test "a dash isn't a job number that joins a later service to a repair" {
@@ -310,24 +301,19 @@ test "a return isn't hidden by its job having been booked in the day before" {
   ]) == ["turbo 0/1/0"]
 }
 
-fn job_tallies(typed: Str, rows: [Str]) -> List<Text> {
-  lines(find(history_of_jobs(rows), Search.read(typed), :all_trucks, 10_000))
-}
-
 test "a road test is at most 200, whatever the day or the job" {
   (job, day) = each(("J1", 2), ("J1", 1), ("", 1))
-  expect job_tallies("losing power", [turbo_job, "{job},{day},100200,,,hose"])
-    == ["hose + turbo 1/0/0"]
-  expect job_tallies("losing power", [turbo_job, "{job},{day},100201,,,hose"]) == ["turbo 1/0/0"]
+  expect tallies("losing power", [turbo_job, "{job},{day},100200,,,hose"]) == ["hose + turbo 1/0/0"]
+  expect tallies("losing power", [turbo_job, "{job},{day},100201,,,hose"]) == ["turbo 1/0/0"]
 }
 
 test "the 200 counts from the visit's first reading" {
-  expect job_tallies("losing power", [turbo_job, "J1,2,100150,,,hose", "J1,3,100300,,,clamp"])
+  expect tallies("losing power", [turbo_job, "J1,2,100150,,,hose", "J1,3,100300,,,clamp"])
     == ["hose + turbo 1/0/0"]
 }
 
 test "a stand-in for a job number doesn't bring a distant fault forward" {
-  expect job_tallies("smoke", [
+  expect tallies("smoke", [
     "J1,1,100,smoke,,injector",
     "TBC,2,5000,,,oil service",
     "TBC,3,35000,smoke,,turbo",
@@ -340,27 +326,23 @@ test "a job's next part joins it though it has a complaint of its own" {
     ["J1,2,100012,air leak,,", "J1,3,100012,,,hose"],
     ["J1,2,100012,air leak,,", "J1,3,100012,air leak,,hose"],
   )
-  expect job_tallies(each("losing power", "air leak"), [turbo_job] + later)
-    == ["hose + turbo 1/0/0"]
+  expect tallies(each("losing power", "air leak"), [turbo_job] + later) == ["hose + turbo 1/0/0"]
 }
 
 test "whatever lies between a job's parts joins them" {
-  expect job_tallies("losing power", [
-    turbo_job,
-    "J2,2,100005,lamp out,,bulb",
-    "J1,3,100012,,,hose",
-  ]) == ["bulb + hose + turbo 1/0/0"]
+  expect tallies("losing power", [turbo_job, "J2,2,100005,lamp out,,bulb", "J1,3,100012,,,hose"])
+    == ["bulb + hose + turbo 1/0/0"]
 }
 
 test "a part doesn't join a job whose complaint it repeats" {
-  expect job_tallies("losing power", [turbo_job, "J1,2,100012,low power,,hose"])
+  expect tallies("losing power", [turbo_job, "J1,2,100012,low power,,hose"])
     == ["hose 1/0/0", "turbo 0/1/0"]
 }
 
 test "nor does it reach back past a complaint that another job repeated" {
-  expect job_tallies("losing power", [turbo_job, "J2,2,100005,low power,,", "J1,3,100012,,,hose"])
+  expect tallies("losing power", [turbo_job, "J2,2,100005,low power,,", "J1,3,100012,,,hose"])
     == ["turbo 0/1/0"]
-  expect job_tallies("losing power", [
+  expect tallies("losing power", [
     turbo_job,
     "J2,2,100005,,SPN 94,filter",
     "J3,3,100008,,SPN 94 FMI 3,pump",
@@ -369,7 +351,7 @@ test "nor does it reach back past a complaint that another job repeated" {
 }
 
 test "a complaint with no repair doesn't join its job after a road test" {
-  expect job_tallies("losing power or P0299", [turbo_job, "J1,2,100012,,P0299,"]) == ["turbo 0/1/0"]
+  expect tallies("losing power or P0299", [turbo_job, "J1,2,100012,,P0299,"]) == ["turbo 0/1/0"]
 }
 
 test "a part joins as much of its job as the 200 and a repeat allow" {
@@ -378,7 +360,7 @@ test "a part joins as much of its job as the 200 and a repeat allow" {
     ("rattle", 100_201, ["bracket + bulb + hose 1/0/0"]),
     ("low power", 100_200, ["bracket + bulb + hose 1/0/0"]),
   )
-  expect job_tallies("air leak", [
+  expect tallies("air leak", [
     turbo_job,
     "J1,2,100050,{complaint},,",
     "J2,3,100050,,,bracket",
@@ -388,7 +370,7 @@ test "a part joins as much of its job as the 200 and a repeat allow" {
 }
 
 test "a new job can report any of a joined visit's faults again, before the truck has moved" {
-  expect job_tallies("losing power", [
+  expect tallies("losing power", [
     turbo_job,
     "J1,2,100012,air leak,,hose",
     "J2,{each(2, 3)},100012,low power,,",
@@ -397,14 +379,14 @@ test "a new job can report any of a joined visit's faults again, before the truc
 
 test "a count of no codes isn't a code that two jobs share" {
   zero = each("0", "0 codes", "0 CODES")
-  expect job_tallies("losing power", [
+  expect tallies("losing power", [
     "J1,1,100000,loses power,{zero},turbo",
     "J2,2,101000,brakes squeal,{zero},pads",
   ]) == ["turbo 1/0/0"]
 }
 
 test "NULL isn't a repair" {
-  expect job_tallies("losing power", [
+  expect tallies("losing power", [
     "J1,1,100000,loses power,0,turbo",
     "J2,2,101000,loses power,0,{each("Null", "NULL")}",
   ]) == ["turbo 0/1/0"]
@@ -412,12 +394,12 @@ test "NULL isn't a repair" {
 
 test "what was typed, in less detail, keeps another complaint from becoming the fault's" {
   rows = ["J1,1,100000,smoke; rattle,P0299,hose", "J2,2,101000,rattle,,bracket"]
-  expect job_tallies("black smoke or P0299", rows) == ["hose 1/0/0"]
-  expect job_tallies("P0299", rows) == ["bracket 1/0/0", "hose 0/1/0"]
+  expect tallies("black smoke or P0299", rows) == ["hose 1/0/0"]
+  expect tallies("P0299", rows) == ["bracket 1/0/0", "hose 0/1/0"]
 }
 
 test "it does so even for a sentence that has a symptom from beside the code" {
-  expect job_tallies("black smoke or P0299", [
+  expect tallies("black smoke or P0299", [
     "J1,1,100000,lamp,P0299,filter",
     "J2,2,101000,{each("smoke", "black smoke")}; lamp and rattle,{each("", "P0299")},hose",
     "J3,3,102000,rattle,,bracket",
@@ -427,17 +409,17 @@ test "it does so even for a sentence that has a symptom from beside the code" {
 test "the same fault in other words joins its job if it has a repair, unless that's a new job" {
   (job, expected) =
     each<(Str, List<Text>)>(("J1", ["hose + turbo 1/0/0"]), ("J2", ["hose 1/0/0", "turbo 0/1/0"]))
-  expect job_tallies("losing power or P0299", [turbo_job, "{job},2,100012,,P0299,hose"]) == expected
+  expect tallies("losing power or P0299", [turbo_job, "{job},2,100012,,P0299,hose"]) == expected
 }
 
 test "an episode only reaches back to a code that was typed" {
   rows = ["J1,1,100000,,P0299,filter", "J2,2,101000,loses power,P0299,hose"]
-  expect job_tallies("losing power", rows) == ["hose 1/0/0"]
-  expect job_tallies("losing power or P0299", rows) == ["hose 1/0/0", "filter 0/1/0"]
+  expect tallies("losing power", rows) == ["hose 1/0/0"]
+  expect tallies("losing power or P0299", rows) == ["hose 1/0/0", "filter 0/1/0"]
 }
 
 test "a maker's code with another description is only a return if it was typed" {
   rows = ["J1,1,100000,loses power,E12 boost low,filter", "J2,2,101000,,E12 underboost,hose"]
-  expect job_tallies("losing power", rows) == ["filter 1/0/0"]
-  expect job_tallies("E12", rows) == ["hose 1/0/0", "filter 0/1/0"]
+  expect tallies("losing power", rows) == ["filter 1/0/0"]
+  expect tallies("E12", rows) == ["hose 1/0/0", "filter 0/1/0"]
 }

@@ -1,115 +1,115 @@
 // What a glossary does to the tallies.
-import ./findings
 import ./glossary_file
 import ./job_file
-import ./helpers { history_of_jobs, our_words, rows_in_turn }
-import ./search { Search }
-
-fn tallies_of_jobs(typed: Str, rows: [Str], glossary_text: Str = our_words) -> List<Text> {
-  past = history_of_jobs(rows, glossary_text)
-  found = findings.find(past, Search.read(typed, past.glossary), :all_trucks, 10_000)
-  found.repairs.map(repair => "{repair.name()} {repair.held}/{repair.failed}/{repair.undecided}")
-}
-
-fn tallies(typed: Str, rows: [Str], glossary_text: Str = our_words) -> List<Text> {
-  tallies_of_jobs(typed, rows_in_turn(rows), glossary_text)
-}
+import ./helpers { found_in, our_words, rows_in_turn, tallies }
 
 // Repairs with equal records stay in the order that they were first tried.
 test "a part's names are one part, which is shown as the first and counts once at a visit" {
-  expect tallies("losing power", [
-    "loses power,,Turbo",
-    "loses power,,turbo hose",
-    "loses power,,turbo assy; TURBOCHARGER; clamp",
-  ]) == ["clamp + turbocharger 1/0/0", "turbocharger 0/1/0", "turbo hose 0/1/0"]
+  expect tallies(
+    "losing power",
+    rows_in_turn([
+      "loses power,,Turbo",
+      "loses power,,turbo hose",
+      "loses power,,turbo assy; TURBOCHARGER; clamp",
+    ]),
+    our_words,
+  ) == ["clamp + turbocharger 1/0/0", "turbocharger 0/1/0", "turbo hose 0/1/0"]
 }
 
 test "two names for a part count once on separate rows of a visit too" {
-  expect tallies_of_jobs("smoke", ["J1,1,100000,smoke,,turbo", "J1,2,100010,,,Turbo-Assy"])
+  expect tallies("smoke", ["J1,1,100000,smoke,,turbo", "J1,2,100010,,,Turbo-Assy"], our_words)
     == ["turbocharger 1/0/0"]
 }
 
 test "routine work isn't a repair, and a complaint on its row still counts" {
   rows = ["loses power,,filter; road test", "loses power,,No fault found"]
-  expect tallies("losing power", rows) == ["filter 0/1/0"]
-  expect tallies("losing power", rows + ["loses power,,hose; Road Test"])
+  expect tallies("losing power", rows_in_turn(rows), our_words) == ["filter 0/1/0"]
+  expect tallies("losing power", rows_in_turn(rows + ["loses power,,hose; Road Test"]), our_words)
     == ["hose 1/0/0", "filter 0/1/0"]
 }
 
 test "only a whole name is routine" {
-  expect tallies("smoke", ["smoke,,road test kit; Road-test"]) == ["road test kit 1/0/0"]
+  expect tallies("smoke", rows_in_turn(["smoke,,road test kit; Road-test"]), our_words)
+    == ["road test kit 1/0/0"]
 }
 
 test "routine work doesn't extend a visit, or reach back to join its job's parts" {
   work = each("road test", "")
-  expect tallies_of_jobs("smoke", [
-    "J1,1,100000,smoke,,turbo",
-    "J1,1,100010,,,{work}",
-    "J2,1,100010,smoke,,hose",
-  ]) == ["hose 1/0/0", "turbocharger 0/1/0"]
-  expect tallies_of_jobs("smoke", [
-    "J1,1,100000,smoke,,hose",
-    "J1,2,100010,rattle,,{work}",
-    "J2,3,110005,smoke,,",
-  ]) == ["hose 1/0/0"]
+  expect tallies(
+    "smoke",
+    ["J1,1,100000,smoke,,turbo", "J1,1,100010,,,{work}", "J2,1,100010,smoke,,hose"],
+    our_words,
+  ) == ["hose 1/0/0", "turbocharger 0/1/0"]
+  expect tallies(
+    "smoke",
+    ["J1,1,100000,smoke,,hose", "J1,2,100010,rattle,,{work}", "J2,3,110005,smoke,,"],
+    our_words,
+  ) == ["hose 1/0/0"]
 }
 
 test "a phrase's words aren't found by themselves" {
   rows = ["loses power,,hose", "power steering fluid low,,pump"]
-  expect tallies("losing power", rows) == ["hose 1/0/0"]
-  expect tallies("power steering", rows) == ["pump 1/0/0"]
-  expect tallies("steering", rows).is_empty()
+  expect tallies("losing power", rows_in_turn(rows), our_words) == ["hose 1/0/0"]
+  expect tallies("power steering", rows_in_turn(rows), our_words) == ["pump 1/0/0"]
+  expect tallies("steering", rows_in_turn(rows), our_words).is_empty()
 }
 
 test "a phrase isn't a return of one of its words, in either column" {
   second = each("no Power-Steering,", "recheck: no power loss,", ",E12 power steering low")
-  expect tallies("losing power", ["loses power,,hose", "{second},pump"]) == ["hose 1/0/0"]
+  expect tallies("losing power", rows_in_turn(["loses power,,hose", "{second},pump"]), our_words)
+    == ["hose 1/0/0"]
 }
 
 test "a phrase doesn't hide the same word elsewhere in the sentence" {
   second =
     each("loses power and power steering noise", "No power. Steering heavy", "no power low boost")
-  expect tallies("losing power", ["loses power,,hose", "{second},,pump"])
+  expect tallies("losing power", rows_in_turn(["loses power,,hose", "{second},,pump"]), our_words)
     == ["pump 1/0/0", "hose 0/1/0"]
 }
 
 test "a phrase is the same with or without its apostrophe" {
   rows = ["driver's door rattles,,latch", "drivers door rattles,,hinge"]
-  expect tallies(each("driver's door", "drivers door"), rows, "phrase: driver's door")
+  expect tallies(each("driver's door", "drivers door"), rows_in_turn(rows), "phrase: driver's door")
     == ["hinge 1/0/0", "latch 0/1/0"]
 }
 
 test "an and or an or in a phrase doesn't part the search" {
   phrase = each("stop and go", "hit OR miss")
   rows = ["stalls in {phrase},,sensor", "stop light; go slow; hit; miss,,bulb", "smoke,,hose"]
-  expect tallies(phrase, rows, "phrase: {phrase}") == ["sensor 1/0/0"]
-  expect tallies("{phrase} and stalls", rows, "phrase: {phrase}") == ["sensor 1/0/0"]
-  expect tallies("smoke or {phrase}", rows, "phrase: {phrase}") == ["hose 1/0/0", "sensor 0/1/0"]
+  expect tallies(phrase, rows_in_turn(rows), "phrase: {phrase}") == ["sensor 1/0/0"]
+  expect tallies("{phrase} and stalls", rows_in_turn(rows), "phrase: {phrase}") == ["sensor 1/0/0"]
+  expect tallies("smoke or {phrase}", rows_in_turn(rows), "phrase: {phrase}")
+    == ["hose 1/0/0", "sensor 0/1/0"]
 }
 
 test "a phrase with a digit doesn't make a lamp stand for the code that names it" {
   rows = [",E12 axle 2 lamp,sensor", "axle 2 lamp,P20EE,hose"]
-  expect tallies("E12", rows, "phrase: axle 2") == ["sensor 1/0/0"]
+  expect tallies("E12", rows_in_turn(rows), "phrase: axle 2") == ["sensor 1/0/0"]
 }
 
 test "the list is the same whichever entry of a fault line is typed" {
   rows = ["loses power,,filter", "No power,,sensor", "sluggish when cold,,hose"]
-  expect tallies(each("losing power", "sluggish", "no power"), rows)
+  expect tallies(each("losing power", "sluggish", "no power"), rows_in_turn(rows), our_words)
     == ["hose 1/0/0", "filter 0/1/0", "sensor 0/1/0"]
-  expect tallies("losing power", rows, "") == ["filter 1/0/0"]
+  expect tallies("losing power", rows_in_turn(rows)) == ["filter 1/0/0"]
 }
 
 test "each entry keeps the remaining words, and only a whole entry is swapped" {
-  expect tallies("sluggish on hills", ["low power on hills,,filter", "no power,,hose"])
-    == ["hose 1/0/0", "filter 0/1/0"]
-  expect tallies("sluggish on hills", ["no power,,hose"]).is_empty()
-  expect tallies("power", ["sluggish,,hose"]).is_empty()
+  expect tallies(
+    "sluggish on hills",
+    rows_in_turn(["low power on hills,,filter", "no power,,hose"]),
+    our_words,
+  ) == ["hose 1/0/0", "filter 0/1/0"]
+  expect tallies("sluggish on hills", rows_in_turn(["no power,,hose"]), our_words).is_empty()
+  expect tallies("power", rows_in_turn(["sluggish,,hose"]), our_words).is_empty()
 }
 
 test "only the entry with the most words is swapped" {
   more_words = our_words + "\nfault: sluggish start; slow cranking"
-  expect tallies("sluggish start", ["slow cranking,,battery"], more_words) == ["battery 1/0/0"]
-  expect tallies("sluggish start", ["loses power at start,,hose"], more_words).is_empty()
+  expect tallies("sluggish start", rows_in_turn(["slow cranking,,battery"]), more_words)
+    == ["battery 1/0/0"]
+  expect tallies("sluggish start", rows_in_turn(["loses power at start,,hose"]), more_words)
+    .is_empty()
 }
 
 test "a complaint that's repeated in other words on the same job is a return" {
@@ -119,31 +119,38 @@ test "a complaint that's repeated in other words on the same job is a return" {
     ("sluggish", "no power on hills"),
   )
   rows = ["J1,1,100000,{first},,filter", "J1,2,100012,{second},,hose"]
-  expect tallies_of_jobs("losing power", rows) == ["hose 1/0/0", "filter 0/1/0"]
+  expect tallies("losing power", rows, our_words) == ["hose 1/0/0", "filter 0/1/0"]
 }
 
 test "it isn't without the glossary, or if neither would find the other" {
   rows = ["J1,1,100000,loses power,,filter", "J1,2,100012,sluggish,,hose"]
-  expect tallies_of_jobs("losing power", rows, "") == ["filter + hose 1/0/0"]
-  expect tallies_of_jobs("losing power", [
-    "J1,1,100000,no power on hills,,filter",
-    "J1,2,100012,sluggish when cold,,hose",
-  ]) == ["filter + hose 1/0/0"]
+  expect tallies("losing power", rows) == ["filter + hose 1/0/0"]
+  expect tallies(
+    "losing power",
+    ["J1,1,100000,no power on hills,,filter", "J1,2,100012,sluggish when cold,,hose"],
+    our_words,
+  ) == ["filter + hose 1/0/0"]
 }
 
 test "a truck that hasn't moved can come back in other words" {
-  expect tallies_of_jobs("no power", ["J1,1,100000,no power,,fuse", "J2,2,100000,sluggish,,relay"])
-    == ["relay 1/0/0", "fuse 0/1/0"]
+  expect tallies(
+    "no power",
+    ["J1,1,100000,no power,,fuse", "J2,2,100000,sluggish,,relay"],
+    our_words,
+  ) == ["relay 1/0/0", "fuse 0/1/0"]
 }
 
 test "a symptom beside a code is a return in other words, unless that has another code" {
   first = "loses power,P0299,filter"
-  expect tallies("P0299", [first, "sluggish,,hose"]) == ["hose 1/0/0", "filter 0/1/0"]
-  expect tallies("P0299", [first, "sluggish,P20EE,hose"]) == ["filter 1/0/0"]
+  expect tallies("P0299", rows_in_turn([first, "sluggish,,hose"]), our_words)
+    == ["hose 1/0/0", "filter 0/1/0"]
+  expect tallies("P0299", rows_in_turn([first, "sluggish,P20EE,hose"]), our_words)
+    == ["filter 1/0/0"]
 }
 
 test "a symptom in the history isn't swapped to meet what was typed" {
-  expect tallies("power", ["power cuts out,,relay", "sluggish,,hose"]) == ["relay 1/0/0"]
+  expect tallies("power", rows_in_turn(["power cuts out,,relay", "sluggish,,hose"]), our_words)
+    == ["relay 1/0/0"]
 }
 
 const sample_jobs: [u8] = embed "../sample/jobs.csv"
@@ -151,9 +158,8 @@ const sample_words: [u8] = embed "../sample/glossary.txt"
 
 test "the sample's glossary finds its lost power by another word" {
   past = job_file.read(sample_jobs.utf8_lossy(), glossary_file.read(sample_words.utf8_lossy()))
-  found = findings.find(past, Search.read("sluggish", past.glossary), :all_trucks, 10_000)
+  found = found_in(past, "sluggish")
   plain = job_file.read(sample_jobs.utf8_lossy())
   expect found.repairs.size > 0
-  expect found.repairs
-    == findings.find(plain, Search.read("losing power"), :all_trucks, 10_000).repairs
+  expect found.repairs == found_in(plain, "losing power").repairs
 }

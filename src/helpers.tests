@@ -1,11 +1,15 @@
-// Short ways to write a truck's history in a test.
+// Short ways to write a truck's history in a test, and to read the list that a search gives.
 import time
+import ./episodes { Distance }
+import ./findings { Findings }
 import ./glossary { Glossary }
 import ./glossary_file
 import ./history { History, Odometer, Truck, Vehicle, Visit }
 import ./job_file
 import ./period { Period }
+import ./search { Search }
 import ./signs
+import ./similar { Scope }
 
 // Jobs at different readings get different dates, unless they're a multiple of 100,003 apart.
 pub fn job(odometer: Odometer, complaint: Str, parts: Str) -> Visit {
@@ -121,4 +125,24 @@ pub fn period_of(from: Str, to: Str) -> Period { Period { from: end_of(from), to
 fn end_of(text: Str) -> time.Date? {
   if text.is_empty() { return none }
   time.Date.parse(text) else panic("it's a date")
+}
+
+pub fn found_in(
+  past: History,
+  typed: Str,
+  scope: Scope = :all_trucks,
+  distance: Distance = 10_000,
+  period: Period = Period {},
+) -> Findings {
+  findings.find(past, Search.read(typed, past.glossary), scope, distance, period)
+}
+
+// The list, with a line such as "hose 2/1/0" for each repair's held, failed and undecided.
+pub fn listed(found: Findings) -> List<Text> {
+  found.repairs.map(repair => "{repair.name()} {repair.held}/{repair.failed}/{repair.undecided}")
+}
+
+// The list for the rows of `history_of_jobs`.
+pub fn tallies(typed: Str, rows: [Str], glossary_text: Str = "") -> List<Text> {
+  listed(found_in(history_of_jobs(rows, glossary_text), typed))
 }

@@ -1,12 +1,5 @@
 // What the ways of writing a complaint, a code or a search do to the tallies.
-import ./findings
-import ./helpers { history_of_jobs }
-import ./search { Search }
-
-fn tallies(typed: Str, rows: [Str]) -> List<Text> {
-  found = findings.find(history_of_jobs(rows), Search.read(typed), :all_trucks, 10_000)
-  found.repairs.map(repair => "{repair.name()} {repair.held}/{repair.failed}/{repair.undecided}")
-}
+import ./helpers { tallies }
 
 // Each visit is its symptoms and its codes. The second is within the distance.
 fn two_visits(typed: Str, first: (Str, Str), second: (Str, Str)) -> List<Text> {

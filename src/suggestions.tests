@@ -1,9 +1,8 @@
-import ./helpers { small_history }
+import ./helpers { found_in, small_history }
 
 fn suggested(typed: Str) -> List<Text> {
   past = small_history()
-  found = findings.find(past, Search.read(typed), :all_trucks, 10_000)
-  for_typed(typed, Vocabulary.of_history(past), found, past)
+  for_typed(typed, Vocabulary.of_history(past), found_in(past, typed), past)
 }
 
 test "an empty search offers the commonest signs, each in one wording" {
