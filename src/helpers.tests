@@ -54,39 +54,34 @@ pub fn small_history() -> History {
   job_file.read(small_file) catch _ { panic("it's valid") }
 }
 
-// One truck's history. Each row is "odometer,symptoms,codes,repairs", and gets its own day and job.
-pub fn history_with(rows: [Str]) -> History {
-  var file = "job,date,truck,make,model,odometer,symptoms,codes,repairs\n"
-  for at, row in rows {
-    file.add("J{at + 1},2026-01-{(at + 1).zero_pad(2)},T1,Volvo,FH,{row}\n")
-  }
-
-  job_file.read(file) catch _ { panic("it's valid") }
-}
-
-// Two faults that light the same lamp.
-pub const hose_visit = "100000,check engine light,P0299,boost hose"
-pub const sensor_visit = "101000,check engine light,P20EE,NOx sensor"
-pub const last_reading = "150000,,,"
-
-// One truck's history, which ends with a reading of 150,000. Each row is
-// "job,day,odometer,symptoms,codes,repairs", where the day is in January 2026.
-pub fn history_of_jobs(rows: [Str], glossary_text: Str = "") -> History {
+// One truck's history. Each row is "job,day,odometer,symptoms,codes,repairs", and day 1 is
+// 2026-01-01.
+pub fn history_of(rows: [Str], glossary_text: Str = "") -> History {
+  new_year = time.Date.of(2026, 1, 1) else panic("it's a date")
   var file = "job,date,truck,make,model,odometer,symptoms,codes,repairs\n"
   for row in rows {
     [number, day, ..] = row.split(',').list() else panic("it has a job and a day")
-    rest = row.trim_prefix("{number},{day},")
-    file.add("{number},2026-01-{day.pad_start(2, '0')},T1,Volvo,FH,{rest}\n")
+    days = day.to_int() else panic("the day is a number")
+    date = time.Date.from_day_number(new_year.day_number() + days - 1)
+    file.add("{number},{date},T1,Volvo,FH,{row.trim_prefix("{number},{day},")}\n")
   }
 
-  known = glossary_of(glossary_text)
-  job_file.read(file + ",2026-12-01,T1,,,{last_reading}", known) catch _ { panic("it's valid") }
+  job_file.read(file, glossary_of(glossary_text)) catch _ { panic("it's valid") }
 }
 
-// Gives each "symptoms,codes,repairs" its own job and day, 1,000 apart from 100,000 on.
-pub fn rows_in_turn(rows: [Str]) -> List<Text> {
-  List.filled_by(rows.size, at => "J{at + 1},{at + 1},{100_000 + at * 1000},{rows[at]}")
+// On 2026-12-01.
+pub const last_reading = ",335,150000,,,"
+
+// Like `history_of`, but the truck is then seen at 150,000, so a repair can have held.
+pub fn driven_on(rows: [Str], glossary_text: Str = "") -> History {
+  history_of(rows + [last_reading], glossary_text)
 }
+
+pub const turbo_job = "J1,1,100000,loses power,,turbo"
+
+// Two faults that light the same lamp.
+pub const hose_visit = "J1,1,100000,check engine light,P0299,boost hose"
+pub const sensor_visit = "J2,2,101000,check engine light,P20EE,NOx sensor"
 
 pub fn glossary_of(text: Str) -> Glossary {
   glossary_file.read(text) catch _ { panic("it's valid") }
@@ -99,8 +94,6 @@ pub const our_words = """
   part: turbocharger; turbo; turbo assy
   routine: road test; no fault found
   """
-
-pub const turbo_job = "J1,1,100000,loses power,,turbo"
 
 pub const two_years_file = """
   job,date,truck,make,model,odometer,symptoms,codes,repairs
@@ -142,7 +135,7 @@ pub fn listed(found: Findings) -> List<Text> {
   found.repairs.map(repair => "{repair.name()} {repair.held}/{repair.failed}/{repair.undecided}")
 }
 
-// The list for the rows of `history_of_jobs`.
+// The list at a distance of 10,000, once the truck has been driven on.
 pub fn tallies(typed: Str, rows: [Str], glossary_text: Str = "") -> List<Text> {
-  listed(found_in(history_of_jobs(rows, glossary_text), typed))
+  listed(found_in(driven_on(rows, glossary_text), typed))
 }

@@ -1,6 +1,6 @@
 // What a period does to the tallies.
 import ./findings { Findings }
-import ./helpers { found_in, history_of_jobs, listed, our_words, period_of, two_years }
+import ./helpers { driven_on, found_in, listed, our_words, period_of, two_years }
 import ./similar { Scope }
 
 fn between(from: Str, to: Str) -> Findings {
@@ -39,10 +39,10 @@ test "a return after the period still fails a repair, and a reading after it sho
   expect listed(between("2025-03-10", "2025-03-10")) == ["turbo 1/0/0"]
 }
 
-// The rows are those of `history_of_jobs`, and the days are in January 2026.
+// The rows are those of `history_of`, and the days are in January 2026.
 fn january(rows: [Str], from: Int, to: Int) -> Findings {
   period = period_of("2026-01-{from.zero_pad(2)}", "2026-01-{to.zero_pad(2)}")
-  found_in(history_of_jobs(rows, our_words), "losing power", period: period)
+  found_in(driven_on(rows, our_words), "losing power", period: period)
 }
 
 test "a visit before the period can still show that a repair in it was for this fault" {

@@ -2,8 +2,8 @@
 import extra/tui { Frame }
 import ./findings
 import ./helpers {
-  history_of_jobs, history_with, hose_visit, last_reading, our_words, period_of, rows_in_turn,
-  sensor_visit, small_history, two_years,
+  driven_on, history_of, hose_visit, last_reading, our_words, period_of, sensor_visit,
+  small_history, two_years,
 }
 import ./history { History }
 import ./period { Period }
@@ -51,8 +51,8 @@ test "an empty list says why" {
 }
 
 test "it also says so if there are no jobs, or nothing was ever done" {
-  expect squeezed(frame_for(history_with([]), ["smoke"]).text()).contains("has no jobs yet")
-  expect squeezed(frame_for(history_with(["100,smoke,,"]), ["smoke"]).text())
+  expect squeezed(frame_for(history_of([]), ["smoke"]).text()).contains("has no jobs yet")
+  expect squeezed(frame_for(history_of(["J1,1,100,smoke,,"]), ["smoke"]).text())
     .contains("no repair was recorded")
 }
 
@@ -86,13 +86,13 @@ test "opening a repair shows its episodes, the latest first, and what each verdi
 }
 
 fn best_repair_opened(typed: Str, rows: [Str]) -> Text {
-  squeezed(frame_for(history_with(rows), [typed, "\r\r"]).text())
+  squeezed(frame_for(history_of(rows), [typed, "\r\r"]).text())
 }
 
 test "the same lamp with another code is shown as another fault" {
   expect best_repair_opened("P0299", [hose_visit, sensor_visit, last_reading]).contains(squeezed("""
     2026-01-01 check engine light, P0299 (job J1)
-    100,000 km boost hose: held, clear for 50,000 km, as of 2026-01-03
+    100,000 km boost hose: held, clear for 50,000 km, as of 2026-12-01
     2026-01-02 Another fault: check engine light, P20EE (job J2)
     101,000 km NOx sensor
     """))
@@ -102,9 +102,9 @@ test "the same lamp with another code is shown as another fault" {
 
 test "other work is shown until the distance is up, and gets no credit" {
   screen = best_repair_opened("smoke", [
-    "100000,smoke,,injector",
-    "110000,,,air filter",
-    "110001,,,wipers",
+    "J1,1,100000,smoke,,injector",
+    "J2,2,110000,,,air filter",
+    "J3,3,110001,,,wipers",
   ])
   expect screen.contains("injector: held")
   expect screen.contains("Other work (job J2) 110,000 km air filter")
@@ -112,21 +112,21 @@ test "other work is shown until the distance is up, and gets no credit" {
 }
 
 test "a later return of a code that wasn't typed is mentioned" {
-  expect best_repair_opened("smoke", ["100000,smoke,P0299,boost hose", "110001,,P0299,"])
+  expect best_repair_opened("smoke", ["J1,1,100000,smoke,P0299,boost hose", "J2,2,110001,,P0299,"])
     .contains("boost hose: held, though it came back after 10,001 km")
 }
 
 test "the fault is never said to have come back at such a visit" {
-  late = "120000,check engine light,P20EE,NOx sensor"
+  late = "J2,2,120000,check engine light,P20EE,NOx sensor"
   expect best_repair_opened("P0299", [hose_visit, late, last_reading])
     .contains("boost hose: held, clear for 50,000 km")
-  expect best_repair_opened("P0299", [hose_visit, late, "130000,check engine light,,"])
+  expect best_repair_opened("P0299", [hose_visit, late, "J3,3,130000,check engine light,,"])
     .contains("boost hose: held, though it came back after 30,000 km")
 
   expect best_repair_opened("P0299", [
-    "100000,check engine light,P0299,air filter",
+    "J1,1,100000,check engine light,P0299,air filter",
     sensor_visit,
-    "103000,check engine light,P0299 and P20EE,boost hose",
+    "J3,3,103000,check engine light,P0299 and P20EE,boost hose",
     last_reading,
   ])
     .contains(squeezed("""
@@ -142,11 +142,11 @@ test "the fault is never said to have come back at such a visit" {
 }
 
 test "the other half of a sentence is shown as another fault" {
-  first = "100000,loses power and check engine light on,P0299,boost hose"
+  first = "J1,1,100000,loses power and check engine light on,P0299,boost hose"
   expect best_repair_opened("losing power", [first, sensor_visit, last_reading])
     .contains(squeezed("""
       2026-01-01 loses power and check engine light on, P0299 (job J1)
-      100,000 km boost hose: held, clear for 50,000 km, as of 2026-01-03
+      100,000 km boost hose: held, clear for 50,000 km, as of 2026-12-01
       2026-01-02 Another fault: check engine light, P20EE (job J2)
       101,000 km NOx sensor
       """))
@@ -158,8 +158,8 @@ test "only the half that was typed is said to have come back later" {
     ("low power,,", "though it came back after 20,000 km"),
   )
   expect best_repair_opened("losing power", [
-    "100000,Loses power. Brakes squeal.,,boost hose",
-    "120000,{later}",
+    "J1,1,100000,Loses power. Brakes squeal.,,boost hose",
+    "J2,2,120000,{later}",
     last_reading,
   ]).contains("boost hose: held, {grounds}")
 }
@@ -272,21 +272,21 @@ test "every screen can be drawn at any size" (columns: u8, rows: u8) {
 }
 
 test "a visit has the date of its job, not that of an earlier reading at the same odometer" {
-  past = history_of_jobs([",1,100000,,,", "J1,9,100000,loses power,,turbo"])
+  past = driven_on([",1,100000,,,", "J1,9,100000,loses power,,turbo"])
   screen = squeezed(frame_for(past, ["losing power", "\r\r"]).text())
   expect screen.contains("1 attempt: 1 held, 0 failed, 0 undecided")
   expect screen.contains("2026-01-09 loses power (job J1) 100,000 km turbo: held")
 }
 
 fn screen_in_our_words(rows: [Str], groups: [Str]) -> Text {
-  squeezed(frame_for(history_of_jobs(rows_in_turn(rows), our_words), groups).text())
+  squeezed(frame_for(driven_on(rows, our_words), groups).text())
 }
 
 test "a part that was replaced alone under another name isn't said to have never been" {
   rows = [
-    "loses power,,Turbo",
-    "loses power,,turbo hose",
-    "loses power,,turbo assy; TURBOCHARGER; clamp",
+    "J1,1,100000,loses power,,Turbo",
+    "J2,2,101000,loses power,,turbo hose",
+    "J3,3,102000,loses power,,turbo assy; TURBOCHARGER; clamp",
   ]
   expect screen_in_our_words(rows, ["losing power\r\r"])
     .contains("only ever replaced alongside something else: clamp (with turbocharger) T1")
@@ -294,11 +294,11 @@ test "a part that was replaced alone under another name isn't said to have never
 
 test "an opened repair names the routine work at each visit" {
   rows = [
-    "loses power,,filter; road test",
-    "loses power,,No fault found",
-    "loses power,,hose; Road Test",
-    "rattle,,road test; no fault found",
-    ",,road test",
+    "J1,1,100000,loses power,,filter; road test",
+    "J2,2,101000,loses power,,No fault found",
+    "J3,3,102000,loses power,,hose; Road Test",
+    "J4,4,103000,rattle,,road test; no fault found",
+    "J5,5,104000,,,road test",
   ]
   screen = screen_in_our_words(rows, ["losing power\r\r"])
   expect not screen.contains("alongside")
@@ -321,7 +321,7 @@ test "an opened repair names the routine work at each visit" {
 
 test "routine work on a row of its own is named at the visit that it joins" {
   rows = ["J1,1,100000,smoke,,filter", "J1,1,100005,,,road test", "J1,2,100010,,,hose"]
-  expect squeezed(frame_for(history_of_jobs(rows, our_words), ["smoke\r\r"]).text())
+  expect squeezed(frame_for(driven_on(rows, our_words), ["smoke\r\r"]).text())
     .contains("filter + hose: held, clear for 49,990 km, as of 2026-12-01 Routine: road test")
 }
 
@@ -332,19 +332,20 @@ test "a suggestion finds its own symptom, whatever phrases are in it" {
     ("No power. Steering heavy P0299", "heav"),
     ("stop and go stall", "stop and go"),
   )
-  past = history_of_jobs(["J1,1,100000,{symptom},,pump"], "phrase: power steering; stop and go")
+  past = driven_on(["J1,1,100000,{symptom},,pump"], "phrase: power steering; stop and go")
   expect squeezed(frame_for(past, ["{typed}\t"]).text()).contains("pump 1 0 0 1")
 }
 
 test "the screen names the wordings that were added, in every mode" {
   keys = each("losing power", "losing power\r", "losing power\r\r")
-  expect screen_in_our_words(["sluggish,,hose"], [keys]).contains("Also no power · sluggish Trucks")
-  expect not screen_in_our_words(["smoke,,hose"], ["smoke"]).contains("Also")
+  expect screen_in_our_words(["J1,1,100000,sluggish,,hose"], [keys])
+    .contains("Also no power · sluggish Trucks")
+  expect not screen_in_our_words(["J1,1,100000,smoke,,hose"], ["smoke"]).contains("Also")
 }
 
 test "it names them all, even if they take more than a line" {
   entries = List.filled_by(12, at => "wording w{at}x")
-  past = history_of_jobs(["J1,1,100000,smoke,,hose"], "fault: smoke; {entries.join(";")}")
+  past = driven_on(["J1,1,100000,smoke,,hose"], "fault: smoke; {entries.join(";")}")
   expect squeezed(frame_for(past, ["smoke"]).text()).contains(entries.join(" · "))
 }
 
@@ -384,9 +385,9 @@ test "an empty list mentions the period, whatever else it says" {
     .contains("in the period from 2027-01-01. Try a longer period, more trucks, or fewer words.")
   expect screen_between("2027-01-01", "", [])
     .contains("Only the repairs in the period from 2027-01-01 are counted.")
-  expect screen_between("2026-01-01", "", ["smoke"], history_with([]))
+  expect screen_between("2026-01-01", "", ["smoke"], history_of([]))
     .contains("no jobs in the period from 2026-01-01")
-  expect screen_between("2026-01-01", "", ["smoke"], history_with(["100,smoke,,"]))
+  expect screen_between("2026-01-01", "", ["smoke"], history_of(["J1,1,100,smoke,,"]))
     .contains("no repair was recorded for it in the period from 2026-01-01.")
 }
 
@@ -409,7 +410,7 @@ test "it shows them whole, and says which attempts are outside the period" {
 }
 
 test "it says why a visit that began before the period is counted" {
-  past = history_of_jobs(["J1,1,100000,smoke,,", "J1,9,100000,,,hose"])
+  past = driven_on(["J1,1,100000,smoke,,", "J1,9,100000,,,hose"])
   expect screen_between("2026-01-05", "", ["smoke\r\r"], past).contains(squeezed("""
     2026-01-01 smoke (job J1)
     100,000 km hose: held, clear for 50,000 km, as of 2026-12-01
@@ -418,11 +419,11 @@ test "it says why a visit that began before the period is counted" {
 }
 
 test "what it says of parts that were replaced alone is about the period, and says so" {
-  past = history_with([
-    "100000,smoke,,turbo",
-    "101000,smoke,,filter",
-    "102000,smoke,,hose",
-    "103000,smoke,,hose; turbo",
+  past = history_of([
+    "J1,1,100000,smoke,,turbo",
+    "J2,2,101000,smoke,,filter",
+    "J3,3,102000,smoke,,hose",
+    "J4,4,103000,smoke,,hose; turbo",
     last_reading,
   ])
   expect screen_between("2026-01-03", "", ["smoke\r\r"], past).contains(squeezed("""
