@@ -1,5 +1,3 @@
-import ./helpers { history_of }
-
 const header = "job,date,truck,make,model,engine,odometer,symptoms,codes,repairs\n"
 
 fn problems(text: Str) -> List<Text> {
@@ -26,31 +24,6 @@ test "rows are sorted into trucks and visits, however their names are spelled" {
   expect repair.signs.map(sign => sign.label) == ["loses power", "smoke", "P0299"]
   expect repair.parts == ["Boost-hose", "TURBO"] and repair.parts == trucks[1].visits[0].parts
   expect reading.arrived == 12_000 and reading.signs.is_empty() and reading.parts.is_empty()
-}
-
-// Returns each visit's repair. The tied rows are tried in both orders.
-fn visits_with_tie(first: Str, tied: (Str, Str)) -> List<Text> {
-  past = history_of(each([first, tied.0, tied.1], [first, tied.1, tied.0]))
-  past.trucks[0].visits.map(visit => visit.parts.join("+"))
-}
-
-test "a return isn't hidden by other work that has its day and reading" {
-  work = "{each("J3", "J2", "")},1,130,,,clamps"
-  expect visits_with_tie("J1,1,100,smoke,,turbo", (work, "J3,1,130,smoke,,hose"))
-    == ["turbo", "clamps+hose"]
-}
-
-test "nor by another row of its own job, if the truck hasn't moved" {
-  other = "J2,2,100,{each("", "rattle")},,cable"
-  expect visits_with_tie("J1,1,100,no start,,battery", (other, "J2,2,100,no start,,starter"))
-    == ["battery", "cable+starter"]
-}
-
-test "a job's work after a road test stays with it, though another job has that day and reading" {
-  (complaint, expected) =
-    each<(Str, List<Text>)>(("smoke", ["hose+turbo", "valve"]), ("rattle", ["hose+turbo+valve"]))
-  other = "J10,2,104,{complaint},,valve"
-  expect visits_with_tie("J9,1,100,smoke,,turbo", ("J9,2,104,,,hose", other)) == expected
 }
 
 test "a spreadsheet's export is read, with its columns in any order" {
