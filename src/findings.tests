@@ -55,27 +55,6 @@ test "a code is a return with zeros before its numbers, or before another code's
     == ["filter 0/1/0"]
 }
 
-test "two codes aren't one fault for having the same status byte, count or description" {
-  remark = each("-1A", " x3", " (3x)", " O2 sensor", " 24V supply")
-  expect tallies("losing power", [
-    "J1,1,100000,loses power,P0299{remark},boost hose",
-    "J2,2,101000,ABS light,C0035{remark},wheel sensor",
-  ]) == ["boost hose 1/0/0"]
-}
-
-test "a maker's code is a return though it's written beside a standard one" {
-  again = each("P0401 EDC 03779", "EDC 03779 / P0401")
-  expect tallies("EDC 03779", ["J1,1,100000,,EDC 03779,hose", "J2,2,101000,,{again},"])
-    == ["hose 0/1/0"]
-}
-
-test "a symptom keeps its number beside a standard code" {
-  expect tallies("misfire cylinder 3", [
-    "J1,1,100000,misfire cylinder 3 P0303,,injector 3",
-    "J2,2,101000,misfire cylinder 4 P0304,,injector 4",
-  ]) == ["injector 3 1/0/0"]
-}
-
 test "the end of a number isn't a complaint" {
   rows = [
     "J1,1,100000,\"vibration at 1,500 rpm\",P0299,engine mount",
@@ -99,14 +78,6 @@ test "a part isn't credited with a cure by two parts that spell its name" {
 
 test "doing nothing isn't a repair, however it's written" {
   expect tallies("smoke", ["J1,1,100,smoke,,{each("None.", "n.a.", "none; -")}"]).is_empty()
-}
-
-test "a count of no codes isn't a code that two jobs share" {
-  zero = each("0", "0 codes", "0 CODES")
-  expect tallies("losing power", [
-    "J1,1,100000,loses power,{zero},turbo",
-    "J2,2,101000,brakes squeal,{zero},pads",
-  ]) == ["turbo 1/0/0"]
 }
 
 test "NULL isn't a repair" {

@@ -8,7 +8,7 @@ import ./history { History, Odometer, Truck, Vehicle, Visit }
 import ./job_file
 import ./period { Period }
 import ./search { Search }
-import ./signs
+import ./signs { Sign }
 import ./similar { Scope }
 
 // Jobs at different readings get different dates, unless they're a multiple of 100,003 apart.
@@ -34,6 +34,8 @@ pub fn truck_with(jobs: [Visit]) -> Truck {
 
   truck
 }
+
+pub const header = "job,date,truck,make,model,engine,odometer,symptoms,codes,repairs\n"
 
 pub const small_file = """
   job,date,truck,make,model,engine,odometer,symptoms,codes,repairs
@@ -139,3 +141,55 @@ pub fn listed(found: Findings) -> List<Text> {
 pub fn tallies(typed: Str, rows: [Str], glossary_text: Str = "") -> List<Text> {
   listed(found_in(driven_on(rows, glossary_text), typed))
 }
+
+// The list for two visits, each given as its symptoms and its codes. The second is within the
+// distance of the first, and their repairs are named "first" and "second".
+pub fn two_visits(typed: Str, first: (Str, Str), second: (Str, Str)) -> List<Text> {
+  tallies(typed, [
+    "J1,5,100000,\"{first.0}\",\"{first.1}\",first",
+    "J2,20,102000,\"{second.0}\",\"{second.1}\",second",
+  ])
+}
+
+// What `two_visits` gives if the second visit is another fault, and if it's a return.
+pub const held: List<Text> = ["first 1/0/0"]
+pub const back: List<Text> = ["second 1/0/0", "first 0/1/0"]
+
+pub fn two_complaints(typed: Str, first: Str, second: Str) -> List<Text> {
+  two_visits(typed, (first, ""), (second, ""))
+}
+
+pub fn two_codes(typed: Str, first: Str, second: Str) -> List<Text> {
+  two_visits(typed, ("", first), ("", second))
+}
+
+// Only their codes could make the second complaint a return.
+pub fn power_then_wiper(first: Str, second: Str) -> List<Text> {
+  two_visits("losing power", ("loses power", first), ("wiper broken", second))
+}
+
+// Returns the signs of a row with these cells.
+pub fn signs_in(symptoms: Str, codes: Str) -> List<Sign> {
+  history_of([",1,5,\"{symptoms}\",\"{codes}\","]).trucks[0].visits[0].signs
+}
+
+pub fn labels(complaint: Str) -> List<Text> {
+  signs.read(complaint, :symptom).map(sign => sign.label)
+}
+
+// Returns the roots of each code, in order.
+pub fn codes_in(text: Str) -> List<List<Text>> {
+  signs.read(text, :code).filter(sign => sign.kind is :code).map(sign => sign.roots).sorted()
+}
+
+pub const standard_codes: List<Text> = ["P0401", "SPN 102 FMI 18", "SPN 94"]
+
+// Punctuation that may come before and after what a cell says.
+pub const surroundings: [(Str, Str); 6] = [
+  ("", ""),
+  ("", "."),
+  ("(", ")"),
+  ("--", "--"),
+  ("—", " "),
+  ("?", "?"),
+]

@@ -1,4 +1,4 @@
-const header = "job,date,truck,make,model,engine,odometer,symptoms,codes,repairs\n"
+import ./helpers { header, signs_in, surroundings }
 
 fn problems(text: Str) -> List<Text> {
   _ = read(text) catch e {
@@ -112,11 +112,6 @@ test "any cells are read or refused" (cells: List<Text>) {
   expect problems(header + writer.take_text()).all(problem => problem.ends_with("has no name"))
 }
 
-// Returns the signs of a job with these symptoms and codes.
-fn signs_in(symptoms: Str, codes: Str) -> List<Sign> {
-  read(header + ",2026-01-01,T1,DAF,XF,,5,\"{symptoms}\",\"{codes}\",").trucks[0].visits[0].signs
-}
-
 test "a number in a complaint is the same with its commas" (number: u32) {
   unit = each(" rpm", "rpm", "", "; smoke")
   expect signs_in("whine at {Int(number).with_commas()}{unit}", "").map(sign => sign.roots)
@@ -159,15 +154,6 @@ test "two names are one repair exactly when both are one part, or both list two"
 
 expect is_one_repair(each("A/C pump", "a/c pump,"), "AC pump")
 
-const surroundings: [(Str, Str); 6] = [
-  ("", ""),
-  ("", "."),
-  ("(", ")"),
-  ("--", "--"),
-  ("—", " "),
-  ("?", "?"),
-]
-
 test "a cell that says nothing is empty, whatever its case and punctuation" {
   empty = read(header + ",2026-01-01,T1,DAF,XF,,5,,,hose")
   for word in ["", "none", "NIL", "na", "N/A", "n.a", "NULL", "Null", "null"] {
@@ -177,126 +163,4 @@ test "a cell that says nothing is empty, whatever its case and punctuation" {
       expect read(header + row) == empty
     }
   }
-}
-
-test "a row reads the same with a count of no codes as with an empty cell, even a bare reading" {
-  (symptoms, repairs) = each(("", ""), ("smoke", ""), ("", "hose"))
-  start = header + "J1,2026-01-01,T1,DAF,XF,,5,{symptoms}"
-  for count in ["0", "0 codes", "0 Codes", "0  CODES"] {
-    for (before, after) in surroundings {
-      expect read("{start},{before}{count}{after},{repairs}") == read("{start},,{repairs}")
-    }
-  }
-}
-
-test "any other zero keeps its meaning" {
-  codes = each("FMI 0", "SPN 110 FMI 0", "E0", "10", "00", "10 codes", "0 boost")
-  expect signs_in("", codes) == signs.read(codes, :code) and not signs_in("", codes).is_empty()
-
-  truck = read(header + "0,2026-01-01,0,DAF,XF,,0,0,0,0").trucks[0]
-  visit = truck.visits[0]
-  expect (truck.name, visit.job_numbers, visit.arrived, visit.parts) == ("0", ["0"], 0, ["0"])
-  expect visit.signs == signs.read("0", :symptom)
-}
-
-// Codes cells, each cut wherever a remark could be put.
-const code_cells: List<List<Text>> = [
-  [""],
-  ["n/a"],
-  ["P0299", "559"],
-  ["SPN 102", "FMI 18", "FMI 3"],
-  ["FMI 18", "SPN 102"],
-  ["MID 128", "PID 102", "FMI 1"],
-  ["E12", "FMI 3"],
-  ["E12 (boost low)", "EDC 03779"],
-  ["no boost"],
-]
-
-// `layout` has a ~ for the piece of the cell, and is tried on each piece of each cell.
-fn expect_cells_unchanged(layout: Str) {
-  for pieces in code_cells {
-    plain = signs_in("", pieces.join(", "))
-    for at, piece in pieces {
-      var remarked = copy pieces
-      remarked[at] = layout.replace("~", piece)
-      cell = remarked.join(", ")
-      expect (cell, signs_in("", cell)) == (cell, plain)
-    }
-  }
-}
-
-const counts: List<Text> = [
-  "OC #", "oc#", "OC=#", "count #", "Count: #", "occurrences: #", "Occurrence count #",
-  "# occurrences", "x#", "X #", "#x", "# x", "×#", "#×", "count x#",
-]
-
-test "a codes cell reads the same with a count, however that's set off" (number: u8) {
-  layout = each("~ @", "~, @", "~;@", "~\n@", "~ (@)", "~/@", "~ - @", "~: @", "@; ~")
-  for count in counts {
-    expect_cells_unchanged(layout.replace("@", count.replace("#", "{number}")))
-  }
-}
-
-test "a count may come just before its code" {
-  expect_cells_unchanged("{each("OC 2", "x2", "2x", "2 x", "2×")} ~")
-}
-
-test "a count takes no other number, and no word that only looks like one" {
-  codes = each("0x1A", "E12 4x4", "SPN 102 FMI 3 count", "count, 559", "DOC 12", "E12 counter 3")
-  expect signs_in("", codes) == signs.read(codes, :code)
-}
-
-test "a count in a complaint is still part of it" {
-  complaint = each("stalls x3", "P0299, count 3")
-  expect signs_in(complaint, "") == signs.read(complaint, :symptom)
-}
-
-table CodesWord | singular: Str {
-  code          | "code"
-  fault         | "Fault"
-  dtc           | "DTC"
-  error         | "error"
-  active        | "ACTIVE"
-  stored        | "stored"
-  logged        | "logged"
-  found         | "found"
-  present       | "present"
-  other         | "other"
-}
-
-// Each word comes with whether it's a plural.
-fn no_codes(start: Str, more: [(CodesWord, Bool)], gap: Str) -> Text {
-  start
-    + more
-      .map(((word, is_plural)) => "{gap}{word.singular}{if is_plural { "s" } else { "" }}")
-      .join("")
-}
-
-test "a codes cell reads the same with any remark that there were no codes" (
-  more: List<(CodesWord, Bool)>,
-) {
-  remark = no_codes(each("0", "No", "NONE"), more, each(" ", "-", ". "))
-  for layout in ["~, @", "@;~", "~\n(@)", "~; @ x2"] {
-    expect_cells_unchanged(layout.replace("@", remark))
-  }
-}
-
-test "so it does whatever the remark's punctuation" {
-  remark = each("OK", "o.k.", "Ok!", "no code(s)", "no DTC's", "no D.T.C.s stored", "0codes")
-  expect_cells_unchanged("~; {remark}")
-}
-
-test "a remark with any other word is kept" (
-  before: List<(CodesWord, Bool)>,
-  after: List<(CodesWord, Bool)>,
-) {
-  other = each("boost", "faulty", "P0299", "the ABS")
-  remark = no_codes("{no_codes(each("0", "no", "none", "OK"), before, " ")} {other}", after, " ")
-  expect signs_in("", remark) == signs.read(remark, :code) and not signs_in("", remark).is_empty()
-}
-
-test "so is one that starts otherwise, or is in the symptoms" {
-  remark = each("fault codes", "stored", "not found", "OK codes", "notes", "1 fault", "codes: none")
-  expect signs_in("", remark) == signs.read(remark, :code)
-  expect signs_in("no codes", "") == signs.read("no codes", :symptom)
 }

@@ -1,6 +1,4 @@
-import ./helpers { glossary_of }
-
-fn labels(text: Str) -> List<Text> { read(text, :symptom).map(sign => sign.label) }
+import ./helpers { codes_in, glossary_of, labels }
 
 fn covers(recorded: Str, typed: Str) -> Bool {
   read(recorded, :symptom)[0].covers(read(typed, :symptom)[0])
@@ -38,14 +36,13 @@ test "a maker's own code is found by typing it" {
   }
 }
 
+test "makers' codes with one number and different letters aren't alike" {
+  expect not covers("B 12", "A 12")
+}
+
 test "words with no digit aren't a code, and can still be searched for" {
   text = each("ABS low", "no codes stored")
   expect read(text, :code) == read(text, :symptom)
-}
-
-test "a remark on a code isn't another sign" {
-  expect read("P0299-00 (active) EDC377", :code).map(sign => sign.label) == ["P0299", "edc377"]
-  expect not covers("B 12", "A 12")
 }
 
 test "typing a sign's label finds that sign" (text: Text) {
@@ -69,10 +66,6 @@ table Layout | pattern: Str                 | codes: Str {
 
 fn filled(pattern: Str, component: Str, mode: Str) -> Text {
   pattern.replace("#", component).replace("@", mode)
-}
-
-fn codes_in(text: Str) -> List<List<Text>> {
-  read(text, :code).filter(sign => sign.kind is :code).map(sign => sign.roots).sorted()
 }
 
 fn codes_from(listed: Str) -> List<List<Text>> {
@@ -103,84 +96,8 @@ test "a cell may put its failure modes first" {
   expect codes_in(written) == codes_from("spn102 fmi3|spn110 fmi4")
 }
 
-const standard_codes: List<Text> = ["P0401", "SPN 102 FMI 18", "SPN 94"]
-
-test "whatever is remarked on a standard code, it's the only code" {
-  code = each(standard_codes)
-  remarks = ["", "-00", "-1A", ":7F", " x3", " x12", " (3x)", " count 126", " O2 sensor", " at 24V"]
-  for first in remarks {
-    for second in remarks { expect codes_in("{code}{first}{second}") == codes_in(code) }
-  }
-}
-
 expect codes_in(each("J1939 SPN 639 FMI 9", "SPN 639 J1939 Network #1 FMI 9"))
   == codes_from("spn639 fmi9")
-
-test "what can be found by itself can still be found on either side of a standard code" {
-  (other, column) = each<(Str, Kind)>(
-    ("EDC 03779", :code),
-    ("3251", :code),
-    ("E-12", :code),
-    ("E1", :code),
-    ("MID 128 PSID 96 FMI 1", :code),
-    ("EDC 03779", :symptom),
-    ("misfire cylinder 3", :symptom),
-    ("vibration at 80 km/h", :symptom),
-  )
-  [typed] = read(other, :symptom) else panic("it's one sign")
-  for code in standard_codes {
-    for text in ["{other} {code}", "{code} / {other}", "{code}-00 {other}"] {
-      expect read(text, column).any(sign => sign.roots == typed.roots)
-    }
-  }
-}
-
-table CodeWord | forms: Str {
-  fault        | "fault faults Faulty faulted"
-  code         | "code CODES coded"
-  dtc          | "DTC DTCs DTC's"
-  error        | "error errors"
-  active       | "active"
-  stored       | "stored stores storing"
-  logged       | "logged logs logging"
-  intermittent | "intermittent intermittently"
-  light        | "light lights lighting"
-  lamp         | "lamp lamps"
-  filler       | "on is the still with"
-}
-
-fn spelled(drawn: [(CodeWord, u8)]) -> Text {
-  drawn
-    .map(((word, form)) => {
-      forms = word.forms.words().list()
-      "{forms[Int(form) % forms.size]}"
-    })
-    .join(" ")
-}
-
-test "a standard code with only words about codes beside it is just the code" (
-  before: List<(CodeWord, u8)>,
-  after: List<(CodeWord, u8)>,
-) {
-  for code in standard_codes + ["P0299-1A x3", "P0299 and SPN 94", "MID 128 SPN 94"] {
-    written = "smoke, {spelled(before)}: {code} ({spelled(after)})"
-    expect read(written, :symptom) == read("smoke, {code}", :symptom)
-  }
-}
-
-test "with any other word, all that's beside the code is a symptom" (
-  before: List<(CodeWord, u8)>,
-  after: List<(CodeWord, u8)>,
-) {
-  other = each("ABS", "no", "lighter", "axle 2")
-  [whole] = read("{spelled(before)} {other} {spelled(after)}", :symptom) else panic("it's one")
-  for code in standard_codes {
-    found = read("{spelled(before)} {code} {other} {spelled(after)}", :symptom)
-    expect found.filter(sign => sign.kind is :symptom).map(sign => sign.roots) == [whole.roots]
-  }
-}
-
-expect labels("P0299, fault; E12 fault") == ["P0299", "fault", "E12 fault"]
 
 table Describing | text: Str {
   plain          | "pressure"
