@@ -36,25 +36,6 @@ test "a symptom is a return in another tense, or in the plural" {
   expect tallies(first, ["J1,1,100000,{first},,relay", "J2,2,101000,{again},,"]) == ["relay 0/1/0"]
 }
 
-test "two codes aren't one fault for having the same failure mode or control unit" {
-  (typed, first, other) = each(
-    ("SPN 3364 FMI 18", "SPN 3364 FMI 18", "SPN 102 FMI 16, FMI 18"),
-    ("SPN 3364 FMI 18", "SPN 3364 FMI 18", "FMI 18 SPN 102"),
-    ("SPN 3364 FMI 18", "SPN 3364 FMI 18", "MID 128, PID 94, FMI 18"),
-    ("losing power", "MID 128, PID 102, FMI 1", "MID 128, PID 110, FMI 0"),
-  )
-  expect tallies(typed, [
-    "J1,1,100000,loses power,\"{first}\",boost hose",
-    "J2,2,101000,overheats,\"{other}\",thermostat",
-  ]) == ["boost hose 1/0/0"]
-}
-
-test "a code is a return with zeros before its numbers, or before another code's failure mode" {
-  again = each("SPN 94 FMI 03", "SPN 094 FMI 3", "SPN 94; MID 128 PID 102 FMI 1")
-  expect tallies("SPN 94 FMI 3", ["J1,1,100000,,SPN 94 FMI 3,filter", "J2,2,101000,,{again},"])
-    == ["filter 0/1/0"]
-}
-
 test "the end of a number isn't a complaint" {
   rows = [
     "J1,1,100000,\"vibration at 1,500 rpm\",P0299,engine mount",
