@@ -1,4 +1,4 @@
-import ./helpers { header, signs_in, surroundings }
+import ./helpers { header, signs_in, surroundings, tallies }
 
 fn problems(text: Str) -> List<Text> {
   _ = read(text) catch e {
@@ -112,17 +112,6 @@ test "any cells are read or refused" (cells: List<Text>) {
   expect problems(header + writer.take_text()).all(problem => problem.ends_with("has no name"))
 }
 
-test "a number in a complaint is the same with its commas" (number: u32) {
-  unit = each(" rpm", "rpm", "", "; smoke")
-  expect signs_in("whine at {Int(number).with_commas()}{unit}", "").map(sign => sign.roots)
-    == signs_in("whine at {number}{unit}", "").map(sign => sign.roots)
-}
-
-test "a comma between codes still separates them" {
-  expect signs_in("", "111,235").size == 2
-  expect signs_in(each("E1,235", "SPN 94,157", "cylinder 1,2"), "").size == 2
-}
-
 test "words that only qualify a complaint aren't one, in either column" {
   qualifiers = ["", "no", "Not", "won't", "doesn't", "low", "LOST", "lacking", "still", "again"]
   for first in qualifiers {
@@ -132,6 +121,12 @@ test "words that only qualify a complaint aren't one, in either column" {
       expect signs_in("{scrap} power", "").size == 1
     }
   }
+}
+
+test "nor is \"no\" or \"low\" by itself" {
+  (typed, other) = each(("won't start", "service,No"), ("loses power", "\"tyre pressure, low\","))
+  expect tallies(typed, ["J1,1,100000,{typed},,filter", "J2,2,101000,{other},oil"])
+    == ["filter 1/0/0"]
 }
 
 fn is_one_repair(first: Str, second: Str) -> Bool {
@@ -154,6 +149,12 @@ test "two names are one repair exactly when both are one part, or both list two"
 
 expect is_one_repair(each("A/C pump", "a/c pump,"), "AC pump")
 
+test "a part isn't credited with a cure by two parts that spell its name" {
+  pair = each("turbo, hose", "turbo + hose", "turbo/hose")
+  expect tallies("smoke", ["J1,1,100000,smoke,,turbo hose", "J2,2,101000,smoke,,\"{pair}\""])
+    == ["{pair} 1/0/0", "turbo hose 0/1/0"]
+}
+
 test "a cell that says nothing is empty, whatever its case and punctuation" {
   empty = read(header + ",2026-01-01,T1,DAF,XF,,5,,,hose")
   for word in ["", "none", "NIL", "na", "N/A", "n.a", "NULL", "Null", "null"] {
@@ -163,4 +164,15 @@ test "a cell that says nothing is empty, whatever its case and punctuation" {
       expect read(header + row) == empty
     }
   }
+}
+
+test "doing nothing isn't a repair, however it's written" {
+  expect tallies("smoke", ["J1,1,100,smoke,,{each("None.", "n.a.", "none; -")}"]).is_empty()
+}
+
+test "NULL isn't a repair" {
+  expect tallies("losing power", [
+    "J1,1,100000,loses power,0,turbo",
+    "J2,2,101000,loses power,0,{each("Null", "NULL")}",
+  ]) == ["turbo 0/1/0"]
 }

@@ -1,4 +1,4 @@
-import ./helpers { glossary_of, job, our_words }
+import ./helpers { glossary_of, held, job, our_words, two_complaints }
 
 fn terms(typed: Str) -> List<Text> {
   Search.read(typed).terms.map(term => term.wordings.map(sign => sign.label).join("|"))
@@ -59,3 +59,8 @@ fn roots(typed: Str) -> List<List<List<Text>>> {
 }
 
 expect terms("door,orange smoke;or-ring") == ["door", "orange smoke", "or-ring"]
+
+test "an or needs no space after a comma" {
+  expect two_complaints(each("smoke,or rattle", "smoke, or rattle"), "smoke", "wiper broken")
+    == held
+}

@@ -1,3 +1,5 @@
+import ./helpers { back, held, tallies, two_complaints }
+
 // Words that a workshop uses, of each shape that English spells differently before an ending.
 const plain_words: List<Text> = [
   "leak", "stall", "hiss", "flash", "smoke", "rattle", "idle", "use", "ice", "age", "die", "tie",
@@ -74,4 +76,21 @@ test "a word that only starts like another keeps its own root" {
     ("keeper", "keeps"),
   )
   expect root(word) != root(other)
+}
+
+test "a symptom is a return in another tense, or in the plural" {
+  (first, again) = each(
+    ("engine dies", "engine died"),
+    ("engine dies", "engine keeps dying"),
+    ("uses oil", "still using oil"),
+    ("flat battery", "batteries flat"),
+  )
+  expect tallies(first, ["J1,1,100000,{first},,relay", "J2,2,101000,{again},,"]) == ["relay 0/1/0"]
+}
+
+test "power that's lacked or reduced is lost, but a loose cable isn't" {
+  typed = each("losing power", "lacked power")
+  again = each("lacked power on hills", "reduces power", "reducing power", "power reduction")
+  expect two_complaints(typed, "loses power", again) == back
+  expect two_complaints(typed, "loses power", "loose power cable") == held
 }
