@@ -151,7 +151,7 @@ test "a description with a digit doesn't cut an SPN from its FMI" {
   expect power_then_wiper(first, second) == held
 }
 
-test "nor does it between semicolons, or after a PID" {
+test "a description with a digit doesn't cut a code between semicolons, or after a PID" {
   (first, second) = each(
     ("SPN 3216 FMI 4", "SPN 3216; Aftertreatment 1 Intake NOx; FMI 2"),
     ("MID 128 PID 102 FMI 1", "MID 128, PID 102, Boost #1 pressure, FMI 3"),
@@ -159,7 +159,7 @@ test "nor does it between semicolons, or after a PID" {
   expect two_codes(first, first, second) == held
 }
 
-test "another code in between leaves a plain SPN" {
+test "another code between an SPN and an FMI leaves a plain SPN" {
   expect two_codes("SPN 102 FMI 18", "SPN 102 FMI 18", "SPN 102; MID 128 PID 100 FMI 1") == back
 }
 
@@ -182,7 +182,7 @@ test "an SPN with its FMI is the same code in each form, whatever is around it" 
   }
 }
 
-test "nothing else after a slash is an FMI" {
+test "only 0 to 31, straight after an SPN and a slash, is an FMI" {
   (code, after) = each(
     ("SPN 102", "32"),
     ("SPN 102", "110"),

@@ -11,7 +11,7 @@ test "a phrase is one word, whatever its case, accents, spaces and hyphens" {
   expect read_as(each("power steering", "Pówer-STEERING"), "no {written}.") == "no|power steering"
 }
 
-test "nothing else is ignored" {
+test "a phrase isn't found in another order, with other endings, or across other punctuation" {
   text = each(
     "steering power",
     "power. steering",
@@ -28,7 +28,7 @@ test "nothing else is ignored" {
   expect compounds_of("power steering;driver's door").split(text) == words.split(text)
 }
 
-test "of two that overlap, the one that starts first wins, and then the longer" {
+test "of two phrases that overlap, the one that starts first wins, and then the longer" {
   entries = "power steering fluid;no power;no power loss;power steering;fluid low"
   expect read_as(entries, "no power steering fluid low") == "no power|steering|fluid low"
   expect read_as(entries, "no power loss") == "no power loss"
@@ -36,11 +36,11 @@ test "of two that overlap, the one that starts first wins, and then the longer" 
   expect read_as("a b c d;a b;c e", "a b c e") == "a b|c e"
 }
 
-test "an entry is found with its own punctuation" {
+test "a phrase is found with its own punctuation" {
   expect read_as("A/C compressor", each("a/c-Compressor", "A C compressor")) == "a c compressor"
 }
 
-test "apostrophes are ignored, in an entry and in the text" {
+test "apostrophes are ignored, in a phrase and in the text" {
   spellings = [
     "Driver's door", "driver’s door", "drivers door", "drivers' door", "'drivers' 'door'",
   ]

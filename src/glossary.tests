@@ -135,7 +135,7 @@ test "a complaint that's repeated in other words on the same job is a return" {
   expect tallies("losing power", rows, our_words) == ["hose 1/0/0", "filter 0/1/0"]
 }
 
-test "it isn't without the glossary, or if neither would find the other" {
+test "other words on the same job are no return without a glossary, or if neither finds the other" {
   rows = ["J1,1,100000,loses power,,filter", "J1,2,100012,sluggish,,hose"]
   expect tallies("losing power", rows) == ["filter + hose 1/0/0"]
   expect tallies(

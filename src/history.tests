@@ -23,7 +23,7 @@ test "work after a road test belongs to the same visit" {
   expect (visit.arrived, visit.left, visit.parts) == (100, 104, ["hose", "turbo"])
 }
 
-test "so does work after a road test on the last day of a longer stay" {
+test "work after a road test on the last day of a longer stay belongs to that visit" {
   stay = [on_day(1, job(100, "smoke", "")), on_day(2, job(100, "", "turbo"))]
   expect repairs(stay + [on_day(2, job(104, "", "hose"))]) == ["hose+turbo"]
   expect repairs(stay + [on_day(3, job(104, "", "hose"))]) == ["turbo", "hose"]
@@ -52,7 +52,7 @@ test "a truck that comes back with a fault makes a new visit, even that day or o
   ]) == ["turbo", "hose"]
 }
 
-test "work before the road test that found the fault belongs to it too, if it's on that job" {
+test "work before the road test that found the fault is in that visit, if it's on that job" {
   first = Visit { ..job(100, "", "hose"), job_numbers: ["J1"] }
   expect repairs([first, Visit { ..job(104, "smoke", "turbo"), job_numbers: ["J1"] }])
     == ["hose+turbo"]

@@ -85,7 +85,7 @@ test "one bad row refuses the file, wherever it is" {
   expect problems(header + rows.join("\n")).size == 1
 }
 
-test "so does a column that's there twice, since half of the complaints could be missed" {
+test "a column that's there twice refuses the file, since half of the complaints could be missed" {
   text = header.replace("\n", ",Symptoms\n") + ",2026-01-01,T1,DAF,XF,,100,,,hose,smoke"
   expect problems(text).size == 1
 }
@@ -123,7 +123,7 @@ test "words that only qualify a complaint aren't one, in either column" {
   }
 }
 
-test "nor is \"no\" or \"low\" by itself" {
+test "\"no\" or \"low\" by itself isn't a return" {
   (typed, other) = each(("won't start", "service,No"), ("loses power", "\"tyre pressure, low\","))
   expect tallies(typed, ["J1,1,100000,{typed},,filter", "J2,2,101000,{other},oil"])
     == ["filter 1/0/0"]

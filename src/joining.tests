@@ -48,7 +48,7 @@ test "a part doesn't join a job whose complaint it repeats" {
     == ["hose 1/0/0", "turbo 0/1/0"]
 }
 
-test "nor does it reach back past a complaint that another job repeated" {
+test "a part doesn't reach back past a complaint that another job repeated" {
   expect tallies("losing power", [turbo_job, "J2,2,100005,low power,,", "J1,3,100012,,,hose"])
     == ["turbo 0/1/0"]
   expect tallies("losing power", [
@@ -112,7 +112,7 @@ test "a return isn't hidden by other work that has its day and reading" {
     == ["turbo", "clamps+hose"]
 }
 
-test "nor by another row of its own job, if the truck hasn't moved" {
+test "a return isn't hidden by another row of its own job, if the truck hasn't moved" {
   other = "J2,2,100,{each("", "rattle")},,cable"
   expect visits_with_tie("J1,1,100,no start,,battery", (other, "J2,2,100,no start,,starter"))
     == ["battery", "cable+starter"]

@@ -433,7 +433,7 @@ test "the tallies match a plain version's" (
   expect_same_tallies(workshop, Question { terms, like, distance: extra + 1 })
 }
 
-test "they match for every pair of models, however alike they have to be" {
+test "the plain version agrees for every pair of models, however alike they have to be" {
   jobs: List<Job> = [Job { driven: 0, marks: [:smoke], parts: [:hose] }]
   like = (each(Model.all), each(Likeness.all))
   for model in Model.all {
@@ -450,7 +450,7 @@ fn some_term(edit rng: random.Rng) -> Term {
 }
 
 // A long episode needs many quiet jobs on one truck, which generated lists seldom have.
-test "they match on long histories with few complaints at each job" (seed: u16) {
+test "the plain version agrees on long histories with few complaints at each job" (seed: u16) {
   var rng = random.new(seed)
   for _ in 0..20 {
     var jobs = List<Job>()
@@ -472,7 +472,7 @@ test "they match on long histories with few complaints at each job" (seed: u16) 
 const scales: [Scale; 3] = [1, 50, 67]
 
 // Most rows here are just work or a reading, on few days and job numbers.
-test "they match on histories full of road tests, whatever the order of their rows" (seed: u16) {
+test "the plain version agrees on histories full of road tests, in any order of rows" (seed: u16) {
   var rng = random.new(seed)
   for _ in 0..20 {
     var jobs = List<Job>()
@@ -495,9 +495,7 @@ test "they match on histories full of road tests, whatever the order of their ro
 }
 
 // A job's parts only reach far back if the complaints between them differ.
-test "they match on histories whose jobs overlap, with all kinds of complaints and remarks" (
-  seed: u16,
-) {
+test "the plain version agrees on overlapping jobs, with any complaints and remarks" (seed: u16) {
   var rng = random.new(seed)
   for _ in 0..20 {
     var jobs = List<Job>()
@@ -518,7 +516,7 @@ test "they match on histories whose jobs overlap, with all kinds of complaints a
   }
 }
 
-test "they match on histories in the workshop's own words" (seed: u16) {
+test "the plain version agrees on histories in the workshop's own words" (seed: u16) {
   var rng = random.new(seed)
   for _ in 0..20 {
     // With few kinds of complaint, more of them meet.
@@ -541,7 +539,7 @@ test "they match on histories in the workshop's own words" (seed: u16) {
 }
 
 // Many of these visits last for days, and so lie across an end of the period.
-test "they match in any period" (seed: u16) {
+test "the plain version agrees in any period" (seed: u16) {
   var rng = random.new(seed)
   for _ in 0..20 {
     used = List.filled_by(2, _ => pick(edit rng, Mark.all)) + [Mark.p0001]
@@ -569,7 +567,7 @@ test "they match in any period" (seed: u16) {
   }
 }
 
-test "they match for every two complaints, on one job or beside a code" {
+test "the plain version agrees for every two complaints, on one job or beside a code" {
   typed = each(Mark.all)
   for first in Mark.all {
     for second in Mark.all {
@@ -603,7 +601,7 @@ const usual_complaints: List<List<Mark>> = [
   [:rattle, :p0002],
 ]
 
-test "they match for every three usual complaints in a row" {
+test "the plain version agrees for every three usual complaints in a row" {
   terms = each<List<Term>>(
     [Term { wording: :p0001 }],
     [Term { wording: :rattle }],

@@ -13,18 +13,18 @@ test "a period that covers the whole history changes nothing" {
     == found_in(two_years(), "losing power")
 }
 
-test "either end may be given alone" {
+test "either end of a period may be given alone" {
   expect listed(between("2026-01-01", "")) == ["hose 2/0/0", "sensor 0/0/1", "filter 0/1/0"]
   expect listed(between("", "2025-12-31")) == ["turbo 1/0/0", "hose 0/1/0"]
   expect listed(between("2027-01-01", "")).is_empty()
 }
 
-test "both days are included, and no others" {
+test "a period includes its first and last days, and none beyond them" {
   expect listed(between("2026-01-02", "2026-12-30")) == ["hose 1/0/0", "filter 0/1/0"]
   expect listed(between("2026-12-31", "2026-12-31")) == ["sensor 0/0/1"]
 }
 
-test "it applies to any trucks and distance" {
+test "a period applies to any trucks and distance" {
   past = two_years()
   period = period_of("2026-01-01", "")
   scope = Scope.like(past.trucks[1].vehicle, :model)

@@ -81,7 +81,7 @@ test "a count of no faults isn't a code that two complaints share" {
   expect power_then_wiper(remark, remark) == held
 }
 
-test "nor is a remark that there were no other codes a symptom of the code" {
+test "a remark that there were no other codes isn't a symptom of the code" {
   expect two_visits("P0299", ("", "P0299; no other codes"), ("wiper broken", "no codes")) == held
 }
 
@@ -117,7 +117,7 @@ test "a row reads the same with a count of no codes as with an empty cell, even 
   }
 }
 
-test "any other zero keeps its meaning" {
+test "a zero that isn't a count of no codes keeps its meaning" {
   codes = each("FMI 0", "SPN 110 FMI 0", "E0", "10", "00", "10 codes", "0 boost")
   expect signs_in("", codes) == signs.read(codes, :code) and not signs_in("", codes).is_empty()
 
@@ -157,12 +157,12 @@ test "a codes cell reads the same with any remark that there were no codes" (
   }
 }
 
-test "so it does whatever the remark's punctuation" {
+test "a remark that there were no codes is ignored whatever its punctuation" {
   remark = each("OK", "o.k.", "Ok!", "no code(s)", "no DTC's", "no D.T.C.s stored", "0codes")
   expect_cells_unchanged("~; {remark}")
 }
 
-test "a remark with any other word is kept" (
+test "a remark that there were no codes is kept if it has a word that isn't listed" (
   before: List<(CodesWord, Bool)>,
   after: List<(CodesWord, Bool)>,
 ) {
@@ -171,7 +171,7 @@ test "a remark with any other word is kept" (
   expect signs_in("", remark) == signs.read(remark, :code) and not signs_in("", remark).is_empty()
 }
 
-test "so is one that starts otherwise, or is in the symptoms" {
+test "a remark about codes is kept if it doesn't start with no, none or 0, or is in the symptoms" {
   remark = each("fault codes", "stored", "not found", "OK codes", "notes", "1 fault", "codes: none")
   expect signs_in("", remark) == signs.read(remark, :code)
   expect signs_in("no codes", "") == signs.read("no codes", :symptom)
@@ -265,7 +265,7 @@ test "a standard code with only words about codes beside it is just the code" (
   }
 }
 
-test "with any other word, all that's beside the code is a symptom" (
+test "all that's beside a standard code is a symptom if any word of it isn't about codes" (
   before: List<(CodeWord, u8)>,
   after: List<(CodeWord, u8)>,
 ) {
@@ -285,7 +285,7 @@ test "a word beside a code isn't a complaint of its own" {
   expect two_complaints("check engine light", "check engine light", "P0299 light on") == held
 }
 
-test "nor does it make another complaint with that word a return of the code" {
+test "a word beside a code doesn't make another complaint with that word a return of the code" {
   (first, second) = each(
     ("P0299 fault", "wiper fault"),
     ("intermittent P0299", "intermittent horn"),
@@ -294,11 +294,11 @@ test "nor does it make another complaint with that word a return of the code" {
   expect two_complaints("P0299", first, second) == held
 }
 
-test "nor does it narrow a search for the code" {
+test "a word such as \"fault\" beside a code doesn't narrow a search for the code" {
   expect two_visits("fault code P0299", ("", "P0299"), ("", "P0299")) == back
 }
 
-test "anything else beside a code is still a complaint, and so is such a word by itself" {
+test "a symptom beside a code is still a complaint, and so is \"fault\" by itself" {
   (typed, again) = each(
     ("ABS fault", "C0035 ABS fault"),
     ("ABS fault", "fault"),

@@ -13,7 +13,7 @@ test "a lamp that was typed is a return whatever the code" {
   expect tallies(typed, [hose_visit, sensor_visit]) == ["NOx sensor 1/0/0", "boost hose 0/1/0"]
 }
 
-test "the lamp is a return at a visit with no codes" {
+test "a lamp that was beside the fault's code is a return at a visit with no codes" {
   codes = each("", "no codes stored", "reader not working")
   again = "J2,2,101000,check engine light,{codes},NOx sensor"
   expect tallies("P0299", [hose_visit, again]) == ["NOx sensor 1/0/0", "boost hose 0/1/0"]
@@ -27,7 +27,7 @@ test "an episode goes on past another fault with the same lamp" {
   ]) == ["boost hose 1/0/0", "air filter 0/1/0"]
 }
 
-test "the same goes for a lamp beside a code that wasn't typed" {
+test "the same lamp with another code is another fault, even if the first code wasn't typed" {
   expect tallies("losing power", [
     "J1,1,100000,loses power,P0299,air filter",
     "J2,2,101000,check engine light,P0299,boost hose",
@@ -69,7 +69,7 @@ test "the other half of a sentence isn't the fault" {
   expect tallies("check engine light", rows) == ["NOx sensor 1/0/0", "boost hose 0/1/0"]
 }
 
-test "nor is it at a visit with no codes" {
+test "the other half of a sentence isn't the fault at a visit with no codes" {
   expect tallies("losing power", [
     "J1,1,100000,Loses power. Brakes squeal.,,boost hose",
     "J2,2,101000,brakes squeal,,brake pads",
@@ -96,7 +96,7 @@ test "a return in less detail doesn't widen what was typed" {
   expect tallies("smoke", rows) == ["head gasket 1/0/0", "injector 0/1/0", "air filter 0/1/0"]
 }
 
-test "nor does a return in a sentence" {
+test "a return in a sentence doesn't widen what was typed" {
   expect tallies("losing power on hills", [
     "J1,1,100000,loses power on hills,,air filter",
     "J2,2,101000,low power,,fuel filter",
@@ -119,7 +119,7 @@ test "what was typed, in less detail, keeps another complaint from becoming the 
   expect tallies("P0299", rows) == ["bracket 1/0/0", "hose 0/1/0"]
 }
 
-test "it does so even for a sentence that has a symptom from beside the code" {
+test "what was typed keeps out even a sentence that has a symptom from beside the code" {
   expect tallies("black smoke or P0299", [
     "J1,1,100000,lamp,P0299,filter",
     "J2,2,101000,{each("smoke", "black smoke")}; lamp and rattle,{each("", "P0299")},hose",

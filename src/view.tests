@@ -50,7 +50,7 @@ test "an empty list says why" {
   expect screen_after(["flat tire"]).contains("No episode has all of that")
 }
 
-test "it also says so if there are no jobs, or nothing was ever done" {
+test "an empty list says if there are no jobs, or if nothing was ever done" {
   expect squeezed(frame_for(history_of([]), ["smoke"]).text()).contains("has no jobs yet")
   expect squeezed(frame_for(history_of(["J1,1,100,smoke,,"]), ["smoke"]).text())
     .contains("no repair was recorded")
@@ -116,7 +116,7 @@ test "a later return of a code that wasn't typed is mentioned" {
     .contains("boost hose: held, though it came back after 10,001 km")
 }
 
-test "the fault is never said to have come back at such a visit" {
+test "the fault is never said to have come back for the same lamp with another code" {
   late = "J2,2,120000,check engine light,P20EE,NOx sensor"
   expect best_repair_opened("P0299", [hose_visit, late, last_reading])
     .contains("boost hose: held, clear for 50,000 km")
@@ -172,7 +172,7 @@ test "a part that was never replaced by itself is named, and gets no record" {
   expect screen.contains("No repair: back after 400 km")
 }
 
-test "such a part is also named under the other repairs in its episode" {
+test "a part that was never replaced by itself is named under its episode's other repairs too" {
   expect screen_after(["power\r", down, down, "\r"]).contains("turbo (with boost hose)")
 }
 
@@ -194,7 +194,7 @@ test "choosing a truck leaves those like it, and w takes in more" {
   expect wider.contains("same engine (2 of 3)") and wider.contains("4 attempts in 2 episodes")
 }
 
-test "the first choice goes back to all trucks" {
+test "the first choice of truck goes back to all trucks" {
   expect screen_after(["power\r", "vt1\r", "v\r"]).contains("6 attempts in 4 episodes")
 }
 
@@ -343,7 +343,7 @@ test "the screen names the wordings that were added, in every mode" {
   expect not screen_in_our_words(["J1,1,100000,smoke,,hose"], ["smoke"]).contains("Also")
 }
 
-test "it names them all, even if they take more than a line" {
+test "the screen names all the added wordings, even if they take more than a line" {
   entries = List.filled_by(12, at => "wording w{at}x")
   past = driven_on(["J1,1,100000,smoke,,hose"], "fault: smoke; {entries.join(";")}")
   expect squeezed(frame_for(past, ["smoke"]).text()).contains(entries.join(" · "))
@@ -365,7 +365,7 @@ test "the period is shown beside the trucks and the distance, in every mode, if 
   expect not screen_between("", "", [keys]).lower_ascii().contains("period")
 }
 
-test "the heading counts what's left" {
+test "the heading counts the attempts and episodes in the period" {
   expect screen_between("", "", ["losing power"]).contains("6 attempts in 4 episodes")
   expect screen_between("2026-01-01", "", ["losing power"]).contains("4 attempts in 3 episodes")
 }
@@ -397,7 +397,7 @@ test "an opened repair shows just the episodes of the attempts that were counted
   expect screen.contains("T2 Volvo") and screen.contains("T3 DAF") and not screen.contains("T1")
 }
 
-test "it shows them whole, and says which attempts are outside the period" {
+test "an opened repair shows its episodes whole, and says which attempts are outside the period" {
   expect screen_between("2025-03-02", "2025-12-31", ["losing power\r\r"]).contains(squeezed("""
     1 attempt: 1 held, 0 failed, 0 undecided, in 1 episode.
     T1 Volvo FH
@@ -409,7 +409,7 @@ test "it shows them whole, and says which attempts are outside the period" {
     """))
 }
 
-test "it says why a visit that began before the period is counted" {
+test "an opened repair says why a visit that began before the period is counted" {
   past = driven_on(["J1,1,100000,smoke,,", "J1,9,100000,,,hose"])
   expect screen_between("2026-01-05", "", ["smoke\r\r"], past).contains(squeezed("""
     2026-01-01 smoke (job J1)
@@ -418,7 +418,7 @@ test "it says why a visit that began before the period is counted" {
     """))
 }
 
-test "what it says of parts that were replaced alone is about the period, and says so" {
+test "what an opened repair says of parts that were replaced alone is about the period" {
   past = history_of([
     "J1,1,100000,smoke,,turbo",
     "J2,2,101000,smoke,,filter",
