@@ -449,18 +449,52 @@ fn some_term(edit rng: random.Rng) -> Term {
   Term { wording, other: if rng.below(2) == 0 { pick(edit rng, plain_marks) } else { none } }
 }
 
+// What jobs are drawn from. A choice that's listed twice is twice as likely.
+data Mix {
+  jobs: Size = 12,
+  is_second_truck: List<Bool> = [false],
+  is_same_day: List<Bool> = [true, false, false, false],
+  numbers: List<Number?> = [:j1, :j2, :j3],
+  driven: List<Small>,
+  marks: List<Mark> = plain_marks,
+  max_marks: Size = 1,
+  parts: List<Part> = plain_parts,
+  max_parts: Size = 1,
+}
+
+fn some_jobs(edit rng: random.Rng, mix: Mix) -> List<Job> {
+  List.filled_by(mix.jobs, _ => Job {
+    is_second_truck: pick(edit rng, mix.is_second_truck),
+    is_same_day: pick(edit rng, mix.is_same_day),
+    number: pick(edit rng, mix.numbers),
+    driven: pick(edit rng, mix.driven),
+    marks: List.filled_by(rng.below(mix.max_marks + 1), _ => pick(edit rng, mix.marks)),
+    parts: List.filled_by(rng.below(mix.max_parts + 1), _ => pick(edit rng, mix.parts)),
+  })
+}
+
+// With few kinds of complaint, more of them meet.
+fn few_marks(edit rng: random.Rng, count: Size) -> List<Mark> {
+  List.filled_by(count, _ => pick(edit rng, Mark.all)) + [Mark.p0001]
+}
+
+// At these, a road test is far below its limit, or can land on 200, or on 201.
+const scales: [Scale; 3] = [1, 50, 67]
+
+const histories_per_seed = 20
+
 // A long episode needs many quiet jobs on one truck, which generated lists seldom have.
 test "the plain version agrees on long histories with few complaints at each job" (seed: u16) {
   var rng = random.new(seed)
-  for _ in 0..20 {
-    var jobs = List<Job>()
-    for _ in 0..20 {
-      jobs.push(Job {
-        driven: pick<Small>(edit rng, [0, 1, 1, 1, 2]),
-        marks: List.filled_by(rng.below(4), _ => pick(edit rng, plain_marks)),
-        parts: List.filled_by(rng.below(3), _ => pick(edit rng, plain_parts)),
-      })
-    }
+  for _ in 0..histories_per_seed {
+    jobs = some_jobs(edit rng, Mix {
+      jobs: 20,
+      is_same_day: [false],
+      numbers: [none],
+      driven: [0, 1, 1, 1, 2],
+      max_marks: 3,
+      max_parts: 2,
+    })
 
     terms = List.filled_by(1 + rng.below(2), _ => some_term(edit rng))
     distance = pick<Distance>(edit rng, [2, 3, 5])
@@ -468,23 +502,16 @@ test "the plain version agrees on long histories with few complaints at each job
   }
 }
 
-// At these, a road test is far below its limit, or can land on 200, or on 201.
-const scales: [Scale; 3] = [1, 50, 67]
-
 // Most rows here are just work or a reading, on few days and job numbers.
 test "the plain version agrees on histories full of road tests, in any order of rows" (seed: u16) {
   var rng = random.new(seed)
-  for _ in 0..20 {
-    var jobs = List<Job>()
-    for _ in 0..12 {
-      jobs.push(Job {
-        is_same_day: rng.below(2) == 0,
-        number: pick<Number?>(edit rng, [none, :j1, :j1, :j2, :j3]),
-        driven: pick<Small>(edit rng, [0, 0, 1, 2]),
-        marks: pick<List<Mark>>(edit rng, [[], [], [], [:smoke], [:black_smoke], [:rattle]]),
-        parts: List.filled_by(rng.below(2), _ => pick(edit rng, plain_parts)),
-      })
-    }
+  for _ in 0..histories_per_seed {
+    jobs = some_jobs(edit rng, Mix {
+      is_same_day: [true, false],
+      numbers: [none, :j1, :j1, :j2, :j3],
+      driven: [0, 0, 1, 2],
+      marks: [:smoke, :black_smoke, :rattle],
+    })
 
     distance = pick<Distance>(edit rng, [1, 2, 3])
     question = Question { terms: [Term { wording: :smoke }], distance }
@@ -497,18 +524,8 @@ test "the plain version agrees on histories full of road tests, in any order of 
 // A job's parts only reach far back if the complaints between them differ.
 test "the plain version agrees on overlapping jobs, with any complaints and remarks" (seed: u16) {
   var rng = random.new(seed)
-  for _ in 0..20 {
-    var jobs = List<Job>()
-    for _ in 0..12 {
-      jobs.push(Job {
-        is_same_day: rng.below(4) == 0,
-        number: pick(edit rng, Number.all),
-        driven: pick<Small>(edit rng, [0, 1, 1]),
-        marks: List.filled_by(rng.below(2), _ => pick(edit rng, plain_marks)),
-        parts: List.filled_by(rng.below(2), _ => pick(edit rng, plain_parts)),
-      })
-    }
-
+  for _ in 0..histories_per_seed {
+    jobs = some_jobs(edit rng, Mix { driven: [0, 1, 1] })
     workshop = Workshop { jobs, shuffle: u8.wrap(seed), scale: pick(edit rng, scales) }
     question = Question { terms: [some_term(edit rng)], distance: 3 }
     expect_same_tallies(workshop, question)
@@ -518,22 +535,12 @@ test "the plain version agrees on overlapping jobs, with any complaints and rema
 
 test "the plain version agrees on histories in the workshop's own words" (seed: u16) {
   var rng = random.new(seed)
-  for _ in 0..20 {
-    // With few kinds of complaint, more of them meet.
-    used = List.filled_by(4, _ => pick(edit rng, Mark.all)) + [Mark.p0001]
-    var jobs = List<Job>()
-    for _ in 0..12 {
-      jobs.push(Job {
-        is_same_day: rng.below(4) == 0,
-        number: pick(edit rng, Number.all),
-        driven: pick<Small>(edit rng, [0, 1, 1, 2]),
-        marks: List.filled_by(rng.below(3), _ => pick(edit rng, used)),
-        parts: List.filled_by(rng.below(3), _ => pick(edit rng, Part.all)),
-      })
-    }
-
+  for _ in 0..histories_per_seed {
+    marks = few_marks(edit rng, 4)
+    mix = Mix { driven: [0, 1, 1, 2], marks, max_marks: 2, parts: Part.all, max_parts: 2 }
+    jobs = some_jobs(edit rng, mix)
     workshop = Workshop { jobs, shuffle: u8.wrap(seed), scale: pick(edit rng, scales) }
-    terms = List.filled_by(1 + rng.below(2), _ => Term { wording: pick(edit rng, used) })
+    terms = List.filled_by(1 + rng.below(2), _ => Term { wording: pick(edit rng, marks) })
     expect_same_tallies(workshop, Question { terms, distance: 3 })
   }
 }
@@ -541,19 +548,15 @@ test "the plain version agrees on histories in the workshop's own words" (seed: 
 // Many of these visits last for days, and so lie across an end of the period.
 test "the plain version agrees in any period" (seed: u16) {
   var rng = random.new(seed)
-  for _ in 0..20 {
-    used = List.filled_by(2, _ => pick(edit rng, Mark.all)) + [Mark.p0001]
-    var jobs = List<Job>()
-    for _ in 0..12 {
-      jobs.push(Job {
-        is_second_truck: rng.below(4) == 0,
-        is_same_day: rng.below(4) == 0,
-        number: pick(edit rng, Number.all),
-        driven: pick<Small>(edit rng, [0, 0, 1, 2]),
-        marks: List.filled_by(rng.below(3), _ => pick(edit rng, used)),
-        parts: List.filled_by(rng.below(2), _ => pick(edit rng, Part.all)),
-      })
-    }
+  for _ in 0..histories_per_seed {
+    marks = few_marks(edit rng, 2)
+    jobs = some_jobs(edit rng, Mix {
+      is_second_truck: [true, false, false, false],
+      driven: [0, 0, 1, 2],
+      marks,
+      max_marks: 2,
+      parts: Part.all,
+    })
 
     first = rng.below(8)
     days = Days {
@@ -562,7 +565,7 @@ test "the plain version agrees in any period" (seed: u16) {
     }
 
     workshop = Workshop { jobs, shuffle: u8.wrap(seed), scale: pick(edit rng, scales) }
-    terms = List.filled_by(1 + rng.below(2), _ => Term { wording: pick(edit rng, used) })
+    terms = List.filled_by(1 + rng.below(2), _ => Term { wording: pick(edit rng, marks) })
     expect_same_tallies(workshop, Question { terms, distance: 3, days })
   }
 }
