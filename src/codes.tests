@@ -1,5 +1,7 @@
 // The ways that a code is written, and which of them are the same code.
-import ./helpers { back, codes_in, glossary_of, held, labels, power_then_wiper, tallies, two_codes }
+import ./helpers {
+  back, codes_in, glossary_of, held, labels, power_then_wiper, tallies, two_codes, two_complaints,
+}
 import ./signs { Kind }
 import ./words
 
@@ -59,6 +61,25 @@ test "two codes aren't one fault for having the same failure mode or control uni
     "J1,1,100000,loses power,\"{first}\",boost hose",
     "J2,2,101000,overheats,\"{other}\",thermostat",
   ]) == ["boost hose 1/0/0"]
+}
+
+test "codes of one control unit differ by their CID or PPID" {
+  expect power_then_wiper("MID 36, CID 168, FMI 1", "MID 36, CID 110, FMI 1") == held
+  expect power_then_wiper("MID 128, PPID 270, FMI 2", "MID 128, PPID 271, FMI 2") == held
+}
+
+test "a code with a MID is the same without its commas, and a PID even without its spaces" {
+  expect power_then_wiper("MID 36, CID 168, FMI 1", "MID 36 CID 168 FMI 1") == back
+  expect power_then_wiper("MID 128, PID 102, FMI 1", "mid128 pid102 fmi01") == back
+}
+
+test "a single letter takes the number after it, even if it's the word \"a\"" {
+  expect two_complaints("1500 rpm vibration", "1500 rpm vibration", "a 1500 rpm vibration") == held
+}
+
+test "a maker's code that stands alone takes the FMI after it" {
+  expect codes_in("SPN 102; E12, FMI 3") == codes_from("spn102|e12 fmi3")
+  expect codes_in("SPN 102; E12 boost low, FMI 3").has(["fmi3", "spn102"])
 }
 
 test "a code is a return with zeros before its numbers, or before another code's failure mode" {

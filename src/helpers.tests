@@ -58,7 +58,7 @@ pub fn small_history() -> History {
 
 // One truck's history. Each row is "job,day,odometer,symptoms,codes,repairs", and day 1 is
 // 2026-01-01.
-pub fn history_of(rows: [Str], glossary_text: Str = "") -> History {
+pub fn file_of(rows: [Str]) -> Text {
   new_year = time.Date.of(2026, 1, 1) else panic("it's a date")
   var file = "job,date,truck,make,model,odometer,symptoms,codes,repairs\n"
   for row in rows {
@@ -68,7 +68,11 @@ pub fn history_of(rows: [Str], glossary_text: Str = "") -> History {
     file.add("{number},{date},T1,Volvo,FH,{row.trim_prefix("{number},{day},")}\n")
   }
 
-  job_file.read(file, glossary_of(glossary_text)) catch _ { panic("it's valid") }
+  file
+}
+
+pub fn history_of(rows: [Str], glossary_text: Str = "") -> History {
+  job_file.read(file_of(rows), glossary_of(glossary_text)) catch _ { panic("it's valid") }
 }
 
 // On 2026-12-01.
@@ -142,13 +146,18 @@ pub fn tallies(typed: Str, rows: [Str], glossary_text: Str = "") -> List<Text> {
   listed(found_in(driven_on(rows, glossary_text), typed))
 }
 
-// The list for two visits, each given as its symptoms and its codes. The second is within the
-// distance of the first, and their repairs are named "first" and "second".
-pub fn two_visits(typed: Str, first: (Str, Str), second: (Str, Str)) -> List<Text> {
-  tallies(typed, [
+// Two visits, each given as its symptoms and its codes, and a reading on 2026-06-01. The second is
+// within the distance of the first, and their repairs are named "first" and "second".
+pub fn two_visit_rows(first: (Str, Str), second: (Str, Str)) -> List<Text> {
+  [
     "J1,5,100000,\"{first.0}\",\"{first.1}\",first",
     "J2,20,102000,\"{second.0}\",\"{second.1}\",second",
-  ])
+    ",152,150000,,,",
+  ]
+}
+
+pub fn two_visits(typed: Str, first: (Str, Str), second: (Str, Str)) -> List<Text> {
+  listed(found_in(history_of(two_visit_rows(first, second)), typed))
 }
 
 // What `two_visits` gives if the second visit is another fault, and if it's a return.

@@ -3,7 +3,7 @@ import sockets { FakeSignals }
 import system { FakeDisk, FakeEnv, FakeLog, FakeStdin, FakeStdout }
 import unix { FakeTerminal }
 import extra/tui
-import ./helpers { our_words, small_file, two_years_file }
+import ./helpers { file_of, header, our_words, small_file, two_visit_rows, two_years_file }
 
 fn disk_with_history() -> FakeDisk {
   var disk = FakeDisk.new()
@@ -58,6 +58,30 @@ test "the distance and its unit can be chosen" {
   Env.arguments = ["jobs.csv", "--distance", "6000", "--miles"]
   Stdin.after(1s, "\rq")
   expect main() == 0 and last_screen().contains("6,000 mi")
+}
+
+// Searches for a fault that came back once, and opens its best repair with the Right key.
+fn open_repair_in_miles() {
+  run_as_written()
+  Fs.files["jobs.csv"] = file_of(two_visit_rows(("smoke", ""), ("smoke", ""))).into_bytes()
+  Env.arguments = ["jobs.csv", "--miles"]
+  Stdin.after(1s, "smoke\r")
+  Stdin.after(2s, "\x1b[C")
+}
+
+test "Right opens a repair, which is shown in the chosen unit, and q quits from there" {
+  open_repair_in_miles()
+  Stdin.after(3s, "q")
+  expect main() == 0 and last_screen().contains("first: failed, back after 2,000 mi")
+  expect last_screen().contains("second: held, clear for 48,000 mi, as of 2026-06-01")
+}
+
+test "/ goes from an opened repair to the search box, which keeps the search" {
+  open_repair_in_miles()
+  Stdin.after(3s, "/")
+  Stdin.after(4s, ", q")
+  Stdin.after(5s, "\x03")
+  expect main() == 130 and last_screen().contains("smoke, q")
 }
 
 test "a distance of nothing is refused" {
@@ -137,6 +161,22 @@ test "each bad line of a glossary is named, and it gives no verdicts" {
     `repairs: words.txt: line 7: "steering" isn't two or more words`,
     `repairs: words.txt: line 8: "knocks, rattles" isn't read as just one symptom`,
   ]
+}
+
+test "a bad history is only reported once the glossary is good" {
+  (keyword, reported) = each(
+    ("falt", `g.txt: line 1: the keyword "falt" isn't one of these: fault, phrase, part, routine`),
+    ("fault", "line 3: the engine of T1 is D16 here, but D13 on line 2"),
+  )
+  rows = """
+    J1,2026-01-05,T1,Volvo,FH,D13,100000,smoke,,first
+    J2,2026-01-20,T1,,,D16,102000,smoke,,second
+    """
+  run_as_written()
+  Env.arguments = ["jobs.csv", "--glossary", "g.txt"]
+  Fs.files["jobs.csv"] = concat([header, rows])
+  Fs.files["g.txt"] = concat([keyword, ": smoke; fumes"])
+  expect main() == 1 and Log.lines == ["repairs: {reported}"]
 }
 
 fn use_period(options: Str) {

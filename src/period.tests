@@ -39,7 +39,7 @@ test "a return after the period still fails a repair, and a reading after it sho
   expect listed(between("2025-03-10", "2025-03-10")) == ["turbo 1/0/0"]
 }
 
-// The rows are those of `history_of`, and the days are in January 2026.
+// The rows are those of `file_of`, and the days are in January 2026.
 fn january(rows: [Str], from: Int, to: Int) -> Findings {
   period = period_of("2026-01-{from.zero_pad(2)}", "2026-01-{to.zero_pad(2)}")
   found_in(driven_on(rows, our_words), "losing power", period: period)

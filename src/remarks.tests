@@ -1,6 +1,6 @@
 import ./helpers {
   back, codes_in, header, held, history_of, labels, power_then_wiper, signs_in, standard_codes,
-  surroundings, tallies, two_complaints, two_visits,
+  surroundings, tallies, two_codes, two_complaints, two_visits,
 }
 import ./job_file
 import ./signs { Kind }
@@ -177,6 +177,11 @@ test "a remark about codes is kept if it doesn't start with no, none or 0, or is
   expect signs_in("no codes", "") == signs.read("no codes", :symptom)
 }
 
+test "\"no faults\" can be found in the symptoms, but not in the codes" {
+  expect two_complaints("no faults", "no faults", "") == held
+  expect two_codes("no faults", "no faults", "").is_empty()
+}
+
 // Remarks beside a standard code
 
 test "a remark on a code isn't another sign" {
@@ -306,4 +311,20 @@ test "a symptom beside a code is still a complaint, and so is \"fault\" by itsel
     ("black smoke", "smoke P0299"),
   )
   expect two_complaints(typed, typed, again) == back
+}
+
+test "a count in a complaint is dropped only beside a standard code" {
+  expect two_complaints("P0299", "P0299 3x", "wiper 3x") == held
+  expect two_complaints("stalls x3", "stalls x3", "stalls") == back
+  expect two_complaints("stalls x3", "stalls x3", "stalls x2") == held
+}
+
+test "a word that's ignored beside a code can't be found there" {
+  expect two_complaints("lamp", "P0299 lamp", "").is_empty()
+  expect two_complaints("light", "P0299 light on", "").is_empty()
+}
+
+test "the words ignored beside a code aren't those that say there were no codes" {
+  expect two_codes("no light", "no light", "no light") == back
+  expect two_complaints("present", "P0299 present", "") == held
 }

@@ -2,8 +2,8 @@
 import extra/tui { Frame }
 import ./findings
 import ./helpers {
-  driven_on, history_of, hose_visit, last_reading, our_words, period_of, sensor_visit,
-  small_history, two_years,
+  back, driven_on, history_of, hose_visit, last_reading, listed, our_words, period_of, sensor_visit,
+  small_history, two_visit_rows, two_years,
 }
 import ./history { History }
 import ./period { Period }
@@ -27,6 +27,10 @@ fn frame_for(past: History, groups: [Str], period: Period = Period {}) -> Frame 
 fn squeezed(text: Str) -> Text { text.replace("│", " ").words().list().join(" ") }
 
 fn screen_after(groups: [Str]) -> Text { squeezed(frame_after(groups).text()) }
+
+fn screen_for_complaints(first: Str, second: Str, groups: [Str]) -> Text {
+  squeezed(frame_for(history_of(two_visit_rows((first, ""), (second, ""))), groups).text())
+}
 
 test "typing lists the repairs, with how each one did" {
   screen = screen_after(["keeps losing power"])
@@ -54,6 +58,11 @@ test "an empty list says if there are no jobs, or if nothing was ever done" {
   expect squeezed(frame_for(history_of([]), ["smoke"]).text()).contains("has no jobs yet")
   expect squeezed(frame_for(history_of(["J1,1,100,smoke,,"]), ["smoke"]).text())
     .contains("no repair was recorded")
+}
+
+test "an empty list suggests more trucks if one was picked" {
+  expect screen_for_complaints("smoke", "smoke", ["rattle\r", "vT1\r"])
+    .contains("No episode on these trucks has all of that. Try more trucks, or fewer words.")
 }
 
 test "q is a letter in the search box, and quits from the list" {
@@ -210,6 +219,14 @@ test "+ and - step through round distances" {
   expect screen_after(["power\r", "d1\r", "-"]).contains("Held 1 km")
 }
 
+test "= lengthens the distance as + does, as far as 200,000" {
+  key = each("=", "+")
+  expect screen_for_complaints("smoke", "smoke", ["smoke\r", key]).contains("Held 20,000 km")
+  longest = screen_for_complaints("smoke", "smoke", ["smoke\r", key.repeat(6)])
+  expect longest.contains("Held 200,000 km")
+  expect longest.contains("Attempts second 0 0 1 1 first 0 1 0 1 ")
+}
+
 test "a new distance judges the repairs again, and the selection follows its repair" {
   frame = frame_after(["power\r", "d50,000\r"])
   expect squeezed(ui.highlighted_text(frame)) == "boost hose 0 1 2 3"
@@ -225,6 +242,16 @@ test "Tab completes a term, and then offers another to narrow by" {
   expect screen_after(["los"]).contains("tab loses power")
   screen = screen_after(["los\t\t"])
   expect screen.contains("loses power, P0299,") and screen.contains("3 attempts in 2 episodes")
+}
+
+test "Tab keeps what comes before an and or a semicolon" {
+  (typed, completed) =
+    each(("smoke and rat", "smoke and rattle, "), ("smoke;rat", "smoke; rattle, "))
+  past = history_of(two_visit_rows(("smoke; rattle", ""), ("rattle", "")))
+  var state = App.new(past, 10_000, "km"), session = ui.Session.new((80, 24))
+  session.send_keys("{typed}\t")
+  _ = render(edit session, edit state)
+  expect state.typed == completed and listed(state.found.value) == back
 }
 
 test "Down leaves the search box for the list" {
