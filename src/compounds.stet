@@ -1,6 +1,6 @@
 // The glossary's phrases, such as "power steering", each of which is read as one word.
 import unicode
-import ./phrases { is_number, is_numbered }
+import ./pieces { is_number, is_numbered }
 import ./words
 
 // A spelling is in lower case, without accents or apostrophes, and has one space for any spaces and
@@ -16,7 +16,7 @@ pub fn Compounds.new() -> Compounds { Compounds {} }
 
 // Returns false if it isn't two or more words.
 pub fn Compounds.add(edit self, entry: Str) -> Bool {
-  written = words_in(phrases.without_commas_in_numbers(entry))
+  written = words_in(pieces.without_commas_in_numbers(entry))
   if written.size < 2 { return false }
 
   // An entry such as "A/C compressor" is also found with its own punctuation.

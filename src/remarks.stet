@@ -1,11 +1,11 @@
 // Takes out of a codes cell what would otherwise be read as a sign that unrelated visits share.
-import ./phrases { is_number }
+import ./pieces { is_number }
 import ./words
 
 // Returns the cell without its counts, or its pieces that say there were no codes.
 pub fn removed_from(cell: Str) -> Text {
-  pieces = phrases.pieces_of(cell).map(piece => without_counts(piece))
-  pieces.filter(piece => not says_no_codes(piece)).join(";")
+  uncounted = pieces.cut(cell).map(piece => without_counts(piece))
+  uncounted.filter(piece => not says_no_codes(piece)).join(";")
 }
 
 const no_codes_words: [Str; 10] = [
@@ -87,7 +87,7 @@ fn is_whole_count(word: Str) -> Bool {
 fn number_of(piece: [Text], name: Size) -> Int? {
   is_before = piece.get(name - 1) is some(before)
     and is_number(before)
-    and not (piece.get(name - 2) is some(part) and phrases.code_parts.has(part))
+    and not (piece.get(name - 2) is some(part) and pieces.code_parts.has(part))
   is_after = piece.get(name + 1) is some(after) and is_number(after)
   starts_piece = name == 1 and piece is [times, "x", code, ..] and times.size < code.size
   if is_before and (starts_piece or not is_after) { return name - 1 }

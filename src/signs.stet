@@ -1,7 +1,7 @@
 // A sign is one symptom or one fault code. The history and the search box are read in the same way.
 import ./glossary { Glossary }
-import ./phrases {
-  Phrase, has_digit, is_makers_code, is_number, is_numbered, is_obd_code, is_unit_or_mode,
+import ./pieces {
+  Piece, has_digit, is_makers_code, is_number, is_numbered, is_obd_code, is_unit_or_mode,
 }
 import ./synonyms { Entry, Wording }
 import ./words
@@ -130,7 +130,7 @@ pub proof fn wordings_find_the_same(sign: Sign, typed: Sign, wordings: [Sign], k
 // Returns its words that have those roots, each after a space and its own filler, as " on hills".
 fn Sign.spell(self, roots: [Text], known: Glossary) -> Text {
   var spelled = "", filler = ""
-  for word in phrases.of(@label, known.compounds).flat_map(phrase => phrase.words) {
+  for word in pieces.read(@label, known.compounds).flat_map(piece => piece.words) {
     if words.root(word) is some(root) {
       if roots.has(root) { spelled.add("{filler} {word}") }
       filler.clear()
@@ -165,11 +165,11 @@ pub fn Sign.names_something(self) -> Bool { not @roots.all(root => words.is_qual
 pub fn read(text: Str, usual: Kind, known: Glossary = Glossary {}) -> List<Sign> {
   claim every sign in result { has_its_entry(sign, known) }
 
-  spelled = phrases.with_modes_spelled_out(text)
+  spelled = pieces.with_modes_spelled_out(text)
 
   // Among codes, "111,235" is two of them.
-  whole = if usual is :code { spelled } else { phrases.without_commas_in_numbers(spelled) }
-  phrases.of(whole, known.compounds).flat_map(phrase => read_phrase(phrase, usual, known))
+  whole = if usual is :code { spelled } else { pieces.without_commas_in_numbers(spelled) }
+  pieces.read(whole, known.compounds).flat_map(piece => read_piece(piece, usual, known))
 }
 
 pub spec fn has_its_entry(sign: Sign, known: Glossary) -> Bool {
@@ -180,11 +180,11 @@ pub spec fn has_its_entry(sign: Sign, known: Glossary) -> Bool {
   }
 }
 
-fn read_phrase(phrase: Phrase, usual: Kind, known: Glossary) -> List<Sign> {
+fn read_piece(piece: Piece, usual: Kind, known: Glossary) -> List<Sign> {
   claim every sign in result { has_its_entry(sign, known) }
 
   var found = List<Sign>(), rest = List<Text>(), position = 0, after_code = 0
-  for word in phrase.words {
+  for word in piece.words {
     if rest.is_empty() { position = found.size }
     if add_standard_code(edit found, word, rest[after_code..]) {
       after_code = rest.size
@@ -193,7 +193,7 @@ fn read_phrase(phrase: Phrase, usual: Kind, known: Glossary) -> List<Sign> {
     }
   }
 
-  var label = copy phrase.text, could_be_code = rest.any(word => has_digit(word))
+  var label = copy piece.text, could_be_code = rest.any(word => has_digit(word))
   if not found.is_empty() {
     drop_remarks(edit rest, usual)
     label = known.compounds.join(rest)

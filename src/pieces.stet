@@ -1,30 +1,32 @@
-// Splits a cell or a search into phrases, without cutting a code in two.
+// Splits a cell or a search into pieces, without cutting a code in two.
 import unicode
 import ./compounds { Compounds }
 import ./words
 
-// In `words`, each part of a code is one word, such as "spn102", and an SPN comes before its FMI.
-pub data Phrase { text: Text, words: List<Text> }
+// What lies between commas, semicolons or line breaks, or several of those if one code runs across
+// them. In `words`, each part of a code is one word, such as "spn102", and an SPN comes before its
+// FMI.
+pub data Piece { text: Text, words: List<Text> }
 
 // Its words are then as if there had been no separator, so a number may join the word before it.
-fn Phrase.extend(edit self, more: Phrase) {
+fn Piece.extend(edit self, more: Piece) {
   @text.add(" {more.text}")
   last = @words.pop() else panic("it has the start of a code")
   @words.append(join_numbers([last] + more.words))
 }
 
-// Commas, semicolons and line breaks separate phrases, except inside a code such as "MID 128, PID
+// Commas, semicolons and line breaks separate pieces, except inside a code such as "MID 128, PID
 // 102, FMI 1".
-pub fn of(text: Str, known: Compounds) -> List<Phrase> {
-  pieces = pieces_of(text)
-    .map(piece => Phrase { text: unicode.trim(piece), words: join_numbers(known.split(piece)) })
+pub fn read(text: Str, known: Compounds) -> List<Piece> {
+  pieces = cut(text)
+    .map(piece => Piece { text: unicode.trim(piece), words: join_numbers(known.split(piece)) })
 
   is_mode_first = starts_with_failure_mode(pieces)
-  var found = List<Phrase>()
+  var found = List<Piece>()
   for piece in take pieces {
     if described_before(piece, found, is_mode_first) is some(at) {
       rest = found.split_off(at + 1) + [piece]
-      for phrase in rest { found[at].extend(phrase) }
+      for more in rest { found[at].extend(more) }
     } else if continued_by(piece, found, is_mode_first) is some(at) {
       found[at].extend(piece)
     } else {
@@ -33,15 +35,15 @@ pub fn of(text: Str, known: Compounds) -> List<Phrase> {
   }
 
   if is_mode_first {
-    for edit phrase in found { put_modes_last(edit phrase.words) }
+    for edit piece in found { put_modes_last(edit piece.words) }
   }
 
   found
 }
 
-pub fn pieces_of(text: Str) -> List<Str> { unicode.split_where(text, c => c is ',' | ';' | '\n') }
+pub fn cut(text: Str) -> List<Str> { unicode.split_where(text, c => c is ',' | ';' | '\n') }
 
-// Makes "1500 rpm" of "1,500 rpm", whose end would otherwise be a phrase.
+// Makes "1500 rpm" of "1,500 rpm", whose end would otherwise be a piece.
 pub fn without_commas_in_numbers(text: Str) -> Text {
   pieces = text.split(',').list()
   var joined = ""
@@ -67,7 +69,7 @@ pub fn with_modes_spelled_out(text: Str) -> Text {
     lower = word.text.lower_ascii()
     (start, mode) = lower.cut_text("fmi")
     has_spn = is_numbered(start, "spn")
-      or (is_number(start) and before == "spn" and pieces_of(word.gap).size == 1)
+      or (is_number(start) and before == "spn" and cut(word.gap).size == 1)
     spelled.add(
       if has_spn and mode is some(number) { "{start} FMI{number}" } else { "{word.text}" }
     )
@@ -91,10 +93,10 @@ fn ends_with_amount(text: Str) -> Bool {
   is_number(last) and last.size <= 3 and text.ends_with(last)
 }
 
-fn Phrase.has_number(self) -> Bool { @words.any(word => has_digit(word)) }
+fn Piece.has_number(self) -> Bool { @words.any(word => has_digit(word)) }
 
 // Some workshops write "FMI 18 SPN 102".
-fn starts_with_failure_mode(pieces: [Phrase]) -> Bool {
+fn starts_with_failure_mode(pieces: [Piece]) -> Bool {
   piece = pieces.first_where(other => other.has_number()) else return false
   piece.words.first_where(word => has_digit(word)) is some(first) and is_numbered(first, "fmi")
 }
@@ -110,18 +112,18 @@ fn is_in_standard_code(word: Str) -> Bool {
   is_component(word) or is_unit_or_mode(word) or is_obd_code(word)
 }
 
-// Returns the position of the phrase that has the start of the piece's code, if only a description
+// Returns the position of the piece that has the start of the piece's code, if only a description
 // lies between, as in "SPN 102, Manifold #1 Pressure, FMI 3".
-fn described_before(piece: Phrase, found: [Phrase], is_mode_first: Bool) -> Size? {
+fn described_before(piece: Piece, found: [Piece], is_mode_first: Bool) -> Size? {
   end = try piece.words.find_where(word => is_in_standard_code(word))
   if not is_numbered(piece.words[end], if is_mode_first { "spn" } else { "fmi" }) { return none }
 
-  at = try found.find_last_where(phrase => phrase.words.any(word => is_in_standard_code(word)))
+  at = try found.find_last_where(earlier => earlier.words.any(word => is_in_standard_code(word)))
   opening = found[at].words
   start = try opening.find_last_where(word => is_in_standard_code(word))
   ends_in_mode = is_numbered(opening[start], "fmi")
   is_unfinished = if is_mode_first { ends_in_mode } else { is_component(opening[start]) }
-  between = found[at + 1..].map(phrase => phrase.words[..]) + [piece.words[..end]]
+  between = found[at + 1..].map(earlier => earlier.words[..]) + [piece.words[..end]]
 
   // Pieces with no digit never cut a code, and stay symptoms. One number is the code's own.
   has_digits = opening[start..].count(word => has_digit(word)) > 1
@@ -143,10 +145,10 @@ fn described_before(piece: Phrase, found: [Phrase], is_mode_first: Bool) -> Size
 
 fn could_be_code(word: Str) -> Bool { is_makers_code(word) or (is_number(word) and word.size > 1) }
 
-// Returns the position of the phrase that has the start of the piece's code.
-fn continued_by(piece: Phrase, found: [Phrase], is_mode_first: Bool) -> Size? {
+// Returns the position of the piece that has the start of the piece's code.
+fn continued_by(piece: Piece, found: [Piece], is_mode_first: Bool) -> Size? {
   if not piece.has_number() { return none }
-  at = try found.find_last_where(phrase => phrase.has_number())
+  at = try found.find_last_where(earlier => earlier.has_number())
   before = try found[at].words.last()
   next = try piece.words.first()
   is_one_code = if is_numbered(before, "mid") {
@@ -160,12 +162,12 @@ fn continued_by(piece: Phrase, found: [Phrase], is_mode_first: Bool) -> Size? {
   if is_one_code { at } else { none }
 }
 
-fn put_modes_last(edit phrase: [Text]) {
+fn put_modes_last(edit written: [Text]) {
   var next_spn: Size? = none
-  for at in reverse 0..phrase.size {
-    if is_numbered(phrase[at], "fmi") and next_spn is some(later) { phrase.swap(at, later) }
-    if is_in_standard_code(phrase[at]) {
-      next_spn = if is_numbered(phrase[at], "spn") { at } else { none }
+  for at in reverse 0..written.size {
+    if is_numbered(written[at], "fmi") and next_spn is some(later) { written.swap(at, later) }
+    if is_in_standard_code(written[at]) {
+      next_spn = if is_numbered(written[at], "spn") { at } else { none }
     }
   }
 }
