@@ -107,7 +107,7 @@ fn Reader.read_wording(self, entry: Str) -> Wording {
 
 fn Reader.add_phrase(edit self, entry: Str) -> Text? {
   if has_code(entry) { return "\"{entry}\" has a standard code" }
-  if @known.compounds.add(entry) { none } else { "\"{entry}\" isn't two or more words" }
+  if @known.phrases.add(entry) { none } else { "\"{entry}\" isn't two or more words" }
 }
 
 fn has_code(entry: Str) -> Bool { signs.read(entry, :symptom).any(sign => sign.kind is :code) }

@@ -1,6 +1,6 @@
 // Splits a cell or a search into pieces, without cutting a code in two.
 import unicode
-import ./compounds { Compounds }
+import ./phrases { Phrases }
 import ./words
 
 // What lies between commas, semicolons or line breaks, or several of those if one code runs across
@@ -17,7 +17,7 @@ fn Piece.extend(edit self, more: Piece) {
 
 // Commas, semicolons and line breaks separate pieces, except inside a code such as "MID 128, PID
 // 102, FMI 1".
-pub fn read(text: Str, known: Compounds) -> List<Piece> {
+pub fn read(text: Str, known: Phrases) -> List<Piece> {
   pieces = cut(text)
     .map(piece => Piece { text: unicode.trim(piece), words: join_numbers(known.split(piece)) })
 

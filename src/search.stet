@@ -153,14 +153,14 @@ pub fn as_typed(typed: Str, known: Glossary) -> List<Term> {
   terms
 }
 
-// Cuts the text at each "or", and makes a comma of each "and", unless that's part of a compound.
+// Cuts the text at each "or", and makes a comma of each "and", unless that's part of a phrase.
 fn stretches(typed: Str, known: Glossary) -> List<Text> {
   all = typed.words().list().flat_map(word => cut_around_or(word))
   var found = List<Text>(), stretch = List<Str>()
   for at, word in all {
     is_or = word.equals_no_case_ascii("or")
     is_separator = (is_or or word.equals_no_case_ascii("and"))
-      and not known.compounds.takes_in(all[..at].join(" "), word, all[at + 1..].join(" "))
+      and not known.phrases.takes_in(all[..at].join(" "), word, all[at + 1..].join(" "))
     if is_separator and is_or {
       found.push(stretch.join(" "))
       stretch.clear()

@@ -130,7 +130,7 @@ pub proof fn wordings_find_the_same(sign: Sign, typed: Sign, wordings: [Sign], k
 // Returns its words that have those roots, each after a space and its own filler, as " on hills".
 fn Sign.spell(self, roots: [Text], known: Glossary) -> Text {
   var spelled = "", filler = ""
-  for word in pieces.read(@label, known.compounds).flat_map(piece => piece.words) {
+  for word in pieces.read(@label, known.phrases).flat_map(piece => piece.words) {
     if words.root(word) is some(root) {
       if roots.has(root) { spelled.add("{filler} {word}") }
       filler.clear()
@@ -151,7 +151,7 @@ fn sorted_once(take roots: List<Text>) -> List<Text> {
 }
 
 // Returns whether it has a word that could be a code's number, which the "2" in "axle 2" isn't,
-// even if that's a compound.
+// even if that's a phrase.
 pub fn Sign.has_number(self) -> Bool {
   @roots.any(root => root.split(' ').any(word => word.size > 1 and has_digit(word)))
 }
@@ -169,7 +169,7 @@ pub fn read(text: Str, usual: Kind, known: Glossary = Glossary {}) -> List<Sign>
 
   // Among codes, "111,235" is two of them.
   whole = if usual is :code { spelled } else { pieces.without_commas_in_numbers(spelled) }
-  pieces.read(whole, known.compounds).flat_map(piece => read_piece(piece, usual, known))
+  pieces.read(whole, known.phrases).flat_map(piece => read_piece(piece, usual, known))
 }
 
 pub spec fn has_its_entry(sign: Sign, known: Glossary) -> Bool {
@@ -196,7 +196,7 @@ fn read_piece(piece: Piece, usual: Kind, known: Glossary) -> List<Sign> {
   var label = copy piece.text, could_be_code = rest.any(word => has_digit(word))
   if not found.is_empty() {
     drop_remarks(edit rest, usual)
-    label = known.compounds.join(rest)
+    label = known.phrases.join(rest)
 
     // Anything else may be a remark, such as "count 126" or "O2". As a symptom it can still be
     // found, but doesn't link one standard code to another.

@@ -9,25 +9,25 @@ import ./words
 const max_suggestions = 8
 
 // The signs that some visits report, each with its first wording, the commonest first.
-pub type Vocabulary { entries: List<Entry> }
-type Entry { sign: Sign, spelled: List<Text>, uses: Int }
+pub type Vocabulary { candidates: List<Candidate> }
+type Candidate { sign: Sign, spelled: List<Text>, uses: Int }
 
-type Counter { by_roots: Map<List<Text>, Entry> = Map() }
+type Counter { by_roots: Map<List<Text>, Candidate> = Map() }
 
 fn Counter.add(edit self, reported: [Sign]) {
   for sign in reported {
-    edit entry = @by_roots.get_or_insert_by(sign.roots, () => Entry {
+    edit candidate = @by_roots.get_or_insert_by(sign.roots, () => Candidate {
       sign,
       spelled: words.split(sign.label),
       uses: 0,
     })
 
-    entry.uses += 1
+    candidate.uses += 1
   }
 }
 
 fn Counter.finish(self) -> Vocabulary {
-  Vocabulary { entries: @by_roots.values().sorted_by(entry => -entry.uses) }
+  Vocabulary { candidates: @by_roots.values().sorted_by(candidate => -candidate.uses) }
 }
 
 pub fn Vocabulary.of_history(past: History) -> Vocabulary {
@@ -50,11 +50,11 @@ fn Vocabulary.of_findings(found: Findings, past: History) -> Vocabulary {
   counter.finish()
 }
 
-fn Vocabulary.first_labels(self, is_wanted: fn(Entry) -> Bool) -> List<Text> {
+fn Vocabulary.first_labels(self, is_wanted: fn(Candidate) -> Bool) -> List<Text> {
   var labels = List<Text>()
-  for entry in @entries {
+  for candidate in @candidates {
     if labels.size == max_suggestions { break }
-    if is_wanted(entry) { labels.push(entry.sign.label) }
+    if is_wanted(candidate) { labels.push(candidate.sign.label) }
   }
 
   labels
@@ -69,16 +69,17 @@ pub fn for_typed(typed: Str, known: Vocabulary, found: Findings, past: History) 
   if starts.is_empty() {
     so_far = Search.read(finished, past.glossary)
     if so_far.terms.is_empty() { return known.first_labels(_ => true) }
-    return Vocabulary.of_findings(found, past).first_labels(entry => not so_far.matches(entry.sign))
+    return Vocabulary.of_findings(found, past)
+      .first_labels(candidate => not so_far.matches(candidate.sign))
   }
 
   term = Search.read(unfinished, past.glossary)
   known.first_labels(
-    entry => term.matches(entry.sign) or starts.all(start => entry.has_word_like(start))
+    candidate => term.matches(candidate.sign) or starts.all(start => candidate.has_word_like(start))
   )
 }
 
-fn Entry.has_word_like(self, start: Str) -> Bool {
+fn Candidate.has_word_like(self, start: Str) -> Bool {
   @spelled.any(word => word.starts_with(start))
     or (words.root(start) is some(root) and @sign.roots.has(root))
 }
@@ -96,7 +97,7 @@ fn split_last_term(typed: Str, known: Glossary) -> (Str, Str) {
     for separator in [",", ";", " or ", ",or ", ";or ", " and "] {
       if not lower.bytes[at..].starts_with(separator) { continue }
       end = at + separator.size
-      if not known.compounds.takes_in(typed[..at], separator, typed[end..]) { start = end }
+      if not known.phrases.takes_in(typed[..at], separator, typed[end..]) { start = end }
     }
   }
 

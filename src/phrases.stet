@@ -5,17 +5,17 @@ import ./words
 
 // A spelling is in lower case, without accents or apostrophes, and has one space for any spaces and
 // hyphens.
-pub type Compounds {
+pub type Phrases {
   // The one word that each spelling is read as. It has a space in it, unlike any other word.
   by_spelling: Map<Text, Text> = Map(),
   // Each spelling up to the end of any word but its last.
   beginnings: Set<Text> = Set(),
 }
 
-pub fn Compounds.new() -> Compounds { Compounds {} }
+pub fn Phrases.new() -> Phrases { Phrases {} }
 
 // Returns false if it isn't two or more words.
-pub fn Compounds.add(edit self, entry: Str) -> Bool {
+pub fn Phrases.add(edit self, entry: Str) -> Bool {
   written = words_in(pieces.without_commas_in_numbers(entry))
   if written.size < 2 { return false }
 
@@ -32,8 +32,8 @@ pub fn Compounds.add(edit self, entry: Str) -> Bool {
   true
 }
 
-// Like `words.split`, except that each compound is one word.
-pub fn Compounds.split(self, text: Str) -> List<Text> {
+// Like `words.split`, except that each phrase is one word.
+pub fn Phrases.split(self, text: Str) -> List<Text> {
   if @by_spelling.is_empty() { return words.split(text) }
   written = words_in(text)
   var found = List<Text>(), at = 0
@@ -46,8 +46,8 @@ pub fn Compounds.split(self, text: Str) -> List<Text> {
   found
 }
 
-// Returns the compound that starts there, and the position after its last word.
-fn Compounds.longest_at(self, written: [Word], start: Int) -> (Text, Int)? {
+// Returns the phrase that starts there, and the position after its last word.
+fn Phrases.longest_at(self, written: [Word], start: Int) -> (Text, Int)? {
   if not @beginnings.has(written[start].text) or is_in_code(written, start) { return none }
   var spelling = copy written[start].text, longest: (Text, Int)? = none
   for at in start + 1..written.size {
@@ -74,15 +74,15 @@ fn is_in_code(written: [Word], at: Int) -> Bool {
   is_numbered(word, "fmi")
 }
 
-// Writes out words from `split`, without making a compound of any that were apart.
-pub fn Compounds.join(self, separate: [Text]) -> Text {
+// Writes out words from `split`, without making a phrase of any that were apart.
+pub fn Phrases.join(self, separate: [Text]) -> Text {
   joined = separate.join(" ")
   if @by_spelling.is_empty() or @split(joined) == separate { joined } else { separate.join(" / ") }
 }
 
-// Returns whether the word between the two texts is part of a compound, like the "and" in "stop and
+// Returns whether the word between the two texts is part of a phrase, like the "and" in "stop and
 // go".
-pub fn Compounds.takes_in(self, before: Str, word: Str, after: Str) -> Bool {
+pub fn Phrases.takes_in(self, before: Str, word: Str, after: Str) -> Bool {
   not @by_spelling.is_empty()
     and @split("{before} {word} {after}") != @split(before) + @split(word) + @split(after)
 }

@@ -1,10 +1,10 @@
-fn compounds_of(entries: Str) -> Compounds {
-  var known = Compounds {}
+fn phrases_of(entries: Str) -> Phrases {
+  var known = Phrases {}
   for entry in entries.split(';') { expect known.add(entry) }
   known
 }
 
-fn read_as(entries: Str, text: Str) -> Text { compounds_of(entries).split(text).join("|") }
+fn read_as(entries: Str, text: Str) -> Text { phrases_of(entries).split(text).join("|") }
 
 test "a phrase is one word, whatever its case, accents, spaces and hyphens" {
   written = each("power steering", "Power-Steering", "PÓWER \t- stéering", "'power\u{a0}steering'")
@@ -25,7 +25,7 @@ test "a phrase isn't found in another order, with other endings, or across other
     "driver door",
     "power",
   )
-  expect compounds_of("power steering;driver's door").split(text) == words.split(text)
+  expect phrases_of("power steering;driver's door").split(text) == words.split(text)
 }
 
 test "of two phrases that overlap, the one that starts first wins, and then the longer" {
@@ -49,10 +49,10 @@ test "apostrophes are ignored, in a phrase and in the text" {
 
 test "a phrase takes nothing from a standard code" {
   text = "fault SPN 84 FMI 5 speed sensor, fmi5 speed"
-  expect compounds_of("fault SPN;5 speed;FMI 5;fmi5 speed").split(text) == words.split(text)
+  expect phrases_of("fault SPN;5 speed;FMI 5;fmi5 speed").split(text) == words.split(text)
   expect read_as("5 speed", "a 5 speed box") == "a|5 speed|box"
 }
 
 test "any text has the words that it has without a glossary, apart from joining them" (text: Text) {
-  expect compounds_of("power steering").split(text).join(" ") == words.split(text).join(" ")
+  expect phrases_of("power steering").split(text).join(" ") == words.split(text).join(" ")
 }
