@@ -1,7 +1,6 @@
 // The glossary's phrases, such as "power steering", each of which is read as one word.
-import unicode
 import ./pieces { is_number, is_numbered }
-import ./words
+import ./words { Written }
 
 // A spelling is in lower case, without accents or apostrophes, and has one space for any spaces and
 // hyphens.
@@ -16,7 +15,8 @@ pub fn Phrases.new() -> Phrases { Phrases {} }
 
 // Returns false if it isn't two or more words.
 pub fn Phrases.add(edit self, entry: Str) -> Bool {
-  written = words_in(pieces.without_commas_in_numbers(entry))
+  folded = fold(pieces.without_commas_in_numbers(entry))
+  written = words.as_written(folded).0
   if written.size < 2 { return false }
 
   // An entry such as "A/C compressor" is also found with its own punctuation.
@@ -24,7 +24,7 @@ pub fn Phrases.add(edit self, entry: Str) -> Bool {
   for word in written[1..] {
     @beginnings.extend([plain, own])
     plain.add(" {word.text}")
-    own.add("{word.gap}{word.text}")
+    own.add("{spelled(word.gap)}{word.text}")
   }
 
   @by_spelling[own] = plain
@@ -35,7 +35,8 @@ pub fn Phrases.add(edit self, entry: Str) -> Bool {
 // Like `words.split`, except that each phrase is one word.
 pub fn Phrases.split(self, text: Str) -> List<Text> {
   if @by_spelling.is_empty() { return words.split(text) }
-  written = words_in(text)
+  folded = fold(text)
+  written = words.as_written(folded).0
   var found = List<Text>(), at = 0
   while at < written.size {
     (word, end) = @longest_at(written, at) else (written[at].text, at + 1)
@@ -47,12 +48,12 @@ pub fn Phrases.split(self, text: Str) -> List<Text> {
 }
 
 // Returns the phrase that starts there, and the position after its last word.
-fn Phrases.longest_at(self, written: [Word], start: Int) -> (Text, Int)? {
+fn Phrases.longest_at(self, written: [Written], start: Int) -> (Text, Int)? {
   if not @beginnings.has(written[start].text) or is_in_code(written, start) { return none }
   var spelling = copy written[start].text, longest: (Text, Int)? = none
   for at in start + 1..written.size {
     if is_in_code(written, at) { break }
-    spelling.add("{written[at].gap}{written[at].text}")
+    spelling.add("{spelled(written[at].gap)}{written[at].text}")
     if @by_spelling.get(spelling) is some(word) { longest = (word, at + 1) }
     if not @beginnings.has(spelling) { break }
   }
@@ -61,7 +62,7 @@ fn Phrases.longest_at(self, written: [Word], start: Int) -> (Text, Int)? {
 }
 
 // "5 speed" mustn't take the number from "SPN 84 FMI 5 speed sensor".
-fn is_in_code(written: [Word], at: Int) -> Bool {
+fn is_in_code(written: [Written], at: Int) -> Bool {
   word = written[at].text
   if word is "spn" | "fmi" {
     return written.get(at + 1) is some(next) and is_number(next.text)
@@ -87,26 +88,10 @@ pub fn Phrases.takes_in(self, before: Str, word: Str, after: Str) -> Bool {
     and @split("{before} {word} {after}") != @split(before) + @split(word) + @split(after)
 }
 
-// A word as it's spelled, and what came between it and the last.
-type Word { gap: Text, text: Text }
+// `words.fold` alone would make a hyphen of a dash.
+fn fold(text: Str) -> Text { words.fold(text.replace("–", "/").replace("—", "/")) }
 
-fn words_in(text: Str) -> List<Word> {
-  // Folding would make a hyphen of a dash.
-  folded = words.fold(text.replace("–", "/").replace("—", "/"))
-  var found = List<Word>(), end = 0
-  for (at, c) in unicode.char_indices(folded) {
-    if not words.is_in_word(c) { continue }
-    gap = folded[end..at]
-    if gap.is_empty() and edit found.last() is some(last) {
-      last.text.push_char(c)
-    } else {
-      found.push(Word { gap: if is_joining(gap) { " " } else { "{gap}" }, text: "{c}" })
-    }
-
-    end = at + c.utf8_size()
-  }
-
-  found
+// Returns the gap between two words as a spelling has it.
+fn spelled(gap: Str) -> Str {
+  if gap.chars.all(c => c.is_space() or c == '-') { " " } else { gap }
 }
-
-fn is_joining(gap: Str) -> Bool { gap.chars.all(c => c.is_space() or c == '-') }

@@ -61,8 +61,9 @@ const digits = ascii_set("0123456789")
 // Writes "SPN 102/18" and "SPN102FMI18" in the usual way, with FMI as a word of its own.
 pub fn with_modes_spelled_out(text: Str) -> Text {
   if not could_have_short_mode(text.lower_ascii()) { return text }
+  (written, ending) = words.as_written(text)
   var spelled = "", before = "", ends_in_spn = false
-  for word in words.as_written(text) {
+  for word in written {
     is_mode = ends_in_spn and unicode.trim(word.gap) == "/" and word.text.to_int() is some(0..=31)
     spelled.add(if is_mode { " FMI " } else { word.gap })
 
@@ -77,7 +78,7 @@ pub fn with_modes_spelled_out(text: Str) -> Text {
     before = lower
   }
 
-  spelled
+  spelled + ending
 }
 
 // Most cells have none, and going through their words would slow the loading.

@@ -37,7 +37,7 @@ fn without_counts(piece: Str) -> Text {
   lower = spaced.lower_ascii()
   if not count_names.any(name => lower.contains(name)) { return piece }
 
-  written = words.as_written(spaced)
+  (written, ending) = words.as_written(spaced)
   in_count = mark_counts(written.map(word => word.text.lower_ascii()))
   if not in_count.has(true) { return piece }
 
@@ -47,6 +47,8 @@ fn without_counts(piece: Str) -> Text {
     if not is_inside { kept.add(word.gap) }
     if not in_count[at] { kept.add(word.text) }
   }
+
+  kept.add(ending)
 
   // A maker's code is shown as it's written, so the count's punctuation goes too.
   kept.replace("( )", "").replace("()", "").trim_chars(loose_punctuation)

@@ -12,19 +12,19 @@ pub fn split(text: Str) -> List<Text> {
 // Returns the text in lower case, without accents or apostrophes.
 pub fn fold(text: Str) -> Text { text_search.fold(text).replace("'", "").replace("’", "") }
 
-pub fn is_in_word(c: Char) -> Bool { unicode.is_letter(c) or unicode.is_digit(c) }
+fn is_in_word(c: Char) -> Bool { unicode.is_letter(c) or unicode.is_digit(c) }
 
 // A word just as it's written, and what came between it and the last.
 pub data Written { gap: Str, text: Str }
 
-// Together they're the whole text, so the last has no word, only what follows the others.
-pub fn as_written(text: Str) -> List<Written> {
+// Returns the words, and what follows the last. Together they're the whole text.
+pub fn as_written(text: Str) -> (List<Written>, Str) {
   var found = List<Written>(), rest = text
   loop {
     (gap, start) = unicode.split_prefix_where(rest, c => not is_in_word(c))
+    if start.is_empty() { return (found, gap) }
     (word, after) = unicode.split_prefix_where(start, c => is_in_word(c))
     found.push(Written { gap, text: word })
-    if word.is_empty() { return found }
     rest = after
   }
 }
