@@ -3,9 +3,9 @@ import extra/term_ui as ui
 import extra/tui { Run }
 import ./app { App, VehicleChoice }
 import ./episodes { Distance }
+import ./numbers
 import ./similar { Model }
 import ./styles { muted }
-import ./words
 
 pub fn choose_vehicle(edit state: App, take choice: VehicleChoice) {
   ui.dialog("vehicle", "Which truck is in the bay?", width: :fixed(64), () => {
@@ -68,4 +68,4 @@ pub fn choose_distance(edit state: App, take typed: Text) {
   })
 }
 
-fn read_distance(typed: Str) -> Distance? { Distance.of(try words.whole_number(typed.trim())) }
+fn read_distance(typed: Str) -> Distance? { Distance.of(try numbers.read_whole(typed.trim())) }

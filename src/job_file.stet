@@ -5,6 +5,7 @@ import time
 import unicode
 import ./glossary { Glossary }
 import ./history { History, Odometer, Truck, Vehicle, Visit }
+import ./numbers
 import ./remarks
 import ./signs { Sign }
 import ./words
@@ -128,7 +129,7 @@ fn read_codes(text: Str, known: Glossary) -> List<Sign> {
   signs.read(content(remarks.removed_from(text)), :code, known)
 }
 
-fn read_odometer(text: Str) -> Odometer? { Odometer.of(try words.whole_number(text)) }
+fn read_odometer(text: Str) -> Odometer? { Odometer.of(try numbers.read_whole(text)) }
 
 // Returns the repairs, and the routine work.
 fn read_work(text: Str, known: Glossary, edit spellings: Spellings) -> (List<Text>, List<Text>) {

@@ -1,4 +1,3 @@
-// The commas in a number such as 1,500.
 import ./helpers { signs_in, tallies }
 
 test "a number in a complaint is the same with its commas" (number: u32) {

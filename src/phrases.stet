@@ -1,6 +1,6 @@
 // The glossary's phrases, such as "power steering", each of which is read as one word.
-import ./pieces { is_number, is_numbered }
-import ./words { Written }
+import ./numbers
+import ./words { Written, is_number, is_numbered }
 
 // A spelling is in lower case, without accents or apostrophes, and has one space for any spaces and
 // hyphens.
@@ -15,7 +15,7 @@ pub fn Phrases.new() -> Phrases { Phrases {} }
 
 // Returns false if it isn't two or more words.
 pub fn Phrases.add(edit self, entry: Str) -> Bool {
-  folded = fold(pieces.without_commas_in_numbers(entry))
+  folded = fold(numbers.without_commas(entry))
   written = words.as_written(folded).0
   if written.size < 2 { return false }
 

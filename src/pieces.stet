@@ -1,7 +1,7 @@
 // Splits a cell or a search into pieces, without cutting a code in two.
 import unicode
 import ./phrases { Phrases }
-import ./words
+import ./words { has_digit, is_number, is_numbered }
 
 // What lies between commas, semicolons or line breaks, or several of those if one code runs across
 // them. In `words`, each part of a code is one word, such as "spn102", and an SPN comes before its
@@ -41,22 +41,7 @@ pub fn read(text: Str, known: Phrases) -> List<Piece> {
   found
 }
 
-pub fn cut(text: Str) -> List<Str> { unicode.split_where(text, c => c is ',' | ';' | '\n') }
-
-// Makes "1500 rpm" of "1,500 rpm", whose end would otherwise be a piece.
-pub fn without_commas_in_numbers(text: Str) -> Text {
-  pieces = text.split(',').list()
-  var joined = ""
-  for at, piece in pieces {
-    is_in_number = at > 0 and starts_with_three_digits(piece) and ends_with_amount(pieces[at - 1])
-    if at > 0 and not is_in_number { joined.push(',') }
-    joined.add(piece)
-  }
-
-  joined
-}
-
-const digits = ascii_set("0123456789")
+pub fn cut(text: Str) -> List<Str> { unicode.split_where(text, c => words.ends_piece(c)) }
 
 // Writes "SPN 102/18" and "SPN102FMI18" in the usual way, with FMI as a word of its own.
 pub fn with_modes_spelled_out(text: Str) -> Text {
@@ -84,14 +69,6 @@ pub fn with_modes_spelled_out(text: Str) -> Text {
 // Most cells have none, and going through their words would slow the loading.
 fn could_have_short_mode(lower: Str) -> Bool {
   lower.contains("spn") and (lower.has('/') or lower.count("fmi") > lower.count(" fmi"))
-}
-
-fn starts_with_three_digits(text: Str) -> Bool { text.bytes.skip(0, digits) == 3 }
-
-// The number in "SPN 94" or "E12" isn't an amount.
-fn ends_with_amount(text: Str) -> Bool {
-  last = join_numbers(words.split(text)).last() else return false
-  is_number(last) and last.size <= 3 and text.ends_with(last)
 }
 
 fn Piece.has_number(self) -> Bool { @words.any(word => has_digit(word)) }
@@ -177,7 +154,7 @@ fn put_modes_last(edit written: [Text]) {
 pub const code_parts: [Str; 5] = ["spn", "fmi", "mid", "pid", "sid"]
 
 // Makes one word of "SPN 102" or "E-12", so that its number can't be taken for another part's.
-fn join_numbers(separate: [Text]) -> List<Text> {
+pub fn join_numbers(separate: [Text]) -> List<Text> {
   var joined = List<Text>()
   for word in separate {
     if is_number(word) and edit joined.last() is some(last) and takes_number(last) {
@@ -199,16 +176,6 @@ fn without_padding(word: Str) -> Text {
   part = code_parts.first_where(name => is_numbered(word, name)) else return word
   number = word.trim_prefix(part).to_int() else return word
   "{part}{number}"
-}
-
-pub fn has_digit(word: Str) -> Bool { word.bytes.any(byte => byte.is_digit()) }
-
-pub fn is_number(word: Str) -> Bool {
-  not word.is_empty() and word.bytes.all(byte => byte.is_digit())
-}
-
-pub fn is_numbered(word: Str, part: Str) -> Bool {
-  word.strip_prefix(part) is some(number) and is_number(number)
 }
 
 pub fn is_unit_or_mode(word: Str) -> Bool { is_numbered(word, "mid") or is_numbered(word, "fmi") }

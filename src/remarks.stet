@@ -1,6 +1,6 @@
 // Takes out of a codes cell what would otherwise be read as a sign that unrelated visits share.
-import ./pieces { is_number }
-import ./words
+import ./pieces
+import ./words { is_number }
 
 // Returns the cell without its counts, or its pieces that say there were no codes.
 pub fn removed_from(cell: Str) -> Text {

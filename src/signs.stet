@@ -1,10 +1,9 @@
 // A sign is one symptom or one fault code. The history and the search box are read in the same way.
 import ./glossary { Glossary }
-import ./pieces {
-  Piece, has_digit, is_makers_code, is_number, is_numbered, is_obd_code, is_unit_or_mode,
-}
+import ./numbers
+import ./pieces { Piece, is_makers_code, is_obd_code, is_unit_or_mode }
 import ./synonyms { Entry, Wording }
-import ./words
+import ./words { has_digit, is_number, is_numbered }
 
 pub type Kind = symptom | code
 
@@ -168,7 +167,7 @@ pub fn read(text: Str, usual: Kind, known: Glossary = Glossary {}) -> List<Sign>
   spelled = pieces.with_modes_spelled_out(text)
 
   // Among codes, "111,235" is two of them.
-  whole = if usual is :code { spelled } else { pieces.without_commas_in_numbers(spelled) }
+  whole = if usual is :code { spelled } else { numbers.without_commas(spelled) }
   pieces.read(whole, known.phrases).flat_map(piece => read_piece(piece, usual, known))
 }
 

@@ -14,6 +14,17 @@ pub fn fold(text: Str) -> Text { text_search.fold(text).replace("'", "").replace
 
 fn is_in_word(c: Char) -> Bool { unicode.is_letter(c) or unicode.is_digit(c) }
 
+pub fn has_digit(word: Str) -> Bool { word.bytes.any(byte => byte.is_digit()) }
+
+pub fn is_number(word: Str) -> Bool {
+  not word.is_empty() and word.bytes.all(byte => byte.is_digit())
+}
+
+// Returns whether the word is that name with a number after it, as "spn102" is for "spn".
+pub fn is_numbered(word: Str, name: Str) -> Bool {
+  word.strip_prefix(name) is some(number) and is_number(number)
+}
+
 // A word just as it's written, and what came between it and the last.
 pub data Written { gap: Str, text: Str }
 
@@ -28,6 +39,8 @@ pub fn as_written(text: Str) -> (List<Written>, Str) {
     rest = after
   }
 }
+
+pub fn ends_piece(c: Char) -> Bool { c is ',' | ';' | '\n' }
 
 // Names that differ only in case, accents, spaces or punctuation have the same key.
 pub fn name_key(name: Str) -> Text { split(name).join("") }
@@ -51,12 +64,6 @@ pub fn part_key(name: Str) -> Text {
 }
 
 fn is_initial(word: Str) -> Bool { word.size == 1 and word[0].is_letter() }
-
-// Commas have to be in the right places, since "412,3" may well mean 412.3.
-pub fn whole_number(text: Str) -> Int? {
-  number = try text.replace(",", "").to_int()
-  if text.has(',') and text != number.with_commas() { none } else { number }
-}
 
 // Returns what's left of a word from `split` without its ending, or none if it carries no meaning.
 pub fn root(word: Str) -> Text? {
