@@ -1,9 +1,7 @@
-// The ways that a code is written, and which of them are the same code.
 import ./helpers {
   back, codes_in, glossary_of, held, labels, power_then_wiper, tallies, two_codes, two_complaints,
 }
 import ./signs { Kind }
-import ./words
 
 // The ways that a workshop writes two faults of one component, or one fault.
 table Layout | pattern: Str                 | codes: Str {

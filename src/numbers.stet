@@ -1,5 +1,5 @@
 // Reads the commas in a number such as 1,500.
-import ./pieces
+import ./codes
 import ./words { is_number }
 
 // Commas have to be in the right places, since "412,3" may well mean 412.3.
@@ -10,12 +10,12 @@ pub fn read_whole(text: Str) -> Int? {
 
 // Makes "1500 rpm" of "1,500 rpm", whose end would otherwise be a piece.
 pub fn without_commas(text: Str) -> Text {
-  cuts = text.split(',').list()
+  chunks = text.split(',').list()
   var joined = ""
-  for at, piece in cuts {
-    is_in_number = at > 0 and starts_with_three_digits(piece) and ends_with_amount(cuts[at - 1])
+  for at, chunk in chunks {
+    is_in_number = at > 0 and starts_with_three_digits(chunk) and ends_with_amount(chunks[at - 1])
     if at > 0 and not is_in_number { joined.push(',') }
-    joined.add(piece)
+    joined.add(chunk)
   }
 
   joined
@@ -27,6 +27,6 @@ fn starts_with_three_digits(text: Str) -> Bool { text.bytes.skip(0, digits) == 3
 
 // The number in "SPN 94" or "E12" isn't an amount.
 fn ends_with_amount(text: Str) -> Bool {
-  last = pieces.join_numbers(words.split(text)).last() else return false
+  last = codes.join_numbers(words.split(text)).last() else return false
   is_number(last) and last.size <= 3 and text.ends_with(last)
 }

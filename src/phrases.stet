@@ -1,6 +1,7 @@
 // The glossary's phrases, such as "power steering", each of which is read as one word.
+import ./codes
 import ./numbers
-import ./words { Written, is_number, is_numbered }
+import ./words { Written }
 
 // A spelling is in lower case, without accents or apostrophes, and has one space for any spaces and
 // hyphens.
@@ -47,32 +48,22 @@ pub fn Phrases.split(self, text: Str) -> List<Text> {
   found
 }
 
-// Returns the phrase that starts there, and the position after its last word.
+// Returns the phrase that starts there, and the position after its last word. It takes nothing
+// from a standard code, as "5 speed" otherwise would from "SPN 84 FMI 5 speed sensor".
 fn Phrases.longest_at(self, written: [Written], start: Int) -> (Text, Int)? {
-  if not @beginnings.has(written[start].text) or is_in_code(written, start) { return none }
+  if not @beginnings.has(written[start].text) or codes.is_in_j1939_part(written, start) {
+    return none
+  }
+
   var spelling = copy written[start].text, longest: (Text, Int)? = none
   for at in start + 1..written.size {
-    if is_in_code(written, at) { break }
+    if codes.is_in_j1939_part(written, at) { break }
     spelling.add("{spelled(written[at].gap)}{written[at].text}")
     if @by_spelling.get(spelling) is some(word) { longest = (word, at + 1) }
     if not @beginnings.has(spelling) { break }
   }
 
   longest
-}
-
-// "5 speed" mustn't take the number from "SPN 84 FMI 5 speed sensor".
-fn is_in_code(written: [Written], at: Int) -> Bool {
-  word = written[at].text
-  if word is "spn" | "fmi" {
-    return written.get(at + 1) is some(next) and is_number(next.text)
-  }
-
-  if is_number(word) {
-    return written.get(at - 1) is some(before) and before.text is "spn" | "fmi"
-  }
-
-  is_numbered(word, "fmi")
 }
 
 // Writes out words from `split`, without making a phrase of any that were apart.

@@ -1,4 +1,5 @@
 // Takes out of a codes cell what would otherwise be read as a sign that unrelated visits share.
+import ./codes
 import ./pieces
 import ./words { is_number }
 
@@ -89,7 +90,7 @@ fn is_whole_count(word: Str) -> Bool {
 fn number_of(piece: [Text], name: Size) -> Int? {
   is_before = piece.get(name - 1) is some(before)
     and is_number(before)
-    and not (piece.get(name - 2) is some(part) and pieces.code_parts.has(part))
+    and not (piece.get(name - 2) is some(part) and codes.joins_its_number(part))
   is_after = piece.get(name + 1) is some(after) and is_number(after)
   starts_piece = name == 1 and piece is [times, "x", code, ..] and times.size < code.size
   if is_before and (starts_piece or not is_after) { return name - 1 }

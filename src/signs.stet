@@ -1,7 +1,8 @@
 // A sign is one symptom or one fault code. The history and the search box are read in the same way.
+import ./codes { is_makers_code, is_obd_code, is_unit_or_mode }
 import ./glossary { Glossary }
 import ./numbers
-import ./pieces { Piece, is_makers_code, is_obd_code, is_unit_or_mode }
+import ./pieces { Piece }
 import ./synonyms { Entry, Wording }
 import ./words { has_digit, is_number, is_numbered }
 
@@ -164,7 +165,7 @@ pub fn Sign.names_something(self) -> Bool { not @roots.all(root => words.is_qual
 pub fn read(text: Str, usual: Kind, known: Glossary = Glossary {}) -> List<Sign> {
   claim every sign in result { has_its_entry(sign, known) }
 
-  spelled = pieces.with_modes_spelled_out(text)
+  spelled = codes.with_modes_spelled_out(text)
 
   // Among codes, "111,235" is two of them.
   whole = if usual is :code { spelled } else { numbers.without_commas(spelled) }
@@ -215,7 +216,7 @@ fn add_standard_code(edit found: List<Sign>, word: Str, between: [Text]) -> Bool
   if is_numbered(word, "fmi") {
     last = found.last() else return false
     spn = last.roots.first_where(root => is_numbered(root, "spn")) else return false
-    if between.any(other => starts_j1587_code(other)) { return false }
+    if between.any(other => codes.is_j1587_part(other)) { return false }
 
     code = j1939_code([spn, word])
     if last.roots.size == 1 { _ = found.pop() }
@@ -267,10 +268,6 @@ fn is_about_code(word: Str) -> Bool {
 
 fn is_count(word: Str) -> Bool {
   is_numbered(word, "x") or (word.strip_suffix("x") is some(times) and is_number(times))
-}
-
-fn starts_j1587_code(word: Str) -> Bool {
-  ["mid", "pid", "sid"].any(part => is_numbered(word, part))
 }
 
 fn j1939_code(parts: [Text]) -> Sign {
