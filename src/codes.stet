@@ -30,7 +30,7 @@ fn numbered_part(word: Str) -> CodePart? {
 }
 
 // A component counts by its name alone too, since a maker's isn't joined to its number.
-pub fn is_component(word: Str) -> Bool {
+fn is_component(word: Str) -> Bool {
   (numbered_part(word) else CodePart.from_name(word))?.role is some(:component)
 }
 
@@ -139,6 +139,34 @@ pub fn with_modes_spelled_out(text: Str) -> Text {
 // Most cells have none, and going through their words would slow the loading.
 fn could_have_short_mode(lower: Str) -> Bool {
   lower.contains("spn") and (lower.has('/') or lower.count("fmi") > lower.count(" fmi"))
+}
+
+// Some workshops write "FMI 18 SPN 102".
+pub type Order = mode_last | mode_first
+
+// Returns whether the word leaves a code waiting for its other half.
+pub fn Order.starts_code(self, word: Str) -> Bool {
+  if self is :mode_first { is_numbered(word, "fmi") } else { is_component(word) }
+}
+
+pub fn Order.ends_code(self, word: Str) -> Bool {
+  is_numbered(word, if self is :mode_first { "spn" } else { "fmi" })
+}
+
+// Returns whether two words with only a separator between them are one code. An FMI that comes last
+// follows anything, since makers' codes have them too.
+pub fn Order.may_follow(self, before: Str, next: Str) -> Bool {
+  if is_numbered(before, "mid") { return is_component(next) }
+  @ends_code(next) and (self is :mode_last or @starts_code(before))
+}
+
+// Returns whether the words end in the likes of "SPN 102 FMI 18", after which a second FMI is
+// another code for the same component.
+pub fn Order.takes_another_mode(self, written: [Text]) -> Bool {
+  self is :mode_last
+    and written.last() is some(last)
+    and is_numbered(last, "fmi")
+    and written.any(word => is_component(word))
 }
 
 // Makes "spn102 fmi18" of "fmi18 spn102".

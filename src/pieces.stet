@@ -1,6 +1,6 @@
 // Splits a cell or a search into pieces, without cutting a code in two.
 import unicode
-import ./codes { is_component, is_in_known_code }
+import ./codes { Order, is_in_known_code, may_be_makers_code }
 import ./phrases { Phrases }
 import ./words { has_digit, is_numbered }
 
@@ -9,6 +9,94 @@ import ./words { has_digit, is_numbered }
 // FMI.
 pub data Piece { text: Text, words: List<Text> }
 
+// Commas, semicolons and line breaks separate pieces, except inside a code such as "MID 128, PID
+// 102, FMI 1".
+pub fn read(text: Str, known: Phrases) -> List<Piece> {
+  written = cut(text).map(piece => Piece {
+    text: unicode.trim(piece),
+    words: codes.join_numbers(known.split(piece)),
+  })
+
+  order = order_of(written)
+  var found = List<Piece>()
+  for piece in take written {
+    if start_of_code(piece, found, order) is some(start) {
+      if start.is_described {
+        for description in found.split_off(start.at + 1) { found[start.at].extend(description) }
+      }
+
+      found[start.at].extend(piece)
+    } else {
+      found.push(piece)
+    }
+  }
+
+  if order is :mode_first {
+    for edit piece in found { codes.put_modes_last(edit piece.words) }
+  }
+
+  found
+}
+
+// Cuts at every separator, even inside a code.
+pub fn cut(text: Str) -> List<Str> { unicode.split_where(text, c => words.ends_piece(c)) }
+
+// The first number decides for the whole text.
+fn order_of(pieces: [Piece]) -> Order {
+  piece = pieces.first_where(other => other.has_number()) else return :mode_last
+  first = piece.words.first_where(word => has_digit(word))
+  if first is some(word) and is_numbered(word, "fmi") { :mode_first } else { :mode_last }
+}
+
+// The position of the piece in which a code began. If the code is described, the pieces after that
+// one are its description. Otherwise they're symptoms, like the rattle in "E12, rattle, FMI 3".
+data Start { at: Size, is_described: Bool }
+
+// Returns none unless the piece has more of a code that began in an earlier one.
+fn start_of_code(piece: Piece, earlier: [Piece], order: Order) -> Start? {
+  position = try piece.words.find_where(word => is_in_known_code(word))
+  next = piece.words[position]
+  lead = piece.words[..position]
+
+  // A description may have numbers, so it's passed over to reach the last code of a known kind.
+  if order.ends_code(next)
+      and earlier.find_last_where(other => other.has_known_code()) is some(at)
+      and is_description(earlier[at], earlier[at + 1..], lead, order) {
+    return Start { at, is_described: true }
+  }
+
+  // With no description, the code goes on from the last number, which may be a maker's code.
+  if not lead.is_empty() or not piece.has_number() { return none }
+  at = try earlier.find_last_where(other => other.has_number())
+  if order.may_follow(try earlier[at].words.last(), next) {
+    Start { at, is_described: false }
+  } else {
+    none
+  }
+}
+
+// Returns whether only a description lies between the opening's last code and the part that would
+// end it, as in "SPN 102, Manifold #1 Pressure, FMI 3". `lead` is what's before that part in its
+// own piece.
+fn is_description(opening: Piece, pieces: [Piece], lead: [Text], order: Order) -> Bool {
+  last = opening.words.find_last_where(word => is_in_known_code(word)) else return false
+  between = pieces.map(piece => piece.words[..]) + [lead]
+
+  // Pieces with no digit never cut a code, and stay symptoms. One number is the code's own.
+  has_digits = opening.words[last..].count(word => has_digit(word)) > 1
+    or between.any(written => written.any(word => has_digit(word)))
+
+  // A maker's code may have an FMI too. It has to stand alone to take one that's still needed.
+  if order.starts_code(opening.words[last]) {
+    return (has_digits or not lead.is_empty())
+      and not between.any(written => written is [word] and may_be_makers_code(word))
+  }
+
+  has_digits
+    and not between.any(written => written.any(word => may_be_makers_code(word)))
+    and order.takes_another_mode(opening.words[..last + 1])
+}
+
 // Its words are then as if there had been no separator, so a number may join the word before it.
 fn Piece.extend(edit self, more: Piece) {
   @text.add(" {more.text}")
@@ -16,89 +104,6 @@ fn Piece.extend(edit self, more: Piece) {
   @words.append(codes.join_numbers([last] + more.words))
 }
 
-// Commas, semicolons and line breaks separate pieces, except inside a code such as "MID 128, PID
-// 102, FMI 1".
-pub fn read(text: Str, known: Phrases) -> List<Piece> {
-  pieces = cut(text).map(piece => Piece {
-    text: unicode.trim(piece),
-    words: codes.join_numbers(known.split(piece)),
-  })
-
-  is_mode_first = starts_with_failure_mode(pieces)
-  var found = List<Piece>()
-  for piece in take pieces {
-    if described_before(piece, found, is_mode_first) is some(at) {
-      rest = found.split_off(at + 1) + [piece]
-      for more in rest { found[at].extend(more) }
-    } else if continued_by(piece, found, is_mode_first) is some(at) {
-      found[at].extend(piece)
-    } else {
-      found.push(piece)
-    }
-  }
-
-  if is_mode_first {
-    for edit piece in found { codes.put_modes_last(edit piece.words) }
-  }
-
-  found
-}
-
-pub fn cut(text: Str) -> List<Str> { unicode.split_where(text, c => words.ends_piece(c)) }
-
 fn Piece.has_number(self) -> Bool { @words.any(word => has_digit(word)) }
 
-// Some workshops write "FMI 18 SPN 102".
-fn starts_with_failure_mode(pieces: [Piece]) -> Bool {
-  piece = pieces.first_where(other => other.has_number()) else return false
-  piece.words.first_where(word => has_digit(word)) is some(first) and is_numbered(first, "fmi")
-}
-
-// Returns the position of the piece that has the start of the piece's code, if only a description
-// lies between, as in "SPN 102, Manifold #1 Pressure, FMI 3".
-fn described_before(piece: Piece, found: [Piece], is_mode_first: Bool) -> Size? {
-  end = try piece.words.find_where(word => is_in_known_code(word))
-  if not is_numbered(piece.words[end], if is_mode_first { "spn" } else { "fmi" }) { return none }
-
-  at = try found.find_last_where(earlier => earlier.words.any(word => is_in_known_code(word)))
-  opening = found[at].words
-  start = try opening.find_last_where(word => is_in_known_code(word))
-  ends_in_mode = is_numbered(opening[start], "fmi")
-  is_unfinished = if is_mode_first { ends_in_mode } else { is_component(opening[start]) }
-  between = found[at + 1..].map(earlier => earlier.words[..]) + [piece.words[..end]]
-
-  // Pieces with no digit never cut a code, and stay symptoms. One number is the code's own.
-  has_digits = opening[start..].count(word => has_digit(word)) > 1
-    or between.any(written => written.any(word => has_digit(word)))
-  if not (has_digits or (is_unfinished and end > 0)) { return none }
-
-  // A maker's code may have an FMI too. It's only taken for part of a description if it isn't
-  // alone, and the code before would otherwise be left unfinished.
-  for written in between {
-    if written.any(word => codes.may_be_makers_code(word))
-        and (written.size == 1 or not is_unfinished) {
-      return none
-    }
-  }
-
-  takes_another_mode =
-    not is_mode_first and ends_in_mode and opening.any(word => is_component(word))
-  if is_unfinished or takes_another_mode { at } else { none }
-}
-
-// Returns the position of the piece that has the start of the piece's code.
-fn continued_by(piece: Piece, found: [Piece], is_mode_first: Bool) -> Size? {
-  if not piece.has_number() { return none }
-  at = try found.find_last_where(earlier => earlier.has_number())
-  before = try found[at].words.last()
-  next = try piece.words.first()
-  is_one_code = if is_numbered(before, "mid") {
-    is_component(next)
-  } else if is_mode_first {
-    is_numbered(before, "fmi") and is_numbered(next, "spn")
-  } else {
-    is_numbered(next, "fmi")
-  }
-
-  if is_one_code { at } else { none }
-}
+fn Piece.has_known_code(self) -> Bool { @words.any(word => is_in_known_code(word)) }
