@@ -36,10 +36,10 @@ fn is_component(word: Str) -> Bool {
 
 pub fn is_unit_or_mode(word: Str) -> Bool { numbered_part(word)?.role is some(:unit | :mode) }
 
-pub fn is_j1587_part(word: Str) -> Bool { numbered_part(word)?.origin is some(:j1587) }
+fn is_j1587_part(word: Str) -> Bool { numbered_part(word)?.origin is some(:j1587) }
 
 // A code such as P0299 or U010A.
-pub fn is_obd_code(word: Str) -> Bool {
+fn is_obd_code(word: Str) -> Bool {
   word.size == 5
     and word[0] is 'p' | 'b' | 'c' | 'u'
     and word[1].is_digit()
@@ -178,4 +178,57 @@ pub fn put_modes_last(edit written: [Text]) {
       next_spn = if is_numbered(written[at], "spn") { at } else { none }
     }
   }
+}
+
+// The likes of P0299, SPN 102 or SPN 102 FMI 18. `roots` is sorted.
+pub data Standard { label: Text, roots: List<Text> } where not roots.is_empty()
+
+// Words that were written beside standard codes, and how many of those came before them.
+pub data Aside { codes_before: Size, words: List<Text> }
+
+// Returns the standard codes among a piece's words, and each run of other words beside them.
+pub fn take_out_standard(written: [Text]) -> (List<Standard>, List<Aside>) {
+  var found = List<Standard>(), asides = List<Aside>(), start = 0
+  for at, word in written {
+    codes_before = found.size
+    if not add_standard(edit found, word, written[start..at]) { continue }
+    if start < at {
+      asides.push(Aside { codes_before, words: written[start..at] })
+    }
+
+    start = at + 1
+  }
+
+  if 0 < start < written.size {
+    asides.push(Aside { codes_before: found.size, words: written[start..] })
+  }
+
+  (found, asides)
+}
+
+// Returns false if the word isn't a standard code, or a failure mode of the last one. `between` has
+// the words since that one.
+fn add_standard(edit found: List<Standard>, word: Str, between: [Text]) -> Bool {
+  if is_numbered(word, "fmi") {
+    last = found.last() else return false
+    spn = last.roots.first_where(root => is_numbered(root, "spn")) else return false
+    if between.any(other => is_j1587_part(other)) { return false }
+
+    code = j1939_code([spn, word])
+    if last.roots.size == 1 { _ = found.pop() }
+    found.push(code)
+  } else if is_numbered(word, "spn") {
+    found.push(j1939_code([word]))
+  } else if is_obd_code(word) {
+    found.push(Standard { label: word.upper_ascii(), roots: [word] })
+  } else {
+    return false
+  }
+
+  true
+}
+
+fn j1939_code(parts: [Text]) -> Standard {
+  label = parts.map(part => "{part[..3].upper_ascii()} {part[3..]}").join(" ")
+  Standard { label, roots: parts.sorted() }
 }

@@ -126,7 +126,7 @@ fn content(text: Str) -> Str {
 
 // What the remarks leave may be a placeholder.
 fn read_codes(text: Str, known: Glossary) -> List<Sign> {
-  signs.read(content(remarks.removed_from(text)), :code, known)
+  signs.read(content(remarks.removed_from_cell(text)), :code, known)
 }
 
 fn read_odometer(text: Str) -> Odometer? { Odometer.of(try numbers.read_whole(text)) }

@@ -104,6 +104,6 @@ fn Piece.extend(edit self, more: Piece) {
   @words.append(codes.join_numbers([last] + more.words))
 }
 
-fn Piece.has_number(self) -> Bool { @words.any(word => has_digit(word)) }
+pub fn Piece.has_number(self) -> Bool { @words.any(word => has_digit(word)) }
 
 fn Piece.has_known_code(self) -> Bool { @words.any(word => is_in_known_code(word)) }

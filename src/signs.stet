@@ -1,10 +1,11 @@
 // A sign is one symptom or one fault code. The history and the search box are read in the same way.
-import ./codes { is_makers_code, is_obd_code, is_unit_or_mode }
+import ./codes
 import ./glossary { Glossary }
 import ./numbers
 import ./pieces { Piece }
+import ./remarks
 import ./synonyms { Entry, Wording }
-import ./words { has_digit, is_number, is_numbered }
+import ./words { has_digit }
 
 pub type Kind = symptom | code
 
@@ -180,97 +181,39 @@ pub spec fn has_its_entry(sign: Sign, known: Glossary) -> Bool {
   }
 }
 
+// Returns the piece's standard codes, and one sign for all of its other words, in the order
+// written.
 fn read_piece(piece: Piece, usual: Kind, known: Glossary) -> List<Sign> {
   claim every sign in result { has_its_entry(sign, known) }
 
-  var found = List<Sign>(), rest = List<Text>(), position = 0, after_code = 0
-  for word in piece.words {
-    if rest.is_empty() { position = found.size }
-    if add_standard_code(edit found, word, rest[after_code..]) {
-      after_code = rest.size
-    } else if found.is_empty() or rest.size > after_code or not is_status(word) {
-      rest.push(word)
-    }
+  (standard, asides) = codes.take_out_standard(piece.words)
+  if standard.is_empty() {
+    kind: Kind = if piece.has_number() { usual } else { :symptom }
+    whole = sign_of(kind, piece.text, piece.words, known) else return []
+    return [whole]
   }
 
-  var label = copy piece.text, could_be_code = rest.any(word => has_digit(word))
-  if not found.is_empty() {
-    drop_remarks(edit rest, usual)
-    label = known.phrases.join(rest)
-
-    // Anything else may be a remark, such as "count 126" or "O2". As a symptom it can still be
-    // found, but doesn't link one standard code to another.
-    could_be_code = rest.any(word => is_makers_code(word))
+  var found = List<Sign>()
+  for code in take standard {
+    found.push(Sign { kind: :code, label: take code.label, roots: take code.roots })
   }
 
-  roots = sorted_once(rest.filter_map(word => words.root(word)))
-  kind: Kind = if could_be_code { usual } else { :symptom }
-  entry = if kind is :symptom { known.synonyms.entry_for(roots) } else { none }
-  if not roots.is_empty() { found.insert(position, Sign { kind, label, roots, entry }) }
+  rest = remarks.removed_from_asides(asides, is_codes_cell: usual is :code) else return found
+
+  // Any other number may still be a remark, such as "count 126" or "O2". As a symptom it can be
+  // found, but doesn't link one standard code to another.
+  kind: Kind = if rest.words.any(word => codes.is_makers_code(word)) { usual } else { :symptom }
+  other = sign_of(kind, known.phrases.join(rest.words), rest.words, known) else return found
+  found.insert(rest.codes_before, other)
   found
 }
 
-// Returns false if the word isn't a standard code, or a failure mode of the last one. `between` has
-// the words since that one.
-fn add_standard_code(edit found: List<Sign>, word: Str, between: [Text]) -> Bool {
-  if is_numbered(word, "fmi") {
-    last = found.last() else return false
-    spn = last.roots.first_where(root => is_numbered(root, "spn")) else return false
-    if between.any(other => codes.is_j1587_part(other)) { return false }
+// Returns none if the words are all filler.
+fn sign_of(kind: Kind, take label: Text, written: [Text], known: Glossary) -> Sign? {
+  claim if result is some(sign) { has_its_entry(sign, known) }
 
-    code = j1939_code([spn, word])
-    if last.roots.size == 1 { _ = found.pop() }
-    found.push(code)
-  } else if is_numbered(word, "spn") {
-    found.push(j1939_code([word]))
-  } else if is_obd_code(word) {
-    found.push(Sign { kind: :code, label: word.upper_ascii(), roots: [word] })
-  } else {
-    return false
-  }
-
-  true
-}
-
-// The end of "P0299-00" or "P0299-1A".
-fn is_status(word: Str) -> Bool { word.size <= 2 and word.get(0) is some('0'..='9') }
-
-// `rest` was written beside a standard code. As signs of their own, "x3" or "active" would link
-// unrelated faults, and so would a control unit (MID) or a failure mode (FMI) with no component.
-fn drop_remarks(edit rest: List<Text>, usual: Kind) {
-  rest.retain(word => not is_count(word))
-  has_unit = rest.any(word => is_numbered(word, "mid"))
-  if rest.any(word => is_number(word) and (word.size > 2 or has_unit)) { return }
-
-  if usual is :code or rest.all(word => is_number(word)) {
-    rest.retain(word => has_digit(word) and not is_number(word))
-  }
-
-  if rest.all(word => not has_digit(word) or is_unit_or_mode(word)) {
-    rest.retain(word => not has_digit(word))
-  }
-
-  if rest.all(word => is_about_code(word)) { rest.clear() }
-}
-
-const code_words: [Str; 11] = [
-  "fault", "code", "dtc", "error", "active", "stored", "logged", "intermittent", "intermittently",
-  "light", "lamp",
-]
-
-const code_roots: List<Text> = code_words.filter_map(word => words.root(word))
-
-// Filler counts too.
-fn is_about_code(word: Str) -> Bool {
-  root = words.root(word) else return true
-  code_roots.has(root)
-}
-
-fn is_count(word: Str) -> Bool {
-  is_numbered(word, "x") or (word.strip_suffix("x") is some(times) and is_number(times))
-}
-
-fn j1939_code(parts: [Text]) -> Sign {
-  label = parts.map(part => "{part[..3].upper_ascii()} {part[3..]}").join(" ")
-  Sign { kind: :code, label, roots: parts.sorted() }
+  roots = sorted_once(written.filter_map(word => words.root(word)))
+  if roots.is_empty() { return none }
+  entry = if kind is :symptom { known.synonyms.entry_for(roots) } else { none }
+  Sign { kind, label, roots, entry }
 }
