@@ -1,6 +1,7 @@
 // What the mechanic typed. Commas and "and" narrow the search, and "or" gives another wording.
 import ./glossary { Glossary }
 import ./history { Visit }
+import ./separators
 import ./signs { Sign }
 import ./synonyms { Entry }
 
@@ -139,7 +140,7 @@ pub fn as_typed(typed: Str, known: Glossary) -> List<Term> {
   }
 
   var terms = List<Term>()
-  for stretch in stretches(typed, known) {
+  for stretch in separators.stretches(typed, known.phrases) {
     for at, sign in signs.read(stretch, :symptom, known) {
       // The first sign of each later stretch follows an "or".
       if at == 0 and edit terms.last() is some(last) {
@@ -151,44 +152,6 @@ pub fn as_typed(typed: Str, known: Glossary) -> List<Term> {
   }
 
   terms
-}
-
-// Cuts the text at each "or", and makes a comma of each "and", unless that's part of a phrase.
-fn stretches(typed: Str, known: Glossary) -> List<Text> {
-  all = typed.words().list().flat_map(word => cut_around_or(word))
-  var found = List<Text>(), stretch = List<Str>()
-  for at, word in all {
-    is_or = word.equals_no_case_ascii("or")
-    is_separator = (is_or or word.equals_no_case_ascii("and"))
-      and not known.phrases.takes_in(all[..at].join(" "), word, all[at + 1..].join(" "))
-    if is_separator and is_or {
-      found.push(stretch.join(" "))
-      stretch.clear()
-    } else {
-      stretch.push(if is_separator { "," } else { word })
-    }
-  }
-
-  found.push(stretch.join(" "))
-  found
-}
-
-const separators = ascii_set(",;")
-
-// Makes "smoke," and "or" of "smoke,or". Its other commas may be inside a number.
-fn cut_around_or(word: Str) -> List<Str> {
-  var found = List<Str>(), start = 0, at = 0
-  for piece in word.split_in(separators) {
-    if piece.equals_no_case_ascii("or") {
-      found.extend([word[start..at], piece])
-      start = at + piece.size
-    }
-
-    at += piece.size + 1
-  }
-
-  found.push(word[start..])
-  found.filter(piece => not piece.is_empty())
 }
 
 // Returns whether the visit reports any of what was typed.

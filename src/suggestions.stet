@@ -3,6 +3,7 @@ import ./findings { Findings }
 import ./glossary { Glossary }
 import ./history { History }
 import ./search { Search }
+import ./separators
 import ./signs { Sign }
 import ./words
 
@@ -63,7 +64,7 @@ fn Vocabulary.first_labels(self, is_wanted: fn(Candidate) -> Bool) -> List<Text>
 // Returns wordings for the term that's being typed. Between terms, returns what else was reported
 // in the episodes that were found, which would narrow them.
 pub fn for_typed(typed: Str, known: Vocabulary, found: Findings, past: History) -> List<Text> {
-  (finished, unfinished) = split_last_term(typed, past.glossary)
+  (finished, unfinished) = separators.split_last_term(typed, past.glossary.phrases)
   starts = words.split(unfinished)
     .filter(word => words.root(word) is not none or unfinished.ends_with(word))
   if starts.is_empty() {
@@ -86,20 +87,6 @@ fn Candidate.has_word_like(self, start: Str) -> Bool {
 
 // Puts a suggestion in place of the term that's being typed.
 pub fn accept(typed: Str, label: Str, known: Glossary = Glossary {}) -> Text {
-  finished = split_last_term(typed, known).0.trim_end()
+  finished = separators.split_last_term(typed, known.phrases).0.trim_end()
   if finished.is_empty() { "{label}, " } else { "{finished} {label}, " }
-}
-
-fn split_last_term(typed: Str, known: Glossary) -> (Str, Str) {
-  lower = typed.lower_ascii()
-  var start = 0
-  for at in 0..lower.size {
-    for separator in [",", ";", " or ", ",or ", ";or ", " and "] {
-      if not lower.bytes[at..].starts_with(separator) { continue }
-      end = at + separator.size
-      if not known.phrases.takes_in(typed[..at], separator, typed[end..]) { start = end }
-    }
-  }
-
-  (typed[..start], typed[start..])
 }
