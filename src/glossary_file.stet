@@ -1,7 +1,7 @@
 // Reads a glossary. One bad line refuses the whole file, since a repair could look held without it.
 import unicode
 import ./glossary { Glossary }
-import ./job_file { Problem, Refused }
+import ./refusal { Problem }
 import ./search
 import ./signs
 import ./synonyms { Wording }
@@ -27,10 +27,7 @@ pub fn read(text: Str) -> Glossary {
     }
   }
 
-  if not problems.is_empty() {
-    fail Refused { problems: problems.sorted_by(problem => problem.line) }
-  }
-
+  refusal.refuse_if_any(problems)
   reader.known
 }
 

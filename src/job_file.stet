@@ -6,12 +6,10 @@ import unicode
 import ./glossary { Glossary }
 import ./history { History, Odometer, Truck, Vehicle, Visit }
 import ./numbers
+import ./refusal { Problem, Refused }
 import ./remarks
 import ./signs { Sign }
 import ./words
-
-pub data Problem { line: Int, message: Text }
-pub data Refused { problems: List<Problem> }
 
 const required_columns: [Str; 8] = [
   "date", "truck", "make", "model", "odometer", "symptoms", "codes", "repairs",
@@ -34,10 +32,7 @@ pub fn read(text: Str, known: Glossary = Glossary {}) -> History {
     trucks.push(assemble(truck_rows)) catch problem { problems.push(problem) }
   }
 
-  if not problems.is_empty() {
-    fail Refused { problems: problems.sorted_by(problem => problem.line) }
-  }
-
+  refusal.refuse_if_any(problems)
   History { trucks, glossary: known }
 }
 

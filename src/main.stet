@@ -14,6 +14,7 @@ import ./glossary { Glossary }
 import ./glossary_file
 import ./job_file
 import ./period { Period }
+import ./refusal { Refused }
 import ./view
 
 // Ranks the repairs in a workshop's job history, a CSV file, by whether the fault stayed away.
@@ -50,6 +51,12 @@ fn run_on_screen(edit app: App) -> ui.Ending {
   ending
 }
 
+fn report(prefix: LogLine, refused: Refused) {
+  for problem in refused.problems {
+    Log.line("{prefix}: line {problem.line}: {system.unquoted_line(problem.message)}")
+  }
+}
+
 // Says why, and returns none, if it can't be used.
 fn read_glossary(named: cli.File?) -> Glossary? {
   file = named else return Glossary {}
@@ -59,10 +66,7 @@ fn read_glossary(named: cli.File?) -> Glossary? {
   }
 
   glossary_file.read(text) catch refused {
-    for problem in refused.problems {
-      Log.line("repairs: {file}: line {problem.line}: {system.unquoted_line(problem.message)}")
-    }
-
+    report("repairs: {file}", refused)
     return none
   }
 }
@@ -72,10 +76,7 @@ fn main() -> u8 {
   known = read_glossary(options.glossary) else return 1
   text = io.read_text(options.file.path()) catch e { return io.report(1, "repairs: {e}") }
   past = job_file.read(text, known) catch refused {
-    for problem in refused.problems {
-      Log.line("repairs: line {problem.line}: {system.unquoted_line(problem.message)}")
-    }
-
+    report("repairs", refused)
     return 1
   }
 
