@@ -3,7 +3,7 @@ part proofs/episodes_terms, proofs/episodes
 
 import ./history { Truck, Visit }
 import ./search { Search }
-import ./signs { Kind, Sign }
+import ./signs { Sign }
 
 // How far a truck has to go without the fault.
 pub type Distance = Int where it >= 1
@@ -22,7 +22,7 @@ pub type Fault {
 // Returns whether the sign is already the fault's. A code never is for resembling a symptom, since
 // a maker's code may have a lamp's name in it, and the lamp would then be a return beside any other
 // code.
-fn Fault.has_sign(self, sign: Sign) -> Bool {
+fn Fault.owns(self, sign: Sign) -> Bool {
   if @search.matches(sign) or @has_code_like(sign) { return true }
   sign.kind is :symptom and @beside_codes.any(known => known.repeats(sign))
 }
@@ -33,7 +33,7 @@ fn Fault.has_code_like(self, sign: Sign) -> Bool { @codes.any(known => known.res
 // in less detail, whether or not it has been reported yet. Resembling an earlier symptom isn't
 // enough, since that may be vaguer than what was typed, or a sentence with another complaint in it.
 // The lamp that one of the codes names isn't enough either, since other codes light it.
-fn Fault.is_shown_by(self, sign: Sign) -> Bool {
+fn Fault.is_sure_return(self, sign: Sign) -> Bool {
   if @search.resembles(sign) { return true }
   if sign.kind is :code or sign.has_number() { return @has_code_like(sign) }
   @codes.any(known => sign.covers(known))
@@ -44,7 +44,7 @@ pub fn Fault.is_reported(self, visit: Visit) -> Bool {
   claim result == is_return(visit, self)
 
   has_codes = visit.signs.any(sign => sign.kind is :code)
-  visit.signs.any(sign => @is_shown_by(sign) or (not has_codes and @has_sign(sign)))
+  visit.signs.any(sign => @is_sure_return(sign) or (not has_codes and @owns(sign)))
 }
 
 // Adds the signs of a visit at which the fault was reported.
@@ -69,7 +69,7 @@ fn Fault.role_of(self, sign: Sign, visit: Visit) -> Role {
   claim (result is :code) == is_own_code(sign, visit, @codes, @search)
   claim if result is :beside_code { is_beside_code(sign, visit, @beside_codes, @search) }
 
-  if not @is_telling(sign, visit) { return :nothing_new }
+  if not @can_adopt(sign, visit) { return :nothing_new }
   if sign.kind is :code { return :code }
 
   // A symptom that was typed, in more or less detail, is a return anyway, and the visit's others
@@ -78,17 +78,14 @@ fn Fault.role_of(self, sign: Sign, visit: Visit) -> Role {
   if has_typed or @has_code_like(sign) { :nothing_new } else { :beside_code }
 }
 
-// If a symptom shows the fault, the visit's other symptoms are other complaints. If only a code
-// does, any of them could be how the fault feels, and may be all that's written down next time. The
-// same goes for codes.
-fn Fault.is_telling(self, sign: Sign, visit: Visit) -> Bool {
-  if @has_sign(sign) { return true }
-  not @shows_in(visit, sign.kind)
-    and visit.signs.any(other => other.kind != sign.kind and @is_shown_by(other))
-}
-
-fn Fault.shows_in(self, visit: Visit, kind: Kind) -> Bool {
-  visit.signs.any(sign => sign.kind == kind and @has_sign(sign))
+// Returns whether the sign goes with the fault at this visit, and not with another complaint. If a
+// symptom shows the fault, the visit's other symptoms are other complaints. If only a code does,
+// any of them could be how the fault feels, and may be all that's written down next time. The same
+// goes for codes.
+fn Fault.can_adopt(self, sign: Sign, visit: Visit) -> Bool {
+  if @owns(sign) { return true }
+  not visit.signs.any(other => other.kind == sign.kind and @owns(other))
+    and visit.signs.any(other => other.kind != sign.kind and @is_sure_return(other))
 }
 
 // A visit, by its position in the truck's visits, and what became of the fault afterward.

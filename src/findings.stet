@@ -81,31 +81,9 @@ pub fn find(
   Findings { repairs, cases }
 }
 
-// A period that covers the whole history gives the same list as no period.
-pub proof fn covering_changes_nothing(
-  past: History,
-  search: Search,
-  scope: Scope,
-  distance: Distance,
-  period: Period,
-) {
-  require every truck in past.trucks { covers(period, truck) }
-
-  claim if find(past, search, scope, distance, period) returns within
-      and find(past, search, scope, distance, Period {}) returns all {
-    within == all
-  }
-
-  if find_cases(past, search, scope, distance) returns cases {
-    prove every found in cases {
-      is_in_period(found.episode.steps, past.trucks[found.truck], period)
-        and is_in_period(found.episode.steps, past.trucks[found.truck], Period {})
-    }
-
-    same_attempts(cases, past, period)
-  }
-}
-
+// Returns the episodes of the whole history, and `find` then keeps those in its period. So the
+// claims here and on `cases_of` give `Period {}`, which has every day, to the terms that `find`
+// shares.
 fn find_cases(past: History, search: Search, scope: Scope, distance: Distance) -> List<Case> {
   claim every found in result { is_fair(found, past, search, scope, distance) }
   claim every at, truck in past.trucks {
@@ -129,6 +107,7 @@ fn find_cases(past: History, search: Search, scope: Scope, distance: Distance) -
   cases
 }
 
+// Returns the episodes of the truck at that position that have every term, whatever their dates.
 fn cases_of(
   at: Size,
   past: History,
@@ -209,4 +188,29 @@ fn attempts_in(cases: [Case], past: History, period: Period) -> List<Attempt> {
   }
 
   attempts
+}
+
+// A period that covers the whole history gives the same list as no period.
+pub proof fn covering_changes_nothing(
+  past: History,
+  search: Search,
+  scope: Scope,
+  distance: Distance,
+  period: Period,
+) {
+  require every truck in past.trucks { covers(period, truck) }
+
+  claim if find(past, search, scope, distance, period) returns within
+      and find(past, search, scope, distance, Period {}) returns all {
+    within == all
+  }
+
+  if find_cases(past, search, scope, distance) returns cases {
+    prove every found in cases {
+      is_in_period(found.episode.steps, past.trucks[found.truck], period)
+        and is_in_period(found.episode.steps, past.trucks[found.truck], Period {})
+    }
+
+    same_attempts(cases, past, period)
+  }
 }

@@ -19,6 +19,10 @@ pub fn Vehicle.name(self) -> Text {
 }
 
 // One stay in the workshop. With no signs and no parts, it's just an odometer reading.
+//
+// What a stay is made of has this type too, so that `joined` can join any two. A Visit that's named
+// `row` is one row of the file, and a `job` is a truck's rows with one day, reading and job number.
+// Only those in a Truck are whole stays.
 pub data Visit {
   // The day of its first complaint or repair, or else of its first reading, and its last day.
   date: time.Date,
