@@ -5,13 +5,14 @@
 2. If the fault came back within that distance, the repair failed, even if nothing was done at the return visit. Anything that was typed counts as the fault: in more or less detail, with any of the endings that are ignored, and in any entry of its fault line.
 3. Held, failed and undecided add up to all attempts. No attempt is lost or counted twice.
 4. Parts that were replaced together never get separate credit for the cure. Nor do parts that were fitted under one job number, unless rule 5 or a repeated complaint parts them.
-5. No visit spans more than 200, in the history's own unit, and none hides a complaint that's repeated beyond its last reading.
+5. No visit spans more than 200, in the history's own unit, whatever its rows' days or job numbers, and none hides a complaint that's repeated beyond its last reading.
 6. A repair that held at least as often as another, and failed less often, is never ranked below it.
 7. No verdict comes from a history or a glossary that was only partly understood, and neither file is ever changed.
 8. A repair isn't blamed or credited for another fault just because both lit the same lamp, or once shared a sentence.
-9. The list is the same whichever entry of a fault line is typed, and whichever of README.md's forms a code with its FMI is written in.
-10. Every tally is as if routine work hadn't been written, and as if the codes column had no counts and no remarks that there were no codes.
-11. A period only takes out of the list the repairs that were made outside it, and it takes out all of those.
+9. Whichever entry of a fault line is typed, the list is the same.
+10. A code with its FMI is the same code in each of the forms that README.md gives.
+11. Every tally is as if routine work hadn't been written, and as if the codes column had no counts and no remarks that there were no codes.
+12. The list counts no repair that was made outside the period, and a period that covers the whole history takes nothing from it.
 
 ## Other rules
 **The history**
@@ -47,8 +48,8 @@
 - The distance counts from a visit's last reading to a later visit's first. A fault comes back at the visit where it's reported, so a report at exactly the distance is a failure, and one beyond it isn't, though the driver may have put up with the fault for a while.
 - An episode goes on while each return is within the distance of the visit before. A later return is mentioned beside the repair that held, and starts a new episode if it matches the search.
 - A visit with a complaint and no repair can show that an earlier repair failed, but isn't an attempt.
-- Other work that's done before the distance is up, at a visit that doesn't report the fault, doesn't change the verdict or share the credit. It's shown in the episode, so that the mechanic can judge.
-- Each wording that was typed is a return, even one that the episode hasn't had yet. So is each of the fault's codes, in more or less detail. But at a visit with codes, a symptom with no number is never one of those codes in less detail.
+- Other work that's done before the distance is up, at a visit that doesn't report the fault, doesn't change the verdict or share the credit, and that visit's signs don't become the fault's. It's shown in the episode, so that the mechanic can judge.
+- Each wording that was typed is a return, even one that the episode hasn't had yet.
 - A code is the fault's if it has all of a wording that was typed, or is one of the fault's codes in more or less detail. At a visit with no such code, all the codes become the fault's if a symptom shows the fault. Resembling an earlier symptom is never enough.
 - A symptom that was only written beside one of the fault's codes stays that way when it's reworded in more or less detail. A rewording at a visit that also has a symptom that was typed doesn't become the fault's.
 

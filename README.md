@@ -1,52 +1,102 @@
 # Repairs That Held
 
-Type a truck's symptoms and fault codes, and see which repairs the workshop has tried for them on similar trucks, ranked by whether the fault stayed away.
+This program helps a truck mechanic to choose a repair. You type a truck's symptoms and fault codes, and it searches the workshop's past jobs for the repairs that were tried, and ranks them by whether the fault stayed away. It runs in a terminal, and changes no files.
+
+## An example
+The workshop's job history is a CSV file. This one is sample/example.csv:
+
+    job,date,truck,make,model,odometer,symptoms,codes,repairs
+    J1,2026-01-05,T1,Volvo,FH,100000,loses power,P0299,fuel filter
+    J2,2026-01-09,T1,,,101500,still losing power,,boost hose
+    ,2026-03-02,T1,,,115000,,,
+    J3,2026-02-10,T2,DAF,XF,50000,low power; black smoke,,turbo; boost hose
+    ,2026-03-01,T2,,,54000,,,
+
+Build the program, and start it on that file:
 
     stet build
-    tmp/main sample/jobs.csv
-    tmp/main sample/jobs.csv --glossary sample/glossary.txt
+    tmp/main sample/example.csv
+
+Type `losing power`, and it shows this list:
+
+    Repair              Held  Failed  Undecided  Attempts
+    boost hose             1       0          0         1
+    boost hose + turbo     0       0          1         1
+    fuel filter            0       1          0         1
+
+- The hose **held**, because T1 then went at least the chosen distance without the fault. That distance is 10,000 km unless you change it.
+- The filter **failed**, because the fault came back first, after 1,500 km.
+- The hose and turbo on T2 are **undecided**, because it has only been seen 4,000 km further on. Parts that were replaced at one visit are one repair, and never get separate credit.
+
+Press Enter to go to the list, and Enter again to open a repair. That shows its *episodes*, each of which is one truck's run of visits for the fault. It also names the parts that were only ever replaced alongside something else. Press `q` to quit.
+
+## Using it on your own history
+Export your jobs as CSV in UTF-8, with a header like the example's. The rows can be in any order. The `job` column is optional, and so is an `engine` column. Others are ignored, though no two may have the same name.
+
+Put semicolons between complaints, between repairs, and between a maker's own codes. A cell that says none, nil, n/a or NULL is empty. Include services and bare odometer readings, since they show how far a truck has gone. If a row can't be read, or an odometer runs backward, the program lists the lines to mend and doesn't start.
+
+These commands show the options on a larger, invented workshop. They set the distance and its unit, count only one period's repairs, and teach the program the workshop's own words.
+
     tmp/main sample/jobs.csv --distance 6000 --miles
     tmp/main sample/jobs.csv --from 2025-01-01 --to 2025-12-31
+    tmp/main sample/jobs.csv --glossary sample/glossary.txt
 
-The sample is an invented workshop. Type `keeps losing power, P0299`, press Enter to go to the list, and Enter again to open a repair.
+| Where | Keys |
+|-|-|
+| Search box | Commas narrow the search, and `or` gives another wording. Tab takes the suggestion, and Enter goes to the list. |
+| List | Up and Down move, Enter or Right opens a repair, `/` searches and `q` quits. |
+| | `v` picks the truck in the bay, by its name or model. `w` then widens from the same model and engine to the same engine, and then the same make. |
+| | `+` (or `=`) and `-` change the distance, and `d` lets you type one. |
+| An open repair | The arrows and page keys scroll, Esc goes back, `/` searches and `q` quits. |
 
-- A repair has **held** once the truck has been seen at least the chosen distance further on (10,000 unless you change it), with no report of the fault in between. It has **failed** if the fault came back first. Until then it's **undecided**.
-- Parts that were replaced at one visit are one repair, such as `boost hose + turbocharger`. A job's parts stay together across a road test of up to 200, with whatever was done between them, unless a complaint was repeated. Opening a repair shows its episodes, and names the parts in them that were only ever replaced alongside something else.
-- Repairs are ranked by held / (held + failed + 2), so one lucky cure doesn't outrank nine out of ten.
+## What's proved
+These rules hold for any history, once its text, the glossary and the search have been read as symptoms, codes and parts. **That reading is only tested,** so a misread word can still give a wrong verdict. One wording is another *in more or less detail* if either has all of the other's words.
 
-## One period at a time
-`--from DATE` and `--to DATE` count only the repairs that were made in that period, for every search, truck and distance. Dates are like 2026-03-31, either may be given alone, and both days are included. The screen shows the period under the distance. A date that can't be read or doesn't exist, or a `--from` that's after the `--to`, exits with 2.
+- **A repair has failed if the fault came back within the distance.** That's if a visit had what you typed, or one of the fault's codes, in more or less detail, though at a visit with codes a symptom with no number isn't a code in less detail. A repair that hasn't failed has held if the truck was seen at least the distance further on, and is otherwise undecided.
+- **Little else can fail a repair.** The only other thing that can is a visit within the distance that has no codes, and has a symptom that the episode had beside a code, or a rewording of one. Which codes are the fault's is proved too.
+- **Every attempt is counted once.** Each visit that matches the search is in exactly one episode. An episode is listed exactly when it has every term of the search, is on a similar truck, and is in the period. Each repair has one row, which counts the period's visits in those episodes that had exactly its parts, and its held, failed and undecided add up to its attempts.
+- **The best record comes first.** The rows are in order of held / (held + failed + 2), to six decimal places, so one lucky cure doesn't outrank nine out of ten. A repair is never below one that held no more often and failed more often.
+- **A period counts no repair that was made outside it,** and the rules for verdicts hold whatever it is. One that covers the whole history gives the same list as none.
+- **Joining rows into visits loses no symptom, code or part,** and no visit spans more than 200. A job's parts join the earlier visits with its job number, unless that would pass the 200 or a repeated complaint. A complaint that's repeated after the truck has moved never joins the visit that it repeats.
+- **A glossary's fault line gives the same list whichever entry is typed by itself,** and then no repair has held if any of the line's entries came back within the distance.
+- **The list is never left over** from another search, truck, distance or period. Opening a repair gathers just the episodes of its attempts, and names each of its parts that has no row of its own.
 
-- **Verdicts still come from the whole history.** December's repair has failed if the fault came back in January, and a reading in January can show that it held.
-- **A repair is made on the day that its last part is fitted,** whenever the complaint was written. So a set that was begun in December and finished in January counts once, whole, in January.
-- Opening a repair shows the episodes of the attempts that were counted. Their other attempts are marked "Not counted" if they're outside the period.
+## What's only tested
+- Reading the history, the glossary, the options and the search is only tested, and so is refusing bad ones. That includes word endings, phrases, the names of parts, remarks and the forms of a code.
+- It's only tested that each row is added to its truck just once, with its own date and reading, and that the order of the rows changes no tally. Some of the finer cases of joining rows are only tested too.
+- It's only tested that a symptom from beside a code does count as a return at a visit with no codes.
+- It's only tested that routine work and an empty glossary change no tally.
+- Picking a truck is only tested, and so is all that the screens draw.
 
-## The same fault
-**A symptom counts as what you typed only if it is itself one of your wordings, in more or less detail,** and then it's always a return. Resembling an earlier complaint that matched them isn't enough. So for `black smoke`, "smoke" is a return, but "white smoke" isn't, even after "smoke". If you want both, type `smoke`. After "loses power and brakes squeal", "brakes squeal" isn't a return of `losing power`. An opened repair follows the same rule, also in what it says of a later return.
+The tests also compare the tallies with those of a separate, plain version, on generated histories. Nothing proves that the program never panics. Indexes and arithmetic that the compiler can't show to be safe are checked as it runs, and so is the rule that it reads only the files that you name.
 
-Words are compared without the endings -s, -ed, -ing, -ion and -y. All forms of "low", "lack" and "reduce" count as "lose", so "lacked power" and "power reduction" are returns of `losing power`.
+## Finer rules
+NOTES.md has the rules that aren't given here.
 
-There's a limit. The program doesn't guess where one complaint ends within a sentence, so that stays one symptom, and the words of a search may come from anywhere in it: `air leak` finds "coolant leak and low air pressure". It's also compared as a whole, so "low power and brakes squeal" isn't a return of `losing power on hills`, though "low power" is. **Semicolons keep complaints apart,** as do commas and line breaks.
+### The same fault
+Words are compared without the endings -s, -ed, -ing, -ion and -y. All forms of "low", "lack" and "reduce" count as "lose", so "lacked power" is a return of `losing power`.
 
-If a visit in the episode shows the fault only by a symptom, its codes become the fault's, and are always a return too. If it shows the fault only by a code, its symptoms become the fault's. A symptom that's what you typed, in more or less detail, always keeps the visit's other symptoms from becoming the fault's.
+A symptom is always a return if it's one of your wordings, in more or less detail. Resembling an earlier complaint that matched them isn't enough. So for `black smoke`, "smoke" is a return, but "white smoke" isn't, even after "smoke". Semicolons, commas and line breaks keep complaints apart.
 
-**A symptom that's the fault's only because it was written beside one of its codes isn't a return at a visit that has codes, none of them the fault's.** So if you search for `P0299`, a "check engine light" that comes back with P20EE is another fault. It fails nothing, its repair isn't an attempt, and its signs don't become the fault's. The same light with no codes is a return. This goes for every symptom, and for a lamp that a maker's code names, as in "E12 warning light", unless you typed the lamp too.
+If a visit in the episode shows the fault only by a symptom, its codes become the fault's, and are always a return too. If it shows the fault only by a code, its symptoms become the fault's, unless one of them is what you typed, in more or less detail.
 
-Codes have a limit too. Where a visit has two complaints and one code, the history can't say whose code it is, so it counts as the fault's. After "loses power; ABS light on" with C0035, a search for `losing power` takes the next C0035 for a return.
+A symptom that's the fault's only in that way isn't a return at a visit that has codes, none of them the fault's. So for `P0299`, a "check engine light" that comes back with P20EE is another fault, but the same light with no codes is a return. The same goes for a lamp that a maker's code names, as in "E12 warning light", unless you typed the lamp too.
 
-## Remarks beside codes
-A *standard code* is the likes of P0299, SPN 102 or SPN 102 FMI 18. A *piece* of a cell is what lies between its commas, semicolons or line breaks. These remarks are ignored:
+### Codes and remarks
+A *standard code* is the likes of P0299, SPN 102 or SPN 102 FMI 18. These are all the same code: "SPN 102 FMI 18", "SPN102FMI18", "SPN 102/18" and "SPN 102, Intake Manifold #1 Pressure, FMI 18". After a slash, only 0 to 31 is an FMI.
 
-- **In the codes column, a count,** whatever separates it from its code. That's "OC", "count" or "occurrences" with its number, or the likes of "x3" and "3x".
-- **In the codes column, a piece that says there were no codes.** It's "OK", or it starts with "0", "no" or "none" and its other words are all among these: code, fault, DTC, error, active, stored, logged, found, present, other. Case, punctuation and plurals don't matter.
-- **In a complaint or a search, what's beside a standard code with no separator,** if, filler aside, it has only these words, with any ending: fault, code, DTC, error, active, stored, logged, intermittent, light, lamp. So "P0299 light on" is just the code, but "check engine light P0299" is the code and a symptom.
+A *piece* of a cell is what lies between its commas, semicolons or line breaks. These remarks are ignored:
+- **A count in the codes column** is "OC", "count" or "occurrences" with its number, or the likes of "x3" and "3x", whatever separates it from its code.
+- **A piece of the codes column that says there were no codes** is "OK", or starts with "0", "no" or "none" and has only these other words: code, fault, DTC, error, active, stored, logged, found, present, other. Case, punctuation and plurals don't matter.
+- **What shares a piece with a standard code** in a complaint or a search is ignored if, filler aside, it has only these words, with any ending: fault, code, DTC, error, active, stored, logged, intermittent, light, lamp. So "P0299 light on" is just the code, but "check engine light P0299" is the code and a symptom.
 
-**Other remarks are still read as symptoms or codes,** though most descriptions that share a piece with a standard code in the codes column are dropped. "No boost" and "cleared" are symptoms, and the 559 in "P0299, 559" is a code, so two visits that share one may be taken for the same fault.
+### Periods
+Either of `--from` and `--to` may be given alone, and both days are included. The program exits with 2 if a date can't be read or doesn't exist, or if `--from` is after `--to`. The screen shows the period under the distance.
 
-These are all the same code: "SPN 102 FMI 18", "SPN102FMI18", "SPN 102/18" and "SPN 102, Intake Manifold #1 Pressure, FMI 18". After a slash, only 0 to 31 is an FMI. A description with a digit, between an SPN, PID or SID and its FMI, is read as it is without the commas or semicolons. Another standard code, MID, PID or SID in between parts them, and so does a maker's code that stands alone, such as E12.
+A repair is made on the day that its last part is fitted, so a set that was begun in December and finished in January counts once, in January. Verdicts still come from the whole history, so December's repair has failed if the fault came back in January. An opened repair shows its episodes whole, and marks the attempts outside the period "Not counted".
 
-## The glossary
-`--glossary FILE` teaches the program the workshop's own words. It's UTF-8 text, which is only read. With the sample's, `sluggish` finds all the lost power:
+### The glossary
+A glossary is UTF-8 text. With this one, which is sample/glossary.txt, `sluggish` finds all the lost power:
 
     # The sample workshop's own words
     fault: loses power; no power; sluggish
@@ -58,111 +108,51 @@ These are all the same code: "SPN 102 FMI 18", "SPN102FMI18", "SPN 102/18" and "
 
 Each line has a keyword, in any case, a colon, and entries between semicolons. Keywords may be used again. Blank lines, empty entries and lines that start with # are skipped.
 
-- **fault:** its entries are one symptom. A wording that has all of an entry's words also stands for the line's others, as if typed with `or`, so `sluggish on hills` also means `no power on hills`. The screen names what was added, after "Also". If several entries fit, only the one with the most words is swapped, the earliest on a tie, and only once. Two symptoms in the history repeat or reword each other if a search for either would find the other.
-- **phrase:** each entry is one word, in the history, the search and the fault lines, so "power steering fluid low" isn't lost power. Its words have to be in that order, with only spaces or hyphens between, ignoring only case, accents and apostrophes. If two overlap, the one that starts first wins, and then the longer.
-- **part:** its entries are whole names for one part, which is shown as the first, and counts once at a visit.
-- **routine:** these aren't repairs, and every tally is as if they hadn't been written. A complaint on that row still counts, and an opened repair names them after "Routine".
+- **A fault line's entries are one symptom.** A wording that has all of an entry's words also stands for the line's others, so `sluggish on hills` also means `no power on hills`. The screen names what was added, after "Also". If several entries fit, only the one with the most words is swapped, the earliest on a tie, and only once. Two symptoms in the history repeat each other if a search for either would find the other.
+- **A phrase is read as one word** in the history, the search and the fault lines, so "power steering fluid low" isn't lost power. Its words have to be in that order, with only spaces or hyphens between, ignoring only case, accents and apostrophes. If two overlap, the one that starts first wins, and then the longer.
+- **A part line's entries are whole names for one part,** which is shown as the first, and counts once at a visit.
+- **Routine work isn't a repair.** A complaint on its row still counts, and an opened repair names the work after "Routine".
 
-If the glossary can't be read or has bad lines, the program says why and doesn't start. These are bad:
+If the glossary can't be read or has bad lines, the program says why and doesn't start. A line is bad if it has any of these:
 - an unknown keyword, or no entries;
 - a fault entry that a search wouldn't read as just one symptom, or that's only "no" or "low";
 - a phrase that isn't two or more words, or a standard code in a fault or a phrase;
 - a fault entry with the same words as one on an earlier fault line, or a part or routine name that an earlier line has.
 
 ## Limits
-- **A phrase's words can't be found by themselves,** so with the sample's glossary `steering` no longer finds "power steering". Type the whole phrase.
-- **Whatever is listed as routine can't share the credit,** so nothing that could cure a fault belongs there. If an oil service is routine, a filter that was fitted with it gets the whole cure.
-- **A visit's last reading is at most 200 beyond its first,** in the history's own unit. A row beyond that starts a new visit, whatever its day or job number, so parts on both sides of a longer road test are judged apart. Put them on one row to keep them together.
-- **A complaint that's repeated on the same job at a new reading is a return,** so write it only on the job's first row. One on the day and at the reading where a road test ended joins that visit and fails nothing, unless the next limit makes it a return. Give a real return a later reading.
-- **If the truck hasn't moved, a return needs another day and a job number that the visit doesn't have.** So give "won't start" a week later a new number, and write it on that job's first day.
-- **A repair on the same job joins it unless a symptom or code is repeated,** even if its own complaint is the same fault in other words, such as P0299 after "loses power". Give a return a new job number, or repeat the first complaint. Two symptoms on one of the glossary's fault lines do repeat each other.
-- **An episode doesn't reach back before a visit that matches the search.** For `losing power`, an earlier repair for P0299 alone isn't counted. Type `losing power or P0299`.
-- **Negation isn't understood,** so "road test: no smoke" fails a repair for `smoke`. Keep such remarks in a column of their own.
-- **A sentence with a digit in the codes column is one code,** so complaints belong under symptoms. There, "loses power above 2000 rpm" is a code, which a glossary's fault lines don't reword.
-- **A maker's code with another description is another code, unless it was typed.** To make "E12 underboost" a return of "E12 boost low", type `E12`.
-- **A symptom beside a code can grow through sentences.** For `P0299`, after "lamp" with P0299 and then "lamp and brakes squeal", a plain "brakes squeal" is a return. Put semicolons between complaints.
-- **A code in less detail widens the fault.** For `SPN 102 FMI 18`, after that code and then a plain "SPN 102", "SPN 102 FMI 3" is a return. Record codes in full.
-- **A maker's code that stands alone takes the FMI after it,** so "SPN 102; E12, FMI 3" is SPN 102 and E12 FMI 3. Write each FMI straight after its own code.
+### Searching
+- **"And" and "or" separate a search, even in a suggestion,** so `brakes squeal front and rear` takes "rear light out" for a return. Leave the word out.
+- **Tab replaces only what follows the last separator,** so it widens `SPN 102, FMI 18` to any FMI. Type the code without its comma.
+- **An episode only starts at a visit that matches the search.** For `losing power`, a repair for P0299 alone isn't counted if it came earlier, or at a return beyond the distance. Type `losing power or P0299`.
 - **`light` doesn't find "P0299 light on",** which is read as just the code. Search for the code.
+
+### Complaints
+- **A sentence is one symptom,** so `air leak` finds "coolant leak and low air pressure", and "low power and brakes squeal" isn't a return of `losing power on hills`. For `P0299`, a "lamp" beside it can grow through "lamp and brakes squeal" until "brakes squeal" is a return. Put semicolons between complaints.
+- **A comma cuts "oil pressure, high" in two,** which makes it a return of `low oil pressure`. Write "high oil pressure".
+- **Words have no order or number,** so the blink codes 3-1 and 1-3 are one fault. Write them as B31 and B13.
+- **Different words can share a root,** as "pulls" and "pulses" do. Record one of them by another word, such as "judders".
 - **A single letter takes the number after it,** as in the maker's code "A 12". So "a 1500 rpm vibration" isn't a return of `1500 rpm vibration`. Leave out the "a".
+- **Negation isn't understood,** so "road test: no smoke" fails a repair for `smoke`. Keep such remarks in a column of their own.
 
-## Keys
-| Where | Keys |
-|-|-|
-| Search box | Commas narrow the search, and `or` gives another wording. Tab takes the suggestion. Enter goes to the list. |
-| List | Up and Down move, Enter opens a repair, `/` searches and `q` quits. |
-| | `v` picks the truck in the bay, by its name or model. `w` then widens from the same model to the same engine, and then the same make. |
-| | `+` and `-` change the distance, and `d` lets you type one. |
-| An open repair | The arrows and page keys scroll, and Esc goes back. |
+### Codes
+- **A code beside two complaints counts as the fault's.** After "loses power; ABS light on" with C0035, `losing power` takes the next C0035 for a return. Open the repair to see what failed it.
+- **Other remarks are read as symptoms or codes,** as "cleared" and the 559 in "P0299, 559" are, so two visits that share one may be taken for the same fault. Keep them in a column of their own.
+- **A sentence with a digit in the codes column is one code,** which a glossary's fault lines don't reword. Put complaints under symptoms.
+- **A maker's code with another description is another code, unless it was typed.** To make "E12 underboost" a return of "E12 boost low", type `E12`.
+- **A maker's code that stands alone takes the FMI after it,** so "SPN 102; E12, FMI 3" is SPN 102 and E12 FMI 3. Write each FMI straight after its own code.
+- **A code in less detail widens the fault.** For `SPN 102 FMI 18`, after that code and then a plain "SPN 102", "SPN 102 FMI 3" is a return. Record codes in full.
 
-## The job history
-It's a CSV file in UTF-8, with a header, and its rows can be in any order. `job` and `engine` are optional, and other columns are ignored, though no two may have the same name.
+### Jobs and visits
+- **A column headed "job no" is ignored, and job numbers ignore case only in A to Z,** so a job's parts may be judged apart. Head the column `job`, and write each number one way.
+- **A visit's last reading is at most 200 beyond its first,** in the history's own unit, so parts on both sides of a longer road test are judged apart. Put them on one row.
+- **A complaint that's repeated on the same job at a new reading is a return,** so write it only on the job's first row. One on the day and at the reading where a road test ended joins that visit, unless the next limit applies. Give a real return a later reading.
+- **If the truck hasn't moved, a return needs another day and a job number that the visit doesn't have.** Give "won't start" a week later a new number, and write it on that job's first day.
+- **A repair on the same job joins it unless a symptom or code is repeated,** even if its own complaint is the same fault in other words, such as P0299 after "loses power". Give a return a new job number, or repeat the first complaint.
 
-    job,date,truck,make,model,engine,odometer,symptoms,codes,repairs
-    J1,2026-01-05,T1,Volvo,FH,D13,100000,loses power; black smoke,P0299,fuel filter
-    J2,2026-01-09,T1,,,,101500,still losing power,,boost hose; hose clamps
-    ,2026-03-02,T1,,,,115000,,,
+### Glossaries
+- **A phrase hides its own words and its plural.** With `phrase: air leak`, `leak` doesn't find "air leak", and `air leak` doesn't find "air leaks". Type the whole phrase, and list both forms on a phrase line and on a fault line.
+- **A comment after an entry becomes part of it, and lines that end in CR alone are read as one.** Give a comment a line of its own, and save the file with LF or CRLF.
+- **Routine work can't share the credit,** so a filter that was fitted with a routine oil service gets the whole cure. List nothing there that could cure a fault.
 
-Put semicolons between repairs, and between a maker's own codes. A cell that says none, nil, n/a or NULL is empty. Include services and bare odometer readings, like the last row, since they show how far a truck has gone. If a row can't be read, or an odometer runs backward, the program lists the lines to mend and doesn't start.
-
-## What's proved
-These rules hold for any history, once its cells, the glossary and the search have been read as symptoms, codes and parts. **That reading is only tested,** and a misread word can still give a wrong verdict. REVIEWS.md has examples.
-
-The rules use these terms:
-- A symptom or code *matches* a wording if it has all of that wording's words.
-- One is another *in more or less detail* if either has all of the other's words. But at a visit with codes, a symptom with no number is never one of the fault's codes in less detail.
-- *What was typed* includes the wordings that a glossary adds.
-- A symptom or code *repeats* or *rewords* another if it's that one in more or less detail. Two symptoms also do if a search for either would find the other through the glossary.
-- A visit is *within the distance* if its first reading is no further than that from the repair's last.
-
-**Verdicts**
-- An attempt has failed exactly when its episode has a further visit, which is always within the distance. It always fails if a visit within the distance had anything that was typed, or one of the fault's own codes, in more or less detail.
-- An attempt that hasn't failed has held if the truck was seen at least the distance further on. Otherwise it's undecided.
-- The fault's own codes are exactly these, as of each visit of the episode: a code that matches what was typed, one that's an earlier own code in more or less detail, and all the codes of a visit that has neither but shows the fault by a symptom. Any other code that's stored beside one of the first two kinds isn't the fault's.
-- A visit that has codes is in an episode only if it has something that was typed, or one of those codes, in more or less detail. Any other symptom that it shares, such as a lamp or the other half of a sentence, is never enough.
-- A visit with no codes may also count for a symptom that the episode had beside a code, or for a rewording of one. No such symptom comes from a visit where any symptom was what was typed, in more or less detail. That such a visit does count is only tested.
-
-**The list**
-- Every visit that matches what was typed is in exactly one of its truck's episodes. An episode is listed, once, exactly when it has every term, its truck is similar, and it's in the period. That's when one of its repairs was made in the period, or it had none and one of its visits is dated in it.
-- A truck of the same model and engine is always similar. The wider choices add just the trucks with the same known engine, and then those of the same make.
-- Each repair that was tried in those episodes, in the period, has one row. Its held, failed and undecided count the visits with exactly its parts whose repair was made in the period, and add up to its attempts. All the rows add up to the visits at which something was done in the period.
-- No repair that was made outside the period is counted. The period includes its first and last days. A set has one date, so its earlier parts may have been fitted before the period.
-- The rules for verdicts hold whatever the period.
-- A period that has the day of every repair, and of every visit without one, gives the very same list and episodes as no period.
-- The rows are in order of held / (held + failed + 2), cut to six decimal places, and then of fewer failed, more held and more undecided. A repair is never below one that held no more often and failed more often.
-- The list is never left over from another search, truck, distance or period.
-- Opening a repair gathers just the episodes of its attempts. It names each of its parts that has no row of its own, and no part that has one.
-
-**Rows and visits**
-
-Here a *job* is a truck's rows with one day, reading and job number. Jobs are added to its visits one at a time, and what each addition does is proved. That every row is added just once, in order, with its own date and reading, is only tested.
-- Each row's symptoms, codes and parts can be found together in some visit. Adding a job loses none of them, and the odometer never runs backward.
-- A visit's last reading is never more than 200 beyond its first.
-- A visit has the date of its first job with a complaint or a repair, if it has one. Its repair has the date of its last job with parts.
-- A job joins the latest visit if the truck hasn't moved and the job has no complaint, no job number, one of that visit's job numbers, or its date.
-- Within the 200, parts also share a visit across a road test, whatever bare readings lie between. That's if the job is work with no complaint and has the visit's job number or last day, or if the visit was such work and has the job's number.
-- A job with a repair joins every earlier visit that has its number, and all that lies between, unless that would pass the 200, or a symptom or code is repeated from one visit to another on the way. Two visits are never joined if the later repeats the earlier.
-- A job never joins a visit whose symptom or code it repeats if the truck has moved since, or if that's after the visit's last day under a new job number.
-- A job needs a repair, and an earlier visit with its number, to reach back past another visit that had a complaint or a repair. It needs the same to add a complaint to a visit that already has one, once the truck has moved.
-
-**Fault lines**
-- A symptom's entry is the one with the most words of those that it has all the words of, and the earliest on a tie. No two lines have an entry with the same words.
-- A search matches just what has a typed wording's words, or its remaining words and those of an entry on its line. So no repair has held if a visit within the distance had that.
-- Whichever entry of a line is typed by itself, the search is the very same, and so is the list.
-
-## What's only tested
-- Reading the glossary and refusing a bad one, finding its phrases, giving a part its first name, and naming the added wordings.
-- That routine work changes no tally and is shown at its visit, and that an empty glossary changes no answer.
-- Turning text into words, symptoms, codes and parts, telling whether a symptom has a number, and reading commas and `or` in a search.
-- That counts and remarks that there were no codes change no tally, that the words listed above are ignored beside a code, that endings are ignored, and that a code with its FMI is the same in each form.
-- Which symptoms become returns for having been written beside a code, within the limits above.
-- Reading `--from` and `--to`, refusing a bad period, and giving the list the period that was asked for.
-- Reading the file, refusing a bad one, and giving each row to its truck.
-- That the order of the rows in the file changes no tally. Also how rows are joined in the cases that aren't listed above.
-- Picking a truck, and the screens, including what they say of the period, of a later return, what a part was replaced with, and which parts of an episode's other repairs were never replaced alone.
-
-The tallies are also compared with a plain version, from the CSV on. Its generated histories have overlapping jobs, road tests on both sides of the 200, shuffled rows, codes in more or less detail and trucks of several models, and its searches have `or`. Some have a glossary with each kind of line, some a period, and some remarks beside their codes.
-
-Nothing proves that the program never panics: indexes and arithmetic that the compiler can't show to be safe are checked at run time. So are its limits, which let it read only the files that you name, and write none.
-
-A history of 200,000 jobs loads in about 1.5 seconds, and takes about 430 MB when a search matches all of it. A glossary of 500 lines adds from a tenth to a half to that time.
+### Speed
+A history of 200,000 jobs loads in about 1.5 seconds, and takes about 430 MB when a search matches all of it. A glossary of 500 lines adds up to a half to that time. **Opening a repair is slow if parts have tens of thousands of names.** Name each part one way, without its serial number, or narrow the search first.

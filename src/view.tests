@@ -6,6 +6,7 @@ import ./helpers {
   small_history, two_visit_rows, two_years,
 }
 import ./history { History }
+import ./job_file
 import ./period { Period }
 
 const down = "\x1b[B"
@@ -38,6 +39,18 @@ test "typing lists the repairs, with how each one did" {
   expect screen.contains(
     "Repair Held Failed Undecided Attempts boost hose 2 0 1 3 boost hose + turbo 1 0 0 1 fuel filter 0 2 0 2"
   )
+}
+
+const readme: [u8] = embed "../README.md"
+const example_file: [u8] = embed "../sample/example.csv"
+
+test "README.md's example gives the list that it shows" {
+  shown = squeezed(readme.utf8_lossy())
+  file = example_file.utf8_lossy()
+  list = "Repair Held Failed Undecided Attempts boost hose 1 0 0 1 boost hose + turbo 0 0 1 1 "
+    + "fuel filter 0 1 0 1"
+  expect shown.contains(squeezed(file)) and shown.contains(list)
+  expect squeezed(frame_for(job_file.read(file), ["losing power"]).text()).contains("{list} ╰")
 }
 
 test "the arrows choose a repair" {
