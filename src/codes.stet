@@ -3,7 +3,7 @@ import unicode
 import ./words { Written, is_number, is_numbered }
 
 // A code such as "MID 128 PID 102 FMI 1" names a control unit, a component and a failure mode.
-type Role = unit | component | mode
+type Subject = unit | component | mode
 
 // How far a part is understood depends on where it comes from.
 type Origin =
@@ -12,15 +12,15 @@ type Origin =
   | maker  // It only keeps a code together across commas. Its number stays a word of its own.
 
 // Each is written with a number after it. The other kinds of code borrow J1939's FMI.
-table CodePart | role: Role | origin: Origin {
-  spn          | :component | :j1939
-  fmi          | :mode      | :j1939
-  mid          | :unit      | :j1587
-  pid          | :component | :j1587
-  sid          | :component | :j1587
-  ppid         | :component | :maker
-  psid         | :component | :maker
-  cid          | :component | :maker
+table CodePart | subject: Subject | origin: Origin {
+  spn          | :component       | :j1939
+  fmi          | :mode            | :j1939
+  mid          | :unit            | :j1587
+  pid          | :component       | :j1587
+  sid          | :component       | :j1587
+  ppid         | :component       | :maker
+  psid         | :component       | :maker
+  cid          | :component       | :maker
 }
 
 // Returns the part that a word such as "spn102" has the number of.
@@ -31,10 +31,10 @@ fn numbered_part(word: Str) -> CodePart? {
 
 // A component counts by its name alone too, since a maker's isn't joined to its number.
 fn is_component(word: Str) -> Bool {
-  (numbered_part(word) else CodePart.from_name(word))?.role is some(:component)
+  (numbered_part(word) else CodePart.from_name(word))?.subject is some(:component)
 }
 
-pub fn is_unit_or_mode(word: Str) -> Bool { numbered_part(word)?.role is some(:unit | :mode) }
+pub fn is_unit_or_mode(word: Str) -> Bool { numbered_part(word)?.subject is some(:unit | :mode) }
 
 fn is_j1587_part(word: Str) -> Bool { numbered_part(word)?.origin is some(:j1587) }
 

@@ -100,7 +100,7 @@ fn drop_lone_unit_and_mode(edit rest: List<Text>) {
 
 const count_names: [Str; 6] = ["oc", "count", "counts", "occurrence", "occurrences", "x"]
 
-// Outside the codes column, only the likes of "x3" and "3x" are dropped.
+// A complaint loses only the likes of "x3" and "3x", and only beside a standard code.
 const complaint_count_names: [Str; 1] = ["x"]
 
 // Returns whether the word is one of the names run together with a number, such as x3, 3x or OC1.

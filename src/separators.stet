@@ -2,10 +2,10 @@
 import ./phrases { Phrases }
 
 // A semicolon counts as a comma.
-type Kind = comma | and_word | or_word
+type SeparatorKind = comma | and_word | or_word
 
 // `start` and `end` are positions in what was typed.
-data Separator { kind: Kind, start: Size, end: Size }
+data Separator { kind: SeparatorKind, start: Size, end: Size }
 
 const commas = ascii_set(",;")
 const commas_and_spaces = ascii_set_where(c => commas.has(c) or c.is_space())
@@ -57,8 +57,8 @@ pub fn stretches(typed: Str, known: Phrases) -> List<Text> {
 
 // Returns the words, and the kind of each "and" and "or" by its position among them. The commas
 // stay in their words, since one may be inside a number or a code.
-fn words_of(typed: Str) -> (List<Str>, Map<Size, Kind>) {
-  var all = List<Str>(), kinds = Map<Size, Kind>(), done = 0
+fn words_of(typed: Str) -> (List<Str>, Map<Size, SeparatorKind>) {
+  var all = List<Str>(), kinds = Map<Size, SeparatorKind>(), done = 0
   for separator in all_in(typed).filter(other => other.kind is not :comma) {
     all.extend(typed[done..separator.start].words().list())
     kinds[all.size] = separator.kind
