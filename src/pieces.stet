@@ -79,7 +79,7 @@ fn start_of_code(piece: Piece, earlier: [Piece], order: Order) -> Start? {
 // end it, as in "SPN 102, Manifold #1 Pressure, FMI 3". `lead` is what's before that part in its
 // own piece.
 fn is_description(opening: Piece, pieces: [Piece], lead: [Text], order: Order) -> Bool {
-  last = opening.words.find_last_where(word => is_in_known_code(word)) else return false
+  last = opening.words.find_last_where(word => is_in_known_code(word)) else panic("it has a code")
   between = pieces.map(piece => piece.words[..]) + [lead]
 
   // Pieces with no digit never cut a code, and stay symptoms. One number is the code's own.

@@ -203,8 +203,10 @@ fn read_piece(piece: Piece, usual: Kind, known: Glossary) -> List<Sign> {
   // Any other number may still be a remark, such as "count 126" or "O2". As a symptom it can be
   // found, but doesn't link one standard code to another.
   kind: Kind = if rest.words.any(word => codes.is_makers_code(word)) { usual } else { :symptom }
-  other = sign_of(kind, known.phrases.join(rest.words), rest.words, known) else return found
-  found.insert(rest.codes_before, other)
+  if sign_of(kind, known.phrases.join(rest.words), rest.words, known) is some(other) {
+    found.insert(rest.codes_before, other)
+  }
+
   found
 }
 
